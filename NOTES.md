@@ -1,0 +1,16 @@
+# Notes
+
+## Open questions about the spec
+- **What wins when a group is larger than a frame's budget?** The group does. It arrives whole, in a batch that holds nothing else, and isn't refused.
+- **What if groups keep sharing a row,** as when each payment also updates a balance? Folding that row ties the groups to one frame, and the chain could grow to any size. So a producer also waits when its group would tie more than `max_tied` rows together.
+- **What is a budget measured in?** Rows, each of which costs at most one edit. The package has no clock, and the caller knows what an edit costs to draw.
+- **What is the scroll adjustment measured in?** Rows. The caller keeps its own pixel offset within the top row, so rows may differ in height.
+
+## Rules that must always hold
+1. Once every batch is applied, the screen shows exactly the list that the producers described.
+2. Every position in a batch is valid at the moment its edit is applied.
+3. A row that's inserted and removed before it's collected never appears.
+4. Changes that were posted as one group appear in the same frame.
+5. A frame gets no more than its budget, unless a single group, or groups that share rows, need more.
+6. The row at the top of the screen stays there, unless it's itself moved or removed.
+7. A producer waits while too many distinct rows are pending, and gets its turn as long as frames are collected.
