@@ -1,0 +1,58 @@
+// What producers post, and what the interface thread gets back.
+
+// Where a row goes in the list that the producers have described so far.
+pub type Place<Id: Owned> = first | last | before(Id) | after(Id)
+
+// A change that names rows by their identity. An id can be inserted again once it has been removed.
+pub type Change<Id: Owned, Value: Owned> =
+  | insert(Id, Value, Place<Id>)
+  | update(Id, Value)
+  | move(Id, Place<Id>)
+  | remove(Id)
+
+// A change that names rows by their position, once all earlier edits have been applied. A move
+// takes the row out of its first position, and then inserts it at its second. It has a value if
+// the row was also updated.
+pub type Edit<Value: Owned> =
+  | insert(Size, Value)
+  | update(Size, Value)
+  | move(Size, Size, Value?)
+  | remove(Size)
+
+// Why a change makes no sense for the list that the producers have described.
+pub table Flaw     | message: Str {
+  duplicate_row    | "its row is already in the list"
+  missing_row      | "its row isn't in the list"
+  missing_neighbor | "the row that it's placed beside isn't in the list"
+  beside_itself    | "its row can't be placed beside itself"
+}
+
+pub fn Change.id(self) -> read Id {
+  match self {
+    :insert(id, _, _) | :update(id, _) | :move(id, _) | :remove(id) => id
+  }
+}
+
+// The row that this change places its own row beside.
+pub fn Change.neighbor(self) -> read Id? {
+  match self {
+    :insert(_, _, place) | :move(_, place) => match place {
+      :before(id) | :after(id) => id
+      :first | :last => none
+    }
+    :update(_, _) | :remove(_) => none
+  }
+}
+
+// Makes this edit to a plain list.
+pub fn Edit.apply_to(take self, edit rows: List<Value>) {
+  match take self {
+    :insert(at, value) => rows.insert(at, value)
+    :update(at, value) => rows[at] = value
+    :move(from, to, value) => {
+      moved = rows.remove(from)
+      rows.insert(to, value else moved)
+    }
+    :remove(at) => _ = rows.remove(at)
+  }
+}

@@ -1,0 +1,198 @@
+// Tracks two lists, the one that's shown and the one that's wanted, and gives out the edits that
+// turn the first into the second. It never waits, and knows nothing of threads.
+//
+// Both lists live in one Order. A row has a slot for where it's shown and a slot for where it's
+// wanted, which are the same slot unless it has been moved. Changes touch only wanted slots, and
+// edits only shown ones. So however many changes a row gets, one edit settles it, and rows can be
+// settled in any order.
+
+import ./backlog { Backlog, BundleId, Ticket }
+import ./changes { Change, Edit, Flaw, Place }
+import ./order { Order, Slot, Spot, head, tail }
+
+// An index into `rows`. Row n owns slots 2n + 2 and 2n + 3, since 0 and 1 are the head and the
+// tail.
+type RowNumber = u32
+
+// A row that has no ticket is shown just as it's wanted.
+type Row { wanted: Slot? = none, ticket: Ticket? = none }
+
+// What has become of a pending row's value. A removed row's id stays in `numbers` until the row
+// leaves the screen, so that inserting it again folds into a move.
+type Content<Id: Owned, Value: Owned> = unchanged | changed(Value) | removed(Id)
+
+type Pending<Id: Owned, Value: Owned> { row: RowNumber, shown: Slot?, content: Content<Id, Value> }
+
+pub type Reconciler<Id: Key + Copy + Owned, Value: Owned> {
+  numbers: Map<Id, RowNumber>,
+  rows: List<Row>,
+  vacant: List<RowNumber>,
+  order: Order,
+  backlog: Backlog<Pending<Id, Value>>,
+}
+
+pub fn Reconciler.new() -> Reconciler<Id, Value> {
+  Reconciler {
+    numbers: Map(),
+    rows: [],
+    vacant: [],
+    order: Order.new(),
+    backlog: Backlog<Pending<Id, Value>>.new(),
+  }
+}
+
+// How many distinct rows are waiting to be collected.
+pub fn Reconciler.pending(self) -> Size { @backlog.size }
+
+// Folds in a change, or fails and changes nothing.
+pub fn Reconciler.post(edit self, take change: Change<Id, Value>) fails Flaw {
+  if flaw_in(change, id => @wanted_slot(id) is not none) is some(flaw) { fail flaw }
+
+  bundle = match @ticket_of(change.id()) {
+    some(ticket) => @backlog.bundle_of(ticket)
+    none => @backlog.open()
+  }
+
+  @fold(change, bundle)
+  @backlog.close_if_empty(bundle)
+}
+
+fn flaw_in<Id: Key + Owned, Value: Owned>(
+  change: Change<Id, Value>,
+  is_listed: fn(Id) -> Bool,
+) -> Flaw? {
+  if change is :insert(_, _, _) {
+    if is_listed(change.id()) { return :duplicate_row }
+  } else if not is_listed(change.id()) {
+    return :missing_row
+  }
+
+  neighbor = try change.neighbor()
+  if neighbor == change.id() { return :beside_itself }
+  if is_listed(neighbor) { none } else { :missing_neighbor }
+}
+
+fn Reconciler.wanted_slot(self, id: Id) -> Slot? { @rows[try @numbers.get(id)].wanted }
+
+fn Reconciler.ticket_of(self, id: Id) -> Ticket? { @rows[try @numbers.get(id)].ticket }
+
+// Makes a change that has no flaw.
+fn Reconciler.fold(edit self, take change: Change<Id, Value>, bundle: BundleId) {
+  match take change {
+    :insert(id, value, place) => {
+      ticket = @touch(@number_or_new(id), bundle)
+      @put(ticket, place)
+      @backlog.item(ticket).content = :changed(value)
+    }
+    :update(id, value) => {
+      ticket = @touch(@numbers[id], bundle)
+      @backlog.item(ticket).content = :changed(value)
+    }
+    :move(id, place) => @put(@touch(@numbers[id], bundle), place)
+    :remove(id) => {
+      ticket = @touch(@numbers[id], bundle)
+      @take_out(ticket)
+      if @backlog.item(ticket).shown is none {
+        @forget(id, @backlog.withdraw(ticket).row)
+      } else {
+        @backlog.item(ticket).content = :removed(id)
+      }
+    }
+  }
+}
+
+fn Reconciler.number_or_new(edit self, id: Id) -> RowNumber {
+  @numbers.get_or_insert_by(id, () => @vacant.pop() else {
+    @rows.push(Row {})
+    RowNumber(@rows.size - 1)
+  })
+}
+
+fn Reconciler.forget(edit self, id: Id, number: RowNumber) {
+  @numbers.swap_remove(id)
+  @rows[number] = Row {}
+  @vacant.push(number)
+}
+
+// Makes a row pending, if it isn't already.
+fn Reconciler.touch(edit self, number: RowNumber, bundle: BundleId) -> Ticket {
+  edit row = @rows[number]
+  if row.ticket is some(ticket) { return ticket }
+
+  ticket = @backlog.add(bundle, Pending { row: number, shown: row.wanted, content: :unchanged })
+  row.ticket = ticket
+  ticket
+}
+
+// Takes a row out of the wanted list. A slot that's shown stays until the row is settled.
+fn Reconciler.take_out(edit self, ticket: Ticket) {
+  pending = @backlog.item(ticket)
+  if @rows[pending.row].wanted.take() is some(slot) and pending.shown != slot {
+    @order.remove(slot)
+  }
+}
+
+// Gives a row a new place in the wanted list, using whichever of its slots isn't shown.
+fn Reconciler.put(edit self, ticket: Ticket, place: Place<Id>) {
+  @take_out(ticket)
+
+  pending = @backlog.item(ticket)
+  slot = if pending.shown is some(shown) { shown ^ 1 } else { 2 * pending.row + 2 }
+  @order.add(slot, @spot(place))
+  @rows[pending.row].wanted = slot
+}
+
+fn Reconciler.spot(self, place: Place<Id>) -> Spot {
+  match place {
+    :first => :after(head)
+    :last => :before(tail)
+    :before(id) => :before(@wanted_slot(id) else panic("the neighbor was checked"))
+    :after(id) => :after(@wanted_slot(id) else panic("the neighbor was checked"))
+  }
+}
+
+// Settles up to `budget` rows, oldest first, and returns their edits.
+pub fn Reconciler.collect(edit self, budget: Size) -> List<Edit<Value>> {
+  var edits = List<Edit<Value>>()
+  for _ in 0..budget {
+    bundle = @backlog.oldest() else break
+    while take @backlog.pop(bundle) is some(pending) {
+      if take @settle(pending) is some(next) { edits.push(next) }
+    }
+
+    @backlog.close_if_empty(bundle)
+  }
+
+  edits
+}
+
+// Shows a row as it's wanted. Returns none if that makes no difference to the screen.
+fn Reconciler.settle(edit self, take pending: Pending<Id, Value>) -> Edit<Value>? {
+  Pending { row, shown, content } = take pending
+  wanted = @rows[row].wanted
+  @rows[row].ticket = none
+
+  var from: Size? = none
+  if shown is some(slot) {
+    from = @order.hide(slot)
+    if wanted != slot { @order.remove(slot) }
+  }
+
+  to = wanted.map(slot => @order.show(slot))
+  match take (from, to, content) {
+    (none, some(at), :changed(value)) => :insert(at, value)
+    (some(at), none, :removed(id)) => {
+      @forget(id, row)
+      :remove(at)
+    }
+    (some(start), some(end), :changed(value)) => {
+      if start == end { :update(end, value) } else { :move(start, end, value) }
+    }
+    (some(start), some(end), :unchanged) => if start == end {
+      none
+    } else {
+      :move(start, end, none)
+    }
+    else => panic("a new row has a value, and only a removed row has no place")
+  }
+}
