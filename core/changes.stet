@@ -27,6 +27,13 @@ pub table Flaw     | message: Str {
   beside_itself    | "its row can't be placed beside itself"
 }
 
+// A post that was rejected whole, because of the change at this index in its group.
+pub data BadChange { index: Size, flaw: Flaw }
+
+BadChange is Shown {
+  fn text(self) -> Text { "change {@index} was rejected, because {@flaw.message}" }
+}
+
 pub fn Change.id(self) -> read Id {
   match self {
     :insert(id, _, _) | :update(id, _) | :move(id, _) | :remove(id) => id

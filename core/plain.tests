@@ -1,17 +1,83 @@
-// The list that producers describe, kept in the slow and obvious way for tests to compare with.
+// The list that producers describe and the list on the screen, kept in the slow and obvious way, so
+// that tests can judge the real code.
 
 import random
-import ./changes { Change, Flaw, Place }
+import ./changes { BadChange, Change, Edit, Flaw, Place }
 
 // A row's value. Each post has a new version, so a stale value can't pass for a fresh one.
 pub data Cell { id: Int, version: Int }
 
 pub type CellChange = Change<Int, Cell>
 
-pub fn position_of(list: [Cell], id: Int) -> Int? { list.find_where(cell => cell.id == id) }
+pub data Referee {
+  list: List<Cell> = [],
+  screen: List<Cell> = [],
+  // The ids that each group changed, for the groups that haven't appeared yet.
+  unseen: List<Set<Int>> = [],
+  versions: Int = 0,
+}
+
+pub fn Referee.rejection_of(self, group: [CellChange]) -> BadChange? {
+  var list = copy @list
+  for index, change in group {
+    if describe(edit list, change) is some(flaw) { return BadChange { index, flaw } }
+  }
+
+  none
+}
+
+pub fn Referee.record_post(edit self, group: [CellChange]) {
+  @unseen.push(Set())
+  for change in group {
+    expect describe(edit @list, change) is none
+    @unseen[@unseen.size - 1].add(change.id())
+
+    // A row that's gone before it was shown is no longer anyone's to show.
+    if change is :remove(id) and position_of(@screen, id) is none {
+      for edit ids in @unseen { ids.swap_remove(id) }
+    }
+  }
+}
+
+// Applies a frame's edits, and fails the test if they break a rule. A bad position panics.
+pub fn Referee.record_frame(edit self, edits: [Edit<Cell>]) {
+  var edited = Set<Int>()
+  for next in edits {
+    id = match next {
+      :insert(_, cell) => cell.id
+      :update(at, _) | :move(at, _, _) | :remove(at) => @screen[at].id
+    }
+
+    // A row gets one edit at most, which brings it up to date. So a row that has been removed
+    // can't be inserted.
+    expect edited.add(id)
+    next.apply_to(edit @screen)
+    expect @screen.filter(cell => cell.id == id) == @list.filter(cell => cell.id == id)
+
+    // An edit that no unseen group explains is a late part of a group that has already appeared.
+    expect @unseen.any(ids => ids.has(id))
+  }
+
+  @unseen.retain(ids => not ids.has_any(edited))
+}
+
+// Half of the groups have one change, and the others up to five.
+pub fn Referee.draw_group(edit self, edit rng: random.Rng, ids: Int) -> List<CellChange> {
+  var list = copy @list, group = List<CellChange>()
+  for _ in 0..if rng.chance(0.5) { 1 } else { rng.below(6) } {
+    @versions += 1
+    change = draw_change(edit rng, list, ids, @versions)
+    _ = describe(edit list, change)
+    group.push(change)
+  }
+
+  group
+}
+
+fn position_of(list: [Cell], id: Int) -> Int? { list.find_where(cell => cell.id == id) }
 
 // Makes a change, or returns what's wrong with it and leaves the list alone.
-pub fn describe(edit list: List<Cell>, change: CellChange) -> Flaw? {
+fn describe(edit list: List<Cell>, change: CellChange) -> Flaw? {
   match change {
     :insert(id, cell, place) => {
       if position_of(list, id) is not none { return :duplicate_row }
@@ -52,7 +118,7 @@ fn put(edit list: List<Cell>, cell: Cell, place: Place<Int>) {
 }
 
 // A change to one of `ids` rows. About one in twenty is drawn blindly, and so may have a flaw.
-pub fn draw_change(edit rng: random.Rng, list: [Cell], ids: Int, version: Int) -> CellChange {
+fn draw_change(edit rng: random.Rng, list: [Cell], ids: Int, version: Int) -> CellChange {
   is_blind = rng.chance(0.05)
   id = rng.below(ids)
   other = if is_blind or list.is_empty() { rng.below(ids) } else { list[rng.below(list.size)].id }

@@ -5,9 +5,12 @@
 // wanted, which are the same slot unless it has been moved. Changes touch only wanted slots, and
 // edits only shown ones. So however many changes a row gets, one edit settles it, and rows can be
 // settled in any order.
+//
+// The rows of a group share a bundle in the backlog. Folding makes a row's changes inseparable, so
+// groups that have a pending row in common share one too.
 
 import ./backlog { Backlog, BundleId, Ticket }
-import ./changes { Change, Edit, Flaw, Place }
+import ./changes { BadChange, Change, Edit, Flaw, Place }
 import ./order { Order, Slot, Spot, head, tail }
 
 // An index into `rows`. Row n owns slots 2n + 2 and 2n + 3, since 0 and 1 are the head and the
@@ -44,17 +47,35 @@ pub fn Reconciler.new() -> Reconciler<Id, Value> {
 // How many distinct rows are waiting to be collected.
 pub fn Reconciler.pending(self) -> Size { @backlog.size }
 
-// Folds in a change, or fails and changes nothing.
-pub fn Reconciler.post(edit self, take change: Change<Id, Value>) fails Flaw {
-  if flaw_in(change, id => @wanted_slot(id) is not none) is some(flaw) { fail flaw }
+// Folds in a group of changes, in order, or fails and changes nothing.
+pub fn Reconciler.post(edit self, take group: List<Change<Id, Value>>) fails BadChange {
+  @check(group)
 
-  bundle = match @ticket_of(change.id()) {
-    some(ticket) => @backlog.bundle_of(ticket)
-    none => @backlog.open()
+  // Joining the oldest bundle means that no row's turn is ever put off.
+  bundle = @oldest_bundle(group) else @backlog.open()
+  for change in take group { @fold(change, bundle) }
+  @backlog.close_if_empty(bundle)
+}
+
+fn Reconciler.check(self, group: [Change<Id, Value>]) fails BadChange {
+  // Whether each row that the group has named so far would now be in the list.
+  var named = Map<Id, Bool>()
+  for index, change in group {
+    flaw = flaw_in(change, id => named.get(id) else (@wanted_slot(id) is not none))
+    if flaw is some(found) { fail BadChange { index, flaw: found } }
+    named[change.id()] = change is not :remove(_)
+  }
+}
+
+fn Reconciler.oldest_bundle(self, group: [Change<Id, Value>]) -> BundleId? {
+  var oldest: BundleId? = none
+  for change in group {
+    bundle = @backlog.bundle_of(@ticket_of(change.id()) else continue)
+    if oldest is some(other) and @backlog.is_older(other, bundle) { continue }
+    oldest = bundle
   }
 
-  @fold(change, bundle)
-  @backlog.close_if_empty(bundle)
+  oldest
 }
 
 fn flaw_in<Id: Key + Owned, Value: Owned>(
@@ -114,10 +135,13 @@ fn Reconciler.forget(edit self, id: Id, number: RowNumber) {
   @vacant.push(number)
 }
 
-// Makes a row pending, if it isn't already.
+// Makes a row pending in this bundle, along with any rows that it's already tied to.
 fn Reconciler.touch(edit self, number: RowNumber, bundle: BundleId) -> Ticket {
   edit row = @rows[number]
-  if row.ticket is some(ticket) { return ticket }
+  if row.ticket is some(ticket) {
+    @backlog.merge(@backlog.bundle_of(ticket), bundle)
+    return ticket
+  }
 
   ticket = @backlog.add(bundle, Pending { row: number, shown: row.wanted, content: :unchanged })
   row.ticket = ticket
@@ -151,11 +175,15 @@ fn Reconciler.spot(self, place: Place<Id>) -> Spot {
   }
 }
 
-// Settles up to `budget` rows, oldest first, and returns their edits.
+// Settles up to `budget` rows, oldest first, and returns their edits. A bundle that's larger than
+// the whole budget is settled by itself, or it would never leave.
 pub fn Reconciler.collect(edit self, budget: Size) -> List<Edit<Value>> {
-  var edits = List<Edit<Value>>()
-  for _ in 0..budget {
-    bundle = @backlog.oldest() else break
+  var edits = List<Edit<Value>>(), settled = 0
+  while settled < budget and @backlog.oldest() is some(bundle) {
+    size = @backlog.size_of(bundle)
+    if settled > 0 and size > budget - settled { break }
+
+    settled += size
     while take @backlog.pop(bundle) is some(pending) {
       if take @settle(pending) is some(next) { edits.push(next) }
     }

@@ -1,30 +1,30 @@
 import random
-import ./plain { Cell, describe, draw_change }
+import ./plain { Cell, Referee }
 
 type Letters = Reconciler<Char, Text>
 
 // A reconciler whose screen already shows these rows.
 fn showing(ids: Str) -> Letters {
   var rows = Letters.new()
-  for id in ids.chars { rows.post(:insert(id, "{id}", :last)) }
+  for id in ids.chars { rows.post([:insert(id, "{id}", :last)]) }
   _ = rows.collect(ids.size)
   rows
 }
 
 test "changes by identity become edits by position" {
   var rows = showing("abcd")
-  rows.post(:remove('a'))
-  rows.post(:insert('x', "X", :after('c')))
-  rows.post(:move('d', :first))
-  rows.post(:update('b', "B"))
+  rows.post([:remove('a')])
+  rows.post([:insert('x', "X", :after('c'))])
+  rows.post([:move('d', :first)])
+  rows.post([:update('b', "B")])
   expect rows.collect(9) == [:remove(0), :insert(2, "X"), :move(3, 0, none), :update(1, "B")]
 }
 
 test "a burst of changes to one row is one edit" {
   var rows = showing("abc")
   for n in 0..=1000 {
-    rows.post(:update('a', "{n}"))
-    rows.post(:move('a', if n % 2 == 0 { :last } else { :after('b') }))
+    rows.post([:update('a', "{n}")])
+    rows.post([:move('a', if n % 2 == 0 { :last } else { :after('b') })])
   }
 
   expect rows.pending() == 1
@@ -33,30 +33,30 @@ test "a burst of changes to one row is one edit" {
 
 test "a row that's inserted and removed never appears, though its neighbor does" {
   var rows = showing("ab")
-  rows.post(:insert('x', "X", :after('a')))
-  rows.post(:insert('y', "Y", :after('x')))
-  rows.post(:remove('x'))
+  rows.post([:insert('x', "X", :after('a'))])
+  rows.post([:insert('y', "Y", :after('x'))])
+  rows.post([:remove('x')])
   expect rows.pending() == 1
   expect rows.collect(9) == [:insert(1, "Y")]
 }
 
 test "a row that's removed and inserted again stays on the screen" {
   var rows = showing("abc")
-  rows.post(:remove('b'))
-  rows.post(:insert('b', "B", :after('a')))
+  rows.post([:remove('b')])
+  rows.post([:insert('b', "B", :after('a'))])
   expect rows.collect(9) == [:update(1, "B")]
 }
 
 test "a row that's moved back needs no edit" {
   var rows = showing("abc")
-  rows.post(:move('a', :last))
-  rows.post(:move('a', :before('b')))
+  rows.post([:move('a', :last)])
+  rows.post([:move('a', :before('b'))])
   expect rows.collect(9).is_empty() and rows.pending() == 0
 }
 
 test "a busy row keeps its place in the queue" {
   var rows = showing("ab")
-  for id in "aba".chars { rows.post(:update(id, "new")) }
+  for id in "aba".chars { rows.post([:update(id, "new")]) }
   expect rows.collect(0).is_empty()
   expect rows.collect(1) == [:update(0, "new")]
   expect rows.collect(1) == [:update(1, "new")]
@@ -64,41 +64,101 @@ test "a busy row keeps its place in the queue" {
 
 test "a row that's still on the screen can't be named once it's removed" {
   var rows = showing("ab")
-  rows.post(:remove('a'))
-  expect rows.post(:update('a', "A")) fails :missing_row
-  expect rows.post(:move('b', :after('a'))) fails :missing_neighbor
-  expect rows.post(:move('b', :after('b'))) fails :beside_itself
-  expect rows.post(:insert('b', "B", :last)) fails :duplicate_row
+  rows.post([:remove('a')])
+  expect rows.post([:update('a', "A")]) fails BadChange { index: 0, flaw: :missing_row }
+  expect rows.post([:move('b', :after('a'))]) fails BadChange { index: 0, flaw: :missing_neighbor }
+  expect rows.post([:move('b', :after('b'))]) fails BadChange { index: 0, flaw: :beside_itself }
+  expect rows.post([:insert('b', "B", :last)]) fails BadChange { index: 0, flaw: :duplicate_row }
   expect rows.collect(9) == [:remove(0)]
 }
 
 test "rows that come and go need no more memory" {
   var rows = Reconciler<Int, Int>.new()
   for id in 0..1000 {
-    rows.post(:insert(id, id, :first))
+    rows.post([:insert(id, id, :first)])
     if id % 2 == 0 { _ = rows.collect(1) }
-    rows.post(:remove(id))
+    rows.post([:remove(id)])
     _ = rows.collect(1)
   }
 
   expect rows.rows.size == 1 and rows.numbers.is_empty()
 }
 
-test "the screen ends up as the list that was described" (seed: u64) {
-  var rng = random.new(seed), rows = Reconciler<Int, Cell>.new()
-  var list = List<Cell>(), screen = List<Cell>()
-  ids = [3, 8, 200][rng.below(3)]
-  for version in 0..600 {
-    change = draw_change(edit rng, list, ids, version)
-    var flaw: Flaw? = none
-    rows.post(change) catch found { flaw = found }
-    expect flaw == describe(edit list, change)
+test "a group that doesn't fit what's left of a frame waits for the next" {
+  var rows = showing("abcd")
+  rows.post([:update('a', "A")])
+  rows.post([:update('b', "B"), :remove('c')])
+  expect rows.collect(2) == [:update(0, "A")]
+  expect rows.collect(2) == [:update(1, "B"), :remove(2)]
+}
 
-    if rng.chance(0.2) {
-      for next in take rows.collect(rng.below(5)) { next.apply_to(edit screen) }
-    }
+test "a group that's larger than the budget gets a frame of its own" {
+  var rows = showing("abcd")
+  rows.post([:remove('a'), :remove('b'), :remove('c')])
+  rows.post([:remove('d')])
+  expect rows.collect(0).is_empty()
+  expect rows.collect(2) == [:remove(0), :remove(0), :remove(0)]
+}
+
+test "groups that share a row arrive together, when the oldest is due" {
+  var rows = showing("abcde")
+  rows.post([:update('a', "A"), :update('b', "B")])
+  rows.post([:update('e', "E")])
+  rows.post([:update('c', "C"), :update('d', "D")])
+  rows.post([:update('d', "DD"), :update('b', "BB")])
+  expect rows.collect(1) == [:update(0, "A"), :update(1, "BB"), :update(2, "C"), :update(3, "DD")]
+  expect rows.collect(1) == [:update(4, "E")]
+}
+
+test "groups stay together even if the row that they shared never appears" {
+  var rows = showing("ab")
+  rows.post([:insert('x', "X", :first), :update('a', "A")])
+  rows.post([:remove('x'), :update('b', "B")])
+  expect rows.collect(1) == [:update(0, "A"), :update(1, "B")]
+}
+
+test "each change in a group sees the ones before it" {
+  var rows = showing("a")
+  rows.post([
+    :insert('x', "X", :first),
+    :insert('y', "Y", :before('x')),
+    :remove('x'),
+    :insert('x', "XX", :last),
+  ])
+
+  expect rows.collect(9) == [:insert(0, "Y"), :insert(2, "XX")]
+}
+
+test "a group with a bad change is rejected whole" {
+  var rows = showing("ab")
+  expect rows.post([:update('b', "B"), :remove('a'), :move('b', :after('a'))]) fails BadChange {
+    index: 2,
+    flaw: :missing_neighbor,
   }
 
-  for next in take rows.collect(ids) { next.apply_to(edit screen) }
-  expect screen == list
+  expect rows.pending() == 0
+}
+
+test "a group that's empty, or that cancels out, takes up no frame" {
+  var rows = showing("a")
+  rows.post([])
+  rows.post([:insert('x', "X", :first), :remove('x')])
+  expect rows.backlog.oldest() is none
+}
+
+test "a referee with plain lists finds no rule broken" (seed: u64) {
+  var rng = random.new(seed), rows = Reconciler<Int, Cell>.new(), referee = Referee {}
+  ids = [3, 8, 200][rng.below(3)]
+  for _ in 0..400 {
+    group = referee.draw_group(edit rng, ids)
+    var rejection: BadChange? = none
+    rows.post(group) catch bad { rejection = bad }
+    expect rejection == referee.rejection_of(group)
+    if rejection is none { referee.record_post(group) }
+
+    if rng.chance(0.3) { referee.record_frame(rows.collect(rng.below(12))) }
+  }
+
+  referee.record_frame(rows.collect(ids))
+  expect referee.screen == referee.list
 }
