@@ -19,6 +19,17 @@ pub type Edit<Value: Owned> =
   | move(Size, Size, Value?)
   | remove(Size)
 
+// One frame's work. Apply the edits in order, and add `scroll_by` to the position of the row at the
+// top of the screen. `pending` counts the rows that were left for later frames.
+pub data Batch<Value: Owned> { edits: List<Edit<Value>>, scroll_by: Int, pending: Size }
+
+// The position given for the top of the screen was past the last of the rows that are shown.
+pub data BadTop { top: Size, rows: Size }
+
+BadTop is Shown {
+  fn text(self) -> Text { "row {@top} can't be on top of a list of {@rows}" }
+}
+
 // Why a change makes no sense for the list that the producers have described.
 pub table Flaw     | message: Str {
   duplicate_row    | "its row is already in the list"

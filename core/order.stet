@@ -42,7 +42,12 @@ type Branch {
 // Nodes of one kind, and the indexes of those that can be used again.
 type Pool<T: Plain> { nodes: List<T>, vacant: List<Node> = [] }
 
-pub type Order { leaves: Pool<Leaf>, branches: Pool<Branch>, leaf_of: List<Node> }
+pub type Order {
+  leaves: Pool<Leaf>,
+  branches: Pool<Branch>,
+  leaf_of: List<Node>,
+  pub readonly shown: Size,
+}
 
 pub fn Order.new() -> Order {
   var leaf = Leaf { parent: 0, size: 2, shown: 0, slots: [head; width] }
@@ -51,6 +56,7 @@ pub fn Order.new() -> Order {
     leaves: Pool { nodes: [leaf] },
     branches: Pool { nodes: [root_above(0, has_leaves: true, count: 0)] },
     leaf_of: [0, 0],
+    shown: 0,
   }
 }
 
@@ -90,10 +96,16 @@ pub fn Order.remove(edit self, slot: Slot) {
 }
 
 // Shows a hidden slot, and returns the position that it gets.
-pub fn Order.show(edit self, slot: Slot) -> Size { @set_shown(slot, true) }
+pub fn Order.show(edit self, slot: Slot) -> Size {
+  @shown += 1
+  @set_shown(slot, true)
+}
 
 // Hides a shown slot, and returns the position that it had.
-pub fn Order.hide(edit self, slot: Slot) -> Size { @set_shown(slot, false) }
+pub fn Order.hide(edit self, slot: Slot) -> Size {
+  @shown -= 1
+  @set_shown(slot, false)
+}
 
 // One climb both corrects the counts and adds up those to the left of the slot.
 fn Order.set_shown(edit self, slot: Slot, is_shown: Bool) -> Size {
@@ -139,6 +151,7 @@ fn Order.make_room(edit self, node: Node) {
     @branches.nodes[node].parent = root
   }
 
+  // allow(may-not-terminate): each call is a level nearer to the root, and the tree is shallow.
   @make_room(@branches.nodes[node].parent)
 
   edit left = @branches.nodes[node]

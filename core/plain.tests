@@ -2,7 +2,7 @@
 // that tests can judge the real code.
 
 import random
-import ./changes { BadChange, Change, Edit, Flaw, Place }
+import ./changes { BadChange, Batch, Change, Edit, Flaw, Place }
 
 // A row's value. Each post has a new version, so a stale value can't pass for a fresh one.
 pub data Cell { id: Int, version: Int }
@@ -39,10 +39,14 @@ pub fn Referee.record_post(edit self, group: [CellChange]) {
   }
 }
 
-// Applies a frame's edits, and fails the test if they break a rule. A bad position panics.
-pub fn Referee.record_frame(edit self, edits: [Edit<Cell>]) {
+// Applies a frame's batch, and fails the test if it breaks a rule. A bad position panics.
+pub fn Referee.record_frame(edit self, batch: Batch<Cell>, top: Int) {
+  // The rows above the top, and the rest, for as long as they're neither moved nor removed.
+  var above = @screen[..top].map(cell => cell.id), below = @screen[top..].map(cell => cell.id)
+  top_id = copy below.first()
+
   var edited = Set<Int>()
-  for next in edits {
+  for next in batch.edits {
     id = match next {
       :insert(_, cell) => cell.id
       :update(at, _) | :move(at, _, _) | :remove(at) => @screen[at].id
@@ -56,6 +60,20 @@ pub fn Referee.record_frame(edit self, edits: [Edit<Cell>]) {
 
     // An edit that no unseen group explains is a late part of a group that has already appeared.
     expect @unseen.any(ids => ids.has(id))
+
+    if next is :move(_, _, _) | :remove(_) {
+      above.retain(other => other != id)
+      below.retain(other => other != id)
+    }
+  }
+
+  // The screen never jumps past a row that stayed, in either direction.
+  new_top = top + batch.scroll_by
+  expect 0 <= new_top < max(@screen.size, 1)
+  if top_id is some(id) and below.has(id) { expect @screen[new_top].id == id }
+  expect @screen[..new_top].all(cell => not below.has(cell.id))
+  if new_top < @screen.size - 1 {
+    expect @screen[new_top..].all(cell => not above.has(cell.id))
   }
 
   @unseen.retain(ids => not ids.has_any(edited))

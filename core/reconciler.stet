@@ -10,8 +10,9 @@
 // groups that have a pending row in common share one too.
 
 import ./backlog { Backlog, BundleId, Ticket }
-import ./changes { BadChange, Change, Edit, Flaw, Place }
+import ./changes { BadChange, BadTop, Batch, Change, Edit, Flaw, Place }
 import ./order { Order, Slot, Spot, head, tail }
+import ./scroll { top_after }
 
 // An index into `rows`. Row n owns slots 2n + 2 and 2n + 3, since 0 and 1 are the head and the
 // tail.
@@ -175,9 +176,19 @@ fn Reconciler.spot(self, place: Place<Id>) -> Spot {
   }
 }
 
+// Returns the next frame's batch. `top` is the position of the row at the top of the screen, or 0
+// if there are no rows.
+pub fn Reconciler.collect(edit self, budget: Size, top: Size) -> Batch<Value> fails BadTop {
+  if top > 0 and top >= @order.shown { fail BadTop { top, rows: @order.shown } }
+
+  edits = @settle_oldest(budget)
+  scroll_by = top_after(edits, top, @order.shown) - top
+  Batch { edits, scroll_by, pending: @pending() }
+}
+
 // Settles up to `budget` rows, oldest first, and returns their edits. A bundle that's larger than
 // the whole budget is settled by itself, or it would never leave.
-pub fn Reconciler.collect(edit self, budget: Size) -> List<Edit<Value>> {
+fn Reconciler.settle_oldest(edit self, budget: Size) -> List<Edit<Value>> {
   var edits = List<Edit<Value>>(), settled = 0
   while settled < budget and @backlog.oldest() is some(bundle) {
     size = @backlog.size_of(bundle)

@@ -7,7 +7,7 @@ type Letters = Reconciler<Char, Text>
 fn showing(ids: Str) -> Letters {
   var rows = Letters.new()
   for id in ids.chars { rows.post([:insert(id, "{id}", :last)]) }
-  _ = rows.collect(ids.size)
+  _ = rows.collect(ids.size, 0)
   rows
 }
 
@@ -17,7 +17,8 @@ test "changes by identity become edits by position" {
   rows.post([:insert('x', "X", :after('c'))])
   rows.post([:move('d', :first)])
   rows.post([:update('b', "B")])
-  expect rows.collect(9) == [:remove(0), :insert(2, "X"), :move(3, 0, none), :update(1, "B")]
+  expect rows.collect(9, 0).edits
+    == [:remove(0), :insert(2, "X"), :move(3, 0, none), :update(1, "B")]
 }
 
 test "a burst of changes to one row is one edit" {
@@ -28,7 +29,7 @@ test "a burst of changes to one row is one edit" {
   }
 
   expect rows.pending() == 1
-  expect rows.collect(9) == [:move(0, 2, "1000")]
+  expect rows.collect(9, 0).edits == [:move(0, 2, "1000")]
 }
 
 test "a row that's inserted and removed never appears, though its neighbor does" {
@@ -37,29 +38,29 @@ test "a row that's inserted and removed never appears, though its neighbor does"
   rows.post([:insert('y', "Y", :after('x'))])
   rows.post([:remove('x')])
   expect rows.pending() == 1
-  expect rows.collect(9) == [:insert(1, "Y")]
+  expect rows.collect(9, 0).edits == [:insert(1, "Y")]
 }
 
 test "a row that's removed and inserted again stays on the screen" {
   var rows = showing("abc")
   rows.post([:remove('b')])
   rows.post([:insert('b', "B", :after('a'))])
-  expect rows.collect(9) == [:update(1, "B")]
+  expect rows.collect(9, 0).edits == [:update(1, "B")]
 }
 
 test "a row that's moved back needs no edit" {
   var rows = showing("abc")
   rows.post([:move('a', :last)])
   rows.post([:move('a', :before('b'))])
-  expect rows.collect(9).is_empty() and rows.pending() == 0
+  expect rows.collect(9, 0).edits.is_empty() and rows.pending() == 0
 }
 
 test "a busy row keeps its place in the queue" {
   var rows = showing("ab")
   for id in "aba".chars { rows.post([:update(id, "new")]) }
-  expect rows.collect(0).is_empty()
-  expect rows.collect(1) == [:update(0, "new")]
-  expect rows.collect(1) == [:update(1, "new")]
+  expect rows.collect(0, 0).edits.is_empty()
+  expect rows.collect(1, 0).edits == [:update(0, "new")]
+  expect rows.collect(1, 0).edits == [:update(1, "new")]
 }
 
 test "a row that's still on the screen can't be named once it's removed" {
@@ -69,16 +70,16 @@ test "a row that's still on the screen can't be named once it's removed" {
   expect rows.post([:move('b', :after('a'))]) fails BadChange { index: 0, flaw: :missing_neighbor }
   expect rows.post([:move('b', :after('b'))]) fails BadChange { index: 0, flaw: :beside_itself }
   expect rows.post([:insert('b', "B", :last)]) fails BadChange { index: 0, flaw: :duplicate_row }
-  expect rows.collect(9) == [:remove(0)]
+  expect rows.collect(9, 0).edits == [:remove(0)]
 }
 
 test "rows that come and go need no more memory" {
   var rows = Reconciler<Int, Int>.new()
   for id in 0..1000 {
     rows.post([:insert(id, id, :first)])
-    if id % 2 == 0 { _ = rows.collect(1) }
+    if id % 2 == 0 { _ = rows.collect(1, 0) }
     rows.post([:remove(id)])
-    _ = rows.collect(1)
+    _ = rows.collect(1, 0)
   }
 
   expect rows.rows.size == 1 and rows.numbers.is_empty()
@@ -88,16 +89,16 @@ test "a group that doesn't fit what's left of a frame waits for the next" {
   var rows = showing("abcd")
   rows.post([:update('a', "A")])
   rows.post([:update('b', "B"), :remove('c')])
-  expect rows.collect(2) == [:update(0, "A")]
-  expect rows.collect(2) == [:update(1, "B"), :remove(2)]
+  expect rows.collect(2, 0).edits == [:update(0, "A")]
+  expect rows.collect(2, 0).edits == [:update(1, "B"), :remove(2)]
 }
 
 test "a group that's larger than the budget gets a frame of its own" {
   var rows = showing("abcd")
   rows.post([:remove('a'), :remove('b'), :remove('c')])
   rows.post([:remove('d')])
-  expect rows.collect(0).is_empty()
-  expect rows.collect(2) == [:remove(0), :remove(0), :remove(0)]
+  expect rows.collect(0, 0).edits.is_empty()
+  expect rows.collect(2, 0).edits == [:remove(0), :remove(0), :remove(0)]
 }
 
 test "groups that share a row arrive together, when the oldest is due" {
@@ -106,15 +107,16 @@ test "groups that share a row arrive together, when the oldest is due" {
   rows.post([:update('e', "E")])
   rows.post([:update('c', "C"), :update('d', "D")])
   rows.post([:update('d', "DD"), :update('b', "BB")])
-  expect rows.collect(1) == [:update(0, "A"), :update(1, "BB"), :update(2, "C"), :update(3, "DD")]
-  expect rows.collect(1) == [:update(4, "E")]
+  expect rows.collect(1, 0).edits
+    == [:update(0, "A"), :update(1, "BB"), :update(2, "C"), :update(3, "DD")]
+  expect rows.collect(1, 0).edits == [:update(4, "E")]
 }
 
 test "groups stay together even if the row that they shared never appears" {
   var rows = showing("ab")
   rows.post([:insert('x', "X", :first), :update('a', "A")])
   rows.post([:remove('x'), :update('b', "B")])
-  expect rows.collect(1) == [:update(0, "A"), :update(1, "B")]
+  expect rows.collect(1, 0).edits == [:update(0, "A"), :update(1, "B")]
 }
 
 test "each change in a group sees the ones before it" {
@@ -126,7 +128,7 @@ test "each change in a group sees the ones before it" {
     :insert('x', "XX", :last),
   ])
 
-  expect rows.collect(9) == [:insert(0, "Y"), :insert(2, "XX")]
+  expect rows.collect(9, 0).edits == [:insert(0, "Y"), :insert(2, "XX")]
 }
 
 test "a group with a bad change is rejected whole" {
@@ -146,6 +148,20 @@ test "a group that's empty, or that cancels out, takes up no frame" {
   expect rows.backlog.oldest() is none
 }
 
+test "a batch says how far to scroll, and how much is left" {
+  var rows = showing("abc")
+  for id in "xyz".chars { rows.post([:insert(id, "{id}", :first)]) }
+  expect rows.collect(2, 1)
+    == Batch { edits: [:insert(0, "x"), :insert(0, "y")], scroll_by: 2, pending: 1 }
+}
+
+test "a top row that isn't on the screen is rejected, and no edit is lost" {
+  var rows = showing("ab")
+  rows.post([:insert('x', "X", :last)])
+  expect rows.collect(9, 2) fails BadTop { top: 2, rows: 2 }
+  expect rows.collect(9, 1).edits == [:insert(2, "X")]
+}
+
 test "a referee with plain lists finds no rule broken" (seed: u64) {
   var rng = random.new(seed), rows = Reconciler<Int, Cell>.new(), referee = Referee {}
   ids = [3, 8, 200][rng.below(3)]
@@ -156,9 +172,12 @@ test "a referee with plain lists finds no rule broken" (seed: u64) {
     expect rejection == referee.rejection_of(group)
     if rejection is none { referee.record_post(group) }
 
-    if rng.chance(0.3) { referee.record_frame(rows.collect(rng.below(12))) }
+    if rng.chance(0.3) {
+      top = rng.below(max(referee.screen.size, 1))
+      referee.record_frame(rows.collect(rng.below(12), top), top)
+    }
   }
 
-  referee.record_frame(rows.collect(ids))
+  referee.record_frame(rows.collect(ids, 0), 0)
   expect referee.screen == referee.list
 }
