@@ -11,6 +11,7 @@
 
 import ./backlog { Backlog, BundleId, Ticket }
 import ./changes { BadChange, BadTop, Batch, Change, Edit, Flaw, Place }
+import ./limits { Demand }
 import ./order { Order, Slot, Spot, head, tail }
 import ./scroll { top_after }
 
@@ -35,6 +36,9 @@ pub type Reconciler<Id: Key + Copy + Owned, Value: Owned> {
   backlog: Backlog<Pending<Id, Value>>,
 }
 
+// `oldest` is the first of the bundles that a group would join.
+pub type Survey { pub readonly demand: Demand, oldest: BundleId? }
+
 pub fn Reconciler.new() -> Reconciler<Id, Value> {
   Reconciler {
     numbers: Map(),
@@ -48,35 +52,39 @@ pub fn Reconciler.new() -> Reconciler<Id, Value> {
 // How many distinct rows are waiting to be collected.
 pub fn Reconciler.pending(self) -> Size { @backlog.size }
 
-// Folds in a group of changes, in order, or fails and changes nothing.
-pub fn Reconciler.post(edit self, take group: List<Change<Id, Value>>) fails BadChange {
-  @check(group)
-
-  // Joining the oldest bundle means that no row's turn is ever put off.
-  bundle = @oldest_bundle(group) else @backlog.open()
-  for change in take group { @fold(change, bundle) }
-  @backlog.close_if_empty(bundle)
-}
-
-fn Reconciler.check(self, group: [Change<Id, Value>]) fails BadChange {
+// Checks a group against the wanted list, and works out what posting it would take.
+pub fn Reconciler.survey(self, group: [Change<Id, Value>]) -> Survey fails BadChange {
   // Whether each row that the group has named so far would now be in the list.
   var named = Map<Id, Bool>()
+  var joined = Set<BundleId>(), demand = Demand {}, oldest: BundleId? = none
   for index, change in group {
     flaw = flaw_in(change, id => named.get(id) else (@wanted_slot(id) is not none))
     if flaw is some(found) { fail BadChange { index, flaw: found } }
-    named[change.id()] = change is not :remove(_)
+    if named.put(change.id(), change is not :remove(_)) is not none { continue }
+
+    demand.rows += 1
+    ticket = @ticket_of(change.id()) else {
+      demand.new_rows += 1
+      continue
+    }
+
+    bundle = @backlog.bundle_of(ticket)
+    if not joined.add(bundle) { continue }
+
+    demand.joined_rows += @backlog.size_of(bundle)
+    demand.largest_bundle = max(demand.largest_bundle, @backlog.size_of(bundle))
+    if @backlog.is_older(bundle, oldest else bundle) or oldest is none { oldest = bundle }
   }
+
+  Survey { demand, oldest }
 }
 
-fn Reconciler.oldest_bundle(self, group: [Change<Id, Value>]) -> BundleId? {
-  var oldest: BundleId? = none
-  for change in group {
-    bundle = @backlog.bundle_of(@ticket_of(change.id()) else continue)
-    if oldest is some(other) and @backlog.is_older(other, bundle) { continue }
-    oldest = bundle
-  }
-
-  oldest
+// Folds in a group's changes, in order. Nothing may have changed since the group was surveyed.
+pub fn Reconciler.accept(edit self, take group: List<Change<Id, Value>>, survey: Survey) {
+  // Joining the oldest bundle means that no row's turn is ever put off.
+  bundle = survey.oldest else @backlog.open()
+  for change in take group { @fold(change, bundle) }
+  @backlog.close_if_empty(bundle)
 }
 
 fn flaw_in<Id: Key + Owned, Value: Owned>(

@@ -3,6 +3,11 @@ import ./plain { Cell, Referee }
 
 type Letters = Reconciler<Char, Text>
 
+fn Reconciler.post(edit self, take group: List<Change<Id, Value>>) {
+  survey = @survey(group)
+  @accept(group, survey)
+}
+
 // A reconciler whose screen already shows these rows.
 fn showing(ids: Str) -> Letters {
   var rows = Letters.new()
@@ -146,6 +151,14 @@ test "a group that's empty, or that cancels out, takes up no frame" {
   rows.post([])
   rows.post([:insert('x', "X", :first), :remove('x')])
   expect rows.backlog.oldest() is none
+}
+
+test "a survey counts each row and each bundle once" {
+  var rows = showing("abcdef")
+  rows.post([:update('a', "A"), :update('b', "B"), :update('c', "C")])
+  rows.post([:update('d', "D")])
+  survey = rows.survey([:remove('a'), :remove('b'), :remove('d'), :move('e', :first), :remove('e')])
+  expect survey.demand == Demand { rows: 4, new_rows: 1, joined_rows: 4, largest_bundle: 3 }
 }
 
 test "a batch says how far to scroll, and how much is left" {

@@ -1,0 +1,25 @@
+// Decides whether there's room for a post, or its producer has to wait for a frame.
+
+// `max_pending` is how many distinct rows may wait for a frame. `max_tied` is how many rows may be
+// tied to a single frame by groups that overlap, so set it to the usual budget. One group may
+// exceed either limit by itself, since it could otherwise never be posted.
+pub data Limits { max_pending: Size, max_tied: Size }
+
+// What a group would take, if it were posted now.
+pub data Demand {
+  // The distinct rows that it changes, and how many of those aren't pending yet.
+  rows: Size = 0,
+  new_rows: Size = 0,
+  // The total size of the bundles that it would join together, and the size of the largest.
+  joined_rows: Size = 0,
+  largest_bundle: Size = 0,
+}
+
+pub fn has_room(limits: Limits, pending: Size, demand: Demand) -> Bool {
+  is_within_pending =
+    demand.new_rows == 0 or pending == 0 or pending + demand.new_rows <= limits.max_pending
+
+  // Waiting couldn't make the bundle smaller than the group, and needn't if no frame gets longer.
+  tied = demand.new_rows + demand.joined_rows
+  is_within_pending and tied <= max(limits.max_tied, max(demand.rows, demand.largest_bundle))
+}
