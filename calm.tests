@@ -1,0 +1,127 @@
+locked port Names = Mailbox<Int, Text>
+
+fn names(max_pending: Size, max_tied: Size = 100) -> Mailbox<Int, Text> {
+  Mailbox<Int, Text>.new(Limits { max_pending, max_tied })
+}
+
+fn appending(id: Int) -> Change<Int, Text> { :insert(id, "{id}", :last) }
+
+// Lets the other tasks run until they're all waiting.
+fn let_others_run() { _ = tasks.sleep(1s) }
+
+test "a full mailbox hands a group back, but still folds" with Names = names(2) {
+  post_group(Names, [appending(1), appending(2)])
+  expect Names.try_post([appending(3)]) == :full([appending(3)])
+  expect Names.try_post([:update(1, "one")]) == :posted
+  expect Names.collect(9, 0).edits == [:insert(0, "one"), :insert(1, "2")]
+  expect Names.try_post([appending(3)]) == :posted
+}
+
+test "a producer goes on as each frame makes room" with Names = names(3) {
+  _ = tasks.all(
+    () => {
+      for id in 0..6 { post(Names, appending(id)) }
+    },
+    () => for pending in [3, 3, 2, 0] {
+      let_others_run()
+      expect Names.pending() == pending
+      _ = Names.collect(2, 0)
+    },
+  )
+}
+
+test "a producer goes on when another cancels a pending row" with Names = names(1) {
+  post(Names, appending(1))
+  _ = tasks.all(
+    () => post(Names, appending(2)),
+    () => {
+      let_others_run()
+      post(Names, :remove(1))
+    },
+  )
+
+  expect Names.collect(9, 0).edits == [:insert(0, "2")]
+}
+
+test "small posts can't keep a large group waiting" with Names = names(2) {
+  post_group(Names, [appending(1), appending(2)])
+  _ = tasks.all(
+    () => post_group(Names, [appending(3), appending(4), appending(5)]),
+    () => {
+      let_others_run()
+      post(Names, appending(6))
+    },
+    () => {
+      _ = tasks.sleep(5s)
+      expect Names.collect(2, 0).edits.size == 2
+      expect Names.try_post([appending(7)]) is :full(_)
+      let_others_run()
+      expect Names.collect(2, 0).edits == [:insert(2, "3"), :insert(3, "4"), :insert(4, "5")]
+    },
+  )
+
+  expect Names.collect(2, 0).edits == [:insert(5, "6")]
+}
+
+test "groups that all change one row still fit the budget" with Names = names(100, max_tied: 4) {
+  post(Names, :insert(0, "0 paid", :first))
+  var screen = List<Text>()
+  _ = tasks.all(
+    () => while screen.size < 21 {
+      let_others_run()
+      batch = Names.collect(4, 0)
+      expect batch.edits.size <= 4
+      for next in batch.edits { next.apply_to(edit screen) }
+      expect screen[0] == "{screen.size - 1} paid"
+    },
+    () => for id in 1..=20 { post_group(Names, [appending(id), :update(0, "{id} paid")]) },
+  )
+}
+
+test "a producer that gives up has posted nothing, and leaves the line" with Names = names(1) {
+  post(Names, appending(1))
+  _ = tasks.map_index(2, n => {
+    expect tasks.limit_waits(1s, () => post(Names, appending(n + 2))) fails CancelReason.timed_out
+  })
+
+  expect Names.collect(9, 0).edits == [:insert(0, "1")]
+  expect Names.try_post([appending(2)]) == :posted
+}
+
+test "a change that went stale while it waited is rejected" with Names = names(1) {
+  post(Names, appending(1))
+  _ = tasks.all(
+    () => {
+      expect post(Names, :insert(2, "2", :after(1))) fails BadChange {
+        index: 0,
+        flaw: :missing_neighbor,
+      }
+    },
+    () => {
+      let_others_run()
+      post(Names, :remove(1))
+    },
+  )
+}
+
+test "closing frees every waiting producer, and keeps what was posted" with Names = names(1) {
+  post(Names, appending(1))
+  _ = tasks.all(
+    () => tasks.each_index(3, n => { expect post(Names, appending(n + 2)) fails Closed {} }),
+    () => {
+      let_others_run()
+      Names.close()
+    },
+  )
+
+  expect Names.is_closed()
+  expect Names.try_post([:update(1, "one")]) fails Closed {}
+  expect Names.collect(9, 0).edits == [:insert(0, "1")]
+}
+
+test "failures explain themselves" {
+  bad = BadChange { index: 2, flaw: :missing_row }
+  expect "{bad}" == "change 2 was rejected, because its row isn't in the list"
+  expect "{BadTop { top: 5, rows: 3 }}" == "row 5 can't be on top of a list of 3"
+  expect "{Closed {}}" == "the mailbox is closed"
+}
