@@ -1,0 +1,92 @@
+// Several producers and an interface thread use one mailbox at the same time, in many orders.
+
+import calm { Change, Limits, Mailbox }
+import cores
+import tasks
+
+const producers = 3
+const payments_each = 8
+const budget = 4
+const limits = Limits { max_pending: 5, max_tied: budget }
+
+// Every producer's groups change the status row, so they all get tied to one another.
+type RowId = status | total(Int) | payment(Int, Int)
+
+data Row { id: RowId, amount: Int }
+
+locked port Screen = Mailbox<RowId, Row>
+
+fn inserting(id: RowId, amount: Int, place: calm.Place<RowId>) -> Change<RowId, Row> {
+  :insert(id, Row { id, amount }, place)
+}
+
+fn updating(id: RowId, amount: Int) -> Change<RowId, Row> { :update(id, Row { id, amount }) }
+
+// Posts until the group is taken. If a post that timed out had been taken, the next try would be
+// rejected, and if one that returned hadn't, the final list would be wrong.
+fn post_impatiently(group: [Change<RowId, Row>]) {
+  loop {
+    tasks.limit_waits(20ms, () => calm.post_group(Screen, copy group)) catch tasks.CancelReason(_) {
+      continue
+    }
+
+    return
+  }
+}
+
+// Adds payments below a total, newest first. It takes back every third, and sends the first to the
+// top at the end.
+fn produce(owner: Int) {
+  calm.post(Screen, inserting(:total(owner), 0, :last))
+  var total = 0
+  for n in 1..=payments_each {
+    total += n
+    post_impatiently([
+      inserting(:payment(owner, n), n, :after(:total(owner))),
+      updating(:total(owner), total),
+      updating(:status, owner),
+    ])
+
+    if n % 3 == 0 {
+      total -= n
+      post_impatiently([:remove(:payment(owner, n)), updating(:total(owner), total)])
+    }
+  }
+
+  calm.post(Screen, :move(:payment(owner, 1), :after(:total(owner))))
+  calm.post(Screen, updating(:payment(owner, 1), 1))
+}
+
+fn payments_of(screen: [Row], owner: Int) -> List<Int> {
+  screen.filter(row => row.id is :payment(other, _) and other == owner).map(row => row.amount)
+}
+
+fn draw_frames() {
+  var screen = List<Row>()
+  for _ in 0..200 {
+    _ = tasks.sleep(16ms)
+    expect Screen.pending() <= limits.max_pending
+
+    batch = Screen.collect(budget, 0)
+    expect batch.edits.size <= budget
+    for next in batch.edits { next.apply_to(edit screen) }
+
+    for owner in 0..producers {
+      total = screen.first_where(row => row.id == :total(owner))?.amount else 0
+      expect total == payments_of(screen, owner).sum()
+    }
+  }
+
+  expect screen.size == 1 + producers * 7
+  for owner in 0..producers { expect payments_of(screen, owner) == [1, 8, 7, 5, 4, 2] }
+}
+
+test "every frame adds up, and the last has all that was posted"
+    with Screen = Mailbox<RowId, Row>.new(limits) {
+  calm.post(Screen, inserting(:status, 0, :first))
+  simulate(only: [], () => cores.each(producers + 1, core => if core == producers {
+    draw_frames()
+  } else {
+    produce(core)
+  }))
+}
