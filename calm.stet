@@ -46,12 +46,20 @@ pub port type Mailbox<Id: Key + Copy + Owned, Value: Owned> {
 
 // Returns a mailbox for a screen that has no rows yet.
 pub fn Mailbox.new(limits: Limits) -> Mailbox<Id, Value> uses tasks {
-  Mailbox {
-    rows: Reconciler<Id, Value>.new(),
-    limits,
-    line: Semaphore.new(1),
-    room_freed: Notify.new(),
-  }
+  mailbox_for(Reconciler<Id, Value>.new(), limits)
+}
+
+// Returns a mailbox for a screen that already shows these rows, in this order. It fails with the
+// index of an id that's repeated.
+pub fn Mailbox.showing(ids: [Id], limits: Limits) -> Mailbox<Id, Value> fails BadChange uses tasks {
+  mailbox_for(Reconciler<Id, Value>.showing(ids), limits)
+}
+
+fn mailbox_for<Id: Key + Copy + Owned, Value: Owned>(
+  take rows: Reconciler<Id, Value>,
+  limits: Limits,
+) -> Mailbox<Id, Value> uses tasks {
+  Mailbox { rows, limits, line: Semaphore.new(1), room_freed: Notify.new() }
 }
 
 // Posts one change, as `post_group` does.

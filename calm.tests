@@ -9,6 +9,24 @@ fn appending(id: Int) -> Change<Int, Text> { :insert(id, "{id}", :last) }
 // Lets the other tasks run until they're all waiting.
 fn let_others_run() { _ = tasks.sleep(1s) }
 
+test "rows that are already on the screen need no frame, and can be changed" {
+  limits = Limits { max_pending: 9, max_tied: 9 }
+  expect Mailbox<Int, Text>.showing([7, 8, 7], limits) fails BadChange {
+    index: 2,
+    flaw: :duplicate_row,
+  }
+
+  with Names = Mailbox<Int, Text>.showing([7, 8, 9], limits) {
+    expect Names.pending() == 0
+    post_group(Names, [:move(9, :first), :update(8, "eight"), :remove(7)])
+    expect Names.collect(9, 1) == Batch<Text> {
+      edits: [:move(2, 0, none), :update(2, "eight"), :remove(1)],
+      scroll_by: 0,
+      pending: 0,
+    }
+  }
+}
+
 test "a full mailbox hands a group back, but still folds" with Names = names(2) {
   post_group(Names, [appending(1), appending(2)])
   expect Names.try_post([appending(3)]) == :full([appending(3)])

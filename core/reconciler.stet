@@ -15,8 +15,7 @@ import ./limits { Demand }
 import ./order { Order, Slot, Spot, head, tail }
 import ./scroll { top_after }
 
-// An index into `rows`. Row n owns slots 2n + 2 and 2n + 3, since 0 and 1 are the head and the
-// tail.
+// An index into `rows`.
 type RowNumber = u32
 
 // A row that has no ticket is shown just as it's wanted.
@@ -47,6 +46,22 @@ pub fn Reconciler.new() -> Reconciler<Id, Value> {
     order: Order.new(),
     backlog: Backlog<Pending<Id, Value>>.new(),
   }
+}
+
+// Starts from a screen that already shows these rows, in this order.
+pub fn Reconciler.showing(ids: [Id]) -> Reconciler<Id, Value> fails BadChange {
+  var reconciler = Reconciler<Id, Value>.new()
+  for index, id in ids {
+    if reconciler.numbers.has(id) { fail BadChange { index, flaw: :duplicate_row } }
+
+    number = reconciler.number_or_new(id)
+    slot = first_slot(number)
+    reconciler.order.add(slot, :before(tail))
+    _ = reconciler.order.show(slot)
+    reconciler.rows[number].wanted = slot
+  }
+
+  reconciler
 }
 
 // How many distinct rows are waiting to be collected.
@@ -170,10 +185,13 @@ fn Reconciler.put(edit self, ticket: Ticket, place: Place<Id>) {
   @take_out(ticket)
 
   pending = @backlog.item(ticket)
-  slot = if pending.shown is some(shown) { shown ^ 1 } else { 2 * pending.row + 2 }
+  slot = if pending.shown is some(shown) { shown ^ 1 } else { first_slot(pending.row) }
   @order.add(slot, @spot(place))
   @rows[pending.row].wanted = slot
 }
+
+// A row's other slot differs in the lowest bit. Slots 0 and 1 are the head and the tail.
+fn first_slot(number: RowNumber) -> Slot { 2 * number + 2 }
 
 fn Reconciler.spot(self, place: Place<Id>) -> Spot {
   match place {
