@@ -1,0 +1,104 @@
+// Times posts and collections on a list of the size given as the argument, first on one thread and
+// then while three producers flood the mailbox.
+
+import calm { Change, Limits, Mailbox }
+import clock { FineClock }
+import cores
+import random
+import tasks
+
+const budget = 32
+const limits = Limits { max_pending: 1024, max_tied: budget }
+const producers = 3
+const flooded_frames = 1000
+
+locked port Rows = Mailbox<Int, Int>
+
+data BadUsage {}
+
+BadUsage is Shown {
+  fn text(self) -> Text { "give the number of rows, which has to be at least 1000" }
+}
+
+fn print_times(name: Str, take nanos: List<Int>) {
+  nanos.sort()
+  (median, high, worst) =
+    (nanos[nanos.size / 2], nanos[nanos.size * 99 / 100], nanos[nanos.size - 1])
+  Console.print("{name.pad_end(30)} median {median} ns, 99% {high} ns, worst {worst} ns")
+}
+
+fn timed_collect() -> Int {
+  start = FineClock.nanos()
+  _ = Rows.collect(budget, 0)
+  FineClock.nanos() - start
+}
+
+// Makes `count` posts, and collects everything whenever the mailbox is half full.
+fn time_posts(name: Str, count: Size, group_for: fn(Int) -> List<Change<Int, Int>>) {
+  var posts = List<Int>(), collections = List<Int>()
+  for n in 0..count {
+    group = group_for(n)
+    start = FineClock.nanos()
+    calm.post_group(Rows, group)
+    posts.push(FineClock.nanos() - start)
+
+    if Rows.pending() >= limits.max_pending / 2 or n == count - 1 {
+      while Rows.pending() > 0 { collections.push(timed_collect()) }
+    }
+  }
+
+  print_times("{name}: post", posts)
+  print_times("{name}: collect", collections)
+}
+
+fn random_move(edit rng: random.Rng, size: Size) -> Change<Int, Int> {
+  id = rng.below(size)
+  :move(id, :after((id + rng.between(1, size - 1)) % size))
+}
+
+// Producers change `span` rows as fast as they can. If that's within the limit, they never wait for
+// room, and so compete hardest for the lock.
+fn time_flood(name: Str, span: Size) {
+  cores.each(producers + 1, core => {
+    if core == 0 {
+      print_times("{name}: collect", List.filled_by(flooded_frames, _ => {
+        _ = tasks.sleep(1ms)
+        timed_collect()
+      }))
+
+      Rows.close()
+      return
+    }
+
+    var rng = random.new(u64(core)), posts = 0
+    loop {
+      calm.post(Rows, random_move(edit rng, span)) catch calm.Closed {} { break }
+      posts += 1
+    }
+
+    Console.print("{name}: producer {core} made {posts} posts")
+  })
+}
+
+fn main() {
+  [argument] = Env.args() else fail BadUsage {}
+  size = argument.to_int() else fail BadUsage {}
+  if size < 1000 { fail BadUsage {} }
+
+  var rng = random.new(1)
+  with Rows = Mailbox<Int, Int>.new(limits) {
+    time_posts("insert", size, id => [
+      :insert(id, 0, if id == 0 { :first } else { :after(rng.below(id)) }),
+    ])
+    time_posts("update", 200_000, n => [:update(rng.below(size), n)])
+    time_posts("fold", 200_000, n => [:update(rng.below(100), n)])
+    time_posts("move", 200_000, _ => [random_move(edit rng, size)])
+    time_posts("group of 4", 50_000, n => List.filled_by(4, k => :update((n * 4 + k) % size, n)))
+    time_posts("remove", size, id => [:remove(id)])
+  }
+
+  ids = List.filled_by(size, id => id)
+  for (name, span) in [("folding flood", 500), ("spread flood", size)] {
+    with Rows = Mailbox<Int, Int>.showing(ids, limits) { time_flood(name, span) }
+  }
+}
