@@ -11,6 +11,7 @@
 
 import ./backlog { Backlog, BundleId, Ticket }
 import ./changes { BadChange, BadTop, Batch, Change, Edit, Flaw, Place }
+import ./directory { Directory }
 import ./limits { Demand }
 import ./order { Order, Slot, Spot, head, tail }
 import ./scroll { top_after }
@@ -28,7 +29,7 @@ type Content<Id: Owned, Value: Owned> = unchanged | changed(Value) | removed(Id)
 type Pending<Id: Owned, Value: Owned> { row: RowNumber, shown: Slot?, content: Content<Id, Value> }
 
 pub type Reconciler<Id: Key + Copy + Owned, Value: Owned> {
-  numbers: Map<Id, RowNumber>,
+  numbers: Directory<Id>,
   rows: List<Row>,
   vacant: List<RowNumber>,
   order: Order,
@@ -40,7 +41,7 @@ pub type Survey { pub readonly demand: Demand, oldest: BundleId? }
 
 pub fn Reconciler.new() -> Reconciler<Id, Value> {
   Reconciler {
-    numbers: Map(),
+    numbers: Directory<Id>.new(),
     rows: [],
     vacant: [],
     order: Order.new(),
@@ -52,9 +53,9 @@ pub fn Reconciler.new() -> Reconciler<Id, Value> {
 pub fn Reconciler.showing(ids: [Id]) -> Reconciler<Id, Value> fails BadChange {
   var reconciler = Reconciler<Id, Value>.new()
   for index, id in ids {
-    if reconciler.numbers.has(id) { fail BadChange { index, flaw: :duplicate_row } }
+    if reconciler.numbers.get(id) is not none { fail BadChange { index, flaw: :duplicate_row } }
 
-    number = reconciler.number_or_new(id)
+    number = reconciler.add_row(id)
     slot = first_slot(number)
     reconciler.order.add(slot, :before(tail))
     _ = reconciler.order.show(slot)
@@ -125,17 +126,18 @@ fn Reconciler.ticket_of(self, id: Id) -> Ticket? { @rows[try @numbers.get(id)].t
 fn Reconciler.fold(edit self, take change: Change<Id, Value>, bundle: BundleId) {
   match take change {
     :insert(id, value, place) => {
-      ticket = @touch(@number_or_new(id), bundle)
+      number = @numbers.get(id) else @add_row(id)
+      ticket = @touch(number, bundle)
       @put(ticket, place)
       @backlog.item(ticket).content = :changed(value)
     }
     :update(id, value) => {
-      ticket = @touch(@numbers[id], bundle)
+      ticket = @touch(@number_of(id), bundle)
       @backlog.item(ticket).content = :changed(value)
     }
-    :move(id, place) => @put(@touch(@numbers[id], bundle), place)
+    :move(id, place) => @put(@touch(@number_of(id), bundle), place)
     :remove(id) => {
-      ticket = @touch(@numbers[id], bundle)
+      ticket = @touch(@number_of(id), bundle)
       @take_out(ticket)
       if @backlog.item(ticket).shown is none {
         @forget(id, @backlog.withdraw(ticket).row)
@@ -146,15 +148,22 @@ fn Reconciler.fold(edit self, take change: Change<Id, Value>, bundle: BundleId) 
   }
 }
 
-fn Reconciler.number_or_new(edit self, id: Id) -> RowNumber {
-  @numbers.get_or_insert_by(id, () => @vacant.pop() else {
+fn Reconciler.number_of(self, id: Id) -> RowNumber {
+  @numbers.get(id) else panic("the survey found the row")
+}
+
+fn Reconciler.add_row(edit self, take id: Id) -> RowNumber {
+  number = @vacant.pop() else {
     @rows.push(Row {})
     RowNumber(@rows.size - 1)
-  })
+  }
+
+  @numbers.add(id, number)
+  number
 }
 
 fn Reconciler.forget(edit self, id: Id, number: RowNumber) {
-  @numbers.swap_remove(id)
+  @numbers.remove(id)
   @rows[number] = Row {}
   @vacant.push(number)
 }

@@ -87,7 +87,8 @@ test "rows that come and go need no more memory" {
     _ = rows.collect(1, 0)
   }
 
-  expect rows.rows.size == 1 and rows.numbers.is_empty()
+  expect rows.rows.size == 1
+  for id in 0..1000 { expect rows.numbers.get(id) is none }
 }
 
 test "a group that doesn't fit what's left of a frame waits for the next" {
