@@ -107,6 +107,20 @@ pub fn Order.hide(edit self, slot: Slot) -> Size {
   @set_shown(slot, false)
 }
 
+// How many shown slots come before this one.
+pub fn Order.position(self, slot: Slot) -> Size {
+  var child = @leaf_of[slot]
+  leaf = @leaves.nodes[child]
+  var position = leaf.shown_before(index_of(leaf.slots, slot)), node = leaf.parent
+  while node != no_parent {
+    branch = @branches.nodes[node]
+    position += branch.shown_before(index_of(branch.children, child))
+    (child, node) = (node, branch.parent)
+  }
+
+  position
+}
+
 // One climb both corrects the counts and adds up those to the left of the slot.
 fn Order.set_shown(edit self, slot: Slot, is_shown: Bool) -> Size {
   var child = @leaf_of[slot]
@@ -114,12 +128,12 @@ fn Order.set_shown(edit self, slot: Slot, is_shown: Bool) -> Size {
   bit = index_of(leaf.slots, slot)
   leaf.shown ^= u32(1) << bit
 
-  var position = Int((leaf.shown & bits_below(bit)).count_ones()), node = leaf.parent
+  var position = leaf.shown_before(bit), node = leaf.parent
   while node != no_parent {
     edit branch = @branches.nodes[node]
     at = index_of(branch.children, child)
     if is_shown { branch.counts[at] += 1 } else { branch.counts[at] -= 1 }
-    position += branch.counts[..at].sum()
+    position += branch.shown_before(at)
     (child, node) = (node, branch.parent)
   }
 
@@ -189,6 +203,20 @@ fn Order.remove_child(edit self, parent: Node, empty: Node) {
   }
 }
 
+fn Leaf.shown_before(self, at: Size) -> Int { (@shown & bits_below(at)).count_ones() }
+
+// This reads every count, so that it's a few vector instructions with no branch to mispredict. The
+// sum can't wrap, because each shown slot has a different u32 for its number.
+fn Branch.shown_before(self, at: Size) -> Int {
+  end = i32(at)
+  var sum: u32 = 0
+  for k in 0..width {
+    sum +%= if i32(k) < end { @counts[k] } else { 0 }
+  }
+
+  sum
+}
+
 // Adds the new half of a child that was split, which took `count` of its shown slots.
 fn Branch.add_sibling(edit self, child: Node, sibling: Node, count: u32) {
   at = index_of(@children, child)
@@ -214,9 +242,17 @@ fn Pool.add(edit self, node: T) -> Node {
   Node(@nodes.size - 1)
 }
 
-// The unused end of a node may have stale copies of an item, so this has to find the first.
+// Comparing every item is faster than stopping at a match, which is a branch that can't be
+// predicted. The unused end of a node may have stale copies of an item, so the first match is the
+// one to use.
 fn index_of(items: [u32; width], item: u32) -> Size {
-  items.find(item) else panic("a slot or a node is listed by its parent")
+  var matches: u32 = 0
+  for k in 0..width {
+    matches |= if items[k] == item { u32(1) << k } else { 0 }
+  }
+
+  if matches == 0 { panic("a slot or a node is listed by its parent") }
+  matches.trailing_zeros()
 }
 
 fn insert_at(edit items: [u32; width], size: Int, at: Int, item: u32) {

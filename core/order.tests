@@ -13,6 +13,7 @@ fn Pair.add(edit self, slot: Slot, at: Int, is_after: Bool) {
 fn Pair.toggle(edit self, at: Int) {
   position = if @shown[at] == 1 { @order.hide(@slots[at]) } else { @order.show(@slots[at]) }
   expect position == @shown[..at].count(flag => flag == 1)
+  expect position == @order.position(@slots[at])
   @shown[at] ^= 1
 }
 

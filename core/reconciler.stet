@@ -76,7 +76,12 @@ pub fn Reconciler.survey(self, group: [Change<Id, Value>]) -> Survey fails BadCh
   for index, change in group {
     flaw = flaw_in(change, id => named.get(id) else (@wanted_slot(id) is not none))
     if flaw is some(found) { fail BadChange { index, flaw: found } }
-    if named.put(change.id(), change is not :remove(_)) is not none { continue }
+
+    // Nothing is recorded for the last change, so a group of one allocates nothing.
+    is_last = index == group.size - 1
+    is_repeat = named.has(change.id())
+    if not is_last { named[change.id()] = change is not :remove(_) }
+    if is_repeat { continue }
 
     demand.rows += 1
     ticket = @ticket_of(change.id()) else {
@@ -85,11 +90,13 @@ pub fn Reconciler.survey(self, group: [Change<Id, Value>]) -> Survey fails BadCh
     }
 
     bundle = @backlog.bundle_of(ticket)
-    if not joined.add(bundle) { continue }
+    if joined.has(bundle) { continue }
+    if not is_last { joined.add(bundle) }
 
     demand.joined_rows += @backlog.size_of(bundle)
     demand.largest_bundle = max(demand.largest_bundle, @backlog.size_of(bundle))
-    if @backlog.is_older(bundle, oldest else bundle) or oldest is none { oldest = bundle }
+    if oldest is some(other) and @backlog.is_older(other, bundle) { continue }
+    oldest = bundle
   }
 
   Survey { demand, oldest }
@@ -225,6 +232,7 @@ pub fn Reconciler.collect(edit self, budget: Size, top: Size) -> Batch<Value> fa
 // the whole budget is settled by itself, or it would never leave.
 fn Reconciler.settle_oldest(edit self, budget: Size) -> List<Edit<Value>> {
   var edits = List<Edit<Value>>(), settled = 0
+  edits.reserve(min(budget, @pending()))
   while settled < budget and @backlog.oldest() is some(bundle) {
     size = @backlog.size_of(bundle)
     if settled > 0 and size > budget - settled { break }
@@ -246,13 +254,19 @@ fn Reconciler.settle(edit self, take pending: Pending<Id, Value>) -> Edit<Value>
   wanted = @rows[row].wanted
   @rows[row].ticket = none
 
-  var from: Size? = none
-  if shown is some(slot) {
-    from = @order.hide(slot)
-    if wanted != slot { @order.remove(slot) }
+  var from: Size? = none, to: Size? = none
+  if shown is some(slot) and wanted == slot {
+    from = @order.position(slot)
+    to = from
+  } else {
+    if shown is some(slot) {
+      from = @order.hide(slot)
+      @order.remove(slot)
+    }
+
+    if wanted is some(slot) { to = @order.show(slot) }
   }
 
-  to = wanted.map(slot => @order.show(slot))
   match take (from, to, content) {
     (none, some(at), :changed(value)) => :insert(at, value)
     (some(at), none, :removed(id)) => {
