@@ -14,3 +14,14 @@
 5. A frame gets no more than its budget, unless a single group, or groups that share rows, need more.
 6. The row at the top of the screen stays there, unless it's itself moved or removed.
 7. A producer waits while too many distinct rows are pending, and gets its turn as long as frames are collected.
+
+## Other rules that a user would notice
+- Rows appear in the order in which they first became pending, and a group that shares a row with an earlier one appears with it. So a change can appear before another that was posted earlier, unless they're in one group.
+- A row that's removed and inserted again before it's collected stays on the screen, as an update or a move.
+- A row that's moved back to where it's shown gets no edit, but still counts against the budget. So a batch can be empty while rows are pending. Batches aren't the shortest possible: moving every row to the end in turn gives a move for each.
+- A batch stops at the first group that doesn't fit, and doesn't fill up with later rows. A budget of 0 collects nothing.
+- A group that's larger than `max_pending` waits until nothing is pending, and is then taken whole.
+- While a producer is waiting, no other post may add a pending row, so `try_post` can answer `:full` below the limit.
+- A post that waited is checked against the list as it is when its turn comes.
+- If the top row is moved or removed, the screen doesn't follow it. A row that replaces it takes its place, and otherwise the rows below slide up.
+- A `top` that's past the last row fails with `BadTop`, and nothing is collected.
