@@ -69,7 +69,7 @@ A post takes constant time on average, and a collection takes logarithmic time f
 | Collecting a batch | 1 to 4 µs | 2 to 8 µs |
 | Collecting while three threads post flat out | 80 µs, and 2 ms at worst | 50 µs, and 2 ms at worst |
 
-Posts and collections share one lock, so a frame can be held up by a very large group, or by a post that enlarges the mailbox's tables. That took up to 3 ms at a million rows. The mailbox keeps under 100 bytes for each row, holds values only while they're pending, and doesn't give memory back until it's dropped.
+Posts and collections share one lock, so a frame can be held up by a very large group, or by a post that enlarges the mailbox's tables. At a million rows, that took up to 3 ms, and the whole benchmark used about 100 MB. The mailbox keeps every row's id, but holds a value only while it's pending. Its tables don't shrink until it's dropped.
 
 ## What's proved, and what's tested
 **Proved,** of the function that works out the scroll adjustment, given a batch's edits and the list's size: the new top is a row of the list (or 0), and a top row that no edit moves or removes stays on top. That it's given the right edits and size is only tested.
