@@ -169,6 +169,40 @@ test "a batch says how far to scroll, and how much is left" {
     == Batch { edits: [:insert(0, "x"), :insert(0, "y")], scroll_by: 2, pending: 1 }
 }
 
+// The group that replaces a hold with its payment, whose id is the same letter in upper case.
+fn settling(hold: Char, is_payment_first: Bool = false) -> List<Change<Char, Text>> {
+  payment = hold.upper_ascii()
+  place: Place<Char> = if is_payment_first { :before(hold) } else { :after(hold) }
+  [:insert(payment, "{payment}", place), :remove(hold)]
+}
+
+// The screen and the scroll adjustment, once these groups have reached "abcdefgh" in one frame.
+fn frame_after(top: Char, take groups: List<List<Change<Char, Text>>>) -> (Text, Int) {
+  ids = "abcdefgh"
+  var rows = showing(ids), screen = ids.chars.map(id => "{id}")
+  for group in take groups { rows.post(group) }
+
+  batch = rows.collect(16, ids.char_list().find(top) else panic("the top is one of the rows"))
+  for next in batch.edits { next.apply_to(edit screen) }
+  (screen.join(""), batch.scroll_by)
+}
+
+test "the screen doesn't move when neighboring payments settle in one frame" {
+  (first, second) = each(('d', 'e'), ('e', 'd'))
+  is_payment_first = each(false, true)
+  groups = [first, second].map(hold => settling(hold, is_payment_first))
+  expect frame_after('e', copy groups) == ("abcDEfgh", 0)
+}
+
+test frame_after {
+  'e', [[:insert('n', "n", :after('d'))], settling('e')]                  => ("abcdnEfgh", 1)
+  'e', [[:remove('e')], [:remove('f')], [:insert('n', "n", :after('d'))]] => ("abcdngh", 0)
+  'e', [[:remove('d')], [:remove('e')]]                                   => ("abcfgh", -1)
+  'g', [settling('f'), settling('g'), settling('h')]                      => ("abcdeFGH", 0)
+  'g', [[:remove('f')], [:remove('g')], [:remove('h')]]                   => ("abcde", -2)
+  'e', [settling('d'), settling('f'), [:move('e', :last)]]                => ("abcDFghe", -1)
+}
+
 test "a top row that isn't on the screen is rejected, and no edit is lost" {
   var rows = showing("ab")
   rows.post([:insert('x', "X", :last)])
