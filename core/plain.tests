@@ -44,6 +44,7 @@ pub fn Referee.record_frame(edit self, batch: Batch<Cell>, top: Int) {
   // The rows above the top, and the rest, for as long as they're neither moved nor removed.
   var above = @screen[..top].map(cell => cell.id), below = @screen[top..].map(cell => cell.id)
   top_id = copy below.first()
+  old_screen = copy @screen
 
   var edited = Set<Int>()
   for next in batch.edits {
@@ -76,8 +77,29 @@ pub fn Referee.record_frame(edit self, batch: Batch<Cell>, top: Int) {
     expect @screen[new_top..].all(cell => not above.has(cell.id))
   }
 
+  expect new_top == expected_top(old_screen, @screen, top, above, below)
+
   @unseen.retain(ids => not ids.has_any(edited))
 }
+
+// The scroll rule, as README.md words it. `above` and `below` are the ids of the rows that stayed,
+// on either side of the old top.
+fn expected_top(before: [Cell], after: [Cell], top: Int, above: [Int], below: [Int]) -> Int {
+  if below.first() is some(id) {
+    start = max(place_of(after, id) - (place_of(before, id) - top), 0)
+    last_in_view = above.last_where(other => place_of(after, other) >= start) else return start
+    return place_of(after, last_in_view) + 1
+  }
+
+  start = match above.last() {
+    some(id) => place_of(after, id) + (top - place_of(before, id))
+    none => top
+  }
+
+  if after.is_empty() { 0 } else { min(start, after.size - 1) }
+}
+
+fn place_of(list: [Cell], id: Int) -> Int { position_of(list, id) else panic("the row stayed") }
 
 // Half of the groups have one change, and the others up to five.
 pub fn Referee.draw_group(edit self, edit rng: random.Rng, ids: Int) -> List<CellChange> {

@@ -229,3 +229,16 @@ test "a referee with plain lists finds no rule broken" (seed: u64) {
   referee.record_frame(rows.collect(ids, 0), 0)
   expect referee.screen == referee.list
 }
+
+test "replacing any rows one for one, in any order, never moves the screen" (seed: u64) {
+  var rng = random.new(seed), ids = List.filled_by(rng.between(1, 40), id => id)
+  var rows = Reconciler<Int, Int>.showing(ids)
+  rng.shuffle(edit ids)
+  for id in ids[..rng.between(1, ids.size)] {
+    place: Place<Int> = if rng.chance(0.5) { :before(id) } else { :after(id) }
+    rows.post([:insert(id + ids.size, 0, place), :remove(id)])
+  }
+
+  top = rng.below(ids.size)
+  while rows.pending() > 0 { expect rows.collect(rng.between(1, 80), top).scroll_by == 0 }
+}
