@@ -12,7 +12,11 @@
 3. A row that's inserted and removed before it's collected never appears.
 4. Changes that were posted as one group appear in the same frame.
 5. A frame gets no more than its budget, unless a single group, or groups that share rows, need more.
-6. The row at the top of the screen stays there, unless it's itself moved or removed.
+6. One rule gives the scroll adjustment. A row *stays* if it was on the list before the batch, and no edit in the batch moves or removes it.
+   - The first row that stays, at or below the old top, keeps its distance from the top of the screen. If that would bring into view a row that stays and was above the old top, the screen starts just after the last such row instead. It never starts before the first row.
+   - If no row stays at or below the old top, the top keeps its distance from the nearest row above it that stays, or else from the start of the list. It goes no further than the last row, and is 0 in an empty list.
+
+   So the adjustment depends only on the old top, the lists before and after, and which rows stayed. When rows are only replaced one for one, each in its own place, the screen doesn't move. A top row that stays is still on top.
 7. A producer waits while too many distinct rows are pending, and gets its turn as long as frames are collected.
 
 ## Other rules that a user would notice
@@ -23,5 +27,4 @@
 - A group that's larger than `max_pending` waits until nothing is pending, and is then taken whole.
 - While a producer is waiting, no other post may add a pending row, so `try_post` can answer `:full` below the limit.
 - A post that waited is checked against the list as it is when its turn comes.
-- If the top row is moved or removed, the screen doesn't follow it. A row that replaces it takes its place, and otherwise the rows below slide up.
 - A `top` that's past the last row fails with `BadTop`, and nothing is collected.

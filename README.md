@@ -57,6 +57,9 @@ demo/main.stet is a payment history that three threads flood with 18,000 changes
 - **A change** is `:insert(id, value, place)`, `:update(id, value)`, `:move(id, place)` or `:remove(id)`. A place is `:first`, `:last`, `:before(id)` or `:after(id)`, in the list as posted so far. A change that makes no sense there, such as a second insert of an id, fails with `BadChange`, and nothing in its group is posted.
 - **An edit** is `:insert(at, value)`, `:update(at, value)`, `:move(from, to, value?)` or `:remove(at)`. A move has a value if the row was also updated. Apply every edit, in order, and don't change the screen's list in any other way.
 - **Scrolling.** `top` is the position of the first visible row, or 0 in an empty list. Add `scroll_by` to it, and keep your pixel offset within that row. To have new rows come into view for someone who's at the very top, skip the adjustment when `top` is 0.
+- **Where the screen starts.** A row *stays* if it was on the list before the batch, and no edit in the batch moves or removes it.
+  - The first row that stays, at or below the old top, keeps its distance from the top of the screen. If that would bring into view a row that stays and was above the old top, the screen starts just after the last such row instead. It never starts before the first row.
+  - If no row stays at or below the old top, the top keeps its distance from the nearest row above it that stays, or else from the start of the list. It goes no further than the last row, and is 0 in an empty list.
 - **`max_pending`** is how many distinct rows may wait. A single change to a row that's already pending never waits.
 - **`max_tied`** is how many rows may be tied to one frame by groups that share a row, such as a balance. Set it to your budget. Then only a group that's itself larger than the budget can exceed it, and it gets a frame of its own.
 
@@ -72,10 +75,10 @@ A post takes constant time on average, and a collection takes logarithmic time f
 Posts and collections share one lock, so a frame can be held up by a very large group, or by a post that enlarges the mailbox's tables. At a million rows, that took up to 3 ms, and the whole benchmark used about 100 MB. The mailbox keeps every row's id, but holds a value only while it's pending. Its tables don't shrink until it's dropped.
 
 ## What's proved, and what's tested
-**Proved,** of the function that works out the scroll adjustment, given a batch's edits and the list's size: the new top is a row of the list (or 0), and a top row that no edit moves or removes stays on top. That it's given the right edits and size is only tested.
+**Proved,** of the function that works out the scroll adjustment, given a batch's edits and the list's size: the new top is a row of the list (or 0), and a top row that stays is still on top. If no row has more than one edit, the screen starts just where the rule above says, whatever the order of the edits, and it doesn't move if every row that stays is where it was, as when rows are replaced one for one. That it's given the right edits and size, with one edit at most for each row, is only tested.
 
 **Tested,** and not proved:
-- Against plain lists, on random posts and frames: the screen ends up as described, every position is valid, a row that's inserted and removed never appears, groups stay together, the screen never jumps past a row that stayed, and the limits and the budget hold.
+- Against plain lists, on random posts and frames: the screen ends up as described, every position is valid, a row that's inserted and removed never appears, groups stay together, the screen starts where the rule says and never jumps past a row that stayed, and the limits and the budget hold.
 - By simulated races and examples: producers wait, take turns, time out without posting, and are freed by `close`.
 - On real threads, with 120,000 rows (test/real_threads.stet).
 

@@ -1,17 +1,23 @@
 // Works out which row belongs at the top of the screen once a batch has been applied.
+//
+// A row is named here by the position that it had before the batch, and it stays if no edit moves
+// or removes it. So row -1 and the row just past the end always stay, and stand for the two ends of
+// the list.
+
+part proofs/scroll
 
 import ./changes { Edit }
 
 // Returns the new position for the top of the screen, given the old one and the list's new size.
 //
-// The top row stays on top. If it's moved or removed, the next row takes over as the anchor. That
-// one holds its place on the screen if new rows fill the gap above it, and otherwise slides up.
+// The first row that stays, at or below the old top, keeps its distance from the top of the screen,
+// as far as it can without showing a row that stays above the old top. If there's no such row, the
+// top keeps its distance from the nearest one above, but goes no further than the last row.
 pub fn top_after<Value: Owned>(edits: [Edit<Value>], top: Size, size: Size) -> Size {
   claim result < size or result == 0
   claim if position_after(edits, top) is some(position) and position < size { result == position }
 
   // The nearest rows that stay decide where the screen starts, whatever the order of the edits.
-  // Row -1 and the row just past the end always stay, and stand for the two ends of the list.
   claim every above: Int, below: Int {
     if takes_only_old_rows(edits)
         and above < top <= below
@@ -33,31 +39,78 @@ pub fn top_after<Value: Owned>(edits: [Edit<Value>], top: Size, size: Size) -> S
     result == top
   }
 
-  // The rows from `gap` up to `anchor` have all arrived in this batch.
-  var gap: Int = top, anchor: Int = top, anchors_lost = 0
-  for index, next in edits {
-    invariant 0 <= gap <= anchor and anchors_lost >= 0
-    invariant if position_after(edits[..index], top) is some(position) {
-      anchor == position and anchors_lost == 0
-    }
+  old_top = follow(edits, top)
+  if old_top.stays and old_top.position < size { return old_top.position }
 
-    if next is :remove(at) | :move(at, _, _) {
-      if at < gap { gap -= 1 }
-      if at < anchor { anchor -= 1 } else if at == anchor { anchors_lost += 1 }
-    }
-
-    if next is :insert(at, _) | :move(_, at, _) {
-      if at < gap { gap += 1 }
-      if at <= anchor { anchor += 1 }
-    }
+  above = staying_row(edits, old_top.rank - 1)
+  below = staying_row(edits, old_top.rank)
+  new_above = follow(edits, above).position
+  new_below = follow(edits, below).position
+  new_top = if new_below < size {
+    max(new_below - (below - top), new_above + 1)
+  } else {
+    new_above + (top - above)
   }
 
-  // With no row left to hold on to, the screen starts where the lost rows did, or at the last row.
-  if anchor < size { max(anchor - anchors_lost, gap) } else { min(gap, max(size - 1, 0)) }
+  min(new_top, max(size - 1, 0))
+}
+
+// What a batch does to a row. `position` is where it ends up if it stays, and `rank` is how many of
+// the rows above it stay.
+type Fate { stays: Bool, position: Int, rank: Int }
+
+fn follow<Value: Owned>(edits: [Edit<Value>], row: Int) -> Fate {
+  claim position_after(edits, row) == if result.stays { some(result.position) } else { none }
+  claim if takes_only_old_rows(edits) { result.rank == rank_of(edits, row) }
+
+  var stays = true, position = row, rank = row
+  for index, next in edits {
+    invariant position_after(edits[..index], row) == if stays { some(position) } else { none }
+    invariant every other: Int {
+      if position_after(edits[..index], other) is some(at) { (other < row) == (at < position) }
+    }
+
+    invariant if takes_only_old_rows(edits) { rank == rank_of(edits[..index], row) }
+
+    proof rank_step(edits[..index + 1], row)
+    if next is :remove(at) | :move(at, _, _) {
+      if at == position { stays = false }
+      if at < position {
+        position -= 1
+        rank -= 1
+      }
+    }
+
+    if next is :insert(at, _) | :move(_, at, _) and at <= position { position += 1 }
+  }
+
+  Fate { stays, position, rank }
+}
+
+// Finds the row that stays and has this rank. It's a binary search, because following one row after
+// another would take quadratic time when a long run of them leaves.
+fn staying_row<Value: Owned>(edits: [Edit<Value>], rank: Int) -> Int {
+  claim if takes_only_old_rows(edits) {
+    rank_of(edits, result) == rank and position_after(edits, result) is not none
+  }
+
+  // Each edit takes away one row at most.
+  var low = rank, high = rank + edits.size + 1
+  proof rank_bound(edits, high)
+  while high - low > 1 {
+    invariant if takes_only_old_rows(edits) { rank_of(edits, low) <= rank < rank_of(edits, high) }
+
+    middle = low + (high - low) / 2
+    if follow(edits, middle).rank <= rank { low = middle } else { high = middle }
+  }
+
+  low
 }
 
 // Where the edits leave a row, or none if one of them moves or removes it.
 spec fn position_after<Value: Owned>(edits: [Edit<Value>], start: Int) -> Int? {
+  claim if start < 0 { result == some(start) }
+
   last = edits.last() else return start
   position = try position_after(edits[..edits.size - 1], start)
   match last {
@@ -86,4 +139,12 @@ spec fn takes_only_old_rows<Value: Owned>(edits: [Edit<Value>]) -> Bool {
       any row: Int { position_after(edits[..index], row) == some(at) }
     }
   }
+}
+
+// How many of the rows above this one stay. It's -1 for the start of the list.
+spec fn rank_of<Value: Owned>(edits: [Edit<Value>], row: Int) -> Int {
+  claim result <= row
+
+  if row <= 0 { return row }
+  rank_of(edits, row - 1) + if position_after(edits, row - 1) is none { 0 } else { 1 }
 }

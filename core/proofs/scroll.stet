@@ -1,0 +1,40 @@
+// Lemmas about the rows that stay.
+
+part of scroll
+
+proof fn keeps_order<Value: Owned>(edits: [Edit<Value>]) {
+  claim every row: Int, other: Int {
+    if position_after(edits, row) is some(a) and position_after(edits, other) is some(b) {
+      (row < other) == (a < b)
+    }
+  }
+
+  if edits.size > 0 { keeps_order(edits[..edits.size - 1]) }
+}
+
+// The last edit lowers a row's rank only if it takes away a row above it.
+proof fn rank_step<Value: Owned>(edits: [Edit<Value>], row: Int) {
+  require edits.size > 0
+
+  spec earlier = edits[..edits.size - 1]
+
+  claim rank_of(edits, row)
+    == rank_of(earlier, row) - Int(any other in 0..row {
+      position_after(earlier, other) is not none and position_after(edits, other) is none
+    })
+
+  keeps_order(earlier)
+  if row > 0 { rank_step(edits, row - 1) }
+}
+
+proof fn rank_bound<Value: Owned>(edits: [Edit<Value>], row: Int) {
+  claim rank_of(edits, row) >= row - edits.size
+  decreases edits.size + max(row, 0)
+
+  if edits.size > 0 {
+    rank_step(edits, row)
+    rank_bound(edits[..edits.size - 1], row)
+  } else if row > 0 {
+    rank_bound(edits, row - 1)
+  }
+}
