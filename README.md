@@ -70,9 +70,10 @@ A post takes constant time on average, and a collection takes logarithmic time f
 |-|-|-|
 | Posting a change | 0.07 to 0.16 µs | 0.06 to 0.9 µs |
 | Collecting a batch | 1 to 4 µs | 2 to 8 µs |
+| Collecting one group that replaces half of the rows, around the top | 1.5 ms | 200 ms |
 | Collecting while three threads post flat out | 80 µs, and 2 ms at worst | 50 µs, and 2 ms at worst |
 
-Posts and collections share one lock, so a frame can be held up by a very large group, or by a post that enlarges the mailbox's tables. At a million rows, that took up to 3 ms, and the whole benchmark used about 100 MB. The mailbox keeps every row's id, but holds a value only while it's pending. Its tables don't shrink until it's dropped.
+Posts and collections share one lock, so a frame can be held up by a very large group, or by a post that enlarges the mailbox's tables. At a million rows, such a post took up to 3 ms, and the benchmark used about 100 MB, or 240 MB with its largest group. The mailbox keeps every row's id, but holds a value only while it's pending. Its tables don't shrink until it's dropped.
 
 ## What's proved, and what's tested
 **Proved,** of the function that works out the scroll adjustment, given a batch's edits and the list's size: the new top is a row of the list (or 0), and a top row that stays is still on top. If no row has more than one edit, the screen starts just where the rule above says, whatever the order of the edits, and it doesn't move if every row that stays is where it was, as when rows are replaced one for one. That it's given the right edits and size, with one edit at most for each row, is only tested.
@@ -81,5 +82,6 @@ Posts and collections share one lock, so a frame can be held up by a very large 
 - Against plain lists, on random posts and frames: the screen ends up as described, every position is valid, a row that's inserted and removed never appears, groups stay together, the screen starts where the rule says and never jumps past a row that stayed, and the limits and the budget hold.
 - By simulated races and examples: producers wait, take turns, time out without posting, and are freed by `close`.
 - On real threads, with 120,000 rows (test/real_threads.stet).
+- With one group of a million changes, whose collection has to be brief (test/large_group.stet).
 
 **Checked at run time:** indexes and arithmetic inside the package. A failure there would end the process, as would a list of about two billion rows.

@@ -27,9 +27,9 @@ fn print_times(name: Str, take nanos: List<Int>) {
   Console.print("{name.pad_end(30)} median {median} ns, 99% {high} ns, worst {worst} ns")
 }
 
-fn timed_collect() -> Int {
+fn timed_collect(top: Size = 0) -> Int {
   start = FineClock.nanos()
-  _ = Rows.collect(budget, 0)
+  _ = Rows.collect(budget, top)
   FineClock.nanos() - start
 }
 
@@ -49,6 +49,24 @@ fn time_posts(name: Str, count: Size, group_for: fn(Int) -> List<Change<Int, Int
 
   print_times("{name}: post", posts)
   print_times("{name}: collect", collections)
+}
+
+// Replaces a run of rows around the top of the screen in one group, `count` times over.
+fn time_replacing(ids: [Int], run: Size, count: Size) {
+  top = ids.size / 2
+  var shown = copy ids[top - run / 2..][..run]
+  with Rows = Mailbox<Int, Int>.showing(ids, limits) {
+    print_times("replace {run}: collect", List.filled_by(count, _ => {
+      var group = List<Change<Int, Int>>()
+      for edit id in shown {
+        group.extend([:insert(id + ids.size, 0, :after(id)), :remove(id)])
+        id += ids.size
+      }
+
+      calm.post_group(Rows, group)
+      timed_collect(top)
+    }))
+  }
 }
 
 fn random_move(edit rng: random.Rng, size: Size) -> Change<Int, Int> {
@@ -98,6 +116,8 @@ fn main() {
   }
 
   ids = List.filled_by(size, id => id)
+  time_replacing(ids, budget / 2, 10_000)
+  time_replacing(ids, size / 2, 5)
   for (name, span) in [("folding flood", 500), ("spread flood", size)] {
     with Rows = Mailbox<Int, Int>.showing(ids, limits) { time_flood(name, span) }
   }
