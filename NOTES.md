@@ -1,10 +1,7 @@
 # Notes
 
 ## Open questions about the spec
-- **What wins when a group is larger than a frame's budget?** The group does. It arrives whole, in a batch that holds nothing else, and isn't refused.
-- **What if groups keep sharing a row,** as when each payment also updates a balance? Folding that row ties the groups to one frame, and the chain could grow to any size. So a producer also waits when its group would tie more than `max_tied` rows together.
-- **What is a budget measured in?** Rows, each of which costs at most one edit. The package has no clock, and the caller knows what an edit costs to draw.
-- **What is the scroll adjustment measured in?** Rows. The caller keeps its own pixel offset within the top row, so rows may differ in height.
+None.
 
 ## Rules that must always hold
 1. Once every batch is applied, the screen shows exactly the list that the producers described.
@@ -20,6 +17,9 @@
 7. A producer waits while too many distinct rows are pending, and gets its turn as long as frames are collected.
 
 ## Other rules that a user would notice
+- A group that's larger than a frame's budget isn't refused. It arrives whole, in a batch that holds nothing else.
+- Groups that share a pending row are tied to one frame, so a producer also waits when its group would tie more than `max_tied` rows together.
+- A budget counts rows, each of which costs at most one edit, and not time. The scroll adjustment counts rows too, and not pixels, so rows may differ in height.
 - Rows appear in the order in which they first became pending, and a group that shares a row with an earlier one appears with it. So a change can appear before another that was posted earlier, unless they're in one group.
 - A row that's removed and inserted again before it's collected stays on the screen, as an update or a move.
 - A row that's moved back to where it's shown gets no edit, but still counts against the budget. So a batch can be empty while rows are pending. Batches aren't the shortest possible: moving every row to the end in turn gives a move for each.
