@@ -1,5 +1,7 @@
 import random
-import ./plain { Cell, Referee }
+import ./limits { Limits, has_room }
+import ./model { Model }
+import ./plain { Cell, CellChange, Referee }
 
 type Letters = Reconciler<Char, Text>
 
@@ -241,4 +243,81 @@ test "replacing any rows one for one, in any order, never moves the screen" (see
 
   top = rng.below(ids.size)
   while rows.pending() > 0 { expect rows.collect(rng.between(1, 80), top).scroll_by == 0 }
+}
+
+// A reconciler and its plain version, which are given the same calls and have to answer alike.
+type Twins { rows: Reconciler<Int, Cell>, model: Model<Cell>, limits: Limits }
+
+fn Twins.showing(ids: [Int], limits: Limits) -> Twins {
+  Twins { rows: Reconciler<Int, Cell>.showing(ids), model: Model<Cell>.showing(ids), limits }
+}
+
+// Returns whether there was room for the group.
+fn Twins.offer(edit self, take group: List<CellChange>) -> Bool {
+  survey = @rows.survey(group)
+  expect survey.demand == @model.demand_of(group)
+  if not has_room(@limits, @rows.pending(), survey.demand) { return false }
+
+  @model.post(group)
+  @rows.accept(group, survey)
+  expect @rows.pending() == @model.pending()
+  true
+}
+
+fn Twins.collect(edit self, budget: Size) {
+  batch = @rows.collect(budget, 0)
+  expect batch.edits == @model.collect(budget)
+  expect batch.pending == @model.pending()
+}
+
+test "it gives the same demands and batches as its plain version" (seed: u64) {
+  var rng = random.new(seed)
+  id_count = [3, 8, 40, 300][rng.below(4)]
+  frame_chance = [0.003, 0.05, 0.4][rng.below(3)]
+  ids = List.filled_by(rng.below(id_count), id => id)
+  limits = Limits { max_pending: [5, 1000][rng.below(2)], max_tied: [3, 12, 1000][rng.below(3)] }
+
+  var twins = Twins.showing(ids, limits)
+  var referee = Referee { list: ids.map(id => Cell { id, version: 0 }) }
+  for _ in 0..400 {
+    group = referee.draw_group(edit rng, id_count)
+    was_posted = twins.offer(group) catch bad {
+      expect referee.rejection_of(group) == bad
+      false
+    }
+
+    if was_posted {
+      referee.record_post(group)
+      referee.unseen.clear()
+    }
+
+    if rng.chance(frame_chance) { twins.collect(rng.below(12)) }
+  }
+
+  twins.collect(id_count)
+}
+
+test "it gives the same batches as its plain version for a payment history" {
+  var rng = random.new(1), recent = List.filled_by(100, id => id)
+  limits = Limits { max_pending: 256, max_tied: 32 }
+  var twins = Twins.showing(List.filled_by(1200, id => id), limits)
+  for version in 0..2500 {
+    (at, id) = (rng.below(recent.size), 2000 + 50 * version)
+    cell = Cell { id, version }
+    group: List<CellChange> = match version % 200 {
+      0 => List.filled_by(50, n => :insert(id + n, cell, :last))
+      1 => [:remove(100 + version / 200)]
+      else => match rng.below(10) {
+        0 => [:insert(id, cell, :first)]
+        1 => [:insert(id, cell, :after(recent[at])), :remove(recent[at])]
+        2 => [:move(rng.between(200, 699), :before(rng.between(700, 1199)))]
+        else => [:update(recent[at], cell)]
+      }
+    }
+
+    if group[0].id() == id { recent[at] = id }
+    while not twins.offer(group) { twins.collect(32) }
+  }
+
+  while twins.rows.pending() > 0 { twins.collect(32) }
 }
