@@ -2,8 +2,8 @@
 // a given one. That number is the slot's position on the screen.
 //
 // It's a B+ tree that's only ever climbed: a table gives each slot's leaf, and each branch counts
-// the shown slots below each of its children. A hidden slot changes no count, so adding or removing
-// one usually touches a single leaf.
+// the shown slots before each of its children. A hidden slot changes no count, so adding or
+// removing one usually touches a single leaf.
 //
 // A node is freed when it's empty, and is never merged with a neighbor. The height is still
 // logarithmic in the number of slots ever added, since only a full root adds a level.
@@ -11,6 +11,9 @@
 // A leaf has one bit of a u32 for each slot.
 const width = 32
 const half = width / 2
+
+// How full a node is left when the list is built, or grows at one end.
+const usual_fill = 28
 
 // The caller chooses each slot's number. They should be dense, since they index a table.
 pub type Slot = u32
@@ -28,15 +31,24 @@ type Fill = u32 where it <= width
 
 const no_parent: Node = 0xffff_ffff
 
-// Bit i of `shown` belongs to `slots[i]`.
-type Leaf { parent: Node, size: Fill, shown: u32, slots: [Slot; width] }
+// Where a node is listed: at this index in its parent's children.
+type Link { parent: Node = no_parent, index: u32 = 0 }
 
+// Bit i of `shown` belongs to `slots[i]`.
+type Leaf {
+  link: Link = Link {},
+  size: Fill = 0,
+  shown: u32 = 0,
+  slots: [Slot; width] = [0; width],
+}
+
+// `through[i]` counts the shown slots below children 0 to i. Past the last child, it's the total.
 type Branch {
-  parent: Node,
-  size: Fill,
+  link: Link = Link {},
+  size: Fill = 0,
   has_leaves: Bool,
-  children: [Node; width],
-  counts: [u32; width],
+  through: [u32; width] = [0; width],
+  children: [Node; width] = [0; width],
 }
 
 // Nodes of one kind, and the indexes of those that can be used again.
@@ -49,14 +61,51 @@ pub type Order {
   pub readonly shown: Size,
 }
 
-pub fn Order.new() -> Order {
-  var leaf = Leaf { parent: 0, size: 2, shown: 0, slots: [head; width] }
-  leaf.slots[1] = tail
-  Order {
-    leaves: Pool { nodes: [leaf] },
-    branches: Pool { nodes: [root_above(0, has_leaves: true, count: 0)] },
-    leaf_of: [0, 0],
-    shown: 0,
+pub fn Order.new() -> Order { Order.showing(0) }
+
+// Starts with this many shown slots, which are numbered from 2.
+pub fn Order.showing(count: Size) -> Order {
+  var order = Order {
+    leaves: Pool { nodes: [] },
+    branches: Pool { nodes: [] },
+    leaf_of: List.filled(count + 2, 0),
+    shown: count,
+  }
+
+  for start in 0..count + 2 by usual_fill {
+    var leaf = Leaf { size: Fill(min(usual_fill, count + 2 - start)) }
+    for bit in 0..Int(leaf.size) {
+      at = start + bit
+      slot = if at == 0 { head } else if at > count { tail } else { Slot(at + 1) }
+      leaf.slots[bit] = slot
+      leaf.shown |= u32(slot > tail) << bit
+      order.leaf_of[slot] = Node(order.leaves.nodes.size)
+    }
+
+    order.leaves.nodes.push(leaf)
+  }
+
+  order.add_level(0, order.leaves.nodes.size, has_leaves: true)
+  var start = 0
+  while order.branches.nodes.size - start > 1 {
+    end = order.branches.nodes.size
+    order.add_level(start, end, has_leaves: false)
+    start = end
+  }
+
+  order
+}
+
+// Gives parents to a run of leaves or branches that have none.
+fn Order.add_level(edit self, start: Int, end: Int, has_leaves: Bool) {
+  for first in start..end by usual_fill {
+    var branch = Branch { has_leaves }
+    for child in first..min(first + usual_fill, end) {
+      count = if has_leaves { @leaves.nodes[child].total() } else { @branches.nodes[child].total() }
+      branch.push(Node(child), count)
+    }
+
+    @link_children(@branches.add(branch), from: 0)
   }
 }
 
@@ -67,7 +116,7 @@ pub fn Order.add(edit self, slot: Slot, spot: Spot) {
     :after(other) => (other, 1)
   }
 
-  if @leaves.nodes[@leaf_of[neighbor]].size == width { @split_leaf(@leaf_of[neighbor]) }
+  if @leaves.nodes[@leaf_of[neighbor]].size == width { @split_leaf(neighbor) }
 
   node = @leaf_of[neighbor]
   edit leaf = @leaves.nodes[node]
@@ -90,7 +139,7 @@ pub fn Order.remove(edit self, slot: Slot) {
   leaf.size -= 1
 
   if leaf.size == 0 {
-    @remove_child(leaf.parent, node)
+    @remove_child(leaf.link)
     @leaves.vacant.push(node)
   }
 }
@@ -109,127 +158,138 @@ pub fn Order.hide(edit self, slot: Slot) -> Size {
 
 // How many shown slots come before this one.
 pub fn Order.position(self, slot: Slot) -> Size {
-  var child = @leaf_of[slot]
-  leaf = @leaves.nodes[child]
-  var position = leaf.shown_before(index_of(leaf.slots, slot)), node = leaf.parent
-  while node != no_parent {
-    branch = @branches.nodes[node]
-    position += branch.shown_before(index_of(branch.children, child))
-    (child, node) = (node, branch.parent)
+  leaf = @leaves.nodes[@leaf_of[slot]]
+  var position = leaf.shown_before(index_of(leaf.slots, slot)), link = leaf.link
+  while link.parent != no_parent {
+    position += @branches.nodes[link.parent].shown_before(link.index)
+    link = @branches.nodes[link.parent].link
   }
 
   position
 }
 
 // One climb both corrects the counts and adds up those to the left of the slot.
-fn Order.set_shown(edit self, slot: Slot, is_shown: Bool) -> Size {
-  var child = @leaf_of[slot]
-  edit leaf = @leaves.nodes[child]
+inline fn Order.set_shown(edit self, slot: Slot, is_shown: Bool) -> Size {
+  edit leaf = @leaves.nodes[@leaf_of[slot]]
   bit = index_of(leaf.slots, slot)
   leaf.shown ^= u32(1) << bit
 
-  var position = leaf.shown_before(bit), node = leaf.parent
-  while node != no_parent {
-    edit branch = @branches.nodes[node]
-    at = index_of(branch.children, child)
-    if is_shown { branch.counts[at] += 1 } else { branch.counts[at] -= 1 }
-    position += branch.shown_before(at)
-    (child, node) = (node, branch.parent)
+  var position = leaf.shown_before(bit), link = leaf.link
+  while link.parent != no_parent {
+    edit branch = @branches.nodes[link.parent]
+    position += branch.shown_before(link.index)
+
+    // This changes every count, so that it's a few vector instructions with no branch to
+    // mispredict.
+    for k in 0..width {
+      step = u32(u32(k) >= link.index)
+      if is_shown { branch.through[k] += step } else { branch.through[k] -= step }
+    }
+
+    link = branch.link
   }
 
   position
 }
 
-// Moves the second half of a full leaf to a new one.
-fn Order.split_leaf(edit self, node: Node) {
-  @make_room(@leaves.nodes[node].parent)
+// Splits the full leaf that has this slot. A list that grows at one end is likely to go on doing
+// so, so the leaf at that end gets most of the room.
+fn Order.split_leaf(edit self, slot: Slot) {
+  node = @leaf_of[slot]
+  @make_room(@leaves.nodes[node].link.parent)
 
+  kept = if slot == tail { usual_fill } else if slot == head { width - usual_fill } else { half }
   edit left = @leaves.nodes[node]
-  var right = Leaf { ..left, size: half, shown: left.shown >> half }
-  right.slots.copy_items(half, 0, half)
-  left.size = half
-  left.shown &= bits_below(half)
+  var right = Leaf { ..left, size: Fill(width - kept), shown: left.shown >> kept }
+  right.slots.copy_items(kept, 0, width - kept)
+  left.size = Fill(kept)
+  left.shown &= bits_below(kept)
 
   sibling = @leaves.add(right)
-  for slot in right.slots[..half] { @leaf_of[slot] = sibling }
-  @branches.nodes[right.parent].add_sibling(node, sibling, u32(right.shown.count_ones()))
+  for moved in right.slots[..width - kept] { @leaf_of[moved] = sibling }
+  @add_sibling(right.link, sibling, right.total())
 }
 
 // Splits a branch if it's full, which gives half of its children a new parent.
 fn Order.make_room(edit self, node: Node) {
   if @branches.nodes[node].size < width { return }
 
-  if @branches.nodes[node].parent == no_parent {
-    count = @branches.nodes[node].counts.sum()
-    root = @branches.add(root_above(node, has_leaves: false, count: u32(count)))
-    @branches.nodes[node].parent = root
+  if @branches.nodes[node].link.parent == no_parent {
+    var root = Branch { has_leaves: false }
+    root.push(node, @branches.nodes[node].total())
+    parent = @branches.add(root)
+    @branches.nodes[node].link = Link { parent }
   }
 
   // allow(may-not-terminate): each call is a level nearer to the root, and the tree is shallow.
-  @make_room(@branches.nodes[node].parent)
+  @make_room(@branches.nodes[node].link.parent)
 
   edit left = @branches.nodes[node]
-  var right = Branch { ..left, size: half }
-  right.children.copy_items(half, 0, half)
-  right.counts.copy_items(half, 0, half)
+  var right = Branch { link: left.link, has_leaves: left.has_leaves }
+  for k in half..width {
+    right.push(left.children[k], left.through[k] - left.through[k - 1])
+  }
+
+  for k in half..width { left.through[k] = left.through[half - 1] }
   left.size = half
 
   sibling = @branches.add(right)
-  for child in right.children[..half] {
-    if right.has_leaves {
-      @leaves.nodes[child].parent = sibling
-    } else {
-      @branches.nodes[child].parent = sibling
-    }
-  }
+  @link_children(sibling, from: 0)
+  @add_sibling(right.link, sibling, right.total())
+}
 
-  @branches.nodes[right.parent].add_sibling(node, sibling, u32(right.counts[..half].sum()))
+// Adds the new part of a child that was split, which took `count` of its shown slots.
+fn Order.add_sibling(edit self, child: Link, sibling: Node, count: u32) {
+  edit branch = @branches.nodes[child.parent]
+  insert_at(edit branch.children, branch.size, child.index + 1, sibling)
+  insert_at(edit branch.through, branch.size, child.index, branch.through[child.index] - count)
+  branch.size += 1
+  @link_children(child.parent, from: child.index + 1)
 }
 
 // Unlinks an empty child, and frees each branch that this leaves empty. The root never is, because
 // the head and the tail are below it.
-fn Order.remove_child(edit self, parent: Node, empty: Node) {
-  var node = parent, child = empty
-  loop {
-    edit branch = @branches.nodes[node]
-    at = index_of(branch.children, child)
-    remove_at(edit branch.children, branch.size, at)
-    remove_at(edit branch.counts, branch.size, at)
-    branch.size -= 1
-    if branch.size > 0 { return }
+fn Order.remove_child(edit self, child: Link) {
+  var link = child
+  while @branches.nodes[link.parent].size == 1 {
+    @branches.vacant.push(link.parent)
+    link = @branches.nodes[link.parent].link
+  }
 
-    (child, node) = (node, branch.parent)
-    @branches.vacant.push(child)
+  edit branch = @branches.nodes[link.parent]
+  remove_at(edit branch.children, branch.size, link.index)
+  remove_at(edit branch.through, branch.size, link.index)
+  branch.size -= 1
+  @link_children(link.parent, from: link.index)
+}
+
+// Tells a branch's children where they now are.
+fn Order.link_children(edit self, parent: Node, from: u32) {
+  branch = @branches.nodes[parent]
+  for index in from..branch.size {
+    if branch.has_leaves {
+      @leaves.nodes[branch.children[index]].link = Link { parent, index }
+    } else {
+      @branches.nodes[branch.children[index]].link = Link { parent, index }
+    }
   }
 }
 
 fn Leaf.shown_before(self, at: Size) -> Int { (@shown & bits_below(at)).count_ones() }
 
-// This reads every count, so that it's a few vector instructions with no branch to mispredict. The
-// sum can't wrap, because each shown slot has a different u32 for its number.
-fn Branch.shown_before(self, at: Size) -> Int {
-  end = i32(at)
-  var sum: u32 = 0
-  for k in 0..width {
-    sum +%= if i32(k) < end { @counts[k] } else { 0 }
-  }
+fn Leaf.total(self) -> u32 { u32(@shown.count_ones()) }
 
-  sum
+fn Branch.shown_before(self, index: u32) -> Int {
+  if index == 0 { 0 } else { @through[index - 1] }
 }
 
-// Adds the new half of a child that was split, which took `count` of its shown slots.
-fn Branch.add_sibling(edit self, child: Node, sibling: Node, count: u32) {
-  at = index_of(@children, child)
-  @counts[at] -= count
-  insert_at(edit @children, @size, at + 1, sibling)
-  insert_at(edit @counts, @size, at + 1, count)
+fn Branch.total(self) -> u32 { @through[width - 1] }
+
+// Adds a last child, which has `count` shown slots.
+fn Branch.push(edit self, child: Node, count: u32) {
+  @children[@size] = child
+  for edit sum in @through[@size..] { sum += count }
   @size += 1
-}
-
-fn root_above(child: Node, has_leaves: Bool, count: u32) -> Branch {
-  var counts = [u32(0); width]
-  counts[0] = count
-  Branch { parent: no_parent, size: 1, has_leaves, children: [child; width], counts }
 }
 
 fn Pool.add(edit self, node: T) -> Node {

@@ -25,10 +25,10 @@ fn Pair.remove(edit self, at: Int) -> Slot {
 }
 
 fn Order.height(self) -> Int {
-  var height = 1, node = @leaves.nodes[@leaf_of[head]].parent
+  var height = 1, node = @leaves.nodes[@leaf_of[head]].link.parent
   while node != no_parent {
     height += 1
-    node = @branches.nodes[node].parent
+    node = @branches.nodes[node].link.parent
   }
 
   height
@@ -104,4 +104,16 @@ test "a window that slides forever needs no more nodes" {
   }
 
   expect order.leaves.nodes.size < 70 and order.branches.nodes.size < 10
+}
+
+test "a list that starts out shown has its slots in order, and can grow at both ends" {
+  count = each(0, 1, 26, 27, 894, 895, 20_000)
+  var order = Order.showing(count)
+  expect order.shown == count
+  for n in 0..count { expect order.position(Slot(n + 2)) == n }
+
+  order.add(Slot(count + 2), :after(head))
+  order.add(Slot(count + 3), :before(tail))
+  expect order.show(Slot(count + 2)) == 0
+  expect order.show(Slot(count + 3)) == count + 1
 }
