@@ -1,87 +1,202 @@
 // The items that wait for a frame, in bundles that have to leave together. Bundles leave in the
-// order in which they were opened, and any item can be withdrawn in constant time.
+// order in which they were opened, and any item can be found by its key, or withdrawn.
+//
+// Most of a call's time goes in fetching memory that another core wrote last. So items are written
+// to a ring one after another, and read in much the same order, and the table of keys isn't touched
+// when an item leaves.
 
-import ./chains { Chain, Chains, Link, no_link }
+import hint
 
-// Refers to an item until it's withdrawn or popped.
-pub type Ticket = Link
+const least_capacity = 16
+const entries_per_bucket = 8
 
-// Refers to a bundle until it's closed or merged into another.
-pub type BundleId = Link
+// A ring that's larger than this is given up once it's nearly empty.
+const kept_capacity = 4096
 
-type Entry<Item: Owned> { item: Item, bundle: BundleId }
+pub type ItemKey = u32
 
-// `serial` counts the bundles that were opened before this one.
-type Bundle { members: Chain, serial: Int }
+// Tickets count up from 1. One refers to its item until that leaves, or `make_room` is called.
+pub type Ticket = u32
 
+// The ticket of the item that opened a bundle, even if that has been withdrawn. So an older bundle
+// has a lower id.
+pub type BundleId = Ticket
+
+const no_ticket: Ticket = 0
+
+// `next` links the entries of a bundle, some of which may have lost their items. Only the first has
+// its `last` entry and its `size`, and any other's size is 0.
+type Entry<Item: Owned> { item: Item?, bundle: BundleId, next: Ticket, last: Ticket, size: u32 }
+
+// An entry's key, and the entry before it whose key has the same bucket.
+type Listing { key: ItemKey, earlier: Ticket }
+
+// The tickets from `start` to `end` are in use. `entries` and `listings` are indexed by their low
+// bits, and `latest` has the last ticket that was given out for each bucket.
 pub type Backlog<Item: Owned> {
-  entries: Chains<Entry<Item>>,
-  bundles: Chains<Bundle>,
-  queue: Chain,
-  next_serial: Int,
+  start: Ticket,
+  end: Ticket,
   pub readonly size: Size,
+  entries: List<Entry<Item>>,
+  listings: List<Listing>,
+  latest: List<Ticket>,
 }
 
-pub fn Backlog.new() -> Backlog<Item> {
+pub fn Backlog.new(room: Size = 0) -> Backlog<Item> {
+  capacity = 1 << u64(max(room, least_capacity) - 1).bit_width()
   Backlog {
-    entries: Chains<Entry<Item>>.new(),
-    bundles: Chains<Bundle>.new(),
-    queue: Chain.new(),
-    next_serial: 0,
+    start: 1,
+    end: 1,
     size: 0,
+    entries: List.filled_by(capacity, _ => Entry<Item> {
+      item: none,
+      bundle: no_ticket,
+      next: no_ticket,
+      last: no_ticket,
+      size: 0,
+    }),
+    listings: List.filled(capacity, Listing { key: 0, earlier: no_ticket }),
+    latest: List.filled(capacity / entries_per_bucket, no_ticket),
   }
 }
 
-pub fn Backlog.item(self, ticket: Ticket) -> edit Item { @entries.at(ticket).item }
+pub inline fn Backlog.find(self, key: ItemKey) -> Ticket? {
+  var ticket = @latest[@bucket_of(key)]
+  while ticket >= @start {
+    listing = @listings[@index_of(ticket)]
+    if listing.key == key {
+      return if @entry(ticket).item is none { none } else { ticket }
+    }
 
-pub fn Backlog.bundle_of(self, ticket: Ticket) -> BundleId { @entries.at(ticket).bundle }
+    ticket = listing.earlier
+  }
 
-pub fn Backlog.size_of(self, bundle: BundleId) -> Size { @bundles.at(bundle).members.size }
-
-pub fn Backlog.is_older(self, bundle: BundleId, other: BundleId) -> Bool {
-  @bundles.at(bundle).serial < @bundles.at(other).serial
+  none
 }
 
-pub fn Backlog.oldest(self) -> BundleId? {
-  if @queue.first == no_link { none } else { @queue.first }
+pub fn Backlog.item(self, ticket: Ticket) -> edit Item {
+  @entry(ticket).item else panic("a ticket isn't used after its item leaves")
 }
 
-// Adds an empty bundle at the back of the queue.
-pub fn Backlog.open(edit self) -> BundleId {
-  serial = @next_serial
-  @next_serial += 1
-  @bundles.push(edit @queue, Bundle { members: Chain.new(), serial })
+pub fn Backlog.bundle_of(self, ticket: Ticket) -> BundleId { @entry(ticket).bundle }
+
+pub fn Backlog.size_of(self, bundle: BundleId) -> Size { @entry(bundle).size }
+
+// Makes sure that this many items can be added. That may give every item a new ticket.
+pub inline fn Backlog.make_room(edit self, more: Size) {
+  end = Int(@end) + more
+  is_oversized = @entries.size > kept_capacity and @entries.size / 16 > @size + more
+  if end - @start > @entries.size or end > Ticket.max_value() or is_oversized { @rebuild(more) }
 }
 
-pub fn Backlog.close_if_empty(edit self, bundle: BundleId) {
-  if @size_of(bundle) == 0 { _ = @bundles.remove(edit @queue, bundle) }
+// Adds an item in a new bundle, at the back of the queue.
+pub inline fn Backlog.open(edit self, key: ItemKey, take item: Item) -> BundleId {
+  @push(key, Entry { item, bundle: @end, next: no_ticket, last: @end, size: 1 })
 }
 
-pub fn Backlog.add(edit self, bundle: BundleId, take item: Item) -> Ticket {
-  @size += 1
-  @entries.push(edit @bundles.at(bundle).members, Entry { item, bundle })
+pub inline fn Backlog.add(edit self, bundle: BundleId, key: ItemKey, take item: Item) -> Ticket {
+  ticket = @push(key, Entry { item, bundle, next: no_ticket, last: no_ticket, size: 0 })
+  @append(bundle, ticket, ticket, 1)
+  ticket
 }
 
-// Moves all of one bundle's items to the end of another, which keeps its place in the queue.
+// Moves all of one bundle's items to the end of an older one, which keeps its place in the queue.
 pub fn Backlog.merge(edit self, from: BundleId, into: BundleId) {
+  require into <= from
+
   if from == into { return }
 
-  var members = @bundles.remove(edit @queue, from).members
-  while members.size > 0 {
-    ticket = @entries.move_first(edit members, edit @bundles.at(into).members)
-    @entries.at(ticket).bundle = into
+  var ticket = from
+  while ticket != no_ticket {
+    @entry(ticket).bundle = into
+    ticket = @entry(ticket).next
   }
+
+  size = replace(edit @entry(from).size, 0)
+  @append(into, from, @entry(from).last, size)
 }
 
-// Removes an item. Its bundle stays open even if that leaves it empty, so that more can be added.
+// Removes an item. More can be added to its bundle, even if that's now empty.
 pub fn Backlog.withdraw(edit self, ticket: Ticket) -> Item {
-  bundle = @bundle_of(ticket)
   @size -= 1
-  @entries.remove(edit @bundles.at(bundle).members, ticket).item
+  @entry(@bundle_of(ticket)).size -= 1
+  @entry(ticket).item.take() else panic("an item is withdrawn only once")
 }
 
-// Withdraws a bundle's first item.
-pub fn Backlog.pop(edit self, bundle: BundleId) -> Item? {
-  first = @bundles.at(bundle).members.first
-  if first == no_link { none } else { @withdraw(first) }
+// Hands over up to `budget` items, in whole bundles, oldest first. A bundle that's larger than the
+// whole budget is handed over by itself, or it would never leave.
+pub inline fn Backlog.pop_oldest(edit self, budget: Size, receive: fn(take Item)) {
+  var popped = 0, start = @start
+  while popped < budget and start < @end {
+    size = @size_of(start)
+    if popped > 0 and size > budget - popped { break }
+
+    var ticket = if size > 0 { start } else { no_ticket }
+    while ticket != no_ticket {
+      edit entry = @entry(ticket)
+      ticket = entry.next
+      if take entry.item.take() is some(item) { receive(item) }
+    }
+
+    popped += size
+    start += 1
+  }
+
+  @start = start
+  @size -= popped
+}
+
+fn Backlog.index_of(self, ticket: Ticket) -> Int { Int(ticket) & (@entries.size - 1) }
+
+fn Backlog.entry(self, ticket: Ticket) -> edit Entry<Item> { @entries[@index_of(ticket)] }
+
+fn Backlog.bucket_of(self, key: ItemKey) -> Int { (Int(key *% 0x9e37_79b9) * @latest.size) >> 32 }
+
+inline fn Backlog.push(edit self, key: ItemKey, take entry: Entry<Item>) -> Ticket {
+  require @end - @start < @entries.size
+
+  ticket = @end
+  var earlier = replace(edit @latest[@bucket_of(key)], ticket)
+
+  // A key that comes and goes many times mustn't slow down the others in its bucket.
+  if earlier >= @start and @listings[@index_of(earlier)].key == key {
+    earlier = @listings[@index_of(earlier)].earlier
+  }
+
+  @listings[@index_of(ticket)] = Listing { key, earlier }
+  @entry(ticket) = entry
+  @end += 1
+  @size += 1
+  ticket
+}
+
+// Links a run of entries, which has `size` items, to the end of a bundle.
+fn Backlog.append(edit self, bundle: BundleId, first: Ticket, last: Ticket, size: u32) {
+  old_last = replace(edit @entry(bundle).last, last)
+  @entry(old_last).next = first
+  @entry(bundle).size += size
+}
+
+// Moves the items to a new ring, with no gaps between them.
+fn Backlog.rebuild(edit self, more: Size) {
+  hint.no_inline()
+
+  var fresh = Backlog<Item>.new(@size + @size / 2 + more)
+  for first in @start..@end {
+    var ticket = if @size_of(first) > 0 { first } else { no_ticket }, bundle = no_ticket
+    while ticket != no_ticket {
+      key = @listings[@index_of(ticket)].key
+      if take @entry(ticket).item.take() is some(item) {
+        if bundle == no_ticket {
+          bundle = fresh.open(key, item)
+        } else {
+          _ = fresh.add(bundle, key, item)
+        }
+      }
+
+      ticket = @entry(ticket).next
+    }
+  }
+
+  self = fresh
 }

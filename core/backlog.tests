@@ -1,73 +1,121 @@
+fn pop_bundle(edit backlog: Backlog<Int>) -> List<Int> {
+  var items = List<Int>()
+  backlog.pop_oldest(1, item => items.push(item))
+  items
+}
+
 fn drain(edit backlog: Backlog<Int>) -> List<List<Int>> {
   var bundles = List<List<Int>>()
-  while backlog.oldest() is some(bundle) {
-    var items = List<Int>()
-    while backlog.pop(bundle) is some(item) { items.push(item) }
-    backlog.close_if_empty(bundle)
-    bundles.push(items)
-  }
-
+  while backlog.size > 0 { bundles.push(pop_bundle(edit backlog)) }
   bundles
+}
+
+// In these tests, an item is its own key.
+fn open(edit backlog: Backlog<Int>, item: Int) {
+  backlog.make_room(1)
+  _ = backlog.open(u32(item), item)
+}
+
+fn ticket_of(backlog: Backlog<Int>, item: Int) -> Ticket {
+  backlog.find(u32(item)) else panic("the item is waiting")
+}
+
+fn bundle_with(backlog: Backlog<Int>, item: Int) -> BundleId {
+  backlog.bundle_of(ticket_of(backlog, item))
 }
 
 test "a merged bundle leaves when the one that took it in would have" {
   var backlog = Backlog<Int>.new()
-  bundles = [1, 2, 3].map(item => backlog.bundle_of(backlog.add(backlog.open(), item)))
-  backlog.merge(bundles[2], bundles[0])
+  for item in [1, 2, 3] { open(edit backlog, item) }
+  backlog.merge(bundle_with(backlog, 3), bundle_with(backlog, 1))
   expect drain(edit backlog) == [[1, 3], [2]]
 }
 
 // The numbers pick among the bundles or items that exist.
-type Step = open | add(u8) | merge(u8, u8) | withdraw(u8, u8)
-
-// Each member is a ticket and its item.
-type PlainBundle { id: BundleId, members: List<(Ticket, Int)> = [] }
+type Step = open | add(u8) | merge(u8, u8) | withdraw(u8, u8) | pop | rebuild
 
 test "it behaves like a list of lists" (steps: List<Step>) {
-  var backlog = Backlog<Int>.new()
-  var plain: List<PlainBundle> = [PlainBundle { id: backlog.open() }]
+  var backlog = Backlog<Int>.new(), plain = List<List<Int>>()
   for item, step in steps {
-    match step {
-      :open => plain.push(PlainBundle { id: backlog.open() })
+    match if plain.is_empty() { Step.open } else { step } {
+      :open => {
+        open(edit backlog, item)
+        plain.push([item])
+      }
       :add(pick) => {
-        edit bundle = plain[Int(pick) % plain.size]
-        bundle.members.push((backlog.add(bundle.id, item), item))
+        edit members = plain[Int(pick) % plain.size]
+        backlog.make_room(1)
+        _ = backlog.add(bundle_with(backlog, members[0]), u32(item), item)
+        members.push(item)
       }
       :merge(first, second) => {
-        (from, into) = (Int(first) % plain.size, Int(second) % plain.size)
-        expect backlog.is_older(plain[from].id, plain[into].id) == (from < into)
-        backlog.merge(plain[from].id, plain[into].id)
-        if from != into {
-          moved = copy plain[from].members
-          plain[into].members.append(moved)
-          _ = plain.remove(from)
+        picks = [first, second].map(pick => Int(pick) % plain.size).sorted()
+        ids = picks.map(pick => bundle_with(backlog, plain[pick][0]))
+        expect (ids[0] < ids[1]) == (picks[0] < picks[1])
+        backlog.merge(ids[1], ids[0])
+        if picks[0] != picks[1] {
+          moved = plain.remove(picks[1])
+          plain[picks[0]].append(moved)
         }
       }
       :withdraw(first, second) => {
-        edit members = plain[Int(first) % plain.size].members
-        if members.is_empty() { continue }
-        (ticket, withdrawn) = members.remove(Int(second) % members.size)
-        expect backlog.withdraw(ticket) == withdrawn
+        edit members = plain[Int(first) % plain.size]
+        withdrawn = members.remove(Int(second) % members.size)
+        expect backlog.withdraw(ticket_of(backlog, withdrawn)) == withdrawn
+        plain.retain(bundle => not bundle.is_empty())
       }
+      :pop => expect pop_bundle(edit backlog) == plain.remove(0)
+      :rebuild => backlog.rebuild(0)
     }
 
-    expect backlog.size == plain.sum(bundle => bundle.members.size)
-    for bundle in plain {
-      expect backlog.size_of(bundle.id) == bundle.members.size
-      for (ticket, held) in bundle.members {
-        expect backlog.bundle_of(ticket) == bundle.id and backlog.item(ticket) == held
+    waiting = Set.of(plain.flatten())
+    expect backlog.size == waiting.size
+    for key in 0..=item {
+      expect (backlog.find(u32(key)) is not none) == waiting.has(key)
+    }
+
+    for members in plain {
+      bundle = bundle_with(backlog, members[0])
+      expect backlog.size_of(bundle) == members.size
+      for held in members {
+        expect bundle_with(backlog, held) == bundle
+          and backlog.item(ticket_of(backlog, held)) == held
       }
     }
   }
 
-  expect drain(edit backlog) == plain.map(bundle => bundle.members.map(member => member.1))
+  expect drain(edit backlog) == plain
 }
 
-test "a steady turnover uses the same tickets and bundles again" {
+test "a steady turnover needs no more room, even behind an item that stays" {
   var backlog = Backlog<Int>.new()
-  for item in 0..100 {
-    bundle = backlog.open()
-    expect bundle == 0 and backlog.add(bundle, item) == 0
-    _ = drain(edit backlog)
+  is_popped = each(true, false)
+  open(edit backlog, 0)
+  for item in 1..=100 {
+    open(edit backlog, item)
+    if is_popped {
+      _ = pop_bundle(edit backlog)
+    } else {
+      _ = backlog.withdraw(ticket_of(backlog, item))
+    }
   }
+
+  expect backlog.entries.size == least_capacity
+  expect drain(edit backlog) == [[if is_popped { 100 } else { 0 }]]
+}
+
+test "the room that a flood took is given back" {
+  var backlog = Backlog<Int>.new()
+  for item in 0..5000 { open(edit backlog, item) }
+  expect drain(edit backlog).flatten() == List.filled_by(5000, item => item)
+  open(edit backlog, 0)
+  expect backlog.entries.size == least_capacity
+}
+
+test "tickets start again before they run out" {
+  var backlog = Backlog<Int>.new()
+  backlog.start = Ticket.max_value() - 3
+  backlog.end = backlog.start
+  for item in 0..6 { open(edit backlog, item) }
+  expect drain(edit backlog).flatten() == [0, 1, 2, 3, 4, 5]
 }

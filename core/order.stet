@@ -124,7 +124,18 @@ pub fn Order.add(edit self, slot: Slot, spot: Spot) {
   insert_at(edit leaf.slots, leaf.size, at, slot)
   leaf.shown = (leaf.shown & bits_below(at)) | ((leaf.shown & ~bits_below(at)) << 1)
   leaf.size += 1
+  @set_leaf(slot, node)
+}
 
+// Gives a slot a number that isn't in use, which frees its old one.
+pub fn Order.rename(edit self, slot: Slot, to: Slot) {
+  node = @leaf_of[slot]
+  edit slots = @leaves.nodes[node].slots
+  slots[index_of(slots, slot)] = to
+  @set_leaf(to, node)
+}
+
+fn Order.set_leaf(edit self, slot: Slot, node: Node) {
   if slot >= @leaf_of.size { @leaf_of.grow_to(Int(slot) + 1, 0) }
   @leaf_of[slot] = node
 }

@@ -1,10 +1,10 @@
 // Tracks two lists, the one that's shown and the one that's wanted, and gives out the edits that
 // turn the first into the second. It never waits, and knows nothing of threads.
 //
-// Both lists live in one Order. A row has a slot for where it's shown and a slot for where it's
-// wanted, which are the same slot unless it has been moved. Changes touch only wanted slots, and
-// edits only shown ones. So however many changes a row gets, one edit settles it, and rows can be
-// settled in any order.
+// Both lists live in one Order. Each row has a slot, which is where it's wanted. If a row that's
+// shown is moved, a spare slot holds its old place until it's settled. Changes touch only hidden
+// slots, and edits only show and hide them. So however many changes a row gets, one edit settles
+// it, and rows can be settled in any order.
 //
 // The rows of a group share a bundle in the backlog. Folding makes a row's changes inseparable, so
 // groups that have a pending row in common share one too.
@@ -16,36 +16,36 @@ import ./limits { Demand }
 import ./order { Order, Slot, Spot, head, tail }
 import ./scroll { top_after }
 
-// An index into `rows`.
-type RowNumber = u32
-
-// A row that has no ticket is shown just as it's wanted.
-type Row { wanted: Slot? = none, ticket: Ticket? = none }
-
-// What has become of a pending row's value. A removed row's id stays in `numbers` until the row
+// What has become of a pending row's value. A removed row's id stays in `slots` until the row
 // leaves the screen, so that inserting it again folds into a move.
 type Content<Id: Owned, Value: Owned> = unchanged | changed(Value) | removed(Id)
 
-type Pending<Id: Owned, Value: Owned> { row: RowNumber, shown: Slot?, content: Content<Id, Value> }
+// `shown` is the slot that the row has on the screen, which is its own unless it has been moved.
+type Pending<Id: Owned, Value: Owned> { slot: Slot, shown: Slot, content: Content<Id, Value> }
 
+// The head is never shown, so it can stand for no slot.
+const not_shown = head
+
+// A row that isn't in the backlog is shown just as it's wanted. Slots are numbered up to
+// `last_slot`, and the `vacant` ones aren't in use.
 pub type Reconciler<Id: Key + Copy + Owned, Value: Owned> {
-  numbers: Directory<Id>,
-  rows: List<Row>,
-  vacant: List<RowNumber>,
-  order: Order,
   backlog: Backlog<Pending<Id, Value>>,
+  slots: Directory<Id>,
+  vacant: List<Slot>,
+  last_slot: Slot,
+  order: Order,
 }
 
-// `oldest` is the first of the bundles that a group would join.
-pub type Survey { pub readonly demand: Demand, oldest: BundleId? }
+// `oldest` is a row in the first of the bundles that a group would join.
+pub type Survey { pub readonly demand: Demand, oldest: Slot? }
 
 pub fn Reconciler.new() -> Reconciler<Id, Value> {
   Reconciler {
-    numbers: Directory<Id>.new(),
-    rows: [],
-    vacant: [],
-    order: Order.new(),
     backlog: Backlog<Pending<Id, Value>>.new(),
+    slots: Directory<Id>.new(),
+    vacant: [],
+    last_slot: tail,
+    order: Order.new(),
   }
 }
 
@@ -53,15 +53,11 @@ pub fn Reconciler.new() -> Reconciler<Id, Value> {
 pub fn Reconciler.showing(ids: [Id]) -> Reconciler<Id, Value> fails BadChange {
   var reconciler = Reconciler<Id, Value>.new()
   for index, id in ids {
-    if reconciler.numbers.get(id) is not none { fail BadChange { index, flaw: :duplicate_row } }
-
-    number = reconciler.add_row(id)
-    slot = first_slot(number)
-    reconciler.order.add(slot, :before(tail))
-    _ = reconciler.order.show(slot)
-    reconciler.rows[number].wanted = slot
+    if reconciler.slots.get(id) is not none { fail BadChange { index, flaw: :duplicate_row } }
+    _ = reconciler.add_row(id)
   }
 
+  reconciler.order = Order.showing(ids.size)
   reconciler
 }
 
@@ -72,9 +68,9 @@ pub fn Reconciler.pending(self) -> Size { @backlog.size }
 pub fn Reconciler.survey(self, group: [Change<Id, Value>]) -> Survey fails BadChange {
   // Whether each row that the group has named so far would now be in the list.
   var named = Map<Id, Bool>()
-  var joined = Set<BundleId>(), demand = Demand {}, oldest: BundleId? = none
+  var joined = Set<BundleId>(), demand = Demand {}, oldest: Slot? = none
   for index, change in group {
-    flaw = flaw_in(change, id => named.get(id) else (@wanted_slot(id) is not none))
+    flaw = flaw_in(change, id => named.get(id) else @is_listed(id))
     if flaw is some(found) { fail BadChange { index, flaw: found } }
 
     // Nothing is recorded for the last change, so a group of one allocates nothing.
@@ -95,8 +91,8 @@ pub fn Reconciler.survey(self, group: [Change<Id, Value>]) -> Survey fails BadCh
 
     demand.joined_rows += @backlog.size_of(bundle)
     demand.largest_bundle = max(demand.largest_bundle, @backlog.size_of(bundle))
-    if oldest is some(other) and @backlog.is_older(other, bundle) { continue }
-    oldest = bundle
+    if oldest is some(other) and @bundle_of(other) < bundle { continue }
+    oldest = @backlog.item(ticket).slot
   }
 
   Survey { demand, oldest }
@@ -104,10 +100,11 @@ pub fn Reconciler.survey(self, group: [Change<Id, Value>]) -> Survey fails BadCh
 
 // Folds in a group's changes, in order. Nothing may have changed since the group was surveyed.
 pub fn Reconciler.accept(edit self, take group: List<Change<Id, Value>>, survey: Survey) {
+  @backlog.make_room(group.size)
+
   // Joining the oldest bundle means that no row's turn is ever put off.
-  bundle = survey.oldest else @backlog.open()
-  for change in take group { @fold(change, bundle) }
-  @backlog.close_if_empty(bundle)
+  var bundle = survey.oldest.map(slot => @bundle_of(slot))
+  for change in take group { @fold(change, edit bundle) }
 }
 
 fn flaw_in<Id: Key + Owned, Value: Owned>(
@@ -125,96 +122,92 @@ fn flaw_in<Id: Key + Owned, Value: Owned>(
   if is_listed(neighbor) { none } else { :missing_neighbor }
 }
 
-fn Reconciler.wanted_slot(self, id: Id) -> Slot? { @rows[try @numbers.get(id)].wanted }
+fn Reconciler.is_listed(self, id: Id) -> Bool {
+  slot = @slots.get(id) else return false
+  ticket = @backlog.find(slot) else return true
+  @backlog.item(ticket).content is not :removed(_)
+}
 
-fn Reconciler.ticket_of(self, id: Id) -> Ticket? { @rows[try @numbers.get(id)].ticket }
+fn Reconciler.ticket_of(self, id: Id) -> Ticket? { @backlog.find(try @slots.get(id)) }
+
+fn Reconciler.bundle_of(self, slot: Slot) -> BundleId {
+  @backlog.bundle_of(@backlog.find(slot) else panic("the row is pending"))
+}
 
 // Makes a change that has no flaw.
-fn Reconciler.fold(edit self, take change: Change<Id, Value>, bundle: BundleId) {
+fn Reconciler.fold(edit self, take change: Change<Id, Value>, edit bundle: BundleId?) {
+  slot = @slots.get(change.id()) else @add_row(change.id())
+  ticket = @touch(slot, if change is :insert(_, _, _) { not_shown } else { slot }, edit bundle)
+  shown = @backlog.item(ticket).shown
+  if change is :move(_, _) | :remove(_) and shown != slot { @order.remove(slot) }
+
   match take change {
-    :insert(id, value, place) => {
-      number = @numbers.get(id) else @add_row(id)
-      ticket = @touch(number, bundle)
+    :insert(_, value, place) => {
       @put(ticket, place)
       @backlog.item(ticket).content = :changed(value)
     }
-    :update(id, value) => {
-      ticket = @touch(@number_of(id), bundle)
-      @backlog.item(ticket).content = :changed(value)
-    }
-    :move(id, place) => @put(@touch(@number_of(id), bundle), place)
-    :remove(id) => {
-      ticket = @touch(@number_of(id), bundle)
-      @take_out(ticket)
-      if @backlog.item(ticket).shown is none {
-        @forget(id, @backlog.withdraw(ticket).row)
-      } else {
-        @backlog.item(ticket).content = :removed(id)
-      }
+    :update(_, value) => @backlog.item(ticket).content = :changed(value)
+    :move(_, place) => @put(ticket, place)
+    :remove(id) => if shown == not_shown {
+      @forget(id, @backlog.withdraw(ticket).slot)
+    } else {
+      @backlog.item(ticket).content = :removed(id)
     }
   }
 }
 
-fn Reconciler.number_of(self, id: Id) -> RowNumber {
-  @numbers.get(id) else panic("the survey found the row")
+fn Reconciler.new_slot(edit self) -> Slot {
+  @vacant.pop() else {
+    @last_slot += 1
+    @last_slot
+  }
 }
 
-fn Reconciler.add_row(edit self, take id: Id) -> RowNumber {
-  number = @vacant.pop() else {
-    @rows.push(Row {})
-    RowNumber(@rows.size - 1)
+fn Reconciler.add_row(edit self, take id: Id) -> Slot {
+  slot = @new_slot()
+  @slots.add(id, slot)
+  slot
+}
+
+fn Reconciler.forget(edit self, id: Id, slot: Slot) {
+  @slots.remove(id)
+  @vacant.push(slot)
+}
+
+// Makes a row pending in this bundle, along with any rows that it's already tied to. If there's no
+// bundle yet, it opens one.
+fn Reconciler.touch(edit self, slot: Slot, shown: Slot, edit bundle: BundleId?) -> Ticket {
+  joined = bundle else {
+    opened = @backlog.open(slot, Pending { slot, shown, content: :unchanged })
+    bundle = opened
+    return opened
   }
 
-  @numbers.add(id, number)
-  number
-}
+  ticket = @backlog.find(slot)
+    else return @backlog.add(joined, slot, Pending { slot, shown, content: :unchanged })
 
-fn Reconciler.forget(edit self, id: Id, number: RowNumber) {
-  @numbers.remove(id)
-  @rows[number] = Row {}
-  @vacant.push(number)
-}
-
-// Makes a row pending in this bundle, along with any rows that it's already tied to.
-fn Reconciler.touch(edit self, number: RowNumber, bundle: BundleId) -> Ticket {
-  edit row = @rows[number]
-  if row.ticket is some(ticket) {
-    @backlog.merge(@backlog.bundle_of(ticket), bundle)
-    return ticket
-  }
-
-  ticket = @backlog.add(bundle, Pending { row: number, shown: row.wanted, content: :unchanged })
-  row.ticket = ticket
+  @backlog.merge(@backlog.bundle_of(ticket), joined)
   ticket
 }
 
-// Takes a row out of the wanted list. A slot that's shown stays until the row is settled.
-fn Reconciler.take_out(edit self, ticket: Ticket) {
-  pending = @backlog.item(ticket)
-  if @rows[pending.row].wanted.take() is some(slot) and pending.shown != slot {
-    @order.remove(slot)
-  }
-}
-
-// Gives a row a new place in the wanted list, using whichever of its slots isn't shown.
+// Gives a row a new place in the wanted list.
 fn Reconciler.put(edit self, ticket: Ticket, place: Place<Id>) {
-  @take_out(ticket)
+  slot = @backlog.item(ticket).slot
+  if @backlog.item(ticket).shown == slot {
+    spare = @new_slot()
+    @order.rename(slot, spare)
+    @backlog.item(ticket).shown = spare
+  }
 
-  pending = @backlog.item(ticket)
-  slot = if pending.shown is some(shown) { shown ^ 1 } else { first_slot(pending.row) }
   @order.add(slot, @spot(place))
-  @rows[pending.row].wanted = slot
 }
-
-// A row's other slot differs in the lowest bit. Slots 0 and 1 are the head and the tail.
-fn first_slot(number: RowNumber) -> Slot { 2 * number + 2 }
 
 fn Reconciler.spot(self, place: Place<Id>) -> Spot {
   match place {
     :first => :after(head)
     :last => :before(tail)
-    :before(id) => :before(@wanted_slot(id) else panic("the neighbor was checked"))
-    :after(id) => :after(@wanted_slot(id) else panic("the neighbor was checked"))
+    :before(id) => :before(@slots.get(id) else panic("the neighbor was checked"))
+    :after(id) => :after(@slots.get(id) else panic("the neighbor was checked"))
   }
 }
 
@@ -228,21 +221,15 @@ pub fn Reconciler.collect(edit self, budget: Size, top: Size) -> Batch<Value> fa
   Batch { edits, scroll_by, pending: @pending() }
 }
 
-// Settles up to `budget` rows, oldest first, and returns their edits. A bundle that's larger than
-// the whole budget is settled by itself, or it would never leave.
+// Settles up to `budget` rows, oldest first, and returns their edits.
 fn Reconciler.settle_oldest(edit self, budget: Size) -> List<Edit<Value>> {
-  var edits = List<Edit<Value>>(), settled = 0
-  edits.reserve(min(budget, @pending()))
-  while settled < budget and @backlog.oldest() is some(bundle) {
-    size = @backlog.size_of(bundle)
-    if settled > 0 and size > budget - settled { break }
+  var due = List<Pending<Id, Value>>(), edits = List<Edit<Value>>()
+  due.reserve(min(budget, @pending()))
+  @backlog.pop_oldest(budget, pending => due.push(pending))
 
-    settled += size
-    while take @backlog.pop(bundle) is some(pending) {
-      if take @settle(pending) is some(next) { edits.push(next) }
-    }
-
-    @backlog.close_if_empty(bundle)
+  edits.reserve(due.size)
+  for pending in take due {
+    if take @settle(pending) is some(next) { edits.push(next) }
   }
 
   edits
@@ -250,27 +237,27 @@ fn Reconciler.settle_oldest(edit self, budget: Size) -> List<Edit<Value>> {
 
 // Shows a row as it's wanted. Returns none if that makes no difference to the screen.
 fn Reconciler.settle(edit self, take pending: Pending<Id, Value>) -> Edit<Value>? {
-  Pending { row, shown, content } = take pending
-  wanted = @rows[row].wanted
-  @rows[row].ticket = none
+  Pending { slot, shown, content } = take pending
+  is_wanted = content is not :removed(_)
 
   var from: Size? = none, to: Size? = none
-  if shown is some(slot) and wanted == slot {
+  if shown == slot and is_wanted {
     from = @order.position(slot)
     to = from
   } else {
-    if shown is some(slot) {
-      from = @order.hide(slot)
-      @order.remove(slot)
+    if shown != not_shown {
+      from = @order.hide(shown)
+      @order.remove(shown)
+      if shown != slot { @vacant.push(shown) }
     }
 
-    if wanted is some(slot) { to = @order.show(slot) }
+    if is_wanted { to = @order.show(slot) }
   }
 
   match take (from, to, content) {
     (none, some(at), :changed(value)) => :insert(at, value)
     (some(at), none, :removed(id)) => {
-      @forget(id, row)
+      @forget(id, slot)
       :remove(at)
     }
     (some(start), some(end), :changed(value)) => {

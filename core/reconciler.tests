@@ -89,8 +89,8 @@ test "rows that come and go need no more memory" {
     _ = rows.collect(1, 0)
   }
 
-  expect rows.rows.size == 1
-  for id in 0..1000 { expect rows.numbers.get(id) is none }
+  expect rows.last_slot == tail + 1
+  for id in 0..1000 { expect rows.slots.get(id) is none }
 }
 
 test "a group that doesn't fit what's left of a frame waits for the next" {
@@ -153,7 +153,10 @@ test "a group that's empty, or that cancels out, takes up no frame" {
   var rows = showing("a")
   rows.post([])
   rows.post([:insert('x', "X", :first), :remove('x')])
-  expect rows.backlog.oldest() is none
+  expect rows.pending() == 0
+
+  rows.post([:update('a', "A")])
+  expect rows.collect(1, 0).edits == [:update(0, "A")]
 }
 
 test "a survey counts each row and each bundle once" {
