@@ -1,47 +1,86 @@
-// A map that grows a little with each key that's added. A plain Map rehashes all of its keys at
-// once, and a producer that did that would hold the mailbox's lock, and so the frame, for
-// milliseconds.
+// Gives each id a slot, and uses slots again once they're freed.
+//
+// A Map that grows rehashes all of its keys at once, and a producer that did that would hold the
+// mailbox's lock, and so the frame, for milliseconds. So a map that's full is left as it is, and
+// new ids go in a larger one. A list that grows to 800,000 rows has four maps.
 
-const first_capacity = 64
+import hint
+import ./order { Slot, tail }
 
-// Each key is in one of the two maps. `current` has room for `capacity` keys, and when it's full it
-// becomes `retiring`, which is emptied into a larger one.
-pub type Directory<K: Key + Copy + Owned> {
-  current: Map<K, u32>,
-  retiring: Map<K, u32>,
+// The first map grows by itself up to this size, which is quick.
+const first_capacity = 1 << 14
+
+// From this size on, a map's spare room costs more than having another map to search.
+const large_capacity = 1 << 17
+
+// Each id is in one map. `newest` takes up to `capacity` of them, and none of the `older` is empty.
+// Slots are numbered up to `last_slot`, and the `vacant` ones aren't in use.
+pub type Directory<Id: Key + Copy + Owned> {
+  newest: Map<Id, Slot>,
+  vacant: List<Slot>,
+  pub readonly last_slot: Slot,
   capacity: Size,
+  older: List<Map<Id, Slot>>,
 }
 
-pub fn Directory.new() -> Directory<K> {
-  Directory { current: Map(), retiring: Map(), capacity: first_capacity }
+// `expected` is how many ids are about to be added.
+pub fn Directory.new(expected: Size = 0, least_capacity: Size = first_capacity) -> Directory<Id> {
+  capacity = max(1 << u64(expected).bit_width(), least_capacity)
+  var newest = Map<Id, Slot>()
+  newest.reserve(if capacity > least_capacity { capacity } else { expected })
+  Directory { newest, vacant: [], last_slot: tail, capacity, older: [] }
 }
 
-pub fn Directory.get(self, key: K) -> u32? {
-  if @current.get(key) is some(value) { return value }
-  if @retiring.is_empty() { none } else { @retiring.get(key) }
+pub inline fn Directory.get(self, id: Id) -> Slot? {
+  if @newest.get(id) is some(slot) { slot } else { @get_older(id) }
 }
 
-// Adds a key that isn't in the directory.
-pub fn Directory.add(edit self, take key: K, value: u32) {
-  if @current.size == @capacity {
-    @retiring = replace(edit @current, Map())
-    @capacity *= 2
-    @current.reserve(@capacity)
+// Returns an id's slot, and whether it was only just given one.
+pub fn Directory.get_or_add(edit self, id: Id) -> (Slot, Bool) {
+  if @newest.size == @capacity { @start_map() }
+  if @get_older(id) is some(slot) { return (slot, false) }
+
+  unused = @vacant.last() else (@last_slot + 1)
+  slot: Slot = @newest.get_or_insert(id, unused)
+  if slot == unused { _ = @take_slot() }
+  (slot, slot == unused)
+}
+
+// Removes an id, and frees its slot.
+pub fn Directory.remove(edit self, id: Id) {
+  if @newest.swap_remove(id) is some(slot) { return @free_slot(slot) }
+
+  for index in reverse 0..@older.size {
+    slot = @older[index].swap_remove(id) else continue
+    if @older[index].is_empty() { @older.remove(index) }
+    return @free_slot(slot)
   }
 
-  @current.put(key, value)
-
-  // At two keys for each one that's added, the old map is empty before the new one is full.
-  for _ in 0..min(2, @retiring.size) { @move_one() }
+  panic("only an id that's there is removed")
 }
 
-pub fn Directory.remove(edit self, key: K) {
-  if @current.swap_remove(key) is none { @retiring.swap_remove(key) }
+// Returns a slot that no id has.
+pub fn Directory.take_slot(edit self) -> Slot {
+  @vacant.pop() else {
+    @last_slot += 1
+    @last_slot
+  }
 }
 
-fn Directory.move_one(edit self) {
-  key = copy @retiring.key_at(@retiring.size - 1)
-  value = @retiring.swap_remove(key) else panic("the key was just read")
-  @current.put(key, value)
-  if @retiring.is_empty() { @retiring = Map() }
+pub fn Directory.free_slot(edit self, slot: Slot) { @vacant.push(slot) }
+
+inline fn Directory.get_older(self, id: Id) -> Slot? {
+  for map in reverse @older {
+    if map.get(id) is some(slot) { return slot }
+  }
+
+  none
+}
+
+fn Directory.start_map(edit self) {
+  hint.no_inline()
+
+  @older.push(replace(edit @newest, Map()))
+  @capacity *= if @capacity < large_capacity { 4 } else { 2 }
+  @newest.reserve(@capacity)
 }

@@ -26,13 +26,10 @@ type Pending<Id: Owned, Value: Owned> { slot: Slot, shown: Slot, content: Conten
 // The head is never shown, so it can stand for no slot.
 const not_shown = head
 
-// A row that isn't in the backlog is shown just as it's wanted. Slots are numbered up to
-// `last_slot`, and the `vacant` ones aren't in use.
+// A row that isn't in the backlog is shown just as it's wanted.
 pub type Reconciler<Id: Key + Copy + Owned, Value: Owned> {
   backlog: Backlog<Pending<Id, Value>>,
   slots: Directory<Id>,
-  vacant: List<Slot>,
-  last_slot: Slot,
   order: Order,
 }
 
@@ -43,22 +40,19 @@ pub fn Reconciler.new() -> Reconciler<Id, Value> {
   Reconciler {
     backlog: Backlog<Pending<Id, Value>>.new(),
     slots: Directory<Id>.new(),
-    vacant: [],
-    last_slot: tail,
     order: Order.new(),
   }
 }
 
 // Starts from a screen that already shows these rows, in this order.
 pub fn Reconciler.showing(ids: [Id]) -> Reconciler<Id, Value> fails BadChange {
-  var reconciler = Reconciler<Id, Value>.new()
+  var slots = Directory<Id>.new(ids.size)
   for index, id in ids {
-    if reconciler.slots.get(id) is not none { fail BadChange { index, flaw: :duplicate_row } }
-    _ = reconciler.add_row(id)
+    (_, is_new) = slots.get_or_add(id)
+    if not is_new { fail BadChange { index, flaw: :duplicate_row } }
   }
 
-  reconciler.order = Order.showing(ids.size)
-  reconciler
+  Reconciler { backlog: Backlog<Pending<Id, Value>>.new(), slots, order: Order.showing(ids.size) }
 }
 
 // How many distinct rows are waiting to be collected.
@@ -136,7 +130,7 @@ fn Reconciler.bundle_of(self, slot: Slot) -> BundleId {
 
 // Makes a change that has no flaw.
 fn Reconciler.fold(edit self, take change: Change<Id, Value>, edit bundle: BundleId?) {
-  slot = @slots.get(change.id()) else @add_row(change.id())
+  slot = @slots.get(change.id()) else @slots.get_or_add(change.id()).0
   ticket = @touch(slot, if change is :insert(_, _, _) { not_shown } else { slot }, edit bundle)
   shown = @backlog.item(ticket).shown
   if change is :move(_, _) | :remove(_) and shown != slot { @order.remove(slot) }
@@ -149,29 +143,12 @@ fn Reconciler.fold(edit self, take change: Change<Id, Value>, edit bundle: Bundl
     :update(_, value) => @backlog.item(ticket).content = :changed(value)
     :move(_, place) => @put(ticket, place)
     :remove(id) => if shown == not_shown {
-      @forget(id, @backlog.withdraw(ticket).slot)
+      _ = @backlog.withdraw(ticket)
+      @slots.remove(id)
     } else {
       @backlog.item(ticket).content = :removed(id)
     }
   }
-}
-
-fn Reconciler.new_slot(edit self) -> Slot {
-  @vacant.pop() else {
-    @last_slot += 1
-    @last_slot
-  }
-}
-
-fn Reconciler.add_row(edit self, take id: Id) -> Slot {
-  slot = @new_slot()
-  @slots.add(id, slot)
-  slot
-}
-
-fn Reconciler.forget(edit self, id: Id, slot: Slot) {
-  @slots.remove(id)
-  @vacant.push(slot)
 }
 
 // Makes a row pending in this bundle, along with any rows that it's already tied to. If there's no
@@ -194,7 +171,7 @@ fn Reconciler.touch(edit self, slot: Slot, shown: Slot, edit bundle: BundleId?) 
 fn Reconciler.put(edit self, ticket: Ticket, place: Place<Id>) {
   slot = @backlog.item(ticket).slot
   if @backlog.item(ticket).shown == slot {
-    spare = @new_slot()
+    spare = @slots.take_slot()
     @order.rename(slot, spare)
     @backlog.item(ticket).shown = spare
   }
@@ -248,7 +225,7 @@ fn Reconciler.settle(edit self, take pending: Pending<Id, Value>) -> Edit<Value>
     if shown != not_shown {
       from = @order.hide(shown)
       @order.remove(shown)
-      if shown != slot { @vacant.push(shown) }
+      if shown != slot { @slots.free_slot(shown) }
     }
 
     if is_wanted { to = @order.show(slot) }
@@ -257,7 +234,7 @@ fn Reconciler.settle(edit self, take pending: Pending<Id, Value>) -> Edit<Value>
   match take (from, to, content) {
     (none, some(at), :changed(value)) => :insert(at, value)
     (some(at), none, :removed(id)) => {
-      @forget(id, slot)
+      @slots.remove(id)
       :remove(at)
     }
     (some(start), some(end), :changed(value)) => {

@@ -89,7 +89,7 @@ test "rows that come and go need no more memory" {
     _ = rows.collect(1, 0)
   }
 
-  expect rows.last_slot == tail + 1
+  expect rows.slots.last_slot == tail + 1
   for id in 0..1000 { expect rows.slots.get(id) is none }
 }
 
