@@ -67,7 +67,7 @@ pub fn post<Id: Key + Copy + Owned, Value: Owned>(
   mailbox: port Mailbox<Id, Value>,
   take change: Change<Id, Value>,
 ) fails BadChange | Closed | CancelReason uses tasks {
-  post_group(mailbox, [change])
+  if take mailbox.try_post_one(change) is some(returned) { wait_and_post(mailbox, [returned]) }
 }
 
 // Posts changes that will appear in the same frame, and waits its turn if there's no room for them.
@@ -78,9 +78,14 @@ pub fn post_group<Id: Key + Copy + Owned, Value: Owned>(
   mailbox: port Mailbox<Id, Value>,
   take group: List<Change<Id, Value>>,
 ) fails BadChange | Closed | CancelReason uses tasks {
-  :full(returned) = take mailbox.try_post(group) else return
+  if take mailbox.try_post(group) is :full(returned) { wait_and_post(mailbox, returned) }
+}
 
-  var held = returned
+fn wait_and_post<Id: Key + Copy + Owned, Value: Owned>(
+  mailbox: port Mailbox<Id, Value>,
+  take group: List<Change<Id, Value>>,
+) fails BadChange | Closed | CancelReason uses tasks {
+  var held = group
   semaphore.with_permit_from(
     request => mailbox.handle_line(request),
     () => {
@@ -128,6 +133,17 @@ pub fn Mailbox.close(edit self) uses tasks {
 
 pub fn Mailbox.is_closed(self) -> Bool { @closed }
 
+// Posts a change if that needs no wait, or else hands it back.
+internal fn Mailbox.try_post_one(edit self, take change: Change<Id, Value>) -> Change<Id, Value>?
+    fails BadChange | Closed uses tasks {
+  if @closed { fail Closed {} }
+
+  before = @rows.pending()
+  refused = @rows.post_one(change, demand => @line.is_idle() and has_room(@limits, before, demand))
+  @wake_if_below(before)
+  refused
+}
+
 internal fn Mailbox.post_in_turn(
   edit self,
   take group: List<Change<Id, Value>>,
@@ -151,12 +167,14 @@ fn Mailbox.offer(
 
   // While anyone waits, nobody else adds a row. So the backlog drains until the first in line fits,
   // however large its group is.
-  survey = @rows.survey(group)
-  jumps_the_line = survey.demand.new_rows > 0 and not has_turn and not @line.is_idle()
+  may_add_rows = has_turn or @line.is_idle()
   before = @rows.pending()
-  if jumps_the_line or not has_room(@limits, before, survey.demand) { return :full(group) }
+  refused = @rows.post_group(
+    group,
+    demand => (may_add_rows or demand.new_rows == 0) and has_room(@limits, before, demand),
+  )
+  if take refused is some(returned) { return :full(returned) }
 
-  @rows.accept(group, survey)
   @wake_if_below(before)
   :posted
 }

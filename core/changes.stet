@@ -51,17 +51,6 @@ pub fn Change.id(self) -> read Id {
   }
 }
 
-// The row that this change places its own row beside.
-pub fn Change.neighbor(self) -> read Id? {
-  match self {
-    :insert(_, _, place) | :move(_, place) => match place {
-      :before(id) | :after(id) => id
-      :first | :last => none
-    }
-    :update(_, _) | :remove(_) => none
-  }
-}
-
 // Makes this edit to a plain list.
 pub fn Edit.apply_to(take self, edit rows: List<Value>) {
   match take self {

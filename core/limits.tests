@@ -34,11 +34,14 @@ test "no mix of posts outgrows the limits or a frame's budget" (seed: u64) {
   var largest_group = 0
   for _ in 0..400 {
     group = referee.draw_group(edit rng, 20)
-    survey = rows.survey(group) catch _ { continue }
-    if has_room(drawn, rows.pending(), survey.demand) {
+    pending = rows.pending()
+    refused = rows.post_group(group, demand => has_room(drawn, pending, demand)) catch _ {
+      continue
+    }
+
+    if refused is none {
       largest_group = max(largest_group, Set.of(group.map(change => change.id())).size)
       referee.record_post(group)
-      rows.accept(group, survey)
       expect rows.pending() <= max(drawn.max_pending, largest_group)
     } else {
       // With nothing to collect, the producer would wait forever.

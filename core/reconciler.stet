@@ -10,9 +10,10 @@
 // groups that have a pending row in common share one too.
 
 import ./backlog { Backlog, BundleId, Ticket }
-import ./changes { BadChange, BadTop, Batch, Change, Edit, Flaw, Place }
+import ./changes { BadChange, BadTop, Batch, Change, Edit, Flaw }
 import ./directory { Directory }
 import ./limits { Demand }
+import ./marks { Marks }
 import ./order { Order, Slot, Spot, head, tail }
 import ./scroll { top_after }
 
@@ -33,8 +34,13 @@ pub type Reconciler<Id: Key + Copy + Owned, Value: Owned> {
   order: Order,
 }
 
-// `oldest` is a row in the first of the bundles that a group would join.
-pub type Survey { pub readonly demand: Demand, oldest: Slot? }
+// A change's ids, once they've been looked up. `is_new` says that this gave its row a slot, which
+// has to be released if the change isn't made. `spot` is where an insert or a move puts the row.
+type Target { slot: Slot, is_new: Bool = false, spot: Spot = :after(head) }
+
+// `oldest` is a row in the first of the bundles that a group would join, and `additions` is the
+// most times that the group could add to the backlog.
+type Survey { demand: Demand = Demand {}, oldest: Slot? = none, additions: Size = 0 }
 
 pub fn Reconciler.new() -> Reconciler<Id, Value> {
   Reconciler {
@@ -58,134 +64,244 @@ pub fn Reconciler.showing(ids: [Id]) -> Reconciler<Id, Value> fails BadChange {
 // How many distinct rows are waiting to be collected.
 pub fn Reconciler.pending(self) -> Size { @backlog.size }
 
-// Checks a group against the wanted list, and works out what posting it would take.
-pub fn Reconciler.survey(self, group: [Change<Id, Value>]) -> Survey fails BadChange {
+// Folds in a change, or hands it back if `has_room` says no. It does what `post_group` would for a
+// group of one, except that it doesn't ask about a row that's already pending.
+pub inline fn Reconciler.post_one(
+  edit self,
+  take change: Change<Id, Value>,
+  has_room: fn(Demand) -> Bool,
+) -> Change<Id, Value>? fails BadChange {
+  var target = @look_up(change) else fail BadChange { index: 0, flaw: :missing_row }
+  found = @ticket_of(target)
+  if @check(change, edit target, @is_listed(target, found), _ => none) is some(flaw) {
+    @release(change, target)
+    fail BadChange { index: 0, flaw }
+  }
+
+  ticket = found else {
+    if not has_room(Demand { rows: 1, new_rows: 1 }) {
+      @release(change, target)
+      return change
+    }
+
+    @backlog.make_room(1)
+    @backlog.open(target.slot, state_before(change, target.slot))
+  }
+
+  if @fold(change, target, ticket) is some(id) { @slots.remove(id) }
+  none
+}
+
+// Folds in a group's changes, in order, or hands it back if `has_room` says no.
+pub fn Reconciler.post_group(
+  edit self,
+  take group: List<Change<Id, Value>>,
+  has_room: fn(Demand) -> Bool,
+) -> List<Change<Id, Value>>? fails BadChange {
+  var targets = List<Target>()
+  targets.reserve(group.size)
+  survey = @survey(group, edit targets) catch bad {
+    for index, target in targets { @release(group[index], target) }
+    fail bad
+  }
+
+  if not has_room(survey.demand) {
+    for index, target in reverse targets { @release(group[index], target) }
+    return group
+  }
+
+  @backlog.make_room(survey.additions)
+
+  // Joining the oldest bundle means that no row's turn is ever put off.
+  var bundle = survey.oldest.map(slot => @bundle_of(slot)), canceled = List<Id>()
+  for index, change in take group {
+    ticket = @tie(change, targets[index], edit bundle)
+    if take @fold(change, targets[index], ticket) is some(id) { canceled.push(id) }
+  }
+
+  // These kept their slots until now, since the group may have inserted them again.
+  for id in canceled {
+    if @slots.get(id) is some(slot) and @backlog.find(slot) is none { @slots.remove(id) }
+  }
+
+  none
+}
+
+// Checks a group against the wanted list, and works out what posting it would take. Even if it
+// fails, `targets` has every slot that it gave out.
+fn Reconciler.survey(edit self, group: [Change<Id, Value>], edit targets: List<Target>) -> Survey
+    fails BadChange {
   // Whether each row that the group has named so far would now be in the list.
-  var named = Map<Id, Bool>()
-  var joined = Set<BundleId>(), demand = Demand {}, oldest: Slot? = none
+  var named = Marks.new()
+  var survey = Survey {}, joined = Marks.new(), oldest = BundleId.max_value()
   for index, change in group {
-    flaw = flaw_in(change, id => named.get(id) else @is_listed(id))
-    if flaw is some(found) { fail BadChange { index, flaw: found } }
+    var target = @look_up(change) else fail BadChange { index, flaw: :missing_row }
+    found = @ticket_of(target)
+    earlier = named.put(target.slot, change is not :remove(_))
+    is_listed = earlier else @is_listed(target, found)
+    problem = @check(change, edit target, is_listed, slot => named.get(slot))
+    targets.push(target)
+    if problem is some(flaw) { fail BadChange { index, flaw } }
 
-    // Nothing is recorded for the last change, so a group of one allocates nothing.
-    is_last = index == group.size - 1
-    is_repeat = named.has(change.id())
-    if not is_last { named[change.id()] = change is not :remove(_) }
-    if is_repeat { continue }
+    // A row that the group removed may have left the backlog, and is now put back.
+    if earlier == false { survey.additions += 1 }
+    if earlier is not none { continue }
 
-    demand.rows += 1
-    ticket = @ticket_of(change.id()) else {
-      demand.new_rows += 1
+    survey.demand.rows += 1
+    ticket = found else {
+      survey.demand.new_rows += 1
+      survey.additions += 1
       continue
     }
 
     bundle = @backlog.bundle_of(ticket)
-    if joined.has(bundle) { continue }
-    if not is_last { joined.add(bundle) }
+    if joined.put(bundle, true) is not none { continue }
 
-    demand.joined_rows += @backlog.size_of(bundle)
-    demand.largest_bundle = max(demand.largest_bundle, @backlog.size_of(bundle))
-    if oldest is some(other) and @bundle_of(other) < bundle { continue }
-    oldest = @backlog.item(ticket).slot
+    survey.demand.joined_rows += @backlog.size_of(bundle)
+    survey.demand.largest_bundle = max(survey.demand.largest_bundle, @backlog.size_of(bundle))
+    if bundle < oldest {
+      oldest = bundle
+      survey.oldest = target.slot
+    }
   }
 
-  Survey { demand, oldest }
+  survey
 }
 
-// Folds in a group's changes, in order. Nothing may have changed since the group was surveyed.
-pub fn Reconciler.accept(edit self, take group: List<Change<Id, Value>>, survey: Survey) {
-  @backlog.make_room(group.size)
+// Finds the slot of a change's row. An insert's id gets one at once, so that it's only hashed once.
+inline fn Reconciler.look_up(edit self, change: Change<Id, Value>) -> Target? {
+  if change is not :insert(_, _, _) { return Target { slot: try @slots.get(change.id()) } }
 
-  // Joining the oldest bundle means that no row's turn is ever put off.
-  var bundle = survey.oldest.map(slot => @bundle_of(slot))
-  for change in take group { @fold(change, edit bundle) }
+  (slot, is_new) = @slots.get_or_add(change.id())
+  Target { slot, is_new }
 }
 
-fn flaw_in<Id: Key + Owned, Value: Owned>(
+fn Reconciler.release(edit self, change: Change<Id, Value>, target: Target) {
+  if target.is_new { @slots.remove(change.id()) }
+}
+
+// Returns what's wrong with a change, or else fills in its spot. `group_lists` says whether a row
+// is in the list, if an earlier change in the group has decided that.
+inline fn Reconciler.check(
+  self,
   change: Change<Id, Value>,
-  is_listed: fn(Id) -> Bool,
+  edit target: Target,
+  is_listed: Bool,
+  group_lists: fn(Slot) -> Bool?,
 ) -> Flaw? {
   if change is :insert(_, _, _) {
-    if is_listed(change.id()) { return :duplicate_row }
-  } else if not is_listed(change.id()) {
+    if is_listed { return :duplicate_row }
+  } else if not is_listed {
     return :missing_row
   }
 
-  neighbor = try change.neighbor()
-  if neighbor == change.id() { return :beside_itself }
-  if is_listed(neighbor) { none } else { :missing_neighbor }
+  :insert(_, _, place) | :move(_, place) = change else return none
+  match place {
+    :first => target.spot = :after(head)
+    :last => target.spot = :before(tail)
+    :before(id) | :after(id) => {
+      slot = @slots.get(id) else return :missing_neighbor
+      if slot == target.slot { return :beside_itself }
+
+      has_neighbor = group_lists(slot) else (not @is_removed(@backlog.find(slot)))
+      if not has_neighbor { return :missing_neighbor }
+      target.spot = if place is :before(_) { :before(slot) } else { :after(slot) }
+    }
+  }
+
+  none
 }
 
-fn Reconciler.is_listed(self, id: Id) -> Bool {
-  slot = @slots.get(id) else return false
-  ticket = @backlog.find(slot) else return true
-  @backlog.item(ticket).content is not :removed(_)
+inline fn Reconciler.ticket_of(self, target: Target) -> Ticket? {
+  if target.is_new { none } else { @backlog.find(target.slot) }
 }
 
-fn Reconciler.ticket_of(self, id: Id) -> Ticket? { @backlog.find(try @slots.get(id)) }
+fn Reconciler.is_listed(self, target: Target, ticket: Ticket?) -> Bool {
+  not target.is_new and not @is_removed(ticket)
+}
+
+fn Reconciler.is_removed(self, ticket: Ticket?) -> Bool {
+  ticket is some(found) and @backlog.item(found).content is :removed(_)
+}
 
 fn Reconciler.bundle_of(self, slot: Slot) -> BundleId {
   @backlog.bundle_of(@backlog.find(slot) else panic("the row is pending"))
 }
 
-// Makes a change that has no flaw.
-fn Reconciler.fold(edit self, take change: Change<Id, Value>, edit bundle: BundleId?) {
-  slot = @slots.get(change.id()) else @slots.get_or_add(change.id()).0
-  ticket = @touch(slot, if change is :insert(_, _, _) { not_shown } else { slot }, edit bundle)
-  shown = @backlog.item(ticket).shown
-  if change is :move(_, _) | :remove(_) and shown != slot { @order.remove(slot) }
-
-  match take change {
-    :insert(_, value, place) => {
-      @put(ticket, place)
-      @backlog.item(ticket).content = :changed(value)
-    }
-    :update(_, value) => @backlog.item(ticket).content = :changed(value)
-    :move(_, place) => @put(ticket, place)
-    :remove(id) => if shown == not_shown {
-      _ = @backlog.withdraw(ticket)
-      @slots.remove(id)
-    } else {
-      @backlog.item(ticket).content = :removed(id)
-    }
+// The state of a row that this change is about to make pending.
+fn state_before<Id: Owned, Value: Owned>(
+  change: Change<Id, Value>,
+  slot: Slot,
+) -> Pending<Id, Value> {
+  Pending {
+    slot,
+    shown: if change is :insert(_, _, _) { not_shown } else { slot },
+    content: :unchanged,
   }
 }
 
-// Makes a row pending in this bundle, along with any rows that it's already tied to. If there's no
-// bundle yet, it opens one.
-fn Reconciler.touch(edit self, slot: Slot, shown: Slot, edit bundle: BundleId?) -> Ticket {
+// Makes a change's row pending in this bundle, along with any rows that it's already tied to. If
+// there's no bundle yet, it opens one.
+inline fn Reconciler.tie(
+  edit self,
+  change: Change<Id, Value>,
+  target: Target,
+  edit bundle: BundleId?,
+) -> Ticket {
   joined = bundle else {
-    opened = @backlog.open(slot, Pending { slot, shown, content: :unchanged })
+    opened = @backlog.open(target.slot, state_before(change, target.slot))
     bundle = opened
     return opened
   }
 
-  ticket = @backlog.find(slot)
-    else return @backlog.add(joined, slot, Pending { slot, shown, content: :unchanged })
+  ticket = @ticket_of(target)
+    else return @backlog.add(joined, target.slot, state_before(change, target.slot))
 
   @backlog.merge(@backlog.bundle_of(ticket), joined)
   ticket
 }
 
+// Makes a change that has no flaw. If that cancels a row that was never shown, it returns the id.
+inline fn Reconciler.fold(
+  edit self,
+  take change: Change<Id, Value>,
+  target: Target,
+  ticket: Ticket,
+) -> Id? {
+  shown = @backlog.item(ticket).shown
+  match take change {
+    :update(_, value) => @backlog.item(ticket).content = :changed(value)
+    :insert(_, value, _) => {
+      @put(target, ticket)
+      @backlog.item(ticket).content = :changed(value)
+    }
+    :move(_, _) => {
+      if shown != target.slot { @order.remove(target.slot) }
+      @put(target, ticket)
+    }
+    :remove(id) => {
+      if shown != target.slot { @order.remove(target.slot) }
+      if shown == not_shown {
+        _ = @backlog.withdraw(ticket)
+        return id
+      }
+
+      @backlog.item(ticket).content = :removed(id)
+    }
+  }
+
+  none
+}
+
 // Gives a row a new place in the wanted list.
-fn Reconciler.put(edit self, ticket: Ticket, place: Place<Id>) {
-  slot = @backlog.item(ticket).slot
-  if @backlog.item(ticket).shown == slot {
+fn Reconciler.put(edit self, target: Target, ticket: Ticket) {
+  if @backlog.item(ticket).shown == target.slot {
     spare = @slots.take_slot()
-    @order.rename(slot, spare)
+    @order.rename(target.slot, spare)
     @backlog.item(ticket).shown = spare
   }
 
-  @order.add(slot, @spot(place))
-}
-
-fn Reconciler.spot(self, place: Place<Id>) -> Spot {
-  match place {
-    :first => :after(head)
-    :last => :before(tail)
-    :before(id) => :before(@slots.get(id) else panic("the neighbor was checked"))
-    :after(id) => :after(@slots.get(id) else panic("the neighbor was checked"))
-  }
+  @order.add(target.slot, target.spot)
 }
 
 // Returns the next frame's batch. `top` is the position of the row at the top of the screen, or 0

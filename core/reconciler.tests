@@ -1,4 +1,5 @@
 import random
+import ./changes { Place }
 import ./limits { Limits, has_room }
 import ./model { Model }
 import ./plain { Cell, CellChange, Referee }
@@ -6,8 +7,31 @@ import ./plain { Cell, CellChange, Referee }
 type Letters = Reconciler<Char, Text>
 
 fn Reconciler.post(edit self, take group: List<Change<Id, Value>>) {
-  survey = @survey(group)
-  @accept(group, survey)
+  was_posted = @offer(group, _ => true)
+  expect was_posted
+}
+
+// Returns whether the group was posted. A single change takes the path that `calm.post` does.
+fn Reconciler.offer(
+  edit self,
+  take group: List<Change<Id, Value>>,
+  fits: fn(Demand) -> Bool,
+) -> Bool {
+  if group.size == 1 {
+    @post_one(group.remove(0), fits) is none
+  } else {
+    @post_group(group, fits) is none
+  }
+}
+
+fn Reconciler.demand_of(edit self, take group: List<Change<Id, Value>>) -> Demand {
+  var asked = Demand {}
+  _ = @post_group(group, demand => {
+    asked = demand
+    false
+  })
+
+  asked
 }
 
 // A reconciler whose screen already shows these rows.
@@ -163,8 +187,9 @@ test "a survey counts each row and each bundle once" {
   var rows = showing("abcdef")
   rows.post([:update('a', "A"), :update('b', "B"), :update('c', "C")])
   rows.post([:update('d', "D")])
-  survey = rows.survey([:remove('a'), :remove('b'), :remove('d'), :move('e', :first), :remove('e')])
-  expect survey.demand == Demand { rows: 4, new_rows: 1, joined_rows: 4, largest_bundle: 3 }
+  demand =
+    rows.demand_of([:remove('a'), :remove('b'), :remove('d'), :move('e', :first), :remove('e')])
+  expect demand == Demand { rows: 4, new_rows: 1, joined_rows: 4, largest_bundle: 3 }
 }
 
 test "a batch says how far to scroll, and how much is left" {
@@ -255,16 +280,22 @@ fn Twins.showing(ids: [Int], limits: Limits) -> Twins {
   Twins { rows: Reconciler<Int, Cell>.showing(ids), model: Model<Cell>.showing(ids), limits }
 }
 
-// Returns whether there was room for the group.
-fn Twins.offer(edit self, take group: List<CellChange>) -> Bool {
-  survey = @rows.survey(group)
-  expect survey.demand == @model.demand_of(group)
-  if not has_room(@limits, @rows.pending(), survey.demand) { return false }
+// Returns whether there was room. With `is_group`, even a single change is posted as a group.
+fn Twins.offer(edit self, take group: List<CellChange>, is_group: Bool = false) -> Bool {
+  (demand, pending) = (@model.demand_of(group), @model.pending())
+  fits = has_room(@limits, pending, demand)
+  was_posted = if is_group {
+    surveyed = @rows.demand_of(group)
+    expect surveyed == demand
+    @rows.post_group(group, asked => has_room(@limits, pending, asked)) is none
+  } else {
+    @rows.offer(group, asked => asked == demand and fits)
+  }
 
-  @model.post(group)
-  @rows.accept(group, survey)
+  expect was_posted == fits
+  if fits { @model.post(group) }
   expect @rows.pending() == @model.pending()
-  true
+  fits
 }
 
 fn Twins.collect(edit self, budget: Size) {
@@ -284,7 +315,7 @@ test "it gives the same demands and batches as its plain version" (seed: u64) {
   var referee = Referee { list: ids.map(id => Cell { id, version: 0 }) }
   for _ in 0..400 {
     group = referee.draw_group(edit rng, id_count)
-    was_posted = twins.offer(group) catch bad {
+    was_posted = twins.offer(group, is_group: rng.chance(0.5)) catch bad {
       expect referee.rejection_of(group) == bad
       false
     }
