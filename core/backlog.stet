@@ -8,6 +8,8 @@
 import hint
 
 const least_capacity = 16
+const read_ahead = 64
+const write_ahead = 4
 const entries_per_bucket = 8
 
 // A ring that's larger than this is given up once it's nearly empty.
@@ -126,6 +128,10 @@ pub fn Backlog.withdraw(edit self, ticket: Ticket) -> Item {
 // Hands over up to `budget` items, in whole bundles, oldest first. A bundle that's larger than the
 // whole budget is handed over by itself, or it would never leave.
 pub inline fn Backlog.pop_oldest(edit self, budget: Size, receive: fn(take Item)) {
+  for ahead in 0..min(Int(@end - @start), min(budget, read_ahead)) {
+    @entries.prefetch(@index_of(Int(@start) + ahead))
+  }
+
   var popped = 0, start = @start
   while popped < budget and start < @end {
     size = @size_of(start)
@@ -146,7 +152,7 @@ pub inline fn Backlog.pop_oldest(edit self, budget: Size, receive: fn(take Item)
   @size -= popped
 }
 
-fn Backlog.index_of(self, ticket: Ticket) -> Int { Int(ticket) & (@entries.size - 1) }
+fn Backlog.index_of(self, ticket: Int) -> Int { ticket & (@entries.size - 1) }
 
 fn Backlog.entry(self, ticket: Ticket) -> edit Entry<Item> { @entries[@index_of(ticket)] }
 
@@ -165,6 +171,7 @@ inline fn Backlog.push(edit self, key: ItemKey, take entry: Entry<Item>) -> Tick
 
   @listings[@index_of(ticket)] = Listing { key, earlier }
   @entry(ticket) = entry
+  @entries.prefetch(@index_of(Int(ticket) + write_ahead))
   @end += 1
   @size += 1
   ticket

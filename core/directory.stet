@@ -13,6 +13,9 @@ const first_capacity = 1 << 14
 // From this size on, a map's spare room costs more than having another map to search.
 const large_capacity = 1 << 17
 
+// This limits the time that a sweep takes.
+const most_retired = 64
+
 // Each id is in one map. `newest` takes up to `capacity` of them, and none of the `older` is empty.
 // Slots are numbered up to `last_slot`, and the `vacant` ones aren't in use.
 pub type Directory<Id: Key + Copy + Owned> {
@@ -21,6 +24,7 @@ pub type Directory<Id: Key + Copy + Owned> {
   pub readonly last_slot: Slot,
   capacity: Size,
   older: List<Map<Id, Slot>>,
+  retired: List<Id>,
 }
 
 // `expected` is how many ids are about to be added.
@@ -28,7 +32,7 @@ pub fn Directory.new(expected: Size = 0, least_capacity: Size = first_capacity) 
   capacity = max(1 << u64(expected).bit_width(), least_capacity)
   var newest = Map<Id, Slot>()
   newest.reserve(if capacity > least_capacity { capacity } else { expected })
-  Directory { newest, vacant: [], last_slot: tail, capacity, older: [] }
+  Directory { newest, vacant: [], last_slot: tail, capacity, older: [], retired: [] }
 }
 
 pub inline fn Directory.get(self, id: Id) -> Slot? {
@@ -57,6 +61,15 @@ pub fn Directory.remove(edit self, id: Id) {
   }
 
   panic("only an id that's there is removed")
+}
+
+// Has an id removed by the next `sweep`, or at once if many are waiting for that.
+pub fn Directory.retire(edit self, take id: Id) {
+  if @retired.size < most_retired { @retired.push(id) } else { @remove(id) }
+}
+
+pub inline fn Directory.sweep(edit self) {
+  while take @retired.pop() is some(id) { @remove(id) }
 }
 
 // Returns a slot that no id has.

@@ -12,9 +12,10 @@
 import ./backlog { Backlog, BundleId, Ticket }
 import ./changes { BadChange, BadTop, Batch, Change, Edit, Flaw }
 import ./directory { Directory }
+import ./layout { Layout }
 import ./limits { Demand }
 import ./marks { Marks }
-import ./order { Order, Slot, Spot, head, tail }
+import ./order { Slot, Spot, head, tail }
 import ./scroll { top_after }
 
 // What has become of a pending row's value. A removed row's id stays in `slots` until the row
@@ -22,7 +23,13 @@ import ./scroll { top_after }
 type Content<Id: Owned, Value: Owned> = unchanged | changed(Value) | removed(Id)
 
 // `shown` is the slot that the row has on the screen, which is its own unless it has been moved.
-type Pending<Id: Owned, Value: Owned> { slot: Slot, shown: Slot, content: Content<Id, Value> }
+// `steps` is how many of the layout's steps have to be taken before the row is settled.
+type Pending<Id: Owned, Value: Owned> {
+  slot: Slot,
+  shown: Slot,
+  steps: Size = 0,
+  content: Content<Id, Value>,
+}
 
 // The head is never shown, so it can stand for no slot.
 const not_shown = head
@@ -31,7 +38,7 @@ const not_shown = head
 pub type Reconciler<Id: Key + Copy + Owned, Value: Owned> {
   backlog: Backlog<Pending<Id, Value>>,
   slots: Directory<Id>,
-  order: Order,
+  layout: Layout,
 }
 
 // A change's ids, once they've been looked up. `is_new` says that this gave its row a slot, which
@@ -46,7 +53,7 @@ pub fn Reconciler.new() -> Reconciler<Id, Value> {
   Reconciler {
     backlog: Backlog<Pending<Id, Value>>.new(),
     slots: Directory<Id>.new(),
-    order: Order.new(),
+    layout: Layout.showing(0),
   }
 }
 
@@ -58,7 +65,7 @@ pub fn Reconciler.showing(ids: [Id]) -> Reconciler<Id, Value> fails BadChange {
     if not is_new { fail BadChange { index, flaw: :duplicate_row } }
   }
 
-  Reconciler { backlog: Backlog<Pending<Id, Value>>.new(), slots, order: Order.showing(ids.size) }
+  Reconciler { backlog: Backlog<Pending<Id, Value>>.new(), slots, layout: Layout.showing(ids.size) }
 }
 
 // How many distinct rows are waiting to be collected.
@@ -71,6 +78,7 @@ pub inline fn Reconciler.post_one(
   take change: Change<Id, Value>,
   has_room: fn(Demand) -> Bool,
 ) -> Change<Id, Value>? fails BadChange {
+  @slots.sweep()
   var target = @look_up(change) else fail BadChange { index: 0, flaw: :missing_row }
   found = @ticket_of(target)
   if @check(change, edit target, @is_listed(target, found), _ => none) is some(flaw) {
@@ -98,6 +106,7 @@ pub fn Reconciler.post_group(
   take group: List<Change<Id, Value>>,
   has_room: fn(Demand) -> Bool,
 ) -> List<Change<Id, Value>>? fails BadChange {
+  @slots.sweep()
   var targets = List<Target>()
   targets.reserve(group.size)
   survey = @survey(group, edit targets) catch bad {
@@ -276,16 +285,18 @@ inline fn Reconciler.fold(
       @backlog.item(ticket).content = :changed(value)
     }
     :move(_, _) => {
-      if shown != target.slot { @order.remove(target.slot) }
+      if shown != target.slot { @layout.plan(:remove(target.slot)) }
       @put(target, ticket)
     }
     :remove(id) => {
-      if shown != target.slot { @order.remove(target.slot) }
+      if shown != target.slot { @layout.plan(:remove(target.slot)) }
       if shown == not_shown {
         _ = @backlog.withdraw(ticket)
         return id
       }
 
+      // Any step so far may have placed another row beside this one.
+      @backlog.item(ticket).steps = @layout.logged
       @backlog.item(ticket).content = :removed(id)
     }
   }
@@ -297,70 +308,62 @@ inline fn Reconciler.fold(
 fn Reconciler.put(edit self, target: Target, ticket: Ticket) {
   if @backlog.item(ticket).shown == target.slot {
     spare = @slots.take_slot()
-    @order.rename(target.slot, spare)
+    @layout.plan(:rename(target.slot, spare))
     @backlog.item(ticket).shown = spare
   }
 
-  @order.add(target.slot, target.spot)
+  @layout.plan(:add(target.slot, target.spot))
+  @backlog.item(ticket).steps = @layout.logged
 }
 
 // Returns the next frame's batch. `top` is the position of the row at the top of the screen, or 0
 // if there are no rows.
 pub fn Reconciler.collect(edit self, budget: Size, top: Size) -> Batch<Value> fails BadTop {
-  if top > 0 and top >= @order.shown { fail BadTop { top, rows: @order.shown } }
+  if top > 0 and top >= @layout.shown() { fail BadTop { top, rows: @layout.shown() } }
+
+  if @pending() == 0 { return Batch { edits: [], scroll_by: 0, pending: 0 } }
 
   edits = @settle_oldest(budget)
-  scroll_by = top_after(edits, top, @order.shown) - top
+  scroll_by = top_after(edits, top, @layout.shown()) - top
   Batch { edits, scroll_by, pending: @pending() }
 }
 
 // Settles up to `budget` rows, oldest first, and returns their edits.
 fn Reconciler.settle_oldest(edit self, budget: Size) -> List<Edit<Value>> {
-  var due = List<Pending<Id, Value>>(), edits = List<Edit<Value>>()
-  due.reserve(min(budget, @pending()))
-  @backlog.pop_oldest(budget, pending => due.push(pending))
-
-  edits.reserve(due.size)
-  for pending in take due {
-    if take @settle(pending) is some(next) { edits.push(next) }
-  }
-
+  var edits = List<Edit<Value>>()
+  edits.reserve(min(budget, @pending()))
+  @backlog.pop_oldest(budget, pending => settle(pending, edit @layout, edit @slots, edit edits))
   edits
 }
 
-// Shows a row as it's wanted. Returns none if that makes no difference to the screen.
-fn Reconciler.settle(edit self, take pending: Pending<Id, Value>) -> Edit<Value>? {
-  Pending { slot, shown, content } = take pending
-  is_wanted = content is not :removed(_)
+// Shows a row as it's wanted, and adds an edit if that makes a difference to the screen.
+inline fn settle<Id: Key + Copy + Owned, Value: Owned>(
+  take pending: Pending<Id, Value>,
+  edit layout: Layout,
+  edit slots: Directory<Id>,
+  edit edits: List<Edit<Value>>,
+) {
+  Pending { slot, shown, steps, content } = take pending
+  if steps > 0 { layout.catch_up(steps) }
 
-  var from: Size? = none, to: Size? = none
-  if shown == slot and is_wanted {
-    from = @order.position(slot)
-    to = from
-  } else {
-    if shown != not_shown {
-      from = @order.hide(shown)
-      @order.remove(shown)
-      if shown != slot { @slots.free_slot(shown) }
-    }
-
-    if is_wanted { to = @order.show(slot) }
-  }
-
-  match take (from, to, content) {
-    (none, some(at), :changed(value)) => :insert(at, value)
-    (some(at), none, :removed(id)) => {
-      @slots.remove(id)
-      :remove(at)
-    }
-    (some(start), some(end), :changed(value)) => {
-      if start == end { :update(end, value) } else { :move(start, end, value) }
-    }
-    (some(start), some(end), :unchanged) => if start == end {
-      none
+  match take content {
+    :changed(value) => if shown == slot {
+      edits.push(:update(layout.position(slot), value))
+    } else if shown == not_shown {
+      edits.push(:insert(layout.show(slot), value))
     } else {
-      :move(start, end, none)
+      (from, to) = (layout.remove_shown(shown), layout.show(slot))
+      edits.push(if from == to { :update(to, value) } else { :move(from, to, value) })
     }
-    else => panic("a new row has a value, and only a removed row has no place")
+    :unchanged => {
+      (from, to) = (layout.remove_shown(shown), layout.show(slot))
+      if from != to { edits.push(:move(from, to, none)) }
+    }
+    :removed(id) => {
+      edits.push(:remove(layout.remove_shown(shown)))
+      slots.retire(id)
+    }
   }
+
+  if shown != slot and shown != not_shown { slots.free_slot(shown) }
 }

@@ -355,3 +355,21 @@ test "it gives the same batches as its plain version for a payment history" {
 
   while twins.rows.pending() > 0 { twins.collect(32) }
 }
+
+test "work that's put off changes no answer, however much of it there is" {
+  ids = List.filled_by(300, id => id)
+  var twins = Twins.showing(ids, Limits { max_pending: 300, max_tied: 1 })
+  for round in 0..3 {
+    for id in ids {
+      change: CellChange = match round {
+        0 => :move(id, :after((id * 7 + 1) % ids.size))
+        1 => :remove(id)
+        else => :insert(id, Cell { id, version: 1 }, if id == 0 { :last } else { :before(id / 2) })
+      }
+
+      expect twins.offer([change])
+    }
+
+    while twins.rows.pending() > 0 { twins.collect(32) }
+  }
+}

@@ -1,0 +1,60 @@
+// An Order whose hidden slots are rearranged only when a collection needs them to be. Producers
+// write their steps to a short log, so the tree usually stays in the interface thread's cache.
+
+import ./order { Order, Slot, Spot }
+
+// This limits the work that's left to a collection. A producer that fills the log takes some steps.
+const log_size = 256
+const steps_when_full = 32
+
+pub type Step = add(Slot, Spot) | remove(Slot) | rename(Slot, Slot)
+
+// Of the `logged` steps so far, the first `taken` are in `order` and the rest are in `log`.
+pub type Layout {
+  pub readonly logged: Size,
+  taken: Size,
+  log: Box<[Step; log_size]>,
+  order: Box<Order>,
+}
+
+pub fn Layout.showing(count: Size) -> Layout {
+  Layout {
+    logged: 0,
+    taken: 0,
+    log: Box.of([Step.remove(0); log_size]),
+    order: Box.of(Order.showing(count)),
+  }
+}
+
+pub fn Layout.shown(self) -> Size { @order.shown }
+
+pub inline fn Layout.plan(edit self, step: Step) {
+  if @logged - @taken == log_size { @catch_up(@taken + steps_when_full) }
+  @log[@logged % log_size] = step
+  @logged += 1
+}
+
+// Makes sure that the first `count` steps have been taken.
+pub fn Layout.catch_up(edit self, count: Size) {
+  while @taken < count {
+    match @log[@taken % log_size] {
+      :add(slot, spot) => @order.add(slot, spot)
+      :remove(slot) => @order.remove(slot)
+      :rename(slot, to) => @order.rename(slot, to)
+    }
+
+    @taken += 1
+  }
+}
+
+// These three need the step that placed the slot to have been taken.
+pub fn Layout.position(self, slot: Slot) -> Size { @order.position(slot) }
+
+pub fn Layout.show(edit self, slot: Slot) -> Size { @order.show(slot) }
+
+// Removes a shown slot, which no step that's left may name, and returns the position that it had.
+pub fn Layout.remove_shown(edit self, slot: Slot) -> Size {
+  position = @order.hide(slot)
+  @order.remove(slot)
+  position
+}
