@@ -14,7 +14,7 @@ import semaphore { Semaphore }
 import tasks { CancelReason, Notify }
 import ./core/changes
 import ./core/limits { has_room }
-import ./core/reconciler { Reconciler }
+import ./core/reconciler { Reconciler, Updated }
 
 pub type Change<Id: Owned, Value: Owned> = changes.Change<Id, Value>
 pub type Place<Id: Owned> = changes.Place<Id>
@@ -67,7 +67,14 @@ pub fn post<Id: Key + Copy + Owned, Value: Owned>(
   mailbox: port Mailbox<Id, Value>,
   take change: Change<Id, Value>,
 ) fails BadChange | Closed | CancelReason uses tasks {
-  if take mailbox.try_post_one(change) is some(returned) { wait_and_post(mailbox, [returned]) }
+  match take change {
+    :update(id, value) => if take mailbox.try_update(id, value) is :refused(returned) {
+      wait_and_post(mailbox, [:update(id, returned)])
+    }
+    other => if take mailbox.try_post_one(other) is some(returned) {
+      wait_and_post(mailbox, [returned])
+    }
+  }
 }
 
 // Posts changes that will appear in the same frame, and waits its turn if there's no room for them.
@@ -132,6 +139,14 @@ pub fn Mailbox.close(edit self) uses tasks {
 }
 
 pub fn Mailbox.is_closed(self) -> Bool { @closed }
+
+internal fn Mailbox.try_update(edit self, id: Id, take value: Value) -> Updated<Value>
+    fails BadChange | Closed uses tasks {
+  if @closed { fail Closed {} }
+
+  before = @rows.pending()
+  @rows.update(id, value, demand => @line.is_idle() and has_room(@limits, before, demand))
+}
 
 // Posts a change if that needs no wait, or else hands it back.
 internal fn Mailbox.try_post_one(edit self, take change: Change<Id, Value>) -> Change<Id, Value>?

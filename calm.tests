@@ -48,6 +48,40 @@ test "a producer goes on as each frame makes room" with Names = names(3) {
   )
 }
 
+test "an update waits for room unless its row is pending" with Names = names(1) {
+  post(Names, appending(1))
+  _ = Names.collect(9, 0)
+  post(Names, appending(2))
+  _ = tasks.all(
+    () => post(Names, :update(1, "one")),
+    () => {
+      let_others_run()
+      post(Names, :update(2, "two"))
+      expect Names.collect(9, 0).edits == [:insert(1, "two")]
+    },
+  )
+
+  expect Names.collect(9, 0).edits == [:update(0, "one")]
+  expect post(Names, :update(3, "three")) fails BadChange { index: 0, flaw: :missing_row }
+  Names.close()
+  expect post(Names, :update(1, "late")) fails Closed {}
+}
+
+test "a single change doesn't take room that a group is waiting for" with Names = names(2) {
+  change: Change<Int, Text> = each(:update(1, "one"), :remove(1))
+  post(Names, appending(1))
+  _ = tasks.all(
+    () => post_group(Names, [appending(2), appending(3)]),
+    () => {
+      let_others_run()
+      _ = Names.collect(9, 0)
+      expect tasks.limit_waits(1s, () => post(Names, change)) fails CancelReason.timed_out
+    },
+  )
+
+  expect Names.collect(9, 0).edits == [:insert(1, "2"), :insert(2, "3")]
+}
+
 test "a producer goes on when another cancels a pending row" with Names = names(1) {
   post(Names, appending(1))
   _ = tasks.all(

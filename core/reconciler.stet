@@ -34,6 +34,8 @@ type Pending<Id: Owned, Value: Owned> {
 // The head is never shown, so it can stand for no slot.
 const not_shown = head
 
+const one_new_row = Demand { rows: 1, new_rows: 1 }
+
 // A row that isn't in the backlog is shown just as it's wanted.
 pub type Reconciler<Id: Key + Copy + Owned, Value: Owned> {
   backlog: Backlog<Pending<Id, Value>>,
@@ -48,6 +50,9 @@ type Target { slot: Slot, is_new: Bool = false, spot: Spot = :after(head) }
 // `oldest` is a row in the first of the bundles that a group would join, and `additions` is the
 // most times that the group could add to the backlog.
 type Survey { demand: Demand = Demand {}, oldest: Slot? = none, additions: Size = 0 }
+
+// What became of an update's value. It may have replaced one that was still pending.
+pub type Updated<Value: Owned> = stored | replaced(Value) | refused(Value)
 
 pub fn Reconciler.new() -> Reconciler<Id, Value> {
   Reconciler {
@@ -71,6 +76,33 @@ pub fn Reconciler.showing(ids: [Id]) -> Reconciler<Id, Value> fails BadChange {
 // How many distinct rows are waiting to be collected.
 pub fn Reconciler.pending(self) -> Size { @backlog.size }
 
+// Does what `post_one` would for an update, which is the most common change. It frees neither the
+// id nor a value that it replaces, so that the caller can do that outside the lock.
+pub inline fn Reconciler.update(
+  edit self,
+  id: Id,
+  take value: Value,
+  has_room: fn(Demand) -> Bool,
+) -> Updated<Value> fails BadChange {
+  @slots.sweep()
+  slot = @slots.get(id) else fail BadChange { index: 0, flaw: :missing_row }
+  if @backlog.find(slot) is some(ticket) {
+    edit content = @backlog.item(ticket).content
+    if content is :removed(_) { fail BadChange { index: 0, flaw: :missing_row } }
+    return if take replace(edit content, :changed(value)) is :changed(stale) {
+      :replaced(stale)
+    } else {
+      :stored
+    }
+  }
+
+  if not has_room(one_new_row) { return :refused(value) }
+
+  @backlog.make_room(1)
+  _ = @backlog.open(slot, Pending { slot, shown: slot, content: :changed(value) })
+  :stored
+}
+
 // Folds in a change, or hands it back if `has_room` says no. It does what `post_group` would for a
 // group of one, except that it doesn't ask about a row that's already pending.
 pub inline fn Reconciler.post_one(
@@ -87,7 +119,7 @@ pub inline fn Reconciler.post_one(
   }
 
   ticket = found else {
-    if not has_room(Demand { rows: 1, new_rows: 1 }) {
+    if not has_room(one_new_row) {
       @release(change, target)
       return change
     }

@@ -17,10 +17,11 @@ fn Reconciler.offer(
   take group: List<Change<Id, Value>>,
   fits: fn(Demand) -> Bool,
 ) -> Bool {
-  if group.size == 1 {
-    @post_one(group.remove(0), fits) is none
-  } else {
-    @post_group(group, fits) is none
+  if group.size != 1 { return @post_group(group, fits) is none }
+
+  match take group.remove(0) {
+    :update(id, value) => @update(id, value, fits) is not :refused(_)
+    other => @post_one(other, fits) is none
   }
 }
 
