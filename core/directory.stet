@@ -27,9 +27,10 @@ pub type Directory<Id: Key + Copy + Owned> {
   retired: List<Id>,
 }
 
-// `expected` is how many ids are about to be added.
+// `expected` is how many ids are about to be added. The first map takes at least half as many
+// again.
 pub fn Directory.new(expected: Size = 0, least_capacity: Size = first_capacity) -> Directory<Id> {
-  capacity = max(1 << u64(expected).bit_width(), least_capacity)
+  capacity = max(1 << u64(expected + expected / 2).bit_width(), least_capacity)
   var newest = Map<Id, Slot>()
   newest.reserve(if capacity > least_capacity { capacity } else { expected })
   Directory { newest, vacant: [], last_slot: tail, capacity, older: [], retired: [] }
