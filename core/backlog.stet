@@ -2,15 +2,21 @@
 // order in which they were opened, and any item can be found by its key, or withdrawn.
 //
 // Most of a call's time goes in fetching memory that another core wrote last. So items are written
-// to a ring one after another, and read in much the same order, and the table of keys isn't touched
-// when an item leaves.
+// to a ring one after another, and read in much the same order. The newest are found by scanning
+// two bytes of each key, and only those that wait for longer are put in a hash table. Neither has
+// to be touched when an item leaves.
 
 import hint
+import masks
 
-const least_capacity = 16
+const block_size = 32
+const least_capacity = block_size
+const scanned_entries = 8 * block_size
+const entries_per_bucket = 2
+
+// How many entries are fetched before they're needed.
 const read_ahead = 64
 const write_ahead = 4
-const entries_per_bucket = 8
 
 // A ring that's larger than this is given up once it's nearly empty.
 const kept_capacity = 4096
@@ -26,61 +32,58 @@ pub type BundleId = Ticket
 
 const no_ticket: Ticket = 0
 
-// `next` links the entries of a bundle, some of which may have lost their items. Only the first has
-// its `last` entry and its `size`, and any other's size is 0.
-type Entry<Item: Owned> { item: Item?, bundle: BundleId, next: Ticket, last: Ticket, size: u32 }
+// `next` links the entries of a bundle, some of which may have lost their items. The first has the
+// bundle's `size`, and its `far_end` is the last. Any other has a size of 0, and its `far_end` is
+// the first.
+type Entry<Item: Owned> {
+  item: Item?,
+  key: ItemKey,
+  far_end: Ticket,
+  next: Ticket = no_ticket,
+  size: u32 = 0,
+}
 
 // An entry's key, and the entry before it whose key has the same bucket.
 type Listing { key: ItemKey, earlier: Ticket }
 
-// The tickets from `start` to `end` are in use. `entries` and `listings` are indexed by their low
-// bits, and `latest` has the last ticket that was given out for each bucket.
+// The tickets from `start` to `end` are in use, and their low bits index `entries`, `tags` and
+// `listings`. A tag is the low half of a key. `latest` has the last ticket that was listed in each
+// bucket.
 pub type Backlog<Item: Owned> {
   start: Ticket,
   end: Ticket,
   pub readonly size: Size,
   entries: List<Entry<Item>>,
+  tags: List<u16>,
   listings: List<Listing>,
   latest: List<Ticket>,
 }
 
 pub fn Backlog.new(room: Size = 0) -> Backlog<Item> {
   capacity = 1 << u64(max(room, least_capacity) - 1).bit_width()
+  listed = if capacity > scanned_entries { capacity } else { 0 }
   Backlog {
     start: 1,
     end: 1,
     size: 0,
-    entries: List.filled_by(capacity, _ => Entry<Item> {
-      item: none,
-      bundle: no_ticket,
-      next: no_ticket,
-      last: no_ticket,
-      size: 0,
-    }),
-    listings: List.filled(capacity, Listing { key: 0, earlier: no_ticket }),
-    latest: List.filled(capacity / entries_per_bucket, no_ticket),
+    entries: List.filled_by(capacity, _ => Entry<Item> { item: none, key: 0, far_end: no_ticket }),
+    tags: List.filled(capacity, 0),
+    listings: List.filled(listed, Listing { key: 0, earlier: no_ticket }),
+    latest: List.filled(listed / entries_per_bucket, no_ticket),
   }
 }
 
+// Only a key's newest entry can still have its item.
 pub inline fn Backlog.find(self, key: ItemKey) -> Ticket? {
-  var ticket = @latest[@bucket_of(key)]
-  while ticket >= @start {
-    listing = @listings[@index_of(ticket)]
-    if listing.key == key {
-      return if @entry(ticket).item is none { none } else { ticket }
-    }
-
-    ticket = listing.earlier
-  }
-
-  none
+  ticket = @newest_with(key)
+  if ticket < @start or @entry(ticket).item is none { none } else { ticket }
 }
 
 pub fn Backlog.item(self, ticket: Ticket) -> edit Item {
   @entry(ticket).item else panic("a ticket isn't used after its item leaves")
 }
 
-pub fn Backlog.bundle_of(self, ticket: Ticket) -> BundleId { @entry(ticket).bundle }
+pub fn Backlog.bundle_of(self, ticket: Ticket) -> BundleId { min(ticket, @entry(ticket).far_end) }
 
 pub fn Backlog.size_of(self, bundle: BundleId) -> Size { @entry(bundle).size }
 
@@ -93,11 +96,11 @@ pub inline fn Backlog.make_room(edit self, more: Size) {
 
 // Adds an item in a new bundle, at the back of the queue.
 pub inline fn Backlog.open(edit self, key: ItemKey, take item: Item) -> BundleId {
-  @push(key, Entry { item, bundle: @end, next: no_ticket, last: @end, size: 1 })
+  @push(Entry { item, key, far_end: @end, size: 1 })
 }
 
 pub inline fn Backlog.add(edit self, bundle: BundleId, key: ItemKey, take item: Item) -> Ticket {
-  ticket = @push(key, Entry { item, bundle, next: no_ticket, last: no_ticket, size: 0 })
+  ticket = @push(Entry { item, key, far_end: bundle })
   @append(bundle, ticket, ticket, 1)
   ticket
 }
@@ -108,14 +111,15 @@ pub fn Backlog.merge(edit self, from: BundleId, into: BundleId) {
 
   if from == into { return }
 
+  last = @entry(from).far_end
   var ticket = from
   while ticket != no_ticket {
-    @entry(ticket).bundle = into
+    @entry(ticket).far_end = into
     ticket = @entry(ticket).next
   }
 
   size = replace(edit @entry(from).size, 0)
-  @append(into, from, @entry(from).last, size)
+  @append(into, from, last, size)
 }
 
 // Removes an item. More can be added to its bundle, even if that's now empty.
@@ -127,7 +131,7 @@ pub fn Backlog.withdraw(edit self, ticket: Ticket) -> Item {
 
 // Hands over up to `budget` items, in whole bundles, oldest first. A bundle that's larger than the
 // whole budget is handed over by itself, or it would never leave.
-pub inline fn Backlog.pop_oldest(edit self, budget: Size, receive: fn(take Item)) {
+pub inline fn Backlog.pop_oldest(edit self, budget: Size, receive: fn(ItemKey, take Item)) {
   for ahead in 0..min(Int(@end - @start), min(budget, read_ahead)) {
     @entries.prefetch(@index_of(Int(@start) + ahead))
   }
@@ -141,7 +145,7 @@ pub inline fn Backlog.pop_oldest(edit self, budget: Size, receive: fn(take Item)
     while ticket != no_ticket {
       edit entry = @entry(ticket)
       ticket = entry.next
-      if take entry.item.take() is some(item) { receive(item) }
+      if take entry.item.take() is some(item) { receive(entry.key, item) }
     }
 
     popped += size
@@ -158,28 +162,59 @@ fn Backlog.entry(self, ticket: Ticket) -> edit Entry<Item> { @entries[@index_of(
 
 fn Backlog.bucket_of(self, key: ItemKey) -> Int { (Int(key *% 0x9e37_79b9) * @latest.size) >> 32 }
 
-inline fn Backlog.push(edit self, key: ItemKey, take entry: Entry<Item>) -> Ticket {
+// Returns a ticket that's before `start` if no entry has this key.
+simd fn Backlog.newest_with(self, key: ItemKey) -> Ticket {
+  tag = u16.wrap(key)
+  var end = Int(@end)
+  while end > max(Int(@start), Int(@end) - scanned_entries) {
+    first = (end - 1) & ~(block_size - 1)
+    tags = @tags[@index_of(first)..][..block_size]
+    var matches = u64(masks.bitmask_x32(k => tags[k] == tag)) & ((u64(1) << (end - first)) - 1)
+    while matches != 0 {
+      bit = matches.bit_width() - 1
+      ticket = Ticket(first + bit)
+      if ticket < @start or @entry(ticket).key == key { return ticket }
+      matches ^= u64(1) << bit
+    }
+
+    end = first
+  }
+
+  if end <= @start { return no_ticket }
+
+  var ticket = @latest[@bucket_of(key)]
+  while ticket >= @start and @listings[@index_of(ticket)].key != key {
+    ticket = @listings[@index_of(ticket)].earlier
+  }
+
+  ticket
+}
+
+inline fn Backlog.push(edit self, take entry: Entry<Item>) -> Ticket {
   require @end - @start < @entries.size
 
   ticket = @end
-  var earlier = replace(edit @latest[@bucket_of(key)], ticket)
-
-  // A key that comes and goes many times mustn't slow down the others in its bucket.
-  if earlier >= @start and @listings[@index_of(earlier)].key == key {
-    earlier = @listings[@index_of(earlier)].earlier
-  }
-
-  @listings[@index_of(ticket)] = Listing { key, earlier }
+  @tags[@index_of(ticket)] = u16.wrap(entry.key)
   @entry(ticket) = entry
   @entries.prefetch(@index_of(Int(ticket) + write_ahead))
   @end += 1
   @size += 1
+  if ticket - @start >= scanned_entries { @list(ticket - scanned_entries) }
   ticket
+}
+
+// Puts an entry in the hash table, now that it's too old to be scanned.
+fn Backlog.list(edit self, ticket: Ticket) {
+  if @entry(ticket).item is none { return }
+
+  key = @entry(ticket).key
+  earlier = replace(edit @latest[@bucket_of(key)], ticket)
+  @listings[@index_of(ticket)] = Listing { key, earlier }
 }
 
 // Links a run of entries, which has `size` items, to the end of a bundle.
 fn Backlog.append(edit self, bundle: BundleId, first: Ticket, last: Ticket, size: u32) {
-  old_last = replace(edit @entry(bundle).last, last)
+  old_last = replace(edit @entry(bundle).far_end, last)
   @entry(old_last).next = first
   @entry(bundle).size += size
 }
@@ -192,7 +227,7 @@ fn Backlog.rebuild(edit self, more: Size) {
   for first in @start..@end {
     var ticket = if @size_of(first) > 0 { first } else { no_ticket }, bundle = no_ticket
     while ticket != no_ticket {
-      key = @listings[@index_of(ticket)].key
+      key = @entry(ticket).key
       if take @entry(ticket).item.take() is some(item) {
         if bundle == no_ticket {
           bundle = fresh.open(key, item)

@@ -1,6 +1,10 @@
 fn pop_bundle(edit backlog: Backlog<Int>) -> List<Int> {
   var items = List<Int>()
-  backlog.pop_oldest(1, item => items.push(item))
+  backlog.pop_oldest(1, (key, item) => {
+    expect key == item
+    items.push(item)
+  })
+
   items
 }
 
@@ -110,6 +114,20 @@ test "the room that a flood took is given back" {
   expect drain(edit backlog).flatten() == List.filled_by(5000, item => item)
   open(edit backlog, 0)
   expect backlog.entries.size == least_capacity
+}
+
+test "keys are found however long they've waited, even if their tags are the same" {
+  var backlog = Backlog<Int>.new()
+  items = List.filled_by(3 * scanned_entries, n => n % 5 + ((n / 5) << 16))
+  for item in items { open(edit backlog, item) }
+  for item in items[..100] { expect pop_bundle(edit backlog) == [item] }
+  for item in items[100..200] { _ = backlog.withdraw(ticket_of(backlog, item)) }
+  for item in items[50..150] { open(edit backlog, item) }
+
+  for index, item in items {
+    found = backlog.find(u32(item)).map(ticket => backlog.item(ticket))
+    expect found == if index < 50 or 150 <= index < 200 { none } else { some(item) }
+  }
 }
 
 test "tickets start again before they run out" {

@@ -9,13 +9,11 @@ const steps_when_full = 32
 
 pub type Step = add(Slot, Spot) | remove(Slot) | rename(Slot, Slot)
 
+// A point in the log, which is the low bits of the number of steps before it.
+pub type Bookmark = u32
+
 // Of the `logged` steps so far, the first `taken` are in `order` and the rest are in `log`.
-pub type Layout {
-  pub readonly logged: Size,
-  taken: Size,
-  log: Box<[Step; log_size]>,
-  order: Box<Order>,
-}
+pub type Layout { logged: Size, taken: Size, log: Box<[Step; log_size]>, order: Box<Order> }
 
 pub fn Layout.showing(count: Size) -> Layout {
   Layout {
@@ -29,14 +27,22 @@ pub fn Layout.showing(count: Size) -> Layout {
 pub fn Layout.shown(self) -> Size { @order.shown }
 
 pub inline fn Layout.plan(edit self, step: Step) {
-  if @logged - @taken == log_size { @catch_up(@taken + steps_when_full) }
+  if @logged - @taken == log_size { @take_steps(steps_when_full) }
   @log[@logged % log_size] = step
   @logged += 1
 }
 
-// Makes sure that the first `count` steps have been taken.
-pub fn Layout.catch_up(edit self, count: Size) {
-  while @taken < count {
+pub fn Layout.bookmark(self) -> Bookmark { u32.wrap(@logged) }
+
+// Makes sure that every step before a bookmark has been taken. A very old one may pass for a new
+// one, but it does no harm to take a step early.
+pub inline fn Layout.catch_up(edit self, bookmark: Bookmark) {
+  count = bookmark -% u32.wrap(@taken)
+  if 0 < count <= @logged - @taken { @take_steps(count) }
+}
+
+fn Layout.take_steps(edit self, count: Size) {
+  for _ in 0..count {
     match @log[@taken % log_size] {
       :add(slot, spot) => @order.add(slot, spot)
       :remove(slot) => @order.remove(slot)

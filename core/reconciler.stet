@@ -12,7 +12,7 @@
 import ./backlog { Backlog, BundleId, Ticket }
 import ./changes { BadChange, BadTop, Batch, Change, Edit, Flaw }
 import ./directory { Directory }
-import ./layout { Layout }
+import ./layout { Bookmark, Layout }
 import ./limits { Demand }
 import ./marks { Marks }
 import ./order { Slot, Spot, head, tail }
@@ -23,11 +23,10 @@ import ./scroll { top_after }
 type Content<Id: Owned, Value: Owned> = unchanged | changed(Value) | removed(Id)
 
 // `shown` is the slot that the row has on the screen, which is its own unless it has been moved.
-// `steps` is how many of the layout's steps have to be taken before the row is settled.
+// The layout has to reach `ready_at` before the row is settled, unless it was only updated.
 type Pending<Id: Owned, Value: Owned> {
-  slot: Slot,
   shown: Slot,
-  steps: Size = 0,
+  ready_at: Bookmark = 0,
   content: Content<Id, Value>,
 }
 
@@ -38,9 +37,9 @@ const one_new_row = Demand { rows: 1, new_rows: 1 }
 
 // A row that isn't in the backlog is shown just as it's wanted.
 pub type Reconciler<Id: Key + Copy + Owned, Value: Owned> {
-  backlog: Backlog<Pending<Id, Value>>,
   slots: Directory<Id>,
   layout: Layout,
+  backlog: Backlog<Pending<Id, Value>>,
 }
 
 // A change's ids, once they've been looked up. `is_new` says that this gave its row a slot, which
@@ -99,7 +98,7 @@ pub inline fn Reconciler.update(
   if not has_room(one_new_row) { return :refused(value) }
 
   @backlog.make_room(1)
-  _ = @backlog.open(slot, Pending { slot, shown: slot, content: :changed(value) })
+  _ = @backlog.open(slot, Pending { shown: slot, content: :changed(value) })
   :stored
 }
 
@@ -274,11 +273,7 @@ fn state_before<Id: Owned, Value: Owned>(
   change: Change<Id, Value>,
   slot: Slot,
 ) -> Pending<Id, Value> {
-  Pending {
-    slot,
-    shown: if change is :insert(_, _, _) { not_shown } else { slot },
-    content: :unchanged,
-  }
+  Pending { shown: if change is :insert(_, _, _) { not_shown } else { slot }, content: :unchanged }
 }
 
 // Makes a change's row pending in this bundle, along with any rows that it's already tied to. If
@@ -328,7 +323,7 @@ inline fn Reconciler.fold(
       }
 
       // Any step so far may have placed another row beside this one.
-      @backlog.item(ticket).steps = @layout.logged
+      @backlog.item(ticket).ready_at = @layout.bookmark()
       @backlog.item(ticket).content = :removed(id)
     }
   }
@@ -345,7 +340,7 @@ fn Reconciler.put(edit self, target: Target, ticket: Ticket) {
   }
 
   @layout.plan(:add(target.slot, target.spot))
-  @backlog.item(ticket).steps = @layout.logged
+  @backlog.item(ticket).ready_at = @layout.bookmark()
 }
 
 // Returns the next frame's batch. `top` is the position of the row at the top of the screen, or 0
@@ -364,19 +359,23 @@ pub fn Reconciler.collect(edit self, budget: Size, top: Size) -> Batch<Value> fa
 fn Reconciler.settle_oldest(edit self, budget: Size) -> List<Edit<Value>> {
   var edits = List<Edit<Value>>()
   edits.reserve(min(budget, @pending()))
-  @backlog.pop_oldest(budget, pending => settle(pending, edit @layout, edit @slots, edit edits))
+  @backlog.pop_oldest(
+    budget,
+    (slot, pending) => settle(slot, pending, edit @layout, edit @slots, edit edits),
+  )
   edits
 }
 
 // Shows a row as it's wanted, and adds an edit if that makes a difference to the screen.
 inline fn settle<Id: Key + Copy + Owned, Value: Owned>(
+  slot: Slot,
   take pending: Pending<Id, Value>,
   edit layout: Layout,
   edit slots: Directory<Id>,
   edit edits: List<Edit<Value>>,
 ) {
-  Pending { slot, shown, steps, content } = take pending
-  if steps > 0 { layout.catch_up(steps) }
+  Pending { shown, ready_at, content } = take pending
+  layout.catch_up(ready_at)
 
   match take content {
     :changed(value) => if shown == slot {
