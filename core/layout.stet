@@ -41,7 +41,7 @@ pub inline fn Layout.catch_up(edit self, bookmark: Bookmark) {
   if 0 < count <= @logged - @taken { @take_steps(count) }
 }
 
-fn Layout.take_steps(edit self, count: Size) {
+simd fn Layout.take_steps(edit self, count: Size) {
   for _ in 0..count {
     match @log[@taken % log_size] {
       :add(slot, spot) => @order.add(slot, spot)

@@ -356,7 +356,7 @@ pub fn Reconciler.collect(edit self, budget: Size, top: Size) -> Batch<Value> fa
 }
 
 // Settles up to `budget` rows, oldest first, and returns their edits.
-fn Reconciler.settle_oldest(edit self, budget: Size) -> List<Edit<Value>> {
+simd fn Reconciler.settle_oldest(edit self, budget: Size) -> List<Edit<Value>> {
   var edits = List<Edit<Value>>()
   edits.reserve(min(budget, @pending()))
   @backlog.pop_oldest(
