@@ -54,12 +54,12 @@ simd fn Layout.take_steps(edit self, count: Size) {
 }
 
 // These three need the step that placed the slot to have been taken.
-pub fn Layout.position(self, slot: Slot) -> Size { @order.position(slot) }
+pub inline fn Layout.position(self, slot: Slot) -> Size { @order.position(slot) }
 
-pub fn Layout.show(edit self, slot: Slot) -> Size { @order.show(slot) }
+pub inline fn Layout.show(edit self, slot: Slot) -> Size { @order.show(slot) }
 
 // Removes a shown slot, which no step that's left may name, and returns the position that it had.
-pub fn Layout.remove_shown(edit self, slot: Slot) -> Size {
+pub inline fn Layout.remove_shown(edit self, slot: Slot) -> Size {
   position = @order.hide(slot)
   @order.remove(slot)
   position

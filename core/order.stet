@@ -68,9 +68,14 @@ pub fn Order.showing(count: Size) -> Order {
   var order = Order {
     leaves: Pool { nodes: [] },
     branches: Pool { nodes: [] },
-    leaf_of: List.filled(count + 2, 0),
+    leaf_of: [],
     shown: count,
   }
+
+  // Room that's never written costs no memory, and saves a frame from copying these as they grow.
+  order.leaves.nodes.reserve(3 * count / usual_fill)
+  order.leaf_of.reserve(3 * count)
+  order.leaf_of.grow_to(count + 2, 0)
 
   for start in 0..count + 2 by usual_fill {
     var leaf = Leaf { size: Fill(min(usual_fill, count + 2 - start)) }
@@ -110,7 +115,7 @@ fn Order.add_level(edit self, start: Int, end: Int, has_leaves: Bool) {
 }
 
 // Adds a hidden slot, whose number mustn't be in use.
-pub fn Order.add(edit self, slot: Slot, spot: Spot) {
+pub inline fn Order.add(edit self, slot: Slot, spot: Spot) {
   (neighbor, step) = match spot {
     :before(other) => (other, 0)
     :after(other) => (other, 1)
@@ -141,7 +146,7 @@ fn Order.set_leaf(edit self, slot: Slot, node: Node) {
 }
 
 // Removes a hidden slot.
-pub fn Order.remove(edit self, slot: Slot) {
+pub inline fn Order.remove(edit self, slot: Slot) {
   node = @leaf_of[slot]
   edit leaf = @leaves.nodes[node]
   at = index_of(leaf.slots, slot)
@@ -156,19 +161,19 @@ pub fn Order.remove(edit self, slot: Slot) {
 }
 
 // Shows a hidden slot, and returns the position that it gets.
-pub fn Order.show(edit self, slot: Slot) -> Size {
+pub inline fn Order.show(edit self, slot: Slot) -> Size {
   @shown += 1
   @set_shown(slot, true)
 }
 
 // Hides a shown slot, and returns the position that it had.
-pub fn Order.hide(edit self, slot: Slot) -> Size {
+pub inline fn Order.hide(edit self, slot: Slot) -> Size {
   @shown -= 1
   @set_shown(slot, false)
 }
 
 // How many shown slots come before this one.
-pub fn Order.position(self, slot: Slot) -> Size {
+pub inline fn Order.position(self, slot: Slot) -> Size {
   leaf = @leaves.nodes[@leaf_of[slot]]
   var position = leaf.shown_before(index_of(leaf.slots, slot)), link = leaf.link
   while link.parent != no_parent {
