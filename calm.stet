@@ -112,7 +112,8 @@ fn wait_and_post<Id: Key + Copy + Owned, Value: Owned>(
 // Posts a group if that needs no wait. It doesn't take room that another producer is waiting for.
 pub fn Mailbox.try_post(edit self, take group: List<Change<Id, Value>>) -> Attempt<Id, Value>
     fails BadChange | Closed uses tasks {
-  @offer(group, has_turn: false)
+  if group.size != 1 { return @offer(group, has_turn: false) }
+  if take @try_post_one(group.remove(0)) is some(returned) { :full([returned]) } else { :posted }
 }
 
 // Returns the next frame's batch, which has an edit for each of at most `budget` rows. The
