@@ -17,7 +17,8 @@ const large_capacity = 1 << 17
 const most_retired = 64
 
 // Each id is in one map. `newest` takes up to `capacity` of them, and none of the `older` is empty.
-// Slots are numbered up to `last_slot`, and the `vacant` ones aren't in use.
+// Slots are numbered up to `last_slot`, and the `vacant` ones aren't in use. The `retired` ids are
+// still in the maps, so sweep before looking one up.
 pub type Directory<Id: Key + Copy + Owned> {
   newest: Map<Id, Slot>,
   vacant: List<Slot>,

@@ -118,6 +118,24 @@ test "rows that come and go need no more memory" {
   for id in 0..1000 { expect rows.slots.get(id) is none }
 }
 
+test "a post that's refused, rejected or canceled out keeps no id and no slot" {
+  var rows = Reconciler<Int, Int>.new()
+  for id in 1..100 {
+    expect not rows.offer([:insert(id, 0, :first)], _ => false)
+    expect not rows.offer([:insert(id, 0, :first), :insert(-id, 0, :last)], _ => false)
+    expect rows.post([:insert(id, 0, :after(0))]) fails BadChange { index: 0, .. }
+    expect rows.post([:insert(id, 0, :last), :insert(-id, 0, :after(0))]) fails BadChange {
+      index: 1,
+      ..,
+    }
+
+    rows.post([:insert(id, 0, :last), :remove(id), :insert(id, 0, :first), :remove(id)])
+    expect rows.slots.get(id) is none and rows.slots.get(-id) is none
+  }
+
+  expect rows.slots.last_slot == tail + 2 and rows.pending() == 0
+}
+
 test "a group that doesn't fit what's left of a frame waits for the next" {
   var rows = showing("abcd")
   rows.post([:update('a', "A")])
