@@ -6,7 +6,6 @@
 // two bytes of each key, and only those that wait for longer are put in a hash table. Neither has
 // to be touched when an item leaves.
 
-import hint
 import masks
 
 const block_size = 32
@@ -221,8 +220,6 @@ fn Backlog.append(edit self, bundle: BundleId, first: Ticket, last: Ticket, size
 
 // Moves the items to a new ring, with no gaps between them.
 fn Backlog.rebuild(edit self, more: Size) {
-  hint.no_inline()
-
   var fresh = Backlog<Item>.new(@size + @size / 2 + more)
   for first in @start..@end {
     var ticket = if @size_of(first) > 0 { first } else { no_ticket }, bundle = no_ticket

@@ -4,7 +4,6 @@
 // mailbox's lock, and so the frame, for milliseconds. So a map that's full is left as it is, and
 // new ids go in a larger one. A list that grows to 800,000 rows has four maps.
 
-import hint
 import ./order { Slot, tail }
 
 // The first map grows by itself up to this size, which is quick.
@@ -93,8 +92,6 @@ inline fn Directory.get_older(self, id: Id) -> Slot? {
 }
 
 fn Directory.start_map(edit self) {
-  hint.no_inline()
-
   @older.push(replace(edit @newest, Map()))
   @capacity *= if @capacity < large_capacity { 4 } else { 2 }
   @newest.reserve(@capacity)
