@@ -64,22 +64,35 @@ demo/main.stet is a payment history that three threads flood with 18,000 changes
 - **`max_tied`** is how many rows may be tied to one frame by groups that share a row, such as a balance. Set it to your budget. Then only a group that's itself larger than the budget can exceed it, and it gets a frame of its own.
 
 ## Speed
-A post takes constant time on average, and a collection takes logarithmic time for each of its rows. These are medians from bench/main.stet on a four-core x86-64 server, with Int ids and a budget of 32. A phone will be slower.
+A post and a collection take logarithmic time for each of their rows, on average. These times are from a four-core x86-64 server, with a budget of 32. A phone will be slower.
+
+bench/history.stet has three threads post a million changes in bursts to a history of 100,000 payments, while the interface thread collects one batch after another. Build it with `stet build bench/history.stet -o tmp/history`, and run `tmp/history int 20` or `tmp/history text 20` for 20 such rounds. A collection's time includes its wait for the lock.
+
+| | Int ids | Text ids |
+|-|-|-|
+| A round | 165 ms | 240 ms |
+| A typical collection that has edits | 1.7 µs | 1.9 µs |
+| The 99th percentile of those | 35 µs | 43 µs |
+| A round's slowest collection | 0.2 ms, and at times 2 ms | 0.2 ms, and at times 2 ms |
+| Peak memory of one round, with the benchmark's own | 15 MB | 25 MB |
+
+These are medians from bench/main.stet, which has Int ids and tries each kind of change by itself.
 
 | | 10,000 rows | 1,000,000 rows |
 |-|-|-|
-| Posting a change | 0.07 to 0.16 µs | 0.06 to 0.9 µs |
-| Collecting a batch | 1 to 4 µs | 2 to 8 µs |
-| Collecting one group that replaces half of the rows, around the top | 1.5 ms | 200 ms |
-| Collecting while three threads post flat out | 80 µs, and 2 ms at worst | 50 µs, and 2 ms at worst |
+| Posting a change | 0.05 to 0.08 µs | 0.06 to 0.6 µs |
+| Collecting a batch | 0.4 to 2.5 µs | 1 to 10 µs |
+| Collecting one group that replaces half of the rows, around the top | 0.4 ms | 130 ms |
+| Collecting every millisecond while three threads move rows flat out | 40 µs, and 1 ms at worst | 50 µs, and 1 ms at worst |
 
-Posts and collections share one lock, so a frame can be held up by a very large group, or by a post that enlarges the mailbox's tables. At a million rows, such a post took up to 3 ms, and the benchmark used about 100 MB, or 240 MB with its largest group. The mailbox keeps every row's id, but holds a value only while it's pending. Its tables don't shrink until it's dropped.
+Posts and collections share one lock, so a frame can be held up by a very large group, or by a post that enlarges the mailbox's tables. On the way to a million rows, such a post took 2 to 7 ms. With `max_pending` so high that all of them were pending, it took 17 ms or more. The benchmark used 240 MB with its largest group. The mailbox keeps every row's id, but holds a value only while it's pending. Most of its tables don't shrink until it's dropped.
 
 ## What's proved, and what's tested
 **Proved,** of the function that works out the scroll adjustment, given a batch's edits and the list's size: the new top is a row of the list (or 0), and a top row that stays is still on top. If no row has more than one edit, the screen starts just where the rule above says, whatever the order of the edits, and it doesn't move if every row that stays is where it was, as when rows are replaced one for one. That it's given the right edits and size, with one edit at most for each row, is only tested.
 
 **Tested,** and not proved:
 - Against plain lists, on random posts and frames: the screen ends up as described, every position is valid, a row that's inserted and removed never appears, groups stay together, the screen starts where the rule says and never jumps past a row that stayed, and the limits and the budget hold.
+- Against a plain version of the folding (core/model.tests), on random posts and a payment history: the same posts find room, and every batch has the same edits in the same order.
 - By simulated races and examples: producers wait, take turns, time out without posting, and are freed by `close`.
 - On real threads, with 120,000 rows (test/real_threads.stet).
 - With one group of a million changes, whose collection has to be brief (test/large_group.stet).
