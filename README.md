@@ -85,7 +85,7 @@ These are medians from bench/main.stet, which has Int ids and tries each kind of
 | Collecting one group that replaces half of the rows, around the top | 0.4 ms | 130 ms |
 | Collecting every millisecond while three threads move rows flat out | 40 µs, and 1 ms at worst | 50 µs, and 1 ms at worst |
 
-Posts and collections share one lock, so a frame can be held up by a very large group, or by a post that enlarges the mailbox's tables. On the way to a million rows, such a post took 2 to 7 ms. With `max_pending` so high that all of them were pending, it took 17 ms or more. The benchmark used 240 MB with its largest group. The mailbox keeps every row's id, but holds a value only while it's pending. Most of its tables don't shrink until it's dropped.
+Posts and collections share one lock, so a frame can be held up by a very large group, or by a post that enlarges the mailbox's tables. On the way to a million rows, such a post usually took up to 2 ms, and once 7 ms. With `max_pending` so high that all of them were pending, it took 17 ms or more. The benchmark used 240 MB with its largest group. The mailbox keeps every row's id, but holds a value only while it's pending. Most of its tables don't shrink until it's dropped.
 
 ## What's proved, and what's tested
 **Proved,** of the function that works out the scroll adjustment, given a batch's edits and the list's size: the new top is a row of the list (or 0), and a top row that stays is still on top. If no row has more than one edit, the screen starts just where the rule above says, whatever the order of the edits, and it doesn't move if every row that stays is where it was, as when rows are replaced one for one. That it's given the right edits and size, with one edit at most for each row, is only tested.
