@@ -115,6 +115,46 @@ test "small posts can't keep a large group waiting" with Names = names(2) {
   expect Names.collect(2, 0).edits == [:insert(5, "6")]
 }
 
+test "a small group doesn't take room that a large one is waiting for" with Names = names(3) {
+  post(Names, appending(1))
+  _ = tasks.all(
+    () => post_group(Names, [appending(2), appending(3), appending(4)]),
+    () => {
+      let_others_run()
+      expect Names.try_post([appending(5), appending(6)]) is :full(_)
+      expect Names.try_post([:update(1, "one"), appending(5)]) is :full(_)
+      expect Names.collect(9, 0).edits == [:insert(0, "1")]
+    },
+  )
+
+  expect Names.collect(9, 0).edits == [:insert(1, "2"), :insert(2, "3"), :insert(3, "4")]
+}
+
+test "a producer goes on when a group cancels pending rows" with Names = names(2) {
+  post_group(Names, [appending(1), appending(2)])
+  _ = tasks.all(
+    () => post(Names, appending(3)),
+    () => {
+      let_others_run()
+      post_group(Names, [:remove(1), :remove(2)])
+    },
+  )
+
+  expect Names.collect(9, 0).edits == [:insert(0, "3")]
+}
+
+test "a group that only changes pending rows doesn't wait in line" with Names = names(2) {
+  for id in [1, 2] { post(Names, appending(id)) }
+  _ = tasks.all(
+    () => post(Names, appending(3)),
+    () => {
+      let_others_run()
+      expect Names.try_post([:update(1, "one"), :update(2, "two")]) == :posted
+      expect Names.collect(9, 0).edits == [:insert(0, "one"), :insert(1, "two")]
+    },
+  )
+}
+
 test "groups that all change one row still fit the budget" with Names = names(100, max_tied: 4) {
   post(Names, :insert(0, "0 paid", :first))
   var screen = List<Text>()
