@@ -23,3 +23,6 @@ pub fn has_room(limits: Limits, pending: Size, demand: Demand) -> Bool {
   tied = demand.new_rows + demand.joined_rows
   is_within_pending and tied <= max(limits.max_tied, max(demand.rows, demand.largest_bundle))
 }
+
+// Rows, and the nodes that order them, are numbered by u32s.
+pub fn too_many_rows() -> never { panic("the list has too many rows to number") }
