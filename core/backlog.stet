@@ -128,31 +128,26 @@ pub fn Backlog.withdraw(edit self, ticket: Ticket) -> Item {
   @entry(ticket).item.take() else panic("an item is withdrawn only once")
 }
 
-// Hands over up to `budget` items, in whole bundles, oldest first. A bundle that's larger than the
-// whole budget is handed over by itself, or it would never leave.
-pub inline fn Backlog.pop_oldest(edit self, budget: Size, receive: fn(ItemKey, take Item)) {
-  for ahead in 0..min(Int(@end - @start), min(budget, read_ahead)) {
+pub inline fn Backlog.prefetch_oldest(self, count: Size) {
+  for ahead in 0..min(Int(@end) - @start, min(count, read_ahead)) {
     @entries.prefetch(@index_of(Int(@start) + ahead))
   }
+}
 
-  var popped = 0, start = @start
-  while popped < budget and start < @end {
-    size = @size_of(start)
-    if popped > 0 and size > budget - popped { break }
-
-    var ticket = if size > 0 { start } else { no_ticket }
-    while ticket != no_ticket {
-      edit entry = @entry(ticket)
-      ticket = entry.next
-      if take entry.item.take() is some(item) { receive(entry.key, item) }
-    }
-
-    popped += size
-    start += 1
+// Returns the oldest bundle that has any items, and closes the empty ones before it.
+pub inline fn Backlog.oldest(edit self) -> BundleId? {
+  while @start < @end {
+    if @size_of(@start) > 0 { return @start }
+    @start += 1
   }
 
-  @start = start
-  @size -= popped
+  none
+}
+
+// Withdraws the first item that's left in a bundle. `cursor` starts as the bundle's id.
+pub inline fn Backlog.pop(edit self, edit cursor: Ticket) -> (ItemKey, Item) {
+  while @entry(cursor).item is none { cursor = @entry(cursor).next }
+  (@entry(cursor).key, @withdraw(cursor))
 }
 
 fn Backlog.index_of(self, ticket: Int) -> Int { ticket & (@entries.size - 1) }
@@ -221,21 +216,16 @@ fn Backlog.append(edit self, bundle: BundleId, first: Ticket, last: Ticket, size
 // Moves the items to a new ring, with no gaps between them.
 fn Backlog.rebuild(edit self, more: Size) {
   var fresh = Backlog<Item>.new(@size + @size / 2 + more)
-  for first in @start..@end {
-    var ticket = if @size_of(first) > 0 { first } else { no_ticket }, bundle = no_ticket
-    while ticket != no_ticket {
-      key = @entry(ticket).key
-      if take @entry(ticket).item.take() is some(item) {
-        if bundle == no_ticket {
-          bundle = fresh.open(key, item)
-        } else {
-          _ = fresh.add(bundle, key, item)
-        }
-      }
-
-      ticket = @entry(ticket).next
-    }
-  }
-
+  while @oldest() is some(bundle) { @move_bundle(bundle, edit fresh) }
   self = fresh
+}
+
+fn Backlog.move_bundle(edit self, bundle: BundleId, edit to: Backlog<Item>) {
+  var cursor = bundle
+  (first_key, first) = @pop(edit cursor)
+  opened = to.open(first_key, first)
+  while @size_of(bundle) > 0 {
+    (key, item) = @pop(edit cursor)
+    _ = to.add(opened, key, item)
+  }
 }

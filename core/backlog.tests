@@ -1,11 +1,10 @@
 fn pop_bundle(edit backlog: Backlog<Int>) -> List<Int> {
-  var items = List<Int>()
-  backlog.pop_oldest(1, (key, item) => {
+  var cursor = backlog.oldest() else return []
+  List.filled_by(backlog.size_of(cursor), _ => {
+    (key, item) = backlog.pop(edit cursor)
     expect key == item
-    items.push(item)
+    item
   })
-
-  items
 }
 
 fn drain(edit backlog: Backlog<Int>) -> List<List<Int>> {

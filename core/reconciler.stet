@@ -355,14 +355,27 @@ pub fn Reconciler.collect(edit self, budget: Size, top: Size) -> Batch<Value> fa
   Batch { edits, scroll_by, pending: @pending() }
 }
 
-// Settles up to `budget` rows, oldest first, and returns their edits.
+// Settles up to `budget` rows, in whole bundles, oldest first, and returns their edits. A bundle
+// that's larger than the whole budget is settled by itself, or it never would be.
 simd fn Reconciler.settle_oldest(edit self, budget: Size) -> List<Edit<Value>> {
   var edits = List<Edit<Value>>()
   edits.reserve(min(budget, @pending()))
-  @backlog.pop_oldest(
-    budget,
-    (slot, pending) => settle(slot, pending, edit @layout, edit @slots, edit edits),
-  )
+  @backlog.prefetch_oldest(budget)
+
+  var settled = 0
+  while @backlog.oldest() is some(bundle) and settled < budget {
+    size = @backlog.size_of(bundle)
+    if settled > 0 and size > budget - settled { break }
+
+    var cursor = bundle
+    for _ in 0..size {
+      (slot, pending) = @backlog.pop(edit cursor)
+      settle(slot, pending, edit @layout, edit @slots, edit edits)
+    }
+
+    settled += size
+  }
+
   edits
 }
 
