@@ -123,7 +123,7 @@ fn Directory.erase(edit self, id: Id) {
     return @vacant.push(slot)
   }
 
-  never
+  panic("only an id that's there is removed")
 }
 
 // Has an id removed by the next `sweep`, or at once if many are waiting for that.
