@@ -1,7 +1,5 @@
-import ./order { head }
-
 test "catching up takes just the steps before a bookmark, even where bookmarks start again" {
-  start = each(0, (1 << 32) - 2)
+  start: Bookmark = each(0, (1 << 32) - 2)
   var layout = Layout { ..Layout.showing(0), logged: start, taken: start }
   var bookmarks = List<Bookmark>()
   for slot in 2..6 {
@@ -11,6 +9,6 @@ test "catching up takes just the steps before a bookmark, even where bookmarks s
 
   layout.catch_up(bookmarks[2])
   layout.catch_up(bookmarks[0])
-  expect layout.taken == start + 3
+  expect layout.taken == start +% 3
   expect layout.show(4) == 0 and layout.show(2) == 1
 }

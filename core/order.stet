@@ -398,7 +398,7 @@ inline fn Order.insert(edit self, slot: Slot, node: Node, at: Size) {
 // Gives a slot a number that isn't in use, which frees its old one.
 internal fn Order.rename(edit self, slot: Slot, to: Slot) {
   proved require @is_valid() and @has(slot) and slot > tail and not @has(to)
-  claim @is_valid() and not @has(slot)
+  claim @is_valid() and @rank(slot) == -1
   claim every other: Slot {
     was = if other == to { slot } else { other }
     other == slot
