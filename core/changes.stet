@@ -1,5 +1,7 @@
 // What producers post, and what the interface thread gets back.
 
+import ./lists { after_edit, fits, value_of }
+
 // Where a row goes in the list that the producers have described so far.
 pub type Place<Id: Owned> = first | last | before(Id) | after(Id)
 
@@ -51,8 +53,10 @@ pub fn Change.id(self) -> read Id {
   }
 }
 
-// Makes this edit to a plain list.
+// Makes this edit to a plain list. It panics if a position isn't in the list.
 pub fn Edit.apply_to(take self, edit rows: List<Value>) {
+  claim fits(self, old rows.size) and identical(rows, after_edit(old rows, self, value_of(self)))
+
   match take self {
     :insert(at, value) => rows.insert(at, value)
     :update(at, value) => rows[at] = value

@@ -1,0 +1,176 @@
+// What changes and edits mean, said of plain lists. The claims about the two lists use these words.
+// None of this is compiled, and it shares nothing with the code that it judges.
+
+part proofs/lists
+
+import ./changes { BadChange, Change, Edit, Flaw, Place }
+
+// A row has no value here if it still has the one that the screen started with.
+pub spec data Row<Id: Key + Copy + Owned, Value: Owned> { id: Id, value: Value? }
+
+// Where a row is in a list, or -1 if it isn't there.
+pub spec fn index_of<Id: Key + Copy + Owned, Value: Owned>(rows: [Row<Id, Value>], id: Id) -> Int {
+  opaque
+
+  claim -1 <= result < rows.size and (result < 0 or rows[result].id == id)
+
+  rows.find_where(row => row.id == id) else -1
+}
+
+pub spec fn row_with<Id: Key + Copy + Owned, Value: Owned>(
+  rows: [Row<Id, Value>],
+  id: Id,
+) -> Row<Id, Value>? {
+  opaque
+
+  claim (result is none) == (index_of(rows, id) < 0)
+
+  rows.get(index_of(rows, id))
+}
+
+pub spec fn has_distinct_ids<Id: Key + Copy + Owned, Value: Owned>(rows: [Row<Id, Value>]) -> Bool {
+  opaque
+
+  every index, row in rows { index_of(rows, row.id) == index }
+}
+
+// What's wrong with making a change to this list.
+pub spec fn flaw_of<Id: Key + Copy + Owned, Value: Owned>(
+  rows: [Row<Id, Value>],
+  change: Change<Id, Value>,
+) -> Flaw? {
+  is_listed = index_of(rows, change.id()) >= 0
+  if change is :insert(_, _, _) and is_listed { return :duplicate_row }
+  if change is not :insert(_, _, _) and not is_listed { return :missing_row }
+
+  :insert(_, _, place) | :move(_, place) = change else return none
+  :before(other) | :after(other) = place else return none
+  if other == change.id() { return :beside_itself }
+  if index_of(rows, other) < 0 { :missing_neighbor } else { none }
+}
+
+// The list after a change that has no flaw.
+pub spec fn after_change<Id: Key + Copy + Owned, Value: Owned>(
+  rows: [Row<Id, Value>],
+  change: Change<Id, Value>,
+) -> [Row<Id, Value>] {
+  others = without_row(rows, change.id())
+  match change {
+    :insert(id, value, place) => with_row(others, index_for(others, place), Row { id, value })
+    :update(id, value) => with_row(others, index_of(rows, id), Row { id, value })
+    :move(id, place) => with_row(others, index_for(others, place), row_with(rows, id))
+    :remove(_) => others
+  }
+}
+
+pub spec fn index_for<Id: Key + Copy + Owned, Value: Owned>(
+  rows: [Row<Id, Value>],
+  place: Place<Id>,
+) -> Int {
+  match place {
+    :first => 0
+    :last => rows.size
+    :before(other) => index_of(rows, other)
+    :after(other) => index_of(rows, other) + 1
+  }
+}
+
+pub spec fn without_row<Id: Key + Copy + Owned, Value: Owned>(
+  rows: [Row<Id, Value>],
+  id: Id,
+) -> [Row<Id, Value>] {
+  opaque
+
+  if index_of(rows, id) < 0 { rows } else { rows.without(index_of(rows, id)) }
+}
+
+pub spec fn with_row<T: Exact>(rows: [T], at: Int, row: T?) -> [T] {
+  opaque
+
+  if row is some(added) and 0 <= at <= rows.size { rows[..at] + [added] + rows[at..] } else { rows }
+}
+
+// The list after the first `count` changes of a group.
+pub spec fn after_changes<Id: Key + Copy + Owned, Value: Owned>(
+  rows: [Row<Id, Value>],
+  group: [Change<Id, Value>],
+  count: Int,
+) -> [Row<Id, Value>] {
+  if 0 < count <= group.size {
+    after_change(after_changes(rows, group, count - 1), group[count - 1])
+  } else {
+    rows
+  }
+}
+
+pub spec fn has_no_flaws<Id: Key + Copy + Owned, Value: Owned>(
+  rows: [Row<Id, Value>],
+  group: [Change<Id, Value>],
+  count: Int,
+) -> Bool {
+  every index, change in group {
+    if index < count { flaw_of(after_changes(rows, group, index), change) is none }
+  }
+}
+
+pub spec fn is_first_flaw<Id: Key + Copy + Owned, Value: Owned>(
+  rows: [Row<Id, Value>],
+  group: [Change<Id, Value>],
+  bad: BadChange,
+) -> Bool {
+  has_no_flaws(rows, group, bad.index)
+    and bad.index < group.size
+    and flaw_of(after_changes(rows, group, bad.index), group[bad.index]) == bad.flaw
+}
+
+// The list after an edit that fits it. `fresh` stands for the edit's value, if it has one.
+pub spec fn after_edit<T: Exact, Value: Owned>(rows: [T], next: Edit<Value>, fresh: T?) -> [T] {
+  if not fits(next, rows.size) { return rows }
+
+  match next {
+    :insert(at, _) => with_row(rows, at, fresh)
+    :update(at, _) => with_row(rows.without(at), at, fresh)
+    :move(from, to, _) => with_row(rows.without(from), to, some(fresh else rows[from]))
+    :remove(at) => rows.without(at)
+  }
+}
+
+// Whether an edit's positions are valid in a list of this size.
+pub spec fn fits<Value: Owned>(next: Edit<Value>, size: Int) -> Bool {
+  match next {
+    :insert(at, _) => at <= size
+    :update(at, _) | :remove(at) => at < size
+    :move(from, to, _) => from < size and to < size
+  }
+}
+
+pub spec fn value_of<Value: Owned>(next: Edit<Value>) -> Value? {
+  match next {
+    :insert(_, value) | :update(_, value) => some(value)
+    :move(_, _, value) => value
+    :remove(_) => none
+  }
+}
+
+// The row that an edit brings to the screen, if it has a value.
+pub spec fn row_from<Id: Key + Copy + Owned, Value: Owned>(
+  next: Edit<Value>,
+  id: Id,
+) -> Row<Id, Value>? {
+  if value_of(next) is none { none } else { Row { id, value: value_of(next) } }
+}
+
+// The screen after a batch, or none if any position isn't valid when its edit is applied. Edits
+// have no ids, so `ids` says which row each one is for.
+pub spec fn after_edits<Id: Key + Copy + Owned, Value: Owned>(
+  rows: [Row<Id, Value>],
+  edits: [Edit<Value>],
+  ids: [Id],
+) -> [Row<Id, Value>]? {
+  if ids.size != edits.size { return none }
+
+  last = edits.last() else return rows
+  count = edits.size - 1
+  before = try after_edits(rows, edits[..count], ids[..count])
+  if fits(last, before.size) { after_edit(before, last, row_from(last, ids[count])) } else { none }
+}

@@ -1,0 +1,128 @@
+// What taking out a row, or putting one in, does to each of the others.
+
+part of lists
+
+pub proof fn row_was_removed<Id: Key + Copy + Owned, Value: Owned>(rows: [Row<Id, Value>], id: Id) {
+  spec after = without_row(rows, id)
+  spec at = index_of(rows, id)
+
+  require has_distinct_ids(rows)
+
+  claim has_distinct_ids(after) and after.size == rows.size - Int(at >= 0)
+  claim every other: Id {
+    was = index_of(rows, other)
+    index_of(after, other) == if other == id { -1 } else { was - Int(was > at >= 0) }
+  }
+
+  claim every other: Id {
+    other == id or identical(row_with(after, other), row_with(rows, other))
+  }
+
+  if at < 0 { return }
+  prove after.size == rows.size - 1
+  prove every index, row in after {
+    identical(row, rows[index + Int(index >= at)])
+      and index_of(rows, row.id) == index + Int(index >= at)
+  }
+
+  prove every other: Id {
+    was = index_of(rows, other)
+    index_of(after, other) == if other == id { -1 } else { was - Int(was > at) }
+  } by {
+    is_found(after, other, index_of(rows, other) - Int(index_of(rows, other) > at))
+  }
+}
+
+pub proof fn row_was_added<Id: Key + Copy + Owned, Value: Owned>(
+  rows: [Row<Id, Value>],
+  at: Int,
+  added: Row<Id, Value>,
+) {
+  spec after = with_row(rows, at, some(added))
+
+  require has_distinct_ids(rows), 0 <= at <= rows.size, index_of(rows, added.id) < 0
+
+  claim has_distinct_ids(after) and after.size == rows.size + 1
+  claim every other: Id {
+    was = index_of(rows, other)
+    index_of(after, other) == if other == added.id { at } else { was + Int(was >= at) }
+  }
+
+  claim every other: Id {
+    identical(
+      row_with(after, other),
+      if other == added.id { some(added) } else { row_with(rows, other) },
+    )
+  }
+
+  prove after.size == rows.size + 1 and identical(after[at], added)
+  prove every index, row in after {
+    index == at
+      or (identical(row, rows[index - Int(index > at)])
+        and index_of(rows, row.id) == index - Int(index > at))
+  }
+
+  prove every other: Id {
+    was = index_of(rows, other)
+    index_of(after, other) == if other == added.id { at } else { was + Int(was >= at) }
+  } by {
+    is_found(after, other, at)
+    is_found(after, other, index_of(rows, other) + Int(index_of(rows, other) >= at))
+  }
+}
+
+pub proof fn is_found<Id: Key + Copy + Owned, Value: Owned>(
+  rows: [Row<Id, Value>],
+  id: Id,
+  at: Int,
+) {
+  claim if 0 <= at < rows.size and rows[at].id == id { index_of(rows, id) >= 0 }
+}
+
+// Two lists are the same if they have the same rows, and agree on which of any two comes first.
+pub proof fn are_the_same<Id: Key + Copy + Owned, Value: Owned>(
+  a: [Row<Id, Value>],
+  b: [Row<Id, Value>],
+) {
+  require has_distinct_ids(a), has_distinct_ids(b), keeps_order(a, b), keeps_order(b, a)
+  require every id: Id { identical(row_with(a, id), row_with(b, id)) }
+  claim identical(a, b)
+
+  prove every id: Id { index_of(a, id) == index_of(b, id) } by {
+    is_no_earlier(a, b, index_of(a, id))
+    is_no_earlier(b, a, index_of(b, id))
+  }
+
+  is_no_earlier(a, b, a.size - 1)
+  is_no_earlier(b, a, b.size - 1)
+  prove a.size == b.size
+  prove every index, row in a { identical(row, b[index]) } by {
+    prove index_of(a, row.id) == index and identical(row_with(a, row.id), row_with(b, row.id))
+  }
+}
+
+pub spec fn keeps_order<Id: Key + Copy + Owned, Value: Owned>(
+  a: [Row<Id, Value>],
+  b: [Row<Id, Value>],
+) -> Bool {
+  (every id: Id {
+    if index_of(a, id) >= 0 { index_of(b, id) >= 0 }
+  })
+    and every x: Id, y: Id {
+      if 0 <= index_of(a, x) < index_of(a, y) { index_of(b, x) < index_of(b, y) }
+    }
+}
+
+proof fn is_no_earlier<Id: Key + Copy + Owned, Value: Owned>(
+  a: [Row<Id, Value>],
+  b: [Row<Id, Value>],
+  index: Int,
+) {
+  require has_distinct_ids(a), keeps_order(a, b), index < a.size
+  claim if index >= 0 { index_of(b, a[index].id) >= index }
+
+  if index > 0 {
+    is_no_earlier(a, b, index - 1)
+    prove index_of(a, a[index - 1].id) == index - 1 and index_of(a, a[index].id) == index
+  }
+}
