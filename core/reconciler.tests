@@ -114,8 +114,8 @@ test "rows that come and go need no more memory" {
     _ = rows.collect(1, 0)
   }
 
-  expect rows.slots.last_slot == tail + 1
-  for id in 0..1000 { expect rows.slots.get(id) is none }
+  expect rows.ledger.slots.last_slot == tail + 1
+  for id in 0..1000 { expect rows.ledger.slots.get(id) is none }
 }
 
 test "a post that's refused, rejected or canceled out keeps no id and no slot" {
@@ -130,10 +130,10 @@ test "a post that's refused, rejected or canceled out keeps no id and no slot" {
     }
 
     rows.post([:insert(id, 0, :last), :remove(id), :insert(id, 0, :first), :remove(id)])
-    expect rows.slots.get(id) is none and rows.slots.get(-id) is none
+    expect rows.ledger.slots.get(id) is none and rows.ledger.slots.get(-id) is none
   }
 
-  expect rows.slots.last_slot == tail + 2 and rows.pending() == 0
+  expect rows.ledger.slots.last_slot == tail + 2 and rows.pending() == 0
 }
 
 test "a group that doesn't fit what's left of a frame waits for the next" {
