@@ -53,7 +53,7 @@ fn Ledger.survey(edit self, group: [Change<Id, Value>], edit targets: List<Targe
     found = @ticket_of(target)
     earlier = named.put(target.slot, change is not :remove(_))
     is_listed = earlier else @is_listed(target, found)
-    problem = @check(change, edit target, is_listed, slot => named.get(slot))
+    problem = @check(change, edit target, is_listed, slot => named.get(slot), @wanted)
     targets.push(target)
     if problem is some(flaw) { fail BadChange { index, flaw } }
 
@@ -95,13 +95,19 @@ inline fn Ledger.tie(
   edit bundle: BundleId?,
 ) -> Ticket {
   joined = bundle else {
-    opened = @backlog.open(target.slot, state_before(change, target.slot))
+    opened = @backlog.open(target.slot, Pending {
+      shown: seat_before(change, target),
+      content: :unchanged,
+    })
+
     bundle = opened
     return opened
   }
 
-  ticket = @ticket_of(target)
-    else return @backlog.add(joined, target.slot, state_before(change, target.slot))
+  ticket = @ticket_of(target) else return @backlog.add(joined, target.slot, Pending {
+    shown: seat_before(change, target),
+    content: :unchanged,
+  })
 
   @backlog.merge(@backlog.bundle_of(ticket), joined)
   ticket

@@ -8,6 +8,11 @@ import ./changes { BadChange, Change, Edit, Flaw, Place }
 // A row has no value here if it still has the one that the screen started with.
 pub spec data Row<Id: Key + Copy + Owned, Value: Owned> { id: Id, value: Value? }
 
+// The rows that a screen starts with.
+pub spec fn rows_of<Id: Key + Copy + Owned, Value: Owned>(ids: [Id]) -> [Row<Id, Value>] {
+  ids.map(id => Row<Id, Value> { id, value: none })
+}
+
 // Where a row is in a list, or -1 if it isn't there.
 pub spec fn index_of<Id: Key + Copy + Owned, Value: Owned>(rows: [Row<Id, Value>], id: Id) -> Int {
   opaque
@@ -24,6 +29,7 @@ pub spec fn row_with<Id: Key + Copy + Owned, Value: Owned>(
   opaque
 
   claim (result is none) == (index_of(rows, id) < 0)
+  claim if result is some(row) { row.id == id }
 
   rows.get(index_of(rows, id))
 }

@@ -1,18 +1,23 @@
 // Tracks two lists, the one that's shown and the one that's wanted, and gives out the edits that
 // turn the first into the second. It never waits, and knows nothing of threads.
 
-part ledger, groups, frames
+part ledger, groups, frames, proofs/ledger
 
-import ./backlog { Backlog, BundleId, Ticket }
+import ./backlog as backlogs { Backlog, BundleId, Ticket }
 import ./changes { BadChange, BadTop, Batch, Change, Edit, Flaw }
 import ./directory { Directory }
-import ./layout { Bookmark, Layout }
+import ./layout as layouts { Bookmark, Layout }
 import ./limits { Demand }
+import ./lists {
+  Row, after_change, flaw_of, has_distinct_ids, index_for, index_of, row_with, with_row,
+  without_row,
+}
 import ./marks { Marks }
 import ./order { Slot, Spot, head, tail }
 import ./scroll { top_after }
 
 pub type Reconciler<Id: Key + Copy + Owned, Value: Owned> { ledger: Ledger<Id, Value> }
+  claim @ledger.is_valid()
 
 // What became of an update's value. It may have replaced one that was still pending.
 pub type Updated<Value: Owned> = stored | replaced(Value) | refused(Value)
@@ -25,6 +30,9 @@ pub fn Reconciler.new() -> Reconciler<Id, Value> {
 pub fn Reconciler.showing(ids: [Id]) -> Reconciler<Id, Value> fails BadChange {
   var slots = Directory<Id>.new(ids.size)
   for index, id in ids {
+    invariant slots.is_valid() and slots.is_swept() and slots.is_dense(index)
+    invariant has_numbered(slots, ids[..index])
+
     (_, is_new) = slots.get_or_add(id)
     if not is_new { fail BadChange { index, flaw: :duplicate_row } }
   }

@@ -415,6 +415,17 @@ proof fn counts_fit(stubs: [Stub], a: Int, b: Int) {
   claim count_in(stubs, a) + count_in(stubs, b) <= stubs.size
 }
 
+// A key's ticket leads to its item.
+pub proof fn has_item<Item: Owned>(backlog: Backlog<Item>, ticket: Ticket) {
+  require backlog.is_valid(), backlog.has_ticket(ticket)
+  claim backlog.item_at(ticket) is not none
+  claim every key: ItemKey {
+    if backlog.tickets.get(key) == ticket { identical(backlog.get(key), backlog.item_at(ticket)) }
+  }
+}
+
+pub spec fn Backlog.item_at(self, ticket: Ticket) -> Item? { @at(ticket).item }
+
 // Editing an item in place leaves the rest of a backlog as it was.
 pub proof fn item_was_edited<Item: Owned>(
   before: Backlog<Item>,

@@ -126,3 +126,47 @@ proof fn is_no_earlier<Id: Key + Copy + Owned, Value: Owned>(
     prove index_of(a, a[index - 1].id) == index - 1 and index_of(a, a[index].id) == index
   }
 }
+
+pub proof fn change_was_made<Id: Key + Copy + Owned, Value: Owned>(
+  rows: [Row<Id, Value>],
+  change: Change<Id, Value>,
+) {
+  spec after = after_change(rows, change)
+
+  require has_distinct_ids(rows), flaw_of(rows, change) is none
+
+  claim has_distinct_ids(after)
+  claim every id: Id {
+    (index_of(after, id) >= 0)
+      == if id == change.id() { change is not :remove(_) } else { index_of(rows, id) >= 0 }
+  }
+
+  others = without_row(rows, change.id())
+  row_was_removed(rows, change.id())
+  if change is :insert(id, value, place) {
+    row_was_added(others, index_for(others, place), Row { id, value })
+  }
+
+  if change is :update(id, value) { row_was_added(others, index_of(rows, id), Row { id, value }) }
+  if change is :move(id, place) and row_with(rows, id) is some(row) {
+    row_was_added(others, index_for(others, place), row)
+  }
+}
+
+pub proof fn row_was_updated<Id: Key + Copy + Owned, Value: Owned>(
+  rows: [Row<Id, Value>],
+  row: Row<Id, Value>,
+) {
+  spec after = with_row(without_row(rows, row.id), index_of(rows, row.id), some(row))
+
+  require has_distinct_ids(rows), index_of(rows, row.id) >= 0
+
+  claim has_distinct_ids(after)
+  claim every id: Id { index_of(after, id) == index_of(rows, id) }
+  claim every id: Id {
+    identical(row_with(after, id), if id == row.id { some(row) } else { row_with(rows, id) })
+  }
+
+  row_was_removed(rows, row.id)
+  row_was_added(without_row(rows, row.id), index_of(rows, row.id), row)
+}
