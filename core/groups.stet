@@ -11,78 +11,283 @@ fn Ledger.post_group(
   take group: List<Change<Id, Value>>,
   has_room: fn(Demand) -> Bool,
 ) -> List<Change<Id, Value>>? fails BadChange {
-  @slots.sweep()
+  proved require @is_valid()
+  claim @is_valid() and (fails or has_no_flaws(old @wanted, group, group.size))
+  claim if fails bad { is_first_flaw(old @wanted, group, bad) }
+  claim if succeeds {
+    (old self).is_demand_of(group, group.size, @asked) and (result is none) == has_room(@asked)
+  }
+
+  claim if succeeds and result is some(returned) { identical(returned, group) }
+  claim if succeeds and result is none {
+    @has_posted_group(old self, group)
+  } else {
+    @keeps_rows(old self)
+  }
+
+  @sweep()
   var targets = List<Target>()
   targets.reserve(group.size)
   survey = @survey(group, edit targets) catch bad {
-    for index, target in targets { @release(group[index], target) }
+    @release_all(group, targets)
     fail bad
   }
 
+  proof tallies_agree(old self, self, group, group.size)
+  @note(survey.demand)
   if not has_room(survey.demand) {
-    for index, target in reverse targets { @release(group[index], target) }
+    @release_all(group, targets)
     return group
   }
 
-  @backlog.make_room(survey.additions)
+  @make_room(survey.additions)
+  spec (roomy, posted) = (self, group)
+  prove @keeps_turns(old self)
+  proof tallies_agree(old self, self, group, group.size)
 
   // Joining the oldest bundle means that no row's turn is ever put off.
-  var bundle = survey.oldest.map(slot => @bundle_of(slot)), canceled = List<Id>()
-  for index, change in take group {
-    ticket = @tie(change, targets[index], edit bundle)
-    if take @fold(change, targets[index], ticket) is some(id) { canceled.push(id) }
-  }
-
-  // These kept their slots until now, since the group may have inserted them again.
-  for id in canceled {
-    if @slots.get(id) is some(slot) and @backlog.find(slot) is none { @slots.remove(id) }
-  }
-
+  oldest = survey.oldest.map(slot => @bundle_of(slot))
+  canceled = @fold_group(group, targets, oldest)
+  @forget_canceled(canceled)
+  proof group_was_posted(old self, roomy, self, posted)
   none
+}
+
+// Lets the claims speak of the demand that `has_room` is asked about.
+inline fn Ledger.note(edit self, demand: Demand) {
+  proved require @is_sound()
+  claim @is_sound() and @asked == demand
+
+  @asked = proof_only(demand)
 }
 
 // Checks a group against the wanted list, and works out what posting it would take. Even if it
 // fails, `targets` has every slot that it gave out.
 fn Ledger.survey(edit self, group: [Change<Id, Value>], edit targets: List<Target>) -> Survey
     fails BadChange {
+  proved require @is_valid() and @slots.is_swept() and targets.is_empty()
+  claim @is_sound() and @slots.is_swept() and @is_as_before(old self) and @has_lent(group, targets)
+  claim if fails bad { is_first_flaw(@wanted, group, bad) }
+  claim if succeeds {
+    targets.size == group.size
+      and has_no_flaws(@wanted, group, group.size)
+      and @has_aimed(group, targets)
+      and @is_survey_of(group, group.size, result)
+  }
+
   // Whether each row that the group has named so far would now be in the list.
   var named = Marks.new()
   var survey = Survey {}, joined = Marks.new(), oldest = BundleId.max_value()
-  for index, change in group {
-    var target = @look_up(change) else fail BadChange { index, flaw: :missing_row }
-    found = @ticket_of(target)
-    earlier = named.put(target.slot, change is not :remove(_))
-    is_listed = earlier else @is_listed(target, found)
-    problem = @check(change, edit target, is_listed, slot => named.get(slot), @wanted)
-    targets.push(target)
-    if problem is some(flaw) { fail BadChange { index, flaw } }
+  for index in 0..group.size {
+    invariant @is_sound()
+      and @slots.is_swept()
+      and @is_as_before(old self)
+      and targets.size == index
+    invariant @has_lent(group, targets) and @has_aimed(group, targets)
+    invariant has_no_flaws(@wanted, group, index) and @has_named(group, index, named)
+    invariant @is_survey_of(group, index, survey) and @has_joined(group, index, joined)
+    invariant oldest == @oldest_of(survey)
 
-    // A row that the group removed may have left the backlog, and is now put back.
-    if earlier == false { survey.additions += 1 }
-    if earlier is not none { continue }
-
-    survey.demand.rows += 1
-    ticket = found else {
-      survey.demand.new_rows += 1
-      survey.additions += 1
-      continue
-    }
-
-    bundle = @backlog.bundle_of(ticket)
-    if joined.put(bundle, true) is not none { continue }
-
-    survey.demand.joined_rows += @backlog.size_of(bundle)
-    survey.demand.largest_bundle = max(survey.demand.largest_bundle, @backlog.size_of(bundle))
-    if bundle < oldest {
-      oldest = bundle
-      survey.oldest = target.slot
-    }
+    spec before = self
+    (found, earlier) = @aim(group, index, edit targets, edit named)
+    proof survey_still_holds(before, self, group, index, survey, joined)
+    @tally(group, index, targets[index].slot, found, earlier, edit survey, edit joined, edit oldest)
   }
 
   survey
 }
 
+// Checks a group's next change, and adds its target. It returns the row's ticket, and whether an
+// earlier change left the row in the list.
+inline fn Ledger.aim(
+  edit self,
+  group: [Change<Id, Value>],
+  index: Size,
+  edit targets: List<Target>,
+  edit named: Marks,
+) -> (Ticket?, Bool?) fails BadChange {
+  proved require @is_sound() and @slots.is_swept() and targets.size == index and index < group.size
+  proved require @has_lent(group, targets) and @has_aimed(group, targets)
+  proved require has_no_flaws(@wanted, group, index) and @has_named(group, index, named)
+  claim @is_sound() and @slots.is_swept() and @is_as_before(old self) and @has_lent(group, targets)
+  claim if fails bad { is_first_flaw(@wanted, group, bad) }
+  claim if succeeds {
+    targets.size == index + 1
+      and @keeps_slots(old self)
+      and @has_aimed(group, targets)
+      and has_no_flaws(@wanted, group, index + 1)
+      and @has_named(group, index + 1, named)
+      and @is_found(group, index, targets[index].slot, result.0, result.1)
+  }
+
+  change = group[index]
+  spec list = after_changes(@wanted, group, index)
+  prove first_mention(group, change.id()) <= index and @is_named(group, index, named, change.id())
+  var target = @look_up(change) else fail BadChange { index, flaw: :missing_row }
+  prove if target.is_new { not has_owner((old @slots).slots, target.slot) }
+  prove every slot: Slot {
+    if has_owner((old @slots).slots, slot) { has_owner(@slots.slots, slot) }
+  }
+
+  prove has_owner(@slots.slots, target.slot)
+  prove every id: Id { @is_named(group, index, named, id) }
+  found = @ticket_of(target)
+  earlier = named.get(target.slot)
+  is_listed = earlier else @is_listed(target, found)
+  problem = @check(change, edit target, is_listed, slot => named.get(slot), proof_only(list))
+  prove problem == flaw_of(list, change)
+  targets.push(target)
+  prove @has_lent(group, targets)
+  if problem is some(flaw) { fail BadChange { index, flaw } }
+
+  _ = named.put(target.slot, change is not :remove(_))
+  proof lists.change_was_made(list, change)
+  prove identical(after_changes(@wanted, group, index + 1), after_change(list, change))
+  prove every id: Id { @is_named(group, index + 1, named, id) }
+  (found, earlier)
+}
+
+// Adds a group's next change to its survey. `joined` has the bundles that it has counted, and
+// `oldest` is the first of them.
+inline fn Ledger.tally(
+  self,
+  _group: [Change<Id, Value>],
+  _index: Size,
+  slot: Slot,
+  found: Ticket?,
+  earlier: Bool?,
+  edit survey: Survey,
+  edit joined: Marks,
+  edit oldest: BundleId,
+) {
+  proved require @is_sound()
+    and _index < _group.size
+    and @is_found(_group, _index, slot, found, earlier)
+  proved require @is_survey_of(_group, _index, survey)
+    and @has_joined(_group, _index, joined)
+    and oldest == @oldest_of(survey)
+  claim @is_survey_of(_group, _index + 1, survey)
+    and @has_joined(_group, _index + 1, joined)
+    and oldest == @oldest_of(survey)
+
+  prove first_mention(_group, _group[_index].id()) <= _index
+  proof joins_next(self, _group, _index)
+
+  // A row that the group removed may have left the backlog, and is now put back.
+  if earlier == false { survey.additions += 1 }
+  if earlier is not none { return }
+
+  survey.demand.rows += 1
+  ticket = found else {
+    survey.demand.new_rows += 1
+    survey.additions += 1
+    return
+  }
+
+  bundle = @backlog.bundle_of(ticket)
+  if joined.put(bundle, true) is not none { return }
+
+  survey.demand.joined_rows += @backlog.size_of(bundle)
+  survey.demand.largest_bundle = max(survey.demand.largest_bundle, @backlog.size_of(bundle))
+  if bundle < oldest {
+    oldest = bundle
+    survey.oldest = slot
+  }
+}
+
+// Takes back the slots that a survey gave out.
+fn Ledger.release_all(edit self, group: [Change<Id, Value>], targets: [Target]) {
+  proved require @is_sound() and @has_lent(group, targets)
+  claim @is_valid() and @is_as_before(old self)
+
+  for index, target in reverse targets {
+    invariant @is_sound() and @is_as_before(old self)
+    invariant every id: Id {
+      @is_idle(id) == ((old self).is_idle(id) and first_mention(group, id) < index)
+    }
+
+    @release(group[index], target)
+  }
+}
+
+// Makes a group's changes, and returns the ids of the rows that they canceled.
+inline fn Ledger.fold_group(
+  edit self,
+  take group: List<Change<Id, Value>>,
+  targets: [Target],
+  oldest: BundleId?,
+) -> List<Id> {
+  proved require @can_fold(group, targets, oldest)
+  claim @is_sound() and @slots.is_swept() and @has_posted_group(old self, group)
+  claim every id: Id {
+    if @is_idle(id) { result.has(id) }
+  }
+
+  claim every id in result { @is_pending_or_gone(id) }
+
+  var bundle = oldest, canceled = List<Id>()
+  spec var gone = SpecSet<Id>()
+  proof folding_starts(self, group, targets, oldest)
+  for index, change in take group {
+    invariant @has_folded(old self, old group, index, bundle, gone)
+    invariant every id: Id {
+      if gone.has(id) { canceled.has(id) }
+    }
+
+    invariant every id in canceled { first_mention(old group, id) < index }
+
+    spec (before, own, earlier) = (self, change.id(), bundle)
+    proof can_fold_next(old self, self, old group, targets, oldest, index, bundle, gone)
+    if take @fold_tied(change, targets[index], edit bundle) is some(id) { canceled.push(id) }
+    proof next_was_folded(old self, before, self, old group, index, earlier, bundle else 0, gone)
+    spec gone = if @turn_of(own) == 0 { gone.with_key(own) } else { gone.without(own) }
+  }
+
+  proof folding_ends(old self, self, old group, targets, oldest, bundle, gone)
+  canceled
+}
+
+// Makes one of a group's changes.
+inline fn Ledger.fold_tied(
+  edit self,
+  take change: Change<Id, Value>,
+  target: Target,
+  edit bundle: BundleId?,
+) -> Id? {
+  proved require @can_tie(change, target, bundle)
+  claim bundle is some(joined) and @has_folded_one(old self, change, old bundle, joined)
+  claim if @turn_of(change.id()) == 0 { result == change.id() } else { result is none }
+
+  proof lists.change_was_made(@wanted, change)
+  ticket = @tie(change, target, edit bundle)
+  @fold(change, target, ticket)
+}
+
+// These rows kept their slots until now, since their group may have inserted them again.
+inline fn Ledger.forget_canceled(edit self, canceled: [Id]) {
+  proved require @is_sound()
+    and @slots.is_swept()
+    and every id in canceled { @is_pending_or_gone(id) }
+  proved require every id: Id {
+    if @is_idle(id) { canceled.has(id) }
+  }
+
+  claim @is_valid() and @is_as_before(old self)
+
+  for index, id in canceled {
+    invariant @is_sound() and @slots.is_swept() and @is_as_before(old self)
+    invariant every other: Id {
+      if @is_idle(other) { canceled[index..].has(other) }
+    }
+
+    if @slots.get(id) is some(slot) and @backlog.find(slot) is none { @forget(id) }
+  }
+}
+
 fn Ledger.bundle_of(self, slot: Slot) -> BundleId {
+  proved require @backlog.is_valid() and @backlog.bundle_with(slot) > 0
+  claim result == @backlog.bundle_with(slot)
+
   @backlog.bundle_of(@backlog.find(slot) else panic("the row is pending"))
 }
 
@@ -94,21 +299,30 @@ inline fn Ledger.tie(
   target: Target,
   edit bundle: BundleId?,
 ) -> Ticket {
-  joined = bundle else {
-    opened = @backlog.open(target.slot, Pending {
-      shown: seat_before(change, target),
-      content: :unchanged,
-    })
+  proved require @can_tie(change, target, bundle)
+  claim @is_changing(change.id(), result) and @has_value_ready(change.id())
+  claim bundle is some(joined)
+    and (old self).is_bundle_for(old bundle, joined)
+    and @has_tied(old self, change.id(), joined, is_canceled: false)
 
+  joined = bundle else {
+    opened = @open(change.id(), target.slot, seat_before(change, target))
     bundle = opened
     return opened
   }
 
-  ticket = @ticket_of(target) else return @backlog.add(joined, target.slot, Pending {
-    shown: seat_before(change, target),
-    content: :unchanged,
-  })
+  proof value_is_ready(self, change.id())
+  ticket = @ticket_of(target) else {
+    added = @backlog.add(joined, target.slot, Pending {
+      shown: seat_before(change, target),
+      content: :unchanged,
+    })
+
+    proof row_became_pending(old self, self, change.id())
+    return added
+  }
 
   @backlog.merge(@backlog.bundle_of(ticket), joined)
+  proof is_still_sound(old self, self, target.slot)
   ticket
 }

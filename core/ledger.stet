@@ -28,13 +28,14 @@ const not_shown = head
 const one_new_row = Demand { rows: 1, new_rows: 1 }
 
 // A row that isn't in the backlog is shown just as it's wanted. Only proofs have the two lists
-// themselves.
+// themselves, and the demand of the last group that `asked` for room.
 type Ledger<Id: Key + Copy + Owned, Value: Owned> {
   slots: Directory<Id>,
   layout: Layout,
   backlog: Backlog<Pending<Id, Value>>,
   wanted: ProofOnly<List<Row<Id, Value>>>,
   screen: ProofOnly<List<Row<Id, Value>>>,
+  asked: ProofOnly<Demand> = proof_only(Demand {}),
 }
 
 // A change's ids, once they've been looked up. `is_new` says that this gave its row a slot, which
@@ -175,7 +176,7 @@ inline fn Ledger.fold_alone(
   ticket = found else @open(change.id(), target.slot, seat_before(change, target))
   spec bundle = @turn_of(own)
   canceled = @fold(change, target, ticket)
-  prove @has_tied(old self, own, bundle)
+  prove @has_tied(old self, own, bundle, is_canceled: canceled is not none)
   if take canceled is some(id) { @forget(id) }
 }
 

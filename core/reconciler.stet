@@ -1,7 +1,7 @@
 // Tracks two lists, the one that's shown and the one that's wanted, and gives out the edits that
 // turn the first into the second. It never waits, and knows nothing of threads.
 
-part ledger, groups, frames, proofs/ledger
+part ledger, groups, frames, proofs/ledger, proofs/groups
 
 import ./backlog as backlogs { Backlog, BundleId, Ticket }
 import ./changes { BadChange, BadTop, Batch, Change, Edit, Flaw }
@@ -9,8 +9,8 @@ import ./directory { Directory }
 import ./layout as layouts { Bookmark, Layout }
 import ./limits { Demand }
 import ./lists {
-  Row, after_change, flaw_of, has_distinct_ids, index_for, index_of, row_with, with_row,
-  without_row,
+  Row, after_change, after_changes, has_no_flaws, is_first_flaw, flaw_of, has_distinct_ids,
+  index_for, index_of, row_with, with_row, without_row,
 }
 import ./marks { Marks }
 import ./order { Slot, Spot, head, tail }

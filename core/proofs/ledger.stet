@@ -305,10 +305,15 @@ spec fn is_edited<Id: Key + Copy + Owned, Value: Owned>(
 }
 
 // Whether a change has brought its row into a bundle, along with any that were tied to it. The row
-// itself leaves again if it's now in neither list.
-spec fn Ledger.has_tied(self, before: Ledger<Id, Value>, id: Id, bundle: Int) -> Bool {
+// itself leaves again if it's canceled.
+spec fn Ledger.has_tied(
+  self,
+  before: Ledger<Id, Value>,
+  id: Id,
+  bundle: Int,
+  is_canceled: Bool,
+) -> Bool {
   was = before.turn_of(id)
-  is_canceled = not @wants(id) and index_of(@screen, id) < 0
   joining = if was == 0 { 1 } else if was == bundle { 0 } else { before.backlog.count(was) }
   identical(@slots.slots, before.slots.slots)
     and @slots.is_swept() == before.slots.is_swept()
@@ -319,7 +324,9 @@ spec fn Ledger.has_tied(self, before: Ledger<Id, Value>, id: Id, bundle: Int) ->
     and @backlog.room() == before.backlog.room() - Int(was == 0)
     and @backlog.count(bundle) == before.backlog.count(bundle) + joining - Int(is_canceled)
     and (every other: Int {
-      other == bundle or other == was or @backlog.count(other) == before.backlog.count(other)
+      other == bundle
+        or (other == was and was > 0)
+        or @backlog.count(other) == before.backlog.count(other)
     })
     and every other: Id {
       other == id
