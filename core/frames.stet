@@ -2,69 +2,148 @@
 
 part of reconciler
 
-fn Ledger.collect(edit self, budget: Size, top: Size) -> Batch<Value> fails BadTop {
-  if top > 0 and top >= @layout.shown() { fail BadTop { top, rows: @layout.shown() } }
+// Returns the next frame's edits.
+inline fn Ledger.next_edits(edit self, budget: Size) -> List<Edit<Value>> {
+  proved require @is_valid()
+  claim @has_made_batch(old self, result, budget)
 
-  if @pending() == 0 { return Batch { edits: [], scroll_by: 0, pending: 0 } }
-
-  edits = @settle_oldest(budget)
-  scroll_by = top_after(edits, top, @layout.shown()) - top
-  Batch { edits, scroll_by, pending: @pending() }
+  @edited = proof_only([])
+  prove @is_valid()
+  if @pending() == 0 { [] } else { @settle_oldest(budget) }
 }
 
 // Settles up to `budget` rows, in whole bundles, oldest first, and returns their edits. A bundle
 // that's larger than the whole budget is settled by itself, or it never would be.
 simd fn Ledger.settle_oldest(edit self, budget: Size) -> List<Edit<Value>> {
+  proved require @is_valid() and @edited.is_empty()
+  claim @has_made_batch(old self, result, budget)
+
   var edits = List<Edit<Value>>()
   edits.reserve(min(budget, @pending()))
   @backlog.prefetch_oldest(budget)
 
   var settled = 0
-  while @backlog.oldest() is some(bundle) and settled < budget {
+  while @oldest() is some(bundle) and settled < budget {
+    invariant @has_edited(old self, edits)
+      and @has_taken_oldest(old self)
+      and @keeps_to(old self, budget)
+    invariant settled == old @backlog.size - @backlog.size
+    decreases @backlog.size
+
     size = @backlog.size_of(bundle)
     if settled > 0 and size > budget - settled { break }
 
-    var cursor = bundle
-    for _ in 0..size {
-      (slot, pending) = @backlog.pop(edit cursor)
-      settle(slot, pending, edit @layout, edit @slots, edit edits)
-    }
-
+    @settle_bundle(bundle, edit edits, proof_only(old self))
     settled += size
   }
 
   edits
 }
 
-// Shows a row as it's wanted, and adds an edit if that makes a difference to the screen.
-inline fn settle<Id: Key + Copy + Owned, Value: Owned>(
-  slot: Slot,
-  take pending: Pending<Id, Value>,
-  edit layout: Layout,
-  edit slots: Directory<Id>,
-  edit edits: List<Edit<Value>>,
-) {
-  Pending { shown, ready_at, content } = take pending
-  layout.catch_up(ready_at)
+inline fn Ledger.oldest(edit self) -> BundleId? {
+  proved require @is_valid()
+  claim @is_valid()
+    and @backlog.has_bundles_of(old @backlog)
+    and (result is none) == (@backlog.size == 0)
+  claim if result is some(bundle) {
+    @backlog.is_open(bundle)
+      and @backlog.count(bundle) > 0
+      and @backlog.is_cursor(bundle, bundle)
+      and every id: Id { @turn_of(id) == 0 or @turn_of(id) >= bundle }
+  }
 
+  bundle = @backlog.oldest()
+  proof is_still_sound(old self, self, head)
+  bundle
+}
+
+// `start` is the ledger as it was before any of these edits.
+inline fn Ledger.settle_bundle(
+  edit self,
+  bundle: BundleId,
+  edit edits: List<Edit<Value>>,
+  start: ProofOnly<Ledger<Id, Value>>,
+) {
+  proved require @has_edited(start, edits)
+    and @backlog.is_open(bundle)
+    and @backlog.is_cursor(bundle, bundle)
+  claim @has_edited(start, edits) and @has_taken_from(old self, bundle)
+  claim @backlog.count(bundle) == 0 and every id: Id { @turn_of(id) == 0 or @turn_of(id) != bundle }
+
+  var cursor = bundle
+  for done in 0..@backlog.size_of(bundle) {
+    invariant @has_edited(start, edits) and @has_taken_from(old self, bundle)
+    invariant @backlog.is_cursor(cursor, bundle) and @backlog.size == old @backlog.size - done
+
+    spec (before, earlier) = (self, edits)
+    id = @settle_next(edit cursor, edit edits)
+    proof edit_was_added(start, before, self, earlier, edits, id)
+  }
+}
+
+// Settles the next row of a bundle. A proof is given its id.
+inline fn Ledger.settle_next(
+  edit self,
+  edit cursor: Ticket,
+  edit edits: List<Edit<Value>>,
+) -> ProofOnly<Id> {
+  spec bundle = (old @backlog).bundle_at(old cursor)
+
+  proved require @is_valid() and @backlog.is_cursor(cursor, bundle) and @backlog.count(bundle) > 0
+  claim @backlog.is_cursor(cursor, bundle) and (old self).turn_of(result) == bundle
+  claim @has_settled(old self, result) and @has_added_edit(old self, old edits, edits, result)
+
+  (slot, pending) = @backlog.pop(edit cursor)
+  prove has_owner(@slots.slots, slot) by { prove (old self).has_no_stray_slots() }
+  proof owner_is_found(@slots.slots, slot)
+  id: ProofOnly<Id> = proof_only(@slots.slots.entry_list()[owner_index(@slots.slots, slot)].key)
+  prove @slots.slots.get(id) == slot
+  proof can_settle(old self, id)
+
+  Pending { shown, ready_at, content } = take pending
+  (from, to) = reseat(edit @layout, slot, shown, ready_at, is_wanted: content is not :removed(_))
   match take content {
-    :changed(value) => if shown == slot {
-      edits.push(:update(layout.position(slot), value))
-    } else if shown == not_shown {
-      edits.push(:insert(layout.show(slot), value))
-    } else {
-      (from, to) = (layout.remove_shown(shown), layout.show(slot))
+    :changed(value) if shown == not_shown => edits.push(:insert(to, value))
+    :changed(value) =>
       edits.push(if from == to { :update(to, value) } else { :move(from, to, value) })
-    }
-    :unchanged => {
-      (from, to) = (layout.remove_shown(shown), layout.show(slot))
-      if from != to { edits.push(:move(from, to, none)) }
-    }
-    :removed(id) => {
-      edits.push(:remove(layout.remove_shown(shown)))
-      slots.retire(id)
+    :unchanged => if from != to { edits.push(:move(from, to, none)) }
+    :removed(own) => {
+      edits.push(:remove(from))
+      @slots.retire(own)
     }
   }
 
-  if shown != slot and shown != not_shown { slots.free_slot(shown) }
+  if shown != slot and shown != not_shown { @slots.free_slot(shown) }
+
+  @screen = proof_only(with_row(without_row(@screen, id), to, row_with(@wanted, id)))
+  @edited = proof_only(if edits.size > old edits.size { @edited + [id] } else { @edited })
+  proof row_was_settled(old self, self, id, to)
+  proof lists.row_was_replaced(old @screen, id, to, row_with(@wanted, id))
+  id
+}
+
+// Takes a row from where it's `shown`, and shows it in its own slot if it's wanted. It returns the
+// position that the row had and the one that it gets, with 0 for either that there isn't.
+inline fn reseat(
+  edit layout: Layout,
+  slot: Slot,
+  shown: Slot,
+  ready_at: Bookmark,
+  is_wanted: Bool,
+) -> (Size, Size) {
+  proved require can_reseat(layout, slot, shown, ready_at, is_wanted)
+  claim has_reseated(layout, old layout, slot, shown, is_wanted, result.1)
+  claim shown == not_shown or result.0 == (old layout).shown_at(shown)
+
+  proof layouts.is_in_order(layout)
+  layout.catch_up(ready_at)
+  if not is_wanted { return (layout.remove_shown(shown), 0) }
+
+  if shown == slot {
+    position = layout.position(slot)
+    return (position, position)
+  }
+
+  from = if shown == not_shown { 0 } else { layout.remove_shown(shown) }
+  (from, layout.show(slot))
 }

@@ -28,7 +28,8 @@ const not_shown = head
 const one_new_row = Demand { rows: 1, new_rows: 1 }
 
 // A row that isn't in the backlog is shown just as it's wanted. Only proofs have the two lists
-// themselves, and the demand of the last group that `asked` for room.
+// themselves, the demand of the last group that `asked` for room, and the ids of the rows that the
+// last batch `edited`.
 type Ledger<Id: Key + Copy + Owned, Value: Owned> {
   slots: Directory<Id>,
   layout: Layout,
@@ -36,6 +37,7 @@ type Ledger<Id: Key + Copy + Owned, Value: Owned> {
   wanted: ProofOnly<List<Row<Id, Value>>>,
   screen: ProofOnly<List<Row<Id, Value>>>,
   asked: ProofOnly<Demand> = proof_only(Demand {}),
+  edited: ProofOnly<List<Id>> = proof_only([]),
 }
 
 // A change's ids, once they've been looked up. `is_new` says that this gave its row a slot, which

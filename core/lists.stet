@@ -180,3 +180,14 @@ pub spec fn after_edits<Id: Key + Copy + Owned, Value: Owned>(
   before = try after_edits(rows, edits[..count], ids[..count])
   if fits(last, before.size) { after_edit(before, last, row_from(last, ids[count])) } else { none }
 }
+
+// Whether an edit for this row agrees with the list that's described: it removes the row just if
+// that list doesn't have it, and any value that it brings is the one there.
+pub spec fn is_up_to_date_for<Id: Key + Copy + Owned, Value: Owned>(
+  described: [Row<Id, Value>],
+  next: Edit<Value>,
+  id: Id,
+) -> Bool {
+  (next is :remove(_)) == (index_of(described, id) < 0)
+    and (value_of(next) is none or identical(row_from(next, id), row_with(described, id)))
+}

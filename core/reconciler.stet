@@ -1,7 +1,7 @@
 // Tracks two lists, the one that's shown and the one that's wanted, and gives out the edits that
 // turn the first into the second. It never waits, and knows nothing of threads.
 
-part ledger, groups, frames, proofs/ledger, proofs/groups
+part ledger, groups, frames, proofs/ledger, proofs/groups, proofs/frames
 
 import ./backlog as backlogs { Backlog, BundleId, Ticket }
 import ./changes { BadChange, BadTop, Batch, Change, Edit, Flaw }
@@ -9,12 +9,13 @@ import ./directory { Directory }
 import ./layout as layouts { Bookmark, Layout }
 import ./limits { Demand }
 import ./lists {
-  Row, after_change, after_changes, has_no_flaws, is_first_flaw, flaw_of, has_distinct_ids,
-  index_for, index_of, row_with, with_row, without_row,
+  Row, after_change, after_changes, after_edit, after_edits, displaced, fits, is_up_to_date_for,
+  row_from, has_no_flaws, is_first_flaw, flaw_of, has_distinct_ids, index_for, index_of, row_with,
+  with_row, without_row,
 }
 import ./marks { Marks }
 import ./order { Slot, Spot, head, tail }
-import ./scroll { top_after }
+import ./scroll { position_after, takes_only_old_rows, top_after }
 
 pub type Reconciler<Id: Key + Copy + Owned, Value: Owned> { ledger: Ledger<Id, Value> }
   claim @ledger.is_valid()
@@ -76,5 +77,10 @@ pub fn Reconciler.post_group(
 // Returns the next frame's batch. `top` is the position of the row at the top of the screen, or 0
 // if there are no rows.
 pub fn Reconciler.collect(edit self, budget: Size, top: Size) -> Batch<Value> fails BadTop {
-  @ledger.collect(budget, top)
+  shown = @ledger.layout.shown()
+  if top > 0 and top >= shown { fail BadTop { top, rows: shown } }
+
+  edits = @ledger.next_edits(budget)
+  scroll_by = top_after(edits, top, @ledger.layout.shown()) - top
+  Batch { edits, scroll_by, pending: @pending() }
 }

@@ -108,7 +108,7 @@ fn staying_row<Value: Owned>(edits: [Edit<Value>], rank: Int) -> Int {
 }
 
 // Where the edits leave a row, or none if one of them moves or removes it.
-spec fn position_after<Value: Owned>(edits: [Edit<Value>], start: Int) -> Int? {
+pub spec fn position_after<Value: Owned>(edits: [Edit<Value>], start: Int) -> Int? {
   claim if start < 0 { result == some(start) }
 
   last = edits.last() else return start
@@ -133,7 +133,7 @@ spec fn position_after<Value: Owned>(edits: [Edit<Value>], start: Int) -> Int? {
 
 // Whether no edit moves or removes a row that an earlier one put in place. That's true of a batch,
 // which has one edit at most for each row.
-spec fn takes_only_old_rows<Value: Owned>(edits: [Edit<Value>]) -> Bool {
+pub spec fn takes_only_old_rows<Value: Owned>(edits: [Edit<Value>]) -> Bool {
   every index in 0..edits.size {
     if edits[index] is :remove(at) | :move(at, _, _) {
       any row: Int { position_after(edits[..index], row) == some(at) }

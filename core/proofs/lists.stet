@@ -170,3 +170,46 @@ pub proof fn row_was_updated<Id: Key + Copy + Owned, Value: Owned>(
   row_was_removed(rows, row.id)
   row_was_added(without_row(rows, row.id), index_of(rows, row.id), row)
 }
+
+// Where a row ends up when another leaves one position and goes to a second. Any may be -1.
+pub spec fn displaced(at: Int, from: Int, to: Int) -> Int {
+  closed = at - Int(at > from >= 0)
+  closed + Int(closed >= to >= 0)
+}
+
+pub proof fn row_was_replaced<Id: Key + Copy + Owned, Value: Owned>(
+  rows: [Row<Id, Value>],
+  id: Id,
+  to: Size,
+  row: Row<Id, Value>?,
+) {
+  spec from = index_of(rows, id)
+  spec others = without_row(rows, id)
+  spec after = with_row(others, to, row)
+
+  require has_distinct_ids(rows)
+  require if row is some(added) { added.id == id and to < rows.size + Int(from < 0) }
+
+  claim has_distinct_ids(after) and after.size == rows.size - Int(from >= 0) + Int(row is not none)
+  claim every other: Id {
+    at = if row is none { -1 } else { Int(to) }
+    index_of(after, other)
+      == if other == id { at } else { displaced(index_of(rows, other), from, at) }
+  }
+
+  claim every other: Id {
+    identical(row_with(after, other), if other == id { row } else { row_with(rows, other) })
+  }
+
+  claim if from < 0 {
+    identical(others, rows)
+  } else {
+    identical(others, rows.without(from)) and identical(row_with(rows, id), some(rows[from]))
+  }
+
+  claim if row is none { identical(after, others) }
+  claim if from == to and identical(row, row_with(rows, id)) { identical(after, rows) }
+
+  row_was_removed(rows, id)
+  if row is some(added) { row_was_added(others, to, added) } else { prove identical(after, others) }
+}

@@ -38,3 +38,16 @@ proof fn rank_bound<Value: Owned>(edits: [Edit<Value>], row: Int) {
     rank_bound(edits, row - 1)
   }
 }
+
+pub proof fn takes_another_old_row<Value: Owned>(edits: [Edit<Value>], row: Int) {
+  require edits.size > 0, -1 <= row <= Int.max_value()
+
+  spec earlier = edits[..edits.size - 1]
+
+  require takes_only_old_rows(earlier)
+  require if edits[edits.size - 1] is :remove(at) | :move(at, _, _) {
+    position_after(earlier, row) == some(at)
+  }
+
+  claim takes_only_old_rows(edits)
+}

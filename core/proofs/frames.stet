@@ -1,0 +1,293 @@
+// What's true as each row of a batch is settled.
+
+part of reconciler
+
+// Where a slot's owner is among the ids.
+spec fn owner_index<Id: Key + Copy + Owned>(slots: SpecMap<Id, Slot>, slot: Slot) -> Int {
+  opaque
+
+  slots.entry_list().find_where(entry => entry.value == slot) else -1
+}
+
+proof fn owner_is_found<Id: Key + Copy + Owned>(slots: SpecMap<Id, Slot>, slot: Slot) {
+  spec index = owner_index(slots, slot)
+
+  require has_owner(slots, slot)
+
+  claim 0 <= index < slots.entry_list().size and slots.get(slots.entry_list()[index].key) == slot
+}
+
+spec fn can_reseat(
+  layout: Layout,
+  slot: Slot,
+  shown: Slot,
+  ready_at: Bookmark,
+  is_wanted: Bool,
+) -> Bool {
+  layout.is_valid()
+    and slot > tail
+    and (if is_wanted {
+      layout.has(slot) and layout.is_placed(slot, ready_at)
+    } else {
+      shown != not_shown
+    })
+    and (shown == slot or layout.shown_at(slot) < 0)
+    and (shown == not_shown or layout.shown_at(shown) >= 0)
+    and (shown == not_shown or (shown == slot and is_wanted) or layout.is_unnamed(shown, ready_at))
+}
+
+spec fn has_reseated(
+  after: Layout,
+  before: Layout,
+  slot: Slot,
+  shown: Slot,
+  is_wanted: Bool,
+  to: Int,
+) -> Bool {
+  is_vacated = shown != not_shown and not (shown == slot and is_wanted)
+  from = if shown == not_shown { -1 } else { before.shown_at(shown) }
+  after.is_valid()
+    and after.keeps_bookmarks(before)
+    and after.shown() == before.shown() - Int(shown != not_shown) + Int(is_wanted)
+    and (if is_wanted { after.shown_at(slot) == to and after.is_placed(slot, 0) } else { true })
+    and (every other: Slot {
+      was = before.rank(other)
+      after.rank(other)
+        == if is_vacated and other == shown {
+          -1
+        } else {
+          was - Int(is_vacated and was > before.rank(shown))
+        }
+    })
+    and every other: Slot {
+      other == slot
+        or other == shown
+        or after.shown_at(other)
+          == displaced(before.shown_at(other), from, if is_wanted { to } else { -1 })
+    }
+}
+
+proof fn can_settle<Id: Key + Copy + Owned, Value: Owned>(ledger: Ledger<Id, Value>, id: Id) {
+  require ledger.is_sound(), ledger.turn_of(id) > 0
+  claim ledger.is_in_place(id) and ledger.has_sound_content(id)
+  claim ledger.state_of(id) is some(state)
+    and can_reseat(ledger.layout, ledger.slot_of(id), state.shown, state.ready_at, ledger.wants(id))
+}
+
+// Whether just this row has stopped being pending.
+spec fn Ledger.has_settled(self, before: Ledger<Id, Value>, id: Id) -> Bool {
+  bundle = before.turn_of(id)
+  @is_valid()
+    and bundle > 0
+    and identical(@wanted, before.wanted)
+    and @backlog.size == before.backlog.size - 1
+    and (every other: Id {
+      @turn_of(other) == if other == id { 0 } else { before.turn_of(other) }
+    })
+    and every other: Int {
+      @backlog.count(other) == before.backlog.count(other) - Int(other == bundle)
+    }
+}
+
+proof fn row_was_settled<Id: Key + Copy + Owned, Value: Owned>(
+  before: Ledger<Id, Value>,
+  after: Ledger<Id, Value>,
+  id: Id,
+  to: Size,
+) {
+  spec slot = before.slot_of(id)
+  spec seat = before.seat_of(id)
+
+  require before.is_valid(),
+    after.slots.is_valid(),
+    after.backlog.is_valid(),
+    identical(after.wanted, before.wanted)
+  require before.state_of(id) is some(state) and after.backlog.has_lost(before.backlog, slot, state)
+  require has_reseated(after.layout, before.layout, slot, seat, before.wants(id), to)
+  require every other: Id {
+    after.slots.slots.get(other)
+      == if other == id and not before.wants(id) { none } else { before.slots.slots.get(other) }
+  }
+
+  require every other: Slot {
+    other == seat or after.slots.spares.has(other) == before.slots.spares.has(other)
+  }
+
+  require identical(
+    after.screen,
+    with_row(without_row(before.screen, id), to, row_with(before.wanted, id)),
+  )
+
+  claim after.has_settled(before, id)
+  claim if before.wants(id) {
+    to < before.screen.size + Int(index_of(before.screen, id) < 0)
+  }
+
+  is_still_sound(before, before, slot)
+  is_apart(before, id)
+  prove before.is_in_place(id) and before.has_sound_content(id)
+  prove if before.wants(id) { to < after.layout.shown() } by { layouts.is_in_order(after.layout) }
+  prove seat == not_shown or before.layout.has(seat) by { layouts.is_in_order(before.layout) }
+  prove every other: Slot {
+    if before.has_same_rank(seat, other) { other == seat }
+  } by {
+    layouts.is_in_order(before.layout)
+  }
+
+  lists.row_was_replaced(before.screen, id, to, row_with(before.wanted, id))
+  prove every other: Id {
+    if other != id and seat != not_shown {
+      before.seat_of(other) != seat and before.slot_of(other) != seat
+    }
+  }
+
+  prove every other: Slot {
+    if (other != slot or before.wants(id)) and has_owner(before.slots.slots, other) {
+      has_owner(after.slots.slots, other)
+    }
+  }
+
+  prove after.has_sound_parts()
+  prove after.has_no_stray_slots()
+  prove after.is_in_place(id)
+  prove after.has_sound_places()
+  prove after.has_wanted_order()
+  prove after.has_sound_contents(head)
+  prove after.is_sound()
+}
+
+// Whether settling a row has added one edit for it, or else left the screen as it was.
+spec fn Ledger.has_added_edit(
+  self,
+  before: Ledger<Id, Value>,
+  earlier: [Edit<Value>],
+  edits: [Edit<Value>],
+  id: Id,
+) -> Bool {
+  if edits.size <= earlier.size {
+    return identical(edits, earlier)
+      and identical(@edited, before.edited)
+      and identical(@screen, before.screen)
+  }
+
+  next = edits[edits.size - 1]
+  identical(edits, earlier + [next])
+    and identical(@edited, before.edited + [id])
+    and fits(next, before.screen.size)
+    and identical(@screen, after_edit(before.screen, next, row_from(next, id)))
+    and is_up_to_date_for(@wanted, next, id)
+    and source_of(next) == index_of(before.screen, id)
+    and every other: Id {
+      other == id
+        or index_of(@screen, other)
+          == displaced(index_of(before.screen, other), source_of(next), destination_of(next))
+    }
+}
+
+spec fn source_of<Value: Owned>(next: Edit<Value>) -> Int {
+  if next is :update(at, _) | :move(at, _, _) | :remove(at) { at } else { -1 }
+}
+
+spec fn destination_of<Value: Owned>(next: Edit<Value>) -> Int {
+  if next is :insert(at, _) | :update(at, _) | :move(_, at, _) { at } else { -1 }
+}
+
+// Whether these edits turn the screen that it started with into the one that it has, with one at
+// most for each row that has been settled.
+spec fn Ledger.has_edited(self, start: Ledger<Id, Value>, edits: [Edit<Value>]) -> Bool {
+  @is_valid()
+    and identical(@wanted, start.wanted)
+    and start.screen.size == start.layout.shown()
+    and identical(after_edits(start.screen, edits, @edited), some(@screen[..]))
+    and edits.size == @edited.size
+    and edits.size <= start.backlog.size - @backlog.size
+    and takes_only_old_rows(edits)
+    and (every id: Id { @turn_of(id) == 0 or @turn_of(id) == start.turn_of(id) })
+    and (every index, id in @edited {
+      start.turn_of(id) > 0 and @turn_of(id) == 0 and is_up_to_date_for(@wanted, edits[index], id)
+    })
+    and (every j in 0..@edited.size {
+      every i in 0..j { @edited[i] != @edited[j] }
+    })
+    and every id: Id {
+      if @turn_of(id) > 0 and index_of(@screen, id) >= 0 {
+        position_after(edits, index_of(start.screen, id)) == some(index_of(@screen, id))
+      }
+    }
+}
+
+proof fn edit_was_added<Id: Key + Copy + Owned, Value: Owned>(
+  start: Ledger<Id, Value>,
+  before: Ledger<Id, Value>,
+  after: Ledger<Id, Value>,
+  earlier: [Edit<Value>],
+  edits: [Edit<Value>],
+  id: Id,
+) {
+  require before.has_edited(start, earlier),
+    after.has_settled(before, id),
+    after.has_added_edit(before, earlier, edits, id)
+  claim after.has_edited(start, edits)
+
+  if edits.size > earlier.size {
+    next = edits[earlier.size]
+    prove identical(edits[..earlier.size], earlier)
+      and identical(after.edited[..earlier.size], before.edited[..])
+    prove identical(after_edits(start.screen, edits, after.edited), some(after.screen[..]))
+    prove if source_of(next) >= 0 {
+      position_after(earlier, index_of(start.screen, id)) == some(source_of(next))
+    }
+
+    scroll.takes_another_old_row(edits, index_of(start.screen, id))
+    prove every other: Id {
+      if after.turn_of(other) > 0 and index_of(after.screen, other) >= 0 {
+        position_after(edits, index_of(start.screen, other)) == some(index_of(after.screen, other))
+      }
+    }
+  }
+}
+
+// Whether all of the rows that have been settled were in this bundle.
+spec fn Ledger.has_taken_from(self, before: Ledger<Id, Value>, bundle: Int) -> Bool {
+  taken = before.backlog.size - @backlog.size
+  (every id: Id {
+    @turn_of(id) == before.turn_of(id) or (@turn_of(id) == 0 and before.turn_of(id) == bundle)
+  })
+    and (every other: Int {
+      @backlog.count(other) == before.backlog.count(other) - if other == bundle { taken } else { 0 }
+    })
+    and (taken == 0 or any id: Id { @has_taken(before, id) })
+}
+
+spec fn Ledger.has_taken(self, before: Ledger<Id, Value>, id: Id) -> Bool {
+  before.turn_of(id) > 0 and @turn_of(id) == 0
+}
+
+// Whether the rows that have been settled are all of those in the oldest bundles.
+spec fn Ledger.has_taken_oldest(self, start: Ledger<Id, Value>) -> Bool {
+  (every a: Id, b: Id {
+    if @has_taken(start, a) and @turn_of(b) > 0 { start.turn_of(a) < start.turn_of(b) }
+  }) and every id: Id { @turn_of(id) == 0 or @tied_to(id) == start.tied_to(id) }
+}
+
+// Whether the rows that have been settled fit a budget, or else are a single bundle.
+spec fn Ledger.keeps_to(self, start: Ledger<Id, Value>, budget: Int) -> Bool {
+  taken = start.backlog.size - @backlog.size
+  (taken > 0 or every id: Id { not @has_taken(start, id) })
+    and (taken <= budget
+      or (budget > 0 and (any id: Id { taken == start.tied_to(id) }) and every a: Id, b: Id {
+        if @has_taken(start, a) and @has_taken(start, b) { start.turn_of(a) == start.turn_of(b) }
+      }))
+}
+
+spec fn Ledger.has_made_batch(
+  self,
+  start: Ledger<Id, Value>,
+  edits: [Edit<Value>],
+  budget: Int,
+) -> Bool {
+  @has_edited(start, edits)
+    and @has_taken_oldest(start)
+    and @keeps_to(start, budget)
+    and (@backlog.size == 0 or @backlog.size < start.backlog.size or budget == 0)
+}
