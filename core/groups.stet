@@ -187,8 +187,9 @@ inline fn Ledger.tally(
   bundle = @backlog.bundle_of(ticket)
   if joined.put(bundle, true) is not none { return }
 
-  survey.demand.joined_rows += @backlog.size_of(bundle)
-  survey.demand.largest_bundle = max(survey.demand.largest_bundle, @backlog.size_of(bundle))
+  size = @backlog.size_of(bundle)
+  survey.demand.joined_rows = Size.of(survey.demand.joined_rows + size) else too_many_rows()
+  survey.demand.largest_bundle = max(survey.demand.largest_bundle, size)
   if bundle < oldest {
     oldest = bundle
     survey.oldest = slot

@@ -16,6 +16,23 @@ pub data Demand {
 }
 
 pub fn has_room(limits: Limits, pending: Size, demand: Demand) -> Bool {
+  // A limit is passed only by a group that has to pass it, or by a bundle that already had.
+  claim if result and demand.new_rows > 0 and pending > 0 {
+    pending + demand.new_rows <= limits.max_pending
+  }
+
+  claim if result and demand.new_rows + demand.joined_rows > limits.max_tied {
+    demand.new_rows + demand.joined_rows <= max(demand.rows, demand.largest_bundle)
+  }
+
+  // Nothing waits if it's within both limits, or if there's no frame to wait for.
+  claim if pending + demand.new_rows <= limits.max_pending
+      and demand.new_rows + demand.joined_rows <= limits.max_tied {
+    result
+  }
+
+  claim if pending == 0 and demand.joined_rows == 0 and demand.new_rows <= demand.rows { result }
+
   is_within_pending =
     demand.new_rows == 0 or pending == 0 or pending + demand.new_rows <= limits.max_pending
 

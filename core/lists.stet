@@ -167,7 +167,7 @@ pub spec fn row_from<Id: Key + Copy + Owned, Value: Owned>(
 }
 
 // The screen after a batch, or none if any position isn't valid when its edit is applied. Edits
-// have no ids, so `ids` says which row each one is for.
+// have no ids, so `ids` says which row each one is for, and it has to be the row at that position.
 pub spec fn after_edits<Id: Key + Copy + Owned, Value: Owned>(
   rows: [Row<Id, Value>],
   edits: [Edit<Value>],
@@ -178,7 +178,11 @@ pub spec fn after_edits<Id: Key + Copy + Owned, Value: Owned>(
   last = edits.last() else return rows
   count = edits.size - 1
   before = try after_edits(rows, edits[..count], ids[..count])
-  if fits(last, before.size) { after_edit(before, last, row_from(last, ids[count])) } else { none }
+  if fits(last, before.size) and is_at(before, last, ids[count]) {
+    after_edit(before, last, row_from(last, ids[count]))
+  } else {
+    none
+  }
 }
 
 // Whether an edit for this row agrees with the list that's described: it removes the row just if
@@ -190,4 +194,12 @@ pub spec fn is_up_to_date_for<Id: Key + Copy + Owned, Value: Owned>(
 ) -> Bool {
   (next is :remove(_)) == (index_of(described, id) < 0)
     and (value_of(next) is none or identical(row_from(next, id), row_with(described, id)))
+}
+
+spec fn is_at<Id: Key + Copy + Owned, Value: Owned>(
+  rows: [Row<Id, Value>],
+  next: Edit<Value>,
+  id: Id,
+) -> Bool {
+  if next is :update(at, _) | :move(at, _, _) | :remove(at) { at < rows.size and rows[at].id == id }
 }

@@ -485,6 +485,7 @@ internal inline fn Order.hide(edit self, slot: Slot) -> Size {
 internal inline fn Order.position(self, slot: Slot) -> Size {
   proved require @is_valid() and @has(slot)
   claim if @shown_at(slot) >= 0 { result == @shown_at(slot) }
+  claim terminates
 
   node = @leaf_of[slot]
   leaf = @leaves.nodes[node]
@@ -497,6 +498,7 @@ internal inline fn Order.position(self, slot: Slot) -> Size {
 
     prove @is_attached(false, link.parent) and @levels.at(link.parent) <= @levels.at(@root)
     position += @branches.nodes[link.parent].shown_before(link.index)
+    prove 0 <= @levels_left(@branch(link.parent).link) < @levels_left(link)
     link = @branches.nodes[link.parent].link
   }
 

@@ -1,13 +1,14 @@
 // Tracks two lists, the one that's shown and the one that's wanted, and gives out the edits that
-// turn the first into the second. It never waits, and knows nothing of threads.
+// turn the first into the second. It never waits, and knows nothing of threads. rules.stet spells
+// out what its claims mean, and ledger.stet how it works.
 
-part ledger, groups, frames, proofs/ledger, proofs/groups, proofs/frames
+part rules, ledger, groups, frames, proofs/ledger, proofs/groups, proofs/frames
 
 import ./backlog as backlogs { Backlog, BundleId, Ticket }
 import ./changes { BadChange, BadTop, Batch, Change, Edit, Flaw }
 import ./directory { Directory }
 import ./layout as layouts { Bookmark, Layout }
-import ./limits { Demand }
+import ./limits { Demand, too_many_rows }
 import ./lists {
   Row, after_change, after_changes, after_edit, after_edits, displaced, fits, is_up_to_date_for,
   row_from, has_no_flaws, is_first_flaw, flaw_of, has_distinct_ids, index_for, index_of, row_with,
@@ -24,11 +25,23 @@ pub type Reconciler<Id: Key + Copy + Owned, Value: Owned> { ledger: Ledger<Id, V
 pub type Updated<Value: Owned> = stored | replaced(Value) | refused(Value)
 
 pub fn Reconciler.new() -> Reconciler<Id, Value> {
+  claim result.starts_with([])
+  claim never panics except [too_many_rows]
+  claim terminates
+
   Reconciler { ledger: Ledger<Id, Value>.of_slots(Directory<Id>.new(), []) }
 }
 
 // Starts from a screen that already shows these rows, in this order.
 pub fn Reconciler.showing(ids: [Id]) -> Reconciler<Id, Value> fails BadChange {
+  claim if succeeds { result.starts_with(ids) }
+  claim if fails bad {
+    bad.flaw is :duplicate_row and bad.index < ids.size and ids[..bad.index].has(ids[bad.index])
+  }
+
+  claim never panics except [too_many_rows]
+  claim terminates
+
   var slots = Directory<Id>.new(ids.size)
   for index, id in ids {
     invariant slots.is_valid() and slots.is_swept() and slots.is_dense(index)
@@ -52,6 +65,23 @@ pub inline fn Reconciler.update(
   take value: Value,
   has_room: fn(Demand) -> Bool,
 ) -> Updated<Value> fails BadChange {
+  spec group = [Change<Id, Value>.update(id, old value)]
+
+  claim if fails bad { is_first_flaw((old self).described(), group, bad) }
+  claim if succeeds {
+    (result is not :refused(_)) == ((old self).is_pending(id) or has_room(one_new_row))
+  }
+
+  claim if succeeds and result is :refused(returned) { identical(returned, value) }
+  claim if fails or result is :refused(_) {
+    @is_unchanged(old self)
+  } else {
+    @has_posted(old self, group) and @took_one_at_most(old self, id)
+  }
+
+  claim never panics except [too_many_rows]
+  claim terminates
+
   @ledger.update(id, value, has_room)
 }
 
@@ -62,6 +92,21 @@ pub inline fn Reconciler.post_one(
   take change: Change<Id, Value>,
   has_room: fn(Demand) -> Bool,
 ) -> Change<Id, Value>? fails BadChange {
+  claim if fails bad { is_first_flaw((old self).described(), [change], bad) }
+  claim if succeeds {
+    (result is none) == ((old self).is_pending(change.id()) or has_room(one_new_row))
+  }
+
+  claim if succeeds and result is some(returned) { identical(returned, change) }
+  claim if succeeds and result is none {
+    @has_posted(old self, [change]) and @took_one_at_most(old self, change.id())
+  } else {
+    @is_unchanged(old self)
+  }
+
+  claim never panics except [too_many_rows, "deep recursion"]
+  claim terminates
+
   @ledger.post_one(change, has_room)
 }
 
@@ -71,16 +116,46 @@ pub fn Reconciler.post_group(
   take group: List<Change<Id, Value>>,
   has_room: fn(Demand) -> Bool,
 ) -> List<Change<Id, Value>>? fails BadChange {
+  claim if fails bad { is_first_flaw((old self).described(), group, bad) }
+  claim if succeeds { (old self).is_fair_demand(group, @asked()) }
+  claim if succeeds { (result is none) == has_room(@asked()) }
+  claim if succeeds and result is some(returned) { identical(returned, group) }
+  claim if succeeds and result is none {
+    @has_posted(old self, group) and @took_at_most(old self, @asked())
+  } else {
+    @is_unchanged(old self)
+  }
+
+  claim never panics except [too_many_rows, "deep recursion"]
+  claim terminates
+
+  proof tally_extremes(@ledger, group, group.size)
+
   @ledger.post_group(group, has_room)
 }
 
 // Returns the next frame's batch. `top` is the position of the row at the top of the screen, or 0
 // if there are no rows.
 pub fn Reconciler.collect(edit self, budget: Size, top: Size) -> Batch<Value> fails BadTop {
+  claim fails == (top > 0 and top >= (old self).screen().size)
+  claim if succeeds {
+    @has_collected(old self, result, budget, top)
+  } else {
+    @is_unchanged(old self)
+  }
+
+  claim never panics except [too_many_rows, "deep recursion"]
+  claim terminates
+
   shown = @ledger.layout.shown()
   if top > 0 and top >= shown { fail BadTop { top, rows: shown } }
 
   edits = @ledger.next_edits(budget)
+  proof is_up_to_date(@ledger)
+  proof if top < shown {
+    stays_on_screen(old @ledger.screen, edits, @ledger.edited, top)
+  }
+
   scroll_by = top_after(edits, top, @ledger.layout.shown()) - top
   Batch { edits, scroll_by, pending: @pending() }
 }

@@ -8,29 +8,17 @@ part proofs/scroll
 
 import ./changes { Edit }
 
+// No row that's followed is further than this from the start, so no sum overflows.
+const far = 1 << 60
+
 // Returns the new position for the top of the screen, given the old one and the list's new size.
 //
 // The first row that stays, at or below the old top, keeps its distance from the top of the screen,
 // as far as it can without showing a row that stays above the old top. If there's no such row, the
 // top keeps its distance from the nearest one above, but goes no further than the last row.
-pub fn top_after<Value: Owned>(edits: [Edit<Value>], top: Size, size: Size) -> Size {
+pub inline fn top_after<Value: Owned>(edits: [Edit<Value>], top: Size, size: Size) -> Size {
   claim result < size or result == 0
   claim if position_after(edits, top) is some(position) and position < size { result == position }
-
-  // The nearest rows that stay decide where the screen starts, whatever the order of the edits.
-  claim every above: Int, below: Int {
-    if takes_only_old_rows(edits)
-        and above < top <= below
-        and (every row in above + 1..below { position_after(edits, row) is none })
-        and position_after(edits, above) is some(new_above)
-        and position_after(edits, below) is some(new_below) {
-      if new_below < size {
-        new_below - result == min(below - top, new_below - new_above - 1)
-      } else {
-        result == min(new_above + top - above, max(size - 1, 0))
-      }
-    }
-  }
 
   // If every row that stays is where it was, the screen doesn't move.
   claim if takes_only_old_rows(edits)
@@ -38,6 +26,8 @@ pub fn top_after<Value: Owned>(edits: [Edit<Value>], top: Size, size: Size) -> S
       and (every row: Int { (position_after(edits, row) else row) == row }) {
     result == top
   }
+
+  claim if takes_only_old_rows(edits) { follows_the_rule(edits, top, size, result) }
 
   old_top = follow(edits, top)
   if old_top.stays and old_top.position < size { return old_top.position }
@@ -52,7 +42,29 @@ pub fn top_after<Value: Owned>(edits: [Edit<Value>], top: Size, size: Size) -> S
     new_above + (top - above)
   }
 
+  prove if takes_only_old_rows(edits) { -1 <= above < top } by { rank_grows(edits, top, above) }
   min(new_top, max(size - 1, 0))
+}
+
+// The nearest rows that stay decide where the screen starts, whatever the order of the edits.
+pub spec fn follows_the_rule<Value: Owned>(
+  edits: [Edit<Value>],
+  top: Size,
+  size: Size,
+  new_top: Int,
+) -> Bool {
+  every above: Int, below: Int {
+    if above < top <= below
+        and (every row in above + 1..below { position_after(edits, row) is none })
+        and position_after(edits, above) is some(new_above)
+        and position_after(edits, below) is some(new_below) {
+      if new_below < size {
+        new_below - new_top == min(below - top, new_below - new_above - 1)
+      } else {
+        new_top == min(new_above + top - above, max(size - 1, 0))
+      }
+    }
+  }
 }
 
 // What a batch does to a row. `position` is where it ends up if it stays, and `rank` is how many of
@@ -60,11 +72,15 @@ pub fn top_after<Value: Owned>(edits: [Edit<Value>], top: Size, size: Size) -> S
 type Fate { stays: Bool, position: Int, rank: Int }
 
 fn follow<Value: Owned>(edits: [Edit<Value>], row: Int) -> Fate {
+  proved require -far <= row <= far
+  claim row - edits.size <= result.rank <= row
+    and min(row, 0) <= result.position <= row + edits.size
   claim position_after(edits, row) == if result.stays { some(result.position) } else { none }
   claim if takes_only_old_rows(edits) { result.rank == rank_of(edits, row) }
 
   var stays = true, position = row, rank = row
   for index, next in edits {
+    invariant row - index <= rank <= row and min(row, 0) <= position <= row + index
     invariant position_after(edits[..index], row) == if stays { some(position) } else { none }
     invariant every other: Int {
       if position_after(edits[..index], other) is some(at) { (other < row) == (at < position) }
@@ -90,6 +106,8 @@ fn follow<Value: Owned>(edits: [Edit<Value>], row: Int) -> Fate {
 // Finds the row that stays and has this rank. It's a binary search, because following one row after
 // another would take quadratic time when a long run of them leaves.
 fn staying_row<Value: Owned>(edits: [Edit<Value>], rank: Int) -> Int {
+  proved require -far <= rank <= far - edits.size
+  claim rank <= result <= rank + edits.size
   claim if takes_only_old_rows(edits) {
     rank_of(edits, result) == rank and position_after(edits, result) is not none
   }
@@ -98,6 +116,7 @@ fn staying_row<Value: Owned>(edits: [Edit<Value>], rank: Int) -> Int {
   var low = rank, high = rank + edits.size + 1
   proof rank_bound(edits, high)
   while high - low > 1 {
+    invariant rank <= low < high <= rank + edits.size + 1
     invariant if takes_only_old_rows(edits) { rank_of(edits, low) <= rank < rank_of(edits, high) }
 
     middle = low + (high - low) / 2
@@ -143,7 +162,7 @@ pub spec fn takes_only_old_rows<Value: Owned>(edits: [Edit<Value>]) -> Bool {
 
 // How many of the rows above this one stay. It's -1 for the start of the list.
 spec fn rank_of<Value: Owned>(edits: [Edit<Value>], row: Int) -> Int {
-  claim result <= row
+  claim result <= row and (row < 0 or result >= 0)
 
   if row <= 0 { return row }
   rank_of(edits, row - 1) + if position_after(edits, row - 1) is none { 0 } else { 1 }

@@ -291,3 +291,21 @@ spec fn Ledger.has_made_batch(
     and @keeps_to(start, budget)
     and (@backlog.size == 0 or @backlog.size < start.backlog.size or budget == 0)
 }
+
+// The scroll rule follows a row by its position, and that finds the same row.
+proof fn stays_on_screen<Id: Key + Copy + Owned, Value: Owned>(
+  rows: [Row<Id, Value>],
+  edits: [Edit<Value>],
+  ids: [Id],
+  index: Int,
+) {
+  require 0 <= index < rows.size, edits.size == ids.size
+  claim if after_edits(rows, edits, ids) is some(after)
+      and position_after(edits, index) is some(position) {
+    0 <= position < after.size and after[position].id == rows[index].id
+  }
+
+  if edits.size > 0 {
+    stays_on_screen(rows, edits[..edits.size - 1], ids[..edits.size - 1], index)
+  }
+}

@@ -51,3 +51,7 @@ pub proof fn takes_another_old_row<Value: Owned>(edits: [Edit<Value>], row: Int)
 
   claim takes_only_old_rows(edits)
 }
+
+proof fn rank_grows<Value: Owned>(edits: [Edit<Value>], row: Int, later: Int) {
+  claim if row <= later { rank_of(edits, row) <= rank_of(edits, later) }
+}

@@ -1,0 +1,207 @@
+// The package's rules, in the words that the claims of a Reconciler and a Mailbox use. They're
+// numbered as in NOTES.md. None of this is compiled.
+
+part of reconciler
+
+// The list that the producers have described, and the one that the batches so far have made.
+pub spec fn Reconciler.described(self) -> [Row<Id, Value>] { @ledger.wanted }
+
+pub spec fn Reconciler.screen(self) -> [Row<Id, Value>] { @ledger.screen }
+
+// A pending row's place in the queue, which it shares with the rows that it's tied to. Any other
+// row has 0.
+pub spec fn Reconciler.turn_of(self, id: Id) -> Int { @ledger.turn_of(id) }
+
+pub spec fn Reconciler.is_pending(self, id: Id) -> Bool { @turn_of(id) > 0 }
+
+// How many pending rows have to appear with this one, counting itself.
+pub spec fn Reconciler.tied_to(self, id: Id) -> Int { @ledger.tied_to(id) }
+
+// The row that each edit of the last batch was for.
+pub spec fn Reconciler.edited(self) -> [Id] { @ledger.edited }
+
+// The demand that `has_room` was given for the last group.
+pub spec fn Reconciler.asked(self) -> Demand { @ledger.asked }
+
+// Rule 1. The rows that aren't pending are shown just as they're described, and in that order. So
+// once nothing is pending, the screen is the described list.
+pub spec fn Reconciler.shows_what_is_settled(self) -> Bool {
+  (@pending() > 0 or identical(@screen(), @described()))
+    and (every id: Id {
+      @is_pending(id) or identical(row_with(@screen(), id), row_with(@described(), id))
+    })
+    and every a: Id, b: Id {
+      if not @is_pending(a) and not @is_pending(b) {
+        (index_of(@screen(), a) < index_of(@screen(), b))
+          == (index_of(@described(), a) < index_of(@described(), b))
+      }
+    }
+}
+
+pub spec fn Reconciler.starts_with(self, ids: [Id]) -> Bool {
+  rows = lists.rows_of<Id, Value>(ids)
+  identical(@screen(), rows)
+    and identical(@described(), rows)
+    and @pending() == 0
+    and every id: Id { @turn_of(id) == 0 }
+}
+
+// What a call that fails, or finds no room, leaves behind.
+pub spec fn Reconciler.is_unchanged(self, before: Reconciler<Id, Value>) -> Bool {
+  identical(@described(), before.described())
+    and identical(@screen(), before.screen())
+    and @pending() == before.pending()
+    and every id: Id {
+      @turn_of(id) == before.turn_of(id) and @tied_to(id) == before.tied_to(id)
+    }
+}
+
+// A post changes the described list as it would a plain one. For rule 4, it ties its own rows
+// together, and unties no others.
+pub spec fn Reconciler.has_posted(
+  self,
+  before: Reconciler<Id, Value>,
+  group: [Change<Id, Value>],
+) -> Bool {
+  has_no_flaws(before.described(), group, group.size)
+    and identical(@described(), after_changes(before.described(), group, group.size))
+    and identical(@screen(), before.screen())
+    and (every a in group {
+      every b in group { @are_tied(a.id(), b.id()) }
+    })
+    and every a: Id, b: Id {
+      if before.is_pending(a) and before.turn_of(a) == before.turn_of(b) { @are_tied(a, b) }
+    }
+}
+
+// Whether two rows are waiting for the same frame, apart from one that no frame needs to show.
+pub spec fn Reconciler.are_tied(self, a: Id, b: Id) -> Bool {
+  (@is_pending(a) or @is_canceled(a))
+    and (@is_pending(b) or @is_canceled(b))
+    and (not @is_pending(a) or not @is_pending(b) or @turn_of(a) == @turn_of(b))
+}
+
+pub spec fn Reconciler.is_canceled(self, id: Id) -> Bool {
+  index_of(@described(), id) < 0 and index_of(@screen(), id) < 0
+}
+
+// Whether a post added no more rows than it asked for, and tied no more together.
+pub spec fn Reconciler.took_at_most(self, before: Reconciler<Id, Value>, demand: Demand) -> Bool {
+  @pending() <= before.pending() + demand.new_rows and every id: Id {
+    @tied_to(id) <= before.tied_to(id) or @tied_to(id) <= demand.new_rows + demand.joined_rows
+  }
+}
+
+pub spec fn Reconciler.took_one_at_most(self, before: Reconciler<Id, Value>, id: Id) -> Bool {
+  @took_at_most(before, if before.is_pending(id) { Demand { joined_rows: 1 } } else { one_new_row })
+}
+
+// Whether a demand is one that the limits can rely on, for this group.
+pub spec fn Reconciler.is_fair_demand(self, group: [Change<Id, Value>], demand: Demand) -> Bool {
+  demand.new_rows <= demand.rows <= group.size
+    and (demand.new_rows == 0) == (every change in group { @is_pending(change.id()) })
+    and (@pending() > 0 or demand.joined_rows == 0)
+    and (demand.largest_bundle == 0 or any id: Id { @tied_to(id) == demand.largest_bundle })
+}
+
+// All that a collection does.
+pub spec fn Reconciler.has_collected(
+  self,
+  before: Reconciler<Id, Value>,
+  batch: Batch<Value>,
+  budget: Size,
+  top: Size,
+) -> Bool {
+  identical(@described(), before.described())
+    and batch.pending == @pending()
+    and @shows_what_is_settled()
+    and @has_applied(before, batch.edits)
+    and @has_only_news(before, batch.edits)
+    and @has_kept_turns(before)
+    and @has_kept_to(before, batch.edits, budget)
+    and @has_kept_steady(before, batch.edits, top, top + batch.scroll_by)
+}
+
+// Rule 2. The edits make the new screen from the old one, and each position is valid when it's
+// used.
+pub spec fn Reconciler.has_applied(
+  self,
+  before: Reconciler<Id, Value>,
+  edits: [Edit<Value>],
+) -> Bool {
+  identical(after_edits(before.screen(), edits, @edited()), some(@screen()))
+}
+
+// Rule 3. Each edit agrees with the list that's described now, so a row that has been removed is
+// never inserted. It's also for a row that it leaves settled, and no row has two.
+pub spec fn Reconciler.has_only_news(
+  self,
+  before: Reconciler<Id, Value>,
+  edits: [Edit<Value>],
+) -> Bool {
+  ids = @edited()
+  ids.size == edits.size
+    and (every index, id in ids {
+      is_up_to_date_for(@described(), edits[index], id) and @was_settled(before, id)
+    })
+    and every j in 0..ids.size {
+      every i in 0..j { ids[i] != ids[j] }
+    }
+}
+
+pub spec fn Reconciler.was_settled(self, before: Reconciler<Id, Value>, id: Id) -> Bool {
+  before.is_pending(id) and not @is_pending(id)
+}
+
+// Rule 4. Each row that's left had a later turn than each that was settled, and still has it. So
+// rows that are tied together are settled in one frame.
+pub spec fn Reconciler.has_kept_turns(self, before: Reconciler<Id, Value>) -> Bool {
+  (every a: Id, b: Id {
+    if @was_settled(before, a) and @is_pending(b) { before.turn_of(a) < before.turn_of(b) }
+  })
+    and every id: Id {
+      @turn_of(id) == 0
+        or (@turn_of(id) == before.turn_of(id) and @tied_to(id) == before.tied_to(id))
+    }
+}
+
+// Rule 5. A batch settles no more rows than its budget, unless they're all tied together. For rule
+// 7, it settles at least one if it can.
+pub spec fn Reconciler.has_kept_to(
+  self,
+  before: Reconciler<Id, Value>,
+  edits: [Edit<Value>],
+  budget: Size,
+) -> Bool {
+  settled = before.pending() - @pending()
+  is_one_bundle = (any id: Id { settled == before.tied_to(id) }) and every a: Id, b: Id {
+    if @was_settled(before, a) and @was_settled(before, b) {
+      before.turn_of(a) == before.turn_of(b)
+    }
+  }
+
+  edits.size <= settled
+    and if budget == 0 {
+      settled == 0
+    } else {
+      (settled <= budget or is_one_bundle) and (settled > 0 or @pending() == 0)
+    }
+}
+
+// Rule 6. The screen starts where the scroll rule says, and a top row that stays is still on top.
+pub spec fn Reconciler.has_kept_steady(
+  self,
+  before: Reconciler<Id, Value>,
+  edits: [Edit<Value>],
+  top: Size,
+  new_top: Int,
+) -> Bool {
+  size = @ledger.layout.shown()
+  size == @screen().size
+    and 0 <= new_top
+    and (new_top < size or new_top == 0)
+    and scroll.follows_the_rule(edits, top, size, new_top)
+    and if top < before.screen().size and position_after(edits, top) is not none {
+      new_top < size and @screen()[new_top].id == before.screen()[top].id
+    }
+}
