@@ -14,6 +14,7 @@ import semaphore { Semaphore }
 import tasks { CancelReason, Notify }
 import ./core/changes
 import ./core/limits { has_room }
+import ./core/lists { is_first_flaw }
 import ./core/reconciler { Reconciler, Updated }
 
 pub type Change<Id: Owned, Value: Owned> = changes.Change<Id, Value>
@@ -36,22 +37,35 @@ Closed is Shown {
 pub type Attempt<Id: Owned, Value: Owned> = posted | full(List<Change<Id, Value>>)
 
 // Producers that find no room wait in `line`, and only the first of them waits for `room_freed`.
+// Only proofs have the size of the `largest_group` that has been posted, which starts as 1.
 pub port type Mailbox<Id: Key + Copy + Owned, Value: Owned> {
   rows: Reconciler<Id, Value>,
   limits: Limits,
   line: Semaphore,
   room_freed: Notify,
   closed: Bool = false,
+  largest_group: ProofOnly<Size> = proof_only(1),
 }
+  // Only a group that's itself larger than a limit takes the mailbox past it.
+  claim @rows.pending() <= max(@limits.max_pending, @largest_group)
+  claim every id: Id { @rows.tied_to(id) <= max(@limits.max_tied, @largest_group) }
+  claim @largest_group >= 1
+  claim every method { @limits == old @limits and (@closed or not old @closed) }
 
 // Returns a mailbox for a screen that has no rows yet.
 pub fn Mailbox.new(limits: Limits) -> Mailbox<Id, Value> uses tasks {
+  claim result.rows.starts_with([]) and result.limits == limits and not result.closed
+
   mailbox_for(Reconciler<Id, Value>.new(), limits)
 }
 
 // Returns a mailbox for a screen that already shows these rows, in this order. It fails with the
 // index of an id that's repeated.
 pub fn Mailbox.showing(ids: [Id], limits: Limits) -> Mailbox<Id, Value> fails BadChange uses tasks {
+  claim if succeeds {
+    result.rows.starts_with(ids) and result.limits == limits and not result.closed
+  }
+
   mailbox_for(Reconciler<Id, Value>.showing(ids), limits)
 }
 
@@ -59,6 +73,8 @@ fn mailbox_for<Id: Key + Copy + Owned, Value: Owned>(
   take rows: Reconciler<Id, Value>,
   limits: Limits,
 ) -> Mailbox<Id, Value> uses tasks {
+  proved require rows.pending() == 0 and every id: Id { rows.turn_of(id) == 0 }
+
   Mailbox { rows, limits, line: Semaphore.new(1), room_freed: Notify.new() }
 }
 
@@ -112,6 +128,28 @@ fn wait_and_post<Id: Key + Copy + Owned, Value: Owned>(
 // Posts a group if that needs no wait. It doesn't take room that another producer is waiting for.
 pub fn Mailbox.try_post(edit self, take group: List<Change<Id, Value>>) -> Attempt<Id, Value>
     fails BadChange | Closed uses tasks {
+  claim if old @closed { fails Closed } else { succeeds or fails BadChange }
+  claim if fails BadChange(bad) { is_first_flaw((old @rows).described(), group, bad) }
+  claim if succeeds and result is :posted {
+    @has_posted(old self, group)
+  } else {
+    @is_unchanged(old self)
+  }
+
+  claim if succeeds and result is :full(returned) { identical(returned, group) }
+  claim if @pending() > (old self).pending() { found_no_line() }
+  claim if @pending() < (old self).pending() { woke_any_line() }
+  claim if succeeds and group.size == 1 {
+    (result is :posted) == (old self).takes_change_to(group[0].id())
+  }
+
+  claim if succeeds and group.size != 1 {
+    adds_no_row = every change in group { (old @rows).is_pending(change.id()) }
+    (result is :posted)
+      == ((adds_no_row or found_no_line())
+        and has_room(@limits, (old self).pending(), @rows.asked()))
+  }
+
   if group.size != 1 { return @offer(group, has_turn: false) }
   if take @try_post_one(group.remove(0)) is some(returned) { :full([returned]) } else { :posted }
 }
@@ -123,6 +161,19 @@ pub fn Mailbox.try_post(edit self, take group: List<Change<Id, Value>>) -> Attem
 // `top` is the position of the row at the top of the screen, or 0 if there are no rows. Positions
 // assume that every earlier batch has been applied, and that nothing else edits the screen's list.
 pub fn Mailbox.collect(edit self, budget: Size, top: Size) -> Batch<Value> fails BadTop uses tasks {
+  claim fails == (top > 0 and top >= (old @rows).screen().size)
+  claim if succeeds {
+    @rows.has_collected(old @rows, result, budget, top)
+  } else {
+    @is_unchanged(old self)
+  }
+
+  claim if succeeds {
+    result.edits.size <= max(budget, max(@limits.max_tied, @largest_group))
+  }
+
+  claim if @pending() < (old self).pending() { woke_any_line() }
+
   before = @rows.pending()
   batch = @rows.collect(budget, top)
   @wake_if_below(before)
@@ -135,27 +186,60 @@ pub fn Mailbox.pending(self) -> Size { @rows.pending() }
 // Makes every post fail from now on, including those that are waiting. What's pending can still be
 // collected.
 pub fn Mailbox.close(edit self) uses tasks {
+  claim @closed and @is_unchanged(old self) and Mailbox.wake_line called
+
   @closed = true
-  @room_freed.wake_all()
+  @wake_line()
 }
 
 pub fn Mailbox.is_closed(self) -> Bool { @closed }
 
 internal fn Mailbox.try_update(edit self, id: Id, take value: Value) -> Updated<Value>
     fails BadChange | Closed uses tasks {
+  spec group = [Change<Id, Value>.update(id, old value)]
+
+  claim if old @closed { fails Closed } else { succeeds or fails BadChange }
+  claim if fails BadChange(bad) { is_first_flaw((old @rows).described(), group, bad) }
+  claim if succeeds and result is not :refused(_) {
+    @has_posted(old self, group)
+  } else {
+    @is_unchanged(old self)
+  }
+
+  claim if succeeds and result is :refused(returned) { identical(returned, value) }
+  claim if @pending() > (old self).pending() { found_no_line() }
+  claim if succeeds {
+    (result is not :refused(_)) == (old self).takes_change_to(id)
+  }
+
   if @closed { fail Closed {} }
 
+  may_add_rows = @line.is_idle()
   before = @rows.pending()
-  @rows.update(id, value, demand => @line.is_idle() and has_room(@limits, before, demand))
+  @rows.update(id, value, demand => may_add_rows and has_room(@limits, before, demand))
 }
 
 // Posts a change if that needs no wait, or else hands it back.
 internal fn Mailbox.try_post_one(edit self, take change: Change<Id, Value>) -> Change<Id, Value>?
     fails BadChange | Closed uses tasks {
+  claim if old @closed { fails Closed } else { succeeds or fails BadChange }
+  claim if fails BadChange(bad) { is_first_flaw((old @rows).described(), [change], bad) }
+  claim if succeeds and result is none {
+    @has_posted(old self, [change])
+  } else {
+    @is_unchanged(old self)
+  }
+
+  claim if succeeds and result is some(returned) { identical(returned, change) }
+  claim if @pending() > (old self).pending() { found_no_line() }
+  claim if @pending() < (old self).pending() { woke_any_line() }
+  claim if succeeds { (result is none) == (old self).takes_change_to(change.id()) }
+
   if @closed { fail Closed {} }
 
+  may_add_rows = @line.is_idle()
   before = @rows.pending()
-  refused = @rows.post_one(change, demand => @line.is_idle() and has_room(@limits, before, demand))
+  refused = @rows.post_one(change, demand => may_add_rows and has_room(@limits, before, demand))
   @wake_if_below(before)
   refused
 }
@@ -164,6 +248,23 @@ internal fn Mailbox.post_in_turn(
   edit self,
   take group: List<Change<Id, Value>>,
 ) -> Attempt<Id, Value> fails BadChange | Closed uses tasks {
+  claim if old @closed { fails Closed } else { succeeds or fails BadChange }
+  claim if fails BadChange(bad) { is_first_flaw((old @rows).described(), group, bad) }
+  claim if succeeds and result is :posted {
+    @has_posted(old self, group)
+  } else {
+    @is_unchanged(old self)
+  }
+
+  claim if succeeds and result is :full(returned) { identical(returned, group) }
+  claim if @pending() < (old self).pending() { woke_any_line() }
+  claim if succeeds {
+    (result is :posted) == has_room(@limits, (old self).pending(), @rows.asked())
+  }
+
+  // The first in line never waits once the frames have emptied the mailbox.
+  claim if succeeds and (old self).pending() == 0 { result is :posted }
+
   @offer(group, has_turn: true)
 }
 
@@ -185,16 +286,40 @@ fn Mailbox.offer(
   // however large its group is.
   may_add_rows = has_turn or @line.is_idle()
   before = @rows.pending()
+  size = group.size
   refused = @rows.post_group(
     group,
     demand => (may_add_rows or demand.new_rows == 0) and has_room(@limits, before, demand),
   )
   if take refused is some(returned) { return :full(returned) }
 
+  @largest_group = proof_only(max(@largest_group, size))
   @wake_if_below(before)
   :posted
 }
 
 fn Mailbox.wake_if_below(self, pending_before: Size) uses tasks {
-  if @rows.pending() < pending_before and not @line.is_idle() { @room_freed.wake_all() }
+  if @rows.pending() < pending_before and not @line.is_idle() { @wake_line() }
 }
+
+fn Mailbox.wake_line(self) uses tasks { @room_freed.wake_all() }
+
+// The claims above use these words, and those in core/rules.stet.
+
+spec fn Mailbox.has_posted(self, before: Mailbox<Id, Value>, group: [Change<Id, Value>]) -> Bool {
+  @rows.has_posted(before.rows, group)
+    and (@largest_group == before.largest_group or @largest_group == group.size)
+}
+
+spec fn Mailbox.is_unchanged(self, before: Mailbox<Id, Value>) -> Bool {
+  @rows.is_unchanged(before.rows) and @largest_group == before.largest_group
+}
+
+// A single change waits only if it adds a row, and there's a line or the mailbox is full.
+spec fn Mailbox.takes_change_to(self, id: Id) -> Bool {
+  @rows.is_pending(id) or (found_no_line() and @pending() < max(@limits.max_pending, 1))
+}
+
+spec fn found_no_line() -> Bool { Semaphore.is_idle returned true }
+
+spec fn woke_any_line() -> Bool { found_no_line() or Mailbox.wake_line called }
