@@ -270,6 +270,8 @@ internal fn Mailbox.post_in_turn(
 
 internal fn Mailbox.handle_line(edit self, request: semaphore.Request) -> semaphore.Response
     uses tasks {
+  claim @is_unchanged(old self)
+
   @line.handle(request)
 }
 

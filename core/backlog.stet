@@ -224,7 +224,7 @@ inline fn Backlog.redirect(edit self, from: BundleId, into: BundleId) {
 }
 
 // Removes an item. More can be added to its bundle, even if that's now empty.
-internal fn Backlog.withdraw(edit self, ticket: Ticket) -> Item {
+internal inline fn Backlog.withdraw(edit self, ticket: Ticket) -> Item {
   proved require @is_valid() and @has_ticket(ticket)
   claim @is_valid()
   claim every key: ItemKey {

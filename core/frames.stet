@@ -116,7 +116,8 @@ inline fn Ledger.settle_next(
   if shown != slot and shown != not_shown { @slots.free_slot(shown) }
 
   @screen = proof_only(with_row(without_row(@screen, id), to, row_with(@wanted, id)))
-  @edited = proof_only(if edits.size > old edits.size { @edited + [id] } else { @edited })
+  @edited =
+    proof_only(if edits.size > old edits.size { @edited + [Subject<Id> { id }] } else { @edited })
   proof row_was_settled(old self, self, id, to)
   proof lists.row_was_replaced(old @screen, id, to, row_with(@wanted, id))
   id

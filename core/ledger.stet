@@ -37,7 +37,7 @@ type Ledger<Id: Key + Copy + Owned, Value: Owned> {
   wanted: ProofOnly<List<Row<Id, Value>>>,
   screen: ProofOnly<List<Row<Id, Value>>>,
   asked: ProofOnly<Demand> = proof_only(Demand {}),
-  edited: ProofOnly<List<Id>> = proof_only([]),
+  edited: ProofOnly<List<Subject<Id>>> = proof_only([]),
 }
 
 // A change's ids, once they've been looked up. `is_new` says that this gave its row a slot, which

@@ -8,6 +8,9 @@ import ./changes { BadChange, Change, Edit, Flaw, Place }
 // A row has no value here if it still has the one that the screen started with.
 pub spec data Row<Id: Key + Copy + Owned, Value: Owned> { id: Id, value: Value? }
 
+// The row that an edit is for.
+pub spec data Subject<Id: Key + Copy + Owned> { id: Id }
+
 // The rows that a screen starts with.
 pub spec fn rows_of<Id: Key + Copy + Owned, Value: Owned>(ids: [Id]) -> [Row<Id, Value>] {
   ids.map(id => Row<Id, Value> { id, value: none })
@@ -167,19 +170,20 @@ pub spec fn row_from<Id: Key + Copy + Owned, Value: Owned>(
 }
 
 // The screen after a batch, or none if any position isn't valid when its edit is applied. Edits
-// have no ids, so `ids` says which row each one is for, and it has to be the row at that position.
+// have no ids, so `subjects` says which row each one is for, and it has to be the row at that
+// position.
 pub spec fn after_edits<Id: Key + Copy + Owned, Value: Owned>(
   rows: [Row<Id, Value>],
   edits: [Edit<Value>],
-  ids: [Id],
+  subjects: [Subject<Id>],
 ) -> [Row<Id, Value>]? {
-  if ids.size != edits.size { return none }
+  if subjects.size != edits.size { return none }
 
   last = edits.last() else return rows
   count = edits.size - 1
-  before = try after_edits(rows, edits[..count], ids[..count])
-  if fits(last, before.size) and is_at(before, last, ids[count]) {
-    after_edit(before, last, row_from(last, ids[count]))
+  before = try after_edits(rows, edits[..count], subjects[..count])
+  if fits(last, before.size) and is_at(before, last, subjects[count].id) {
+    after_edit(before, last, row_from(last, subjects[count].id))
   } else {
     none
   }

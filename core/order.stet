@@ -663,6 +663,7 @@ fn Order.cut_leaf(edit self, node: Node, kept: Size) {
 fn Order.make_room(edit self, node: Node) {
   proved require @is_tree() and @is_used(false, node)
   claim @is_tree() and @has_room_below(old self, node)
+  claim terminates
   decreases if @branch(node).size < width { 0 } else { @levels_left(Link { parent: node }) }
 
   if @branches.nodes[node].size < width { return }

@@ -10,13 +10,13 @@ import ./directory { Directory }
 import ./layout as layouts { Bookmark, Layout }
 import ./limits { Demand, too_many_rows }
 import ./lists {
-  Row, after_change, after_changes, after_edit, after_edits, displaced, fits, is_up_to_date_for,
-  row_from, has_no_flaws, is_first_flaw, flaw_of, has_distinct_ids, index_for, index_of, row_with,
-  with_row, without_row,
+  Row, Subject, after_change, after_changes, after_edit, after_edits, displaced, fits,
+  is_up_to_date_for, row_from, has_no_flaws, is_first_flaw, flaw_of, has_distinct_ids, index_for,
+  index_of, row_with, with_row, without_row,
 }
 import ./marks { Marks }
 import ./order { Slot, Spot, head, tail }
-import ./scroll { position_after, takes_only_old_rows, top_after }
+import ./scroll { position_after, takes_only_old_rows }
 
 pub type Reconciler<Id: Key + Copy + Owned, Value: Owned> { ledger: Ledger<Id, Value> }
   claim @ledger.is_valid()
@@ -156,6 +156,6 @@ pub fn Reconciler.collect(edit self, budget: Size, top: Size) -> Batch<Value> fa
     stays_on_screen(old @ledger.screen, edits, @ledger.edited, top)
   }
 
-  scroll_by = top_after(edits, top, @ledger.layout.shown()) - top
+  scroll_by = scroll.adjustment(edits, top, @ledger.layout.shown())
   Batch { edits, scroll_by, pending: @pending() }
 }

@@ -18,7 +18,7 @@ pub spec fn Reconciler.is_pending(self, id: Id) -> Bool { @turn_of(id) > 0 }
 pub spec fn Reconciler.tied_to(self, id: Id) -> Int { @ledger.tied_to(id) }
 
 // The row that each edit of the last batch was for.
-pub spec fn Reconciler.edited(self) -> [Id] { @ledger.edited }
+pub spec fn Reconciler.edited(self) -> [Subject<Id>] { @ledger.edited }
 
 // The demand that `has_room` was given for the last group.
 pub spec fn Reconciler.asked(self) -> Demand { @ledger.asked }
@@ -139,13 +139,13 @@ pub spec fn Reconciler.has_only_news(
   before: Reconciler<Id, Value>,
   edits: [Edit<Value>],
 ) -> Bool {
-  ids = @edited()
-  ids.size == edits.size
-    and (every index, id in ids {
-      is_up_to_date_for(@described(), edits[index], id) and @was_settled(before, id)
+  subjects = @edited()
+  subjects.size == edits.size
+    and (every index, subject in subjects {
+      is_up_to_date_for(@described(), edits[index], subject.id) and @was_settled(before, subject.id)
     })
-    and every j in 0..ids.size {
-      every i in 0..j { ids[i] != ids[j] }
+    and every j in 0..subjects.size {
+      every i in 0..j { subjects[i].id != subjects[j].id }
     }
 }
 

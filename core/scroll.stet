@@ -11,12 +11,26 @@ import ./changes { Edit }
 // No row that's followed is further than this from the start, so no sum overflows.
 const far = 1 << 60
 
+// Returns how far a batch moves the top of the screen, given the list's new size.
+internal fn adjustment<Value: Owned>(edits: [Edit<Value>], top: Size, size: Size) -> Int {
+  proved require takes_only_old_rows(edits)
+  claim 0 <= top + result < max(size, 1) and follows_the_rule(edits, top, size, top + result)
+  claim if position_after(edits, top) is some(position) and position < size {
+    top + result == position
+  }
+
+  claim never panics
+  claim terminates
+
+  top_after(edits, top, size) - top
+}
+
 // Returns the new position for the top of the screen, given the old one and the list's new size.
 //
 // The first row that stays, at or below the old top, keeps its distance from the top of the screen,
 // as far as it can without showing a row that stays above the old top. If there's no such row, the
 // top keeps its distance from the nearest one above, but goes no further than the last row.
-pub inline fn top_after<Value: Owned>(edits: [Edit<Value>], top: Size, size: Size) -> Size {
+inline fn top_after<Value: Owned>(edits: [Edit<Value>], top: Size, size: Size) -> Size {
   claim result < size or result == 0
   claim if position_after(edits, top) is some(position) and position < size { result == position }
 
@@ -43,6 +57,7 @@ pub inline fn top_after<Value: Owned>(edits: [Edit<Value>], top: Size, size: Siz
   }
 
   prove if takes_only_old_rows(edits) { -1 <= above < top } by { rank_grows(edits, top, above) }
+  prove if takes_only_old_rows(edits) { new_top >= 0 }
   min(new_top, max(size - 1, 0))
 }
 
@@ -88,7 +103,7 @@ fn follow<Value: Owned>(edits: [Edit<Value>], row: Int) -> Fate {
 
     invariant if takes_only_old_rows(edits) { rank == rank_of(edits[..index], row) }
 
-    proof rank_step(edits[..index + 1], row)
+    proof if takes_only_old_rows(edits) { rank_follows(edits, index, row, position) }
     if next is :remove(at) | :move(at, _, _) {
       if at == position { stays = false }
       if at < position {

@@ -172,7 +172,7 @@ spec fn Ledger.has_added_edit(
 
   next = edits[edits.size - 1]
   identical(edits, earlier + [next])
-    and identical(@edited, before.edited + [id])
+    and identical(@edited, before.edited + [Subject { id }])
     and fits(next, before.screen.size)
     and identical(@screen, after_edit(before.screen, next, row_from(next, id)))
     and is_up_to_date_for(@wanted, next, id)
@@ -203,11 +203,12 @@ spec fn Ledger.has_edited(self, start: Ledger<Id, Value>, edits: [Edit<Value>]) 
     and edits.size <= start.backlog.size - @backlog.size
     and takes_only_old_rows(edits)
     and (every id: Id { @turn_of(id) == 0 or @turn_of(id) == start.turn_of(id) })
-    and (every index, id in @edited {
+    and (every index, subject in @edited {
+      id = subject.id
       start.turn_of(id) > 0 and @turn_of(id) == 0 and is_up_to_date_for(@wanted, edits[index], id)
     })
     and (every j in 0..@edited.size {
-      every i in 0..j { @edited[i] != @edited[j] }
+      every i in 0..j { @edited[i].id != @edited[j].id }
     })
     and every id: Id {
       if @turn_of(id) > 0 and index_of(@screen, id) >= 0 {
@@ -296,16 +297,16 @@ spec fn Ledger.has_made_batch(
 proof fn stays_on_screen<Id: Key + Copy + Owned, Value: Owned>(
   rows: [Row<Id, Value>],
   edits: [Edit<Value>],
-  ids: [Id],
+  subjects: [Subject<Id>],
   index: Int,
 ) {
-  require 0 <= index < rows.size, edits.size == ids.size
-  claim if after_edits(rows, edits, ids) is some(after)
+  require 0 <= index < rows.size, edits.size == subjects.size
+  claim if after_edits(rows, edits, subjects) is some(after)
       and position_after(edits, index) is some(position) {
     0 <= position < after.size and after[position].id == rows[index].id
   }
 
   if edits.size > 0 {
-    stays_on_screen(rows, edits[..edits.size - 1], ids[..edits.size - 1], index)
+    stays_on_screen(rows, edits[..edits.size - 1], subjects[..edits.size - 1], index)
   }
 }

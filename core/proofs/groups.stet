@@ -229,7 +229,7 @@ proof fn additions_grow<Id: Key + Copy + Owned, Value: Owned>(
   group: [Change<Id, Value>],
   count: Size,
 ) {
-  require count <= group.size
+  require count <= group.size <= Size.max_items()
   claim ledger.tally_of(group, count).additions <= ledger.tally_of(group, group.size).additions
   decreases group.size - count
 
@@ -532,7 +532,7 @@ proof fn group_was_posted<Id: Key + Copy + Owned, Value: Owned>(
     roomy.backlog.is_valid(),
     roomy.keeps_turns(before),
     identical(roomy.wanted, before.wanted)
-  require after.has_posted_group(roomy, group)
+  require after.has_posted_group(roomy, group), group.size <= Size.max_items()
   claim after.has_posted_group(before, group)
 
   tallies_agree(before, roomy, group, group.size)

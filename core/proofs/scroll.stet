@@ -27,6 +27,29 @@ proof fn rank_step<Value: Owned>(edits: [Edit<Value>], row: Int) {
   if row > 0 { rank_step(edits, row - 1) }
 }
 
+// The same, where the rows above this one are those that are now above `position`.
+proof fn rank_follows<Value: Owned>(edits: [Edit<Value>], index: Size, row: Int, position: Int) {
+  require index < edits.size, takes_only_old_rows(edits), -far <= row <= far
+  require every other: Int {
+    if position_after(edits[..index], other) is some(at) { (other < row) == (at < position) }
+  }
+
+  spec takes_one_above = edits[index] is :remove(at) | :move(at, _, _) and at < position
+
+  claim rank_of(edits[..index + 1], row) == rank_of(edits[..index], row) - Int(takes_one_above)
+
+  prove identical(edits[..index + 1][..index], edits[..index])
+  prove every other: Int {
+    is_taken = position_after(edits[..index], other) is not none
+      and position_after(edits[..index + 1], other) is none
+    is_taken
+      == (edits[index] is :remove(at) | :move(at, _, _)
+        and position_after(edits[..index], other) == some(at))
+  }
+
+  rank_step(edits[..index + 1], row)
+}
+
 proof fn rank_bound<Value: Owned>(edits: [Edit<Value>], row: Int) {
   claim rank_of(edits, row) >= row - edits.size
   decreases edits.size + max(row, 0)
