@@ -677,6 +677,8 @@ fn Order.make_room(edit self, node: Node) {
 
   spec rooted = self
   prove @is_linked(false, node) and @keeps_below(old self, (old @levels).at(node))
+
+  // allow(deep-input): each call is a level nearer to the root, and the tree is shallow.
   @make_room(@branches.nodes[node].link.parent)
   prove @keeps_node(rooted, false, node) and @branch(@link_of(false, node).parent).size < width
   proof room_is_above(rooted, self, rooted.branch(node).link.parent)

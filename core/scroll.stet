@@ -103,7 +103,13 @@ fn follow<Value: Owned>(edits: [Edit<Value>], row: Int) -> Fate {
 
     invariant if takes_only_old_rows(edits) { rank == rank_of(edits[..index], row) }
 
-    proof if takes_only_old_rows(edits) { rank_follows(edits, index, row, position) }
+    prove if takes_only_old_rows(edits) {
+      rank_of(edits[..index + 1], row)
+        == rank - Int(next is :remove(at) | :move(at, _, _) and at < position)
+    } by {
+      rank_follows(edits, index, row, position)
+    }
+
     if next is :remove(at) | :move(at, _, _) {
       if at == position { stays = false }
       if at < position {
