@@ -88,13 +88,31 @@ These are medians from bench/main.stet, which has Int ids and tries each kind of
 Posts and collections share one lock, so a frame can be held up by a very large group, or by a post that enlarges the mailbox's tables. On the way to a million rows, such a post usually took up to 2 ms, and once 7 ms. With `max_pending` so high that all of them were pending, it took 17 ms or more. The benchmark used 240 MB with its largest group. The mailbox keeps every row's id, but holds a value only while it's pending. Most of its tables don't shrink until it's dropped.
 
 ## What's proved, and what's tested
-**Proved,** of the function that works out the scroll adjustment, given a batch's edits and the list's size: the new top is a row of the list (or 0), and a top row that stays is still on top. If no row has more than one edit, the screen starts just where the rule above says, whatever the order of the edits, and it doesn't move if every row that stays is where it was, as when rows are replaced one for one. That it's given the right edits and size, with one edit at most for each row, is only tested.
+**Proved,** for each call on a mailbox, and so for any order of calls. The proofs are of the tuned code itself: its ring, its log of steps, its counted tree and its directory. The claims are in calm.stet, core/rules.stet spells them out, and core/lists.stet says what changes and edits mean for a plain list.
+- **Posts.** A post that's taken changes the described list just as it would a plain one. `BadChange` names a group's first flaw, and a post that fails or is handed back changes neither list.
+- **The final list.** After a batch, each row that isn't pending is shown as it was described, and in that order. When nothing is pending, the screen is exactly the described list.
+- **Positions.** Each is valid when its edit is applied, and `apply_to` makes the edit that the proofs mean.
+- **Canceled rows.** An edit only inserts a row that's in the described list at that time, with its latest value. So a row that's inserted and removed before it's collected never appears. No row gets two edits in a batch.
+- **Groups.** A group's rows are tied together, no later post unties them, and a batch takes all of them or none.
+- **The budget.** A batch has no more edits than its budget, unless all of its rows are tied together. With a budget of 1 or more, it takes at least one row if any is pending.
+- **The limits.** No more than `max_pending` rows are pending, and no more than `max_tied` are tied together. Where the largest group so far has more changes than a limit, that number takes the limit's place, and a limit of 0 counts as 1.
+- **Scrolling.** `collect` puts the top where the rule above says, on a row of the list (or at 0), and a top row that stays is still on top.
+- **Who has to wait.** No post adds to the pending rows past a producer that's waiting. A single change finds no room just if it adds a row, and there's a line or the mailbox is full. The line doesn't hold up a group that only changes pending rows. The first in line always finds room in an empty mailbox, and is woken by `close` and by each call that lowers the number of pending rows.
+- **No crash or freeze in the folding.** The work of making a mailbox, folding in a post and collecting a batch always ends, and no index, sum or `panic` in it can fail, with two exceptions. It ends the process on purpose if it runs out of 32-bit numbers, which should take over a billion rows. And the tree's one recursion, which goes a call deeper for each level, isn't proved to fit the stack.
+
+**Where the proofs stop.**
+- They take the lock, the semaphore and the wake-up to work as std says. The loop in which `post` and `post_group` wait is only tested, and so is that every waiting producer gets its turn in the end.
+- They suppose that you apply every edit, in order, to the list that the mailbox started with. `apply_to` checks its positions at run time, and panics if your list is too short.
+- They're checked for the types that this package's own programs use, whose ids are Ints and Texts. An id with a `==` of its own isn't covered.
+- They say nothing of time or memory.
+- `stet add` still reports 8 calls of `panic`, 78 guards and 9 loops, since it doesn't run the proofs. All are ruled out by those above, apart from the guards in `apply_to`, the panic for too many rows and one in the waiting loop. `stet prove deps` runs the proofs in your project, which takes some minutes.
 
 **Tested,** and not proved:
-- Against plain lists, on random posts and frames: the screen ends up as described, every position is valid, a row that's inserted and removed never appears, groups stay together, the screen starts where the rule says and never jumps past a row that stayed, and the limits and the budget hold.
-- Against a plain version of the folding (core/model.tests), on random posts and a payment history: the same posts find room, and every batch has the same edits in the same order.
+- Against a plain line of producers (tests/waiting.tests), on random posts and frames: each call waits just as long as it should, and ends the same way.
+- Against a plain version of the folding (core/model.tests), on random posts and a payment history: the same groups find room, rows leave oldest first, and every batch is as full and has the same edits in the same order.
 - By simulated races and examples: producers wait, take turns, time out without posting, and are freed by `close`.
+- By examples: slots, nodes and the ring's room are used again.
 - On real threads, with 120,000 rows (test/real_threads.stet).
 - With one group of a million changes, whose collection has to be brief (test/large_group.stet).
 
-**Checked at run time:** indexes and arithmetic inside the package. A failure there would end the process, as would a list of about two billion rows.
+The rules for lists, limits and scrolling are also tested against plain lists (core/plain.tests), which share nothing with the claims.
