@@ -94,6 +94,7 @@ fn follow<Value: Owned>(edits: [Edit<Value>], row: Int) -> Fate {
   claim if takes_only_old_rows(edits) { result.rank == rank_of(edits, row) }
 
   var stays = true, position = row, rank = row
+  proof rank_starts(edits[..0], row)
   for index, next in edits {
     invariant row - index <= rank <= row and min(row, 0) <= position <= row + index
     invariant position_after(edits[..index], row) == if stays { some(position) } else { none }

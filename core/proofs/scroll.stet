@@ -12,6 +12,13 @@ proof fn keeps_order<Value: Owned>(edits: [Edit<Value>]) {
   if edits.size > 0 { keeps_order(edits[..edits.size - 1]) }
 }
 
+proof fn rank_starts<Value: Owned>(edits: [Edit<Value>], row: Int) {
+  require edits.is_empty()
+  claim rank_of(edits, row) == row
+
+  if row > 0 { rank_starts(edits, row - 1) }
+}
+
 // The last edit lowers a row's rank only if it takes away a row above it.
 proof fn rank_step<Value: Owned>(edits: [Edit<Value>], row: Int) {
   require edits.size > 0
