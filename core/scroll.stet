@@ -44,7 +44,10 @@ inline fn top_after<Value: Owned>(edits: [Edit<Value>], top: Size, size: Size) -
   claim if takes_only_old_rows(edits) { follows_the_rule(edits, top, size, result) }
 
   old_top = follow(edits, top)
-  if old_top.stays and old_top.position < size { return old_top.position }
+  if old_top.stays and old_top.position < size {
+    proof top_stays(edits, top, size, old_top.position)
+    return old_top.position
+  }
 
   above = staying_row(edits, old_top.rank - 1)
   below = staying_row(edits, old_top.rank)
@@ -56,6 +59,7 @@ inline fn top_after<Value: Owned>(edits: [Edit<Value>], top: Size, size: Size) -
     new_above + (top - above)
   }
 
+  proof if takes_only_old_rows(edits) { are_nearest(edits, top, above, below) }
   prove if takes_only_old_rows(edits) { -1 <= above < top } by { rank_grows(edits, top, above) }
   prove if takes_only_old_rows(edits) { new_top >= 0 }
   min(new_top, max(size - 1, 0))

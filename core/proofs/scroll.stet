@@ -85,3 +85,49 @@ pub proof fn takes_another_old_row<Value: Owned>(edits: [Edit<Value>], row: Int)
 proof fn rank_grows<Value: Owned>(edits: [Edit<Value>], row: Int, later: Int) {
   claim if row <= later { rank_of(edits, row) <= rank_of(edits, later) }
 }
+
+proof fn rank_is_level<Value: Owned>(edits: [Edit<Value>], start: Int, end: Int) {
+  require start <= end, every row in start..end { position_after(edits, row) is none }
+  claim rank_of(edits, start) == rank_of(edits, end)
+  decreases end - start
+
+  if start < end {
+    rank_is_level(edits, start, end - 1)
+    prove position_after(edits, end - 1) is none
+  }
+}
+
+proof fn rank_is_unique<Value: Owned>(edits: [Edit<Value>], a: Int, b: Int) {
+  require position_after(edits, a) is not none, position_after(edits, b) is not none
+  claim if rank_of(edits, a) == rank_of(edits, b) { a == b }
+  claim rank_of(edits, a + 1) == rank_of(edits, a) + 1
+
+  rank_grows(edits, a + 1, b)
+  rank_grows(edits, b + 1, a)
+}
+
+// The rows that are found by their ranks are the nearest that stay, on each side of the top.
+proof fn are_nearest<Value: Owned>(edits: [Edit<Value>], top: Size, above: Int, below: Int) {
+  require position_after(edits, above) is not none, rank_of(edits, above) == rank_of(edits, top) - 1
+  require position_after(edits, below) is not none, rank_of(edits, below) == rank_of(edits, top)
+  claim every a: Int, b: Int {
+    if a < top <= b
+        and (every row in a + 1..b { position_after(edits, row) is none })
+        and position_after(edits, a) is not none
+        and position_after(edits, b) is not none {
+      a == above and b == below
+    }
+  } by {
+    rank_is_level(edits, a + 1, top)
+    rank_is_level(edits, top, b)
+    rank_is_unique(edits, a, above)
+    rank_is_unique(edits, b, below)
+  }
+}
+
+proof fn top_stays<Value: Owned>(edits: [Edit<Value>], top: Size, size: Size, position: Int) {
+  require position_after(edits, top) == some(position), position < size
+  claim follows_the_rule(edits, top, size, position)
+
+  keeps_order(edits)
+}
