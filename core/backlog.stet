@@ -188,7 +188,6 @@ internal fn Backlog.merge(edit self, from: BundleId, into: BundleId) {
   }
 
   prove @has_sound_items()
-  prove @has_sound_index(@end - scanned_entries)
   proof bundles_were_merged(old self, self, from, into)
 }
 
@@ -206,7 +205,6 @@ inline fn Backlog.redirect(edit self, from: BundleId, into: BundleId) {
 
   var ticket = from
   while ticket != no_ticket {
-    invariant @entries.size == old @entries.size
     invariant ticket == no_ticket or (@start <= ticket < @end and @stub(ticket).bundle == from)
     invariant every t in Int(@start)..Int(@end) {
       was = (old self).at(t)
@@ -384,7 +382,6 @@ inline fn Backlog.push(edit self, take entry: Entry<Item>, stub: ProofOnly<Stub>
   @entries.prefetch(@index_of(Int(ticket) + write_ahead))
   @end += 1
   @size += 1
-  prove every t in Int(@start)..Int(ticket) { identical(@at(t), (old self).at(t)) }
   if ticket - @start >= scanned_entries { @list(ticket - scanned_entries) }
   ticket
 }

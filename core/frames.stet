@@ -8,7 +8,6 @@ inline fn Ledger.next_edits(edit self, budget: Size) -> List<Edit<Value>> {
   claim @has_made_batch(old self, result, budget)
 
   @edited = proof_only([])
-  prove @is_valid()
   if @pending() == 0 { [] } else { @settle_oldest(budget) }
 }
 
@@ -53,7 +52,6 @@ inline fn Ledger.oldest(edit self) -> BundleId? {
   }
 
   bundle = @backlog.oldest()
-  proof is_still_sound(old self, self, head)
   bundle
 }
 
@@ -97,7 +95,6 @@ inline fn Ledger.settle_next(
   prove has_owner(@slots.slots, slot) by { prove (old self).has_no_stray_slots() }
   proof owner_is_found(@slots.slots, slot)
   id: ProofOnly<Id> = proof_only(@slots.slots.entry_list()[owner_index(@slots.slots, slot)].key)
-  prove @slots.slots.get(id) == slot
   proof can_settle(old self, id)
 
   Pending { shown, ready_at, content } = take pending

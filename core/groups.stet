@@ -42,7 +42,6 @@ fn Ledger.post_group(
 
   @make_room(survey.additions)
   spec (roomy, posted) = (self, group)
-  prove @keeps_turns(old self)
   proof tallies_agree(old self, self, group, group.size)
 
   // Joining the oldest bundle means that no row's turn is ever put off.
@@ -79,14 +78,18 @@ fn Ledger.survey(edit self, group: [Change<Id, Value>], edit targets: List<Targe
   var named = Marks.new()
   var survey = Survey {}, joined = Marks.new(), oldest = BundleId.max_value()
   for index in 0..group.size {
+    // Only slots have been given out, and the marks and the survey are right so far.
     invariant @is_sound()
       and @slots.is_swept()
       and @is_as_before(old self)
       and targets.size == index
-    invariant @has_lent(group, targets) and @has_aimed(group, targets)
-    invariant has_no_flaws(@wanted, group, index) and @has_named(group, index, named)
-    invariant @is_survey_of(group, index, survey) and @has_joined(group, index, joined)
-    invariant oldest == @oldest_of(survey)
+      and @has_lent(group, targets)
+      and @has_aimed(group, targets)
+      and has_no_flaws(@wanted, group, index)
+      and @has_named(group, index, named)
+      and @is_survey_of(group, index, survey)
+      and @has_joined(group, index, joined)
+      and oldest == @oldest_of(survey)
 
     spec before = self
     (found, earlier) = @aim(group, index, edit targets, edit named)
@@ -129,15 +132,12 @@ inline fn Ledger.aim(
     if has_owner((old @slots).slots, slot) { has_owner(@slots.slots, slot) }
   }
 
-  prove has_owner(@slots.slots, target.slot)
   prove every id: Id { @is_named(group, index, named, id) }
   found = @ticket_of(target)
   earlier = named.get(target.slot)
   is_listed = earlier else @is_listed(target, found)
   problem = @check(change, edit target, is_listed, slot => named.get(slot), proof_only(list))
-  prove problem == flaw_of(list, change)
   targets.push(target)
-  prove @has_lent(group, targets)
   if problem is some(flaw) { fail BadChange { index, flaw } }
 
   _ = named.put(target.slot, change is not :remove(_))
@@ -170,7 +170,6 @@ inline fn Ledger.tally(
     and @has_joined(_group, _index + 1, joined)
     and oldest == @oldest_of(survey)
 
-  prove first_mention(_group, _group[_index].id()) <= _index
   proof joins_next(self, _group, _index)
 
   // A row that the group removed may have left the backlog, and is now put back.
@@ -202,7 +201,6 @@ fn Ledger.release_all(edit self, group: [Change<Id, Value>], targets: [Target]) 
   claim @is_valid() and @is_as_before(old self)
 
   for index, target in reverse targets {
-    invariant @is_sound() and @is_as_before(old self)
     invariant every id: Id {
       @is_idle(id) == ((old self).is_idle(id) and first_mention(group, id) < index)
     }
@@ -230,12 +228,11 @@ inline fn Ledger.fold_group(
   spec var gone = SpecSet<Id>()
   proof folding_starts(self, group, targets, oldest)
   for index, change in take group {
+    // The changes so far are made, and their rows are in one bundle unless they're gone.
     invariant @has_folded(old self, old group, index, bundle, gone)
     invariant every id: Id {
       if gone.has(id) { canceled.has(id) }
     }
-
-    invariant every id in canceled { first_mention(old group, id) < index }
 
     spec (before, own, earlier) = (self, change.id(), bundle)
     proof can_fold_next(old self, self, old group, targets, oldest, index, bundle, gone)
@@ -312,7 +309,6 @@ inline fn Ledger.tie(
     return opened
   }
 
-  proof value_is_ready(self, change.id())
   ticket = @ticket_of(target) else {
     added = @backlog.add(joined, target.slot, Pending {
       shown: seat_before(change, target),

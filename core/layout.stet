@@ -90,13 +90,12 @@ simd fn Layout.take_steps(edit self, count: u32) {
   claim @steps == (old @steps)[count..]
 
   for done in 0..count {
+    // Taking a step changes nothing that a caller can see.
     invariant @is_valid() and @looks_like(old self)
     invariant @steps == (old @steps)[done..] and @taken == old @taken +% done
 
     @take_step()
   }
-
-  prove every bookmark: Bookmark? { @due(bookmark) >= (old self).due(bookmark) - count }
 }
 
 inline fn Layout.take_step(edit self) {
@@ -147,7 +146,6 @@ internal inline fn Layout.remove_shown(edit self, slot: Slot) -> Size {
   claim result == (old self).shown_at(slot)
 
   proof is_as_placed(@order, @steps, slot)
-  prove slot > tail by { orders.is_in_order(@order) }
   position = @order.hide(slot)
   @order.remove(slot)
   proof removal_commutes(old @order, @order, @steps, slot, position)

@@ -54,8 +54,6 @@ fn Ledger.of_slots(take slots: Directory<Id>, ids: [Id]) -> Ledger<Id, Value> {
 
   prove every id: Id {
     index_of(rows, id) == if slots.slots.get(id) is some(slot) { Int(slot) - 2 } else { -1 }
-  } by {
-    lists.is_found(rows, id, slot_in(slots.slots, id) - 2)
   }
 
   prove every slot: Slot {
@@ -173,7 +171,6 @@ inline fn Ledger.fold_alone(
 
   proof lists.change_was_made(@wanted, change)
   proof is_still_sound(self, self, target.slot)
-  proof value_is_ready(self, change.id())
   spec own = change.id()
   ticket = found else @open(change.id(), target.slot, seat_before(change, target))
   spec bundle = @turn_of(own)
@@ -187,7 +184,6 @@ inline fn Ledger.sweep(edit self) {
   claim @is_valid() and @slots.is_swept() and identical(@slots.slots, old @slots.slots)
 
   @slots.sweep()
-  proof is_still_sound(old self, self, head)
 }
 
 inline fn Ledger.make_room(edit self, more: Size) {
@@ -195,7 +191,6 @@ inline fn Ledger.make_room(edit self, more: Size) {
   claim @is_sound() and @backlog.room() >= more and @keeps_turns(old self)
 
   @backlog.make_room(more)
-  proof is_still_sound(old self, self, head)
 }
 
 // Makes a row pending, in a bundle of its own.
@@ -206,9 +201,7 @@ inline fn Ledger.open(edit self, _id: Id, slot: Slot, shown: Slot) -> BundleId {
   claim @backlog.has_gained(old @backlog, slot, Pending { shown, content: :unchanged }, result)
   claim @has_value_ready(_id) and every id: Id { (old self).turn_of(id) < result }
 
-  proof value_is_ready(self, _id)
   bundle = @backlog.open(slot, Pending { shown, content: :unchanged })
-  proof row_became_pending(old self, self, _id)
   bundle
 }
 
@@ -341,7 +334,6 @@ fn Ledger.is_removed(self, ticket: Ticket?) -> Bool {
 
   found = ticket else return false
   proof backlogs.has_item(@backlog, found)
-  prove @has_sound_contents(head)
   @backlog.item(found).content is :removed(_)
 }
 
@@ -499,8 +491,6 @@ inline fn Ledger.revalue(
 
   proof lists.row_was_updated(@wanted, Row { id: _id, value })
   @wanted = proof_only(after)
-  prove @has_sound_places()
-  prove @is_sound_but(@slot_of(_id))
   spec before = self
   stale = set_content(edit @backlog, ticket, :changed(value), proof_only(@slot_of(_id)))
   proof content_was_set(before, self, _id)
@@ -543,7 +533,6 @@ inline fn shown_of<Id: Key + Copy + Owned, Value: Owned>(
     if backlog.tickets.get(slot) == ticket { backlog.get(slot)?.shown == result }
   }
 
-  proof backlogs.has_item(backlog, ticket)
   backlog.item(ticket).shown
 }
 
@@ -559,7 +548,6 @@ inline fn set_seat<Id: Key + Copy + Owned, Value: Owned>(
   claim (old backlog).get(slot) is some(was)
     and identical(backlog.get(slot), some(Pending { ..was, shown, ready_at }))
 
-  proof backlogs.has_item(backlog, ticket)
   edit state = backlog.item(ticket)
   state.shown = shown
   state.ready_at = ready_at
@@ -577,7 +565,6 @@ inline fn set_content<Id: Key + Copy + Owned, Value: Owned>(
   claim (old backlog).get(slot) is some(was)
     and identical(backlog.get(slot), some(Pending { ..was, content }))
 
-  proof backlogs.has_item(backlog, ticket)
   stale = replace(edit backlog.item(ticket).content, content)
   proof backlogs.item_was_edited(old backlog, backlog, slot, ticket)
   stale

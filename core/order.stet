@@ -169,17 +169,10 @@ fn Leaf.first(start: Size, count: Size) -> Leaf {
   claim result.is_first(start, count)
 
   var leaf = Leaf { size: Fill(min(usual_fill, count + 2 - start)) }
-  proof zero_has_no_bits()
   for bit in 0..Int(leaf.size) {
-    invariant every k in 0..bit { first_rank(leaf.slots[k], count) == start + k }
-    invariant every k in 0..width {
-      has_bit32(leaf.shown, k) == (k < bit and 0 < start + k <= count)
-    }
-
     at = start + bit
     slot = if at == 0 { head } else if at > count { tail } else { Slot(at + 1) }
     leaf.slots[bit] = slot
-    proof set_bit_if32(leaf.shown, bit, slot > tail)
     leaf.shown |= if slot > tail { u32(1) << bit } else { 0 }
   }
 
@@ -378,21 +371,11 @@ inline fn Order.insert(edit self, slot: Slot, node: Node, at: Size) {
   @starts = proof_only(@starts.shifted(start, 1))
   @cuts = proof_only(shifted_cuts(@cuts, start, 1))
   prove @has_sound_pools()
-  prove @has_sound_counts()
-  prove @is_sound_leaf(node)
-  prove every other: Int {
-    if other != node and @is_used(true, other) { @is_sound_leaf(other) }
-  }
 
   prove @has_sound_leaves()
-  prove every cut in 0..(old self).size() + 1 {
-    if cut <= start or cut >= rank { @counts.at(cut + Int(cut > start)) == (old @counts).at(cut) }
-  }
 
   proof cuts_miss_leaf(old self, node)
-  prove @has_sound_branches()
   prove @links_up()
-  prove @links_down(Link {})
 }
 
 // Gives a slot a number that isn't in use, which frees its old one.
@@ -459,8 +442,6 @@ inline fn Order.take_out(edit self, slot: Slot, node: Node) {
   }
 
   prove @has_sound_leaves()
-  prove @has_sound_branches()
-  prove @links_up()
   prove @links_down(Link {})
 }
 
@@ -682,7 +663,6 @@ fn Order.make_room(edit self, node: Node) {
   @make_room(@branches.nodes[node].link.parent)
   prove @keeps_node(rooted, false, node) and @branch(@link_of(false, node).parent).size < width
   proof room_is_above(rooted, self, rooted.branch(node).link.parent)
-  prove @keeps_below(old self, (old @levels).at(node))
   spec between = self
   @cut_branch(node)
   proof room_was_made(old self, between, self, node)
@@ -746,21 +726,12 @@ fn Order.copy_half(edit self, node: Node) -> Node {
     if (old self).is_used(false, child) {
       @branch(child).link == (old self).branch(child).link.halved(node, sibling)
     }
-  } by {
-    was = (old self).branch(child).link
-    prove (old self).is_attached(false, child)
-    prove if was.parent == node and was.index >= half {
-      not right.has_leaves and @branch(sibling).children[was.index - half] == child
-    }
   }
 
   prove @has_sound_pools()
-  prove @has_sound_leaves()
   prove @is_sound_branch(node)
   prove @is_sound_branch(sibling)
   prove @has_sound_branches()
-  prove @link_of(false, sibling) == right.link
-  prove @has_halved(old self, node, sibling)
   sibling
 }
 
@@ -812,15 +783,10 @@ fn Order.add_sibling(edit self, child: Link, sibling: Node, count: u32) {
         and is_leaf == are_leaves
         and @branch(child.parent).children[was.index + 1] == node
     }
-
-    cases is_leaf
   }
 
   prove @has_sound_pools()
-  prove @has_sound_leaves()
   prove @is_sound_branch(child.parent)
-  prove @has_sound_branches()
-  prove @has_adopted(old self, child, sibling)
   proof sibling_was_adopted(old self, self, child, sibling)
 }
 
@@ -892,11 +858,7 @@ inline fn Order.close_gap(edit self, gap: Link) {
     }
   }
 
-  prove @has_sound_pools()
-  prove @has_sound_leaves()
   prove @is_sound_branch(gap.parent)
-  prove @has_sound_branches()
-  prove @has_closed(old self, gap)
   proof gap_was_closed(old self, self, gap)
 }
 
@@ -971,11 +933,6 @@ inline fn Branch.recount(edit self, index: u32, is_shown: Bool) {
 
   // This changes every count, so that it's a few vector instructions with no branch to mispredict.
   for k in 0..width {
-    invariant every j in 0..width {
-      @through[j]
-        == Int((old @through)[j]) + if j < index or j >= k { 0 } else if is_shown { 1 } else { -1 }
-    }
-
     step = u32(u32(k) >= index)
     if is_shown { @through[k] += step } else { @through[k] -= step }
   }
@@ -1023,17 +980,14 @@ fn index_of(items: [u32; width], item: u32) -> Bit {
   proved require items.has(item)
   claim items[result] == item and every k in 0..result { items[k] != item }
 
-  proof zero_has_no_bits()
   var matches: u32 = 0
   for k in 0..width {
     invariant every j in 0..width { has_bit32(matches, j) == (j < k and items[j] == item) }
 
-    proof set_bit_if32(matches, k, items[k] == item)
     matches |= if items[k] == item { u32(1) << k } else { 0 }
   }
 
   if matches == 0 { panic("a slot or a node is listed by its parent") }
-  proof lowest_bit(matches)
   matches.trailing_zeros()
 }
 

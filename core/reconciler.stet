@@ -10,9 +10,9 @@ import ./directory { Directory }
 import ./layout as layouts { Bookmark, Layout }
 import ./limits { Demand, too_many_rows }
 import ./lists {
-  Row, Subject, after_change, after_changes, after_edit, after_edits, displaced, fits,
-  is_up_to_date_for, row_from, has_no_flaws, is_first_flaw, flaw_of, has_distinct_ids, index_for,
-  index_of, row_with, with_row, without_row,
+  Row, Subject, after_change, after_changes, after_edit, after_edits, displaced, fits, flaw_of,
+  has_distinct_ids, has_no_flaws, index_for, index_of, is_first_flaw, is_up_to_date_for, row_from,
+  row_with, with_row, without_row,
 }
 import ./marks { Marks }
 import ./order { Slot, Spot, head, tail }
@@ -45,7 +45,6 @@ pub fn Reconciler.showing(ids: [Id]) -> Reconciler<Id, Value> fails BadChange {
   var slots = Directory<Id>.new(ids.size)
   for index, id in ids {
     invariant slots.is_valid() and slots.is_swept() and slots.is_dense(index)
-    invariant has_numbered(slots, ids[..index])
 
     (_, is_new) = slots.get_or_add(id)
     if not is_new { fail BadChange { index, flaw: :duplicate_row } }

@@ -128,11 +128,6 @@ proof fn row_was_settled<Id: Key + Copy + Owned, Value: Owned>(
   prove before.is_in_place(id) and before.has_sound_content(id)
   prove if before.wants(id) { to < after.layout.shown() } by { layouts.is_in_order(after.layout) }
   prove seat == not_shown or before.layout.has(seat) by { layouts.is_in_order(before.layout) }
-  prove every other: Slot {
-    if before.has_same_rank(seat, other) { other == seat }
-  } by {
-    layouts.is_in_order(before.layout)
-  }
 
   lists.row_was_replaced(before.screen, id, to, row_with(before.wanted, id))
   prove every other: Id {
@@ -231,20 +226,7 @@ proof fn edit_was_added<Id: Key + Copy + Owned, Value: Owned>(
   claim after.has_edited(start, edits)
 
   if edits.size > earlier.size {
-    next = edits[earlier.size]
-    prove identical(edits[..earlier.size], earlier)
-      and identical(after.edited[..earlier.size], before.edited[..])
-    prove identical(after_edits(start.screen, edits, after.edited), some(after.screen[..]))
-    prove if source_of(next) >= 0 {
-      position_after(earlier, index_of(start.screen, id)) == some(source_of(next))
-    }
-
     scroll.takes_another_old_row(edits, index_of(start.screen, id))
-    prove every other: Id {
-      if after.turn_of(other) > 0 and index_of(after.screen, other) >= 0 {
-        position_after(edits, index_of(start.screen, other)) == some(index_of(after.screen, other))
-      }
-    }
   }
 }
 

@@ -174,16 +174,7 @@ proof fn tallies_agree<Id: Key + Copy + Owned, Value: Owned>(
     count <= group.size
   claim after.tally_of(group, count) == before.tally_of(group, count)
 
-  if count > 0 {
-    tallies_agree(before, after, group, count - 1)
-    id = group[count - 1].id()
-    prove every other: Id {
-      (after.turn_of(other) == after.turn_of(id)) == (before.turn_of(other) == before.turn_of(id))
-    }
-
-    prove after.joins(group, count - 1, after.turn_of(id))
-      == before.joins(group, count - 1, before.turn_of(id))
-  }
+  if count > 0 { tallies_agree(before, after, group, count - 1) }
 }
 
 proof fn survey_still_holds<Id: Key + Copy + Owned, Value: Owned>(
@@ -201,20 +192,8 @@ proof fn survey_still_holds<Id: Key + Copy + Owned, Value: Owned>(
   require before.is_survey_of(group, count, survey), before.has_joined(group, count, joined)
   claim after.is_survey_of(group, count, survey) and after.has_joined(group, count, joined)
 
-  tallies_agree(before, after, group, count)
   prove every bundle: Int {
     after.joins(group, count, bundle) == before.joins(group, count, bundle)
-  }
-
-  prove every id: Id {
-    if before.turn_of(id) > 0 {
-      after.turn_of(id) > 0 and after.slot_of(id) == before.slot_of(id)
-    }
-  }
-
-  prove every id: Id {
-    after.is_pending_in(group, count, id, survey.oldest)
-      == before.is_pending_in(group, count, id, survey.oldest)
   }
 }
 
@@ -249,10 +228,7 @@ proof fn tally_extremes<Id: Key + Copy + Owned, Value: Owned>(
   claim (tally.new_rows == 0) == every index in 0..count { ledger.turn_of(group[index].id()) > 0 }
   claim if ledger.backlog.size == 0 { tally.joined_rows == 0 }
 
-  if count > 0 {
-    tally_extremes(ledger, group, count - 1)
-    joins_next(ledger, group, count - 1)
-  }
+  if count > 0 { tally_extremes(ledger, group, count - 1) }
 }
 
 spec fn Ledger.can_fold(
@@ -406,9 +382,6 @@ proof fn folding_starts<Id: Key + Copy + Owned, Value: Owned>(
 ) {
   require start.can_fold(group, targets, oldest)
   claim start.has_folded(start, group, 0, oldest, SpecSet<Id>())
-
-  prove every bundle: Int { not start.joins(group, 0, bundle) }
-  prove if oldest is some(bundle) { start.joins(group, group.size, bundle) }
 }
 
 proof fn can_fold_next<Id: Key + Copy + Owned, Value: Owned>(
@@ -427,14 +400,7 @@ proof fn can_fold_next<Id: Key + Copy + Owned, Value: Owned>(
   claim now.can_tie(group[index], targets[index], bundle)
     and first_mention(group, group[index].id()) <= index
 
-  id = group[index].id()
-  joins_next(start, group, index)
   additions_grow(start, group, index + 1)
-  prove flaw_of(now.wanted, group[index]) is none
-  prove now.is_aimed(group[index], targets[index])
-  prove if now.turn_of(id) == 0 {
-    start.tally_of(group, index + 1).additions > start.tally_of(group, index).additions
-  }
 }
 
 proof fn next_was_folded<Id: Key + Copy + Owned, Value: Owned>(
@@ -464,7 +430,6 @@ proof fn next_was_folded<Id: Key + Copy + Owned, Value: Owned>(
 
   prove before.has_folded_rows(start, group, index, bundle else 0, gone)
     and before.has_folded_bundles(start, group, index, bundle, gone.size())
-  prove now_gone.size() == gone.size() + Int(after.turn_of(id) == 0) - Int(gone.has(id))
   prove after.has_folded_rows(start, group, index + 1, joined, now_gone)
   prove after.has_folded_bundles(start, group, index + 1, joined, now_gone.size())
 }
@@ -485,7 +450,6 @@ proof fn folding_ends<Id: Key + Copy + Owned, Value: Owned>(
     if end.is_idle(id) { gone.has(id) }
   }
 
-  prove not start.joins(group, group.size, 0)
   prove end.has_folded_rows(start, group, group.size, bundle else 0, gone)
     and end.has_folded_bundles(start, group, group.size, bundle, gone.size())
 }

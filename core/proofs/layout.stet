@@ -244,8 +244,6 @@ proof fn positions_stay_in_order(order: Order, steps: [Step]) {
   if steps.size > 0 {
     ranks_stay_apart(order, steps[..steps.size - 1])
     positions_stay_in_order(order, steps[..steps.size - 1])
-  } else {
-    orders.is_in_order(order)
   }
 }
 
@@ -277,10 +275,7 @@ proof fn first_step_was_taken(before: Order, after: Order, steps: [Step]) {
 
   claim steps_fit(after, steps[1..])
 
-  if steps.size > 1 {
-    first_step_was_taken(before, after, steps[..steps.size - 1])
-    prove steps[1..][..steps.size - 2] == steps[..steps.size - 1][1..]
-  }
+  if steps.size > 1 { first_step_was_taken(before, after, steps[..steps.size - 1]) }
 }
 
 proof fn is_as_placed(order: Order, steps: [Step], slot: Slot) {

@@ -185,7 +185,6 @@ proof fn row_became_pending<Id: Key + Copy + Owned, Value: Owned>(
 
   claim after.is_sound_but(slot)
 
-  prove has_owner(after.slots.slots, slot)
   prove after.has_no_stray_slots()
   prove after.has_sound_places()
 }
@@ -211,7 +210,6 @@ proof fn slot_was_given<Id: Key + Copy + Owned, Value: Owned>(
   }
 
   prove before.has_no_stray_slots() and before.is_in_place(id)
-  prove after.has_no_stray_slots()
   prove after.is_in_place(id) by { layouts.is_in_order(before.layout) }
   prove after.has_sound_places()
   prove after.has_wanted_order()
@@ -239,9 +237,7 @@ proof fn slot_was_taken_back<Id: Key + Copy + Owned, Value: Owned>(
   }
 
   prove before.has_no_stray_slots() and before.is_in_place(id)
-  prove after.has_no_stray_slots()
   prove after.has_sound_places()
-  prove after.has_wanted_order()
   prove after.has_sound_contents(head)
 }
 
@@ -275,10 +271,7 @@ proof fn is_up_to_date<Id: Key + Copy + Owned, Value: Owned>(ledger: Ledger<Id, 
   }
 
   prove are_in_order(ledger)
-  if ledger.backlog.size == 0 {
-    prove every id: Id { ledger.turn_of(id) == 0 }
-    lists.are_the_same(ledger.screen, ledger.wanted)
-  }
+  if ledger.backlog.size == 0 { lists.are_the_same(ledger.screen, ledger.wanted) }
 }
 
 spec fn are_in_order<Id: Key + Copy + Owned, Value: Owned>(ledger: Ledger<Id, Value>) -> Bool {
@@ -417,11 +410,6 @@ spec fn Ledger.has_value_ready(self, id: Id) -> Bool {
   }
 }
 
-proof fn value_is_ready<Id: Key + Copy + Owned, Value: Owned>(ledger: Ledger<Id, Value>, id: Id) {
-  require ledger.is_sound()
-  claim ledger.has_value_ready(id)
-}
-
 spec fn Ledger.keeps_content(self, before: Ledger<Id, Value>, id: Id) -> Bool {
   @state_of(id) is some(now)
     and before.state_of(id) is some(was)
@@ -489,7 +477,6 @@ proof fn content_was_set<Id: Key + Copy + Owned, Value: Owned>(
 
   is_apart(before, id)
   prove after.has_no_stray_slots()
-  prove after.is_in_place(id)
   prove after.has_sound_places()
   prove after.has_sound_contents(head)
 }
@@ -561,7 +548,6 @@ proof fn can_add<Id: Key + Copy + Owned, Value: Owned>(
   }
 
   layouts.is_in_order(ledger.layout)
-  is_apart(ledger, id)
 }
 
 proof fn row_was_put<Id: Key + Copy + Owned, Value: Owned>(

@@ -19,18 +19,6 @@ pub proof fn row_was_removed<Id: Key + Copy + Owned, Value: Owned>(rows: [Row<Id
   }
 
   if at < 0 { return }
-  prove after.size == rows.size - 1
-  prove every index, row in after {
-    identical(row, rows[index + Int(index >= at)])
-      and index_of(rows, row.id) == index + Int(index >= at)
-  }
-
-  prove every other: Id {
-    was = index_of(rows, other)
-    index_of(after, other) == if other == id { -1 } else { was - Int(was > at) }
-  } by {
-    is_found(after, other, index_of(rows, other) - Int(index_of(rows, other) > at))
-  }
 }
 
 pub proof fn row_was_added<Id: Key + Copy + Owned, Value: Owned>(
@@ -54,21 +42,6 @@ pub proof fn row_was_added<Id: Key + Copy + Owned, Value: Owned>(
       if other == added.id { some(added) } else { row_with(rows, other) },
     )
   }
-
-  prove after.size == rows.size + 1 and identical(after[at], added)
-  prove every index, row in after {
-    index == at
-      or (identical(row, rows[index - Int(index > at)])
-        and index_of(rows, row.id) == index - Int(index > at))
-  }
-
-  prove every other: Id {
-    was = index_of(rows, other)
-    index_of(after, other) == if other == added.id { at } else { was + Int(was >= at) }
-  } by {
-    is_found(after, other, at)
-    is_found(after, other, index_of(rows, other) + Int(index_of(rows, other) >= at))
-  }
 }
 
 pub proof fn is_found<Id: Key + Copy + Owned, Value: Owned>(
@@ -90,14 +63,6 @@ pub proof fn are_the_same<Id: Key + Copy + Owned, Value: Owned>(
 
   prove every id: Id { index_of(a, id) == index_of(b, id) } by {
     is_no_earlier(a, b, index_of(a, id))
-    is_no_earlier(b, a, index_of(b, id))
-  }
-
-  is_no_earlier(a, b, a.size - 1)
-  is_no_earlier(b, a, b.size - 1)
-  prove a.size == b.size
-  prove every index, row in a { identical(row, b[index]) } by {
-    prove index_of(a, row.id) == index and identical(row_with(a, row.id), row_with(b, row.id))
   }
 }
 
@@ -121,10 +86,7 @@ proof fn is_no_earlier<Id: Key + Copy + Owned, Value: Owned>(
   require has_distinct_ids(a), keeps_order(a, b), index < a.size
   claim if index >= 0 { index_of(b, a[index].id) >= index }
 
-  if index > 0 {
-    is_no_earlier(a, b, index - 1)
-    prove index_of(a, a[index - 1].id) == index - 1 and index_of(a, a[index].id) == index
-  }
+  if index > 0 { is_no_earlier(a, b, index - 1) }
 }
 
 pub proof fn change_was_made<Id: Key + Copy + Owned, Value: Owned>(
@@ -143,11 +105,7 @@ pub proof fn change_was_made<Id: Key + Copy + Owned, Value: Owned>(
 
   others = without_row(rows, change.id())
   row_was_removed(rows, change.id())
-  if change is :insert(id, value, place) {
-    row_was_added(others, index_for(others, place), Row { id, value })
-  }
 
-  if change is :update(id, value) { row_was_added(others, index_of(rows, id), Row { id, value }) }
   if change is :move(id, place) and row_with(rows, id) is some(row) {
     row_was_added(others, index_for(others, place), row)
   }
@@ -166,9 +124,6 @@ pub proof fn row_was_updated<Id: Key + Copy + Owned, Value: Owned>(
   claim every id: Id {
     identical(row_with(after, id), if id == row.id { some(row) } else { row_with(rows, id) })
   }
-
-  row_was_removed(rows, row.id)
-  row_was_added(without_row(rows, row.id), index_of(rows, row.id), row)
 }
 
 // Where a row ends up when another leaves one position and goes to a second. Any may be -1.
@@ -211,5 +166,4 @@ pub proof fn row_was_replaced<Id: Key + Copy + Owned, Value: Owned>(
   claim if from == to and identical(row, row_with(rows, id)) { identical(after, rows) }
 
   row_was_removed(rows, id)
-  if row is some(added) { row_was_added(others, to, added) } else { prove identical(after, others) }
 }

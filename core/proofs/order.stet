@@ -544,16 +544,7 @@ proof fn is_alone(order: Order, node: Node, rank: Int) {
 
   decreases order.levels.at(order.root) - order.levels.at(node)
 
-  if node != order.root {
-    prove order.is_linked(false, node)
-    is_alone(order, order.branch(node).link.parent, rank)
-  }
-
-  prove every other: Int {
-    if order.covers(other, rank) and other != order.root {
-      order.is_linked(false, other) and order.covers(order.branch(other).link.parent, rank)
-    }
-  }
+  if node != order.root { is_alone(order, order.branch(node).link.parent, rank) }
 }
 
 proof fn leaves_are_apart(order: Order, node: Node) {
@@ -565,8 +556,6 @@ proof fn leaves_are_apart(order: Order, node: Node) {
     }
   } by {
     rank = max(order.starts.at(node), order.starts.at(other))
-    prove order.is_linked(true, node) and order.is_linked(true, other)
-    prove order.covers(order.leaf(other).link.parent, rank)
     is_alone(order, order.leaf(node).link.parent, rank)
   }
 }
@@ -592,8 +581,6 @@ proof fn cuts_miss_leaf(order: Order, leaf: Node) {
   } by {
     cuts_miss_run(order, true, leaf, start, end, Node(node))
   }
-
-  prove order.leaf(leaf).size > 0
 }
 
 spec fn Order.misses(self, node: Int, start: Int, end: Int) -> Bool {
@@ -612,14 +599,12 @@ proof fn cuts_miss_run(order: Order, is_leaf: Bool, owner: Node, start: Int, end
 
   parent = order.link_of(is_leaf, owner).parent
   prove order.is_sound_branch(parent) and order.is_sound_branch(node)
-  prove order.cut(parent, 0) <= start and end <= order.cut(parent, width)
   rank = if start < order.cut(node, 0) { order.cut(node, 0) } else { start }
   if order.levels.at(parent) < order.levels.at(node) {
     cuts_miss_run(order, false, parent, start, end, node)
   } else if rank < end {
     is_alone(order, parent, rank)
     has_ranks(order, false, node)
-    prove node == parent or not order.covers(node, rank)
   }
 }
 
@@ -630,10 +615,6 @@ proof fn has_ranks(order: Order, is_leaf: Bool, node: Int) {
 
   if not is_leaf {
     branch = order.branch(node)
-    prove order.is_sound_branch(node)
-    prove order.is_used(branch.has_leaves, branch.children[0])
-      and order.link_of(branch.has_leaves, branch.children[0]) == Link { parent: Node(node) }
-    prove order.is_linked(branch.has_leaves, branch.children[0])
     has_ranks(order, branch.has_leaves, branch.children[0])
   }
 }

@@ -143,10 +143,6 @@ proof fn branch_was_halved(before: Order, after: Order, full: Node, sibling: Nod
   claim after.branch(link.parent).size == before.branch(link.parent).size
 
   prove before.is_linked(false, full)
-  prove every is_leaf: Bool, node: Int {
-    after.is_used(is_leaf, node)
-      == (before.is_used(is_leaf, node) or (not is_leaf and node == sibling))
-  }
 }
 
 proof fn leaf_was_split(before: Order, after: Order, full: Node, sibling: Node) {

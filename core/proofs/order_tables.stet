@@ -131,14 +131,6 @@ proof fn rises(table: Table, last: Int) {
   if last > 0 { rises(table, last - 1) }
 }
 
-proof fn lowest_bit(bits: u32) {
-  require bits != 0
-  claim has_bit32(bits, bits.trailing_zeros())
-  claim every k in 0..width {
-    if k < bits.trailing_zeros() { not has_bit32(bits, k) }
-  }
-}
-
 proof fn bits_split(bits: u32, at: Bit) {
   claim every k in 0..width {
     has_bit32(bits & bits_below(at), k) == (k < at and has_bit32(bits, k))
@@ -152,5 +144,5 @@ spec fn ones_below(bits: u32, at: Int) -> Int {
 }
 
 proof fn one_more_bit(bits: u32, at: Bit) {
-  claim ones_below(bits, at + 1) == ones_below(bits, at) + Int(has_bit32(bits, at)) by { cases at }
+  claim ones_below(bits, at + 1) == ones_below(bits, at) + Int(has_bit32(bits, at))
 }

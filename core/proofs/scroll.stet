@@ -45,15 +45,6 @@ proof fn rank_follows<Value: Owned>(edits: [Edit<Value>], index: Size, row: Int,
 
   claim rank_of(edits[..index + 1], row) == rank_of(edits[..index], row) - Int(takes_one_above)
 
-  prove identical(edits[..index + 1][..index], edits[..index])
-  prove every other: Int {
-    is_taken = position_after(edits[..index], other) is not none
-      and position_after(edits[..index + 1], other) is none
-    is_taken
-      == (edits[index] is :remove(at) | :move(at, _, _)
-        and position_after(edits[..index], other) == some(at))
-  }
-
   rank_step(edits[..index + 1], row)
 }
 
@@ -69,6 +60,7 @@ proof fn rank_bound<Value: Owned>(edits: [Edit<Value>], row: Int) {
   }
 }
 
+// It's enough to name the row that the last edit takes.
 pub proof fn takes_another_old_row<Value: Owned>(edits: [Edit<Value>], row: Int) {
   require edits.size > 0, -1 <= row <= Int.max_value()
 
@@ -86,26 +78,6 @@ proof fn rank_grows<Value: Owned>(edits: [Edit<Value>], row: Int, later: Int) {
   claim if row <= later { rank_of(edits, row) <= rank_of(edits, later) }
 }
 
-proof fn rank_is_level<Value: Owned>(edits: [Edit<Value>], start: Int, end: Int) {
-  require start <= end, every row in start..end { position_after(edits, row) is none }
-  claim rank_of(edits, start) == rank_of(edits, end)
-  decreases end - start
-
-  if start < end {
-    rank_is_level(edits, start, end - 1)
-    prove position_after(edits, end - 1) is none
-  }
-}
-
-proof fn rank_is_unique<Value: Owned>(edits: [Edit<Value>], a: Int, b: Int) {
-  require position_after(edits, a) is not none, position_after(edits, b) is not none
-  claim if rank_of(edits, a) == rank_of(edits, b) { a == b }
-  claim rank_of(edits, a + 1) == rank_of(edits, a) + 1
-
-  rank_grows(edits, a + 1, b)
-  rank_grows(edits, b + 1, a)
-}
-
 // The rows that are found by their ranks are the nearest that stay, on each side of the top.
 proof fn are_nearest<Value: Owned>(edits: [Edit<Value>], top: Size, above: Int, below: Int) {
   require position_after(edits, above) is not none, rank_of(edits, above) == rank_of(edits, top) - 1
@@ -117,11 +89,6 @@ proof fn are_nearest<Value: Owned>(edits: [Edit<Value>], top: Size, above: Int, 
         and position_after(edits, b) is not none {
       a == above and b == below
     }
-  } by {
-    rank_is_level(edits, a + 1, top)
-    rank_is_level(edits, top, b)
-    rank_is_unique(edits, a, above)
-    rank_is_unique(edits, b, below)
   }
 }
 
