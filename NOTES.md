@@ -26,7 +26,7 @@ None.
 - A batch stops at the first group that doesn't fit, and doesn't fill up with later rows. A budget of 0 collects nothing.
 - A group that's larger than `max_pending` waits until nothing is pending, and is then taken whole.
 - While a producer is waiting, no other post may add a pending row, so `try_post` can answer `:full` below the limit.
-- A group that only changes pending rows doesn't wait behind other producers, but may wait for `max_tied`.
+- A group that only changes pending rows goes ahead of producers that are waiting, unless it would tie more than `max_tied` allows.
 - Waiting producers are served in the order in which they came. Under overload, one whose task is near its deadline may be passed over.
 - A post that waited is checked against the list as it is when its turn comes.
 - A `top` that's past the last row fails with `BadTop`, and nothing is collected.

@@ -81,7 +81,7 @@ These are medians from bench/main.stet, which has Int ids and tries each kind of
 | | 10,000 rows | 1,000,000 rows |
 |-|-|-|
 | Posting a change | 0.05 to 0.08 µs | 0.06 to 0.6 µs |
-| Collecting a batch | 0.4 to 2.5 µs | 1 to 10 µs |
+| Collecting a batch | 0.5 to 2.5 µs | 1 to 10 µs |
 | Collecting one group that replaces half of the rows, around the top | 0.4 ms | 130 ms |
 | Collecting every millisecond while three threads move rows flat out | 40 µs, and 1 ms at worst | 50 µs, and 1 ms at worst |
 
@@ -97,11 +97,11 @@ Posts and collections share one lock, so a frame can be held up by a very large 
 - **The budget.** A batch has no more edits than its budget, unless all of its rows are tied together. With a budget of 1 or more, it takes at least one row if any is pending.
 - **The limits.** No more than `max_pending` rows are pending, and no more than `max_tied` are tied together. Where the largest group so far has more changes than a limit, that number takes the limit's place, and a limit of 0 counts as 1.
 - **Scrolling.** `collect` puts the top where the rule above says, on a row of the list (or at 0), and a top row that stays is still on top.
-- **Who has to wait.** No post adds to the pending rows past a producer that's waiting. A single change finds no room just if it adds a row, and there's a line or the mailbox is full. The line doesn't hold up a group that only changes pending rows. The first in line always finds room in an empty mailbox, and is woken by `close` and by each call that lowers the number of pending rows.
-- **No crash or freeze in the folding.** The work of making a mailbox, folding in a post and collecting a batch always ends, and no index, sum or `panic` in it can fail, with two exceptions. It ends the process on purpose if it runs out of 32-bit numbers, which should take over a billion rows. And the tree's one recursion, which goes a call deeper for each level, isn't proved to fit the stack.
+- **Who has to wait.** No post adds to the pending rows past a producer that's waiting. A single change finds no room just if it adds a row, and there's a line or the mailbox is full. A group that only changes pending rows is never refused just because there's a line. The first in line always finds room in an empty mailbox. `close` asks for the line to be woken, and so does each call that lowers the number of pending rows.
+- **No crash or freeze in the folding.** The work of making a mailbox, folding in a post and collecting a batch always ends, and no index, sum or `panic` in it can fail, with two exceptions. It ends the process on purpose if it runs out of 32-bit numbers. That should take over a billion rows, but the figure isn't proved. And the tree's one recursion, which goes a call deeper for each level, isn't proved to fit the stack.
 
 **Where the proofs stop.**
-- They take the lock, the semaphore and the wake-up to work as std says. The loop in which `post` and `post_group` wait is only tested, and so is that every waiting producer gets its turn in the end.
+- They take the lock and the semaphore to work as std says. The wake-up itself is only tested, as is the loop in which `post` and `post_group` wait, and that every waiting producer gets its turn in the end.
 - They suppose that you apply every edit, in order, to the list that the mailbox started with. `apply_to` checks its positions at run time, and panics if your list is too short.
 - They're checked for the types that this package's own programs use, whose ids are Ints and Texts. An id with a `==` of its own isn't covered.
 - They say nothing of time or memory.
