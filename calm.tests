@@ -130,6 +130,21 @@ test "a small group doesn't take room that a large one is waiting for" with Name
   expect Names.collect(9, 0).edits == [:insert(1, "2"), :insert(2, "3"), :insert(3, "4")]
 }
 
+// A check holds the lock for as long as it takes to look up every row in the group.
+test "a large group isn't checked again on every frame while it waits" with Names = names(64) {
+  for id in 0..64 { post(Names, appending(id)) }
+  _ = tasks.all(
+    () => post_group(Names, List.filled_by(1000, n => appending(64 + n))),
+    () => for _ in 0..64 {
+      let_others_run()
+      _ = Names.collect(1, 0)
+    },
+  )
+
+  expect Names.pending() == 1000
+  expect Names.post_in_turn.calls.size == 2
+}
+
 test "a producer goes on when a group cancels pending rows" with Names = names(2) {
   post_group(Names, [appending(1), appending(2)])
   _ = tasks.all(
