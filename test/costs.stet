@@ -1,0 +1,108 @@
+// A post's cost should depend on its rows, and not on what else goes on in the mailbox. Each case
+// here does the same work in an easy way and a hard way, and it panics if the hard way takes far
+// more CPU time.
+
+import calm { Change, Limits, Mailbox }
+import random
+import tasks
+import unix { Process }
+
+const cases = 40
+
+// The hard way takes up to about three times as long. Work that grows faster than its input takes
+// tens or hundreds of times as long, at these sizes.
+const most_ratio = 10
+
+locked port History = Mailbox<Int, Int>
+
+// Every task here is on one thread, so this counts them all, and no other process.
+fn cpu_nanos<E>(work: fn() fails E) -> Int {
+  start = Process.read_clock(:thread)
+  work()
+  Process.read_clock(:thread) - start
+}
+
+// The best of three runs counts, since the first may have to get its memory from the system.
+fn compare<E>(name: Str, run: fn(Bool) fails E) {
+  var ratio = 0
+  for _ in 0..3 {
+    ratio = cpu_nanos(() => run(true)) / max(cpu_nanos(() => run(false)), 1)
+    if ratio < most_ratio { return }
+  }
+
+  Log.line("{name} took {ratio} times as long the hard way")
+  panic("a post's cost grows faster than its rows")
+}
+
+// A group that comes while `backlog` rows are pending, in pairs. It adds `new_rows`, and updates
+// the `shared` pending rows from `first_shared` on. Before each frame, another producer takes back
+// `cancels` of the pending rows that come after those.
+data Wait {
+  limits: Limits,
+  backlog: Size,
+  new_rows: Size,
+  first_shared: Size,
+  shared: Size,
+  repeats: Size,
+  budget: Size,
+  cancels: Size,
+}
+
+fn draw_wait(edit rng: random.Rng) -> Wait {
+  backlog = 2 * rng.between(1000, 3000)
+  shared = [0, 1, rng.below(backlog)][rng.below(3)]
+  Wait {
+    limits: Limits { max_pending: [backlog, 100 * backlog][rng.below(2)], max_tied: 16 },
+    backlog,
+    new_rows: rng.between(1000, 10_000),
+    first_shared: [0, rng.below(backlog - shared), backlog - shared][rng.below(3)],
+    shared,
+    repeats: [0, rng.below(10_000)][rng.below(2)],
+    budget: rng.between(1, 16),
+    cancels: [0, rng.between(1, 4)][rng.below(2)],
+  }
+}
+
+fn let_others_run() { _ = tasks.sleep(0s) }
+
+// The easy way is to post the group once the backlog has gone.
+fn run_wait(wait: Wait, is_hard: Bool) {
+  var group = List.filled_by(wait.new_rows, n => Change<Int, Int>.insert(-1 - n, 0, :last))
+  for n in 0..wait.shared { group.push(:update(wait.first_shared + n, 1)) }
+  for n in 0..wait.repeats { group.push(:update(-1, n)) }
+
+  with History = Mailbox<Int, Int>.new(wait.limits) {
+    for id in 0..wait.backlog by 2 {
+      calm.post_group(History, [:insert(id, 0, :last), :insert(id + 1, 0, :last)])
+    }
+
+    _ = tasks.all(
+      () => if is_hard { calm.post_group(History, group) },
+      () => {
+        // The backlog's rows from `start` to `end` are still pending.
+        var start = 0, end = wait.backlog
+        while start < end {
+          for _ in 0..min(wait.cancels, end - max(start, wait.first_shared + wait.shared)) {
+            let_others_run()
+            end -= 1
+            calm.post(History, :remove(end))
+          }
+
+          let_others_run()
+          start += History.collect(wait.budget, 0).edits.size
+        }
+      },
+    )
+
+    if not is_hard { calm.post_group(History, group) }
+    while History.pending() > 0 { _ = History.collect(wait.budget, 0) }
+  }
+}
+
+fn main() {
+  var rng = random.new(1)
+  for _ in 0..cases {
+    wait = draw_wait(edit rng)
+    compare("{wait}", is_hard => run_wait(wait, is_hard))
+  }
+}
