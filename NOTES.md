@@ -29,4 +29,5 @@ None.
 - A group that only changes pending rows goes ahead of producers that are waiting, unless it would tie more than `max_tied` allows.
 - Waiting producers are served in the order in which they came. Under overload, one whose task is near its deadline may be passed over.
 - A post that waited is checked against the list as it is when its turn comes.
+- If the first in line finds no room, it's checked again whenever a pending row leaves. But a group of more than 256 changes is checked again only once as many rows have left as it has changes, or none is pending. So it may go on waiting for a while when there's room.
 - A `top` that's past the last row fails with `BadTop`, and nothing is collected.

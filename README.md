@@ -85,7 +85,7 @@ These are medians from bench/main.stet, which has Int ids and tries each kind of
 | Collecting one group that replaces half of the rows, around the top | 0.4 ms | 130 ms |
 | Collecting every millisecond while three threads move rows flat out | 40 µs, and 1 ms at worst | 50 µs, and 1 ms at worst |
 
-Posts and collections share one lock, so a frame can be held up by a very large group, or by a post that enlarges the mailbox's tables. On the way to a million rows, such a post usually took up to 2 ms, and once 7 ms. With `max_pending` so high that all of them were pending, it took 17 ms or more. The benchmark used 240 MB with its largest group. The mailbox keeps every row's id, but holds a value only while it's pending. Most of its tables don't shrink until it's dropped.
+Posts and collections share one lock, so a frame can be held up by a very large group, or by a post that enlarges the mailbox's tables. A group is checked once if it finds room, and usually three times if it has to wait, so give a very large one to `post_group`, and don't retry it with `try_post` on every frame. On the way to a million rows, a post that enlarged the tables usually took up to 2 ms, and once 7 ms. With `max_pending` so high that all of them were pending, it took 17 ms or more. The benchmark used 240 MB with its largest group. The mailbox keeps every row's id, but holds a value only while it's pending. Most of its tables don't shrink until it's dropped.
 
 ## What's proved, and what's tested
 **Proved,** for each call on a mailbox, and so for any order of calls. The proofs are of the tuned code itself: its ring, its log of steps, its counted tree and its directory. The claims are in calm.stet, core/rules.stet spells them out, and core/lists.stet says what changes and edits mean for a plain list.
@@ -114,5 +114,6 @@ Posts and collections share one lock, so a frame can be held up by a very large 
 - By examples: slots, nodes and the ring's room are used again.
 - On real threads, with 120,000 rows (test/real_threads.stet).
 - With one group of a million changes, whose collection has to be brief (test/large_group.stet).
+- By CPU time (test/costs.stet): waiting adds little to a group's cost.
 
 The rules for lists, limits and scrolling are also tested against plain lists (core/plain.tests), which share nothing with the claims.

@@ -13,7 +13,7 @@ pub module
 import semaphore { Semaphore }
 import tasks { CancelReason, Notify }
 import ./core/changes
-import ./core/limits { has_room }
+import ./core/limits { has_room, recheck_at }
 import ./core/lists { is_first_flaw }
 import ./core/reconciler { Reconciler, Updated }
 
@@ -108,13 +108,18 @@ fn wait_and_post<Id: Key + Copy + Owned, Value: Owned>(
   mailbox: port Mailbox<Id, Value>,
   take group: List<Change<Id, Value>>,
 ) fails BadChange | Closed | CancelReason uses tasks {
-  var held = group
+  var held = group, due = Int.max_value()
   semaphore.with_permit_from(
     request => mailbox.handle_line(request),
     () => {
       was_posted = mailbox.room_freed().wait_until(() => {
+        // This is read before the check, so that rows which leave just after it aren't missed.
+        pending = mailbox.pending()
+        if pending > due and not mailbox.is_closed() { return false }
+
         :full(again) = take mailbox.post_in_turn(replace(edit held, [])) else return true
         held = again
+        due = recheck_at(pending, held.size)
         false
       })
 

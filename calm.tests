@@ -145,6 +145,21 @@ test "a large group isn't checked again on every frame while it waits" with Name
   expect Names.post_in_turn.calls.size == 2
 }
 
+test "a large group goes on once as many rows have left as it has changes"
+    with Names = names(1000) {
+  (changes, rows_to_leave) = each((256, 1), (257, 257))
+  for id in 0..1000 { post(Names, appending(id)) }
+  _ = tasks.all(
+    () => post_group(Names, [appending(-1)] + List.filled(changes - 1, :update(-1, "new"))),
+    () => for left in 1..=rows_to_leave {
+      let_others_run()
+      expect Names.collect(1, 0).pending == 1000 - left
+    },
+  )
+
+  expect Names.pending() == 1000 - rows_to_leave + 1
+}
+
 test "a producer goes on when a group cancels pending rows" with Names = names(2) {
   post_group(Names, [appending(1), appending(2)])
   _ = tasks.all(

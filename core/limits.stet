@@ -41,5 +41,19 @@ pub fn has_room(limits: Limits, pending: Size, demand: Demand) -> Bool {
   is_within_pending and tied <= max(limits.max_tied, max(demand.rows, demand.largest_bundle))
 }
 
+// A group of up to this many changes takes about as long to check as a slow batch takes to collect.
+const small_group = 256
+
+// Returns how few rows have to be pending before a group that found no room is checked again. A
+// check holds up the frames for a time that grows with the group, so a large one lets as many rows
+// leave as it has changes.
+pub fn recheck_at(pending: Size, changes: Size) -> Size {
+  // A small group misses no chance, and a large one is checked at the latest when all have left.
+  claim if pending > 0 and changes <= small_group { result == pending - 1 }
+  claim if changes > small_group { result == 0 or pending - result == changes }
+
+  max(pending - if changes <= small_group { 1 } else { changes }, 0)
+}
+
 // Rows, and the nodes that order them, are numbered by u32s.
 pub fn too_many_rows() -> never { panic("the list has too many rows to number") }

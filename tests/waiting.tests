@@ -15,7 +15,9 @@ type Call = post(List<CellChange>) | try_post(List<CellChange>) | collect(Size) 
 type Outcome = posted | full | rejected(BadChange) | collected(List<Edit<Cell>>) | closed
 
 data Ending { second: Int, outcome: Outcome }
-data Waiter { call: Int, group: List<CellChange> }
+
+// `refused_at` is how many rows were pending when it was last checked as the first in line.
+data Waiter { call: Int, group: List<CellChange>, refused_at: Int? }
 
 // `endings` has one for each call so far, or none if that call is still in `line`.
 type PlainMailbox {
@@ -56,7 +58,8 @@ fn PlainMailbox.start(edit self, call: Call) {
   }
 
   if call is :post(group) and outcome is :full {
-    @line.push(Waiter { call: second, group })
+    refused_at = if @line.is_empty() { some(before) } else { none }
+    @line.push(Waiter { call: second, group, refused_at })
     @endings.push(none)
   } else {
     @endings.push(Ending { second, outcome })
@@ -71,8 +74,16 @@ fn PlainMailbox.start(edit self, call: Call) {
 
 fn PlainMailbox.serve_line(edit self, second: Int) {
   while not @line.is_empty() {
+    (size, pending) = (@line[0].group.size, @model.pending())
+    if size > 256 and pending > 0 and @line[0].refused_at is some(then) and then - pending < size {
+      return
+    }
+
     outcome = @offer(@line[0].group, is_behind_others: false)
-    if outcome is :full { return }
+    if outcome is :full {
+      @line[0].refused_at = pending
+      return
+    }
 
     served = @line.remove(0)
     @endings[served.call] = Ending { second, outcome }
@@ -97,6 +108,16 @@ fn outcome_of(call: Call) -> Outcome {
   :posted
 }
 
+// Some groups are padded to just under or over the size that counts as large.
+fn draw_waiting_group(edit referee: Referee, edit rng: random.Rng) -> List<CellChange> {
+  var group = referee.draw_group(edit rng, ids)
+  if rng.chance(0.2) and group.last() is some(:insert(id, cell, _) | :update(id, cell)) {
+    group.grow_to(rng.between(256, 257), :update(id, cell))
+  }
+
+  group
+}
+
 test "every call ends just when and how it would with a plain line" (seed: u64) {
   var rng = random.new(seed)
   limits = Limits { max_pending: rng.below(ids), max_tied: rng.below(ids) }
@@ -105,7 +126,7 @@ test "every call ends just when and how it would with a plain line" (seed: u64) 
     call: Call = match rng.below(10) {
       _ if second == 60 => :close
       0..=2 => :collect(rng.below(5))
-      3..=5 => :post(plain.referee.draw_group(edit rng, ids))
+      3..=5 => :post(draw_waiting_group(edit plain.referee, edit rng))
       else => :try_post(plain.referee.draw_group(edit rng, ids))
     }
 
