@@ -8,6 +8,7 @@ import tasks
 import unix { Process }
 
 const cases = 40
+const chain_rows = 20_000
 
 // The hard way takes up to about three times as long. Work that grows faster than its input takes
 // tens or hundreds of times as long, at these sizes.
@@ -99,7 +100,20 @@ fn run_wait(wait: Wait, is_hard: Bool) {
   }
 }
 
+// Each pending row is tied to the one before it. The easy way starts with the oldest.
+fn run_chain(is_hard: Bool) {
+  with History = Mailbox<Int, Int>.new(Limits { max_pending: chain_rows, max_tied: chain_rows }) {
+    for id in 0..chain_rows { calm.post(History, :insert(id, 0, :last)) }
+    for n in 1..chain_rows {
+      id = if is_hard { chain_rows - n } else { n }
+      calm.post_group(History, [:update(id, 1), :update(id - 1, 1)])
+    }
+  }
+}
+
 fn main() {
+  compare("a chain of ties", is_hard => run_chain(is_hard))
+
   var rng = random.new(1)
   for _ in 0..cases {
     wait = draw_wait(edit rng)
