@@ -7,8 +7,8 @@ import random
 import tasks
 import unix { Process }
 
-const cases = 40
-const chain_rows = 20_000
+const waits = 40
+const chain_rows = 30_000
 
 // The hard way takes up to about three times as long. Work that grows faster than its input takes
 // tens or hundreds of times as long, at these sizes.
@@ -100,23 +100,55 @@ fn run_wait(wait: Wait, is_hard: Bool) {
   }
 }
 
-// Each pending row is tied to the one before it. The easy way starts with the oldest.
-fn run_chain(is_hard: Bool) {
-  with History = Mailbox<Int, Int>.new(Limits { max_pending: chain_rows, max_tied: chain_rows }) {
+type Direction = oldest_first | newest_first | outward | shuffled
+
+// Groups tie each pending row to the one that's `stride` before it, in some order. If they remove
+// that one, no more than two rows are ever tied together, but the bundle keeps a trace of each.
+data Chain { direction: Direction, stride: Size, removes: Bool }
+
+// The easy way is to post each change by itself.
+fn run_chain(chain: Chain, is_hard: Bool) {
+  var ids = List.filled_by(chain_rows, id => id), rng = random.new(1)
+  match chain.direction {
+    :oldest_first => {}
+    :newest_first => ids.reverse()
+    :outward => ids.sort_by_int(id => (id - chain_rows / 2).abs())
+    :shuffled => rng.shuffle(edit ids)
+  }
+
+  limits = Limits { max_pending: chain_rows, max_tied: if chain.removes { 2 } else { chain_rows } }
+  with History = Mailbox<Int, Int>.new(limits) {
     for id in 0..chain_rows { calm.post(History, :insert(id, 0, :last)) }
-    for n in 1..chain_rows {
-      id = if is_hard { chain_rows - n } else { n }
-      calm.post_group(History, [:update(id, 1), :update(id - 1, 1)])
+    for n in chain.stride..chain_rows {
+      earlier = ids[n - chain.stride]
+      group: List<Change<Int, Int>> = [
+        :update(ids[n], 1),
+        if chain.removes { :remove(earlier) } else { :update(earlier, 2) },
+      ]
+      if is_hard {
+        calm.post_group(History, group)
+      } else {
+        for change in group { calm.post(History, change) }
+      }
     }
+
+    while History.pending() > 0 { _ = History.collect(16, 0) }
   }
 }
 
 fn main() {
-  compare("a chain of ties", is_hard => run_chain(is_hard))
-
   var rng = random.new(1)
-  for _ in 0..cases {
+  for _ in 0..waits {
     wait = draw_wait(edit rng)
     compare("{wait}", is_hard => run_wait(wait, is_hard))
+  }
+
+  for direction in Direction.all {
+    for stride in 1..=3 {
+      for removes in [false, true] {
+        chain = Chain { direction, stride, removes }
+        compare("{chain}", is_hard => run_chain(chain, is_hard))
+      }
+    }
   }
 }
