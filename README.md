@@ -105,7 +105,7 @@ Posts and collections share one lock, so a frame can be held up by a very large 
 - They suppose that you apply every edit, in order, to the list that the mailbox started with. `apply_to` checks its positions at run time, and panics if your list is too short.
 - They're checked for the types that this package's own programs use, whose ids are Ints and Texts. An id with a `==` of its own isn't covered.
 - They say nothing of time or memory.
-- `stet add` still reports 8 calls of `panic`, 78 guards and 9 loops, since it doesn't run the proofs. All are ruled out by those above, apart from the guards in `apply_to`, the panic for too many rows and one in the waiting loop. `stet prove deps` runs the proofs in your project, which takes some minutes.
+- `stet add` still reports 8 calls of `panic`, 78 guards and 10 loops, since it doesn't run the proofs. All are ruled out by those above, apart from the guards in `apply_to`, the panic for too many rows and one in the waiting loop. `stet prove deps` runs the proofs in your project, which takes some minutes.
 
 **Tested,** and not proved:
 - Against a plain line of producers (tests/waiting.tests), on random posts and frames: each call waits just as long as it should, and ends the same way.
@@ -114,6 +114,6 @@ Posts and collections share one lock, so a frame can be held up by a very large 
 - By examples: slots, nodes and the ring's room are used again.
 - On real threads, with 120,000 rows (test/real_threads.stet).
 - With one group of a million changes, whose collection has to be brief (test/large_group.stet).
-- By CPU time (test/costs.stet): waiting adds little to a group's cost.
+- By CPU time (test/costs.stet): waiting adds little to a group's cost, and nor does the order in which groups tie rows together.
 
 The rules for lists, limits and scrolling are also tested against plain lists (core/plain.tests), which share nothing with the claims.

@@ -36,12 +36,15 @@ pub type BundleId = Ticket
 const no_ticket: Ticket = 0
 
 // `next` links the entries of a bundle, some of which may have lost their items. The first has the
-// bundle's `size`, and its `far_end` is the last. Any other has a size of 0, and its `far_end` is
-// the first.
+// bundle's `size`, and its `far_end` is the last. Any other has a size of 0.
+//
+// They all name one of them as their `hub`, and if that isn't the first, its `far_end` is. So when
+// a long bundle joins an older one, only its hub has to be told.
 type Entry<Item: Owned> {
   item: Item?,
   key: ItemKey,
-  far_end: Ticket,
+  hub: Ticket,
+  far_end: Ticket = no_ticket,
   next: Ticket = no_ticket,
   size: u32 = 0,
 }
@@ -78,7 +81,7 @@ internal fn Backlog.new(room: Size = 0) -> Backlog<Item> {
     start: 1,
     end: 1,
     size: 0,
-    entries: List.filled_by(capacity, _ => Entry<Item> { item: none, key: 0, far_end: no_ticket }),
+    entries: List.filled_by(capacity, _ => Entry<Item> { item: none, key: 0, hub: no_ticket }),
     tags: List.filled(capacity, 0),
     listings: List.filled(listed, Listing { key: 0, earlier: no_ticket }),
     latest: List.filled(listed / entries_per_bucket, no_ticket),
@@ -107,7 +110,8 @@ internal fn Backlog.bundle_of(self, ticket: Ticket) -> BundleId {
     if @tickets.get(key) == ticket { result == @bundle_with(key) }
   }
 
-  min(ticket, @entry(ticket).far_end)
+  hub = @entry(ticket).hub
+  min(hub, @entry(hub).far_end)
 }
 
 internal fn Backlog.size_of(self, bundle: BundleId) -> Size {
@@ -135,7 +139,7 @@ internal inline fn Backlog.open(edit self, key: ItemKey, take item: Item) -> Bun
   claim every other: ItemKey { (old self).bundle_with(other) < result }
 
   @push(
-    Entry { item, key, far_end: @end, size: 1 },
+    Entry { item, key, hub: @end, far_end: @end, size: 1 },
     proof_only(Stub { has_item: true, bundle: @end, rank: 0 }),
   )
 }
@@ -150,7 +154,7 @@ internal inline fn Backlog.add(
   claim @is_valid() and @has_gained(old self, key, item, bundle) and @tickets.get(key) == result
 
   spec stub = Stub { has_item: true, bundle, rank: @last_rank(bundle) + 1 }
-  ticket = @push(Entry { item, key, far_end: bundle }, proof_only(stub))
+  ticket = @push(Entry { item, key, hub: @entry(bundle).hub }, proof_only(stub))
   @append(bundle, ticket, ticket, 1)
   ticket
 }
@@ -176,7 +180,7 @@ internal fn Backlog.merge(edit self, from: BundleId, into: BundleId) {
 
   spec offset = @last_rank(into) + 1
   last = @entry(from).far_end
-  @redirect(from, into)
+  @share_hub(from, into)
   size = replace(edit @entry(from).size, 0)
   proof is_apart(@entries.size, from)
   proof counts_fit(@stubs, from, into)
@@ -191,16 +195,52 @@ internal fn Backlog.merge(edit self, from: BundleId, into: BundleId) {
   proof bundles_were_merged(old self, self, from, into)
 }
 
-// Points every entry of one bundle at another.
-inline fn Backlog.redirect(edit self, from: BundleId, into: BundleId) {
+// Gives two bundles one hub, which leads to `into`. It's the longer one's, so an entry only changes
+// its hub when its bundle at least doubles.
+fn Backlog.share_hub(edit self, from: BundleId, into: BundleId) {
+  proved require @has_sound_bundles() and @is_open(from) and @is_open(into) and into < from
+  claim @entries.size == old @entries.size
+  claim @at(into).hub == (old self).at(into).hub or @at(into).hub == (old self).at(from).hub
+  claim every t in Int(@start)..Int(@end) {
+    (was, hub) = ((old self).at(t), @at(into).hub)
+    identical(@at(t), Entry {
+      ..was,
+      hub: if @stub(t).bundle == from or @stub(t).bundle == into { hub } else { was.hub },
+      far_end: if t == hub and t != into { into } else { was.far_end },
+    })
+  }
+
+  (shorter, longer) = if @is_as_short(from, into) { (from, into) } else { (into, from) }
+  hub = @entry(longer).hub
+  @redirect(shorter, hub)
+  proof is_apart(@entries.size, hub)
+  if hub != into { @entry(hub).far_end = into }
+}
+
+// Whether a bundle has no more entries than another. Its size won't do, since that leaves out the
+// entries that have lost their items.
+fn Backlog.is_as_short(self, bundle: BundleId, other: BundleId) -> Bool {
+  proved require @has_sound_bundles() and @is_open(bundle)
+
+  var ticket = bundle, rival = other
+  while ticket != no_ticket and rival != no_ticket {
+    invariant ticket == no_ticket or (@start <= ticket < @end and @stub(ticket).bundle == bundle)
+    decreases @links_left(bundle, ticket)
+
+    ticket = @entry(ticket).next
+    rival = @entry(rival).next
+  }
+
+  ticket == no_ticket
+}
+
+// Gives every entry of a bundle a new hub.
+inline fn Backlog.redirect(edit self, from: BundleId, hub: Ticket) {
   proved require @has_sound_bundles() and @is_open(from)
   claim @entries.size == old @entries.size
   claim every t in Int(@start)..Int(@end) {
     was = (old self).at(t)
-    identical(@at(t), Entry {
-      ..was,
-      far_end: if @stub(t).bundle == from { into } else { was.far_end },
-    })
+    identical(@at(t), Entry { ..was, hub: if @stub(t).bundle == from { hub } else { was.hub } })
   }
 
   var ticket = from
@@ -210,13 +250,13 @@ inline fn Backlog.redirect(edit self, from: BundleId, into: BundleId) {
       was = (old self).at(t)
       is_done =
         @stub(t).bundle == from and (ticket == no_ticket or @stub(t).rank < @stub(ticket).rank)
-      identical(@at(t), Entry { ..was, far_end: if is_done { into } else { was.far_end } })
+      identical(@at(t), Entry { ..was, hub: if is_done { hub } else { was.hub } })
     }
 
     decreases (old self).links_left(from, ticket)
 
     proof is_apart(@entries.size, ticket)
-    @entry(ticket).far_end = into
+    @entry(ticket).hub = hub
     ticket = @entry(ticket).next
   }
 }

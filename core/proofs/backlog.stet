@@ -235,7 +235,8 @@ spec fn Backlog.has_sound_items(self) -> Bool {
     }
 }
 
-// Each open bundle's links lead through all of its entries, and its size counts their items.
+// Each open bundle's links lead through all of its entries, its size counts their items, and they
+// have one hub, which leads to the first.
 spec fn Backlog.has_sound_bundles(self) -> Bool {
   1 <= @start <= @end <= @start + @entries.size
     and is_capacity(@entries.size)
@@ -245,7 +246,16 @@ spec fn Backlog.has_sound_bundles(self) -> Bool {
       if bundle == t {
         @stub(t).rank == 0 and t <= far_end < @end and @stub(far_end).bundle == t
       } else {
-        far_end == bundle and bundle < t
+        bundle < t
+      }
+    })
+    and (every t in Int(@start)..Int(@end) {
+      (bundle, hub) = (@stub(t).bundle, @at(t).hub)
+      if bundle >= @start {
+        hub == @at(bundle).hub
+          and bundle <= hub < @end
+          and @stub(hub).bundle == bundle
+          and (hub == bundle or @at(hub).far_end == bundle)
       }
     })
     and (every t in Int(@start)..Int(@end) {
@@ -366,19 +376,23 @@ proof fn bundles_were_merged<Item: Owned>(
   into: Ticket,
 ) {
   spec offset = before.last_rank(into) + 1
+  spec hub = after.at(into).hub
 
   require before.has_sound_bundles(), before.is_open(from), before.is_open(into), into < from
+  require hub == before.at(into).hub or hub == before.at(from).hub
   require after.start == before.start,
     after.end == before.end,
     after.entries.size == before.entries.size
   require before.stubs.size == before.end, after.stubs == merged(before.stubs, from, into, offset)
   require every t in Int(before.start)..Int(before.end) {
     (was, now) = (before.at(t), after.at(t))
+    is_joined = before.stub(t).bundle == from or before.stub(t).bundle == into
     now.next == (if t == before.at(into).far_end { from } else { was.next })
+      and now.hub == (if is_joined { hub } else { was.hub })
       and if t == into {
         now.far_end == before.at(from).far_end and now.size == was.size + before.at(from).size
       } else {
-        now.far_end == (if before.stub(t).bundle == from { into } else { was.far_end })
+        now.far_end == (if t == hub { into } else { was.far_end })
           and now.size == if t == from { 0 } else { was.size }
       }
   }
