@@ -185,7 +185,6 @@ internal fn Backlog.merge(edit self, from: BundleId, into: BundleId) {
   proof is_apart(@entries.size, from)
   proof counts_fit(@stubs, from, into)
   @append(into, from, last, size)
-  proof counts_merge(@stubs, from, into, offset)
   @stubs = proof_only(merged(@stubs, from, into, offset))
   prove every t in Int(@start)..Int(@end) {
     @at(t).key == (old self).at(t).key and identical(@at(t).item, (old self).at(t).item)
@@ -471,6 +470,7 @@ fn Backlog.rebuild(edit self, more: Size) {
 
   var fresh = Backlog<Item>.new(Size.of(@size + @size / 2 + more) else too_many_rows())
   while @oldest() is some(bundle) {
+    // The oldest bundles have moved, and the new ring has room for the rest.
     invariant @is_valid() and fresh.is_valid() and fresh.room() >= @size + more
     invariant is_split(old self, fresh, self)
     decreases @size

@@ -142,8 +142,6 @@ inline fn Ledger.aim(
 
   _ = named.put(target.slot, change is not :remove(_))
   proof lists.change_was_made(list, change)
-  prove identical(after_changes(@wanted, group, index + 1), after_change(list, change))
-  prove every id: Id { @is_named(group, index + 1, named, id) }
   (found, earlier)
 }
 

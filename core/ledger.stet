@@ -106,7 +106,6 @@ inline fn Ledger.update(
     @open(id, slot, shown: slot)
   }
 
-  proof if found is not none { is_still_sound(self, self, slot) }
   if take @revalue(id, value, ticket) is :changed(stale) { :replaced(stale) } else { :stored }
 }
 

@@ -226,6 +226,7 @@ proof fn edit_was_added<Id: Key + Copy + Owned, Value: Owned>(
   claim after.has_edited(start, edits)
 
   if edits.size > earlier.size {
+    // The row hasn't had an edit yet, so it's one that the batch started with, if it's shown.
     scroll.takes_another_old_row(edits, index_of(start.screen, id))
   }
 }

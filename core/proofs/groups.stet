@@ -191,10 +191,6 @@ proof fn survey_still_holds<Id: Key + Copy + Owned, Value: Owned>(
     after.keeps_slots(before)
   require before.is_survey_of(group, count, survey), before.has_joined(group, count, joined)
   claim after.is_survey_of(group, count, survey) and after.has_joined(group, count, joined)
-
-  prove every bundle: Int {
-    after.joins(group, count, bundle) == before.joins(group, count, bundle)
-  }
 }
 
 spec fn Ledger.keeps_slots(self, before: Ledger<Id, Value>) -> Bool {
@@ -431,7 +427,6 @@ proof fn next_was_folded<Id: Key + Copy + Owned, Value: Owned>(
   prove before.has_folded_rows(start, group, index, bundle else 0, gone)
     and before.has_folded_bundles(start, group, index, bundle, gone.size())
   prove after.has_folded_rows(start, group, index + 1, joined, now_gone)
-  prove after.has_folded_bundles(start, group, index + 1, joined, now_gone.size())
 }
 
 proof fn folding_ends<Id: Key + Copy + Owned, Value: Owned>(
