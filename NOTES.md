@@ -1,7 +1,8 @@
 # Notes
 
 ## Open questions about the spec
-None.
+- **Should the interface thread's own changes go ahead of waiting producers?** They don't now. While three threads kept the line busy, `try_post` refused the interface thread's insert on each of 200 frames, so something that the user did wouldn't show until the flood ended. README.md says to hand such a change to a task that can wait. The alternative is a post that skips the line, which could take the mailbox past `max_pending`.
+- **Should a re-sort that moves every row keep the reader's place?** It doesn't now, since by rule 6 a row that's moved doesn't stay, even if the order comes out the same. Moving each of 1,000 rows to the end in turn took a reader from row 500 to row 0. As one group it kept their position, but not their row if the group also added some above it. README.md says to move only the rows whose place has changed. The alternative is to drop the moves that change nothing, which means comparing the two lists as they're collected.
 
 ## Rules that must always hold
 1. Once every batch is applied, the screen shows exactly the list that the producers described.

@@ -60,6 +60,8 @@ demo/main.stet is a payment history that three threads flood with 18,000 changes
 - **Where the screen starts.** A row *stays* if it was on the list before the batch, and no edit in the batch moves or removes it.
   - The first row that stays, at or below the old top, keeps its distance from the top of the screen. If that would bring into view a row that stays and was above the old top, the screen starts just after the last such row instead. It never starts before the first row.
   - If no row stays at or below the old top, the top keeps its distance from the nearest row above it that stays, or else from the start of the list. It goes no further than the last row, and is 0 in an empty list.
+- **Move only the rows whose place has changed.** A re-sort that moves every row leaves none that stays, and can lose the reader's place even if the order is the same.
+- **A change from the interface thread** can find `try_post` full on every frame, for as long as producers are waiting. So if it's handed back, pass it to another task, which can wait its turn in `post_group`.
 - **`max_pending`** is how many distinct rows may wait. A single change to a row that's already pending never waits.
 - **`max_tied`** is how many rows may be tied to one frame by groups that share a row, such as a balance. Set it to your budget. Then only a group that's itself larger than the budget can exceed it, and it gets a frame of its own.
 
