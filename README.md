@@ -90,22 +90,23 @@ These are medians from bench/main.stet, which has Int ids and tries each kind of
 Posts and collections share one lock, so a frame can be held up by a very large group, or by a post that enlarges the mailbox's tables. A group is checked once if it finds room, and usually three times if it has to wait, so give a very large one to `post_group`, and don't retry it with `try_post` on every frame. On the way to a million rows, a post that enlarged the tables usually took up to 2 ms, and once 7 ms. With `max_pending` so high that all of them were pending, it took 17 ms or more. The benchmark used 240 MB with its largest group. The mailbox keeps every row's id, but holds a value only while it's pending. Most of its tables don't shrink until it's dropped.
 
 ## What's proved, and what's tested
-**Proved,** for each call on a mailbox, and so for any order of calls. The proofs are of the tuned code itself: its ring, its log of steps, its counted tree and its directory. The claims are in calm.stet, core/rules.stet spells them out, and core/lists.stet says what changes and edits mean for a plain list.
+**Proved,** for each of the mailbox's methods, and so for any order of calls. The proofs are of the tuned code itself: its ring, its log of steps, its counted tree and its directory. The claims are in calm.stet, core/rules.stet spells them out, and core/lists.stet says what changes and edits mean for a plain list.
 - **Posts.** A post that's taken changes the described list just as it would a plain one. `BadChange` names a group's first flaw, and a post that fails or is handed back changes neither list.
 - **The final list.** After a batch, each row that isn't pending is shown as it was described, and in that order. When nothing is pending, the screen is exactly the described list.
 - **Positions.** Each is valid when its edit is applied, and `apply_to` makes the edit that the proofs mean.
 - **Canceled rows.** An edit only inserts a row that's in the described list at that time, with its latest value. So a row that's inserted and removed before it's collected never appears. No row gets two edits in a batch.
 - **Groups.** A group's rows are tied together, no later post unties them, and a batch takes all of them or none.
 - **The budget.** A batch has no more edits than its budget, unless all of its rows are tied together. With a budget of 1 or more, it takes at least one row if any is pending.
-- **The limits.** No more than `max_pending` rows are pending, and no more than `max_tied` are tied together. Where the largest group so far has more changes than a limit, that number takes the limit's place, and a limit of 0 counts as 1.
+- **The limits.** No more than `max_pending` rows are pending, and no more than `max_tied` are tied together. Where the largest group so far has more changes than a limit, the proof only gives that number in the limit's place, even after the group has gone. A limit of 0 counts as 1.
 - **Scrolling.** `collect` puts the top where the rule above says, on a row of the list (or at 0), and a top row that stays is still on top.
 - **Who has to wait.** No post adds to the pending rows past a producer that's waiting. A single change finds no room just if it adds a row, and there's a line or the mailbox is full. A group that only changes pending rows is never refused just because there's a line. The first in line always finds room in an empty mailbox. `close` asks for the line to be woken, and so does each call that lowers the number of pending rows.
 - **No crash or freeze in the folding.** The work of making a mailbox, folding in a post and collecting a batch always ends, and no index, sum or `panic` in it can fail, with two exceptions. It ends the process on purpose if it runs out of 32-bit numbers. That should take over a billion rows, but the figure isn't proved. And the tree's one recursion, which goes a call deeper for each level, isn't proved to fit the stack.
 
 **Where the proofs stop.**
-- They take the lock and the semaphore to work as std says. The wake-up itself is only tested, as is the loop in which `post` and `post_group` wait, and that every waiting producer gets its turn in the end.
+- `calm.post` and `calm.post_group` are only tested. They hand your changes to the proved methods, and wait and try again if there's no room.
+- The proofs take the lock and the semaphore to work as std says. The wake-up itself is only tested, and so is the rule that every waiting producer gets its turn in the end.
 - They suppose that you apply every edit, in order, to the list that the mailbox started with. `apply_to` checks its positions at run time, and panics if your list is too short.
-- They're checked for the types that this package's own programs use, whose ids are Ints and Texts. An id with a `==` of its own isn't covered.
+- They're checked for the types that this package's own programs use, whose ids are Ints and Texts.
 - They say nothing of time or memory.
 - `stet add` still reports 8 calls of `panic`, 78 guards and 10 loops, since it doesn't run the proofs. All are ruled out by those above, apart from the guards in `apply_to`, the panic for too many rows and one in the waiting loop. `stet prove deps` runs the proofs in your project, which takes some minutes.
 
