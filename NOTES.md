@@ -1,8 +1,7 @@
 # Notes
 
 ## Open questions about the spec
-- **Should the interface thread's own changes go ahead of waiting producers?** They don't now. While three threads kept the line busy, `try_post` refused the interface thread's insert on each of 200 frames, so something that the user did wouldn't show until the flood ended. README.md says to hand such a change to a task that can wait. The alternative is a post that skips the line, which could take the mailbox past `max_pending`.
-- **Should a re-sort that moves every row keep the reader's place?** It doesn't now, since by rule 6 a row that's moved doesn't stay, even if the order comes out the same. Moving each of 1,000 rows to the end in turn took a reader from row 500 to row 0. As one group it kept their position, but not their row if the group also added some above it. README.md says to move only the rows whose place has changed. The alternative is to drop the moves that change nothing, which means comparing the two lists as they're collected.
+None.
 
 ## Rules that must always hold
 1. Once every batch is applied, the screen shows exactly the list that the producers described.
@@ -16,6 +15,9 @@
 
    So the adjustment depends only on the old top, the lists before and after, and which rows stayed. When rows are only replaced one for one, each in its own place, the screen doesn't move. A top row that stays is still on top.
 7. A producer waits while too many distinct rows are pending, and gets its turn as long as frames are collected.
+8. A page is posted whole or not at all. The list is then the unnamed rows above the stretch, the page's rows, and the unnamed rows below it.
+9. A page moves as few rows as possible, so one that matches the list and has no values changes nothing.
+10. A spread page ties no rows together.
 
 ## Other rules that a user would notice
 - A group that's larger than a frame's budget isn't refused. It arrives whole, in a batch that holds nothing else.
@@ -23,12 +25,18 @@
 - A budget counts rows, each of which costs at most one edit, and not time. The scroll adjustment counts rows too, and not pixels, so rows may differ in height.
 - Rows appear in the order in which they first became pending, and a group that shares a row with an earlier one appears with it. So a change can appear before another that was posted earlier, unless they're in one group.
 - A row that's removed and inserted again before it's collected stays on the screen, as an update or a move.
-- A row that's moved back to where it's shown gets no edit, but still counts against the budget. So a batch can be empty while rows are pending. Batches aren't the shortest possible: moving every row to the end in turn gives a move for each.
+- A row that's moved back to where it's shown gets no edit, but still counts against the budget. So a batch can be empty while rows are pending. Batches aren't the shortest possible: moving every row to the end in turn gives a move for each, and leaves no row that stays.
 - A batch stops at the first group that doesn't fit, and doesn't fill up with later rows. A budget of 0 collects nothing.
 - A group that's larger than `max_pending` waits until nothing is pending, and is then taken whole.
-- While a producer is waiting, no other post may add a pending row, so `try_post` can answer `:full` below the limit.
+- While a producer is waiting, no other post may add a pending row, so `try_post` can answer `:full` below the limit. That goes for the interface thread's own changes too.
 - A group that only changes pending rows goes ahead of producers that are waiting, unless it would tie more than `max_tied` allows.
 - Waiting producers are served in the order in which they came. Under overload, one whose task is near its deadline may be passed over.
 - A post that waited is checked against the list as it is when its turn comes.
 - If the first in line finds no room, it's checked again whenever a pending row leaves. But a group of more than 256 changes is checked again only once as many rows have left as it has changes, or none is pending. So it may go on waiting for a while when there's room.
 - A `top` that's past the last row fails with `BadTop`, and nothing is collected.
+- A page moves only rows that it names. Where there's a choice, those earliest in the page are left unmoved. A named row just outside the stretch can be left unmoved too, if only named rows lie between it and the stretch.
+- A page's rows become pending from the top of the stretch down. Between two unmoved rows, or an unmoved row and an end, arrivals alternate with removals, beginning with an arrival. Each arrival is placed after the row that precedes it in the new list, or first. An unmoved row with no value doesn't become pending.
+- A page that's posted together is one group of its changes. A spread one leaves pending rows their turns and ties.
+- A page needs room only for the rows that it changes, as a group of them would, but `max_tied` never holds up a spread one. So a page that changes nothing never waits.
+- A waiting page is checked again as a group would be that had a change for each of its entries and each row of its stretch. Since it may change far fewer rows than that, it also gets one check as soon as `max_pending` leaves room for all of the rows that it would have changed when it came to the front of the line.
+- A page that fails reports the first of these: the mailbox is closed, its start is beside a missing row, its end is, its end lies before its start, or its earliest entry that repeats an id or has no value for a missing row. An entry that does both is a duplicate.
