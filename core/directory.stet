@@ -20,7 +20,8 @@ const most_retired = 64
 
 // Each id is in one map. `newest` takes up to `capacity` of them, and none of the `older` is empty.
 // Slots are numbered up to `last_slot`, and the `vacant` ones aren't in use. The `retired` ids are
-// still in the maps, so sweep before looking one up.
+// still in the maps, so sweep before looking one up. `positions` says where each slot's entry is in
+// its map, which leads back to the id without a second copy of it.
 //
 // To a proof, it's the `slots` of the ids that aren't retired, and the `spares` that are in use.
 pub type Directory<Id: Key + Copy + Owned> {
@@ -30,6 +31,7 @@ pub type Directory<Id: Key + Copy + Owned> {
   capacity: Size,
   older: List<Map<Id, Slot>>,
   retired: List<Id>,
+  positions: List<u32>,
   stored: ProofOnly<SpecMap<Id, Slot>>,
   pub readonly slots: ProofOnly<SpecMap<Id, Slot>>,
   pub readonly spares: ProofOnly<SpecSet<Slot>>,
@@ -50,6 +52,8 @@ internal fn Directory.new(
   capacity = max(1 << u64(expected + expected / 2).bit_width(), least_capacity)
   var newest = Map<Id, Slot>()
   newest.reserve(if capacity > least_capacity { capacity } else { expected })
+  var positions = List<u32>()
+  positions.reserve(3 * expected)
   Directory {
     newest,
     vacant: [],
@@ -57,6 +61,7 @@ internal fn Directory.new(
     capacity,
     older: [],
     retired: [],
+    positions,
     stored: proof_only(SpecMap<Id, Slot>()),
     slots: proof_only(SpecMap<Id, Slot>()),
     spares: proof_only(SpecSet<Slot>()),
@@ -68,6 +73,29 @@ internal inline fn Directory.get(self, id: Id) -> Slot? {
   claim result == @slots.get(id)
 
   if @newest.get(id) is some(slot) { slot } else { @get_older(id) }
+}
+
+// A spare slot has no id.
+internal fn Directory.id_of(self, slot: Slot) -> read Id? {
+  proved require @is_valid()
+  claim every id: Id {
+    if @slots.get(id) == slot { result == id }
+  }
+
+  claim if @spares.has(slot) { result is none }
+
+  at = try @positions.get(slot)
+  if is_at(@newest, at, slot) { return @newest.key_at(at) }
+
+  for map in reverse @older {
+    if is_at(map, at, slot) { return map.key_at(at) }
+  }
+
+  none
+}
+
+fn is_at<Id: Key + Copy + Owned>(map: Map<Id, Slot>, at: u32, slot: Slot) -> Bool {
+  at < map.size and map.value_at(at) == slot
 }
 
 // Returns an id's slot, and whether it was only just given one.
@@ -88,11 +116,17 @@ internal fn Directory.get_or_add(edit self, id: Id) -> (Slot, Bool) {
   slot: Slot = @newest.get_or_insert(id, unused)
   if slot == unused {
     _ = @next_slot()
+    @note_newest(slot)
     @stored = proof_only(@stored.with_entry(id, slot))
     @slots = proof_only(@slots.with_entry(id, slot))
   }
 
   (slot, slot == unused)
+}
+
+inline fn Directory.note_newest(edit self, slot: Slot) {
+  if slot >= @positions.size { @positions.grow_to(Int(slot) + 1, 0) }
+  @positions[slot] = u32.of(@newest.size - 1) else too_many_rows()
 }
 
 // Removes an id, and frees its slot.
@@ -105,25 +139,49 @@ internal fn Directory.remove(edit self, id: Id) {
 }
 
 fn Directory.erase(edit self, id: Id) {
-  proved require @has_sound_maps() and @stored.get(id) is not none
-  claim @has_sound_maps()
+  proved require @has_sound_maps() and @has_sound_positions() and @stored.get(id) is not none
+  claim @has_sound_maps() and @has_sound_positions()
   claim every other: Id {
     @stored.get(other) == if other == id { none } else { (old @stored).get(other) }
   }
 
   @stored = proof_only(@stored.without(id))
-  if @newest.swap_remove(id) is some(slot) { return @vacant.push(slot) }
+  if take_out(edit @newest, edit @positions, id) is some(slot) { return @vacant.push(slot) }
 
   for index in reverse 0..@older.size {
-    invariant identical(@older, old @older)
+    invariant identical(@older, old @older) and @positions == old @positions
     invariant every later in index..@older.size { not @older[later].has(id) }
 
-    slot = @older[index].swap_remove(id) else continue
+    slot = take_out(edit @older[index], edit @positions, id) else continue
     if @older[index].is_empty() { @older.remove(index) }
     return @vacant.push(slot)
   }
 
   panic("only an id that's there is removed")
+}
+
+// Removes an id from a map, whose last entry moves into the gap.
+inline fn take_out<Id: Key + Copy + Owned>(
+  edit map: Map<Id, Slot>,
+  edit positions: List<u32>,
+  id: Id,
+) -> Slot? {
+  proved require has_positions(map, positions)
+  claim has_positions(map, positions) and result == (old map).get(id)
+  claim every other: Id {
+    map.get(other) == if other == id { none } else { (old map).get(other) }
+  }
+
+  claim every slot: Slot {
+    positions.get(slot) == (old positions).get(slot) or any other: Id { map.get(other) == slot }
+  }
+
+  claim if result is none { identical(map, old map) and positions == old positions }
+
+  slot = try map.swap_remove(id)
+  gap = positions[slot]
+  if gap < map.size { positions[map.value_at(gap)] = gap }
+  slot
 }
 
 // Has an id removed by the next `sweep`, or at once if many are waiting for that.

@@ -22,4 +22,9 @@ test "it behaves like a Map, however far it has got with growing" (seed: u64) {
   }
 
   for id in 0..1000 { expect directory.get(id) == plain.get(id) }
+  for id, slot in plain { expect directory.id_of(slot) == id }
+  for _ in 0..20 {
+    spare = directory.take_slot()
+    expect directory.id_of(spare) is none
+  }
 }

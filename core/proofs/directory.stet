@@ -8,6 +8,7 @@ pub spec fn Directory.is_valid(self) -> Bool {
   claim if result { @has_distinct_slots() }
 
   @has_sound_maps()
+    and @has_sound_positions()
     and (every id: Id {
       @slots.get(id) == if @retired.has(id) { none } else { @stored.get(id) }
     })
@@ -82,4 +83,16 @@ spec fn Directory.has_sound_maps(self) -> Bool {
     and (every j in 0..@vacant.size {
       every i in 0..j { @vacant[i] != @vacant[j] }
     })
+}
+
+spec fn Directory.has_sound_positions(self) -> Bool {
+  has_positions(@newest, @positions) and every map in @older { has_positions(map, @positions) }
+}
+
+spec fn has_positions<Id: Key + Copy + Owned>(map: Map<Id, Slot>, positions: [u32]) -> Bool {
+  every id: Id {
+    if map.get(id) is some(slot) {
+      slot < positions.size and map.position(id) == Int(positions[slot])
+    }
+  }
 }
