@@ -84,6 +84,13 @@ internal inline fn Layout.catch_up(edit self, bookmark: Bookmark) {
   if 0 < count <= @logged -% @taken { @take_steps(count) }
 }
 
+internal inline fn Layout.take_all_steps(edit self) {
+  proved require @is_valid()
+  claim @is_valid() and @looks_like(old self) and @keeps_bookmarks(old self) and @is_caught_up()
+
+  if @logged != @taken { @take_steps(@logged -% @taken) }
+}
+
 simd fn Layout.take_steps(edit self, count: u32) {
   proved require @is_valid() and count <= @steps.size
   claim @is_valid() and @looks_like(old self) and @keeps_bookmarks(old self)
@@ -114,6 +121,21 @@ inline fn Layout.take_step(edit self) {
   proof first_step_was_taken(old @order, @order, @steps)
   @taken +%= 1
   @steps = proof_only(@steps[1..])
+}
+
+// These two need every step to have been taken.
+internal inline fn Layout.across(self, spot: Spot) -> Slot {
+  proved require @is_valid() and @is_caught_up() and @has(spot.neighbor()) and spot.is_inside()
+  claim @has(result) and @rank(result) == @rank(spot.neighbor()) + spot.direction()
+
+  @order.across(spot)
+}
+
+internal fn Layout.precedes(self, a: Slot, b: Slot) -> Bool {
+  proved require @is_valid() and @is_caught_up() and @has(a) and @has(b)
+  claim result == (@rank(a) < @rank(b))
+
+  @order.precedes(a, b)
 }
 
 // These three need the step that placed the slot to have been taken.

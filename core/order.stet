@@ -1,8 +1,8 @@
 // A sequence of slots, each of them shown or hidden, that can say how many shown slots come before
 // a given one. That number is the slot's position on the screen.
 //
-// It's a B+ tree that's only ever climbed: a table gives each slot's leaf, and each branch counts
-// the shown slots before each of its children. A hidden slot changes no count, so adding or
+// It's a B+ tree that's always entered from below: a table gives each slot's leaf, and each branch
+// counts the shown slots before each of its children. A hidden slot changes no count, so adding or
 // removing one usually touches a single leaf.
 //
 // A node is freed when it's empty, and is never merged with a neighbor. The height is still
@@ -33,6 +33,11 @@ pub fn Spot.neighbor(self) -> Slot {
   match self {
     :before(slot) | :after(slot) => slot
   }
+}
+
+// The spot on the same side of another slot.
+pub fn Spot.at(self, slot: Slot) -> Spot {
+  if self is :after(_) { :after(slot) } else { :before(slot) }
 }
 
 // An index into the leaves or the branches.
@@ -484,6 +489,103 @@ internal inline fn Order.position(self, slot: Slot) -> Size {
   }
 
   position
+}
+
+// The slot that's on the other side of a spot from the one that it names.
+internal fn Order.across(self, spot: Spot) -> Slot {
+  proved require @is_valid() and @has(spot.neighbor()) and spot.is_inside()
+  claim @has(result) and @rank(result) == @rank(spot.neighbor()) + spot.direction()
+  claim terminates
+
+  proof is_in_order(self)
+  node = @leaf_of[spot.neighbor()]
+  is_forward = spot is :after(_)
+  at = @index_in(node, spot.neighbor()) + if is_forward { 1 } else { -1 }
+  if 0 <= at < @leaves.nodes[node].size { return @leaves.nodes[node].slots[at] }
+
+  leaf = @leaves.nodes[@nearest_leaf(@turning_point(node, is_forward), is_forward)]
+  leaf.slots[if is_forward { 0 } else { leaf.size - 1 }]
+}
+
+// Climbs from a leaf to the first node that has a sibling on that side, and returns the sibling's
+// link.
+fn Order.turning_point(self, leaf: Node, is_forward: Bool) -> Link {
+  spec edge = if is_forward { @end_of(true, leaf) } else { @start_of(true, leaf) }
+
+  proved require @is_tree() and @is_used(true, leaf) and 0 < edge < @size()
+  claim @is_child(result) and @edge_of(result, is_end: not is_forward) == edge
+  claim terminates
+
+  prove @is_linked(true, leaf)
+  var link = @leaves.nodes[leaf].link
+  loop {
+    invariant @is_child(link) and @edge_of(link, is_end: is_forward) == edge
+    decreases @levels_left(link)
+
+    prove @levels.at(link.parent) <= @levels.at(@root) and link.parent != no_parent
+    branch = @branches.nodes[link.parent]
+    index = Int(link.index) + if is_forward { 1 } else { -1 }
+    if 0 <= index < branch.size { return Link { ..link, index: u32(index) } }
+
+    prove @is_sound_branch(link.parent) and link.parent != @root and @is_linked(false, link.parent)
+    prove 0 <= @levels_left(branch.link) < @levels_left(link)
+    link = branch.link
+  }
+}
+
+// The first leaf at or below a child, or else the last.
+fn Order.nearest_leaf(self, child: Link, is_first: Bool) -> Node {
+  spec edge = @edge_of(child, is_end: not is_first)
+
+  proved require @is_tree() and @is_child(child)
+  claim @is_used(true, result)
+  claim edge == if is_first { @start_of(true, result) } else { @end_of(true, result) }
+  claim terminates
+
+  var link = child
+  loop {
+    invariant @is_child(link) and @edge_of(link, is_end: not is_first) == edge
+    decreases @levels.at(link.parent)
+
+    branch = @branches.nodes[link.parent]
+    node = branch.children[link.index]
+    prove @is_sound_branch(link.parent) and @link_of(branch.has_leaves, node) == link
+    prove @is_linked(branch.has_leaves, node)
+    if branch.has_leaves { return node }
+
+    prove @is_sound_branch(node)
+    link = Link { parent: node, index: if is_first { 0 } else { @branches.nodes[node].size - 1 } }
+  }
+}
+
+// Whether one slot comes before another.
+internal fn Order.precedes(self, a: Slot, b: Slot) -> Bool {
+  proved require @is_valid() and @has(a) and @has(b)
+  claim result == (@rank(a) < @rank(b))
+  claim terminates
+
+  (leaf_a, leaf_b) = (@leaf_of[a], @leaf_of[b])
+  if leaf_a == leaf_b { return @index_in(leaf_a, a) < @index_in(leaf_b, b) }
+
+  // Every leaf is equally deep, so the two climbs meet.
+  prove @is_linked(true, leaf_a) and @is_linked(true, leaf_b)
+  var link_a = @leaves.nodes[leaf_a].link, link_b = @leaves.nodes[leaf_b].link
+  while link_a.parent != link_b.parent {
+    invariant @leads_to(link_a, @rank(a)) and @leads_to(link_b, @rank(b)) and link_a != link_b
+    invariant @levels.at(link_a.parent) == @levels.at(link_b.parent)
+    decreases @levels_left(link_a)
+
+    prove @is_sound_branch(link_a.parent) and @is_sound_branch(link_b.parent)
+    prove @is_attached(false, link_a.parent) and @is_attached(false, link_b.parent)
+    prove @is_linked(false, link_a.parent) and @is_linked(false, link_b.parent)
+    prove @levels.at(@branch(link_a.parent).link.parent) <= @levels.at(@root)
+    prove 0 <= @levels_left(@branch(link_a.parent).link) < @levels_left(link_a)
+    link_a = @branches.nodes[link_a.parent].link
+    link_b = @branches.nodes[link_b.parent].link
+  }
+
+  prove @is_sound_branch(link_a.parent)
+  link_a.index < link_b.index
 }
 
 inline fn Order.set_shown(edit self, slot: Slot, is_shown: Bool) -> Size {

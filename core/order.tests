@@ -117,3 +117,21 @@ test "a list that starts out shown has its slots in order, and can grow at both 
   expect order.show(Slot(count + 2)) == 0
   expect order.show(Slot(count + 3)) == count + 1
 }
+
+test "it finds each slot's neighbors, and which of two comes first" (seed: u64) {
+  var rng = random.new(seed), pair = Pair {}
+  for slot in 2..rng.between(2, 1500) {
+    pair.add(Slot(slot), rng.between(1, pair.slots.size - 1), rng.chance(0.5))
+  }
+
+  // Taking out a run leaves nodes that are nearly empty, and frees others.
+  start = rng.between(1, pair.slots.size - 1)
+  for _ in 0..rng.below(pair.slots.size - start) { _ = pair.remove(start) }
+
+  for at in 1..pair.slots.size {
+    (earlier, slot, other) = (pair.slots[at - 1], pair.slots[at], rng.below(pair.slots.size))
+    expect pair.order.across(:after(earlier)) == slot
+    expect pair.order.across(:before(slot)) == earlier
+    expect pair.order.precedes(slot, pair.slots[other]) == (at < other)
+  }
+}

@@ -27,6 +27,8 @@ pub spec fn Layout.is_valid(self) -> Bool {
     and every index, step in @steps { @log[(@taken + index) % log_size] == step }
 }
 
+pub spec fn Layout.is_caught_up(self) -> Bool { @steps.is_empty() }
+
 pub spec fn Layout.allows(self, step: Step) -> Bool {
   match step {
     :add(slot, spot) => not @has(slot) and @has(spot.neighbor()) and spot.is_inside()

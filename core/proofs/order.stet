@@ -21,6 +21,11 @@ pub spec fn Order.shown_at(self, slot: Slot) -> Int {
 // Whether a spot is between the head and the tail.
 pub spec fn Spot.is_inside(self) -> Bool { self != :before(head) and self != :after(tail) }
 
+// Which way a spot lies from the slot that it names.
+pub spec fn Spot.direction(self) -> Int {
+  if self is :after(_) { 1 } else { -1 }
+}
+
 pub spec fn Order.is_valid(self) -> Bool {
   opaque
 
@@ -394,6 +399,19 @@ spec fn Order.has_climbed(self, link: Link, rank: Int, position: Int) -> Bool {
     and link.index < @branch(link.parent).size
     and @cut(link.parent, link.index) <= rank < @cut(link.parent, link.index + 1)
     and position == @counts.at(rank) - @counts.at(@cut(link.parent, link.index))
+}
+
+spec fn Order.is_child(self, link: Link) -> Bool {
+  @is_used(false, link.parent) and link.index < @branch(link.parent).size
+}
+
+// Where a child's run of ranks starts or ends.
+spec fn Order.edge_of(self, link: Link, is_end: Bool) -> Int {
+  @cut(link.parent, link.index + Int(is_end))
+}
+
+spec fn Order.leads_to(self, link: Link, rank: Int) -> Bool {
+  @is_child(link) and @edge_of(link, is_end: false) <= rank < @edge_of(link, is_end: true)
 }
 
 spec fn Order.levels_left(self, link: Link) -> Int {
