@@ -33,6 +33,7 @@ const one_new_row = Demand { rows: 1, new_rows: 1 }
 type Ledger<Id: Key + Copy + Owned, Value: Owned> {
   slots: Directory<Id>,
   layout: Layout,
+  bridges: Bridges,
   backlog: Backlog<Pending<Id, Value>>,
   wanted: ProofOnly<List<Row<Id, Value>>>,
   screen: ProofOnly<List<Row<Id, Value>>>,
@@ -67,6 +68,7 @@ fn Ledger.of_slots(take slots: Directory<Id>, ids: [Id]) -> Ledger<Id, Value> {
     backlog: Backlog<Pending<Id, Value>>.new(),
     slots,
     layout: Layout.showing(ids.size),
+    bridges: Bridges.new(ids.size),
     wanted: proof_only(rows),
     screen: proof_only(rows),
   }
@@ -395,7 +397,10 @@ fn Ledger.put(
 
   spec before = self
   proof can_add(self, change, target, row.id)
+  proof is_at_its_place(self, target.slot, target.slot)
   @layout.plan(:add(target.slot, target.spot))
+  @bridges.drop_if_stale(@pending())
+  @bridges.add(target.slot, target.spot)
   set_seat(
     edit @backlog,
     ticket,
@@ -443,12 +448,19 @@ inline fn Ledger.lift(edit self, _id: Id, slot: Slot, ticket: Ticket) {
   claim @is_sound_but(slot) and identical(@wanted, without_row(old @wanted, _id))
   claim every id: Id { @wants(id) == ((old self).wants(id) and id != _id) }
 
+  proof is_at_its_place(self, slot, slot)
+  if @bridges.ends_at(slot) { @bridge_both_sides(slot) }
+
+  spec bridged = self
   prove @is_in_place(_id)
   if shown_of(@backlog, ticket) != slot { @layout.plan(:remove(slot)) }
+  @bridges.drop_if_stale(@pending())
+  @bridges.remove(slot)
 
   proof lists.row_was_removed(@wanted, _id)
   @wanted = proof_only(without_row(@wanted, _id))
-  proof is_apart(old self, _id)
+  proof is_apart(bridged, _id)
+  prove @has_sound_bridges()
   prove @has_no_stray_slots()
   prove @is_in_place(_id)
   prove @has_sound_places()

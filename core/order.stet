@@ -40,6 +40,11 @@ pub fn Spot.at(self, slot: Slot) -> Spot {
   if self is :after(_) { :after(slot) } else { :before(slot) }
 }
 
+// The same spot, as the slot that's across it would name it.
+pub fn Spot.seen_from(self, slot: Slot) -> Spot {
+  if self is :after(_) { :before(slot) } else { :after(slot) }
+}
+
 // An index into the leaves or the branches.
 type Node = u32
 type Fill = u32 where it <= width

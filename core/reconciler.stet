@@ -2,9 +2,11 @@
 // turn the first into the second. It never waits, and knows nothing of threads. rules.stet spells
 // out what its claims mean, and ledger.stet how it works.
 
-part rules, ledger, groups, frames, proofs/ledger, proofs/groups, proofs/frames
+part rules, ledger, groups, frames, stretches
+part proofs/ledger, proofs/groups, proofs/frames, proofs/stretches
 
 import ./backlog as backlogs { Backlog, BundleId, Ticket }
+import ./bridges { Bridges, least_span }
 import ./changes { BadChange, BadTop, Batch, Change, Edit, Flaw }
 import ./directory { Directory }
 import ./layout as layouts { Bookmark, Layout }

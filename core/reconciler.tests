@@ -392,3 +392,49 @@ test "work that's put off changes no answer, however much of it there is" {
     while twins.rows.pending() > 0 { twins.collect(32) }
   }
 }
+
+// The ids in the wanted list, as they're read from one end.
+fn Reconciler.read_from(edit self, end: Spot) -> List<Id> {
+  var ids = List<Id>(), slot = @ledger.across(end, proof_only(head))
+  while slot > tail {
+    ids.push(@ledger.slots.id_of(slot) else panic("a row in the list has an id"))
+    slot = @ledger.across(end.at(slot), proof_only(head))
+  }
+
+  ids
+}
+
+test "the wanted list can be read either way, however many old places lie in it" (seed: u64) {
+  var rng = random.new(seed), ids = List.filled_by(150, id => id)
+  var rows = Reconciler<Int, Cell>.showing(ids)
+  var referee = Referee { list: ids.map(id => Cell { id, version: 0 }) }
+  for _ in 0..100 {
+    var group = referee.draw_group(edit rng, ids.size)
+    if rng.chance(0.05) {
+      run = referee.list[rng.below(referee.list.size + 1)..].first_items(2 * least_span)
+      group = run.map(cell => if rng.chance(0.5) {
+        CellChange.remove(cell.id)
+      } else {
+        :move(cell.id, :last)
+      })
+    }
+
+    rows.post(group) catch _ { continue }
+    referee.record_post(group)
+    if rng.chance(0.02) { _ = rows.collect(8, 0) }
+
+    listed = referee.list.map(cell => cell.id)
+    expect rows.read_from(:after(head)) == listed
+    expect rows.read_from(:before(tail)) == listed.reversed()
+  }
+}
+
+test "a long run of old places is walked once, even if the rows around it change" {
+  var rows = Reconciler<Int, Int>.showing(List.filled_by(100, id => id))
+  for id in 2..98 { rows.post([:remove(id)]) }
+  expect rows.read_from(:after(head)) == [0, 1, 98, 99]
+
+  rows.post([:remove(1), :move(98, :first), :insert(100, 0, :before(99))])
+  (above, below) = (rows.ledger.slots.get(0), rows.ledger.slots.get(100))
+  expect above is some(slot) and rows.ledger.bridges.across(:after(slot)) == below
+}

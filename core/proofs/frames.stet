@@ -101,6 +101,7 @@ proof fn row_was_settled<Id: Key + Copy + Owned, Value: Owned>(
   require before.is_valid(),
     after.slots.is_valid(),
     after.backlog.is_valid(),
+    identical(after.bridges, before.bridges),
     identical(after.wanted, before.wanted)
   require before.state_of(id) is some(state) and after.backlog.has_lost(before.backlog, slot, state)
   require has_reseated(after.layout, before.layout, slot, seat, before.wants(id), to)
@@ -147,6 +148,7 @@ proof fn row_was_settled<Id: Key + Copy + Owned, Value: Owned>(
   prove after.is_in_place(id)
   prove after.has_sound_places()
   prove after.has_wanted_order()
+  prove after.has_sound_bridges()
   prove after.has_sound_contents(head)
   prove after.is_sound()
 }

@@ -52,12 +52,14 @@ spec fn Ledger.is_sound_but(self, slot: Slot) -> Bool {
     and @has_no_stray_slots()
     and @has_sound_places()
     and @has_wanted_order()
+    and @has_sound_bridges()
     and @has_sound_contents(slot)
 }
 
 spec fn Ledger.has_sound_parts(self) -> Bool {
   @slots.is_valid()
     and @layout.is_valid()
+    and @bridges.is_valid()
     and @backlog.is_valid()
     and @backlog.get(head) is none
     and has_distinct_ids(@wanted)
@@ -431,6 +433,7 @@ proof fn is_apart<Id: Key + Copy + Owned, Value: Owned>(ledger: Ledger<Id, Value
   claim ledger.has_no_stray_slots()
     and ledger.has_sound_places()
     and ledger.has_wanted_order()
+    and ledger.has_sound_bridges()
     and ledger.has_sound_contents(slot)
   claim every other: Id {
     if other != id {
@@ -542,6 +545,9 @@ proof fn can_add<Id: Key + Copy + Owned, Value: Owned>(
     }
   }
 
+  claim ledger.bridges.has(neighbor)
+    and ledger.bridges.place(neighbor) + Int(target.spot is :after(_))
+      == place_in(ledger.wanted, change) + 1
   claim not ledger.slots.spares.has(neighbor)
   claim every other: Id {
     if ledger.slot_of(other) == neighbor and neighbor != head { ledger.wants(other) }
@@ -570,6 +576,8 @@ proof fn row_was_put<Id: Key + Copy + Owned, Value: Owned>(
   require after.layout.is_valid(),
     after.layout.shown() == before.layout.shown(),
     after.layout.has_planned(before.layout, :add(slot, target.spot))
+  require after.bridges.is_valid(),
+    after.bridges.has_added(before.bridges, slot, place_in(before.wanted, change) + 1)
   require is_edited(after.backlog, before.backlog, slot)
   require before.state_of(row.id) is some(was)
     and after.state_of(row.id) is some(now)
@@ -583,6 +591,7 @@ proof fn row_was_put<Id: Key + Copy + Owned, Value: Owned>(
   is_apart(before, row.id)
   lists.row_was_added(before.wanted, place_in(before.wanted, change), row)
   prove after.has_no_stray_slots()
+  prove after.has_sound_bridges()
   prove after.is_in_place(row.id)
   prove after.has_sound_places()
   prove after.has_wanted_order()
