@@ -12,6 +12,23 @@ pub type Change<Id: Owned, Value: Owned> =
   | move(Id, Place<Id>)
   | remove(Id)
 
+// A row of a page. A value inserts the row, or updates it if it's in the list. An id alone keeps
+// the value that the row has.
+pub data Entry<Id: Owned, Value: Owned> { id: Id, value: Value? = none }
+
+// A page's changes are shown together, as one group, or are spread over as many frames as they
+// need.
+pub type Frames = together | spread
+
+// Says that the stretch of the list from `start` to `end` is now exactly these rows. Its other rows
+// are removed, and named rows from outside it are brought in.
+pub data Page<Id: Owned, Value: Owned> {
+  start: Place<Id>,
+  end: Place<Id>,
+  entries: List<Entry<Id, Value>>,
+  frames: Frames,
+}
+
 // A change that names rows by their position, once all earlier edits have been applied. A move
 // takes the row out of its first position, and then inserts it at its second. It has a value if
 // the row was also updated.
@@ -45,6 +62,26 @@ pub data BadChange { index: Size, flaw: Flaw }
 
 BadChange is Shown {
   fn text(self) -> Text { "change {@index} was rejected, because {@flaw.message}" }
+}
+
+// Why a page was rejected. The last two have the index of an entry.
+pub type BadPage =
+  | missing_start
+  | missing_end
+  | end_before_start
+  | duplicate_row(Size)
+  | missing_row(Size)
+
+BadPage is Shown {
+  fn text(self) -> Text {
+    match self {
+      :missing_start => "the page starts beside a row that isn't in the list"
+      :missing_end => "the page ends beside a row that isn't in the list"
+      :end_before_start => "the page ends before it starts"
+      :duplicate_row(index) => "entry {index} of the page repeats an id"
+      :missing_row(index) => "entry {index} of the page has no value, and its row isn't in the list"
+    }
+  }
 }
 
 pub fn Change.id(self) -> read Id {

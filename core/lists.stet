@@ -3,7 +3,7 @@
 
 part proofs/lists
 
-import ./changes { BadChange, Change, Edit, Flaw, Place }
+import ./changes { BadChange, BadPage, Change, Edit, Flaw, Page, Place }
 
 // A row has no value here if it still has the one that the screen started with.
 pub spec data Row<Id: Key + Copy + Owned, Value: Owned> { id: Id, value: Value? }
@@ -130,6 +130,72 @@ pub spec fn is_first_flaw<Id: Key + Copy + Owned, Value: Owned>(
   has_no_flaws(rows, group, bad.index)
     and bad.index < group.size
     and flaw_of(after_changes(rows, group, bad.index), group[bad.index]) == bad.flaw
+}
+
+// Where a page first names a row, or -1 if it doesn't.
+pub spec fn entry_index<Id: Key + Copy + Owned, Value: Owned>(
+  page: Page<Id, Value>,
+  id: Id,
+) -> Int {
+  opaque
+
+  claim -1 <= result < page.entries.size and (result < 0 or page.entries[result].id == id)
+
+  page.entries.find_where(entry => entry.id == id) else -1
+}
+
+pub spec fn has_place<Id: Key + Copy + Owned, Value: Owned>(
+  rows: [Row<Id, Value>],
+  place: Place<Id>,
+) -> Bool {
+  if place is :before(other) | :after(other) { index_of(rows, other) >= 0 } else { true }
+}
+
+pub spec fn flaw_of_stretch<Id: Key + Copy + Owned, Value: Owned>(
+  rows: [Row<Id, Value>],
+  page: Page<Id, Value>,
+) -> BadPage? {
+  if not has_place(rows, page.start) { return :missing_start }
+  if not has_place(rows, page.end) { return :missing_end }
+  if index_for(rows, page.end) < index_for(rows, page.start) { :end_before_start } else { none }
+}
+
+// Whether none of the first `count` entries repeats an id, or lacks a value that its row needs.
+pub spec fn has_sound_entries<Id: Key + Copy + Owned, Value: Owned>(
+  rows: [Row<Id, Value>],
+  page: Page<Id, Value>,
+  count: Int,
+) -> Bool {
+  every index, entry in page.entries {
+    if index < count {
+      entry_index(page, entry.id) == index
+        and (entry.value is not none or index_of(rows, entry.id) >= 0)
+    }
+  }
+}
+
+pub spec fn is_sound_page<Id: Key + Copy + Owned, Value: Owned>(
+  rows: [Row<Id, Value>],
+  page: Page<Id, Value>,
+) -> Bool {
+  flaw_of_stretch(rows, page) is none and has_sound_entries(rows, page, page.entries.size)
+}
+
+pub spec fn is_first_flaw_of_page<Id: Key + Copy + Owned, Value: Owned>(
+  rows: [Row<Id, Value>],
+  page: Page<Id, Value>,
+  bad: BadPage,
+) -> Bool {
+  if flaw_of_stretch(rows, page) is some(flaw) { return bad == flaw }
+
+  :duplicate_row(index) | :missing_row(index) = bad else return false
+  entry = page.entries.get(index) else return false
+  has_sound_entries(rows, page, index)
+    and if entry_index(page, entry.id) < index {
+      bad is :duplicate_row(_)
+    } else {
+      bad is :missing_row(_) and entry.value is none and index_of(rows, entry.id) < 0
+    }
 }
 
 // The list after an edit that fits it. `fresh` stands for the edit's value, if it has one.

@@ -7,17 +7,19 @@ part proofs/ledger, proofs/groups, proofs/frames, proofs/stretches
 
 import ./backlog as backlogs { Backlog, BundleId, Ticket }
 import ./bridges { Bridges, least_span }
-import ./changes { BadChange, BadTop, Batch, Change, Edit, Flaw }
+import ./changes { BadChange, BadPage, BadTop, Batch, Change, Edit, Flaw, Page, Place }
 import ./directory { Directory }
 import ./layout as layouts { Bookmark, Layout }
 import ./limits { Demand, too_many_rows }
 import ./lists {
   Row, Subject, after_change, after_changes, after_edit, after_edits, displaced, fits, flaw_of,
-  has_distinct_ids, has_no_flaws, index_for, index_of, is_first_flaw, is_up_to_date_for, row_from,
-  row_with, with_row, without_row,
+  has_distinct_ids, has_no_flaws, index_for, index_of, is_first_flaw, is_first_flaw_of_page,
+  entry_index, has_place, has_sound_entries, is_up_to_date_for, row_from, row_with, with_row,
+  without_row,
 }
 import ./marks { Marks }
 import ./order { Slot, Spot, head, tail }
+import ./pages { Found, Reading, has_found, has_indexed, has_passed, is_widened }
 import ./scroll { position_after, takes_only_old_rows }
 
 pub type Reconciler<Id: Key + Copy + Owned, Value: Owned> { ledger: Ledger<Id, Value> }

@@ -1,5 +1,5 @@
 import random
-import ./changes { Place }
+import ./changes { Entry }
 import ./limits { Limits, has_room }
 import ./model { Model }
 import ./plain { Cell, CellChange, Referee }
@@ -437,4 +437,31 @@ test "a long run of old places is walked once, even if the rows around it change
   rows.post([:remove(1), :move(98, :first), :insert(100, 0, :before(99))])
   (above, below) = (rows.ledger.slots.get(0), rows.ledger.slots.get(100))
   expect above is some(slot) and rows.ledger.bridges.across(:after(slot)) == below
+}
+
+// A page of rows with no values.
+fn page_of(ids: Str, start: Place<Char>, end: Place<Char>) -> Page<Char, Text> {
+  Page { start, end, entries: ids.chars.map(id => Entry<Char, Text> { id }), frames: :together }
+}
+
+test "a page's stretch is widened to the named rows that touch it" {
+  var rows = showing("abcdefgh")
+  rows.post([:remove('f')])
+  reading = rows.ledger.read(page_of("gcba", start: :after('c'), end: :before('g')))
+  expect reading.above is none
+  expect reading.stretch
+    == [:named(3), :named(2), :named(1), :unnamed('d'), :unnamed('e'), :named(0)]
+
+  apart = rows.ledger.read(page_of("ha", start: :before('d'), end: :after('d')))
+  expect apart.above == 'c' and apart.stretch == [:unnamed('d')]
+}
+
+test "a page can't lean on a row that's still on the screen once it's removed" {
+  var rows = showing("abc")
+  rows.post([:remove('b')])
+  expect rows.ledger.read(page_of("", :after('b'), :after('b'))) fails :missing_start
+  expect rows.ledger.read(page_of("", :first, :before('b'))) fails :missing_end
+  expect rows.ledger.read(page_of("ab", :first, :last)) fails :missing_row(1)
+  expect rows.ledger.read(page_of("", :before('c'), :after('a'))).stretch.is_empty()
+  expect rows.ledger.read(page_of("", :before('c'), :before('a'))) fails :end_before_start
 }

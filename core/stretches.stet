@@ -1,7 +1,166 @@
-// How a ledger reads part of its wanted list. Its layout has those rows in order, but among the old
-// places of rows that are waiting to leave or to move.
+// How a ledger reads the part of its wanted list that a page lies over. Its layout has those rows
+// in order, but among the old places of rows that are waiting to leave or to move.
 
 part of reconciler
+
+// Checks a page against the wanted list, and reads what its changes depend on.
+fn Ledger.read(edit self, page: Page<Id, Value>) -> Reading<Id> fails BadPage {
+  proved require @is_valid() and @slots.is_swept()
+  claim @is_valid() and @has_only_read(old self)
+  claim if fails bad { is_first_flaw_of_page(@wanted, page, bad) }
+  claim if succeeds { result.is_of(@wanted, page) }
+
+  start = @spot_for(page.start) else fail BadPage.missing_start
+  end = @spot_for(page.end) else fail BadPage.missing_end
+
+  // These are the rows, or the ends of the list, that lie just outside the stretch.
+  above = if start is :after(slot) { slot } else { @across(start, proof_only(head)) }
+  below = if end is :before(slot) { slot } else { @across(end, proof_only(head)) }
+  if not @precedes(above, below) { fail BadPage.end_before_start }
+
+  (indexes, are_listed) = @look_up_entries(page)
+  top = @widen(:before(above), indexes, proof_only(page))
+  bottom = @widen(:after(below), indexes, proof_only(page))
+  stretch = @rows_between(top, bottom, indexes, proof_only(page))
+  proof is_at_its_place(self, top, head)
+  Reading { indexes, are_listed, above: if top == head { none } else { @id_in(top) }, stretch }
+}
+
+// Returns none if the place is beside a row that isn't in the list.
+fn Ledger.spot_for(self, place: Place<Id>) -> Spot? {
+  proved require @is_valid() and @slots.is_swept()
+  claim (result is not none) == has_place(@wanted, place)
+  claim if result is some(spot) {
+    spot.is_inside()
+      and @bridges.has(spot.neighbor())
+      and @bridges.place(spot.neighbor()) - Int(spot is :before(_)) == index_for(@wanted, place)
+  }
+
+  prove @has_sound_bridges()
+  match place {
+    :first => :after(head)
+    :last => :before(tail)
+    :before(id) => :before(try @listed_slot(id))
+    :after(id) => :after(try @listed_slot(id))
+  }
+}
+
+inline fn Ledger.listed_slot(self, id: Id) -> Slot? {
+  proved require @is_valid() and @slots.is_swept()
+  claim result == if @wants(id) { some(@slot_of(id)) } else { none }
+
+  slot = try @slots.get(id)
+  if @is_removed(@backlog.find(slot)) { none } else { slot }
+}
+
+inline fn Ledger.id_in(self, slot: Slot) -> read Id {
+  proved require @is_sound() and @bridges.has(slot) and slot > tail
+  claim 0 < @bridges.place(slot) <= @wanted.size and result == @wanted[@bridges.place(slot) - 1].id
+
+  proof is_at_its_place(self, slot, head)
+  @slots.id_of(slot) else panic("a row in the list has an id")
+}
+
+fn Ledger.precedes(edit self, a: Slot, b: Slot) -> Bool {
+  proved require @is_sound() and @bridges.has(a) and @bridges.has(b)
+  claim @is_sound()
+    and @has_only_read(old self)
+    and result == (@bridges.place(a) < @bridges.place(b))
+
+  @layout.take_all_steps()
+  proof reading_is_harmless(old self, self, head)
+  proof places_follow_ranks(self, head)
+  @layout.precedes(a, b)
+}
+
+// Returns the index of each id's entry, and whether each entry's row is in the list.
+fn Ledger.look_up_entries(self, page: Page<Id, Value>) -> (Map<Id, Size>, List<Bool>)
+    fails BadPage {
+  proved require @is_valid() and @slots.is_swept() and lists.flaw_of_stretch(@wanted, page) is none
+  claim if fails bad { is_first_flaw_of_page(@wanted, page, bad) }
+  claim if succeeds {
+    has_sound_entries(@wanted, page, page.entries.size)
+      and has_indexed(result.0, result.1, @wanted, page, page.entries.size)
+  }
+
+  var indexes = Map<Id, Size>(), are_listed = List<Bool>()
+  indexes.reserve(page.entries.size)
+  are_listed.reserve(page.entries.size)
+  for index, entry in page.entries {
+    invariant has_sound_entries(@wanted, page, index)
+      and has_indexed(indexes, are_listed, @wanted, page, index)
+
+    prove 0 <= entry_index(page, entry.id) <= index
+    if indexes.put(entry.id, index) is not none { fail BadPage.duplicate_row(index) }
+
+    is_listed = @listed_slot(entry.id) is not none
+    if not is_listed and entry.value is none { fail BadPage.missing_row(index) }
+    are_listed.push(is_listed)
+  }
+
+  (indexes, are_listed)
+}
+
+// Goes from a row toward the side that `outward` names, and returns the first row that isn't named,
+// or else the end of the list.
+fn Ledger.widen(
+  edit self,
+  outward: Spot,
+  indexes: Map<Id, Size>,
+  page: ProofOnly<Page<Id, Value>>,
+) -> Slot {
+  spec step = outward.direction()
+  spec offset = Int(outward is :after(_))
+  spec edge = (old self).bridges.place(outward.neighbor()) - offset
+
+  proved require @is_sound() and @bridges.has(outward.neighbor()) and 0 <= edge <= @wanted.size
+  proved require every id: Id { (indexes.get(id) else -1) == entry_index(page, id) }
+  claim @is_sound() and @has_only_read(old self) and @bridges.has(result)
+  claim is_widened(@wanted, page, edge, @bridges.place(result) - offset, step)
+
+  var slot = outward.neighbor()
+  while slot > tail and indexes.has(@id_in(slot)) {
+    invariant @is_sound() and @has_only_read(old self) and @bridges.has(slot)
+    invariant has_passed(@wanted, page, edge, @bridges.place(slot) - offset, step)
+    decreases if step < 0 { @bridges.place(slot) } else { @wanted.size + 1 - @bridges.place(slot) }
+
+    slot = @across(outward.at(slot), proof_only(head))
+  }
+
+  proof is_at_its_place(self, slot, head)
+  slot
+}
+
+fn Ledger.rows_between(
+  edit self,
+  top: Slot,
+  bottom: Slot,
+  indexes: Map<Id, Size>,
+  page: ProofOnly<Page<Id, Value>>,
+) -> List<Found<Id>> {
+  spec first = (old self).bridges.place(top)
+
+  proved require @is_sound() and 0 <= first < @bridges.place(bottom)
+  proved require every id: Id { (indexes.get(id) else -1) == entry_index(page, id) }
+  claim @is_sound() and @has_only_read(old self)
+  claim first + result.size + 1 == @bridges.place(bottom)
+    and has_found(result, @wanted, page, first)
+
+  proof is_at_its_place(self, top, head)
+  var stretch = List<Found<Id>>(), slot = @across(:after(top), proof_only(head))
+  while slot != bottom {
+    invariant @is_sound() and @has_only_read(old self) and has_found(stretch, @wanted, page, first)
+    invariant @bridges.place(slot) == first + stretch.size + 1
+      and @bridges.place(slot) <= @bridges.place(bottom)
+    decreases @bridges.place(bottom) - @bridges.place(slot)
+
+    id = @id_in(slot)
+    stretch.push(if indexes.get(id) is some(index) { :named(index) } else { :unnamed(id) })
+    slot = @across(:after(slot), proof_only(head))
+  }
+
+  stretch
+}
 
 // The row, or the end of the list, that's across a spot from the one that it names.
 fn Ledger.across(edit self, spot: Spot, but: ProofOnly<Slot>) -> Slot {
