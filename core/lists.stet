@@ -198,6 +198,68 @@ pub spec fn is_first_flaw_of_page<Id: Key + Copy + Owned, Value: Owned>(
     }
 }
 
+// Whether this is the list that a page leaves. It has just the rows that have a rank, in that
+// order.
+pub spec fn is_after_page<Id: Key + Copy + Owned, Value: Owned>(
+  after: [Row<Id, Value>],
+  rows: [Row<Id, Value>],
+  page: Page<Id, Value>,
+) -> Bool {
+  has_distinct_ids(after)
+    and (every id: Id {
+      identical(row_with(after, id), row_after_page(rows, page, id))
+    })
+    and every a: Id, b: Id {
+      if 0 <= rank_after_page(rows, page, a) < rank_after_page(rows, page, b) {
+        index_of(after, a) < index_of(after, b)
+      }
+    }
+}
+
+// The unnamed rows above the stretch rank first, then the page's rows, and then the unnamed rows
+// below it. Any other row has -1.
+pub spec fn rank_after_page<Id: Key + Copy + Owned, Value: Owned>(
+  rows: [Row<Id, Value>],
+  page: Page<Id, Value>,
+  id: Id,
+) -> Int {
+  (start, end, at) = (index_for(rows, page.start), index_for(rows, page.end), index_of(rows, id))
+  if entry_index(page, id) >= 0 { return start + entry_index(page, id) }
+  if at < start { at } else if at >= end { at + page.entries.size } else { -1 }
+}
+
+// A row has the value that the page gives it, or else keeps its own.
+pub spec fn row_after_page<Id: Key + Copy + Owned, Value: Owned>(
+  rows: [Row<Id, Value>],
+  page: Page<Id, Value>,
+  id: Id,
+) -> Row<Id, Value>? {
+  if rank_after_page(rows, page, id) < 0 { return none }
+  if value_in(page, id) is some(value) { Row { id, value } } else { row_with(rows, id) }
+}
+
+pub spec fn value_in<Id: Key + Copy + Owned, Value: Owned>(
+  page: Page<Id, Value>,
+  id: Id,
+) -> Value? {
+  entry = try page.entries.get(entry_index(page, id))
+  entry.value
+}
+
+// A page changes a row only to give it the page's value, to move one that it names, or to remove
+// one that it leaves out of its stretch.
+pub spec fn is_asked_for<Id: Key + Copy + Owned, Value: Owned>(
+  rows: [Row<Id, Value>],
+  page: Page<Id, Value>,
+  change: Change<Id, Value>,
+) -> Bool {
+  (index_of(rows, change.id()) < 0) == (change is :insert(_, _, _)) and match change {
+    :insert(id, value, _) | :update(id, value) => identical(value_in(page, id), some(value))
+    :move(id, _) => entry_index(page, id) >= 0
+    :remove(id) => rank_after_page(rows, page, id) < 0
+  }
+}
+
 // The list after an edit that fits it. `fresh` stands for the edit's value, if it has one.
 pub spec fn after_edit<T: Exact, Value: Owned>(rows: [T], next: Edit<Value>, fresh: T?) -> [T] {
   if not fits(next, rows.size) { return rows }

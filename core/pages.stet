@@ -2,8 +2,12 @@
 
 part proofs/pages
 
-import ./changes { Page }
-import ./lists { Row, entry_index, index_for, index_of, is_sound_page }
+import ./changes { Change, Page, Place }
+import ./lists {
+  Row, after_change, after_changes, entry_index, flaw_of, has_distinct_ids, has_no_flaws, index_for,
+  index_of, is_after_page, is_asked_for, is_sound_page, rank_after_page, row_after_page, row_with,
+}
+import ./rises { is_rise, longest_rise }
 
 // A row that a page lies over is one of its entries, or else is going to be removed.
 pub type Found<Id: Owned> = named(Size) | unnamed(Id)
@@ -18,4 +22,189 @@ pub data Reading<Id: Key + Copy + Owned> {
   are_listed: List<Bool>,
   above: Id?,
   stretch: List<Found<Id>>,
+}
+
+// Returns a page's changes, from the top of its stretch down, and moves its values into them.
+internal fn take_changes<Id: Key + Copy + Owned, Value: Owned>(
+  edit page: Page<Id, Value>,
+  reading: Reading<Id>,
+  rows: ProofOnly<List<Row<Id, Value>>>,
+) -> List<Change<Id, Value>> {
+  proved require has_distinct_ids(rows) and reading.is_of(rows, page)
+  claim has_no_flaws(rows, result, result.size)
+  claim is_after_page(after_changes(rows, result, result.size), rows, old page)
+  claim every change in result { is_asked_for(rows, old page, change) }
+  claim has_lent(page, old page, result, page.entries.size)
+
+  positions = reading.positions(rows, proof_only(page))
+  unmoved = longest_rise(positions)
+  turns = reading.turns(unmoved)
+
+  job: ProofOnly<Job<Id, Value>> = proof_only(Job { rows, page, reading, positions, unmoved })
+  proof planning_starts(job)
+  var changes = List<Change<Id, Value>>(), passed = 0
+  for index in 0..page.entries.size {
+    invariant job.has_planned(changes, index, index, passed)
+      and has_lent(page, job.page, changes, index)
+
+    remove_due(reading.stretch, turns, index, edit passed, edit changes, job)
+    place_entry(edit page, index, reading, unmoved[index], edit changes, job, proof_only(passed))
+  }
+
+  remove_due(reading.stretch, turns, page.entries.size, edit passed, edit changes, job)
+  proof planning_ends(job, changes)
+  changes
+}
+
+// Gives a page back the values that its changes took.
+internal fn give_back<Id: Key + Copy + Owned, Value: Owned>(
+  edit page: Page<Id, Value>,
+  take changes: List<Change<Id, Value>>,
+  reading: Reading<Id>,
+  rows: ProofOnly<List<Row<Id, Value>>>,
+  whole: ProofOnly<Page<Id, Value>>,
+) {
+  proved require reading.is_of(rows, whole) and has_lent(page, whole, changes, page.entries.size)
+  proved require every change in changes { is_asked_for(rows, whole, change) }
+  claim identical(page, whole)
+
+  for done, change in take changes {
+    invariant has_ids_of(page, whole)
+    invariant every index, entry in page.entries {
+      identical(entry.value, whole.entries[index].value)
+        or (entry.value is none
+          and any k in done..(old changes).size { carries((old changes)[k], entry.id) })
+    }
+
+    if take change is :insert(id, value, _) | :update(id, value) {
+      page.entries[reading.indexes[id]].value = value
+    }
+  }
+}
+
+// A row that's both moved and updated has two changes, which are next to each other.
+internal fn rows_changed<Id: Key + Copy + Owned, Value: Owned>(
+  changes: [Change<Id, Value>],
+) -> Size {
+  var rows = 0
+  for index, change in changes {
+    if index == 0 or change.id() != changes[index - 1].id() { rows += 1 }
+  }
+
+  rows
+}
+
+// Where each entry's row is in the stretch, if it's there.
+fn Reading.positions<Id: Key + Copy + Owned, Value: Owned>(
+  self,
+  rows: ProofOnly<List<Row<Id, Value>>>,
+  page: ProofOnly<Page<Id, Value>>,
+) -> List<Size?> {
+  proved require has_distinct_ids(rows) and @is_of(rows, page)
+  claim @are_positions(result, rows, page, @stretch.size)
+
+  var positions = List<Size?>.filled(@are_listed.size, none)
+  for position, found in @stretch {
+    invariant @are_positions(positions, rows, page, position)
+
+    if found is :named(index) { positions[index] = position }
+  }
+
+  positions
+}
+
+// For each row of the stretch, how many entries are dealt with before it is. A removal follows the
+// next arrival, unless an unmoved row comes first.
+fn Reading.turns(self, unmoved: [Bool]) -> List<Size> {
+  claim result.size == @stretch.size and every turn in result { turn <= unmoved.size }
+
+  var turns = List<Size>(), turn = 0
+  turns.reserve(@stretch.size)
+  for position, found in @stretch {
+    invariant turns.size == position and 0 <= turn <= unmoved.size
+    invariant every earlier in turns { earlier <= unmoved.size }
+
+    match found {
+      :named(index) => if unmoved.get(index) == true { turn = index + 1 }
+      :unnamed(_) => if unmoved.get(turn) == false { turn += 1 }
+    }
+
+    turns.push(turn)
+  }
+
+  turns
+}
+
+// Passes the rows of the stretch whose turn has come once `done` entries are dealt with, and
+// removes those that aren't named.
+inline fn remove_due<Id: Key + Copy + Owned, Value: Owned>(
+  stretch: [Found<Id>],
+  turns: [Size],
+  done: Size,
+  edit passed: Int,
+  edit changes: List<Change<Id, Value>>,
+  job: ProofOnly<Job<Id, Value>>,
+) {
+  proved require job.has_planned(changes, done, done, passed)
+  proved require stretch == job.reading.stretch and turns.size == stretch.size
+  claim job.has_planned(changes, done, done, passed) and extends(changes, old changes)
+  claim passed == stretch.size or turns[passed] > done
+
+  while passed < stretch.size and turns[passed] <= done {
+    invariant job.has_planned(changes, done, done, passed) and extends(changes, old changes)
+    decreases stretch.size - passed
+
+    proof row_was_passed(job, changes, done, passed)
+    if stretch[passed] is :unnamed(id) { changes.push(:remove(id)) }
+    passed += 1
+  }
+}
+
+// Adds the changes that give an entry's row its place and its value.
+inline fn place_entry<Id: Key + Copy + Owned, Value: Owned>(
+  edit page: Page<Id, Value>,
+  index: Size,
+  reading: Reading<Id>,
+  is_unmoved: Bool,
+  edit changes: List<Change<Id, Value>>,
+  job: ProofOnly<Job<Id, Value>>,
+  passed: ProofOnly<Int>,
+) {
+  proved require job.has_planned(changes, index, index, passed)
+    and has_lent(page, job.page, changes, index)
+  proved require index < page.entries.size
+    and identical(reading, job.reading)
+    and is_unmoved == job.unmoved[index]
+  claim job.has_planned(changes, index + 1, index + 1, passed)
+    and has_lent(page, job.page, changes, index + 1)
+
+  proof entry_was_placed(job, changes, index, passed)
+  value = page.entries[index].value.take()
+  id = page.entries[index].id
+  if not reading.are_listed[index] {
+    changes.push(
+      :insert(id, value else panic("a new row has a value"), place_of(page, index, reading))
+    )
+    prove carries(changes[changes.size - 1], id)
+    return
+  }
+
+  if not is_unmoved { changes.push(:move(id, place_of(page, index, reading))) }
+  proof entry_was_updated(job, changes, index, passed)
+  if take value is some(fresh) {
+    changes.push(:update(id, fresh))
+    prove carries(changes[changes.size - 1], id)
+  }
+}
+
+// An arrival goes after the row that precedes it in the new list, or first.
+inline fn place_of<Id: Key + Copy + Owned, Value: Owned>(
+  page: Page<Id, Value>,
+  index: Size,
+  reading: Reading<Id>,
+) -> Place<Id> {
+  proved require index < page.entries.size
+
+  if index > 0 { return :after(page.entries[index - 1].id) }
+  if reading.above is some(id) { :after(id) } else { :first }
 }

@@ -14,19 +14,27 @@ import ./limits { Demand, too_many_rows }
 import ./lists {
   Row, Subject, after_change, after_changes, after_edit, after_edits, displaced, fits, flaw_of,
   has_distinct_ids, has_no_flaws, index_for, index_of, is_first_flaw, is_first_flaw_of_page,
-  entry_index, has_place, has_sound_entries, is_up_to_date_for, row_from, row_with, with_row,
-  without_row,
+  is_after_page, is_asked_for, is_sound_page, entry_index, has_place, has_sound_entries,
+  is_up_to_date_for, row_from, row_with, with_row, without_row,
 }
 import ./marks { Marks }
 import ./order { Slot, Spot, head, tail }
 import ./pages { Found, Reading, has_found, has_indexed, has_passed, is_widened }
 import ./scroll { position_after, takes_only_old_rows }
 
-pub type Reconciler<Id: Key + Copy + Owned, Value: Owned> { ledger: Ledger<Id, Value> }
+// Only proofs have the changes that were `worked_out` for the last page.
+pub type Reconciler<Id: Key + Copy + Owned, Value: Owned> {
+  ledger: Ledger<Id, Value>,
+  worked_out: ProofOnly<List<Change<Id, Value>>> = proof_only([]),
+}
   claim @ledger.is_valid()
 
 // What became of an update's value. It may have replaced one that was still pending.
 pub type Updated<Value: Owned> = stored | replaced(Value) | refused(Value)
+
+// A page that found no room. It would have changed `rows` rows, and working that out took time in
+// proportion to its `size`, which counts its entries and the rows that it would have removed.
+pub data Refusal<Id: Owned, Value: Owned> { page: Page<Id, Value>, rows: Size, size: Size }
 
 pub fn Reconciler.new() -> Reconciler<Id, Value> {
   claim result.starts_with([])
@@ -135,6 +143,41 @@ pub fn Reconciler.post_group(
   proof tally_extremes(@ledger, group, group.size)
 
   @ledger.post_group(group, has_room)
+}
+
+// Works out a page's changes and folds them in, or hands it back if `has_room` says no.
+pub fn Reconciler.post_page(
+  edit self,
+  take page: Page<Id, Value>,
+  has_room: fn(Demand) -> Bool,
+) -> Refusal<Id, Value>? fails BadPage {
+  claim if fails bad { is_first_flaw_of_page((old self).described(), page, bad) }
+  claim if succeeds { (old self).are_changes_of(page, @paged()) }
+  claim if succeeds { (old self).is_fair_demand(@paged(), @asked()) }
+  claim if succeeds { (result is none) == has_room(@asked()) }
+  claim if succeeds and result is some(refusal) { identical(refusal.page, page) }
+  claim if succeeds and result is none {
+    @has_posted(old self, @paged()) and @took_at_most(old self, @asked())
+  } else {
+    @is_unchanged(old self)
+  }
+
+  claim never panics except [too_many_rows, "deep recursion"]
+  claim terminates
+
+  @ledger.sweep()
+  reading = @ledger.read(page)
+  rows: ProofOnly<List<Row<Id, Value>>> = @ledger.wanted
+  whole: ProofOnly<Page<Id, Value>> = proof_only(page)
+  group = pages.take_changes(edit page, reading, rows)
+  @worked_out = proof_only(group)
+
+  refused = @post_group(group, has_room) catch _ { panic("a page's changes have no flaw") }
+  returned = try take refused
+  changed = pages.rows_changed(returned)
+  size = page.entries.size + returned.count(change => change is :remove(_))
+  pages.give_back(edit page, returned, reading, rows, whole)
+  Refusal { page, rows: changed, size }
 }
 
 // Returns the next frame's batch. `top` is the position of the row at the top of the screen, or 0

@@ -3,6 +3,7 @@ import ./changes { Entry }
 import ./limits { Limits, has_room }
 import ./model { Model }
 import ./plain { Cell, CellChange, Referee }
+import ./plain_pages { CellPage, changes_of, draw_page, list_after, rejection_of_page }
 
 type Letters = Reconciler<Char, Text>
 
@@ -317,6 +318,23 @@ fn Twins.offer(edit self, take group: List<CellChange>, is_group: Bool = false) 
   fits
 }
 
+// Returns whether there was room for a page, which stands for this group.
+fn Twins.offer_page(edit self, page: CellPage, group: [CellChange]) -> Bool {
+  (demand, pending) = (@model.demand_of(group), @model.pending())
+  fits = has_room(@limits, pending, demand)
+  refused = @rows.post_page(page, asked => asked == demand and fits)
+  if fits {
+    expect refused is none
+    @model.post(group)
+  } else {
+    size = page.entries.size + group.count(change => change is :remove(_))
+    expect refused == Refusal { page, rows: demand.rows, size }
+  }
+
+  expect @rows.pending() == @model.pending()
+  fits
+}
+
 fn Twins.collect(edit self, budget: Size) {
   batch = @rows.collect(budget, 0)
   expect batch.edits == @model.collect(budget)
@@ -344,6 +362,33 @@ test "it gives the same demands and batches as its plain version" (seed: u64) {
       referee.unseen.clear()
     }
 
+    if rng.chance(frame_chance) { twins.collect(rng.below(12)) }
+  }
+
+  twins.collect(id_count)
+}
+
+test "a page does what the changes that a plain version finds for it would" (seed: u64) {
+  var rng = random.new(seed)
+  id_count = [4, 10, 80][rng.below(3)]
+  frame_chance = [0.02, 0.4][rng.below(2)]
+  ids = List.filled_by(rng.below(id_count), id => id)
+  limits = Limits { max_pending: [5, 1000][rng.below(2)], max_tied: [3, 1000][rng.below(2)] }
+
+  var twins = Twins.showing(ids, limits)
+  var referee = Referee { list: ids.map(id => Cell { id, version: 0 }) }
+  for round in 1..=60 {
+    group = referee.draw_group(edit rng, id_count)
+    if referee.rejection_of(group) is none and twins.offer(group) { referee.record_post(group) }
+
+    page = draw_page(edit rng, referee.list, id_count, version: -round)
+    if rejection_of_page(referee.list, page) is some(flaw) {
+      expect twins.offer_page(page, []) fails flaw
+    } else if twins.offer_page(page, changes_of(referee.list, page)) {
+      referee.list = list_after(referee.list, page)
+    }
+
+    expect twins.rows.read_from(:after(head)) == referee.list.map(cell => cell.id)
     if rng.chance(frame_chance) { twins.collect(rng.below(12)) }
   }
 

@@ -20,7 +20,10 @@ pub spec fn Reconciler.tied_to(self, id: Id) -> Int { @ledger.tied_to(id) }
 // The row that each edit of the last batch was for.
 pub spec fn Reconciler.edited(self) -> [Subject<Id>] { @ledger.edited }
 
-// The demand that `has_room` was given for the last group.
+// The changes that were worked out for the last page.
+pub spec fn Reconciler.paged(self) -> [Change<Id, Value>] { @worked_out }
+
+// The demand that `has_room` was given for the last group or page.
 pub spec fn Reconciler.asked(self) -> Demand { @ledger.asked }
 
 // Rule 1. The rows that aren't pending are shown just as they're described, and in that order. So
@@ -72,6 +75,18 @@ pub spec fn Reconciler.has_posted(
     and every a: Id, b: Id {
       if before.is_pending(a) and before.turn_of(a) == before.turn_of(b) { @are_tied(a, b) }
     }
+}
+
+// Rule 8. A page's changes make the list that it describes, and each is one that it asks for.
+pub spec fn Reconciler.are_changes_of(
+  self,
+  page: Page<Id, Value>,
+  group: [Change<Id, Value>],
+) -> Bool {
+  rows = @described()
+  is_sound_page(rows, page)
+    and is_after_page(after_changes(rows, group, group.size), rows, page)
+    and every change in group { is_asked_for(rows, page, change) }
 }
 
 // Whether two rows are waiting for the same frame, apart from one that no frame needs to show.

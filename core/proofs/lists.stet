@@ -167,3 +167,37 @@ pub proof fn row_was_replaced<Id: Key + Copy + Owned, Value: Owned>(
 
   row_was_removed(rows, id)
 }
+
+pub proof fn change_was_added<Id: Key + Copy + Owned, Value: Owned>(
+  rows: [Row<Id, Value>],
+  group: [Change<Id, Value>],
+  change: Change<Id, Value>,
+) {
+  spec before = after_changes(rows, group, group.size)
+
+  require has_no_flaws(rows, group, group.size), flaw_of(before, change) is none
+
+  claim has_no_flaws(rows, group + [change], group.size + 1)
+  claim identical(
+    after_changes(rows, group + [change], group.size + 1),
+    after_change(before, change),
+  )
+
+  prove every count in 0..=group.size {
+    identical(after_changes(rows, group + [change], count), after_changes(rows, group, count))
+  } by {
+    later_changes_wait(rows, group, change, count)
+  }
+}
+
+proof fn later_changes_wait<Id: Key + Copy + Owned, Value: Owned>(
+  rows: [Row<Id, Value>],
+  group: [Change<Id, Value>],
+  change: Change<Id, Value>,
+  count: Int,
+) {
+  require 0 <= count <= group.size
+  claim identical(after_changes(rows, group + [change], count), after_changes(rows, group, count))
+
+  if count > 0 { later_changes_wait(rows, group, change, count - 1) }
+}

@@ -1,4 +1,5 @@
-// What ties a reading to the list and the page that it was made from.
+// What ties a reading to the list and the page that it was made from, and what's true partway
+// through working out the page's changes.
 
 part of pages
 
@@ -7,13 +8,18 @@ pub spec fn Reading.is_of<Id: Key + Copy + Owned, Value: Owned>(
   rows: [Row<Id, Value>],
   page: Page<Id, Value>,
 ) -> Bool {
-  first = if @above is some(id) { index_of(rows, id) + 1 } else { 0 }
+  first = @first(rows)
   is_sound_page(rows, page)
     and has_indexed(@indexes, @are_listed, rows, page, page.entries.size)
     and (@above is none or first > 0)
     and is_widened(rows, page, index_for(rows, page.start), first, step: -1)
     and is_widened(rows, page, index_for(rows, page.end), first + @stretch.size, step: 1)
     and has_found(@stretch, rows, page, first)
+}
+
+// The index of the first row of the widened stretch.
+spec fn Reading.first<Id: Key + Copy + Owned, Value: Owned>(self, rows: [Row<Id, Value>]) -> Int {
+  if @above is some(id) { index_of(rows, id) + 1 } else { 0 }
 }
 
 // Whether the first `count` entries have been looked up.
@@ -70,5 +76,354 @@ pub spec fn has_found<Id: Key + Copy + Owned, Value: Owned>(
       :named(index) => index == entry_index(page, id)
       :unnamed(own) => own == id and entry_index(page, id) < 0
     }
+  }
+}
+
+// Whether each entry has its row's position, if that's among the first `count` of the stretch.
+spec fn Reading.are_positions<Id: Key + Copy + Owned, Value: Owned>(
+  self,
+  positions: [Size?],
+  rows: [Row<Id, Value>],
+  page: Page<Id, Value>,
+  count: Int,
+) -> Bool {
+  positions.size == page.entries.size and every index, entry in page.entries {
+    position = index_of(rows, entry.id) - @first(rows)
+    (positions[index] else -1) == if 0 <= position < count { position } else { -1 }
+  }
+}
+
+spec fn has_ids_of<Id: Key + Copy + Owned, Value: Owned>(
+  page: Page<Id, Value>,
+  whole: Page<Id, Value>,
+) -> Bool {
+  identical(page, Page { ..whole, entries: page.entries })
+    and page.entries.size == whole.entries.size
+    and every index, entry in page.entries { entry.id == whole.entries[index].id }
+}
+
+// Whether the values of the first `count` entries are in the changes, and the rest are still there.
+pub spec fn has_lent<Id: Key + Copy + Owned, Value: Owned>(
+  page: Page<Id, Value>,
+  whole: Page<Id, Value>,
+  changes: [Change<Id, Value>],
+  count: Int,
+) -> Bool {
+  has_ids_of(page, whole) and every index, entry in whole.entries {
+    if index < count {
+      page.entries[index].value is none
+        and (entry.value is none or any k in 0..changes.size { carries(changes[k], entry.id) })
+    } else {
+      identical(page.entries[index].value, entry.value)
+    }
+  }
+}
+
+spec fn carries<Id: Key + Copy + Owned, Value: Owned>(change: Change<Id, Value>, id: Id) -> Bool {
+  change is :insert(own, _, _) | :update(own, _) and own == id
+}
+
+spec fn extends<T: Exact>(longer: [T], shorter: [T]) -> Bool {
+  longer.size >= shorter.size and every k in 0..shorter.size { identical(longer[k], shorter[k]) }
+}
+
+// All that stays the same while a page's changes are worked out.
+spec data Job<Id: Key + Copy + Owned, Value: Owned> {
+  rows: List<Row<Id, Value>>,
+  page: Page<Id, Value>,
+  reading: Reading<Id>,
+  positions: List<Size?>,
+  unmoved: List<Bool>,
+}
+
+spec fn Job.is_sound(self) -> Bool {
+  has_distinct_ids(@rows)
+    and @reading.is_of(@rows, @page)
+    and @reading.are_positions(@positions, @rows, @page, @reading.stretch.size)
+    and is_rise(@positions, @unmoved)
+}
+
+spec fn Job.rank(self, id: Id) -> Int { rank_after_page(@rows, @page, id) }
+
+// Whether these changes have `placed` and `valued` the first entries, and `passed` the first rows
+// of the stretch.
+spec fn Job.has_planned(
+  self,
+  changes: [Change<Id, Value>],
+  placed: Int,
+  valued: Int,
+  passed: Int,
+) -> Bool {
+  opaque
+
+  claim if result { @is_sound() and 0 <= passed <= @reading.stretch.size }
+
+  now = after_changes(@rows, changes, changes.size)
+  @is_sound()
+    and 0 <= passed <= @reading.stretch.size
+    and has_no_flaws(@rows, changes, changes.size)
+    and (every change in changes { is_asked_for(@rows, @page, change) })
+    and has_distinct_ids(now)
+    and @has_rows(now, valued, passed)
+    and @has_order(now, placed)
+}
+
+spec fn Job.has_rows(self, now: [Row<Id, Value>], valued: Int, passed: Int) -> Bool {
+  every id: Id {
+    is_done = if entry_index(@page, id) >= 0 {
+      entry_index(@page, id) < valued
+    } else {
+      index_of(@rows, id) < @reading.first(@rows) + passed
+    }
+
+    identical(
+      row_with(now, id),
+      if is_done { row_after_page(@rows, @page, id) } else { row_with(@rows, id) },
+    )
+  }
+}
+
+// The rows that won't be moved again are in the order that they'll end in.
+spec fn Job.has_order(self, now: [Row<Id, Value>], placed: Int) -> Bool {
+  every a: Id, b: Id {
+    if @is_placed(a, placed) and @is_placed(b, placed) and @rank(a) < @rank(b) {
+      0 <= index_of(now, a) < index_of(now, b)
+    }
+  }
+}
+
+spec fn Job.is_placed(self, id: Id, placed: Int) -> Bool {
+  index = entry_index(@page, id)
+  @rank(id) >= 0 and (index < placed or @unmoved.get(index) == true)
+}
+
+spec fn Job.place_of(self, index: Int) -> Place<Id> {
+  if @page.entries.get(index - 1) is some(entry) { return :after(entry.id) }
+  if @reading.above is some(id) { :after(id) } else { :first }
+}
+
+// An unnamed row stays just if it's outside the widened stretch.
+proof fn ranks_follow_reading<Id: Key + Copy + Owned, Value: Owned>(job: Job<Id, Value>) {
+  spec first = job.reading.first(job.rows)
+  spec start = index_for(job.rows, job.page.start)
+  spec end = index_for(job.rows, job.page.end)
+
+  require job.is_sound()
+
+  claim 0 <= first <= start <= end <= first + job.reading.stretch.size
+  claim every id: Id {
+    at = index_of(job.rows, id)
+    if entry_index(job.page, id) < 0 and first <= at < first + job.reading.stretch.size {
+      start <= at < end
+    }
+  }
+
+  claim if job.reading.above is some(id) { entry_index(job.page, id) < 0 }
+  claim every id: Id {
+    if job.unmoved.get(entry_index(job.page, id)) == true {
+      first <= index_of(job.rows, id) < first + job.reading.stretch.size
+    }
+  }
+}
+
+proof fn planning_starts<Id: Key + Copy + Owned, Value: Owned>(job: Job<Id, Value>) {
+  require job.is_sound()
+  claim job.has_planned([], 0, 0, 0)
+
+  ranks_follow_reading(job)
+  prove job.has_rows(job.rows, 0, 0)
+  prove job.has_order(job.rows, 0)
+}
+
+proof fn planning_ends<Id: Key + Copy + Owned, Value: Owned>(
+  job: Job<Id, Value>,
+  changes: [Change<Id, Value>],
+) {
+  spec size = job.page.entries.size
+
+  require job.has_planned(changes, size, size, job.reading.stretch.size)
+
+  claim has_no_flaws(job.rows, changes, changes.size)
+  claim is_after_page(after_changes(job.rows, changes, changes.size), job.rows, job.page)
+  claim every change in changes { is_asked_for(job.rows, job.page, change) }
+
+  ranks_follow_reading(job)
+}
+
+proof fn row_was_passed<Id: Key + Copy + Owned, Value: Owned>(
+  job: Job<Id, Value>,
+  changes: [Change<Id, Value>],
+  done: Int,
+  passed: Int,
+) {
+  require job.has_planned(changes, done, done, passed), passed < job.reading.stretch.size, done >= 0
+  claim match job.reading.stretch[passed] {
+    :named(_) => job.has_planned(changes, done, done, passed + 1)
+    :unnamed(id) =>
+      job.has_planned(changes + [Change<Id, Value>.remove(id)], done, done, passed + 1)
+  }
+
+  ranks_follow_reading(job)
+  now = after_changes(job.rows, changes, changes.size)
+  at = job.reading.first(job.rows) + passed
+  prove index_of(job.rows, job.rows[at].id) == at
+  prove job.has_rows(now, done, passed) and job.has_order(now, done)
+  if job.reading.stretch[passed] is :unnamed(id) {
+    change = Change<Id, Value>.remove(id)
+    prove index_of(now, id) >= 0 and job.rank(id) < 0
+    lists.change_was_added(job.rows, changes, change)
+    lists.row_was_removed(now, id)
+    prove job.has_rows(after_change(now, change), done, passed + 1)
+    prove job.has_order(after_change(now, change), done)
+  } else {
+    prove job.has_rows(now, done, passed + 1)
+  }
+}
+
+proof fn entry_was_placed<Id: Key + Copy + Owned, Value: Owned>(
+  job: Job<Id, Value>,
+  changes: [Change<Id, Value>],
+  index: Size,
+  passed: Int,
+) {
+  spec entry = job.page.entries[index]
+  spec place = job.place_of(index)
+
+  require index < job.page.entries.size, job.has_planned(changes, index, index, passed)
+
+  claim if not job.reading.are_listed[index] {
+    entry.value is some(value)
+      and job.has_planned(
+        changes + [Change<Id, Value>.insert(entry.id, value, place)],
+        index + 1,
+        index + 1,
+        passed,
+      )
+  } else if job.unmoved[index] {
+    job.has_planned(changes, index + 1, index, passed)
+  } else {
+    job.has_planned(changes + [Change<Id, Value>.move(entry.id, place)], index + 1, index, passed)
+  }
+
+  ranks_follow_reading(job)
+  now = after_changes(job.rows, changes, changes.size)
+  prove entry_index(job.page, entry.id) == index
+  prove job.has_rows(now, index, passed) and job.has_order(now, index)
+  prove identical(row_with(now, entry.id), row_with(job.rows, entry.id))
+  if job.unmoved[index] {
+    prove job.has_order(now, index + 1)
+  } else if row_with(now, entry.id) is some(row) {
+    change = Change<Id, Value>.move(entry.id, place)
+    row_arrives(job, now, index, passed, row)
+    lists.change_was_added(job.rows, changes, change)
+    prove job.has_rows(after_change(now, change), index, passed)
+  } else if entry.value is some(value) {
+    change = Change<Id, Value>.insert(entry.id, value, place)
+    row_arrives(job, now, index, passed, Row { id: entry.id, value })
+    lists.change_was_added(job.rows, changes, change)
+    prove job.has_rows(after_change(now, change), index + 1, passed)
+  }
+}
+
+// The row that an arrival is put after is the last of those that are placed and rank before it.
+proof fn row_arrives<Id: Key + Copy + Owned, Value: Owned>(
+  job: Job<Id, Value>,
+  now: [Row<Id, Value>],
+  index: Size,
+  passed: Int,
+  row: Row<Id, Value>,
+) {
+  spec place = job.place_of(index)
+  spec others = lists.without_row(now, row.id)
+  spec after = lists.with_row(others, index_for(others, place), some(row))
+
+  require job.is_sound(),
+    has_distinct_ids(now),
+    job.has_rows(now, index, passed),
+    job.has_order(now, index)
+  require entry_index(job.page, row.id) == index, not job.unmoved[index]
+
+  claim place is :first
+    or (place is :after(other) and other != row.id and index_of(now, other) >= 0)
+  claim has_distinct_ids(after) and job.has_order(after, index + 1)
+  claim every id: Id {
+    identical(row_with(after, id), if id == row.id { some(row) } else { row_with(now, id) })
+  }
+
+  ranks_follow_reading(job)
+  ranks_differ(job.rows, job.page)
+  prove every id: Id {
+    if job.is_placed(id, index) { index_of(now, id) >= 0 }
+  }
+
+  prove if place is :after(other) {
+    job.is_placed(other, index) and job.rank(other) < job.rank(row.id)
+  }
+
+  prove every id: Id {
+    if job.is_placed(id, index) and job.rank(id) < job.rank(row.id) {
+      place is :after(other) and job.rank(id) <= job.rank(other)
+    }
+  }
+
+  lists.row_was_removed(now, row.id)
+  prove every id: Id {
+    if job.is_placed(id, index) {
+      index_of(others, id) >= 0
+        and (index_of(others, id) < index_for(others, place)) == (job.rank(id) < job.rank(row.id))
+    }
+  }
+
+  lists.row_was_added(others, index_for(others, place), row)
+}
+
+proof fn ranks_differ<Id: Key + Copy + Owned, Value: Owned>(
+  rows: [Row<Id, Value>],
+  page: Page<Id, Value>,
+) {
+  require is_sound_page(rows, page)
+  claim every a: Id, b: Id {
+    if 0 <= rank_after_page(rows, page, a)
+        and rank_after_page(rows, page, a) == rank_after_page(rows, page, b) {
+      a == b
+    }
+  }
+}
+
+proof fn entry_was_updated<Id: Key + Copy + Owned, Value: Owned>(
+  job: Job<Id, Value>,
+  changes: [Change<Id, Value>],
+  index: Size,
+  passed: Int,
+) {
+  spec entry = job.page.entries[index]
+
+  require index < job.page.entries.size,
+    job.has_planned(changes, index + 1, index, passed),
+    job.reading.are_listed[index]
+
+  claim if entry.value is some(value) {
+    job.has_planned(
+      changes + [Change<Id, Value>.update(entry.id, value)],
+      index + 1,
+      index + 1,
+      passed,
+    )
+  } else {
+    job.has_planned(changes, index + 1, index + 1, passed)
+  }
+
+  now = after_changes(job.rows, changes, changes.size)
+  prove entry_index(job.page, entry.id) == index
+  prove job.has_rows(now, index, passed) and job.has_order(now, index + 1)
+  prove identical(row_with(now, entry.id), row_with(job.rows, entry.id))
+  if entry.value is some(value) {
+    change = Change<Id, Value>.update(entry.id, value)
+    lists.change_was_added(job.rows, changes, change)
+    lists.row_was_updated(now, Row { id: entry.id, value })
+    prove job.has_rows(after_change(now, change), index + 1, passed)
+    prove job.has_order(after_change(now, change), index + 1)
+  } else {
+    prove job.has_rows(now, index + 1, passed)
   }
 }
