@@ -1,4 +1,4 @@
-// How a ledger checks a whole group of changes, and then folds them into one bundle.
+// How a ledger checks a whole group of changes, and then folds them into one bundle, or one by one.
 
 part of reconciler
 
@@ -49,6 +49,59 @@ fn Ledger.post_group(
   canceled = @fold_group(group, targets, oldest)
   @forget_canceled(canceled)
   proof group_was_posted(old self, roomy, self, posted)
+  none
+}
+
+// Posts all of a group or none of it, but each change as if it were alone. So it asks for room for
+// its rows, and not for any ties.
+fn Ledger.post_singly(
+  edit self,
+  take group: List<Change<Id, Value>>,
+  has_room: fn(Demand) -> Bool,
+) -> List<Change<Id, Value>>? fails BadChange {
+  spec tally = (old self).tally_of(old group, (old group).size)
+
+  proved require @is_valid() and @inserts_only_new_rows(group)
+  claim @is_valid() and (fails or has_no_flaws(old @wanted, group, group.size))
+  claim if fails bad { is_first_flaw(old @wanted, group, bad) }
+  claim if succeeds {
+    @asked.rows == tally.rows
+      and @asked.new_rows == tally.new_rows
+      and @asked.joined_rows == 0
+      and @asked.largest_bundle == 0
+      and (result is none) == has_room(@asked)
+  }
+
+  claim if succeeds and result is some(returned) { identical(returned, group) }
+  claim if succeeds and result is none {
+    @has_posted_singly(old self, group, group.size)
+  } else {
+    @keeps_rows(old self)
+  }
+
+  @sweep()
+  var targets = List<Target>()
+  targets.reserve(group.size)
+  survey = @survey(group, edit targets) catch bad {
+    @release_all(group, targets)
+    fail bad
+  }
+
+  proof tallies_agree(old self, self, group, group.size)
+  @release_all(group, targets)
+  demand = Demand { rows: survey.demand.rows, new_rows: survey.demand.new_rows }
+  @note(demand)
+  if not has_room(demand) { return group }
+
+  proof singles_start(old self, self, group)
+  for index, change in take group {
+    invariant @is_valid() and @asked == demand and @has_posted_singly(old self, old group, index)
+
+    spec before = self
+    _ = @post_one(change, _ => true)
+    proof single_was_posted(old self, before, self, old group, index)
+  }
+
   none
 }
 

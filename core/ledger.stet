@@ -125,7 +125,7 @@ inline fn Ledger.post_one(
 
   claim if succeeds and result is some(returned) { identical(returned, change) }
   claim if succeeds and result is none {
-    @has_posted(old self, change)
+    @has_posted(old self, change) and @has_tied_nothing(old self, change.id())
   } else {
     @is_as_before(old self)
   }
@@ -168,7 +168,7 @@ inline fn Ledger.fold_alone(
   proved require flaw_of(@wanted, change) is none and @is_aimed(change, target)
   proved require found == @backlog.tickets.get(target.slot)
     and (found is not none or @backlog.room() > 0)
-  claim @is_valid() and @has_posted(old self, change)
+  claim @is_valid() and @has_posted(old self, change) and @has_tied_nothing(old self, change.id())
 
   proof lists.change_was_made(@wanted, change)
   proof is_still_sound(self, self, target.slot)

@@ -1,7 +1,7 @@
 // A plain version of the Reconciler, made of lists that are searched from the start. The real one
 // has to give exactly the same answers, down to the order of a batch's edits.
 
-import ./changes { Change, Edit, Place }
+import ./changes { Change, Edit, Frames, Place }
 import ./limits { Demand }
 
 // A place where a row is shown, or wanted, or both.
@@ -51,6 +51,18 @@ pub fn Model.post(edit self, group: [Change<Int, Value>]) {
   }
 
   @bundles.retain(bundle => not bundle.is_empty())
+}
+
+// The same two, for the changes of a page.
+pub fn Model.demand_in(self, frames: Frames, group: [Change<Int, Value>]) -> Demand {
+  demand = @demand_of(group)
+  if frames is :together { demand } else { Demand { rows: demand.rows, new_rows: demand.new_rows } }
+}
+
+pub fn Model.post_in(edit self, frames: Frames, group: [Change<Int, Value>]) {
+  if frames is :together { return @post(group) }
+
+  for change in group { @post([change]) }
 }
 
 pub fn Model.collect(edit self, budget: Int) -> List<Edit<Value>> {

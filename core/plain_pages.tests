@@ -118,7 +118,7 @@ pub fn draw_page(edit rng: random.Rng, list: [Cell], ids: Int, version: Int) -> 
     start: draw_place(edit rng, list, start, ids),
     end: draw_place(edit rng, list, end, ids),
     entries,
-    frames: :together,
+    frames: Frames.all[rng.below(2)],
   }
 }
 

@@ -156,10 +156,16 @@ pub fn Reconciler.post_page(
   claim if succeeds { (old self).is_fair_demand(@paged(), @asked()) }
   claim if succeeds { (result is none) == has_room(@asked()) }
   claim if succeeds and result is some(refusal) { identical(refusal.page, page) }
-  claim if succeeds and result is none {
+  claim if fails or result is not none {
+    @is_unchanged(old self)
+  } else if page.frames is :together {
     @has_posted(old self, @paged()) and @took_at_most(old self, @asked())
   } else {
-    @is_unchanged(old self)
+    @has_spread(old self, @paged()) and @took_singly(old self, @asked())
+  }
+
+  claim if succeeds and page.frames is :spread {
+    @asked().joined_rows == 0 and @asked().largest_bundle == 0
   }
 
   claim never panics except [too_many_rows, "deep recursion"]
@@ -172,7 +178,14 @@ pub fn Reconciler.post_page(
   group = pages.take_changes(edit page, reading, rows)
   @worked_out = proof_only(group)
 
-  refused = @post_group(group, has_room) catch _ { panic("a page's changes have no flaw") }
+  proof tally_extremes(@ledger, group, group.size)
+  refused = match page.frames {
+    :together => @post_group(group, has_room)
+    :spread => @ledger.post_singly(group, has_room)
+  } catch _ {
+    panic("a page's changes have no flaw")
+  }
+
   returned = try take refused
   changed = pages.rows_changed(returned)
   size = page.entries.size + returned.count(change => change is :remove(_))

@@ -320,12 +320,12 @@ fn Twins.offer(edit self, take group: List<CellChange>, is_group: Bool = false) 
 
 // Returns whether there was room for a page, which stands for this group.
 fn Twins.offer_page(edit self, page: CellPage, group: [CellChange]) -> Bool {
-  (demand, pending) = (@model.demand_of(group), @model.pending())
+  (demand, pending) = (@model.demand_in(page.frames, group), @model.pending())
   fits = has_room(@limits, pending, demand)
   refused = @rows.post_page(page, asked => asked == demand and fits)
   if fits {
     expect refused is none
-    @model.post(group)
+    @model.post_in(page.frames, group)
   } else {
     size = page.entries.size + group.count(change => change is :remove(_))
     expect refused == Refusal { page, rows: demand.rows, size }

@@ -89,6 +89,36 @@ pub spec fn Reconciler.are_changes_of(
     and every change in group { is_asked_for(rows, page, change) }
 }
 
+// Rule 10. A spread page changes the described list as a group would, but ties no rows together.
+// Rows that were pending keep their turns and ties, and its other rows come after them.
+pub spec fn Reconciler.has_spread(
+  self,
+  before: Reconciler<Id, Value>,
+  group: [Change<Id, Value>],
+) -> Bool {
+  has_no_flaws(before.described(), group, group.size)
+    and identical(@described(), after_changes(before.described(), group, group.size))
+    and identical(@screen(), before.screen())
+    and (every id: Id {
+      if group.any(change => change.id() == id) {
+        @is_pending(id) or @is_canceled(id)
+      } else {
+        @is_pending(id) == before.is_pending(id)
+      }
+    })
+    and every a: Id, b: Id {
+      if a != b and @is_pending(a) and @is_pending(b) {
+        if before.is_pending(a) and before.is_pending(b) {
+          (@turn_of(a) < @turn_of(b)) == (before.turn_of(a) < before.turn_of(b))
+        } else if before.is_pending(a) {
+          @turn_of(a) < @turn_of(b)
+        } else {
+          @turn_of(a) != @turn_of(b)
+        }
+      }
+    }
+}
+
 // Whether two rows are waiting for the same frame, apart from one that no frame needs to show.
 pub spec fn Reconciler.are_tied(self, a: Id, b: Id) -> Bool {
   (@is_pending(a) or @is_canceled(a))
@@ -105,6 +135,11 @@ pub spec fn Reconciler.took_at_most(self, before: Reconciler<Id, Value>, demand:
   @pending() <= before.pending() + demand.new_rows and every id: Id {
     @tied_to(id) <= before.tied_to(id) or @tied_to(id) <= demand.new_rows + demand.joined_rows
   }
+}
+
+pub spec fn Reconciler.took_singly(self, before: Reconciler<Id, Value>, demand: Demand) -> Bool {
+  @pending() <= before.pending() + demand.new_rows
+    and every id: Id { @tied_to(id) <= max(before.tied_to(id), 1) }
 }
 
 pub spec fn Reconciler.took_one_at_most(self, before: Reconciler<Id, Value>, id: Id) -> Bool {

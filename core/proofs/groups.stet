@@ -496,3 +496,67 @@ proof fn group_was_posted<Id: Key + Copy + Owned, Value: Owned>(
 
   tallies_agree(before, roomy, group, group.size)
 }
+
+// So no row that the group cancels comes back.
+spec fn Ledger.inserts_only_new_rows(self, group: [Change<Id, Value>]) -> Bool {
+  every change in group { @wants(change.id()) == (change is not :insert(_, _, _)) }
+}
+
+// What posting the first `count` changes of a group one by one does.
+spec fn Ledger.has_posted_singly(
+  self,
+  start: Ledger<Id, Value>,
+  group: [Change<Id, Value>],
+  count: Int,
+) -> Bool {
+  identical(@wanted, after_changes(start.wanted, group, count))
+    and identical(@screen, start.screen)
+    and @backlog.size <= start.backlog.size + start.tally_of(group, count).new_rows
+    and @keeps_queue(start)
+    and (every id: Id { @tied_to(id) <= max(start.tied_to(id), 1) })
+    and every id: Id {
+      if first_mention(group, id) < count {
+        @turn_of(id) > 0 or (@is_pending_or_gone(id) and start.wants(id))
+      } else {
+        (@turn_of(id) == 0) == (start.turn_of(id) == 0)
+      }
+    }
+}
+
+proof fn singles_start<Id: Key + Copy + Owned, Value: Owned>(
+  start: Ledger<Id, Value>,
+  now: Ledger<Id, Value>,
+  group: [Change<Id, Value>],
+) {
+  require start.backlog.is_valid(), now.keeps_rows(start), identical(now.screen, start.screen)
+  claim now.has_posted_singly(start, group, 0)
+}
+
+proof fn single_was_posted<Id: Key + Copy + Owned, Value: Owned>(
+  start: Ledger<Id, Value>,
+  before: Ledger<Id, Value>,
+  after: Ledger<Id, Value>,
+  group: [Change<Id, Value>],
+  index: Size,
+) {
+  spec change = group[index]
+
+  require index < group.size,
+    start.inserts_only_new_rows(group),
+    before.has_posted_singly(start, group, index)
+  require start.backlog.is_valid(), before.backlog.is_valid(), after.backlog.is_valid()
+  require has_distinct_ids(before.wanted),
+    flaw_of(before.wanted, change) is none,
+    identical(after.screen, before.screen)
+  require after.has_posted(before, change), after.has_tied_nothing(before, change.id())
+
+  claim after.has_posted_singly(start, group, index + 1)
+
+  lists.change_was_made(before.wanted, change)
+  prove first_mention(group, change.id()) <= index
+  prove if before.turn_of(change.id()) == 0 {
+    first_mention(group, change.id()) == index and start.turn_of(change.id()) == 0
+  }
+
+  prove after.keeps_queue(start)
+}

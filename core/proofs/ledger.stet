@@ -374,6 +374,28 @@ spec fn Ledger.has_posted(self, before: Ledger<Id, Value>, change: Change<Id, Va
     and every id: Id { @tied_to(id) <= 1 or @tied_to(id) <= before.tied_to(id) }
 }
 
+// Whether every row has kept its turn, apart from one that may have left or joined at the back.
+spec fn Ledger.has_tied_nothing(self, before: Ledger<Id, Value>, id: Id) -> Bool {
+  (every other: Id {
+    other == id or (@turn_of(other) == 0) == (before.turn_of(other) == 0)
+  }) and @keeps_queue(before)
+}
+
+// The rows that were pending are in the order that they had, and any others come singly after them.
+spec fn Ledger.keeps_queue(self, before: Ledger<Id, Value>) -> Bool {
+  every a: Id, b: Id {
+    if a != b and @turn_of(a) > 0 and @turn_of(b) > 0 {
+      if before.turn_of(a) > 0 and before.turn_of(b) > 0 {
+        (@turn_of(a) < @turn_of(b)) == (before.turn_of(a) < before.turn_of(b))
+      } else if before.turn_of(a) > 0 {
+        @turn_of(a) < @turn_of(b)
+      } else {
+        @turn_of(a) != @turn_of(b)
+      }
+    }
+  }
+}
+
 proof fn was_posted<Id: Key + Copy + Owned, Value: Owned>(
   before: Ledger<Id, Value>,
   roomy: Ledger<Id, Value>,
@@ -384,7 +406,8 @@ proof fn was_posted<Id: Key + Copy + Owned, Value: Owned>(
   require roomy.keeps_turns(before),
     identical(roomy.wanted, before.wanted),
     after.has_posted(roomy, change)
-  claim after.has_posted(before, change)
+  require after.has_tied_nothing(roomy, change.id())
+  claim after.has_posted(before, change) and after.has_tied_nothing(before, change.id())
 }
 
 // Whether a new directory has given these ids the first slots, in order.
