@@ -14,16 +14,20 @@ import semaphore { Semaphore }
 import tasks { CancelReason, Notify }
 import ./core/changes
 import ./core/limits { has_room, recheck_at }
-import ./core/lists { is_first_flaw }
-import ./core/reconciler { Reconciler, Updated }
+import ./core/lists { is_first_flaw, is_first_flaw_of_page }
+import ./core/reconciler { Reconciler, Refusal, Updated }
 
 pub type Change<Id: Owned, Value: Owned> = changes.Change<Id, Value>
 pub type Place<Id: Owned> = changes.Place<Id>
+pub type Page<Id: Owned, Value: Owned> = changes.Page<Id, Value>
+pub type Entry<Id: Owned, Value: Owned> = changes.Entry<Id, Value>
+pub type Frames = changes.Frames
 pub type Edit<Value: Owned> = changes.Edit<Value>
 pub type Batch<Value: Owned> = changes.Batch<Value>
 pub type Limits = limits.Limits
 pub type BadChange = changes.BadChange
 pub type Flaw = changes.Flaw
+pub type BadPage = changes.BadPage
 pub type BadTop = changes.BadTop
 
 // The mailbox has been closed, so nothing was posted.
@@ -36,8 +40,12 @@ Closed is Shown {
 // Whether a group was posted. If it wasn't, it's handed back to be tried again.
 pub type Attempt<Id: Owned, Value: Owned> = posted | full(List<Change<Id, Value>>)
 
+// The same, for a page.
+pub type PageAttempt<Id: Owned, Value: Owned> = posted | full(Page<Id, Value>)
+
 // Producers that find no room wait in `line`, and only the first of them waits for `room_freed`.
-// Only proofs have the size of the `largest_group` that has been posted, which starts as 1.
+// Only proofs have the number of changes in the `largest_group` that has been posted, which starts
+// as 1, and in the `largest_spread` page. A page that's posted together counts as a group.
 pub port type Mailbox<Id: Key + Copy + Owned, Value: Owned> {
   rows: Reconciler<Id, Value>,
   limits: Limits,
@@ -45,9 +53,10 @@ pub port type Mailbox<Id: Key + Copy + Owned, Value: Owned> {
   room_freed: Notify,
   closed: Bool = false,
   largest_group: ProofOnly<Size> = proof_only(1),
+  largest_spread: ProofOnly<Size> = proof_only(0),
 }
-  // Only a group that's itself larger than a limit takes the mailbox past it.
-  claim @rows.pending() <= max(@limits.max_pending, @largest_group)
+  // Only a post that's itself larger than a limit takes the mailbox past it.
+  claim @rows.pending() <= max(@limits.max_pending, max(@largest_group, @largest_spread))
   claim every id: Id { @rows.tied_to(id) <= max(@limits.max_tied, @largest_group) }
   claim @largest_group >= 1
   claim every method { @limits == old @limits and (@closed or not old @closed) }
@@ -157,6 +166,44 @@ pub fn Mailbox.try_post(edit self, take group: List<Change<Id, Value>>) -> Attem
 
   if group.size != 1 { return @offer(group, has_turn: false) }
   if take @try_post_one(group.remove(0)) is some(returned) { :full([returned]) } else { :posted }
+}
+
+// Posts a page if that needs no wait. It doesn't take room that another producer is waiting for.
+pub fn Mailbox.try_post_page(edit self, take page: Page<Id, Value>) -> PageAttempt<Id, Value>
+    fails BadPage | Closed uses tasks {
+  claim if old @closed { fails Closed } else { succeeds or fails BadPage }
+  claim if fails BadPage(bad) { is_first_flaw_of_page((old @rows).described(), page, bad) }
+  claim if succeeds { (old @rows).are_changes_of(page, @rows.paged()) }
+  claim if succeeds and result is :posted {
+    @has_posted_page(old self, page.frames)
+  } else {
+    @is_unchanged(old self)
+  }
+
+  claim if succeeds and result is :full(returned) { identical(returned, page) }
+  claim if @pending() > (old self).pending() { found_no_line() }
+  claim if @pending() < (old self).pending() { woke_any_line() }
+  claim if succeeds {
+    adds_no_row = every change in @rows.paged() { (old @rows).is_pending(change.id()) }
+    (result is :posted)
+      == ((adds_no_row or found_no_line())
+        and has_room(@limits, (old self).pending(), @rows.asked()))
+  }
+
+  // A spread page that changes only pending rows never waits, and nor does any that changes none.
+  claim if succeeds
+      and page.frames is :spread
+      and every change in @rows.paged() { (old @rows).is_pending(change.id()) } {
+    result is :posted
+  }
+
+  claim if succeeds and @rows.paged().is_empty() { result is :posted }
+
+  if take @offer_page(page, has_turn: false) is some(refusal) {
+    :full(take refusal.page)
+  } else {
+    :posted
+  }
 }
 
 // Returns the next frame's batch, which has an edit for each of at most `budget` rows. The
@@ -305,6 +352,28 @@ fn Mailbox.offer(
   :posted
 }
 
+fn Mailbox.offer_page(edit self, take page: Page<Id, Value>, has_turn: Bool) -> Refusal<Id, Value>?
+    fails BadPage | Closed uses tasks {
+  if @closed { fail Closed {} }
+
+  may_add_rows = has_turn or @line.is_idle()
+  before = @rows.pending()
+  frames = page.frames
+  refused = @rows.post_page(
+    page,
+    demand => (may_add_rows or demand.new_rows == 0) and has_room(@limits, before, demand),
+  )
+  if refused is not none { return refused }
+
+  match frames {
+    :together => @largest_group = proof_only(max(@largest_group, @rows.paged().size))
+    :spread => @largest_spread = proof_only(max(@largest_spread, @rows.paged().size))
+  }
+
+  @wake_if_below(before)
+  none
+}
+
 fn Mailbox.wake_if_below(self, pending_before: Size) uses tasks {
   if @rows.pending() < pending_before and not @line.is_idle() { @wake_line() }
 }
@@ -316,10 +385,21 @@ fn Mailbox.wake_line(self) uses tasks { @room_freed.wake_all() }
 spec fn Mailbox.has_posted(self, before: Mailbox<Id, Value>, group: [Change<Id, Value>]) -> Bool {
   @rows.has_posted(before.rows, group)
     and (@largest_group == before.largest_group or @largest_group == group.size)
+    and @largest_spread == before.largest_spread
+}
+
+spec fn Mailbox.has_posted_page(self, before: Mailbox<Id, Value>, frames: Frames) -> Bool {
+  if frames is :together { return @has_posted(before, @rows.paged()) }
+
+  @rows.has_spread(before.rows, @rows.paged())
+    and @largest_group == before.largest_group
+    and @largest_spread == max(before.largest_spread, @rows.paged().size)
 }
 
 spec fn Mailbox.is_unchanged(self, before: Mailbox<Id, Value>) -> Bool {
-  @rows.is_unchanged(before.rows) and @largest_group == before.largest_group
+  @rows.is_unchanged(before.rows)
+    and @largest_group == before.largest_group
+    and @largest_spread == before.largest_spread
 }
 
 // A single change waits only if it adds a row, and there's a line or the mailbox is full.

@@ -150,7 +150,7 @@ pub spec fn Reconciler.took_one_at_most(self, before: Reconciler<Id, Value>, id:
 pub spec fn Reconciler.is_fair_demand(self, group: [Change<Id, Value>], demand: Demand) -> Bool {
   demand.new_rows <= demand.rows <= group.size
     and (demand.new_rows == 0) == (every change in group { @is_pending(change.id()) })
-    and (@pending() > 0 or demand.joined_rows == 0)
+    and ((@pending() > 0 and group.size > 0) or demand.joined_rows == 0)
     and (demand.largest_bundle == 0 or any id: Id { @tied_to(id) == demand.largest_bundle })
 }
 
