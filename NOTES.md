@@ -38,5 +38,5 @@ None.
 - A page's rows become pending from the top of the stretch down. Between two unmoved rows, or an unmoved row and an end, arrivals alternate with removals, beginning with an arrival. Each arrival is placed after the row that precedes it in the new list, or first. An unmoved row with no value doesn't become pending.
 - A page that's posted together is one group of its changes. A spread one leaves pending rows their turns and ties.
 - A page needs room only for the rows that it changes, as a group of them would, but `max_tied` never holds up a spread one. So a page that changes nothing never waits.
-- A waiting page is checked again as a group would be that had a change for each of its entries and each row of its stretch. Since it may change far fewer rows than that, it also gets one check as soon as `max_pending` leaves room for all of the rows that it would have changed when it came to the front of the line.
+- A waiting page is checked again as a group would be that had a change for each of its entries and each row that it removes. Since it may change far fewer rows than that, it also gets one check as soon as `max_pending` leaves room for all of the rows that it would have changed when it came to the front of the line.
 - A page that fails reports the first of these: the mailbox is closed, its start is beside a missing row, its end is, its end lies before its start, or its earliest entry that repeats an id or has no value for a missing row. An entry that does both is a duplicate.

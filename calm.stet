@@ -13,7 +13,7 @@ pub module
 import semaphore { Semaphore }
 import tasks { CancelReason, Notify }
 import ./core/changes
-import ./core/limits { has_room, recheck_at }
+import ./core/limits { first_recheck_at, has_room, recheck_at }
 import ./core/lists { is_first_flaw, is_first_flaw_of_page }
 import ./core/reconciler { Reconciler, Refusal, Updated }
 
@@ -117,7 +117,41 @@ fn wait_and_post<Id: Key + Copy + Owned, Value: Owned>(
   mailbox: port Mailbox<Id, Value>,
   take group: List<Change<Id, Value>>,
 ) fails BadChange | Closed | CancelReason uses tasks {
-  var held = group, due = Int.max_value()
+  var held = group
+  wait_in_line(mailbox, pending => {
+    :full(again) = take mailbox.post_in_turn(replace(edit held, [])) else return none
+    held = again
+    recheck_at(pending, held.size)
+  })
+}
+
+// Makes a stretch of the list exactly a page's rows, by as few moves as possible, and waits its
+// turn if there's no room for the rows that change. If it fails, none of it was posted.
+//
+// The interface thread should use `try_post_page` instead.
+pub fn post_page<Id: Key + Copy + Owned, Value: Owned>(
+  mailbox: port Mailbox<Id, Value>,
+  take page: Page<Id, Value>,
+) fails BadPage | Closed | CancelReason uses tasks {
+  :full(returned) = take mailbox.try_post_page(page) else return
+
+  var held = some(returned), is_first = true
+  wait_in_line(mailbox, _ => {
+    next = held.take() else panic("a page that was posted isn't offered again")
+    (again, due) = try take mailbox.post_page_in_turn(next, is_first)
+    held = again
+    is_first = false
+    due
+  })
+}
+
+// Calls `offer` once it's this producer's turn, with the number of pending rows, until that returns
+// none. Any other answer is how few rows have to be pending before it's called again.
+fn wait_in_line<Id: Key + Copy + Owned, Value: Owned, E>(
+  mailbox: port Mailbox<Id, Value>,
+  offer: nonblocking fn(Size) -> Size? fails E,
+) fails E | CancelReason uses tasks {
+  var due = Int.max_value()
   semaphore.with_permit_from(
     request => mailbox.handle_line(request),
     () => {
@@ -126,9 +160,7 @@ fn wait_and_post<Id: Key + Copy + Owned, Value: Owned>(
         pending = mailbox.pending()
         if pending > due and not mailbox.is_closed() { return false }
 
-        :full(again) = take mailbox.post_in_turn(replace(edit held, [])) else return true
-        held = again
-        due = recheck_at(pending, held.size)
+        due = offer(pending) else return true
         false
       })
 
@@ -318,6 +350,47 @@ internal fn Mailbox.post_in_turn(
   claim if succeeds and (old self).pending() == 0 { result is :posted }
 
   @offer(group, has_turn: true)
+}
+
+// Hands back a page that finds no room, with how few rows have to be pending before it's tried
+// again.
+internal fn Mailbox.post_page_in_turn(
+  edit self,
+  take page: Page<Id, Value>,
+  is_first: Bool,
+) -> (Page<Id, Value>, Size)? fails BadPage | Closed uses tasks {
+  claim if old @closed { fails Closed } else { succeeds or fails BadPage }
+  claim if fails BadPage(bad) { is_first_flaw_of_page((old @rows).described(), page, bad) }
+  claim if succeeds { (old @rows).are_changes_of(page, @rows.paged()) }
+  claim if succeeds and result is none {
+    @has_posted_page(old self, page.frames)
+  } else {
+    @is_unchanged(old self)
+  }
+
+  claim if succeeds and result is some((returned, _)) { identical(returned, page) }
+  claim if @pending() < (old self).pending() { woke_any_line() }
+  claim if succeeds {
+    (result is none) == has_room(@limits, (old self).pending(), @rows.asked())
+  }
+
+  claim if succeeds and (old self).pending() == 0 { result is none }
+
+  // A spread page waits only for room among the pending rows, whatever is tied together.
+  claim if succeeds
+      and page.frames is :spread
+      and (old self).pending() + @rows.asked().new_rows <= @limits.max_pending {
+    result is none
+  }
+
+  Refusal { page: returned, rows, size } = try take @offer_page(page, has_turn: true)
+  due = if is_first {
+    first_recheck_at(@limits, @pending(), size, rows)
+  } else {
+    recheck_at(@pending(), size)
+  }
+
+  (returned, due)
 }
 
 internal fn Mailbox.handle_line(edit self, request: semaphore.Request) -> semaphore.Response

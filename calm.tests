@@ -160,6 +160,62 @@ test "a large group goes on once as many rows have left as it has changes"
   expect Names.pending() == 1000 - rows_to_leave + 1
 }
 
+// A mailbox that shows rows 0 to 999, and has the first 64 of them pending.
+fn crowded(max_pending: Size = 64, max_tied: Size = 100) -> Mailbox<Int, Text> {
+  var mailbox =
+    Mailbox<Int, Text>.showing(List.filled_by(1000, id => id), Limits { max_pending, max_tied })
+  for id in 0..64 by 2 {
+    _ = mailbox.try_post([:update(id, "old"), :update(id + 1, "old")])
+  }
+
+  mailbox
+}
+
+// A page for the whole list that has its first `rows` rows, and gives some of them values.
+fn first_rows(rows: Size, has_value: fn(Int) -> Bool, frames: Frames = :spread) -> Page<Int, Text> {
+  entries = List.filled_by(rows, id => Entry<Int, Text> {
+    id,
+    value: if has_value(id) { "new" } else { none },
+  })
+
+  Page { start: :first, end: :last, entries, frames }
+}
+
+// Two of those rows leave each second. This returns how many had left when the page was taken.
+fn post_between_frames(page: Page<Int, Text>) -> Int {
+  start = Clock.monotonic()
+  (waited, _) = tasks.all(
+    () => {
+      post_page(Names, page)
+      Clock.monotonic() - start
+    },
+    () => for _ in 0..32 {
+      let_others_run()
+      _ = Names.collect(2, 0)
+    },
+  )
+
+  2 * waited.seconds()
+}
+
+test "a large page isn't worked out again on every frame while it waits" with Names = crowded() {
+  // The second has no entries, and is large because of its stretch.
+  expect post_between_frames(first_rows(each(1000, 0), _ => true)) == 64
+  expect Names.post_page_in_turn.calls.size == 2
+}
+
+test "a large page that changes few rows goes on once there's room for those"
+    with Names = crowded() {
+  expect post_between_frames(first_rows(1000, id => id >= 990, each(Frames.all))) == 10
+  expect Names.post_page_in_turn.calls.size == 2
+}
+
+test "a large page that would tie too many rows isn't worked out on every frame either"
+    with Names = crowded(max_pending: 1000, max_tied: 2) {
+  expect post_between_frames(first_rows(1000, id => id == 63 or id == 64, :together)) == 64
+  expect Names.post_page_in_turn.calls.size == 3
+}
+
 test "a producer goes on when a group cancels pending rows" with Names = names(2) {
   post_group(Names, [appending(1), appending(2)])
   _ = tasks.all(

@@ -55,5 +55,17 @@ pub fn recheck_at(pending: Size, changes: Size) -> Size {
   max(pending - if changes <= small_group { 1 } else { changes }, 0)
 }
 
+// A large page may change only a few rows, and then it shouldn't wait for as long as a large group.
+// So its first check in line is followed by one as soon as `max_pending` has room for those rows.
+// That's done only once, since it can be refused again, as when it would tie too many together.
+pub fn first_recheck_at(limits: Limits, pending: Size, size: Size, rows: Size) -> Size {
+  claim result >= recheck_at(pending, size) and (result < pending or result == 0)
+  claim every left: Size {
+    if left < pending and left + rows <= limits.max_pending { left <= result }
+  }
+
+  max(recheck_at(pending, size), min(limits.max_pending - rows, pending - 1))
+}
+
 // Rows, and the nodes that order them, are numbered by u32s.
 pub fn too_many_rows() -> never { panic("the list has too many rows to number") }

@@ -1,6 +1,7 @@
 // Pages, posted to a screen whose rows are letters. A row starts with its id as its value.
 
 import calm { BadPage, Batch, Closed, Edit, Entry, Frames, Limits, Mailbox, Page, Place }
+import tasks { CancelReason }
 
 locked port Rows = Mailbox<Char, Text>
 
@@ -138,6 +139,56 @@ test "a page that fails reports its first flaw, and posts nothing" with Rows = l
   Rows.close()
   expect Rows.try_post_page(page("a a", start: :after('z'))) fails Closed {}
   expect Rows.try_post_page(page("a b c d e f g h")) fails Closed {}
+}
+
+// Lets the other tasks run until they're all waiting.
+fn let_others_run() { _ = tasks.sleep(1s) }
+
+test "a page that waited is worked out against the list as it then is"
+    with Rows = letters(max_pending: 2) {
+  var screen = Screen {}
+  calm.post(Rows, :update('a', "a"))
+  waiting = page("a b* c* d e f g h")
+  expect Rows.try_post_page(waiting) == :full(waiting)
+  _ = tasks.all(
+    () => {
+      let_others_run()
+      post_now(page("a b c d e f g h"))
+      calm.post(Rows, :move('a', :last))
+      _ = screen.draw()
+      expect screen.shown() == "b c d e f g h a"
+    },
+    () => calm.post_page(Rows, waiting),
+  )
+
+  expect Rows.pending() == 3
+  _ = screen.draw()
+  expect screen.shown() == "a b* c* d e f g h"
+}
+
+test "a page that gives up has posted nothing, and leaves the line"
+    with Rows = letters(max_pending: 2) {
+  calm.post(Rows, :update('a', "A"))
+  waiting = page("a* b* c*", frames: each(Frames.all))
+  expect tasks.limit_waits(1s, () => calm.post_page(Rows, waiting)) fails CancelReason.timed_out
+  expect Rows.try_post([:update('d', "D")]) == :posted
+  expect Rows.collect(16, 0).edits == [:update(0, "A"), :update(3, "D")]
+}
+
+test "a page that went stale while it waited is rejected" with Rows = letters(max_pending: 1) {
+  calm.post(Rows, :update('a', "A"))
+  _ = tasks.all(
+    () => {
+      expect calm.post_page(Rows, page("b a")) fails BadPage.missing_row(1)
+    },
+    () => {
+      let_others_run()
+      calm.post(Rows, :remove('a'))
+      expect Rows.collect(16, 0).edits == [:remove(0)]
+    },
+  )
+
+  expect Rows.pending() == 0
 }
 
 test "a page's failures explain themselves" {

@@ -1,7 +1,8 @@
 // Several producers and an interface thread use one mailbox at the same time, in many orders.
 
-import calm { Change, Limits, Mailbox }
+import calm { Change, Entry, Frames, Limits, Mailbox, Page }
 import cores
+import random
 import tasks
 
 const producers = 3
@@ -88,5 +89,58 @@ test "every frame adds up, and the last has all that was posted"
     draw_frames()
   } else {
     produce(core)
+  }))
+}
+
+// Posts one fresh page after another for the rows between an owner's total and the next, and ends
+// with payments 1 to 4. A page that's posted together brings its total up to date.
+fn produce_pages(owner: Int, frames: Frames) {
+  var rng = random.new(u64(owner)), listed = List<Int>()
+  for round in reverse 0..6 {
+    var amounts = List.filled_by(payments_each, n => n + 1)
+    if round > 0 { rng.shuffle(edit amounts) }
+    amounts.truncate(4)
+
+    total = Row { id: :total(owner), amount: amounts.sum() }
+    entries = [Entry<RowId, Row> { id: total.id, value: total }] + amounts.map(amount => {
+      id = RowId.payment(owner, amount)
+      Entry<RowId, Row> { id, value: if listed.has(amount) { none } else { Row { id, amount } } }
+    })
+
+    page = Page { start: :before(total.id), end: :before(:total(owner + 1)), entries, frames }
+    loop {
+      tasks.limit_waits(20ms, () => calm.post_page(Screen, page)) catch tasks.CancelReason(_) {
+        continue
+      }
+
+      break
+    }
+
+    listed = amounts
+  }
+}
+
+// Only producer 0 spreads its pages, and so may be seen partway through one.
+fn draw_paged_frames() {
+  var screen = List<Row>()
+  for _ in 0..200 {
+    _ = tasks.sleep(16ms)
+    for next in Screen.collect(budget, 0).edits { next.apply_to(edit screen) }
+    for owner in 1..producers {
+      total = screen.first_where(row => row.id == :total(owner))?.amount else 0
+      expect total == payments_of(screen, owner).sum()
+    }
+  }
+
+  expect screen.map(row => row.amount) == [10, 1, 2, 3, 4, 10, 1, 2, 3, 4, 10, 1, 2, 3, 4, 0]
+}
+
+test "pages for neighboring stretches leave each other alone"
+    with Screen = Mailbox<RowId, Row>.new(limits) {
+  for owner in 0..=producers { calm.post(Screen, inserting(:total(owner), 0, :last)) }
+  simulate(only: [], () => cores.each(producers + 1, core => if core == producers {
+    draw_paged_frames()
+  } else {
+    produce_pages(core, if core == 0 { :spread } else { :together })
   }))
 }

@@ -1,23 +1,32 @@
 // Compares the mailbox with a plain line of producers. One call starts in each second, on a task of
 // its own, and the two have to agree on how and when each call ends.
 
-import calm { BadChange, BadTop, Closed, Edit, Limits, Mailbox }
+import calm { BadChange, BadPage, BadTop, Closed, Edit, Frames, Limits, Mailbox }
 import random
 import tasks { CancelReason }
 import ../core/model { Model }
 import ../core/plain { Cell, CellChange, Referee }
+import ../core/plain_pages { CellPage, changes_of, draw_page, rejection_of_page }
 
 const ids = 8
 
 locked port Screen = Mailbox<Int, Cell>
 
-type Call = post(List<CellChange>) | try_post(List<CellChange>) | collect(Size) | close
-type Outcome = posted | full | rejected(BadChange) | collected(List<Edit<Cell>>) | closed
+type Post = group(List<CellChange>) | page(CellPage)
+type Call = post(Post) | try_post(Post) | collect(Size) | close
+
+type Outcome =
+  | posted
+  | full
+  | rejected(BadChange)
+  | rejected_page(BadPage)
+  | collected(List<Edit<Cell>>)
+  | closed
 
 data Ending { second: Int, outcome: Outcome }
 
 // `refused_at` is how many rows were pending when it was last checked as the first in line.
-data Waiter { call: Int, group: List<CellChange>, refused_at: Int? }
+data Waiter { call: Int, post: Post, refused_at: Int? }
 
 // `endings` has one for each call so far, or none if that call is still in `line`.
 type PlainMailbox {
@@ -29,7 +38,12 @@ type PlainMailbox {
 }
 
 // The rules for waiting, as NOTES.md and README.md word them.
-fn PlainMailbox.must_wait(self, group: [CellChange], is_behind_others: Bool) -> Bool {
+fn PlainMailbox.must_wait(
+  self,
+  group: [CellChange],
+  frames: Frames,
+  is_behind_others: Bool,
+) -> Bool {
   (demand, pending) = (@model.demand_of(group), @model.pending())
   if demand.new_rows > 0 {
     if is_behind_others { return true }
@@ -37,29 +51,40 @@ fn PlainMailbox.must_wait(self, group: [CellChange], is_behind_others: Bool) -> 
   }
 
   tied = demand.new_rows + demand.joined_rows
-  tied > @limits.max_tied and tied > demand.rows and tied > demand.largest_bundle
+  frames is :together
+    and tied > @limits.max_tied
+    and tied > demand.rows
+    and tied > demand.largest_bundle
 }
 
-fn PlainMailbox.offer(edit self, group: [CellChange], is_behind_others: Bool) -> Outcome {
+fn PlainMailbox.offer(edit self, post: Post, is_behind_others: Bool) -> Outcome {
+  (group, frames) = match post {
+    :group(changes) => (copy changes, Frames.together)
+    :page(page) => {
+      if rejection_of_page(@referee.list, page) is some(bad) { return :rejected_page(bad) }
+      (changes_of(@referee.list, page), page.frames)
+    }
+  }
+
   if @referee.rejection_of(group) is some(bad) { return :rejected(bad) }
-  if @must_wait(group, is_behind_others) { return :full }
+  if @must_wait(group, frames, is_behind_others) { return :full }
 
   @referee.record_post(group)
-  @model.post(group)
+  @model.post_in(frames, group)
   :posted
 }
 
 fn PlainMailbox.start(edit self, call: Call) {
   (second, before) = (@endings.size, @model.pending())
   outcome: Outcome = match call {
-    :post(group) | :try_post(group) => @offer(group, is_behind_others: not @line.is_empty())
+    :post(post) | :try_post(post) => @offer(post, is_behind_others: not @line.is_empty())
     :collect(budget) => :collected(@model.collect(budget))
     :close => :closed
   }
 
-  if call is :post(group) and outcome is :full {
+  if call is :post(post) and outcome is :full {
     refused_at = if @line.is_empty() { some(before) } else { none }
-    @line.push(Waiter { call: second, group, refused_at })
+    @line.push(Waiter { call: second, post, refused_at })
     @endings.push(none)
   } else {
     @endings.push(Ending { second, outcome })
@@ -74,12 +99,14 @@ fn PlainMailbox.start(edit self, call: Call) {
 
 fn PlainMailbox.serve_line(edit self, second: Int) {
   while not @line.is_empty() {
-    (size, pending) = (@line[0].group.size, @model.pending())
+    // No page here is large.
+    size = if @line[0].post is :group(changes) { changes.size } else { 0 }
+    pending = @model.pending()
     if size > 256 and pending > 0 and @line[0].refused_at is some(then) and then - pending < size {
       return
     }
 
-    outcome = @offer(@line[0].group, is_behind_others: false)
+    outcome = @offer(@line[0].post, is_behind_others: false)
     if outcome is :full {
       @line[0].refused_at = pending
       return
@@ -92,9 +119,14 @@ fn PlainMailbox.serve_line(edit self, second: Int) {
 
 fn outcome_of(call: Call) -> Outcome {
   match call {
-    :post([change]) => calm.post(Screen, change)
-    :post(group) => calm.post_group(Screen, group)
-    :try_post(group) => if Screen.try_post(group) is :full(returned) {
+    :post(:group([change])) => calm.post(Screen, change)
+    :post(:group(group)) => calm.post_group(Screen, group)
+    :post(:page(page)) => calm.post_page(Screen, page)
+    :try_post(:page(page)) => if Screen.try_post_page(page) is :full(returned) {
+      expect returned == page
+      return :full
+    }
+    :try_post(:group(group)) => if Screen.try_post(group) is :full(returned) {
       expect returned == group
       return :full
     }
@@ -118,16 +150,18 @@ fn draw_waiting_group(edit referee: Referee, edit rng: random.Rng) -> List<CellC
   group
 }
 
-test "every call ends just when and how it would with a plain line" (seed: u64) {
+test "every call ends just when and how it would with a plain line" (seed: u64, has_pages: Bool) {
   var rng = random.new(seed)
   limits = Limits { max_pending: rng.below(ids), max_tied: rng.below(ids) }
   var plain = PlainMailbox { limits }, calls = List<Call>()
   for second in 0..=60 {
-    call: Call = match rng.below(10) {
+    call: Call = match rng.below(if has_pages { 14 } else { 10 }) {
       _ if second == 60 => :close
       0..=2 => :collect(rng.below(5))
-      3..=5 => :post(draw_waiting_group(edit plain.referee, edit rng))
-      else => :try_post(plain.referee.draw_group(edit rng, ids))
+      3..=5 => :post(:group(draw_waiting_group(edit plain.referee, edit rng)))
+      6..=9 => :try_post(:group(plain.referee.draw_group(edit rng, ids)))
+      10 | 11 => :post(:page(draw_page(edit rng, plain.referee.list, ids, version: -second)))
+      else => :try_post(:page(draw_page(edit rng, plain.referee.list, ids, version: -second)))
     }
 
     plain.start(call)
@@ -141,6 +175,7 @@ test "every call ends just when and how it would with a plain line" (seed: u64) 
       outcome = outcome_of(calls[index]) catch failure {
         match failure {
           BadChange(bad) => :rejected(bad)
+          BadPage(bad) => :rejected_page(bad)
           Closed(_) => :closed
           BadTop(_) | CancelReason(_) => panic("the top is 0, and nothing is canceled")
         }
