@@ -3,7 +3,7 @@
 
 part proofs/lists
 
-import ./changes { BadChange, BadPage, Change, Edit, Flaw, Page, Place }
+import ./changes { BadChange, BadPage, Change, Edit, Entry, Flaw, Page, Place }
 
 // A row has no value here if it still has the one that the screen started with.
 pub spec data Row<Id: Key + Copy + Owned, Value: Owned> { id: Id, value: Value? }
@@ -258,6 +258,56 @@ pub spec fn is_asked_for<Id: Key + Copy + Owned, Value: Owned>(
     :move(id, _) => entry_index(page, id) >= 0
     :remove(id) => rank_after_page(rows, page, id) < 0
   }
+}
+
+// Whether the rows of the `kept` entries could all be left unmoved. They have to be in the list,
+// and already in their new order, both among themselves and with each unnamed row that remains.
+pub spec fn could_stay<Id: Key + Copy + Owned, Value: Owned>(
+  rows: [Row<Id, Value>],
+  page: Page<Id, Value>,
+  kept: [Bool],
+) -> Bool {
+  kept.size == page.entries.size
+    and (every index, entry in page.entries { not kept[index] or index_of(rows, entry.id) >= 0 })
+    and every a: Id, b: Id {
+      if kept.get(entry_index(page, a)) != false
+          and kept.get(entry_index(page, b)) != false
+          and 0 <= rank_after_page(rows, page, a) < rank_after_page(rows, page, b) {
+        index_of(rows, a) < index_of(rows, b)
+      }
+    }
+}
+
+// Whether no choice of rows to leave unmoved would need fewer moves than this group has.
+pub spec fn has_fewest_moves<Id: Key + Copy + Owned, Value: Owned>(
+  rows: [Row<Id, Value>],
+  page: Page<Id, Value>,
+  group: [Change<Id, Value>],
+) -> Bool {
+  every kept: List<Bool> {
+    if could_stay(rows, page, kept) {
+      moves_in(group) <= listed_among(rows, page.entries) - kept.count(is_kept => is_kept)
+    }
+  }
+}
+
+pub spec fn moves_in<Id: Key + Copy + Owned, Value: Owned>(group: [Change<Id, Value>]) -> Int {
+  group.count(change => change is :move(_, _))
+}
+
+pub spec fn listed_among<Id: Key + Copy + Owned, Value: Owned>(
+  rows: [Row<Id, Value>],
+  entries: [Entry<Id, Value>],
+) -> Int {
+  entries.count(entry => index_of(rows, entry.id) >= 0)
+}
+
+// Whether a page has no values, and describes the list as it already is.
+pub spec fn only_repeats<Id: Key + Copy + Owned, Value: Owned>(
+  rows: [Row<Id, Value>],
+  page: Page<Id, Value>,
+) -> Bool {
+  (every entry in page.entries { entry.value is none }) and is_after_page(rows, rows, page)
 }
 
 // The list after an edit that fits it. `fresh` stands for the edit's value, if it has one.

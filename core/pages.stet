@@ -4,10 +4,11 @@ part proofs/pages
 
 import ./changes { Change, Page, Place }
 import ./lists {
-  Row, after_change, after_changes, entry_index, flaw_of, has_distinct_ids, has_no_flaws, index_for,
-  index_of, is_after_page, is_asked_for, is_sound_page, rank_after_page, row_after_page, row_with,
+  Row, after_change, after_changes, entry_index, flaw_of, has_distinct_ids, has_no_flaws,
+  has_fewest_moves, only_repeats, could_stay, moves_in, listed_among, index_for, index_of,
+  is_after_page, is_asked_for, is_sound_page, rank_after_page, row_after_page, row_with,
 }
-import ./rises { is_rise, longest_rise }
+import ./rises { is_rise, longest_rise, members }
 
 // A row that a page lies over is one of its entries, or else is going to be removed.
 pub type Found<Id: Owned> = named(Size) | unnamed(Id)
@@ -34,6 +35,8 @@ internal fn take_changes<Id: Key + Copy + Owned, Value: Owned>(
   claim has_no_flaws(rows, result, result.size)
   claim is_after_page(after_changes(rows, result, result.size), rows, old page)
   claim every change in result { is_asked_for(rows, old page, change) }
+  claim has_fewest_moves(rows, old page, result)
+  claim if only_repeats(rows, old page) { result.is_empty() }
   claim has_lent(page, old page, result, page.entries.size)
 
   positions = reading.positions(rows, proof_only(page))
@@ -53,6 +56,8 @@ internal fn take_changes<Id: Key + Copy + Owned, Value: Owned>(
 
   remove_due(reading.stretch, turns, page.entries.size, edit passed, edit changes, job)
   proof planning_ends(job, changes)
+  prove has_fewest_moves(rows, job.page, changes) by { moves_are_fewest(job, changes) }
+  proof if only_repeats(rows, job.page) { nothing_changes(rows, job.page, changes) }
   changes
 }
 

@@ -77,7 +77,8 @@ pub spec fn Reconciler.has_posted(
     }
 }
 
-// Rule 8. A page's changes make the list that it describes, and each is one that it asks for.
+// Rules 8 and 9. A page's changes make the list that it describes, each is one that it asks for,
+// and as few as possible are moves.
 pub spec fn Reconciler.are_changes_of(
   self,
   page: Page<Id, Value>,
@@ -86,7 +87,9 @@ pub spec fn Reconciler.are_changes_of(
   rows = @described()
   is_sound_page(rows, page)
     and is_after_page(after_changes(rows, group, group.size), rows, page)
-    and every change in group { is_asked_for(rows, page, change) }
+    and (every change in group { is_asked_for(rows, page, change) })
+    and lists.has_fewest_moves(rows, page, group)
+    and (group.is_empty() or not lists.only_repeats(rows, page))
 }
 
 // Rule 10. A spread page changes the described list as a group would, but ties no rows together.

@@ -163,6 +163,9 @@ spec fn Job.has_planned(
     and 0 <= passed <= @reading.stretch.size
     and has_no_flaws(@rows, changes, changes.size)
     and (every change in changes { is_asked_for(@rows, @page, change) })
+    and 0 <= placed <= @page.entries.size
+    and moves_in(changes)
+      == listed_among(@rows, @page.entries[..placed]) - members(@unmoved[..placed])
     and has_distinct_ids(now)
     and @has_rows(now, valued, passed)
     and @has_order(now, placed)
@@ -246,6 +249,7 @@ proof fn planning_ends<Id: Key + Copy + Owned, Value: Owned>(
   claim has_no_flaws(job.rows, changes, changes.size)
   claim is_after_page(after_changes(job.rows, changes, changes.size), job.rows, job.page)
   claim every change in changes { is_asked_for(job.rows, job.page, change) }
+  claim moves_in(changes) == listed_among(job.rows, job.page.entries) - members(job.unmoved)
 
   ranks_follow_reading(job)
 }
@@ -426,4 +430,58 @@ proof fn entry_was_updated<Id: Key + Copy + Owned, Value: Owned>(
   } else {
     prove job.has_rows(now, index + 1, passed)
   }
+}
+
+proof fn moves_are_fewest<Id: Key + Copy + Owned, Value: Owned>(
+  job: Job<Id, Value>,
+  changes: [Change<Id, Value>],
+) {
+  require job.is_sound(),
+    moves_in(changes) == listed_among(job.rows, job.page.entries) - members(job.unmoved)
+  require every other: List<Bool> {
+    if is_rise(job.positions, other) { members(other) <= members(job.unmoved) }
+  }
+
+  claim has_fewest_moves(job.rows, job.page, changes)
+
+  prove every kept: List<Bool> {
+    if could_stay(job.rows, job.page, kept) { is_rise(job.positions, kept) }
+  } by {
+    stayers_rise(job, kept)
+  }
+}
+
+// A row from outside the widened stretch has to move, to get past the unnamed row at its edge.
+proof fn stayers_rise<Id: Key + Copy + Owned, Value: Owned>(job: Job<Id, Value>, kept: [Bool]) {
+  require job.is_sound(), could_stay(job.rows, job.page, kept)
+  claim is_rise(job.positions, kept)
+
+  ranks_follow_reading(job)
+  first = job.reading.first(job.rows)
+  last = first + job.reading.stretch.size
+  prove if job.reading.above is some(id) { job.rank(id) == first - 1 }
+  prove if job.rows.get(last) is some(row) {
+    index_of(job.rows, row.id) == last and job.rank(row.id) == last + job.page.entries.size
+  }
+
+  prove every index, entry in job.page.entries {
+    entry_index(job.page, entry.id) == index
+      and (not kept[index] or first <= index_of(job.rows, entry.id) < last)
+  }
+}
+
+proof fn nothing_changes<Id: Key + Copy + Owned, Value: Owned>(
+  rows: [Row<Id, Value>],
+  page: Page<Id, Value>,
+  changes: [Change<Id, Value>],
+) {
+  require is_sound_page(rows, page), only_repeats(rows, page), has_fewest_moves(rows, page, changes)
+  require every change in changes { is_asked_for(rows, page, change) }
+  claim changes.is_empty()
+
+  all = page.entries.map(_ => true)
+  prove could_stay(rows, page, all)
+  prove all.count(is_kept => is_kept) == page.entries.size
+  prove moves_in(changes) == 0
+  prove every change in changes { change is :move(_, _) }
 }
