@@ -198,22 +198,31 @@ pub spec fn is_first_flaw_of_page<Id: Key + Copy + Owned, Value: Owned>(
     }
 }
 
-// Whether this is the list that a page leaves. It has just the rows that have a rank, in that
-// order.
-pub spec fn is_after_page<Id: Key + Copy + Owned, Value: Owned>(
-  after: [Row<Id, Value>],
+// The list that a page with no flaw leaves.
+pub spec fn after_page<Id: Key + Copy + Owned, Value: Owned>(
   rows: [Row<Id, Value>],
   page: Page<Id, Value>,
-) -> Bool {
-  has_distinct_ids(after)
-    and (every id: Id {
-      identical(row_with(after, id), row_after_page(rows, page, id))
+) -> [Row<Id, Value>] {
+  opaque
+
+  unnamed_among(rows, page, 0, index_for(rows, page.start))
+    + page.entries.map(entry => Row {
+      id: entry.id,
+      value: entry.value else row_with(rows, entry.id)?.value,
     })
-    and every a: Id, b: Id {
-      if 0 <= rank_after_page(rows, page, a) < rank_after_page(rows, page, b) {
-        index_of(after, a) < index_of(after, b)
-      }
-    }
+    + unnamed_among(rows, page, index_for(rows, page.end), rows.size)
+}
+
+spec fn unnamed_among<Id: Key + Copy + Owned, Value: Owned>(
+  rows: [Row<Id, Value>],
+  page: Page<Id, Value>,
+  from: Int,
+  to: Int,
+) -> [Row<Id, Value>] {
+  if not 0 <= from < to <= rows.size { return [] }
+
+  earlier = unnamed_among(rows, page, from, to - 1)
+  if entry_index(page, rows[to - 1].id) < 0 { earlier + [rows[to - 1]] } else { earlier }
 }
 
 // The unnamed rows above the stretch rank first, then the page's rows, and then the unnamed rows
@@ -226,16 +235,6 @@ pub spec fn rank_after_page<Id: Key + Copy + Owned, Value: Owned>(
   (start, end, at) = (index_for(rows, page.start), index_for(rows, page.end), index_of(rows, id))
   if entry_index(page, id) >= 0 { return start + entry_index(page, id) }
   if at < start { at } else if at >= end { at + page.entries.size } else { -1 }
-}
-
-// A row has the value that the page gives it, or else keeps its own.
-pub spec fn row_after_page<Id: Key + Copy + Owned, Value: Owned>(
-  rows: [Row<Id, Value>],
-  page: Page<Id, Value>,
-  id: Id,
-) -> Row<Id, Value>? {
-  if rank_after_page(rows, page, id) < 0 { return none }
-  if value_in(page, id) is some(value) { Row { id, value } } else { row_with(rows, id) }
 }
 
 pub spec fn value_in<Id: Key + Copy + Owned, Value: Owned>(
@@ -307,7 +306,7 @@ pub spec fn only_repeats<Id: Key + Copy + Owned, Value: Owned>(
   rows: [Row<Id, Value>],
   page: Page<Id, Value>,
 ) -> Bool {
-  (every entry in page.entries { entry.value is none }) and is_after_page(rows, rows, page)
+  (every entry in page.entries { entry.value is none }) and identical(after_page(rows, page), rows)
 }
 
 // The list after an edit that fits it. `fresh` stands for the edit's value, if it has one.

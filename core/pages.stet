@@ -6,7 +6,7 @@ import ./changes { Change, Page, Place }
 import ./lists {
   Row, after_change, after_changes, entry_index, flaw_of, has_distinct_ids, has_no_flaws,
   has_fewest_moves, only_repeats, could_stay, moves_in, listed_among, index_for, index_of,
-  is_after_page, is_asked_for, is_sound_page, rank_after_page, row_after_page, row_with,
+  after_page, is_asked_for, is_sound_page, rank_after_page, row_after_page, row_with,
 }
 import ./rises { is_rise, longest_rise, members }
 
@@ -33,7 +33,7 @@ internal fn take_changes<Id: Key + Copy + Owned, Value: Owned>(
 ) -> List<Change<Id, Value>> {
   proved require has_distinct_ids(rows) and reading.is_of(rows, page)
   claim has_no_flaws(rows, result, result.size)
-  claim is_after_page(after_changes(rows, result, result.size), rows, old page)
+  claim identical(after_changes(rows, result, result.size), after_page(rows, old page))
   claim every change in result { is_asked_for(rows, old page, change) }
   claim has_fewest_moves(rows, old page, result)
   claim if only_repeats(rows, old page) { result.is_empty() }

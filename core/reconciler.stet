@@ -14,7 +14,7 @@ import ./limits { Demand, too_many_rows }
 import ./lists {
   Row, Subject, after_change, after_changes, after_edit, after_edits, displaced, fits, flaw_of,
   has_distinct_ids, has_no_flaws, index_for, index_of, is_first_flaw, is_first_flaw_of_page,
-  is_after_page, is_asked_for, is_sound_page, entry_index, has_place, has_sound_entries,
+  after_page, is_asked_for, is_sound_page, entry_index, has_place, has_sound_entries,
   is_up_to_date_for, row_from, row_with, with_row, without_row,
 }
 import ./marks { Marks }

@@ -86,7 +86,7 @@ pub spec fn Reconciler.are_changes_of(
 ) -> Bool {
   rows = @described()
   is_sound_page(rows, page)
-    and is_after_page(after_changes(rows, group, group.size), rows, page)
+    and identical(after_changes(rows, group, group.size), after_page(rows, page))
     and (every change in group { is_asked_for(rows, page, change) })
     and lists.has_fewest_moves(rows, page, group)
     and (group.is_empty() or not lists.only_repeats(rows, page))

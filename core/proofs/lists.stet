@@ -201,3 +201,139 @@ proof fn later_changes_wait<Id: Key + Copy + Owned, Value: Owned>(
 
   if count > 0 { later_changes_wait(rows, group, change, count - 1) }
 }
+
+// Whether this is the list that a page leaves. It has just the rows that have a rank, in that
+// order.
+pub spec fn is_after_page<Id: Key + Copy + Owned, Value: Owned>(
+  after: [Row<Id, Value>],
+  rows: [Row<Id, Value>],
+  page: Page<Id, Value>,
+) -> Bool {
+  has_distinct_ids(after)
+    and (every id: Id {
+      identical(row_with(after, id), row_after_page(rows, page, id))
+    })
+    and every a: Id, b: Id {
+      if 0 <= rank_after_page(rows, page, a) < rank_after_page(rows, page, b) {
+        index_of(after, a) < index_of(after, b)
+      }
+    }
+}
+
+// A row has the value that the page gives it, or else keeps its own.
+pub spec fn row_after_page<Id: Key + Copy + Owned, Value: Owned>(
+  rows: [Row<Id, Value>],
+  page: Page<Id, Value>,
+  id: Id,
+) -> Row<Id, Value>? {
+  if rank_after_page(rows, page, id) < 0 { return none }
+  if value_in(page, id) is some(value) { Row { id, value } } else { row_with(rows, id) }
+}
+
+pub proof fn page_leaves_ranked_rows<Id: Key + Copy + Owned, Value: Owned>(
+  rows: [Row<Id, Value>],
+  page: Page<Id, Value>,
+) {
+  require has_distinct_ids(rows), is_sound_page(rows, page)
+  claim is_after_page(after_page(rows, page), rows, page)
+
+  (start, end) = (index_for(rows, page.start), index_for(rows, page.end))
+  prove 0 <= start <= end <= rows.size
+  above = unnamed_among(rows, page, 0, start)
+  below = unnamed_among(rows, page, end, rows.size)
+  unnamed_are_in_order(rows, page, 0, start)
+  unnamed_are_in_order(rows, page, end, rows.size)
+
+  after = after_page(rows, page)
+  past = above.size + page.entries.size
+  prove after.size == past + below.size
+  prove every at, row in after {
+    if at < above.size {
+      identical(row, above[at])
+    } else if at < past {
+      entry_index(page, row.id) == at - above.size
+        and identical(some(row), row_after_page(rows, page, row.id))
+    } else {
+      identical(row, below[at - past])
+    }
+  }
+
+  prove every row in after { identical(some(row), row_after_page(rows, page, row.id)) }
+  prove every j in 0..after.size {
+    every i in 0..j {
+      rank_after_page(rows, page, after[i].id) < rank_after_page(rows, page, after[j].id)
+    }
+  }
+
+  prove every id: Id {
+    if rank_after_page(rows, page, id) >= 0 { index_of(after, id) >= 0 }
+  } by {
+    is_found(after, id, above.size + entry_index(page, id))
+    is_found(after, id, index_of(above, id))
+    is_found(after, id, past + index_of(below, id))
+  }
+
+  prove has_distinct_ids(after)
+}
+
+proof fn unnamed_are_in_order<Id: Key + Copy + Owned, Value: Owned>(
+  rows: [Row<Id, Value>],
+  page: Page<Id, Value>,
+  from: Int,
+  to: Int,
+) {
+  spec kept = unnamed_among(rows, page, from, to)
+
+  require has_distinct_ids(rows), 0 <= from <= to <= rows.size
+
+  claim every row in kept {
+    entry_index(page, row.id) < 0
+      and from <= index_of(rows, row.id) < to
+      and identical(row_with(rows, row.id), some(row))
+  }
+
+  claim every j in 0..kept.size {
+    every i in 0..j { index_of(rows, kept[i].id) < index_of(rows, kept[j].id) }
+  }
+
+  claim every id: Id {
+    if entry_index(page, id) < 0 and from <= index_of(rows, id) < to { index_of(kept, id) >= 0 }
+  }
+
+  if from == to { return }
+
+  unnamed_are_in_order(rows, page, from, to - 1)
+  prove index_of(rows, rows[to - 1].id) == to - 1
+  prove every id: Id {
+    if entry_index(page, id) < 0 and from <= index_of(rows, id) < to { index_of(kept, id) >= 0 }
+  } by {
+    is_found(kept, id, kept.size - 1)
+    is_found(kept, id, index_of(unnamed_among(rows, page, from, to - 1), id))
+  }
+}
+
+pub proof fn page_leaves_one_list<Id: Key + Copy + Owned, Value: Owned>(
+  after: [Row<Id, Value>],
+  rows: [Row<Id, Value>],
+  page: Page<Id, Value>,
+) {
+  require has_distinct_ids(rows), is_sound_page(rows, page), is_after_page(after, rows, page)
+  claim identical(after, after_page(rows, page))
+
+  page_leaves_ranked_rows(rows, page)
+  ranks_differ(rows, page)
+  are_the_same(after, after_page(rows, page))
+}
+
+pub proof fn ranks_differ<Id: Key + Copy + Owned, Value: Owned>(
+  rows: [Row<Id, Value>],
+  page: Page<Id, Value>,
+) {
+  require is_sound_page(rows, page)
+  claim every a: Id, b: Id {
+    if 0 <= rank_after_page(rows, page, a)
+        and rank_after_page(rows, page, a) == rank_after_page(rows, page, b) {
+      a == b
+    }
+  }
+}

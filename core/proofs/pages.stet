@@ -247,11 +247,12 @@ proof fn planning_ends<Id: Key + Copy + Owned, Value: Owned>(
   require job.has_planned(changes, size, size, job.reading.stretch.size)
 
   claim has_no_flaws(job.rows, changes, changes.size)
-  claim is_after_page(after_changes(job.rows, changes, changes.size), job.rows, job.page)
+  claim identical(after_changes(job.rows, changes, changes.size), after_page(job.rows, job.page))
   claim every change in changes { is_asked_for(job.rows, job.page, change) }
   claim moves_in(changes) == listed_among(job.rows, job.page.entries) - members(job.unmoved)
 
   ranks_follow_reading(job)
+  lists.page_leaves_one_list(after_changes(job.rows, changes, changes.size), job.rows, job.page)
 }
 
 proof fn row_was_passed<Id: Key + Copy + Owned, Value: Owned>(
@@ -355,7 +356,7 @@ proof fn row_arrives<Id: Key + Copy + Owned, Value: Owned>(
   }
 
   ranks_follow_reading(job)
-  ranks_differ(job.rows, job.page)
+  lists.ranks_differ(job.rows, job.page)
   prove every id: Id {
     if job.is_placed(id, index) { index_of(now, id) >= 0 }
   }
@@ -379,19 +380,6 @@ proof fn row_arrives<Id: Key + Copy + Owned, Value: Owned>(
   }
 
   lists.row_was_added(others, index_for(others, place), row)
-}
-
-proof fn ranks_differ<Id: Key + Copy + Owned, Value: Owned>(
-  rows: [Row<Id, Value>],
-  page: Page<Id, Value>,
-) {
-  require is_sound_page(rows, page)
-  claim every a: Id, b: Id {
-    if 0 <= rank_after_page(rows, page, a)
-        and rank_after_page(rows, page, a) == rank_after_page(rows, page, b) {
-      a == b
-    }
-  }
 }
 
 proof fn entry_was_updated<Id: Key + Copy + Owned, Value: Owned>(
@@ -475,10 +463,14 @@ proof fn nothing_changes<Id: Key + Copy + Owned, Value: Owned>(
   page: Page<Id, Value>,
   changes: [Change<Id, Value>],
 ) {
-  require is_sound_page(rows, page), only_repeats(rows, page), has_fewest_moves(rows, page, changes)
+  require has_distinct_ids(rows),
+    is_sound_page(rows, page),
+    only_repeats(rows, page),
+    has_fewest_moves(rows, page, changes)
   require every change in changes { is_asked_for(rows, page, change) }
   claim changes.is_empty()
 
+  lists.page_leaves_ranked_rows(rows, page)
   all = page.entries.map(_ => true)
   prove could_stay(rows, page, all)
   prove all.count(is_kept => is_kept) == page.entries.size
