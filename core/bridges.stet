@@ -81,7 +81,7 @@ internal inline fn Bridges.drop_if_stale(edit self, pending: Size) {
   proved require @is_valid()
   claim @is_valid() and @has_places_of(old self)
 
-  if @far_ends.size > 4 * pending / least_span { @far_ends = Map() }
+  if not @far_ends.is_empty() and @far_ends.size > 4 * pending / least_span { @far_ends = Map() }
 }
 
 fn Bridges.hand_over(edit self, spot: Spot, slot: Slot) {

@@ -33,8 +33,8 @@ const one_new_row = Demand { rows: 1, new_rows: 1 }
 type Ledger<Id: Key + Copy + Owned, Value: Owned> {
   slots: Directory<Id>,
   layout: Layout,
-  bridges: Bridges,
   backlog: Backlog<Pending<Id, Value>>,
+  bridges: Bridges,
   wanted: ProofOnly<List<Row<Id, Value>>>,
   screen: ProofOnly<List<Row<Id, Value>>>,
   asked: ProofOnly<Demand> = proof_only(Demand {}),
