@@ -1,5 +1,5 @@
 # calm
-A mailbox between background threads and an interface thread. Producers post inserts, updates, moves and removals by row identity, and the mailbox folds them together while they wait. Once per frame, the interface thread collects a short batch of edits by position, with an adjustment that keeps the scroll position steady.
+A mailbox between background threads and an interface thread. Producers post inserts, updates, moves and removals by row identity, or whole pages of rows, and the mailbox folds them together while they wait. Once per frame, the interface thread collects a short batch of edits by position, with an adjustment that keeps the scroll position steady.
 
 ## Using it
 Run `stet add DIR ui/calm`, where DIR is this folder, and write `may use tasks`, indented, below the new entry in your package.stet.
@@ -50,6 +50,8 @@ demo/main.stet is a payment history that three threads flood with 18,000 changes
 | `calm.post(History, change)` | Posts a change, and waits its turn if there's no room. A cancel or a deadline ends the wait. |
 | `calm.post_group(History, changes)` | The same, for changes that must appear in one frame. |
 | `History.try_post(changes)` | Posts a group, or hands it back as `:full(changes)`. Use this on the interface thread, which would otherwise wait for itself. |
+| `calm.post_page(History, page)` | Makes a stretch of the list exactly a page's rows, and waits as `post` does. |
+| `History.try_post_page(page)` | Posts a page, or hands it back as `:full(page)`. |
 | `History.collect(budget, top)` | Returns the `edits` for up to `budget` rows, oldest first, with `scroll_by` and the number still `pending`. |
 | `History.close()` | Makes every post fail with `Closed`, even one that's waiting. What's pending can still be collected. |
 | `History.pending()`, `History.is_closed()` | Report on the mailbox. |
@@ -60,10 +62,70 @@ demo/main.stet is a payment history that three threads flood with 18,000 changes
 - **Where the screen starts.** A row *stays* if it was on the list before the batch, and no edit in the batch moves or removes it.
   - The first row that stays, at or below the old top, keeps its distance from the top of the screen. If that would bring into view a row that stays and was above the old top, the screen starts just after the last such row instead. It never starts before the first row.
   - If no row stays at or below the old top, the top keeps its distance from the nearest row above it that stays, or else from the start of the list. It goes no further than the last row, and is 0 in an empty list.
-- **Move only the rows whose place has changed.** A re-sort that moves every row leaves none that stays, and can lose the reader's place even if the order is the same.
+- **To re-sort, post a page.** Moving every row yourself leaves none that stays, and can lose the reader's place even if the order is the same.
 - **A change from the interface thread** can find `try_post` full on every frame, for as long as producers are waiting. So if it's handed back, pass it to another task, which can wait its turn in `post_group`.
 - **`max_pending`** is how many distinct rows may wait. A single change to a row that's already pending never waits.
 - **`max_tied`** is how many rows may be tied to one frame by groups that share a row, such as a balance. Set it to your budget. Then only a group that's itself larger than the budget can exceed it, and it gets a frame of its own.
+
+## Pages
+A page says "this stretch of the list is now exactly these rows", and the mailbox works out the changes. You don't need a copy of the list.
+
+```stet
+import ui/calm { BadPage, Entry, Limits, Mailbox, Page, Place }
+
+locked port History = Mailbox<Int, Text>
+
+data Payment { id: Int, label: Text }
+
+// A paged sync. Each page runs from the end of the one before to its own last row, and the final
+// one to the end of the list.
+fn sync(pages: [List<Payment>]) {
+  var start: Place<Int> = :first
+  for index, payments in pages {
+    entries = payments.map(payment => Entry { id: payment.id, value: some(payment.label) })
+    next: Place<Int> = if payments.last() is some(last) { :after(last.id) } else { start }
+    page = Page {
+      start,
+      end: if index == pages.size - 1 { :last } else { next },
+      entries,
+      frames: :spread,
+    }
+
+    // If its last row is new, there's nothing to end beside, so it takes an empty stretch.
+    calm.post_page(History, page) catch BadPage.missing_end {
+      calm.post_page(History, Page { ..page, end: start })
+    }
+
+    start = next
+  }
+}
+
+// A re-sort. An id alone keeps its row's value, and only rows that are out of order are moved.
+fn sort_as(ids: [Int]) {
+  entries = ids.map(id => Entry<Int, Text> { id })
+  calm.post_page(History, Page { start: :first, end: :last, entries, frames: :together })
+}
+
+fn main() {
+  with History = Mailbox<Int, Text>.new(Limits { max_pending: 1024, max_tied: 16 }) {
+    sync([
+      [Payment { id: 1, label: "Coffee" }, Payment { id: 2, label: "Rent" }],
+      [Payment { id: 3, label: "Bus" }],
+    ])
+    Console.print("{History.collect(16, 0).edits.size}")  // 3
+
+    sort_as([3, 1, 2])
+    Console.print("{History.collect(16, 0).edits == [:move(2, 0, none)]}")  // true
+  }
+}
+```
+
+- **The stretch** lies between `start` and `end`, which are places in the list as posted so far. It may be empty. Its rows that the page doesn't name are removed, even one that another producer has just added. Named rows from outside it are brought in.
+- **An entry** with a value inserts its row, or updates it if it's in the list. Values aren't compared, so leave out one that you know is the same, and its row won't become pending unless it has to move.
+- **Moves.** Only named rows are moved, and as few as possible. Where there's a choice, those earliest in the page stay.
+- **`:together`** posts the changes as one group. **`:spread`** shows them over as many frames as the budget needs, and ties no rows. Either way they go from the top of the stretch down, with arrivals and removals in turn, so a payment replaces its hold promptly.
+- **Room.** A page needs it only for the rows that it changes, so one that changes nothing never waits. `max_tied` never holds up a spread page. One that waited is worked out against the list as it is when its turn comes.
+- **A page that fails** posts nothing. After `Closed`, the first `BadPage` that applies is reported: `:missing_start`, `:missing_end`, `:end_before_start`, and then `:duplicate_row(index)` or `:missing_row(index)` for the earliest bad entry.
 
 ## Speed
 A post and a collection take logarithmic time for each of their rows, on average. These times are from a four-core x86-64 server, with a budget of 32. A phone will be slower.
@@ -89,34 +151,50 @@ These are medians from bench/main.stet, which has Int ids and tries each kind of
 
 Posts and collections share one lock, so a frame can be held up by a very large group, or by a post that enlarges the mailbox's tables. A group is checked once if it finds room, and usually three times if it has to wait, so give a very large one to `post_group`, and don't retry it with `try_post` on every frame. On the way to a million rows, a post that enlarged the tables usually took up to 2 ms, and once 7 ms. With `max_pending` so high that all of them were pending, it took 17 ms or more. The benchmark used 240 MB with its largest group. The mailbox keeps every row's id, but holds a value only while it's pending. Most of its tables don't shrink until it's dropped.
 
+A page takes time in proportion to its entries and its stretch, apart from a logarithmic factor, however long the list is. It holds the lock throughout, so these medians from bench/pages.stet are how long one can hold up a frame. They're for a spread page in a list of a million rows, and one that's posted together is as quick or quicker.
+
+| The page | 100 rows, Int ids | 100 rows, Text ids | 100,000 rows, Int ids | 100,000 rows, Text ids |
+|-|-|-|-|-|
+| Changes nothing | 4 µs | 7 µs | 5 ms | 17 ms |
+| Updates every row | 8 µs | 13 µs | 14 ms | 55 ms |
+| Shuffles the rows | 10 µs | 16 µs | 32 ms | 125 ms |
+| Replaces every row | 19 µs | 35 µs | 43 ms | 105 ms |
+
+So a page of 100 rows won't be noticed, and one of 100,000 can cost several frames. Posted together, it then takes up to 22 ms more to collect. A large page that has to wait is usually worked out three times, so give it to `post_page`, and don't retry it with `try_post_page` on every frame. After a large post, the first page to cross the places that its rows are leaving takes a step for each, and later pages skip them.
+
 ## What's proved, and what's tested
-**Proved,** for each of the mailbox's methods, and so for any order of calls. The proofs are of the tuned code itself: its ring, its log of steps, its counted tree and its directory. The claims are in calm.stet, core/rules.stet spells them out, and core/lists.stet says what changes and edits mean for a plain list.
+**Proved,** for each of the mailbox's methods, and so for any order of calls. The proofs are of the tuned code itself: its ring, its log of steps, its counted tree, its directory and its reading of pages. The claims are in calm.stet, core/rules.stet spells them out, and core/lists.stet says what changes, pages and edits mean for a plain list.
 - **Posts.** A post that's taken changes the described list just as it would a plain one. `BadChange` names a group's first flaw, and a post that fails or is handed back changes neither list.
+- **Pages.** A page that's taken leaves the unnamed rows above its stretch, its own rows, and the unnamed rows below. `BadPage` names its first flaw. One that fails or is handed back changes neither list, and is handed back as it came. Its changes only give a row the page's value, move a named row, or remove a row that it leaves out of its stretch.
+- **Fewest moves.** No other choice of named rows to leave unmoved needs fewer moves. A page that matches the list and has no values has no changes, and never waits.
+- **Together and spread.** A page that's posted together is a group of its changes. A spread one ties no rows together, and makes no row pending but those that it changes. Rows that were pending keep their order and their ties.
 - **The final list.** After a batch, each row that isn't pending is shown as it was described, and in that order. When nothing is pending, the screen is exactly the described list.
 - **Positions.** Each is valid when its edit is applied, and `apply_to` makes the edit that the proofs mean.
 - **Canceled rows.** An edit only inserts a row that's in the described list at that time, with its latest value. So a row that's inserted and removed before it's collected never appears. No row gets two edits in a batch.
 - **Groups.** A group's rows are tied together, no later post unties them, and a batch takes all of them or none.
 - **The budget.** A batch has no more edits than its budget, unless all of its rows are tied together. With a budget of 1 or more, it takes at least one row if any is pending.
-- **The limits.** No more than `max_pending` rows are pending, and no more than `max_tied` are tied together. Where the largest group so far has more changes than a limit, the proof only gives that number in the limit's place, even after the group has gone. A limit of 0 counts as 1.
+- **The limits.** No more than `max_pending` rows are pending, and no more than `max_tied` are tied together. Where the largest group so far has more changes than a limit, the proof only gives that number in the limit's place, even after the group has gone. The same goes for the largest spread page, but only for `max_pending`. A limit of 0 counts as 1.
 - **Scrolling.** `collect` puts the top where the rule above says, on a row of the list (or at 0), and a top row that stays is still on top.
-- **Who has to wait.** No post adds to the pending rows past a producer that's waiting. A single change finds no room just if it adds a row, and there's a line or the mailbox is full. A group that only changes pending rows is never refused just because there's a line. The first in line always finds room in an empty mailbox. `close` asks for the line to be woken, and so does each call that lowers the number of pending rows.
-- **No crash or freeze in the folding.** The work of making a mailbox, folding in a post and collecting a batch always ends, and no index, sum or `panic` in it can fail, with two exceptions. It ends the process on purpose if it runs out of 32-bit numbers. That should take over a billion rows, but the figure isn't proved. And the tree's one recursion, which goes a call deeper for each level, isn't proved to fit the stack.
+- **Who has to wait.** No post adds to the pending rows past a producer that's waiting. A single change finds no room just if it adds a row, and there's a line or the mailbox is full. A group that only changes pending rows is never refused just because there's a line. A spread page that only changes pending rows is never refused, and one that's first in line is refused only if its new rows would pass `max_pending`. The first in line always finds room in an empty mailbox. `close` asks for the line to be woken, and so does each call that lowers the number of pending rows.
+- **No crash or freeze in the folding.** The work of making a mailbox, working out a page, folding in a post and collecting a batch always ends, and no index, sum or `panic` in it can fail, with two exceptions. It ends the process on purpose if it runs out of 32-bit numbers. That should take over a billion rows, but the figure isn't proved. And the tree's one recursion, which goes a call deeper for each level, isn't proved to fit the stack.
 
 **Where the proofs stop.**
-- `calm.post` and `calm.post_group` are only tested. They hand your changes to the proved methods, and wait and try again if there's no room.
+- `calm.post`, `calm.post_group` and `calm.post_page` are only tested. They hand your changes to the proved methods, and wait and try again if there's no room.
 - The proofs take the lock and the semaphore to work as std says. The wake-up itself is only tested, and so is the rule that every waiting producer gets its turn in the end.
 - They suppose that you apply every edit, in order, to the list that the mailbox started with. `apply_to` checks its positions at run time, and panics if your list is too short.
 - They're checked for the types that this package's own programs use, whose ids are Ints and Texts.
 - They say nothing of time or memory.
-- `stet add` still reports 8 calls of `panic`, 78 guards and 10 loops, since it doesn't run the proofs. All are ruled out by those above, apart from the guards in `apply_to`, the panic for too many rows and one in the waiting loop. `stet prove deps` runs the proofs in your project, which takes some minutes.
+- `stet add` still reports 12 calls of `panic`, 99 guards and 16 loops, since it doesn't run the proofs. All are ruled out by those above, apart from the guards in `apply_to`, the panic for too many rows and two in the calls that wait. `stet prove deps` runs the proofs in your project, which takes some minutes.
 
 **Tested,** and not proved:
-- Against a plain line of producers (tests/waiting.tests), on random posts and frames: each call waits just as long as it should, and ends the same way.
+- Against a plain line of producers (tests/waiting.tests), on random posts, small pages and frames: each call waits just as long as it should, and ends the same way.
 - Against a plain version of the folding (core/model.tests), on random posts and a payment history: the same groups find room, rows leave oldest first, and every batch is as full and has the same edits in the same order.
+- Against a plain version of pages that tries every choice (core/plain_pages.tests): the rows that are left unmoved are the earliest, and the changes come in the order given above, each arrival after the row that precedes it.
 - By simulated races and examples: producers wait, take turns, time out without posting, and are freed by `close`.
 - By examples: slots, nodes and the ring's room are used again.
 - On real threads, with 120,000 rows (test/real_threads.stet).
 - With one group of a million changes, whose collection has to be brief (test/large_group.stet).
-- By CPU time (test/costs.stet): waiting adds little to a group's cost, and nor does the order in which groups tie rows together.
+- With two pages of 100,000 rows (test/large_pages.stet), and by examples of when a large waiting page is worked out again.
+- By CPU time (test/costs.stet): waiting adds little to a group's or a page's cost, and nor does the order in which groups tie rows together. A small page costs about the same in a long list, or beside 100,000 pending rows.
 
 The rules for lists, limits and scrolling are also tested against plain lists (core/plain.tests), which share nothing with the claims.

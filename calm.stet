@@ -6,6 +6,7 @@
 //
 //     with History = calm.Mailbox<Int, Payment>.new(limits) { … }  // around all of the threads
 //     calm.post(History, :insert(id, payment, :first))             // on any producer
+//     calm.post_page(History, page)                                // or a stretch's new rows
 //     batch = History.collect(budget, top)                         // on the interface thread
 
 pub module
