@@ -95,6 +95,7 @@ fn Ledger.post_singly(
 
   proof singles_start(old self, self, group)
   for index, change in take group {
+    // The changes so far are made, and each row that they made pending has a turn of its own.
     invariant @is_valid() and @asked == demand and @has_posted_singly(old self, old group, index)
 
     spec before = self

@@ -148,10 +148,8 @@ inline fn Ledger.post_one(
     @make_room(1)
   }
 
-  spec (roomy, posted) = (self, change)
   prove @keeps_turns(old self)
   @fold_alone(change, target, found)
-  proof was_posted(old self, roomy, self, posted)
   none
 }
 

@@ -74,7 +74,6 @@ internal fn give_back<Id: Key + Copy + Owned, Value: Owned>(
   claim identical(page, whole)
 
   for done, change in take changes {
-    invariant has_ids_of(page, whole)
     invariant every index, entry in page.entries {
       identical(entry.value, whole.entries[index].value)
         or (entry.value is none
@@ -125,10 +124,7 @@ fn Reading.turns(self, unmoved: [Bool]) -> List<Size> {
 
   var turns = List<Size>(), turn = 0
   turns.reserve(@stretch.size)
-  for position, found in @stretch {
-    invariant turns.size == position and 0 <= turn <= unmoved.size
-    invariant every earlier in turns { earlier <= unmoved.size }
-
+  for found in @stretch {
     match found {
       :named(index) => if unmoved.get(index) == true { turn = index + 1 }
       :unnamed(_) => if unmoved.get(turn) == false { turn += 1 }
@@ -156,7 +152,6 @@ inline fn remove_due<Id: Key + Copy + Owned, Value: Owned>(
   claim passed == stretch.size or turns[passed] > done
 
   while passed < stretch.size and turns[passed] <= done {
-    invariant job.has_planned(changes, done, done, passed) and extends(changes, old changes)
     decreases stretch.size - passed
 
     proof row_was_passed(job, changes, done, passed)
@@ -190,16 +185,12 @@ inline fn place_entry<Id: Key + Copy + Owned, Value: Owned>(
     changes.push(
       :insert(id, value else panic("a new row has a value"), place_of(page, index, reading))
     )
-    prove carries(changes[changes.size - 1], id)
     return
   }
 
   if not is_unmoved { changes.push(:move(id, place_of(page, index, reading))) }
   proof entry_was_updated(job, changes, index, passed)
-  if take value is some(fresh) {
-    changes.push(:update(id, fresh))
-    prove carries(changes[changes.size - 1], id)
-  }
+  if take value is some(fresh) { changes.push(:update(id, fresh)) }
 }
 
 // An arrival goes after the row that precedes it in the new list, or first.

@@ -23,8 +23,9 @@ internal fn longest_rise(positions: [Size?]) -> List<Bool> {
   var chosen = List<Bool>(), needed = longest
   chosen.reserve(lengths.size)
   for index, length in lengths {
-    invariant chosen.size == index and 0 <= needed and members(chosen) == longest - needed
+    // The entries that are chosen so far rise, and a later one can finish a longest rise.
     invariant is_rise(positions[..index], chosen)
+    invariant chosen.size == index and 0 <= needed and members(chosen) == longest - needed
     invariant needed == 0 or any next in index..lengths.size {
       lengths[next] == needed and every i in 0..index {
         if chosen[i] { rises(positions, i, next) }
@@ -55,7 +56,6 @@ fn rise_lengths(positions: [Size?]) -> (List<Size>, Size) {
   for index, entry in reverse positions {
     invariant are_lengths(positions, lengths, from: index, longest: starts.size)
     invariant are_starts(positions, lengths, starts, from: index)
-    invariant every i in 0..index { lengths[i] == 0 }
 
     position = entry else continue
     followers = starts.partition_point(start => start > position)

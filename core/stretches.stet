@@ -36,7 +36,6 @@ fn Ledger.spot_for(self, place: Place<Id>) -> Spot? {
       and @bridges.place(spot.neighbor()) - Int(spot is :before(_)) == index_for(@wanted, place)
   }
 
-  prove @has_sound_bridges()
   match place {
     :first => :after(head)
     :last => :before(tail)
@@ -68,7 +67,6 @@ fn Ledger.precedes(edit self, a: Slot, b: Slot) -> Bool {
     and result == (@bridges.place(a) < @bridges.place(b))
 
   @layout.take_all_steps()
-  proof reading_is_harmless(old self, self, head)
   proof places_follow_ranks(self, head)
   @layout.precedes(a, b)
 }
@@ -120,14 +118,12 @@ fn Ledger.widen(
 
   var slot = outward.neighbor()
   while slot > tail and indexes.has(@id_in(slot)) {
-    invariant @is_sound() and @has_only_read(old self) and @bridges.has(slot)
     invariant has_passed(@wanted, page, edge, @bridges.place(slot) - offset, step)
     decreases if step < 0 { @bridges.place(slot) } else { @wanted.size + 1 - @bridges.place(slot) }
 
     slot = @across(outward.at(slot), proof_only(head))
   }
 
-  proof is_at_its_place(self, slot, head)
   slot
 }
 
@@ -171,11 +167,8 @@ fn Ledger.across(edit self, spot: Spot, but: ProofOnly<Slot>) -> Slot {
   if @bridges.across(spot) is some(slot) { return slot }
 
   @layout.take_all_steps()
-  proof reading_is_harmless(old self, self, but)
-  spec caught_up = self
   (slot, passed) = @walk(spot, but)
   if passed >= least_span { @bridges.build(spot, slot) }
-  proof reading_is_harmless(caught_up, self, but)
   slot
 }
 
@@ -192,7 +185,6 @@ inline fn Ledger.walk(self, spot: Spot, but: ProofOnly<Slot>) -> (Slot, Int) {
   prove @bridges.is_across(spot, goal)
   var slot = @layout.across(spot), passed = 0
   while not @is_in_list(slot, but) {
-    invariant passed >= 0 and @layout.has(slot)
     invariant if spot is :after(_) {
       @layout.rank(slot) == @layout.rank(spot.neighbor()) + passed + 1
         and @layout.rank(slot) <= @layout.rank(goal)
@@ -232,8 +224,6 @@ fn Ledger.bridge_both_sides(edit self, slot: Slot) {
 
   above = @across(:before(slot), proof_only(slot))
   below = @across(:after(slot), proof_only(slot))
-  spec before = self
   @bridges.build(:before(slot), above)
   @bridges.build(:after(slot), below)
-  proof reading_is_harmless(before, self, slot)
 }

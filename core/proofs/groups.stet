@@ -420,9 +420,6 @@ proof fn next_was_folded<Id: Key + Copy + Owned, Value: Owned>(
 
   joins_next(start, group, index)
   prove not start.joins(group, index, 0)
-  prove if index == 0 {
-    every other: Int { not start.joins(group, index, other) }
-  }
 
   prove before.has_folded_rows(start, group, index, bundle else 0, gone)
     and before.has_folded_bundles(start, group, index, bundle, gone.size())
@@ -553,10 +550,7 @@ proof fn single_was_posted<Id: Key + Copy + Owned, Value: Owned>(
   claim after.has_posted_singly(start, group, index + 1)
 
   lists.change_was_made(before.wanted, change)
-  prove first_mention(group, change.id()) <= index
   prove if before.turn_of(change.id()) == 0 {
     first_mention(group, change.id()) == index and start.turn_of(change.id()) == 0
   }
-
-  prove after.keeps_queue(start)
 }

@@ -396,20 +396,6 @@ spec fn Ledger.keeps_queue(self, before: Ledger<Id, Value>) -> Bool {
   }
 }
 
-proof fn was_posted<Id: Key + Copy + Owned, Value: Owned>(
-  before: Ledger<Id, Value>,
-  roomy: Ledger<Id, Value>,
-  after: Ledger<Id, Value>,
-  change: Change<Id, Value>,
-) {
-  require before.backlog.is_valid(), roomy.backlog.is_valid()
-  require roomy.keeps_turns(before),
-    identical(roomy.wanted, before.wanted),
-    after.has_posted(roomy, change)
-  require after.has_tied_nothing(roomy, change.id())
-  claim after.has_posted(before, change) and after.has_tied_nothing(before, change.id())
-}
-
 // Whether a new directory has given these ids the first slots, in order.
 spec fn has_numbered<Id: Key + Copy + Owned>(slots: Directory<Id>, ids: [Id]) -> Bool {
   (every index, id in ids { slots.slots.get(id) is some(slot) and slot == index + 2 })

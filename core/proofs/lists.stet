@@ -182,24 +182,6 @@ pub proof fn change_was_added<Id: Key + Copy + Owned, Value: Owned>(
     after_changes(rows, group + [change], group.size + 1),
     after_change(before, change),
   )
-
-  prove every count in 0..=group.size {
-    identical(after_changes(rows, group + [change], count), after_changes(rows, group, count))
-  } by {
-    later_changes_wait(rows, group, change, count)
-  }
-}
-
-proof fn later_changes_wait<Id: Key + Copy + Owned, Value: Owned>(
-  rows: [Row<Id, Value>],
-  group: [Change<Id, Value>],
-  change: Change<Id, Value>,
-  count: Int,
-) {
-  require 0 <= count <= group.size
-  claim identical(after_changes(rows, group + [change], count), after_changes(rows, group, count))
-
-  if count > 0 { later_changes_wait(rows, group, change, count - 1) }
 }
 
 // Whether this is the list that a page leaves. It has just the rows that have a rank, in that
@@ -238,7 +220,6 @@ pub proof fn page_leaves_ranked_rows<Id: Key + Copy + Owned, Value: Owned>(
   claim is_after_page(after_page(rows, page), rows, page)
 
   (start, end) = (index_for(rows, page.start), index_for(rows, page.end))
-  prove 0 <= start <= end <= rows.size
   above = unnamed_among(rows, page, 0, start)
   below = unnamed_among(rows, page, end, rows.size)
   unnamed_are_in_order(rows, page, 0, start)
@@ -246,7 +227,6 @@ pub proof fn page_leaves_ranked_rows<Id: Key + Copy + Owned, Value: Owned>(
 
   after = after_page(rows, page)
   past = above.size + page.entries.size
-  prove after.size == past + below.size
   prove every at, row in after {
     if at < above.size {
       identical(row, above[at])
@@ -267,13 +247,7 @@ pub proof fn page_leaves_ranked_rows<Id: Key + Copy + Owned, Value: Owned>(
 
   prove every id: Id {
     if rank_after_page(rows, page, id) >= 0 { index_of(after, id) >= 0 }
-  } by {
-    is_found(after, id, above.size + entry_index(page, id))
-    is_found(after, id, index_of(above, id))
-    is_found(after, id, past + index_of(below, id))
   }
-
-  prove has_distinct_ids(after)
 }
 
 proof fn unnamed_are_in_order<Id: Key + Copy + Owned, Value: Owned>(
@@ -303,13 +277,6 @@ proof fn unnamed_are_in_order<Id: Key + Copy + Owned, Value: Owned>(
   if from == to { return }
 
   unnamed_are_in_order(rows, page, from, to - 1)
-  prove index_of(rows, rows[to - 1].id) == to - 1
-  prove every id: Id {
-    if entry_index(page, id) < 0 and from <= index_of(rows, id) < to { index_of(kept, id) >= 0 }
-  } by {
-    is_found(kept, id, kept.size - 1)
-    is_found(kept, id, index_of(unnamed_among(rows, page, from, to - 1), id))
-  }
 }
 
 pub proof fn page_leaves_one_list<Id: Key + Copy + Owned, Value: Owned>(
@@ -321,7 +288,6 @@ pub proof fn page_leaves_one_list<Id: Key + Copy + Owned, Value: Owned>(
   claim identical(after, after_page(rows, page))
 
   page_leaves_ranked_rows(rows, page)
-  ranks_differ(rows, page)
   are_the_same(after, after_page(rows, page))
 }
 

@@ -234,7 +234,6 @@ proof fn planning_starts<Id: Key + Copy + Owned, Value: Owned>(job: Job<Id, Valu
   claim job.has_planned([], 0, 0, 0)
 
   ranks_follow_reading(job)
-  prove job.has_rows(job.rows, 0, 0)
   prove job.has_order(job.rows, 0)
 }
 
@@ -251,7 +250,6 @@ proof fn planning_ends<Id: Key + Copy + Owned, Value: Owned>(
   claim every change in changes { is_asked_for(job.rows, job.page, change) }
   claim moves_in(changes) == listed_among(job.rows, job.page.entries) - members(job.unmoved)
 
-  ranks_follow_reading(job)
   lists.page_leaves_one_list(after_changes(job.rows, changes, changes.size), job.rows, job.page)
 }
 
@@ -268,7 +266,6 @@ proof fn row_was_passed<Id: Key + Copy + Owned, Value: Owned>(
       job.has_planned(changes + [Change<Id, Value>.remove(id)], done, done, passed + 1)
   }
 
-  ranks_follow_reading(job)
   now = after_changes(job.rows, changes, changes.size)
   at = job.reading.first(job.rows) + passed
   prove index_of(job.rows, job.rows[at].id) == at
@@ -279,9 +276,6 @@ proof fn row_was_passed<Id: Key + Copy + Owned, Value: Owned>(
     lists.change_was_added(job.rows, changes, change)
     lists.row_was_removed(now, id)
     prove job.has_rows(after_change(now, change), done, passed + 1)
-    prove job.has_order(after_change(now, change), done)
-  } else {
-    prove job.has_rows(now, done, passed + 1)
   }
 }
 
@@ -372,12 +366,6 @@ proof fn row_arrives<Id: Key + Copy + Owned, Value: Owned>(
   }
 
   lists.row_was_removed(now, row.id)
-  prove every id: Id {
-    if job.is_placed(id, index) {
-      index_of(others, id) >= 0
-        and (index_of(others, id) < index_for(others, place)) == (job.rank(id) < job.rank(row.id))
-    }
-  }
 
   lists.row_was_added(others, index_for(others, place), row)
 }
@@ -406,17 +394,11 @@ proof fn entry_was_updated<Id: Key + Copy + Owned, Value: Owned>(
   }
 
   now = after_changes(job.rows, changes, changes.size)
-  prove entry_index(job.page, entry.id) == index
-  prove job.has_rows(now, index, passed) and job.has_order(now, index + 1)
-  prove identical(row_with(now, entry.id), row_with(job.rows, entry.id))
   if entry.value is some(value) {
     change = Change<Id, Value>.update(entry.id, value)
     lists.change_was_added(job.rows, changes, change)
     lists.row_was_updated(now, Row { id: entry.id, value })
     prove job.has_rows(after_change(now, change), index + 1, passed)
-    prove job.has_order(after_change(now, change), index + 1)
-  } else {
-    prove job.has_rows(now, index + 1, passed)
   }
 }
 
@@ -451,11 +433,6 @@ proof fn stayers_rise<Id: Key + Copy + Owned, Value: Owned>(job: Job<Id, Value>,
   prove if job.rows.get(last) is some(row) {
     index_of(job.rows, row.id) == last and job.rank(row.id) == last + job.page.entries.size
   }
-
-  prove every index, entry in job.page.entries {
-    entry_index(job.page, entry.id) == index
-      and (not kept[index] or first <= index_of(job.rows, entry.id) < last)
-  }
 }
 
 proof fn nothing_changes<Id: Key + Copy + Owned, Value: Owned>(
@@ -472,8 +449,5 @@ proof fn nothing_changes<Id: Key + Copy + Owned, Value: Owned>(
 
   lists.page_leaves_ranked_rows(rows, page)
   all = page.entries.map(_ => true)
-  prove could_stay(rows, page, all)
   prove all.count(is_kept => is_kept) == page.entries.size
-  prove moves_in(changes) == 0
-  prove every change in changes { change is :move(_, _) }
 }

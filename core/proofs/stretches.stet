@@ -25,23 +25,6 @@ spec fn Ledger.has_only_read(self, before: Ledger<Id, Value>) -> Bool {
     and @bridges.has_places_of(before.bridges)
 }
 
-proof fn reading_is_harmless<Id: Key + Copy + Owned, Value: Owned>(
-  before: Ledger<Id, Value>,
-  after: Ledger<Id, Value>,
-  but: Slot,
-) {
-  require before.is_sound_but(but), after.has_only_read(before), after.bridges.is_valid()
-  require after.layout.is_valid(),
-    after.layout.looks_like(before.layout),
-    after.layout.keeps_bookmarks(before.layout)
-  claim after.is_sound_but(but)
-
-  prove after.has_no_stray_slots()
-  prove after.has_sound_places()
-  prove after.has_wanted_order()
-  prove after.has_sound_contents(but)
-}
-
 // No other slot has a place.
 proof fn is_at_its_place<Id: Key + Copy + Owned, Value: Owned>(
   ledger: Ledger<Id, Value>,
@@ -69,7 +52,6 @@ proof fn places_follow_ranks<Id: Key + Copy + Owned, Value: Owned>(
   } by {
     is_at_its_place(ledger, slot, but)
     layouts.is_in_order(ledger.layout)
-    prove ledger.has_sound_places()
   }
 
   claim every a: Slot, b: Slot {
@@ -80,6 +62,5 @@ proof fn places_follow_ranks<Id: Key + Copy + Owned, Value: Owned>(
     is_at_its_place(ledger, a, but)
     is_at_its_place(ledger, b, but)
     layouts.is_in_order(ledger.layout)
-    prove ledger.has_sound_places() and ledger.has_wanted_order()
   }
 }
