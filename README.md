@@ -138,7 +138,7 @@ bench/history.stet has three threads post a million changes in bursts to a histo
 | A typical collection that has edits | 1.7 µs | 1.9 µs |
 | The 99th percentile of those | 35 µs | 43 µs |
 | A round's slowest collection | 0.2 ms, and at times 2 ms | 0.2 ms, and at times 2 ms |
-| Peak memory of one round, with the benchmark's own | 15 MB | 25 MB |
+| Peak memory of one round, with the benchmark's own | 16 MB | 26 MB |
 
 These are medians from bench/main.stet, which has Int ids and tries each kind of change by itself.
 
