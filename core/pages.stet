@@ -4,9 +4,9 @@ part proofs/pages
 
 import ./changes { Change, Page, Place }
 import ./lists {
-  Row, after_change, after_changes, entry_index, flaw_of, has_distinct_ids, has_no_flaws,
-  has_fewest_moves, only_repeats, could_stay, moves_in, listed_among, index_for, index_of,
-  after_page, is_asked_for, is_sound_page, rank_after_page, row_after_page, row_with,
+  Row, after_change, after_changes, after_page, could_stay, entry_index, flaw_of, has_distinct_ids,
+  has_fewest_moves, has_no_flaws, index_for, index_of, is_asked_for, is_sound_page, listed_among,
+  moves_in, only_repeats, rank_after_page, row_after_page, row_with,
 }
 import ./rises { is_rise, longest_rise, members }
 

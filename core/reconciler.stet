@@ -12,9 +12,9 @@ import ./directory { Directory }
 import ./layout as layouts { Bookmark, Layout }
 import ./limits { Demand, too_many_rows }
 import ./lists {
-  Row, Subject, after_change, after_changes, after_edit, after_edits, displaced, fits, flaw_of,
-  has_distinct_ids, has_no_flaws, index_for, index_of, is_first_flaw, is_first_flaw_of_page,
-  after_page, is_asked_for, is_sound_page, entry_index, has_place, has_sound_entries,
+  Row, Subject, after_change, after_changes, after_edit, after_edits, after_page, displaced,
+  entry_index, fits, flaw_of, has_distinct_ids, has_no_flaws, has_place, has_sound_entries,
+  index_for, index_of, is_asked_for, is_first_flaw, is_first_flaw_of_page, is_sound_page,
   is_up_to_date_for, row_from, row_with, with_row, without_row,
 }
 import ./marks { Marks }
