@@ -1,7 +1,7 @@
 # Notes
 
 ## Open questions about the spec
-None.
+- Should a change that's shown at once bring its row's group with it? The ticket says that the row is brought up to date and the rest of the backlog waits, but for a row that's tied to others, that would show part of a group and break rule 4. So those rows come in the same batch, however many there are. A tap on a row of a very large group then takes as long as collecting that group.
 
 ## Rules that must always hold
 1. Once every batch is applied, the screen shows exactly the list that the producers described.
@@ -18,17 +18,19 @@ None.
 8. A page is posted whole or not at all. The list is then the unnamed rows above the stretch, the page's rows, and the unnamed rows below it.
 9. A page moves as few rows as possible, so one that matches the list and has no values changes nothing.
 10. A spread page ties no rows together.
+11. Once the batch from `show_now` is applied, its change is on the screen, however full the mailbox is.
+12. Rows that are still pending after `show_now` keep their order.
 
 ## Other rules that a user would notice
 - A group that's larger than a frame's budget isn't refused. It arrives whole, in a batch that holds nothing else.
 - Groups that share a pending row are tied to one frame, so a producer also waits when its group would tie more than `max_tied` rows together.
 - A budget counts rows, each of which costs at most one edit, and not time. The scroll adjustment counts rows too, and not pixels, so rows may differ in height.
-- Rows appear in the order in which they first became pending, and a group that shares a row with an earlier one appears with it. So a change can appear before another that was posted earlier, unless they're in one group.
+- Apart from `show_now`, rows appear in the order in which they first became pending, and a group that shares a row with an earlier one appears with it. So a change can appear before another that was posted earlier, unless they're in one group.
 - A row that's removed and inserted again before it's collected stays on the screen, as an update or a move.
 - A row that's moved back to where it's shown gets no edit, but still counts against the budget. So a batch can be empty while rows are pending. Batches aren't the shortest possible: moving every row to the end in turn gives a move for each, and leaves no row that stays.
 - A batch stops at the first group that doesn't fit, and doesn't fill up with later rows. A budget of 0 collects nothing.
 - A group that's larger than `max_pending` waits until nothing is pending, and is then taken whole.
-- While a producer is waiting, no other post may add a pending row, so `try_post` can answer `:full` below the limit. That goes for the interface thread's own changes too.
+- While a producer is waiting, no other post may add a pending row, so `try_post` can answer `:full` below the limit. `show_now` leaves no new row pending, so it takes no producer's room.
 - A group that only changes pending rows goes ahead of producers that are waiting, unless it would tie more than `max_tied` allows.
 - Waiting producers are served in the order in which they came. Under overload, one whose task is near its deadline may be passed over.
 - A post that waited is checked against the list as it is when its turn comes.
@@ -40,3 +42,7 @@ None.
 - A page needs room only for the rows that it changes, as a group of them would, but `max_tied` never holds up a spread one. So a page that changes nothing never waits.
 - A waiting page is checked again as a group would be that had a change for each of its entries and each row that it removes. Since it may change far fewer rows than that, it also gets one check as soon as `max_pending` leaves room for all of the rows that it would have changed when it came to the front of the line.
 - A page that fails reports the first of these: the mailbox is closed, its start is beside a missing row, its end is, its end lies before its start, or its earliest entry that repeats an id or has no value for a missing row. An entry that does both is a duplicate.
+- If `show_now` gives its row an edit, that comes first, and the rows that were tied to it follow in their usual order. If the row needs no edit, no part of their group has appeared, so they go on waiting together.
+- `show_now` has no budget, and doesn't count against the next collection's.
+- Values aren't compared, so an update that's shown at once always gives an edit.
+- A row that's placed at once beside a pending row goes where that neighbor will be, which may not be where it's shown now. The neighbor waits for its own frame.
