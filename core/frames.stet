@@ -1,4 +1,4 @@
-// How a ledger turns its oldest pending rows into a batch of edits.
+// How a ledger turns pending rows into a batch of edits.
 
 part of reconciler
 
@@ -36,6 +36,22 @@ simd fn Ledger.settle_oldest(edit self, budget: Size) -> List<Edit<Value>> {
     settled += size
   }
 
+  edits
+}
+
+// Settles a row ahead of its turn, if it's pending, and returns the edits. The rows that are tied
+// to it come too, or their group would be split. But if it needs no edit, they can go on waiting.
+simd fn Ledger.settle_early(edit self, id: Id) -> List<Edit<Value>> {
+  @edited = proof_only([])
+  @sweep()
+  slot = @slots.get(id) else return []
+  ticket = @backlog.find(slot) else return []
+  bundle = @backlog.bundle_of(ticket)
+
+  var edits = List<Edit<Value>>()
+  pending = @backlog.withdraw(ticket)
+  @settle(slot, pending, edit edits, proof_only(id), proof_only(old self))
+  if not edits.is_empty() { @settle_bundle(bundle, edit edits, proof_only(old self)) }
   edits
 }
 
@@ -95,8 +111,25 @@ inline fn Ledger.settle_next(
   prove has_owner(@slots.slots, slot) by { prove (old self).has_no_stray_slots() }
   proof owner_is_found(@slots.slots, slot)
   id: ProofOnly<Id> = proof_only(@slots.slots.entry_list()[owner_index(@slots.slots, slot)].key)
-  proof can_settle(old self, id)
+  @settle(slot, pending, edit edits, id, proof_only(old self))
+  id
+}
 
+// Brings a row up to date on the screen. It has just left the backlog, which had it `before`.
+inline fn Ledger.settle(
+  edit self,
+  slot: Slot,
+  take pending: Pending<Id, Value>,
+  edit edits: List<Edit<Value>>,
+  id: ProofOnly<Id>,
+  before: ProofOnly<Ledger<Id, Value>>,
+) {
+  proved require before.is_valid() and before.slot_of(id) == slot and before.turn_of(id) > 0
+  proved require identical(self, Ledger { ..before, backlog: @backlog })
+  proved require @backlog.is_valid() and @backlog.has_lost(before.backlog, slot, pending)
+  claim @has_settled(before, id) and @has_added_edit(before, old edits, edits, id)
+
+  proof can_settle(before, id)
   Pending { shown, ready_at, content } = take pending
   (from, to) = reseat(edit @layout, slot, shown, ready_at, is_wanted: content is not :removed(_))
   match take content {
@@ -115,9 +148,8 @@ inline fn Ledger.settle_next(
   @screen = proof_only(with_row(without_row(@screen, id), to, row_with(@wanted, id)))
   @edited =
     proof_only(if edits.size > old edits.size { @edited + [Subject<Id> { id }] } else { @edited })
-  proof row_was_settled(old self, self, id, to)
+  proof row_was_settled(before, self, id, to)
   proof lists.row_was_replaced(old @screen, id, to, row_with(@wanted, id))
-  id
 }
 
 // Takes a row from where it's `shown`, and shows it in its own slot if it's wanted. It returns the

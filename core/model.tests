@@ -75,6 +75,22 @@ pub fn Model.collect(edit self, budget: Int) -> List<Edit<Value>> {
   ids.filter_map(id => @settle(id))
 }
 
+// Takes a change that has no flaw. If its row gets an edit, so do the rows that are tied to it.
+pub fn Model.show_now(edit self, change: Change<Int, Value>) -> List<Edit<Value>> {
+  @post([change])
+  at = @bundle_of(change.id()) else return []
+  @bundles[at].retain(id => id != change.id())
+
+  var edits = List<Edit<Value>>()
+  if @settle(change.id()) is some(own) {
+    tied = @bundles[at].take()
+    edits = [own] + tied.filter_map(id => @settle(id))
+  }
+
+  @bundles.retain(bundle => not bundle.is_empty())
+  edits
+}
+
 fn Model.settle(edit self, id: Int) -> Edit<Value>? {
   before = @position_of(id)
   for edit seat in @seats {

@@ -82,6 +82,18 @@ pub fn Referee.record_frame(edit self, batch: Batch<Cell>, top: Int) {
   @unseen.retain(ids => not ids.has_any(edited))
 }
 
+// The same, for a change that's shown at once.
+pub fn Referee.record_tap(edit self, change: CellChange, batch: Batch<Cell>, top: Int) {
+  @record_post([change])
+  @record_frame(batch, top)
+
+  id = change.id()
+  expect @screen.filter(cell => cell.id == id) == @list.filter(cell => cell.id == id)
+
+  // If the row needed no edit, what its groups did to it has been undone, and will never appear.
+  for edit ids in @unseen { ids.swap_remove(id) }
+}
+
 // The scroll rule, as README.md words it. `above` and `below` are the ids of the rows that stayed,
 // on either side of the old top.
 fn expected_top(before: [Cell], after: [Cell], top: Int, above: [Int], below: [Int]) -> Int {

@@ -206,15 +206,30 @@ pub fn Reconciler.collect(edit self, budget: Size, top: Size) -> Batch<Value> fa
   claim never panics except [too_many_rows, "deep recursion"]
   claim terminates
 
-  shown = @ledger.layout.shown()
-  if top > 0 and top >= shown { fail BadTop { top, rows: shown } }
-
+  @check_top(top)
   edits = @ledger.next_edits(budget)
   proof is_up_to_date(@ledger)
-  proof if top < shown {
+  proof if top < (old self).screen().size {
     stays_on_screen(old @ledger.screen, edits, @ledger.edited, top)
   }
 
   scroll_by = scroll.adjustment(edits, top, @ledger.layout.shown())
   Batch { edits, scroll_by, pending: @pending() }
+}
+
+// Folds in a change, and returns a batch that brings its row up to date. It needs no room, since it
+// leaves no new row pending.
+pub fn Reconciler.show_now(edit self, take change: Change<Id, Value>, top: Size) -> Batch<Value>
+    fails BadTop | BadChange {
+  @check_top(top)
+  id = copy change.id()
+  _ = @ledger.post_one(change, _ => true)
+  edits = @ledger.settle_early(id)
+  scroll_by = scroll.adjustment(edits, top, @ledger.layout.shown())
+  Batch { edits, scroll_by, pending: @pending() }
+}
+
+inline fn Reconciler.check_top(self, top: Size) fails BadTop {
+  shown = @ledger.layout.shown()
+  if top > 0 and top >= shown { fail BadTop { top, rows: shown } }
 }

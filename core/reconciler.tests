@@ -119,6 +119,18 @@ test "rows that come and go need no more memory" {
   for id in 0..1000 { expect rows.ledger.slots.get(id) is none }
 }
 
+test "changes that are shown at once need no more memory" {
+  var rows = Reconciler<Int, Int>.new()
+  for id in 1..100 {
+    expect rows.show_now(:insert(-id, 0, :after(0)), 0) fails BadChange { .. }
+    _ = rows.show_now(:insert(id, 0, :first), 0)
+    _ = rows.show_now(:move(id, :last), 0)
+    expect rows.show_now(:remove(id), 0) == Batch { edits: [:remove(0)], scroll_by: 0, pending: 0 }
+  }
+
+  expect rows.ledger.slots.last_slot == tail + 2
+}
+
 test "a post that's refused, rejected or canceled out keeps no id and no slot" {
   var rows = Reconciler<Int, Int>.new()
   for id in 1..100 {
@@ -260,7 +272,16 @@ test "a top row that isn't on the screen is rejected, and no edit is lost" {
   expect rows.collect(9, 1).edits == [:insert(2, "X")]
 }
 
-test "a referee with plain lists finds no rule broken" (seed: u64) {
+fn show_to(edit referee: Referee, edit rows: Reconciler<Int, Cell>, change: CellChange, top: Size) {
+  if referee.rejection_of([change]) is some(bad) {
+    expect rows.show_now(change, top) fails BadChange(found) and found == bad
+    return
+  }
+
+  referee.record_tap(change, rows.show_now(change, top), top)
+}
+
+test "a referee with plain lists finds no rule broken" (seed: u64, has_taps: Bool) {
   var rng = random.new(seed), rows = Reconciler<Int, Cell>.new(), referee = Referee {}
   ids = [3, 8, 200][rng.below(3)]
   for _ in 0..400 {
@@ -269,6 +290,10 @@ test "a referee with plain lists finds no rule broken" (seed: u64) {
     rows.post(group) catch bad { rejection = bad }
     expect rejection == referee.rejection_of(group)
     if rejection is none { referee.record_post(group) }
+
+    if has_taps and referee.draw_group(edit rng, ids) is [change] {
+      show_to(edit referee, edit rows, change, top: rng.below(max(referee.screen.size, 1)))
+    }
 
     if rng.chance(0.3) {
       top = rng.below(max(referee.screen.size, 1))
@@ -341,7 +366,13 @@ fn Twins.collect(edit self, budget: Size) {
   expect batch.pending == @model.pending()
 }
 
-test "it gives the same demands and batches as its plain version" (seed: u64) {
+fn Twins.show_now(edit self, change: CellChange) {
+  batch = @rows.show_now(change, 0)
+  expect batch.edits == @model.show_now(change)
+  expect batch.pending == @model.pending()
+}
+
+test "it gives the same demands and batches as its plain version" (seed: u64, has_taps: Bool) {
   var rng = random.new(seed)
   id_count = [3, 8, 40, 300][rng.below(4)]
   frame_chance = [0.003, 0.05, 0.4][rng.below(3)]
@@ -360,6 +391,13 @@ test "it gives the same demands and batches as its plain version" (seed: u64) {
     if was_posted {
       referee.record_post(group)
       referee.unseen.clear()
+    }
+
+    if has_taps
+        and referee.draw_group(edit rng, id_count) is [change]
+        and referee.rejection_of([change]) is none {
+      twins.show_now(change)
+      referee.record_post([change])
     }
 
     if rng.chance(frame_chance) { twins.collect(rng.below(12)) }
