@@ -8,6 +8,7 @@
 //     calm.post(History, :insert(id, payment, :first))             // on any producer
 //     calm.post_page(History, page)                                // or a stretch's new rows
 //     batch = History.collect(budget, top)                         // on the interface thread
+//     batch = History.show_now(:remove(id), top)                   // there too, for a tap
 
 pub module
 
@@ -106,7 +107,8 @@ pub fn post<Id: Key + Copy + Owned, Value: Owned>(
 // Posts changes that will appear in the same frame, and waits its turn if there's no room for them.
 // If it fails, none of them was posted.
 //
-// Only collecting is sure to make room, so the interface thread should use `try_post` instead.
+// Only collecting is sure to make room, so the interface thread should use `show_now` or `try_post`
+// instead.
 pub fn post_group<Id: Key + Copy + Owned, Value: Owned>(
   mailbox: port Mailbox<Id, Value>,
   take group: List<Change<Id, Value>>,
@@ -261,6 +263,21 @@ pub fn Mailbox.collect(edit self, budget: Size, top: Size) -> Batch<Value> fails
 
   before = @rows.pending()
   batch = @rows.collect(budget, top)
+  @wake_if_below(before)
+  batch
+}
+
+// Posts the interface thread's own change, and returns a batch that brings its row up to date.
+// Apply that before asking for another. It needs no room, so it never waits or hands the change
+// back. `top` is as for `collect`.
+//
+// Other rows go on waiting, except that an edit to this row brings any that a group has tied to it.
+pub fn Mailbox.show_now(edit self, take change: Change<Id, Value>, top: Size) -> Batch<Value>
+    fails BadChange | BadTop | Closed uses tasks {
+  if @closed { fail Closed {} }
+
+  before = @rows.pending()
+  batch = @rows.show_now(change, top)
   @wake_if_below(before)
   batch
 }
