@@ -62,20 +62,29 @@ fn payments_of(screen: [Row], owner: Int) -> List<Int> {
   screen.filter(row => row.id is :payment(other, _) and other == owner).map(row => row.amount)
 }
 
-fn draw_frames() {
+fn adds_up(screen: [Row], owner: Int) -> Bool {
+  total = screen.first_where(row => row.id == :total(owner))?.amount else 0
+  total == payments_of(screen, owner).sum()
+}
+
+// Changes the status row, which is often tied to payments and totals that are still pending.
+fn tap(edit screen: List<Row>, amount: Int) {
+  for next in Screen.show_now(updating(:status, amount), 0).edits { next.apply_to(edit screen) }
+  expect screen[0] == Row { id: :status, amount }
+  for owner in 0..producers { expect adds_up(screen, owner) }
+}
+
+fn draw_frames(has_taps: Bool) {
   var screen = List<Row>()
-  for _ in 0..200 {
+  for frame in 0..200 {
     _ = tasks.sleep(16ms)
+    if has_taps and frame % 3 == 0 { tap(edit screen, -frame) }
     expect Screen.pending() <= limits.max_pending
 
     batch = Screen.collect(budget, 0)
     expect batch.edits.size <= budget
     for next in batch.edits { next.apply_to(edit screen) }
-
-    for owner in 0..producers {
-      total = screen.first_where(row => row.id == :total(owner))?.amount else 0
-      expect total == payments_of(screen, owner).sum()
-    }
+    for owner in 0..producers { expect adds_up(screen, owner) }
   }
 
   expect screen.size == 1 + producers * 7
@@ -84,9 +93,10 @@ fn draw_frames() {
 
 test "every frame adds up, and the last has all that was posted"
     with Screen = Mailbox<RowId, Row>.new(limits) {
+  has_taps = each(false, true)
   calm.post(Screen, inserting(:status, 0, :first))
   simulate(only: [], () => cores.each(producers + 1, core => if core == producers {
-    draw_frames()
+    draw_frames(has_taps)
   } else {
     produce(core)
   }))
@@ -126,10 +136,7 @@ fn draw_paged_frames() {
   for _ in 0..200 {
     _ = tasks.sleep(16ms)
     for next in Screen.collect(budget, 0).edits { next.apply_to(edit screen) }
-    for owner in 1..producers {
-      total = screen.first_where(row => row.id == :total(owner))?.amount else 0
-      expect total == payments_of(screen, owner).sum()
-    }
+    for owner in 1..producers { expect adds_up(screen, owner) }
   }
 
   expect screen.map(row => row.amount) == [10, 1, 2, 3, 4, 10, 1, 2, 3, 4, 10, 1, 2, 3, 4, 0]

@@ -13,7 +13,7 @@ const ids = 8
 locked port Screen = Mailbox<Int, Cell>
 
 type Post = group(List<CellChange>) | page(CellPage)
-type Call = post(Post) | try_post(Post) | collect(Size) | close
+type Call = post(Post) | try_post(Post) | show_now(CellChange) | collect(Size) | close
 
 type Outcome =
   | posted
@@ -74,10 +74,18 @@ fn PlainMailbox.offer(edit self, post: Post, is_behind_others: Bool) -> Outcome 
   :posted
 }
 
+fn PlainMailbox.show_now(edit self, change: CellChange) -> Outcome {
+  if @referee.rejection_of([change]) is some(bad) { return :rejected(bad) }
+
+  @referee.record_post([change])
+  :collected(@model.show_now(change))
+}
+
 fn PlainMailbox.start(edit self, call: Call) {
   (second, before) = (@endings.size, @model.pending())
   outcome: Outcome = match call {
     :post(post) | :try_post(post) => @offer(post, is_behind_others: not @line.is_empty())
+    :show_now(change) => @show_now(change)
     :collect(budget) => :collected(@model.collect(budget))
     :close => :closed
   }
@@ -130,6 +138,7 @@ fn outcome_of(call: Call) -> Outcome {
       expect returned == group
       return :full
     }
+    :show_now(change) => return :collected(Screen.show_now(change, 0).edits)
     :collect(budget) => return :collected(Screen.collect(budget, 0).edits)
     :close => {
       Screen.close()
@@ -150,13 +159,19 @@ fn draw_waiting_group(edit referee: Referee, edit rng: random.Rng) -> List<CellC
   group
 }
 
-test "every call ends just when and how it would with a plain line" (seed: u64, has_pages: Bool) {
+test "every call ends just when and how it would with a plain line" (
+  seed: u64,
+  has_pages: Bool,
+  has_taps: Bool,
+) {
   var rng = random.new(seed)
   limits = Limits { max_pending: rng.below(ids), max_tied: rng.below(ids) }
   var plain = PlainMailbox { limits }, calls = List<Call>()
   for second in 0..=60 {
     call: Call = match rng.below(if has_pages { 14 } else { 10 }) {
       _ if second == 60 => :close
+      2 | 8 | 9 if has_taps and plain.referee.draw_group(edit rng, ids) is [change] =>
+        :show_now(change)
       0..=2 => :collect(rng.below(5))
       3..=5 => :post(:group(draw_waiting_group(edit plain.referee, edit rng)))
       6..=9 => :try_post(:group(plain.referee.draw_group(edit rng, ids)))
