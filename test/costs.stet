@@ -235,8 +235,26 @@ fn compare_pages() {
   }
 }
 
+// The easy way has a short backlog. Only the taps are timed, with the posts that keep it full.
+fn time_taps(is_pending: Bool, is_hard: Bool) -> Int {
+  backlog = if is_hard { long_list } else { 20 }
+  ids = List.filled_by(backlog + 1, id => id)
+  with History = Mailbox<Int, Int>.showing(ids, Limits { max_pending: backlog, max_tied: 16 }) {
+    for id in 0..backlog { calm.post(History, :move(id, :last)) }
+    cpu_nanos(
+      () => for n in 0..long_list {
+        id = if is_pending { backlog - 1 - n % backlog } else { backlog }
+        _ = History.show_now(:move(id, :first), 0)
+        if is_pending { calm.post(History, :move(id, :last)) }
+      }
+    )
+  }
+}
+
 fn main() {
   compare_pages()
+  compare_nanos("taps on pending rows", is_hard => time_taps(true, is_hard))
+  compare_nanos("taps on another row", is_hard => time_taps(false, is_hard))
 
   var rng = random.new(1)
   for _ in 0..waits {
