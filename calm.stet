@@ -274,6 +274,24 @@ pub fn Mailbox.collect(edit self, budget: Size, top: Size) -> Batch<Value> fails
 // Other rows go on waiting, except that an edit to this row brings any that a group has tied to it.
 pub fn Mailbox.show_now(edit self, take change: Change<Id, Value>, top: Size) -> Batch<Value>
     fails BadChange | BadTop | Closed uses tasks {
+  claim if old @closed {
+    fails Closed
+  } else if top > 0 and top >= (old @rows).screen().size {
+    fails BadTop
+  } else {
+    succeeds or fails BadChange
+  }
+
+  claim if fails BadChange(bad) { is_first_flaw((old @rows).described(), [change], bad) }
+  claim if succeeds {
+    @rows.has_shown(old @rows, change, result, top)
+  } else {
+    @is_unchanged(old self)
+  }
+
+  claim @largest_group == old @largest_group and @largest_spread == old @largest_spread
+  claim if @pending() < (old self).pending() { woke_any_line() }
+
   if @closed { fail Closed {} }
 
   before = @rows.pending()

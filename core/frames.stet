@@ -42,6 +42,9 @@ simd fn Ledger.settle_oldest(edit self, budget: Size) -> List<Edit<Value>> {
 // Settles a row ahead of its turn, if it's pending, and returns the edits. The rows that are tied
 // to it come too, or their group would be split. But if it needs no edit, they can go on waiting.
 simd fn Ledger.settle_early(edit self, id: Id) -> List<Edit<Value>> {
+  proved require @is_valid()
+  claim @has_edited(old self, result) and @has_taken_early(old self, id)
+
   @edited = proof_only([])
   @sweep()
   slot = @slots.get(id) else return []
@@ -49,8 +52,11 @@ simd fn Ledger.settle_early(edit self, id: Id) -> List<Edit<Value>> {
   bundle = @backlog.bundle_of(ticket)
 
   var edits = List<Edit<Value>>()
+  spec (before, earlier) = (self, edits)
   pending = @backlog.withdraw(ticket)
-  @settle(slot, pending, edit edits, proof_only(id), proof_only(old self))
+  @settle(slot, pending, edit edits, proof_only(id), proof_only(before))
+  proof edit_was_added(old self, before, self, earlier, edits, id)
+  proof backlogs.starts_at_first(@backlog, bundle)
   if not edits.is_empty() { @settle_bundle(bundle, edit edits, proof_only(old self)) }
   edits
 }
@@ -82,12 +88,14 @@ inline fn Ledger.settle_bundle(
     and @backlog.is_open(bundle)
     and @backlog.is_cursor(bundle, bundle)
   claim @has_edited(start, edits) and @has_taken_from(old self, bundle)
+  claim edits.size >= old edits.size
   claim @backlog.count(bundle) == 0 and every id: Id { @turn_of(id) == 0 or @turn_of(id) != bundle }
 
   var cursor = bundle
   for done in 0..@backlog.size_of(bundle) {
     invariant @has_edited(start, edits) and @has_taken_from(old self, bundle)
     invariant @backlog.is_cursor(cursor, bundle) and @backlog.size == old @backlog.size - done
+    invariant edits.size >= old edits.size
 
     spec (before, earlier) = (self, edits)
     id = @settle_next(edit cursor, edit edits)

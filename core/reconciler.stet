@@ -221,10 +221,28 @@ pub fn Reconciler.collect(edit self, budget: Size, top: Size) -> Batch<Value> fa
 // leaves no new row pending.
 pub fn Reconciler.show_now(edit self, take change: Change<Id, Value>, top: Size) -> Batch<Value>
     fails BadTop | BadChange {
+  claim if top > 0 and top >= (old self).screen().size {
+    fails BadTop
+  } else {
+    succeeds or fails BadChange
+  }
+
+  claim if fails BadChange(bad) { is_first_flaw((old self).described(), [change], bad) }
+  claim if succeeds { @has_shown(old self, change, result, top) } else { @is_unchanged(old self) }
+  claim never panics except [too_many_rows, "deep recursion"]
+  claim terminates
+
   @check_top(top)
+  proof is_up_to_date(@ledger)
   id = copy change.id()
   _ = @ledger.post_one(change, _ => true)
+  proof lists.change_was_made(old @ledger.wanted, old change)
   edits = @ledger.settle_early(id)
+  proof is_up_to_date(@ledger)
+  proof if top < (old self).screen().size {
+    stays_on_screen(old @ledger.screen, edits, @ledger.edited, top)
+  }
+
   scroll_by = scroll.adjustment(edits, top, @ledger.layout.shown())
   Batch { edits, scroll_by, pending: @pending() }
 }

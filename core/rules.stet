@@ -169,10 +169,59 @@ pub spec fn Reconciler.has_collected(
     and batch.pending == @pending()
     and @shows_what_is_settled()
     and @has_applied(before, batch.edits)
-    and @has_only_news(before, batch.edits)
+    and @has_only_news(before, batch.edits, none)
     and @has_kept_turns(before)
     and @has_kept_to(before, batch.edits, budget)
     and @has_kept_steady(before, batch.edits, top, top + batch.scroll_by)
+}
+
+// All that showing a change at once does. For rule 11, its row isn't pending, and so is shown just
+// as it's described.
+pub spec fn Reconciler.has_shown(
+  self,
+  before: Reconciler<Id, Value>,
+  change: Change<Id, Value>,
+  batch: Batch<Value>,
+  top: Size,
+) -> Bool {
+  flaw_of(before.described(), change) is none
+    and identical(@described(), after_change(before.described(), change))
+    and batch.pending == @pending()
+    and not @is_pending(change.id())
+    and @shows_what_is_settled()
+    and @has_applied(before, batch.edits)
+    and @has_only_news(before, batch.edits, some(change.id()))
+    and @has_taken_only(before, batch.edits, change.id())
+    and @has_kept_order(before)
+    and @has_kept_steady(before, batch.edits, top, top + batch.scroll_by)
+}
+
+// Rule 4. A batch with any edits settles all of the rows that were tied to this one, and a batch
+// with none leaves them all pending. No other row is settled.
+pub spec fn Reconciler.has_taken_only(
+  self,
+  before: Reconciler<Id, Value>,
+  edits: [Edit<Value>],
+  id: Id,
+) -> Bool {
+  edits.size <= max(before.tied_to(id), 1) and every other: Id {
+    if other != id and before.is_pending(other) {
+      @is_pending(other) == (edits.is_empty() or before.turn_of(other) != before.turn_of(id))
+    }
+  }
+}
+
+// Rule 12. No row has joined the queue, and those that are left have their order and their ties.
+pub spec fn Reconciler.has_kept_order(self, before: Reconciler<Id, Value>) -> Bool {
+  @pending() <= before.pending()
+    and (every id: Id {
+      if @is_pending(id) { before.is_pending(id) and @tied_to(id) <= before.tied_to(id) }
+    })
+    and every a: Id, b: Id {
+      if @is_pending(a) and @is_pending(b) {
+        (@turn_of(a) < @turn_of(b)) == (before.turn_of(a) < before.turn_of(b))
+      }
+    }
 }
 
 // Rule 2. The edits make the new screen from the old one, and each position is valid when it's
@@ -186,16 +235,19 @@ pub spec fn Reconciler.has_applied(
 }
 
 // Rule 3. Each edit agrees with the list that's described now, so a row that has been removed is
-// never inserted. It's also for a row that it leaves settled, and no row has two.
+// never inserted. It's also for a row that it leaves settled, which was pending or has just been
+// `changed`, and no row has two.
 pub spec fn Reconciler.has_only_news(
   self,
   before: Reconciler<Id, Value>,
   edits: [Edit<Value>],
+  changed: Id?,
 ) -> Bool {
   subjects = @edited()
   subjects.size == edits.size
     and (every index, subject in subjects {
-      is_up_to_date_for(@described(), edits[index], subject.id) and @was_settled(before, subject.id)
+      is_up_to_date_for(@described(), edits[index], subject.id)
+        and (@was_settled(before, subject.id) or changed == subject.id)
     })
     and every j in 0..subjects.size {
       every i in 0..j { subjects[i].id != subjects[j].id }

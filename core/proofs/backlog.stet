@@ -429,6 +429,12 @@ proof fn counts_fit(stubs: [Stub], a: Int, b: Int) {
   claim count_in(stubs, a) + count_in(stubs, b) <= stubs.size
 }
 
+// A cursor can start in any bundle, and not only the oldest.
+pub proof fn starts_at_first<Item: Owned>(backlog: Backlog<Item>, bundle: BundleId) {
+  require backlog.is_valid(), backlog.is_open(bundle)
+  claim backlog.is_cursor(bundle, bundle)
+}
+
 // A key's ticket leads to its item.
 pub proof fn has_item<Item: Owned>(backlog: Backlog<Item>, ticket: Ticket) {
   require backlog.is_valid(), backlog.has_ticket(ticket)

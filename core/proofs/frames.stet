@@ -278,6 +278,18 @@ spec fn Ledger.has_made_batch(
     and (@backlog.size == 0 or @backlog.size < start.backlog.size or budget == 0)
 }
 
+// Whether this row has been settled, along with its bundle if there were any edits, and no other.
+spec fn Ledger.has_taken_early(self, start: Ledger<Id, Value>, id: Id) -> Bool {
+  @turn_of(id) == 0
+    and Int(start.turn_of(id) > 0) <= start.backlog.size - @backlog.size <= start.tied_to(id)
+    and (every other: Id { @tied_to(other) <= start.tied_to(other) })
+    and every other: Id {
+      if other != id and start.turn_of(other) > 0 {
+        (@turn_of(other) == 0) == (@edited.size > 0 and start.turn_of(other) == start.turn_of(id))
+      }
+    }
+}
+
 // The scroll rule follows a row by its position, and that finds the same row.
 proof fn stays_on_screen<Id: Key + Copy + Owned, Value: Owned>(
   rows: [Row<Id, Value>],
