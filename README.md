@@ -49,10 +49,11 @@ demo/main.stet is a payment history that three threads flood with 18,000 changes
 | `Mailbox<Id, Value>.showing(ids, limits)` | Makes one for a screen that already has these rows. |
 | `calm.post(History, change)` | Posts a change, and waits its turn if there's no room. A cancel or a deadline ends the wait. |
 | `calm.post_group(History, changes)` | The same, for changes that must appear in one frame. |
-| `History.try_post(changes)` | Posts a group, or hands it back as `:full(changes)`. Use this on the interface thread, which would otherwise wait for itself. |
+| `History.try_post(changes)` | Posts a group, or hands it back as `:full(changes)`. Use this for a group on the interface thread, which would otherwise wait for itself. |
 | `calm.post_page(History, page)` | Makes a stretch of the list exactly a page's rows, and waits as `post` does. |
 | `History.try_post_page(page)` | Posts a page, or hands it back as `:full(page)`. |
 | `History.collect(budget, top)` | Returns the `edits` for up to `budget` rows, oldest first, with `scroll_by` and the number still `pending`. |
+| `History.show_now(change, top)` | Posts the interface thread's own change, and returns a batch that shows it, however full the mailbox is. |
 | `History.close()` | Makes every post fail with `Closed`, even one that's waiting. What's pending can still be collected. |
 | `History.pending()`, `History.is_closed()` | Report on the mailbox. |
 
@@ -63,9 +64,46 @@ demo/main.stet is a payment history that three threads flood with 18,000 changes
   - The first row that stays, at or below the old top, keeps its distance from the top of the screen. If that would bring into view a row that stays and was above the old top, the screen starts just after the last such row instead. It never starts before the first row.
   - If no row stays at or below the old top, the top keeps its distance from the nearest row above it that stays, or else from the start of the list. It goes no further than the last row, and is 0 in an empty list.
 - **To re-sort, post a page.** Moving every row yourself leaves none that stays, and can lose the reader's place even if the order is the same.
-- **A change from the interface thread** can find `try_post` full on every frame, for as long as producers are waiting. So if it's handed back, pass it to another task, which can wait its turn in `post_group`.
+- **A change from the interface thread** should go to `show_now`, as in the next section. `try_post` can be full on every frame, for as long as producers are waiting.
 - **`max_pending`** is how many distinct rows may wait. A single change to a row that's already pending never waits.
 - **`max_tied`** is how many rows may be tied to one frame by groups that share a row, such as a balance. Set it to your budget. Then only a group that's itself larger than the budget can exceed it, and it gets a frame of its own.
+
+## Taps
+When the reader stars or hides a row, `show_now` posts that change and returns a batch for it. It never waits for room, and never hands the change back. Apply the batch as you would a collected one, before you ask for another.
+
+```stet
+import ui/calm { Batch, Limits, Mailbox }
+
+locked port History = Mailbox<Int, Text>
+
+type Screen { rows: List<Text>, top: Size = 0 }
+
+fn Screen.apply(edit self, take batch: Batch<Text>) {
+  @top += batch.scroll_by
+  for change in take batch.edits { change.apply_to(edit @rows) }
+}
+
+fn Screen.on_frame(edit self) { @apply(History.collect(16, @top)) }
+
+fn Screen.on_hide_tapped(edit self, id: Int) { @apply(History.show_now(:remove(id), @top)) }
+
+fn main() {
+  var screen = Screen { rows: ["Coffee", "Rent"] }
+  with History = Mailbox<Int, Text>.showing([1, 2], Limits { max_pending: 1, max_tied: 16 }) {
+    calm.post(History, :insert(3, "Bus", :last))  // The mailbox is now full.
+
+    screen.on_hide_tapped(2)
+    Console.print(screen.rows.join(", "))  // Coffee
+
+    screen.on_frame()
+    Console.print(screen.rows.join(", "))  // Coffee, Bus
+  }
+}
+```
+
+- **The row** is brought up to date by one edit, which includes whatever was pending for it. If it's already shown as it should be, it gets none.
+- **Other rows** wait for their frames, in the same order, with one exception. A group is never split, so if the row gets an edit, the pending rows that are tied to it come in the same batch.
+- **A call that fails** posts nothing and collects nothing. It reports the first of `Closed`, `BadTop` and `BadChange`. The change is checked against the list as posted so far, so be ready for `:missing_row` from a tap on a row that a producer has just removed, though it's still on the screen.
 
 ## Pages
 A page says "this stretch of the list is now exactly these rows", and the mailbox works out the changes. You don't need a copy of the list.
@@ -151,6 +189,18 @@ These are medians from bench/main.stet, which has Int ids and tries each kind of
 
 Posts and collections share one lock, so a frame can be held up by a very large group, or by a post that enlarges the mailbox's tables. A group is checked once if it finds room, and usually three times if it has to wait, so give a very large one to `post_group`, and don't retry it with `try_post` on every frame. On the way to a million rows, a post that enlarged the tables usually took up to 2 ms, and once 7 ms. With `max_pending` so high that all of them were pending, it took 17 ms or more. The benchmark used 240 MB with its largest group. The mailbox keeps every row's id, but holds a value only while it's pending. Most of its tables don't shrink until it's dropped.
 
+A tap takes about as long however many rows are pending, unless they're tied to its row. These times for `show_now` are from bench/taps.stet, which updates, moves and removes rows in a list of a million. They leave out any wait for the lock.
+
+| The tapped row | 1,024 pending, Int ids | 1,024 pending, Text ids | 100,000 pending, Int ids | 100,000 pending, Text ids |
+|-|-|-|-|-|
+| Isn't pending, median | 0.5 µs | 0.8 µs | 0.6 µs | 0.8 µs |
+| Is pending, median | 0.3 µs | 0.3 µs | 0.8 µs | 0.9 µs |
+| Either, 99th percentile | 1.1 µs | 1.3 µs | 1.4 µs | 1.7 µs |
+| Either, slowest of 400,000 | 45 µs | 0.1 ms | 2 ms | 3 ms, and once 9 ms |
+| Is in one group with all of the pending rows, median | 95 µs | 95 µs | 11 ms | 10 ms |
+
+Like a post, a rare tap has to rebuild the queue, in time that grows with the pending rows. To keep taps quick, spread a very large page, and don't post it together.
+
 A page takes time in proportion to its entries and its stretch, apart from a logarithmic factor, however long the list is. It holds the lock throughout, so these medians from bench/pages.stet are how long one can hold up a frame. They're for a spread page in a list of a million rows, and one that's posted together is as quick or quicker.
 
 | The page | 100 rows, Int ids | 100 rows, Text ids | 100,000 rows, Int ids | 100,000 rows, Text ids |
@@ -168,15 +218,16 @@ So a page of 100 rows won't be noticed, and one of 100,000 can cost several fram
 - **Pages.** A page that's taken leaves the unnamed rows above its stretch, its own rows, and the unnamed rows below. `BadPage` names its first flaw. One that fails or is handed back changes neither list, and is handed back as it came. Its changes only give a row the page's value, move a named row, or remove a row that it leaves out of its stretch.
 - **Fewest moves.** No other choice of named rows to leave unmoved needs fewer moves. A page that matches the list and has no values has no changes, and never waits.
 - **Together and spread.** A page that's posted together is a group of its changes. A spread one ties no rows together, and makes no row pending but those that it changes. Rows that were pending keep their order and their ties.
+- **Taps.** `show_now` fails just if the mailbox is closed, the top is bad or the change has a flaw. It reports the first of those, and changes nothing. Otherwise it changes the described list as a post would, and leaves its row not pending, and so shown as described. The only other rows that it takes are those tied to that one, and only if the batch has an edit. No row becomes pending, and those that are left keep their order and their ties. The rules below for the final list, positions, canceled rows and scrolling cover its batch too.
 - **The final list.** After a batch, each row that isn't pending is shown as it was described, and in that order. When nothing is pending, the screen is exactly the described list.
 - **Positions.** Each is valid when its edit is applied, and `apply_to` makes the edit that the proofs mean.
 - **Canceled rows.** An edit only inserts a row that's in the described list at that time, with its latest value. So a row that's inserted and removed before it's collected never appears. No row gets two edits in a batch.
-- **Groups.** A group's rows are tied together, no later post unties them, and a batch takes all of them or none.
-- **The budget.** A batch has no more edits than its budget, unless all of its rows are tied together. With a budget of 1 or more, it takes at least one row if any is pending.
+- **Groups.** A group's rows are tied together, no later post unties them, and a batch takes all of them or none. A tap that gives no edit takes just its own row, and leaves the screen as it was.
+- **The budget.** A collected batch has no more edits than its budget, unless all of its rows are tied together. With a budget of 1 or more, it takes at least one row if any is pending.
 - **The limits.** No more than `max_pending` rows are pending, and no more than `max_tied` are tied together. Where the largest group so far has more changes than a limit, the proof only gives that number in the limit's place, even after the group has gone. The same goes for the largest spread page, but only for `max_pending`. A limit of 0 counts as 1.
 - **Scrolling.** `collect` puts the top where the rule above says, on a row of the list (or at 0), and a top row that stays is still on top.
 - **Who has to wait.** No post adds to the pending rows past a producer that's waiting. A single change finds no room just if it adds a row, and there's a line or the mailbox is full. A group that only changes pending rows is never refused just because there's a line. A spread page that only changes pending rows is never refused, and one that's first in line is refused only if its new rows would pass `max_pending`. The first in line always finds room in an empty mailbox. `close` asks for the line to be woken, and so does each call that lowers the number of pending rows.
-- **No crash or freeze in the folding.** The work of making a mailbox, working out a page, folding in a post and collecting a batch always ends, and no index, sum or `panic` in it can fail, with two exceptions. It ends the process on purpose if it runs out of 32-bit numbers. That should take over a billion rows, but the figure isn't proved. And the tree's one recursion, which goes a call deeper for each level, isn't proved to fit the stack.
+- **No crash or freeze in the folding.** The work of making a mailbox, working out a page, folding in a post, showing a tap and collecting a batch always ends, and no index, sum or `panic` in it can fail, with two exceptions. It ends the process on purpose if it runs out of 32-bit numbers. That should take over a billion rows, but the figure isn't proved. And the tree's one recursion, which goes a call deeper for each level, isn't proved to fit the stack.
 
 **Where the proofs stop.**
 - `calm.post`, `calm.post_group` and `calm.post_page` are only tested. They hand your changes to the proved methods, and wait and try again if there's no room.
@@ -187,14 +238,14 @@ So a page of 100 rows won't be noticed, and one of 100,000 can cost several fram
 - `stet add` still reports 12 calls of `panic`, 99 guards and 16 loops, since it doesn't run the proofs. All are ruled out by those above, apart from the guards in `apply_to`, the panic for too many rows and two in the calls that wait. `stet prove deps` runs the proofs in your project, which takes some minutes.
 
 **Tested,** and not proved:
-- Against a plain line of producers (tests/waiting.tests), on random posts, small pages and frames: each call waits just as long as it should, and ends the same way.
-- Against a plain version of the folding (core/model.tests), on random posts and a payment history: the same groups find room, rows leave oldest first, and every batch is as full and has the same edits in the same order.
+- Against a plain line of producers (tests/waiting.tests), on random posts, small pages, taps and frames: each call waits just as long as it should, and ends the same way.
+- Against a plain version of the folding (core/model.tests), on random posts and taps, and a payment history: the same groups find room, rows leave oldest first, a row that's already shown as it should be gets no edit, and every batch is as full and has the same edits in the same order.
 - Against a plain version of pages that tries every choice (core/plain_pages.tests): the rows that are left unmoved are the earliest, and the changes come in the order given above, each arrival after the row that precedes it.
-- By simulated races and examples: producers wait, take turns, time out without posting, and are freed by `close`.
+- By simulated races and examples: producers wait, take turns, time out without posting, and are freed by `close`, and the screen adds up after each tap.
 - By examples: slots, nodes and the ring's room are used again.
 - On real threads, with 120,000 rows (test/real_threads.stet).
 - With one group of a million changes, whose collection has to be brief (test/large_group.stet).
 - With two pages of 100,000 rows (test/large_pages.stet), and by examples of when a large waiting page is worked out again.
-- By CPU time (test/costs.stet): waiting adds little to a group's or a page's cost, and nor does the order in which groups tie rows together. A small page costs about the same in a long list, or beside 100,000 pending rows.
+- By CPU time (test/costs.stet): waiting adds little to a group's or a page's cost, and nor does the order in which groups tie rows together. A small page costs about the same in a long list, or beside 100,000 pending rows, and so does a tap.
 
 The rules for lists, limits and scrolling are also tested against plain lists (core/plain.tests), which share nothing with the claims.
