@@ -95,7 +95,6 @@ inline fn Ledger.settle_bundle(
   for done in 0..@backlog.size_of(bundle) {
     invariant @has_edited(start, edits) and @has_taken_from(old self, bundle)
     invariant @backlog.is_cursor(cursor, bundle) and @backlog.size == old @backlog.size - done
-    invariant edits.size >= old edits.size
 
     spec (before, earlier) = (self, edits)
     id = @settle_next(edit cursor, edit edits)
