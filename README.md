@@ -213,24 +213,34 @@ A page takes time in proportion to its entries and its stretch, apart from a log
 So a page of 100 rows won't be noticed, and one of 100,000 can cost several frames. Posted together, it then takes up to 22 ms more to collect. A large page that has to wait is usually worked out three times, so give it to `post_page`, and don't retry it with `try_post_page` on every frame. After a large post, the first page to cross the places that its rows are leaving takes a step for each, and later pages skip them.
 
 ## What's proved, and what's tested
-**Proved,** for each of the mailbox's methods, and so for any order of calls. The proofs are of the tuned code itself: its ring, its log of steps, its counted tree, its directory and its reading of pages. The claims are in calm.stet, core/rules.stet spells them out, and core/lists.stet says what changes, pages and edits mean for a plain list.
-- **Posts.** A post that's taken changes the described list just as it would a plain one. `BadChange` names a group's first flaw, and a post that fails or is handed back changes neither list.
-- **Pages.** A page that's taken leaves the unnamed rows above its stretch, its own rows, and the unnamed rows below. `BadPage` names its first flaw. One that fails or is handed back changes neither list, and is handed back as it came. Its changes only give a row the page's value, move a named row, or remove a row that it leaves out of its stretch.
-- **Fewest moves.** No other choice of named rows to leave unmoved needs fewer moves. A page that matches the list and has no values has no changes, and never waits.
-- **Together and spread.** A page that's posted together is a group of its changes. A spread one ties no rows together, and makes no row pending but those that it changes. Rows that were pending keep their order and their ties.
-- **Taps.** `show_now` fails just if the mailbox is closed, the top is bad or the change has a flaw. It reports the first of those, and changes nothing. Otherwise it changes the described list as a post would, and leaves its row not pending, and so shown as described. The only other rows that it takes are those tied to that one, and only if the batch has an edit. No row becomes pending, and those that are left keep their order and their ties. The rules below for the final list, positions, canceled rows and scrolling cover its batch too.
-- **The final list.** After a batch, each row that isn't pending is shown as it was described, and in that order. When nothing is pending, the screen is exactly the described list.
-- **Positions.** Each is valid when its edit is applied, and `apply_to` makes the edit that the proofs mean.
+The proofs cover each of the mailbox's methods, and so any order of calls. They're of the code that really runs, and not of a model. The main claims are in calm.stet, and core/rules.stet and core/lists.stet define their words.
+
+Below, the *described list* is the list as posted so far. Rows are *tied* if they have to appear in one frame, and the *line* is the producers that are waiting for room.
+
+**Proved:**
+- **Posts.** A post that's taken changes the described list just as it would a plain one. `BadChange` names a group's first bad change. A post that fails or is handed back changes nothing.
+- **Pages.** Once a page is taken, the described list has the other rows that were above its stretch, then the page's rows, and then the other rows that were below. A page changes a row only to give it the page's value, to move one that it names, or to remove one that it leaves out of its stretch. `BadPage` names the first thing that's wrong. A page that fails or finds no room changes nothing, and one that's handed back is as it came.
+- **Fewest moves.** Each page makes as few moves in the described list as it can, given that it only moves rows that it names. A page that matches that list and has no values changes nothing, and never waits.
+- **Together and spread.** A page that's posted together is one group. A spread one ties no rows, and makes only the rows that it changes pending. Rows that were pending before a spread page keep their turns and their ties.
+- **Taps.** `show_now` fails just if the mailbox is closed, the top is bad or the change makes no sense. It reports the first of those, and changes nothing. Otherwise it changes the described list as a post would, and its row is no longer pending. If the batch has any edit, the rows that are tied to that one come too. All other pending rows keep their turns and their ties, and no row becomes pending. The next four rules cover its batch as well as a collected one.
+- **The final list.** After a batch, the rows that aren't pending are shown as described, and in the right order among themselves. When nothing is pending, the screen is exactly the described list.
+- **Positions.** Each is valid when its edit is applied, and `apply_to` makes the edit correctly.
 - **Canceled rows.** An edit only inserts a row that's in the described list at that time, with its latest value. So a row that's inserted and removed before it's collected never appears. No row gets two edits in a batch.
-- **Groups.** A group's rows are tied together, no later post unties them, and a batch takes all of them or none. A tap that gives no edit takes just its own row, and leaves the screen as it was.
+- **Scrolling.** Each batch puts the top where the rule above says, on a row of the list (or at 0). If it doesn't move or remove the top row, that row is still on top.
+- **Groups.** A group's rows are tied, and a batch takes all of them or none. A row leaves its group early in just two ways: it's removed before it was ever shown, or a tap on it needs no edit. If it's then posted again, it needn't appear with that group.
 - **The budget.** A collected batch has no more edits than its budget, unless all of its rows are tied together. With a budget of 1 or more, it takes at least one row if any is pending.
-- **The limits.** No more than `max_pending` rows are pending, and no more than `max_tied` are tied together. Where the largest group so far has more changes than a limit, the proof only gives that number in the limit's place, even after the group has gone. The same goes for the largest spread page, but only for `max_pending`. A limit of 0 counts as 1.
-- **Scrolling.** `collect` puts the top where the rule above says, on a row of the list (or at 0), and a top row that stays is still on top.
-- **Who has to wait.** No post adds to the pending rows past a producer that's waiting. A single change finds no room just if it adds a row, and there's a line or the mailbox is full. A group that only changes pending rows is never refused just because there's a line. A spread page that only changes pending rows is never refused, and one that's first in line is refused only if its new rows would pass `max_pending`. The first in line always finds room in an empty mailbox. `close` asks for the line to be woken, and so does each call that lowers the number of pending rows.
-- **No crash or freeze in the folding.** The work of making a mailbox, working out a page, folding in a post, showing a tap and collecting a batch always ends, and no index, sum or `panic` in it can fail, with two exceptions. It ends the process on purpose if it runs out of 32-bit numbers. That should take over a billion rows, but the figure isn't proved. And the tree's one recursion, which goes a call deeper for each level, isn't proved to fit the stack.
+- **The limits.** No more than `max_pending` rows are pending, and no more than `max_tied` are tied together. But once a group has had more changes than a limit, only that larger number is proved from then on. A spread page loosens `max_pending` in the same way. A limit of 0 counts as 1.
+- **Who has to wait.**
+  - While there's a line, no post from outside it adds to the number of pending rows.
+  - A single change finds no room just if its row isn't pending, and either there's a line or the mailbox is full.
+  - A group that only changes pending rows is never refused just because there's a line. A spread page that only changes pending rows always finds room.
+  - The first in line always finds room in an empty mailbox. If it's a spread page, it finds room whenever its rows fit within `max_pending`.
+  - `close` asks for the line to be woken, and so does each call that lowers the number of pending rows.
+- **No crash or freeze in the folding.** Making a mailbox, working out a page, folding in a post, showing a tap and collecting a batch always finish, and can't panic, with two exceptions. The process ends on purpose if the mailbox runs out of 32-bit numbers. That should take over a billion rows, but the figure isn't proved. And one recursion, which goes a call deeper for each level of a shallow tree, isn't proved to fit the stack.
 
 **Where the proofs stop.**
-- `calm.post`, `calm.post_group` and `calm.post_page` are only tested. They hand your changes to the proved methods, and wait and try again if there's no room.
+- They don't say where a row is shown among rows that are still pending, or that a batch moves only rows that need to move. So it isn't proved that a tapped row stays in view, or that the reader keeps their place over several frames. Both can go wrong today, as REVIEWS.md shows.
+- `calm.post`, `calm.post_group` and `calm.post_page` are only tested. They hand your changes to the proved methods, and wait and try again if there's no room. A large group or page isn't tried on every frame, so it can go on waiting when there's room.
 - The proofs take the lock and the semaphore to work as std says. The wake-up itself is only tested, and so is the rule that every waiting producer gets its turn in the end.
 - They suppose that you apply every edit, in order, to the list that the mailbox started with. `apply_to` checks its positions at run time, and panics if your list is too short.
 - They're checked for the types that this package's own programs use, whose ids are Ints and Texts.
@@ -239,9 +249,10 @@ So a page of 100 rows won't be noticed, and one of 100,000 can cost several fram
 
 **Tested,** and not proved:
 - Against a plain line of producers (tests/waiting.tests), on random posts, small pages, taps and frames: each call waits just as long as it should, and ends the same way.
-- Against a plain version of the folding (core/model.tests), on random posts and taps, and a payment history: the same groups find room, rows leave oldest first, a row that's already shown as it should be gets no edit, and every batch is as full and has the same edits in the same order.
+- Against a plain version of the folding (core/model.tests), on random posts and taps, and a payment history: the same groups find room, rows leave oldest first, and every batch is as full and has the same edits in the same order. That version places rows in the same way, so it can't catch the needless moves in REVIEWS.md.
 - Against a plain version of pages that tries every choice (core/plain_pages.tests): the rows that are left unmoved are the earliest, and the changes come in the order given above, each arrival after the row that precedes it.
 - By simulated races and examples: producers wait, take turns, time out without posting, and are freed by `close`, and the screen adds up after each tap.
+- By simple examples: a row that's already shown as it should be gets no edit. REVIEWS.md has cases where it gets one.
 - By examples: slots, nodes and the ring's room are used again.
 - On real threads, with 120,000 rows (test/real_threads.stet).
 - With one group of a million changes, whose collection has to be brief (test/large_group.stet).
