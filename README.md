@@ -257,6 +257,6 @@ Below, the *described list* is the list as posted so far. Rows are *tied* if the
 - On real threads, with 120,000 rows (test/real_threads.stet).
 - With one group of a million changes, whose collection has to be brief (test/large_group.stet).
 - With two pages of 100,000 rows (test/large_pages.stet), and by examples of when a large waiting page is worked out again.
-- By CPU time (test/costs.stet): waiting adds little to a group's or a page's cost, and nor does the order in which groups tie rows together. A small page costs about the same in a long list, or beside 100,000 pending rows, and so does a tap.
+- By CPU time in an optimized build (test/costs.sh, which runs bench/costs.stet): a group or a page that waits costs only a few times as much, and so do groups that tie rows together in any order. A small page costs about the same in a long list, or beside 100,000 pending rows, and so does a tap.
 
 The rules for lists, limits and scrolling are also tested against plain lists (core/plain.tests), which share nothing with the claims.

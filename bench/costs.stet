@@ -1,6 +1,6 @@
 // A post's cost should depend on its rows, and not on what else goes on in the mailbox. Each case
 // here does the same work in an easy way and a hard way, and it panics if the hard way takes far
-// more CPU time.
+// more CPU time. test/costs.sh runs it.
 
 import calm { BadPage, Change, Entry, Frames, Limits, Mailbox, Page }
 import random
@@ -12,7 +12,7 @@ const chain_rows = 30_000
 const long_list = 100_000
 const small_pages = 5000
 
-// The hard way takes up to about three times as long. Work that grows faster than its input takes
+// The hard way takes up to about four times as long. Work that grows faster than its input takes
 // tens or hundreds of times as long, at these sizes.
 const most_ratio = 10
 
