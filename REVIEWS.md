@@ -45,3 +45,44 @@ Each of these was tried. They follow README.md and NOTES.md, but could hurt a us
 - 24 producers on three real threads, with deadlines, taps and a `close` while busy, and `max_pending` from 0 to 7. The rows on the screen added up to just the posts that succeeded, and nothing hung.
 - 40,000 producers waiting at once. All were served, 16 to a frame.
 - Times at 100,000 rows and at a million: ids that differ only in their high bits, a tap on every pending row, one row tapped again and again, chains of ties, taps and pages beside a long run of removals, and a rolling window. Each grew about in proportion to its size.
+
+## 2027-01-08, a second review, of 13128ae
+Two more bugs were found, and are numbered on from those above, which are still open. The defaults are as above, and the final list was again right in every case.
+
+### Bug 3: README.md's `sync` loses the reader's place when two holds settle, though no row changes its order
+The screen has rows 0 to 999. The server has the same list, except that rows 10 and 99 are each replaced by a new id. Run README.md's `sync`, in pages of 100, while frames are collected.
+
+There should be no move, and the reader's row should stay on top, since SPEC.md keeps the scroll position steady and the rows are only replaced one for one (rule 6 in NOTES.md). There were 88 moves, and a reader with row 20, 50 or 90 on top was taken to row 96. With 5,000 rows in pages of 1,000, replacing rows 10 and 999 gave 988 moves, and took the reader from row 100 to row 992.
+
+There's no move, and the place is kept, if rows 10 and 98 are replaced, or 99 alone, or if the first page is posted with an end of `:before(100)`. Unlike bug 1, this needs no row to be moved or removed and then put back.
+
+### Bug 4: README.md's re-sort freezes the interface thread for seconds, or minutes in a long list
+Show a list of Text values, reverse it by README.md's `sort_as`, collect once, and apply the batch by `apply_to`, as README.md does. These times are from an optimized build.
+
+| Rows | Posting | Collecting | Applying that one batch |
+|-|-|-|-|
+| 10,000 | 2 ms | under 1 ms | 18 ms |
+| 100,000 | 25 ms | 12 ms | 2.2 s |
+| 300,000 | 0.12 s | 44 ms | 34 s |
+| 1,000,000 | 0.3 s | 0.2 s | 7 minutes |
+
+A shuffle took 3.3 s for 100,000 rows, and clearing them by an empty page that's posted together took 2.2 s.
+
+The frame should take about as long as posting and collecting do. SPEC.md's purpose is a screen that doesn't stutter, and the owner's history has 100,000 rows. README.md says that such a page "can cost several frames", and "up to 22 ms more to collect". It cost about 140 frames on a server, and README.md gives no other way to apply a batch, and no warning.
+
+### For the owner to decide
+Each of these was tried. They follow README.md and NOTES.md, but could hurt a user.
+
+8. **The screen jumps when a spread page's payment and its hold fall in different frames.** On rows 0 to 999, with 15 on top, `sync` a list in which only row 15 has a new id. Row 16 ends on top, with the payment out of view above it. Rows 31 and 495 do the same, and 14 and 16 don't. With a budget of 1, replacing rows 400 to 799 one for one takes the reader from row 500 to row 800. Each batch follows the scroll rule, but this is the jump that the rule was meant to end.
+9. **`sort_as` removes a payment that the reader hasn't seen yet.** On rows 0, 1 and 2, post an insert of 3, and then sort the screen's ids by `sort_as([2, 1, 0])`. Row 3 is gone for good, and nobody is told. No call gives the ids as posted so far, and no page only reorders.
+10. **One large spread page holds up every other producer until it has nearly drained.** After a page that gives 100,000 rows their values, another producer's new payment appeared in frame 6,251, which is 100 s at 16 ms a frame. README.md advises spreading a very large page.
+11. **A producer whose thread is busy stops the whole line.** One waits for room, while another task on its core computes for 3 s. The mailbox was empty after 1.1 s, but `try_post` was still `:full`, and a producer on an idle core waited for the whole 3 s.
+
+### What else was tried, and showed no bug
+- Waiting posts and pages that are ended by `within`, `limit_waits`, `uncanceled`, `as_cleanup`, `cancel_on_wake` or a sibling's panic in `isolated`. The mailbox never panicked, and the line was free afterward.
+- 187,000 collections and taps, with up to 7,800 rows pending, each checked against a plain queue of groups: which rows came, their values, the number pending and the scroll adjustment.
+- The wait for the lock, while up to seven threads on four cores post without a pause. No frame was starved: the worst was 9 ms, behind three threads with pages of 10,000 rows.
+- Over 2^32 rows inserted and removed with no frame between them, while a move waited. That took under 14 MB, and the next batch was just the move.
+- README.md's `sync` with pages that overlap, with 150 new rows on top, and twice at once.
+- Values that can't be copied, ids that are records, and a page of optional ids and values that's handed back and posted again.
+- `stet prove deps` and `stet release` in a new project with README.md's first example, and the demo on four cores and on one. A build for a phone's processor couldn't be tried, since this toolchain lacks that runtime.
