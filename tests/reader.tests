@@ -1,0 +1,59 @@
+// README.md's ways to re-sort, to sync and to apply a batch, and a screen for trying them.
+
+import calm { BadPage, Batch, Change, Edit, Entry, Limits, Mailbox, Page, Place }
+import tasks
+import ../core/plain { Cell }
+
+pub locked port History = Mailbox<Int, Cell>
+
+pub fn history(ids: [Int], max_pending: Size = 1024) -> Mailbox<Int, Cell> {
+  Mailbox<Int, Cell>.showing(ids, Limits { max_pending, max_tied: 16 })
+}
+
+pub fn sort_as(ids: [Int]) {
+  entries = ids.map(id => Entry<Int, Cell> { id })
+  calm.post_page(History, Page { start: :first, end: :last, entries, frames: :together })
+}
+
+// A row starts with version 0.
+pub fn fresh(id: Int) -> Cell { Cell { id, version: 1 } }
+
+pub fn letters(ids: Str) -> List<Int> { ids.chars.map(id => Int(id)) }
+
+// Lets the other tasks run until they're all waiting.
+pub fn let_others_run() { _ = tasks.sleep(1s) }
+
+pub data Counts { inserts: Int = 0, updates: Int = 0, moves: Int = 0, removals: Int = 0 }
+
+// `counts` has the edits so far.
+pub data Reader { rows: List<Cell>, top: Size, counts: Counts = Counts {} }
+
+pub fn Reader.of(ids: [Int], top: Size = 0) -> Reader {
+  Reader { rows: ids.map(id => Cell { id, version: 0 }), top }
+}
+
+pub fn Reader.ids(self) -> List<Int> { @rows.map(row => row.id) }
+
+pub fn Reader.draw(edit self, budget: Size = 16) -> Batch<Cell> {
+  batch = History.collect(budget, @top)
+  @apply(batch)
+  batch
+}
+
+pub fn Reader.draw_all(edit self, budget: Size = 16) {
+  while History.pending() > 0 { _ = @draw(budget) }
+}
+
+fn Reader.apply(edit self, take batch: Batch<Cell>) {
+  for next in batch.edits {
+    match next {
+      :insert(_, _) => @counts.inserts += 1
+      :update(_, _) => @counts.updates += 1
+      :move(_, _, _) => @counts.moves += 1
+      :remove(_) => @counts.removals += 1
+    }
+  }
+
+  @top += batch.scroll_by
+  for next in take batch.edits { next.apply_to(edit @rows) }
+}
