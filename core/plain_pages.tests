@@ -32,6 +32,17 @@ pub fn list_after(list: [Cell], page: CellPage) -> List<Cell> {
     + below.filter(cell => not named.has(cell.id))
 }
 
+// The index of the first id that a re-sort repeats.
+pub fn first_repeat(ids: [Int]) -> Int? {
+  List.filled_by(ids.size, index => index).first_where(index => ids[..index].has(ids[index]))
+}
+
+// Rows that a re-sort doesn't name keep their positions, and the rest fill the others in its order.
+pub fn list_sorted(list: [Cell], ids: [Int]) -> List<Cell> {
+  var named = ids.filter_map(id => list.first_where(cell => cell.id == id))
+  list.map(cell => if ids.has(cell.id) { named.remove(0) } else { cell })
+}
+
 // The changes that a page stands for, in the order that NOTES.md gives.
 pub fn changes_of(list: [Cell], page: CellPage) -> List<CellChange> {
   (before, after) = (ids_of(list), ids_of(list_after(list, page)))

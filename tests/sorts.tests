@@ -1,7 +1,10 @@
 // Re-sorts, as README.md shows them.
 
-import calm { BadPage }
+import calm { BadPage, Limits, Mailbox }
+import random
 import tasks
+import ../core/plain { Cell, Referee }
+import ../core/plain_pages { first_repeat, list_sorted }
 import ./reader { Counts, History, Reader, fresh, history, let_others_run, letters, sort_as }
 
 const x = Int('x')
@@ -50,4 +53,37 @@ test "a re-sort that waited is of the list as it then is"
 
   expect reader.ids() == letters("xcba") and reader.rows.map(row => row.version) == [1, 1, 1, 0]
   expect moves == [0, 0, 2] and History.pending() == 0
+}
+
+test "a re-sort only reorders, whatever is pending and whichever rows it names" (seed: u64) {
+  var rng = random.new(seed)
+  id_count = [4, 30][rng.below(2)]
+  var reader = Reader.of(List.filled_by(rng.below(id_count), id => id))
+  var referee = Referee { list: reader.rows }
+  with History =
+      Mailbox<Int, Cell>.showing(reader.ids(), Limits { max_pending: 30, max_tied: 30 }) {
+    for _ in 0..20 {
+      group = referee.draw_group(edit rng, id_count)
+      if referee.rejection_of(group) is none {
+        calm.post_group(History, group)
+        referee.record_post(group)
+      }
+
+      var ids = reader.ids()
+      rng.shuffle(edit ids)
+      if rng.chance(0.5) { ids.truncate(rng.below(id_count)) }
+      if rng.chance(0.3) { ids.push(rng.below(id_count)) }
+      if first_repeat(ids) is some(index) {
+        expect sort_as(ids) fails BadPage.duplicate_row(index)
+      } else {
+        sort_as(ids)
+        referee.list = list_sorted(referee.list, ids)
+      }
+
+      if rng.chance(0.3) {
+        reader.draw_all()
+        expect reader.rows == referee.list
+      }
+    }
+  }
 }
