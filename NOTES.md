@@ -20,6 +20,7 @@
 10. A spread page ties no rows together.
 11. Once the batch from `show_now` is applied, its change is on the screen, however full the mailbox is.
 12. Rows that are still pending after `show_now` keep their order.
+13. A re-sort never adds or removes a row.
 
 ## Other rules that a user would notice
 - A group that's larger than a frame's budget isn't refused. It arrives whole, in a batch that holds nothing else.
@@ -42,6 +43,7 @@
 - A page needs room only for the rows that it changes, as a group of them would, but `max_tied` never holds up a spread one. So a page that changes nothing never waits.
 - A waiting page is checked again as a group would be that had a change for each of its entries and each row that it removes. Since it may change far fewer rows than that, it also gets one check as soon as `max_pending` leaves room for all of the rows that it would have changed when it came to the front of the line.
 - A page that fails reports the first of these: the mailbox is closed, its start is beside a missing row, its end is, its end lies before its start, or its earliest entry that repeats an id or has no value for a missing row. An entry that does both is a duplicate.
+- A re-sort that repeats an id fails even if that id isn't in the list. It waits, and is checked again, as a page with an entry for each row of the list would be.
 - If `show_now` gives its row an edit, that comes first, and the rows that were tied to it follow in their usual order. If the row needs no edit, no part of their group has appeared, so they go on waiting together.
 - `show_now` has no budget, and doesn't count against the next collection's.
 - Values aren't compared, so an update that's shown at once always gives an edit.

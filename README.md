@@ -52,6 +52,8 @@ demo/main.stet is a payment history that three threads flood with 18,000 changes
 | `History.try_post(changes)` | Posts a group, or hands it back as `:full(changes)`. Use this for a group on the interface thread, which would otherwise wait for itself. |
 | `calm.post_page(History, page)` | Makes a stretch of the list exactly a page's rows, and waits as `post` does. |
 | `History.try_post_page(page)` | Posts a page, or hands it back as `:full(page)`. |
+| `calm.post_sort(History, ids)` | Puts these rows in this order, and waits as `post` does. It never adds or removes a row. |
+| `History.try_post_sort(ids)` | Posts a re-sort, or answers `:full`. |
 | `History.collect(budget, top)` | Returns the `edits` for up to `budget` rows, oldest first, with `scroll_by` and the number still `pending`. |
 | `History.show_now(change, top)` | Posts the interface thread's own change, and returns a batch that shows it, however full the mailbox is. |
 | `History.close()` | Makes every post fail with `Closed`, even one that's waiting. What's pending can still be collected. |
@@ -63,7 +65,7 @@ demo/main.stet is a payment history that three threads flood with 18,000 changes
 - **Where the screen starts.** A row *stays* if it was on the list before the batch, and no edit in the batch moves or removes it.
   - The first row that stays, at or below the old top, keeps its distance from the top of the screen. If that would bring into view a row that stays and was above the old top, the screen starts just after the last such row instead. It never starts before the first row.
   - If no row stays at or below the old top, the top keeps its distance from the nearest row above it that stays, or else from the start of the list. It goes no further than the last row, and is 0 in an empty list.
-- **To re-sort, post a page.** Moving every row yourself leaves none that stays, and can lose the reader's place even if the order is the same.
+- **To re-sort, use `post_sort`.** A page of the screen's ids would remove any row that's posted but not yet shown. Moving every row yourself leaves none that stays, and can lose the reader's place even if the order is the same.
 - **A change from the interface thread** should go to `show_now`, as in the next section. `try_post` can be full on every frame, for as long as producers are waiting.
 - **`max_pending`** is how many distinct rows may wait. A single change to a row that's already pending never waits.
 - **`max_tied`** is how many rows may be tied to one frame by groups that share a row, such as a balance. Set it to your budget. Then only a group that's itself larger than the budget can exceed it, and it gets a frame of its own.
@@ -138,11 +140,8 @@ fn sync(pages: [List<Payment>]) {
   }
 }
 
-// A re-sort. An id alone keeps its row's value, and only rows that are out of order are moved.
-fn sort_as(ids: [Int]) {
-  entries = ids.map(id => Entry<Int, Text> { id })
-  calm.post_page(History, Page { start: :first, end: :last, entries, frames: :together })
-}
+// A re-sort. Only rows that are out of order are moved, and none is added or removed.
+fn sort_as(ids: [Int]) { calm.post_sort(History, ids) }
 
 fn main() {
   with History = Mailbox<Int, Text>.new(Limits { max_pending: 1024, max_tied: 16 }) {
@@ -164,6 +163,7 @@ fn main() {
 - **`:together`** posts the changes as one group. **`:spread`** shows them over as many frames as the budget needs, and ties no rows. Either way they go from the top of the stretch down, with arrivals and removals in turn, so a payment replaces its hold promptly.
 - **Room.** A page needs it only for the rows that it changes, so one that changes nothing never waits. `max_tied` never holds up a spread page. One that waited is worked out against the list as it is when its turn comes.
 - **A page that fails** posts nothing. After `Closed`, the first `BadPage` that applies is reported: `:missing_start`, `:missing_end`, `:end_before_start`, and then `:duplicate_row(index)` or `:missing_row(index)` for the earliest bad entry.
+- **A re-sort** only reorders the list as it's posted when its turn comes. Rows that it doesn't name keep their positions, and named rows fill the others in the given order. An id that isn't in the list is skipped, and a repeated one fails with `:duplicate_row(index)`. Otherwise it acts as a page of that whole list, posted together, and costs as much however few rows it names.
 
 ## Speed
 A post and a collection take logarithmic time for each of their rows, on average. These times are from a four-core x86-64 server, with a budget of 32. A phone will be slower.
@@ -222,6 +222,7 @@ Below, the *described list* is the list as posted so far. Rows are *tied* if the
 - **Pages.** Once a page is taken, the described list has the other rows that were above its stretch, then the page's rows, and then the other rows that were below. A page changes a row only to give it the page's value, to move one that it names, or to remove one that it leaves out of its stretch. `BadPage` names the first thing that's wrong. A page that fails or finds no room changes nothing, and one that's handed back is as it came.
 - **Fewest moves.** Each page makes as few moves in the described list as it can, given that it only moves rows that it names. A page that matches that list and has no values changes nothing, and never waits.
 - **Together and spread.** A page that's posted together is one group. A spread one ties no rows, and makes only the rows that it changes pending. Rows that were pending before a spread page keep their turns and their ties.
+- **Re-sorts.** One that's taken leaves the described list with just the rows and values that it had. Those that it doesn't name keep their positions, and the rest are in its order. Its changes are one group. It fails only if the mailbox is closed or an id is repeated, and one that fails or finds no room changes nothing.
 - **Taps.** `show_now` fails just if the mailbox is closed, the top is bad or the change makes no sense. It reports the first of those, and changes nothing. Otherwise it changes the described list as a post would, and its row is no longer pending. If the batch has any edit, the rows that are tied to that one come too. All other pending rows keep their turns and their ties, and no row becomes pending. The next four rules cover its batch as well as a collected one.
 - **The final list.** After a batch, the rows that aren't pending are shown as described, and in the right order among themselves. When nothing is pending, the screen is exactly the described list.
 - **Positions.** Each is valid when its edit is applied, and `apply_to` makes the edit correctly.
@@ -240,7 +241,7 @@ Below, the *described list* is the list as posted so far. Rows are *tied* if the
 
 **Where the proofs stop.**
 - They don't say where a row is shown among rows that are still pending, or that a batch moves only rows that need to move. So it isn't proved that a tapped row stays in view, or that the reader keeps their place over several frames. Both can go wrong today, as REVIEWS.md shows.
-- `calm.post`, `calm.post_group` and `calm.post_page` are only tested. They hand your changes to the proved methods, and wait and try again if there's no room. A large group or page isn't tried on every frame, so it can go on waiting when there's room.
+- `calm.post`, `calm.post_group`, `calm.post_page` and `calm.post_sort` are only tested. They hand your changes to the proved methods, and wait and try again if there's no room. A large group or page isn't tried on every frame, so it can go on waiting when there's room.
 - The proofs take the lock and the semaphore to work as std says. The wake-up itself is only tested, and so is the rule that every waiting producer gets its turn in the end.
 - They suppose that you apply every edit, in order, to the list that the mailbox started with. `apply_to` checks its positions at run time, and panics if your list is too short.
 - They're checked for the types that this package's own programs use, whose ids are Ints and Texts.
@@ -248,7 +249,7 @@ Below, the *described list* is the list as posted so far. Rows are *tied* if the
 - `stet add` still reports 12 calls of `panic`, 99 guards and 16 loops, since it doesn't run the proofs. All are ruled out by those above, apart from the guards in `apply_to`, the panic for too many rows and two in the calls that wait. `stet prove deps` runs the proofs in your project, which takes some minutes.
 
 **Tested,** and not proved:
-- Against a plain line of producers (tests/waiting.tests), on random posts, small pages, taps and frames: each call waits just as long as it should, and ends the same way.
+- Against a plain line of producers (tests/waiting.tests), on random posts, small pages, re-sorts, taps and frames: each call waits just as long as it should, and ends the same way.
 - Against a plain version of the folding (core/model.tests), on random posts and taps, and a payment history: the same groups find room, rows leave oldest first, and every batch is as full and has the same edits in the same order. That version places rows in the same way, so it can't catch the needless moves in REVIEWS.md.
 - Against a plain version of pages that tries every choice (core/plain_pages.tests): the rows that are left unmoved are the earliest, and the changes come in the order given above, each arrival after the row that precedes it.
 - By simulated races and examples: producers wait, take turns, time out without posting, and are freed by `close`, and the screen adds up after each tap.

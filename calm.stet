@@ -7,6 +7,7 @@
 //     with History = calm.Mailbox<Int, Payment>.new(limits) { … }  // around all of the threads
 //     calm.post(History, :insert(id, payment, :first))             // on any producer
 //     calm.post_page(History, page)                                // or a stretch's new rows
+//     calm.post_sort(History, ids)                                 // or a new order
 //     batch = History.collect(budget, top)                         // on the interface thread
 //     batch = History.show_now(:remove(id), top)                   // there too, for a tap
 
@@ -16,7 +17,7 @@ import semaphore { Semaphore }
 import tasks { CancelReason, Notify }
 import ./core/changes
 import ./core/limits { first_recheck_at, has_room, recheck_at }
-import ./core/lists { is_first_flaw, is_first_flaw_of_page }
+import ./core/lists { is_first_flaw, is_first_flaw_of_page, is_first_repeat, is_resorted }
 import ./core/reconciler { Reconciler, Refusal, Updated }
 
 pub type Change<Id: Owned, Value: Owned> = changes.Change<Id, Value>
@@ -44,6 +45,9 @@ pub type Attempt<Id: Owned, Value: Owned> = posted | full(List<Change<Id, Value>
 
 // The same, for a page.
 pub type PageAttempt<Id: Owned, Value: Owned> = posted | full(Page<Id, Value>)
+
+// The same, for a re-sort, whose ids are only borrowed.
+pub type SortAttempt = posted | full
 
 // Producers that find no room wait in `line`, and only the first of them waits for `room_freed`.
 // Only proofs have the number of changes in the `largest_group` that has been posted, which starts
@@ -148,6 +152,19 @@ pub fn post_page<Id: Key + Copy + Owned, Value: Owned>(
   })
 }
 
+// Puts these rows in this order, in the positions that they have between them when its turn comes.
+// It never adds or removes a row, so it skips an id that isn't in the list. Otherwise it acts as a
+// page of the whole list that's posted together.
+//
+// The interface thread should use `try_post_sort` instead.
+pub fn post_sort<Id: Key + Copy + Owned, Value: Owned>(mailbox: port Mailbox<Id, Value>, ids: [Id])
+    fails BadPage | Closed | CancelReason uses tasks {
+  if mailbox.try_post_sort(ids) is :posted { return }
+
+  var is_first = true
+  wait_in_line(mailbox, _ => mailbox.post_sort_in_turn(ids, replace(edit is_first, false)))
+}
+
 // Calls `offer` once it's this producer's turn, with the number of pending rows, until that returns
 // none. Any other answer is how few rows have to be pending before it's called again.
 fn wait_in_line<Id: Key + Copy + Owned, Value: Owned, E>(
@@ -239,6 +256,33 @@ pub fn Mailbox.try_post_page(edit self, take page: Page<Id, Value>) -> PageAttem
   } else {
     :posted
   }
+}
+
+// Posts a re-sort if that needs no wait. It doesn't take room that another producer is waiting for.
+pub fn Mailbox.try_post_sort(edit self, ids: [Id]) -> SortAttempt fails BadPage | Closed
+    uses tasks {
+  claim if old @closed { fails Closed } else { succeeds or fails BadPage }
+  claim if fails BadPage(bad) { is_first_repeat(ids, bad) }
+  claim if succeeds { ids.all_distinct(id => id) }
+  claim if succeeds and result is :posted {
+    @has_sorted(old self, ids)
+  } else {
+    @is_unchanged(old self)
+  }
+
+  claim if @pending() > (old self).pending() { found_no_line() }
+  claim if @pending() < (old self).pending() { woke_any_line() }
+  claim if succeeds {
+    adds_no_row = every change in @rows.paged() { (old @rows).is_pending(change.id()) }
+    (result is :posted)
+      == ((adds_no_row or found_no_line())
+        and has_room(@limits, (old self).pending(), @rows.asked()))
+  }
+
+  if @closed { fail Closed {} }
+
+  page = @rows.page_to_sort(ids)
+  if @try_post_page(page) is :posted { :posted } else { :full }
 }
 
 // Returns the next frame's batch, which has an edit for each of at most `budget` rows. The
@@ -429,6 +473,31 @@ internal fn Mailbox.post_page_in_turn(
   (returned, due)
 }
 
+// If it finds no room, it returns how few rows have to be pending before it's tried again.
+internal fn Mailbox.post_sort_in_turn(edit self, ids: [Id], is_first: Bool) -> Size?
+    fails BadPage | Closed uses tasks {
+  claim if old @closed { fails Closed } else { succeeds or fails BadPage }
+  claim if fails BadPage(bad) { is_first_repeat(ids, bad) }
+  claim if succeeds and result is none {
+    @has_sorted(old self, ids)
+  } else {
+    @is_unchanged(old self)
+  }
+
+  claim if @pending() < (old self).pending() { woke_any_line() }
+  claim if succeeds {
+    (result is none) == has_room(@limits, (old self).pending(), @rows.asked())
+  }
+
+  claim if succeeds and (old self).pending() == 0 { result is none }
+
+  if @closed { fail Closed {} }
+
+  page = @rows.page_to_sort(ids)
+  (_, due) = try @post_page_in_turn(page, is_first)
+  due
+}
+
 internal fn Mailbox.handle_line(edit self, request: semaphore.Request) -> semaphore.Response
     uses tasks {
   claim @is_unchanged(old self)
@@ -503,6 +572,12 @@ spec fn Mailbox.has_posted_page(self, before: Mailbox<Id, Value>, frames: Frames
   @rows.has_spread(before.rows, @rows.paged())
     and @largest_group == before.largest_group
     and @largest_spread == max(before.largest_spread, @rows.paged().size)
+}
+
+// Rule 13. A re-sort only reorders, and its changes are one group.
+spec fn Mailbox.has_sorted(self, before: Mailbox<Id, Value>, ids: [Id]) -> Bool {
+  is_resorted(@rows.described(), before.rows.described(), ids)
+    and @has_posted(before, @rows.paged())
 }
 
 spec fn Mailbox.is_unchanged(self, before: Mailbox<Id, Value>) -> Bool {

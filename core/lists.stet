@@ -309,6 +309,50 @@ pub spec fn only_repeats<Id: Key + Copy + Owned, Value: Owned>(
   (every entry in page.entries { entry.value is none }) and identical(after_page(rows, page), rows)
 }
 
+// Whether a list has just the rows that it had, with their values. Those that `ids` doesn't name
+// are where they were, and the rest are in its order.
+pub spec fn is_resorted<Id: Key + Copy + Owned, Value: Owned>(
+  after: [Row<Id, Value>],
+  rows: [Row<Id, Value>],
+  ids: [Id],
+) -> Bool {
+  after.size == rows.size
+    and (every id: Id { identical(row_with(after, id), row_with(rows, id)) })
+    and (every id: Id { ids.has(id) or index_of(after, id) == index_of(rows, id) })
+    and every j in 0..ids.size {
+      every i in 0..j {
+        if index_of(rows, ids[i]) >= 0 and index_of(rows, ids[j]) >= 0 {
+          index_of(after, ids[i]) < index_of(after, ids[j])
+        }
+      }
+    }
+}
+
+// Whether this is a page that re-sorts the list, and is posted together.
+pub spec fn is_page_for<Id: Key + Copy + Owned, Value: Owned>(
+  page: Page<Id, Value>,
+  rows: [Row<Id, Value>],
+  ids: [Id],
+) -> Bool {
+  page.frames is :together
+    and is_sound_page(rows, page)
+    and is_resorted(after_page(rows, page), rows, ids)
+}
+
+pub spec fn is_first_repeat<Id: Key + Copy + Owned>(ids: [Id], bad: BadPage) -> Bool {
+  bad is :duplicate_row(index)
+    and index < ids.size
+    and ids[..index].all_distinct(id => id)
+    and ids[..index].has(ids[index])
+}
+
+pub spec fn are_ids_of<Id: Key + Copy + Owned, Value: Owned>(
+  ids: [Id],
+  rows: [Row<Id, Value>],
+) -> Bool {
+  ids.size == rows.size and every index, id in ids { id == rows[index].id }
+}
+
 // The list after an edit that fits it. `fresh` stands for the edit's value, if it has one.
 pub spec fn after_edit<T: Exact, Value: Owned>(rows: [T], next: Edit<Value>, fresh: T?) -> [T] {
   if not fits(next, rows.size) { return rows }

@@ -21,6 +21,7 @@ import ./marks { Marks }
 import ./order { Slot, Spot, head, tail }
 import ./pages { Found, Reading, has_found, has_indexed, has_passed, is_widened }
 import ./scroll { position_after, takes_only_old_rows }
+import ./sorts
 
 // Only proofs have the changes that were `worked_out` for the last page.
 pub type Reconciler<Id: Key + Copy + Owned, Value: Owned> {
@@ -191,6 +192,18 @@ pub fn Reconciler.post_page(
   size = page.entries.size + returned.count(change => change is :remove(_))
   pages.give_back(edit page, returned, reading, rows, whole)
   Refusal { page, rows: changed, size }
+}
+
+// Returns the page that re-sorts the list as it's described now.
+pub fn Reconciler.page_to_sort(edit self, ids: [Id]) -> Page<Id, Value> fails BadPage {
+  claim fails == not ids.all_distinct(id => id)
+  claim if fails bad { lists.is_first_repeat(ids, bad) }
+  claim if succeeds { lists.is_page_for(result, @described(), ids) }
+  claim @is_unchanged(old self)
+  claim never panics except [too_many_rows, "deep recursion"]
+  claim terminates
+
+  sorts.page_for(@ledger.listed_ids(), ids, @ledger.wanted)
 }
 
 // Returns the next frame's batch. `top` is the position of the row at the top of the screen, or 0

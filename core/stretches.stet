@@ -158,6 +158,24 @@ fn Ledger.rows_between(
   stretch
 }
 
+// The ids of the whole wanted list, in order.
+fn Ledger.listed_ids(edit self) -> List<Id> {
+  proved require @is_sound()
+  claim @is_sound() and @has_only_read(old self) and lists.are_ids_of(result, @wanted)
+
+  var ids = List<Id>(), slot = @across(:after(head), proof_only(head))
+  while slot != tail {
+    invariant @is_sound() and @has_only_read(old self) and @bridges.place(slot) == ids.size + 1
+    invariant ids.size <= @wanted.size and lists.are_ids_of(ids, @wanted[..ids.size])
+    decreases @bridges.rows() - ids.size
+
+    ids.push(@id_in(slot))
+    slot = @across(:after(slot), proof_only(head))
+  }
+
+  ids
+}
+
 // The row, or the end of the list, that's across a spot from the one that it names.
 fn Ledger.across(edit self, spot: Spot, but: ProofOnly<Slot>) -> Slot {
   proved require @is_sound_but(but) and @bridges.has(spot.neighbor()) and spot.is_inside()

@@ -10,10 +10,7 @@ pub fn history(ids: [Int], max_pending: Size = 1024) -> Mailbox<Int, Cell> {
   Mailbox<Int, Cell>.showing(ids, Limits { max_pending, max_tied: 16 })
 }
 
-pub fn sort_as(ids: [Int]) {
-  entries = ids.map(id => Entry<Int, Cell> { id })
-  calm.post_page(History, Page { start: :first, end: :last, entries, frames: :together })
-}
+pub fn sort_as(ids: [Int]) { calm.post_sort(History, ids) }
 
 // A row starts with version 0.
 pub fn fresh(id: Int) -> Cell { Cell { id, version: 1 } }

@@ -1,18 +1,20 @@
 // Compares the mailbox with a plain line of producers. One call starts in each second, on a task of
 // its own, and the two have to agree on how and when each call ends.
 
-import calm { BadChange, BadPage, BadTop, Closed, Edit, Frames, Limits, Mailbox }
+import calm { BadChange, BadPage, BadTop, Closed, Edit, Entry, Frames, Limits, Mailbox, Page }
 import random
 import tasks { CancelReason }
 import ../core/model { Model }
 import ../core/plain { Cell, CellChange, Referee }
-import ../core/plain_pages { CellPage, changes_of, draw_page, rejection_of_page }
+import ../core/plain_pages {
+  CellPage, changes_of, draw_page, first_repeat, list_sorted, rejection_of_page,
+}
 
 const ids = 8
 
 locked port Screen = Mailbox<Int, Cell>
 
-type Post = group(List<CellChange>) | page(CellPage)
+type Post = group(List<CellChange>) | page(CellPage) | sort(List<Int>)
 type Call = post(Post) | try_post(Post) | show_now(CellChange) | collect(Size) | close
 
 type Outcome =
@@ -63,6 +65,13 @@ fn PlainMailbox.offer(edit self, post: Post, is_behind_others: Bool) -> Outcome 
     :page(page) => {
       if rejection_of_page(@referee.list, page) is some(bad) { return :rejected_page(bad) }
       (changes_of(@referee.list, page), page.frames)
+    }
+    :sort(order) => {
+      if first_repeat(order) is some(index) { return :rejected_page(:duplicate_row(index)) }
+
+      entries = list_sorted(@referee.list, order).map(cell => Entry<Int, Cell> { id: cell.id })
+      page = Page { start: :first, end: :last, entries, frames: :together }
+      return @offer(:page(page), is_behind_others)
     }
   }
 
@@ -130,6 +139,8 @@ fn outcome_of(call: Call) -> Outcome {
     :post(:group([change])) => calm.post(Screen, change)
     :post(:group(group)) => calm.post_group(Screen, group)
     :post(:page(page)) => calm.post_page(Screen, page)
+    :post(:sort(order)) => calm.post_sort(Screen, order)
+    :try_post(:sort(order)) => if Screen.try_post_sort(order) is :full { return :full }
     :try_post(:page(page)) => if Screen.try_post_page(page) is :full(returned) {
       expect returned == page
       return :full
@@ -168,7 +179,7 @@ test "every call ends just when and how it would with a plain line" (
   limits = Limits { max_pending: rng.below(ids), max_tied: rng.below(ids) }
   var plain = PlainMailbox { limits }, calls = List<Call>()
   for second in 0..=60 {
-    call: Call = match rng.below(if has_pages { 14 } else { 10 }) {
+    call: Call = match rng.below(if has_pages { 16 } else { 10 }) {
       _ if second == 60 => :close
       2 | 8 | 9 if has_taps and plain.referee.draw_group(edit rng, ids) is [change] =>
         :show_now(change)
@@ -176,6 +187,8 @@ test "every call ends just when and how it would with a plain line" (
       3..=5 => :post(:group(draw_waiting_group(edit plain.referee, edit rng)))
       6..=9 => :try_post(:group(plain.referee.draw_group(edit rng, ids)))
       10 | 11 => :post(:page(draw_page(edit rng, plain.referee.list, ids, version: -second)))
+      14 => :post(:sort(List.filled_by(rng.below(5), _ => rng.below(ids))))
+      15 => :try_post(:sort(List.filled_by(rng.below(5), _ => rng.below(ids))))
       else => :try_post(:page(draw_page(edit rng, plain.referee.list, ids, version: -second)))
     }
 
