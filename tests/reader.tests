@@ -12,18 +12,40 @@ pub fn history(ids: [Int], max_pending: Size = 1024) -> Mailbox<Int, Cell> {
 
 pub fn sort_as(ids: [Int]) { calm.post_sort(History, ids) }
 
+pub fn sync(pages: [List<Cell>]) {
+  var start: Place<Int> = :first
+  for index, rows in pages {
+    entries = rows.map(row => Entry { id: row.id, value: some(row) })
+    next: Place<Int> = if rows.last() is some(last) { :after(last.id) } else { start }
+    page = Page {
+      start,
+      end: if index == pages.size - 1 { :last } else { next },
+      entries,
+      frames: :spread,
+    }
+
+    calm.post_page(History, page) catch BadPage.missing_end {
+      calm.post_page(History, Page { ..page, end: start })
+    }
+
+    start = next
+  }
+}
+
 // A row starts with version 0.
 pub fn fresh(id: Int) -> Cell { Cell { id, version: 1 } }
 
 pub fn letters(ids: Str) -> List<Int> { ids.chars.map(id => Int(id)) }
+
+pub fn numbers(count: Size) -> List<Int> { List.filled_by(count, id => id) }
 
 // Lets the other tasks run until they're all waiting.
 pub fn let_others_run() { _ = tasks.sleep(1s) }
 
 pub data Counts { inserts: Int = 0, updates: Int = 0, moves: Int = 0, removals: Int = 0 }
 
-// `counts` has the edits so far.
-pub data Reader { rows: List<Cell>, top: Size, counts: Counts = Counts {} }
+// `counts` has the edits so far, and `tops` the ids of the rows that batches have left on top.
+pub data Reader { rows: List<Cell>, top: Size, counts: Counts = Counts {}, tops: List<Int> = [] }
 
 pub fn Reader.of(ids: [Int], top: Size = 0) -> Reader {
   Reader { rows: ids.map(id => Cell { id, version: 0 }), top }
@@ -53,4 +75,5 @@ fn Reader.apply(edit self, take batch: Batch<Cell>) {
 
   @top += batch.scroll_by
   for next in take batch.edits { next.apply_to(edit @rows) }
+  if @rows.get(@top) is some(row) { @tops.push_unique(row.id) }
 }
