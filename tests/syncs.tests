@@ -1,5 +1,6 @@
 // Paged syncs, as README.md shows them.
 
+import random
 import tasks
 import ./reader { Counts, History, Reader, fresh, history, let_others_run, numbers, sync }
 
@@ -43,4 +44,43 @@ test "a sync removes a run of rows that's longer than a page" {
   reader = synced(numbers(1000).filter(id => id is not 120..=269), top: 500)
   expect reader.counts == Counts { updates: 850, removals: 150 }
   expect reader.tops == [500] and reader.top == 350
+}
+
+test "a sync edits only the rows that differ, wherever its pages end" (seed: u64) {
+  var rng = random.new(seed), server = List<Int>(), counts = Counts {}
+  for id in 0..120 {
+    is_different = id % 3 == 1 and rng.chance(0.5)
+    (is_added, is_gone) = [(true, false), (false, true), (true, true)][rng.below(3)]
+    if is_different and is_added {
+      server.push(-id)
+      counts.inserts += 1
+    }
+
+    if is_different and is_gone {
+      counts.removals += 1
+    } else {
+      server.push(id)
+      counts.updates += 1
+    }
+  }
+
+  top = 3 * rng.below(40)
+  reader = synced(server, top, size: 120, page_size: rng.between(1, 40))
+  expect reader.counts == counts and reader.tops == [top]
+}
+
+test "a sync gives one move to a row that has risen far, wherever its pages end" (seed: u64) {
+  var rng = random.new(seed), server = numbers(120)
+  to = rng.below(60)
+  server.insert(to, server.remove(rng.between(to + 50, 119)))
+  reader = synced(server, top: 0, size: 120, page_size: rng.between(2, 12))
+  expect reader.counts == Counts { updates: 119, moves: 1 }
+}
+
+test "a sync ends as the server's list, however different that is" (seed: u64) {
+  var rng = random.new(seed)
+  kept = [0.05, 0.5, 1.0][rng.below(3)]
+  var server = [-1] + numbers(150).filter(_ => rng.chance(kept))
+  rng.shuffle(edit server[rng.below(server.size)..])
+  _ = synced(server, top: 0, size: 120, page_size: rng.between(1, 40))
 }
