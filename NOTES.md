@@ -15,7 +15,7 @@
 
    So the adjustment depends only on the old top, the lists before and after, and which rows stayed. When rows are only replaced one for one, each in its own place, the screen doesn't move. A top row that stays is still on top.
 7. A producer waits while too many distinct rows are pending, and gets its turn as long as frames are collected.
-8. A page is posted whole or not at all. The list is then the unnamed rows above the stretch, the page's rows, and the unnamed rows below it.
+8. A page is posted whole or not at all. The list is then the unnamed rows above the stretch, the page's rows, and the unnamed rows below it. If it has more to come, its stretch ends early, as README.md says.
 9. A page moves as few rows as possible, so one that matches the list and has no values changes nothing.
 10. A spread page ties no rows together.
 11. Once the batch from `show_now` is applied, its change is on the screen, however full the mailbox is.
@@ -44,6 +44,7 @@
 - A waiting page is checked again as a group would be that had a change for each of its entries and each row that it removes. Since it may change far fewer rows than that, it also gets one check as soon as `max_pending` leaves room for all of the rows that it would have changed when it came to the front of the line.
 - A page that fails reports the first of these: the mailbox is closed, its start is beside a missing row, its end is, its end lies before its start, or its earliest entry that repeats an id or has no value for a missing row. An entry that does both is a duplicate.
 - A re-sort that repeats an id fails even if that id isn't in the list. It waits, and is checked again, as a page with an entry for each row of the list would be.
+- A page that has more is checked for flaws with the end that it gives, and its early end is found when its turn comes.
 - If `show_now` gives its row an edit, that comes first, and the rows that were tied to it follow in their usual order. If the row needs no edit, no part of their group has appeared, so they go on waiting together.
 - `show_now` has no budget, and doesn't count against the next collection's.
 - Values aren't compared, so an update that's shown at once always gives an edit.

@@ -111,32 +111,20 @@ fn main() {
 A page says "this stretch of the list is now exactly these rows", and the mailbox works out the changes. You don't need a copy of the list.
 
 ```stet
-import ui/calm { BadPage, Entry, Limits, Mailbox, Page, Place }
+import ui/calm { Entry, Limits, Mailbox, Page, Place }
 
 locked port History = Mailbox<Int, Text>
 
 data Payment { id: Int, label: Text }
 
-// A paged sync. Each page runs from the end of the one before to its own last row, and the final
-// one to the end of the list.
+// A paged sync. Each page starts after the one before, and only the final one reaches the end.
 fn sync(pages: [List<Payment>]) {
   var start: Place<Int> = :first
   for index, payments in pages {
     entries = payments.map(payment => Entry { id: payment.id, value: some(payment.label) })
-    next: Place<Int> = if payments.last() is some(last) { :after(last.id) } else { start }
-    page = Page {
-      start,
-      end: if index == pages.size - 1 { :last } else { next },
-      entries,
-      frames: :spread,
-    }
-
-    // If its last row is new, there's nothing to end beside, so it takes an empty stretch.
-    calm.post_page(History, page) catch BadPage.missing_end {
-      calm.post_page(History, Page { ..page, end: start })
-    }
-
-    start = next
+    has_more = index < pages.size - 1
+    calm.post_page(History, Page { start, end: :last, entries, frames: :spread, has_more })
+    if payments.last() is some(last) { start = :after(last.id) }
   }
 }
 
@@ -158,6 +146,11 @@ fn main() {
 ```
 
 - **The stretch** lies between `start` and `end`, which are places in the list as posted so far. It may be empty. Its rows that the page doesn't name are removed, even one that another producer has just added. Named rows from outside it are brought in.
+- **A page that `has_more`** ends early, and leaves the rest of its stretch to later pages. The rule is that it ends after its last row that's *close*: already in the stretch, and at most 16 rows below the page's previous row that's in the list (or the start). With no such row, its stretch is empty. So a new last row is just inserted, and one from far below is moved up.
+- **That rule's limit.** A page can't always tell a deleted row from one that comes later, and a wrong guess costs edits, and perhaps the reader's place. The list still ends as the server's.
+  - The rows that a page passes over are removed, and come back if a later page has them. That happens to a row that has moved down to a later page, and to all of those that a page's last row has overtaken, if it came from close below or together with its neighbor.
+  - If 16 or more rows were deleted just before a page's last row, that row is moved.
+  - A hold whose payment is a page's last row is only removed by the next page, so a reader who has that hold on top ends on the row below.
 - **An entry** with a value inserts its row, or updates it if it's in the list. Values aren't compared, so leave out one that you know is the same, and its row won't become pending unless it has to move.
 - **Moves.** Only named rows are moved, and as few as possible. Where there's a choice, those earliest in the page stay.
 - **`:together`** posts the changes as one group. **`:spread`** shows them over as many frames as the budget needs, and ties no rows. Either way they go from the top of the stretch down, with arrivals and removals in turn, so a payment replaces its hold promptly.
@@ -220,6 +213,7 @@ Below, the *described list* is the list as posted so far. Rows are *tied* if the
 **Proved:**
 - **Posts.** A post that's taken changes the described list just as it would a plain one. `BadChange` names a group's first bad change. A post that fails or is handed back changes nothing.
 - **Pages.** Once a page is taken, the described list has the other rows that were above its stretch, then the page's rows, and then the other rows that were below. A page changes a row only to give it the page's value, to move one that it names, or to remove one that it leaves out of its stretch. `BadPage` names the first thing that's wrong. A page that fails or finds no room changes nothing, and one that's handed back is as it came.
+- **Pages that have more.** Such a page ends at its start, or just after a row of its stretch that it names, and the other rules for pages hold of that shorter stretch. Which row that is, is only tested.
 - **Fewest moves.** Each page makes as few moves in the described list as it can, given that it only moves rows that it names. A page that matches that list and has no values changes nothing, and never waits.
 - **Together and spread.** A page that's posted together is one group. A spread one ties no rows, and makes only the rows that it changes pending. Rows that were pending before a spread page keep their turns and their ties.
 - **Re-sorts.** One that's taken leaves the described list with just the rows and values that it had. Those that it doesn't name keep their positions, and the rest are in its order. Its changes are one group. It fails only if the mailbox is closed or an id is repeated, and one that fails or finds no room changes nothing.

@@ -225,7 +225,7 @@ pub fn Mailbox.try_post_page(edit self, take page: Page<Id, Value>) -> PageAttem
     fails BadPage | Closed uses tasks {
   claim if old @closed { fails Closed } else { succeeds or fails BadPage }
   claim if fails BadPage(bad) { is_first_flaw_of_page((old @rows).described(), page, bad) }
-  claim if succeeds { (old @rows).are_changes_of(page, @rows.paged()) }
+  claim if succeeds { @rows.has_worked_out(old @rows, page) }
   claim if succeeds and result is :posted {
     @has_posted_page(old self, page.frames)
   } else {
@@ -441,7 +441,7 @@ internal fn Mailbox.post_page_in_turn(
 ) -> (Page<Id, Value>, Size)? fails BadPage | Closed uses tasks {
   claim if old @closed { fails Closed } else { succeeds or fails BadPage }
   claim if fails BadPage(bad) { is_first_flaw_of_page((old @rows).described(), page, bad) }
-  claim if succeeds { (old @rows).are_changes_of(page, @rows.paged()) }
+  claim if succeeds { @rows.has_worked_out(old @rows, page) }
   claim if succeeds and result is none {
     @has_posted_page(old self, page.frames)
   } else {

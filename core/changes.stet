@@ -22,11 +22,16 @@ pub type Frames = together | spread
 
 // Says that the stretch of the list from `start` to `end` is now exactly these rows. Its other rows
 // are removed, and named rows from outside it are brought in.
+//
+// If it `has_more`, later pages will cover the rest of that stretch, so it ends early. That's just
+// after its last row that's already in the stretch, and close below the page's previous row that's
+// in the list, or the start. If none is, it ends at its start.
 pub data Page<Id: Owned, Value: Owned> {
   start: Place<Id>,
   end: Place<Id>,
   entries: List<Entry<Id, Value>>,
   frames: Frames,
+  has_more: Bool = false,
 }
 
 // A change that names rows by their position, once all earlier edits have been applied. A move

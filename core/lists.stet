@@ -160,6 +160,19 @@ pub spec fn flaw_of_stretch<Id: Key + Copy + Owned, Value: Owned>(
   if index_for(rows, page.end) < index_for(rows, page.start) { :end_before_start } else { none }
 }
 
+// Whether a place is the start of a page's sound stretch, or just after a row of it that's named.
+pub spec fn could_end_early<Id: Key + Copy + Owned, Value: Owned>(
+  rows: [Row<Id, Value>],
+  page: Page<Id, Value>,
+  end: Place<Id>,
+) -> Bool {
+  flaw_of_stretch(rows, page) is none
+    and (end == page.start
+      or (end is :after(id)
+        and entry_index(page, id) >= 0
+        and index_for(rows, page.start) <= index_of(rows, id) < index_for(rows, page.end)))
+}
+
 // Whether none of the first `count` entries repeats an id, or lacks a value that its row needs.
 pub spec fn has_sound_entries<Id: Key + Copy + Owned, Value: Owned>(
   rows: [Row<Id, Value>],
@@ -335,6 +348,7 @@ pub spec fn is_page_for<Id: Key + Copy + Owned, Value: Owned>(
   ids: [Id],
 ) -> Bool {
   page.frames is :together
+    and not page.has_more
     and is_sound_page(rows, page)
     and is_resorted(after_page(rows, page), rows, ids)
 }

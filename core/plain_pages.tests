@@ -24,12 +24,27 @@ pub fn rejection_of_page(list: [Cell], page: CellPage) -> BadPage? {
 pub fn list_after(list: [Cell], page: CellPage) -> List<Cell> {
   named = page.entries.map(entry => entry.id)
   above = list[..gap_at(list, page.start) else panic("checked")]
-  below = list[(gap_at(list, page.end) else panic("checked"))..]
+  below = list[end_of(list, page)..]
   above.filter(cell => not named.has(cell.id))
     + page.entries.filter_map(
       entry => entry.value else list.first_where(cell => cell.id == entry.id)
     )
     + below.filter(cell => not named.has(cell.id))
+}
+
+// How many rows are above the end of a page's stretch, which comes early if it has more.
+fn end_of(list: [Cell], page: CellPage) -> Int {
+  start = gap_at(list, page.start) else panic("checked")
+  end = gap_at(list, page.end) else panic("checked")
+  if not page.has_more { return end }
+
+  var early = start, previous = start - 1
+  for at in page.entries.filter_map(entry => ids_of(list).find(entry.id)) {
+    if start <= at < end and previous < at <= previous + 16 { early = at + 1 }
+    previous = at
+  }
+
+  early
 }
 
 // The index of the first id that a re-sort repeats.
@@ -130,6 +145,7 @@ pub fn draw_page(edit rng: random.Rng, list: [Cell], ids: Int, version: Int) -> 
     end: draw_place(edit rng, list, end, ids),
     entries,
     frames: Frames.all[rng.below(2)],
+    has_more: rng.chance(0.3),
   }
 }
 

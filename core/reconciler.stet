@@ -23,10 +23,11 @@ import ./pages { Found, Reading, has_found, has_indexed, has_passed, is_widened 
 import ./scroll { position_after, takes_only_old_rows }
 import ./sorts
 
-// Only proofs have the changes that were `worked_out` for the last page.
+// Only proofs have the changes that were `worked_out` for the last page, and where it `ended`.
 pub type Reconciler<Id: Key + Copy + Owned, Value: Owned> {
   ledger: Ledger<Id, Value>,
   worked_out: ProofOnly<List<Change<Id, Value>>> = proof_only([]),
+  ended: ProofOnly<Place<Id>> = proof_only(:last),
 }
   claim @ledger.is_valid()
 
@@ -153,7 +154,7 @@ pub fn Reconciler.post_page(
   has_room: fn(Demand) -> Bool,
 ) -> Refusal<Id, Value>? fails BadPage {
   claim if fails bad { is_first_flaw_of_page((old self).described(), page, bad) }
-  claim if succeeds { (old self).are_changes_of(page, @paged()) }
+  claim if succeeds { @has_worked_out(old self, page) }
   claim if succeeds { (old self).is_fair_demand(@paged(), @asked()) }
   claim if succeeds { (result is none) == has_room(@asked()) }
   claim if succeeds and result is some(refusal) { identical(refusal.page, page) }
@@ -173,6 +174,13 @@ pub fn Reconciler.post_page(
   claim terminates
 
   @ledger.sweep()
+  var given_end: Place<Id>? = none
+  if page.has_more {
+    early_end = @ledger.early_end(page)
+    given_end = replace(edit page.end, early_end)
+  }
+
+  @ended = proof_only(page.end)
   reading = @ledger.read(page)
   rows: ProofOnly<List<Row<Id, Value>>> = @ledger.wanted
   whole: ProofOnly<Page<Id, Value>> = proof_only(page)
@@ -191,6 +199,7 @@ pub fn Reconciler.post_page(
   changed = pages.rows_changed(returned)
   size = page.entries.size + returned.count(change => change is :remove(_))
   pages.give_back(edit page, returned, reading, rows, whole)
+  if take given_end is some(end) { page.end = end }
   Refusal { page, rows: changed, size }
 }
 

@@ -77,6 +77,20 @@ pub spec fn Reconciler.has_posted(
     }
 }
 
+// The last page's changes are those of its whole stretch, or of the first part if it has more.
+pub spec fn Reconciler.has_worked_out(
+  self,
+  before: Reconciler<Id, Value>,
+  page: Page<Id, Value>,
+) -> Bool {
+  before.are_changes_of(Page { ..page, end: @ended }, @paged())
+    and if page.has_more {
+      lists.could_end_early(before.described(), page, @ended)
+    } else {
+      @ended == page.end
+    }
+}
+
 // Rules 8 and 9. A page's changes make the list that it describes, each is one that it asks for,
 // and as few as possible are moves.
 pub spec fn Reconciler.are_changes_of(

@@ -3,6 +3,9 @@
 
 part of reconciler
 
+// A row is close below another if it's one of this many that follow it.
+const close_rows = 16
+
 // Checks a page against the wanted list, and reads what its changes depend on.
 fn Ledger.read(edit self, page: Page<Id, Value>) -> Reading<Id> fails BadPage {
   proved require @is_valid() and @slots.is_swept()
@@ -10,20 +13,86 @@ fn Ledger.read(edit self, page: Page<Id, Value>) -> Reading<Id> fails BadPage {
   claim if fails bad { is_first_flaw_of_page(@wanted, page, bad) }
   claim if succeeds { result.is_of(@wanted, page) }
 
-  start = @spot_for(page.start) else fail BadPage.missing_start
-  end = @spot_for(page.end) else fail BadPage.missing_end
-
-  // These are the rows, or the ends of the list, that lie just outside the stretch.
-  above = if start is :after(slot) { slot } else { @across(start, proof_only(head)) }
-  below = if end is :before(slot) { slot } else { @across(end, proof_only(head)) }
-  if not @precedes(above, below) { fail BadPage.end_before_start }
-
+  (above, below) = @edges_of(page)
   (indexes, are_listed) = @look_up_entries(page)
   top = @widen(:before(above), indexes, proof_only(page))
   bottom = @widen(:after(below), indexes, proof_only(page))
   stretch = @rows_between(top, bottom, indexes, proof_only(page))
   proof is_at_its_place(self, top, head)
   Reading { indexes, are_listed, above: if top == head { none } else { @id_in(top) }, stretch }
+}
+
+// The rows, or the ends of the list, that lie just outside a page's stretch.
+inline fn Ledger.edges_of(edit self, page: Page<Id, Value>) -> (Slot, Slot) fails BadPage {
+  proved require @is_valid() and @slots.is_swept()
+  claim @is_valid() and @has_only_read(old self)
+  claim if fails bad { lists.flaw_of_stretch(@wanted, page) == bad }
+  claim if succeeds {
+    lists.flaw_of_stretch(@wanted, page) is none
+      and @bridges.place(result.0) == index_for(@wanted, page.start)
+      and @bridges.place(result.1) == index_for(@wanted, page.end) + 1
+  }
+
+  start = @spot_for(page.start) else fail BadPage.missing_start
+  end = @spot_for(page.end) else fail BadPage.missing_end
+  above = if start is :after(slot) { slot } else { @across(start, proof_only(head)) }
+  below = if end is :before(slot) { slot } else { @across(end, proof_only(head)) }
+  if not @precedes(above, below) { fail BadPage.end_before_start }
+
+  (above, below)
+}
+
+// Where a page ends if it has more to come. A row that's far below the one before it has more
+// likely been moved up than had all of the rows between them deleted.
+fn Ledger.early_end(edit self, page: Page<Id, Value>) -> Place<Id> fails BadPage {
+  proved require @is_valid() and @slots.is_swept()
+  claim @is_valid() and @has_only_read(old self)
+  claim if fails bad { lists.flaw_of_stretch(@wanted, page) == bad }
+  claim if succeeds { lists.could_end_early(@wanted, page, result) }
+
+  (above, below) = @edges_of(page)
+  var later: Slot? = none
+  for index in reverse 0..=page.entries.size {
+    invariant @is_valid() and @has_only_read(old self)
+    invariant if later is some(row) { @is_named_by(page, row) }
+
+    earlier = if index == 0 {
+      above
+    } else {
+      @listed_slot(page.entries[index - 1].id) else continue
+    }
+
+    if later is some(row)
+        and @precedes(above, row)
+        and @precedes(row, below)
+        and @is_close_below(earlier, row) {
+      return :after(@id_in(row))
+    }
+
+    if index > 0 { later = earlier }
+  }
+
+  page.start
+}
+
+fn Ledger.is_close_below(edit self, upper: Slot, row: Slot) -> Bool {
+  proved require @is_sound() and @bridges.has(upper) and @bridges.has(row)
+  claim @is_sound() and @has_only_read(old self)
+  claim result == (0 < @bridges.place(row) - @bridges.place(upper) <= close_rows)
+
+  var slot = upper
+  for passed in 0..close_rows {
+    invariant @is_sound() and @has_only_read(old self)
+    invariant @bridges.place(slot) == @bridges.place(upper) + passed
+    invariant not 0 < @bridges.place(row) - @bridges.place(upper) <= passed
+
+    if slot == tail { return false }
+
+    slot = @across(:after(slot), proof_only(head))
+    if slot == row { return true }
+  }
+
+  false
 }
 
 // Returns none if the place is beside a row that isn't in the list.

@@ -1,6 +1,6 @@
 // README.md's ways to re-sort, to sync and to apply a batch, and a screen for trying them.
 
-import calm { BadPage, Batch, Change, Edit, Entry, Limits, Mailbox, Page, Place }
+import calm { Batch, Change, Edit, Entry, Limits, Mailbox, Page, Place }
 import tasks
 import ../core/plain { Cell }
 
@@ -16,19 +16,9 @@ pub fn sync(pages: [List<Cell>]) {
   var start: Place<Int> = :first
   for index, rows in pages {
     entries = rows.map(row => Entry { id: row.id, value: some(row) })
-    next: Place<Int> = if rows.last() is some(last) { :after(last.id) } else { start }
-    page = Page {
-      start,
-      end: if index == pages.size - 1 { :last } else { next },
-      entries,
-      frames: :spread,
-    }
-
-    calm.post_page(History, page) catch BadPage.missing_end {
-      calm.post_page(History, Page { ..page, end: start })
-    }
-
-    start = next
+    has_more = index < pages.size - 1
+    calm.post_page(History, Page { start, end: :last, entries, frames: :spread, has_more })
+    if rows.last() is some(last) { start = :after(last.id) }
   }
 }
 

@@ -84,3 +84,9 @@ test "a sync ends as the server's list, however different that is" (seed: u64) {
   rng.shuffle(edit server[rng.below(server.size)..])
   _ = synced(server, top: 0, size: 120, page_size: rng.between(1, 40))
 }
+
+test "a page reaches a last row that's up to 16 rows down, and moves one that's further" {
+  deleted = each(15, 16)
+  reader = synced(numbers(1000).filter(id => not 99 <= id < 99 + deleted), top: 500)
+  expect reader.counts.removals == deleted and reader.counts.moves == Int(deleted == 16)
+}

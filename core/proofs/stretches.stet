@@ -25,6 +25,11 @@ spec fn Ledger.has_only_read(self, before: Ledger<Id, Value>) -> Bool {
     and @bridges.has_places_of(before.bridges)
 }
 
+spec fn Ledger.is_named_by(self, page: Page<Id, Value>, slot: Slot) -> Bool {
+  0 < @bridges.place(slot) <= @wanted.size
+    and entry_index(page, @wanted[@bridges.place(slot) - 1].id) >= 0
+}
+
 // No other slot has a place.
 proof fn is_at_its_place<Id: Key + Copy + Owned, Value: Owned>(
   ledger: Ledger<Id, Value>,
