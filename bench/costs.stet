@@ -251,7 +251,43 @@ fn time_taps(is_pending: Bool, is_hard: Bool) -> Int {
   }
 }
 
+// One group that changes every row of a long list, or adds as many, from one end or at random.
+type Bulk = inserts | moves | removals | mixed
+type Reach = top | bottom | anywhere
+
+// The easy part is to post and collect the group, and the hard part is to apply its batch.
+fn time_batch(bulk: Bulk, reach: Reach, is_hard: Bool) -> Int {
+  var ids = List.filled_by(long_list, id => id), rng = random.new(1)
+  var rows = ids.map(id => "{id}")
+  var mailbox = Mailbox<Int, Text>.showing(ids, Limits { max_pending: 16, max_tied: 16 })
+  if reach is :bottom { ids.reverse() }
+  if reach is :anywhere { rng.shuffle(edit ids) }
+
+  group: List<Change<Int, Text>> = ids.map(id => {
+    match if bulk is :mixed { Bulk.all[id % 3] } else { bulk } {
+      :inserts => :insert(-1 - id, "new", :before(id))
+      :moves => :move(id, if reach is :top { :last } else { :first })
+      else => :remove(id)
+    }
+  })
+
+  start = Process.read_clock(:thread)
+  if mailbox.try_post(group) is :full(_) { panic("nothing was pending") }
+  batch = mailbox.collect(16, 0)
+  collected = Process.read_clock(:thread)
+  if not is_hard { return collected - start }
+
+  for change in take batch.edits { change.apply_to(edit rows) }
+  Process.read_clock(:thread) - collected
+}
+
 fn main() {
+  for bulk in Bulk.all {
+    for reach in Reach.all {
+      compare_nanos("applying {bulk} at {reach}", is_hard => time_batch(bulk, reach, is_hard))
+    }
+  }
+
   compare_pages()
   compare_nanos("taps on pending rows", is_hard => time_taps(true, is_hard))
   compare_nanos("taps on another row", is_hard => time_taps(false, is_hard))
