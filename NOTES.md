@@ -21,6 +21,7 @@
 11. Once the batch from `show_now` is applied, its change is on the screen, however full the mailbox is.
 12. Rows that are still pending after `show_now` keep their order.
 13. A re-sort never adds or removes a row.
+14. A batch that's applied by `apply_edits` gives the same list as its edits applied singly.
 
 ## Other rules that a user would notice
 - A group that's larger than a frame's budget isn't refused. It arrives whole, in a batch that holds nothing else.

@@ -26,7 +26,7 @@ fn draw_frames() {
   while tasks.sleep(16ms) is :woke {
     was_closed = History.is_closed()
     batch = History.collect(budget, top)
-    for change in batch.edits { change.apply_to(edit rows) }
+    calm.apply_edits(take batch.edits, edit rows)
     top += batch.scroll_by
     if was_closed and batch.pending == 0 { break }
   }
@@ -56,11 +56,12 @@ demo/main.stet is a payment history that three threads flood with 18,000 changes
 | `History.try_post_sort(ids)` | Posts a re-sort, or answers `:full`. |
 | `History.collect(budget, top)` | Returns the `edits` for up to `budget` rows, oldest first, with `scroll_by` and the number still `pending`. |
 | `History.show_now(change, top)` | Posts the interface thread's own change, and returns a batch that shows it, however full the mailbox is. |
+| `calm.apply_edits(take batch.edits, edit rows)` | Applies a batch to a plain list, and is quick however large that batch is. |
 | `History.close()` | Makes every post fail with `Closed`, even one that's waiting. What's pending can still be collected. |
 | `History.pending()`, `History.is_closed()` | Report on the mailbox. |
 
 - **A change** is `:insert(id, value, place)`, `:update(id, value)`, `:move(id, place)` or `:remove(id)`. A place is `:first`, `:last`, `:before(id)` or `:after(id)`, in the list as posted so far. A change that makes no sense there, such as a second insert of an id, fails with `BadChange`, and nothing in its group is posted.
-- **An edit** is `:insert(at, value)`, `:update(at, value)`, `:move(from, to, value?)` or `:remove(at)`. A move has a value if the row was also updated. Apply every edit, in order, and don't change the screen's list in any other way.
+- **An edit** is `:insert(at, value)`, `:update(at, value)`, `:move(from, to, value?)` or `:remove(at)`. A move has a value if the row was also updated. Apply every edit, in order, and don't change the screen's list in any other way. `next.apply_to(edit rows)` applies a single edit, as for an animation, but shifts the rows below it each time, so give a large batch to `apply_edits`.
 - **Scrolling.** `top` is the position of the first visible row, or 0 in an empty list. Add `scroll_by` to it, and keep your pixel offset within that row. To have new rows come into view for someone who's at the very top, skip the adjustment when `top` is 0.
 - **Where the screen starts.** A row *stays* if it was on the list before the batch, and no edit in the batch moves or removes it.
   - The first row that stays, at or below the old top, keeps its distance from the top of the screen. If that would bring into view a row that stays and was above the old top, the screen starts just after the last such row instead. It never starts before the first row.
@@ -82,7 +83,7 @@ type Screen { rows: List<Text>, top: Size = 0 }
 
 fn Screen.apply(edit self, take batch: Batch<Text>) {
   @top += batch.scroll_by
-  for change in take batch.edits { change.apply_to(edit @rows) }
+  calm.apply_edits(take batch.edits, edit @rows)
 }
 
 fn Screen.on_frame(edit self) { @apply(History.collect(16, @top)) }
@@ -205,6 +206,17 @@ A page takes time in proportion to its entries and its stretch, apart from a log
 
 So a page of 100 rows won't be noticed, and one of 100,000 can cost several frames. Posted together, it then takes up to 22 ms more to collect. A large page that has to wait is usually worked out three times, so give it to `post_page`, and don't retry it with `try_post_page` on every frame. After a large post, the first page to cross the places that its rows are leaving takes a step for each, and later pages skip them.
 
+A large batch also has to be applied. These are whole frames from bench/frames.stet, for a list of text with Int ids, and one re-sort or one empty page that's posted together. The interface thread collects and applies, and may first have to wait for the post.
+
+| | Post | Collect | `apply_edits` | The whole frame, with the post |
+|-|-|-|-|-|
+| Reversing 100,000 rows | 24 ms | 9 ms | 22 ms | 55 ms |
+| Shuffling them | 26 ms | 11 ms | 23 ms | 60 ms |
+| Clearing them | 9 ms | 7 ms | 9 ms | 25 ms |
+| Reversing a million | 0.4 s | 0.1 s | 0.45 s | 1 s |
+
+A batch of up to 64 edits, or one that shifts few rows, is applied an edit at a time. An edit in the middle of 100,000 rows of text then takes about 12 µs, and a move twice that. In a larger batch, an edit's cost grows with the square root of the list's length.
+
 ## What's proved, and what's tested
 The proofs cover each of the mailbox's methods, and so any order of calls. They're of the code that really runs, and not of a model. The main claims are in calm.stet, and core/rules.stet and core/lists.stet define their words.
 
@@ -219,7 +231,7 @@ Below, the *described list* is the list as posted so far. Rows are *tied* if the
 - **Re-sorts.** One that's taken leaves the described list with just the rows and values that it had. Those that it doesn't name keep their positions, and the rest are in its order. Its changes are one group. It fails only if the mailbox is closed or an id is repeated, and one that fails or finds no room changes nothing.
 - **Taps.** `show_now` fails just if the mailbox is closed, the top is bad or the change makes no sense. It reports the first of those, and changes nothing. Otherwise it changes the described list as a post would, and its row is no longer pending. If the batch has any edit, the rows that are tied to that one come too. All other pending rows keep their turns and their ties, and no row becomes pending. The next four rules cover its batch as well as a collected one.
 - **The final list.** After a batch, the rows that aren't pending are shown as described, and in the right order among themselves. When nothing is pending, the screen is exactly the described list.
-- **Positions.** Each is valid when its edit is applied, and `apply_to` makes the edit correctly.
+- **Positions.** Each is valid when its edit is applied, and `apply_to` makes the edit correctly. `apply_edits` gives the same list as applying its edits singly.
 - **Canceled rows.** An edit only inserts a row that's in the described list at that time, with its latest value. So a row that's inserted and removed before it's collected never appears. No row gets two edits in a batch.
 - **Scrolling.** Each batch puts the top where the rule above says, on a row of the list (or at 0). If it doesn't move or remove the top row, that row is still on top.
 - **Groups.** A group's rows are tied, and a batch takes all of them or none. A row leaves its group early in just two ways: it's removed before it was ever shown, or a tap on it needs no edit. If it's then posted again, it needn't appear with that group.
@@ -237,7 +249,7 @@ Below, the *described list* is the list as posted so far. Rows are *tied* if the
 - They don't say where a row is shown among rows that are still pending, or that a batch moves only rows that need to move. So it isn't proved that a tapped row stays in view, or that the reader keeps their place over several frames. Both can go wrong today, as REVIEWS.md shows.
 - `calm.post`, `calm.post_group`, `calm.post_page` and `calm.post_sort` are only tested. They hand your changes to the proved methods, and wait and try again if there's no room. A large group or page isn't tried on every frame, so it can go on waiting when there's room.
 - The proofs take the lock and the semaphore to work as std says. The wake-up itself is only tested, and so is the rule that every waiting producer gets its turn in the end.
-- They suppose that you apply every edit, in order, to the list that the mailbox started with. `apply_to` checks its positions at run time, and panics if your list is too short.
+- They suppose that you apply every edit, in order, to the list that the mailbox started with. `apply_to` and `apply_edits` check their positions at run time, and panic if your list is too short. That they panic at no other time is only tested.
 - They're checked for the types that this package's own programs use, whose ids are Ints and Texts.
 - They say nothing of time or memory.
 - `stet add` still reports 12 calls of `panic`, 99 guards and 16 loops, since it doesn't run the proofs. All are ruled out by those above, apart from the guards in `apply_to`, the panic for too many rows and two in the calls that wait. `stet prove deps` runs the proofs in your project, which takes some minutes.
@@ -252,6 +264,6 @@ Below, the *described list* is the list as posted so far. Rows are *tied* if the
 - On real threads, with 120,000 rows (test/real_threads.stet).
 - With one group of a million changes, whose collection has to be brief (test/large_group.stet).
 - With two pages of 100,000 rows (test/large_pages.stet), and by examples of when a large waiting page is worked out again.
-- By CPU time in an optimized build (test/costs.sh, which runs bench/costs.stet): a group or a page that waits costs only a few times as much, and so do groups that tie rows together in any order. A small page costs about the same in a long list, or beside 100,000 pending rows, and so does a tap.
+- By CPU time in an optimized build (test/costs.sh, which runs bench/costs.stet): a group or a page that waits costs only a few times as much, and so do groups that tie rows together in any order. A small page costs about the same in a long list, or beside 100,000 pending rows, and so does a tap. Applying a large batch costs about as much as posting and collecting it, and test/frames.sh holds the frames above to fixed limits.
 
 The rules for lists, limits and scrolling are also tested against plain lists (core/plain.tests), which share nothing with the claims.

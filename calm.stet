@@ -10,14 +10,18 @@
 //     calm.post_sort(History, ids)                                 // or a new order
 //     batch = History.collect(budget, top)                         // on the interface thread
 //     batch = History.show_now(:remove(id), top)                   // there too, for a tap
+//     calm.apply_edits(take batch.edits, edit rows)                // after either
 
 pub module
 
 import semaphore { Semaphore }
 import tasks { CancelReason, Notify }
 import ./core/changes
+import ./core/chunks
 import ./core/limits { first_recheck_at, has_room, recheck_at }
-import ./core/lists { is_first_flaw, is_first_flaw_of_page, is_first_repeat, is_resorted }
+import ./core/lists {
+  after_all, fit_in_turn, is_first_flaw, is_first_flaw_of_page, is_first_repeat, is_resorted,
+}
 import ./core/reconciler { Reconciler, Refusal, Updated }
 
 pub type Change<Id: Owned, Value: Owned> = changes.Change<Id, Value>
@@ -189,6 +193,15 @@ fn wait_in_line<Id: Key + Copy + Owned, Value: Owned, E>(
       }
     },
   )
+}
+
+// Applies a batch's edits to a plain list, and is quick however many there are. It panics if a
+// position isn't in the list.
+pub inline fn apply_edits<Value: Owned>(take edits: List<Edit<Value>>, edit rows: List<Value>) {
+  // Rule 14.
+  claim fit_in_turn(old rows, edits) and identical(rows, after_all(old rows, edits))
+
+  chunks.apply_edits(edits, edit rows)
 }
 
 // Posts a group if that needs no wait. It doesn't take room that another producer is waiting for.

@@ -277,7 +277,7 @@ fn time_batch(bulk: Bulk, reach: Reach, is_hard: Bool) -> Int {
   collected = Process.read_clock(:thread)
   if not is_hard { return collected - start }
 
-  for change in take batch.edits { change.apply_to(edit rows) }
+  calm.apply_edits(take batch.edits, edit rows)
   Process.read_clock(:thread) - collected
 }
 

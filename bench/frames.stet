@@ -32,7 +32,7 @@ fn time_frame(kind: Kind, size: Size, limit_ms: Int) {
     posted = now_ms()
     batch = History.collect(16, size / 2)
     collected = now_ms()
-    for change in take batch.edits { change.apply_to(edit rows) }
+    calm.apply_edits(take batch.edits, edit rows)
     applied = now_ms()
 
     (post, collect, apply) = (posted - start, collected - posted, applied - collected)

@@ -379,6 +379,18 @@ pub spec fn after_edit<T: Exact, Value: Owned>(rows: [T], next: Edit<Value>, fre
   }
 }
 
+// The list after these edits are applied singly.
+pub spec fn after_all<Value: Owned>(rows: [Value], edits: [Edit<Value>]) -> [Value] {
+  last = edits.last() else return rows
+  after_edit(after_all(rows, edits[..edits.size - 1]), last, value_of(last))
+}
+
+pub spec fn fit_in_turn<Value: Owned>(rows: [Value], edits: [Edit<Value>]) -> Bool {
+  last = edits.last() else return true
+  earlier = edits[..edits.size - 1]
+  fit_in_turn(rows, earlier) and fits(last, after_all(rows, earlier).size)
+}
+
 // Whether an edit's positions are valid in a list of this size.
 pub spec fn fits<Value: Owned>(next: Edit<Value>, size: Int) -> Bool {
   match next {

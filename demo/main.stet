@@ -43,11 +43,12 @@ fn draw_frames(take rows: List<Payment>) {
     was_closed = History.is_closed()
 
     batch = History.collect(budget, top)
-    for change in batch.edits { change.apply_to(edit rows) }
+    edits = batch.edits.size
+    calm.apply_edits(take batch.edits, edit rows)
     top += batch.scroll_by
 
     Console.print(
-      "{batch.edits.size} edits, {batch.pending} pending, payment {rows[top].id} on top at row {top}"
+      "{edits} edits, {batch.pending} pending, payment {rows[top].id} on top at row {top}"
     )
 
     if was_closed and batch.pending == 0 { break }

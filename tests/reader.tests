@@ -64,6 +64,6 @@ fn Reader.apply(edit self, take batch: Batch<Cell>) {
   }
 
   @top += batch.scroll_by
-  for next in take batch.edits { next.apply_to(edit @rows) }
+  calm.apply_edits(take batch.edits, edit @rows)
   if @rows.get(@top) is some(row) { @tops.push_unique(row.id) }
 }
