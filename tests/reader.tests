@@ -53,6 +53,12 @@ pub fn Reader.draw_all(edit self, budget: Size = 16) {
   while History.pending() > 0 { _ = @draw(budget) }
 }
 
+pub fn Reader.tap(edit self, take change: Change<Int, Cell>) -> Batch<Cell> {
+  batch = History.show_now(change, @top)
+  @apply(batch)
+  batch
+}
+
 fn Reader.apply(edit self, take batch: Batch<Cell>) {
   for next in batch.edits {
     match next {
