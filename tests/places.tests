@@ -1,7 +1,9 @@
 // Rows that are posted back where they're shown.
 
-import calm { Batch, Change, Entry, Frames, Page }
-import ../core/plain { Cell }
+import calm { Batch, Change, Entry, Frames, Page, Place }
+import random
+import ../core/plain { Cell, Referee }
+import ../core/plain_pages { changes_of, draw_page, list_after, rejection_of_page }
 import ./reader { Counts, History, Reader, fresh, history, letters, numbers }
 
 const a = Int('a')
@@ -58,4 +60,131 @@ test "a tap beside a row that was inserted again goes where that's shown"
   expect History.show_now(:insert(n, fresh(n), :after(b)), 4)
     == Batch<Cell> { edits: [:insert(2, fresh(n))], scroll_by: 1, pending: 1 }
   expect History.collect(16, 5).edits == [:update(1, fresh(b))]
+}
+
+// Knows only the two lists, and which rows may be `waiting` to move or appear. No other may move.
+type Watcher { referee: Referee, waiting: Set<Int> = Set() }
+
+fn Watcher.record_post(edit self, change: Change<Int, Cell>) {
+  @referee.record_post([change])
+  if change is :insert(id, _, _) | :move(id, _) {
+    @waiting.add(id)
+    @excuse_if_in_place(id)
+  }
+}
+
+// A page's rows have the neighbors that the whole page leaves them.
+fn Watcher.record_page(edit self, page: Page<Int, Cell>) {
+  arrivals = changes_of(@referee.list, page)
+    .filter(change => change is :insert(_, _, _) | :move(_, _))
+    .map(change => change.id())
+  @referee.list = list_after(@referee.list, page)
+  @waiting.extend(arrivals)
+  for id in arrivals { @excuse_if_in_place(id) }
+}
+
+fn Watcher.excuse_if_in_place(edit self, id: Int) {
+  (listed, shown) = (@referee.list.map(row => row.id), @referee.screen.map(row => row.id))
+  at = listed.find(id) else panic("it was just placed")
+  seat = shown.find(id) else return
+  if listed.get(at - 1) is some(above) and (@waiting.has(above) or shown[seat..].has(above)) {
+    return
+  }
+
+  if listed.get(at + 1) is some(below) and (@waiting.has(below) or shown[..seat].has(below)) {
+    return
+  }
+
+  @waiting.swap_remove(id)
+}
+
+fn Watcher.record_batch(edit self, batch: Batch<Cell>) {
+  for next in batch.edits {
+    if next is :insert(_, row) { @waiting.swap_remove(row.id) }
+    if next is :move(from, _, _) {
+      id = @referee.screen[from].id
+      expect @waiting.has(id)
+      @waiting.swap_remove(id)
+    }
+
+    next.apply_to(edit @referee.screen)
+  }
+
+  if batch.pending == 0 { @waiting.clear() }
+}
+
+test "no frame or tap moves a row that was posted back where it's shown" (seed: u64) {
+  var rng = random.new(seed)
+  id_count = rng.between(3, 9)
+  rows = Reader.of(numbers(id_count)).rows
+  var watcher = Watcher { referee: Referee { list: rows, screen: rows } }
+  with History = history(numbers(id_count), max_tied: 99) {
+    for round in 1..=200 {
+      page = draw_page(edit rng, watcher.referee.list, id_count, version: -round)
+      group = watcher.referee.draw_group(edit rng, id_count)
+      if rng.chance(0.3) and rejection_of_page(watcher.referee.list, page) is none {
+        calm.post_page(History, page)
+        watcher.record_page(page)
+      } else if watcher.referee.rejection_of(group) is none {
+        for change in group { watcher.record_post(change) }
+        if rng.chance(0.3) and group is [change] {
+          watcher.record_batch(History.show_now(change, 0))
+        } else {
+          calm.post_group(History, group)
+        }
+      }
+
+      if rng.chance(0.4) { watcher.record_batch(History.collect(rng.between(1, 9), 0)) }
+    }
+  }
+}
+
+// Inserts these rows into an empty list, from the top, from the bottom or at random, and names each
+// place in any of the ways that it can be named.
+fn draw_refill(edit rng: random.Rng, ids: [Int]) -> List<Change<Int, Cell>> {
+  var order = numbers(ids.size), listed = List<Int>()
+  if rng.chance(0.5) { order.reverse() }
+  if rng.chance(0.3) { rng.shuffle(edit order) }
+
+  order.map(index => {
+    at = listed.count(other => other < index)
+    place: Place<Int> = if rng.chance(0.5) {
+      if at == 0 { :first } else { :after(ids[listed[at - 1]]) }
+    } else {
+      if at == listed.size { :last } else { :before(ids[listed[at]]) }
+    }
+
+    listed.insert(at, index)
+    :insert(ids[index], fresh(ids[index]), place)
+  })
+}
+
+test "however a list is refilled in the same order, and with whatever new rows, none moves" (
+  seed: u64,
+) {
+  var rng = random.new(seed)
+  shown = numbers(rng.between(1, 80))
+  var reader = Reader.of(shown, top: rng.below(shown.size))
+  var ids = shown.filter(id => id == reader.top or rng.chance(0.9))
+  for id in 1..rng.between(1, 80) { ids.insert(rng.between(0, ids.size), -id) }
+
+  top_id = reader.top
+  with History = history(shown, max_tied: 999) {
+    if rng.chance(0.5) { calm.post(History, :update(rng.below(shown.size), fresh(0))) }
+    post_whole([], Frames.all[rng.below(2)])
+    refill = draw_refill(edit rng, ids)
+    match rng.below(3) {
+      0 => post_whole(ids, Frames.all[rng.below(2)])
+      1 => calm.post_group(History, refill)
+      else => for change in refill { calm.post(History, change) }
+    }
+
+    while History.pending() > 0 {
+      id = ids[rng.below(ids.size)]
+      _ = reader.tap(:update(id, fresh(id)))
+      _ = reader.draw(budget: rng.between(1, 4))
+    }
+  }
+
+  expect reader.ids() == ids and reader.counts.moves == 0 and reader.tops == [top_id]
 }

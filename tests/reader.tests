@@ -6,8 +6,8 @@ import ../core/plain { Cell }
 
 pub locked port History = Mailbox<Int, Cell>
 
-pub fn history(ids: [Int], max_pending: Size = 1024) -> Mailbox<Int, Cell> {
-  Mailbox<Int, Cell>.showing(ids, Limits { max_pending, max_tied: 16 })
+pub fn history(ids: [Int], max_pending: Size = 1024, max_tied: Size = 16) -> Mailbox<Int, Cell> {
+  Mailbox<Int, Cell>.showing(ids, Limits { max_pending, max_tied })
 }
 
 pub fn sort_as(ids: [Int]) { calm.post_sort(History, ids) }
