@@ -1,7 +1,7 @@
 # Notes
 
 ## Open questions about the spec
-- Should a change that's shown at once bring its row's group with it? The ticket says that the row is brought up to date and the rest of the backlog waits, but for a row that's tied to others, that would show part of a group and break rule 4. So those rows come in the same batch, however many there are. A tap on a row of a very large group then takes as long as collecting that group.
+None.
 
 ## Rules that must always hold
 1. Once every batch is applied, the screen shows exactly the list that the producers described.
@@ -22,6 +22,7 @@
 12. Rows that are still pending after `show_now` keep their order.
 13. A re-sort never adds or removes a row.
 14. A batch that's applied by `apply_edits` gives the same list as its edits applied singly.
+15. A row that's posted back where it's shown isn't moved, by any frame or tap. That's a shown row that's moved or inserted again between rows (or ends of the list) that it's already shown between, and that aren't waiting to move or appear. It's also each row of a list that's emptied and refilled in the same order, even with new rows among them.
 
 ## Other rules that a user would notice
 - A group that's larger than a frame's budget isn't refused. It arrives whole, in a batch that holds nothing else.
@@ -29,7 +30,9 @@
 - A budget counts rows, each of which costs at most one edit, and not time. The scroll adjustment counts rows too, and not pixels, so rows may differ in height.
 - Apart from `show_now`, rows appear in the order in which they first became pending, and a group that shares a row with an earlier one appears with it. So a change can appear before another that was posted earlier, unless they're in one group.
 - A row that's removed and inserted again before it's collected stays on the screen, as an update or a move.
-- A row that's moved back to where it's shown gets no edit, but still counts against the budget. So a batch can be empty while rows are pending. Batches aren't the shortest possible: moving every row to the end in turn gives a move for each, and leaves no row that stays.
+- A row that keeps its place by rule 15 is still pending, and counts against the budget. So a batch can be empty while rows are pending.
+- For rule 15, a row's neighbors are those that it has just after its own change, even in a group. A page's rows also keep their places between the neighbors that the whole page leaves them.
+- Other round trips may still cost moves, such as reversing and restoring by spread pages. So may a refill if one of its new rows is shown before it's done, since that row can't know where the rest will go. Moving every row to the end in turn gives a move for each, and leaves no row that stays.
 - A batch stops at the first group that doesn't fit, and doesn't fill up with later rows. A budget of 0 collects nothing.
 - A group that's larger than `max_pending` waits until nothing is pending, and is then taken whole.
 - While a producer is waiting, no other post may add a pending row, so `try_post` can answer `:full` below the limit. `show_now` leaves no new row pending, so it takes no producer's room.
@@ -46,7 +49,7 @@
 - A page that fails reports the first of these: the mailbox is closed, its start is beside a missing row, its end is, its end lies before its start, or its earliest entry that repeats an id or has no value for a missing row. An entry that does both is a duplicate.
 - A re-sort that repeats an id fails even if that id isn't in the list. It waits, and is checked again, as a page with an entry for each row of the list would be.
 - A page that has more is checked for flaws with the end that it gives, and its early end is found when its turn comes.
-- If `show_now` gives its row an edit, that comes first, and the rows that were tied to it follow in their usual order. If the row needs no edit, no part of their group has appeared, so they go on waiting together.
+- If `show_now` gives its row an edit, that comes first, and the rows that were tied to it follow in their usual order, however many there are. If the row needs no edit, no part of their group has appeared, so they go on waiting together.
 - `show_now` has no budget, and doesn't count against the next collection's.
 - Values aren't compared, so an update that's shown at once always gives an edit.
 - A row that's placed at once beside a pending row goes where that neighbor will be, which may not be where it's shown now. The neighbor waits for its own frame.

@@ -67,6 +67,7 @@ demo/main.stet is a payment history that three threads flood with 18,000 changes
   - The first row that stays, at or below the old top, keeps its distance from the top of the screen. If that would bring into view a row that stays and was above the old top, the screen starts just after the last such row instead. It never starts before the first row.
   - If no row stays at or below the old top, the top keeps its distance from the nearest row above it that stays, or else from the start of the list. It goes no further than the last row, and is 0 in an empty list.
 - **To re-sort, use `post_sort`.** A page of the screen's ids would remove any row that's posted but not yet shown. Moving every row yourself leaves none that stays, and can lose the reader's place even if the order is the same.
+- **A row that's posted back where it's shown** isn't moved. A shown row that's moved or inserted again keeps its place if it's already shown between its new neighbors (or the list's ends), and they aren't waiting to move or appear. Nor does emptying the list and refilling it in the same order move any row, even with new rows among them, unless one of those is shown before the refill is done. Other round trips, such as reversing and restoring by spread pages, may still cost moves, and the reader's place.
 - **A change from the interface thread** should go to `show_now`, as in the next section. `try_post` can be full on every frame, for as long as producers are waiting.
 - **`max_pending`** is how many distinct rows may wait. A single change to a row that's already pending never waits.
 - **`max_tied`** is how many rows may be tied to one frame by groups that share a row, such as a balance. Set it to your budget. Then only a group that's itself larger than the budget can exceed it, and it gets a frame of its own.

@@ -1,9 +1,9 @@
 // How a Reconciler does its work.
 //
 // Both lists live in one Order. Each row has a slot, which is where it's wanted. If a row that's
-// shown is moved, a spare slot holds its old place until it's settled. Changes touch only hidden
-// slots, and edits only show and hide them. So however many changes a row gets, one edit settles
-// it, and rows can be settled in any order.
+// shown is moved, a spare slot holds its old place until it's settled or posted back there.
+// Changes move only hidden slots, and edits only show and hide them. So however many changes a row
+// gets, one edit settles it, and rows can be settled in any order.
 //
 // The rows of a group share a bundle in the backlog. Folding makes a row's changes inseparable, so
 // groups that have a pending row in common share one too.
@@ -14,7 +14,7 @@ part of reconciler
 // leaves the screen, so that inserting it again folds into a move.
 type Content<Id: Owned, Value: Owned> = unchanged | changed(Value) | removed(Id)
 
-// `shown` is the slot that the row has on the screen, which is its own unless it has been moved.
+// `shown` is the slot that the row has on the screen, which is its own unless it's waiting to move.
 // The layout has to reach `ready_at` before the row is settled, unless it was only updated.
 type Pending<Id: Owned, Value: Owned> {
   shown: Slot,
@@ -368,8 +368,12 @@ inline fn Ledger.fold(
       spec before = self
       _ = set_content(edit @backlog, ticket, :changed(value), proof_only(target.slot))
       proof content_was_set(before, self, id)
+      if shown_of(@backlog, ticket) != not_shown { @regain_seat(target.slot, ticket) }
     }
-    :move(id, _) => @relocate(id, target, ticket, proof_only(old change))
+    :move(id, _) => {
+      @relocate(id, target, ticket, proof_only(old change))
+      _ = @keep_seat(target.slot, ticket)
+    }
     :remove(id) => return @remove(id, target.slot, ticket)
   }
 

@@ -43,7 +43,11 @@ pub fn Model.post(edit self, group: [Change<Int, Value>]) {
 
     if change is :insert(_, value, _) | :update(_, value) { @values[id] = value }
     if change is :move(_, _) | :remove(_) { @take_out(id) }
-    if change is :insert(_, _, place) | :move(_, place) { @put(id, place) }
+    if change is :insert(_, _, place) | :move(_, place) {
+      @put(id, place)
+      @keep_seat(id, do_new_rows_give_way: change is :insert(_, _, _))
+    }
+
     if change is :remove(_) {
       @values.swap_remove(id)
       if @position_of(id) is none { @bundles[oldest].retain(other => other != id) }
@@ -60,9 +64,17 @@ pub fn Model.demand_in(self, frames: Frames, group: [Change<Int, Value>]) -> Dem
 }
 
 pub fn Model.post_in(edit self, frames: Frames, group: [Change<Int, Value>]) {
-  if frames is :together { return @post(group) }
+  strays = group
+    .filter(change => change is :insert(_, _, _) | :move(_, _))
+    .map(change => change.id())
+    .filter(id => @seats.any(seat => seat.id == id and not seat.is_wanted))
+  if frames is :together {
+    @post(group)
+  } else {
+    for change in group { @post([change]) }
+  }
 
-  for change in group { @post([change]) }
+  for id in strays { @keep_seat(id, do_new_rows_give_way: false) }
 }
 
 pub fn Model.collect(edit self, budget: Int) -> List<Edit<Value>> {
@@ -118,6 +130,32 @@ fn Model.put(edit self, id: Int, place: Place<Int>) {
   }
 
   @seats.insert(at, Seat { id, is_shown: false, is_wanted: true })
+}
+
+// A row stays where it's shown if no wanted row lies between there and its new place. If new rows
+// give way, all those that follow it in that direction go up against the next row that's shown.
+fn Model.keep_seat(edit self, id: Int, do_new_rows_give_way: Bool) {
+  shown = @seats.find_where(seat => seat.id == id and not seat.is_wanted) else return
+  is_upward = shown < @wanted_seat(id)
+  if is_upward { @seats.reverse() }
+
+  (from, to) = (@wanted_seat(id), if is_upward { @seats.size - 1 - shown } else { shown })
+  in_the_way = @seats[from + 1..to].filter(seat => seat.is_wanted)
+  if in_the_way.all(seat => do_new_rows_give_way and @position_of(seat.id) is none) {
+    if not in_the_way.is_empty() {
+      run = @seats[from + 1..].find_where(
+        seat => seat.is_wanted and @position_of(seat.id) is not none
+      )
+      @seats[from + 1..][..run else (@seats.size - from - 1)].sort_by(seat => seat.is_wanted)
+    }
+
+    @seats.remove(from)
+    for edit seat in @seats {
+      if seat.id == id { seat.is_wanted = true }
+    }
+  }
+
+  if is_upward { @seats.reverse() }
 }
 
 fn Model.bundle_of(self, id: Int) -> Int? { @bundles.find_where(bundle => bundle.has(id)) }

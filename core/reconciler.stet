@@ -2,8 +2,8 @@
 // turn the first into the second. It never waits, and knows nothing of threads. rules.stet spells
 // out what its claims mean, and ledger.stet how it works.
 
-part rules, ledger, groups, frames, stretches
-part proofs/ledger, proofs/groups, proofs/frames, proofs/stretches
+part rules, ledger, groups, frames, stretches, seats
+part proofs/ledger, proofs/groups, proofs/frames, proofs/stretches, proofs/seats
 
 import ./backlog as backlogs { Backlog, BundleId, Ticket }
 import ./bridges { Bridges, least_span }
@@ -187,6 +187,7 @@ pub fn Reconciler.post_page(
   group = pages.take_changes(edit page, reading, rows)
   @worked_out = proof_only(group)
 
+  strays = @ledger.strays_in(group)
   proof tally_extremes(@ledger, group, group.size)
   refused = match page.frames {
     :together => @post_group(group, has_room)
@@ -195,7 +196,11 @@ pub fn Reconciler.post_page(
     panic("a page's changes have no flaw")
   }
 
-  returned = try take refused
+  returned = take refused else {
+    @ledger.keep_seats(strays)
+    return none
+  }
+
   changed = pages.rows_changed(returned)
   size = page.entries.size + returned.count(change => change is :remove(_))
   pages.give_back(edit page, returned, reading, rows, whole)

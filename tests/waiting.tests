@@ -79,7 +79,7 @@ fn PlainMailbox.offer(edit self, post: Post, is_behind_others: Bool) -> Outcome 
   if @must_wait(group, frames, is_behind_others) { return :full }
 
   @referee.record_post(group)
-  @model.post_in(frames, group)
+  if post is :page(_) { @model.post_in(frames, group) } else { @model.post(group) }
   :posted
 }
 

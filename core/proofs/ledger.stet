@@ -120,8 +120,7 @@ spec fn Ledger.has_sound_content(self, id: Id) -> Bool {
   state = @state_of(id) else return identical(row, row_with(@screen, id))
   match state.content {
     :changed(value) => identical(row, some(Row { id, value }))
-    :unchanged =>
-      @wants(id) and state.shown != @slot_of(id) and identical(row, row_with(@screen, id))
+    :unchanged => @wants(id) and identical(row, row_with(@screen, id))
     :removed(own) => own == id
       and not @wants(id)
       and state.shown != not_shown

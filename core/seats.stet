@@ -1,0 +1,154 @@
+// How a row that's posted back where it's shown keeps its seat.
+//
+// A row that's placed gets a slot right beside its neighbor's, which may be far from its seat
+// though no wanted row lies between them. It would then be moved past rows that are waiting too.
+
+part of reconciler
+
+// Makes a row's seat its own slot again, if that lies between its neighbors in the wanted list. It
+// returns whether the row is left waiting to move.
+fn Ledger.keep_seat(edit self, slot: Slot, ticket: Ticket) -> Bool {
+  proved require @is_sound() and @is_listed_at(slot, ticket)
+  claim @is_sound() and @has_only_reseated(old self)
+
+  seat = shown_of(@backlog, ticket)
+  if seat == not_shown or seat == slot { return false }
+
+  toward = @spot_toward(slot, seat)
+  neighbor = @across(toward, proof_only(head))
+  if @comes_first(neighbor, seat, toward) { return true }
+
+  away = toward.seen_from(slot)
+  other = @across(away, proof_only(head))
+  @take_seat(slot, ticket, seat)
+
+  // The old places around the seat are now on both sides of the row, so each side needs a bridge.
+  @bridge_gap(toward, neighbor)
+  @bridge_gap(away, other)
+  false
+}
+
+// The same, for a row that has been inserted again. If only rows that have yet to appear lie
+// between it and its seat, they give way, since a list can be refilled from either end.
+fn Ledger.regain_seat(edit self, slot: Slot, ticket: Ticket) {
+  proved require @is_sound() and @is_listed_at(slot, ticket)
+  claim @is_sound() and @has_only_reseated(old self)
+
+  if not @keep_seat(slot, ticket) { return }
+
+  seat = shown_of(@backlog, ticket)
+  toward = @spot_toward(slot, seat)
+  if @bridges.obstacle(toward) is some(known)
+      and @comes_first(slot, known, toward)
+      and @comes_first(known, seat, toward) {
+    return
+  }
+
+  end = @end_of_new_rows(toward)
+  if @comes_first(end, seat, toward) { return @bridges.note_obstacle(toward, end) }
+
+  @gather_new_rows(toward, end)
+  _ = @keep_seat(slot, ticket)
+}
+
+// The slots of the rows that a page will place, and that are already waiting to move or to leave.
+fn Ledger.strays_in(self, group: [Change<Id, Value>]) -> List<Slot> {
+  proved require @is_sound() and @slots.is_swept()
+
+  if @pending() == 0 { return [] }
+
+  group.filter_map(change => {
+    :insert(id, _, _) | :move(id, _) = change else return none
+    slot = try @slots.get(id)
+    ticket = try @backlog.find(slot)
+    if change is :insert(_, _, _) or shown_of(@backlog, ticket) != slot { slot } else { none }
+  })
+}
+
+// A page places its rows among others that it has yet to take out. So once it's posted, these get
+// another chance, between the neighbors that it has left them.
+fn Ledger.keep_seats(edit self, strays: [Slot]) {
+  proved require @is_valid()
+  claim @is_valid() and @has_only_reseated(old self)
+
+  for slot in strays {
+    invariant @is_valid() and @has_only_reseated(old self)
+
+    if @backlog.find(slot) is some(ticket) and not @is_removed(ticket) {
+      _ = @keep_seat(slot, ticket)
+    }
+  }
+}
+
+// The side of a slot that a seat is on.
+inline fn Ledger.spot_toward(edit self, slot: Slot, seat: Slot) -> Spot {
+  proved require @is_sound() and @layout.has(slot) and @layout.has(seat)
+  claim @is_sound() and @has_only_read(old self) and @layout.looks_like(old @layout)
+  claim result == if @layout.rank(seat) < @layout.rank(slot) { :before(slot) } else { :after(slot) }
+
+  @layout.take_all_steps()
+  if @layout.precedes(seat, slot) { :before(slot) } else { :after(slot) }
+}
+
+// Whether one slot is met before another, going the way that a spot faces.
+inline fn Ledger.comes_first(edit self, a: Slot, b: Slot, way: Spot) -> Bool {
+  proved require @is_sound() and @layout.has(a) and @layout.has(b)
+  claim @is_sound() and @has_only_read(old self) and @layout.looks_like(old @layout)
+  claim result
+    == if way is :after(_) {
+      @layout.rank(a) < @layout.rank(b)
+    } else {
+      @layout.rank(b) < @layout.rank(a)
+    }
+
+  @layout.take_all_steps()
+  if way is :after(_) { @layout.precedes(a, b) } else { @layout.precedes(b, a) }
+}
+
+// Undoes `step_aside`.
+fn Ledger.take_seat(edit self, slot: Slot, ticket: Ticket, seat: Slot) {
+  @layout.plan(:remove(slot))
+  @layout.plan(:rename(seat, slot))
+  @slots.free_slot(seat)
+  set_seat(edit @backlog, ticket, slot, @layout.bookmark(), proof_only(slot))
+}
+
+inline fn Ledger.bridge_gap(edit self, spot: Spot, far_end: Slot) {
+  proved require @is_sound() and @bridges.is_across(spot, far_end) and spot.is_inside()
+  claim @is_sound() and @has_only_read(old self)
+
+  @layout.take_all_steps()
+  if @layout.across(spot) != far_end { @bridges.build(spot, far_end) }
+}
+
+// The first row past a spot that's on the screen, or else the end of the list.
+fn Ledger.end_of_new_rows(edit self, spot: Spot) -> Slot {
+  var row = @across(spot, proof_only(head))
+  while @backlog.find(row) is some(ticket) and shown_of(@backlog, ticket) == not_shown {
+    row = @across(spot.at(row), proof_only(head))
+  }
+
+  row
+}
+
+// Moves the slots of the new rows between a spot and `end` right up to that. Taking all of them as
+// far as they can go keeps the next row that's put back from moving them again.
+fn Ledger.gather_new_rows(edit self, spot: Spot, end: Slot) {
+  var gathered = end, row = @across(spot.seen_from(end), proof_only(head))
+  while row != spot.neighbor() {
+    next = @across(spot.seen_from(row), proof_only(head))
+    @close_up(row, spot.seen_from(gathered))
+    gathered = row
+    row = next
+  }
+
+  @bridge_gap(spot, gathered)
+}
+
+// Moves a new row's slot across the old places between it and its neighbor.
+fn Ledger.close_up(edit self, slot: Slot, spot: Spot) {
+  ticket = @backlog.find(slot) else panic("a new row is pending")
+  @layout.plan(:remove(slot))
+  @layout.plan(:add(slot, spot))
+  set_seat(edit @backlog, ticket, not_shown, @layout.bookmark(), proof_only(slot))
+}
