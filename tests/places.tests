@@ -188,3 +188,26 @@ test "however a list is refilled in the same order, and with whatever new rows, 
 
   expect reader.ids() == ids and reader.counts.moves == 0 and reader.tops == [top_id]
 }
+
+// Replaces each hold by a payment with a negative id, and checks the top after every frame.
+fn settle_holds(size: Size, top: Size, holds: Set<Int>, budget: fn() -> Size) {
+  var reader = Reader.of(numbers(size), top)
+  ids = numbers(size).map(id => if holds.has(id) { -1 - id } else { id })
+  with History = history(numbers(size)) {
+    post_whole(ids)
+    while History.pending() > 0 {
+      _ = reader.draw(budget())
+      expect reader.rows[reader.top].id == top or reader.rows[reader.top].id == ids[top]
+    }
+  }
+
+  expect reader.ids() == ids and reader.top == top
+}
+
+test "a payment is on top though its hold leaves in the next frame" {
+  settle_holds(size: 1000, top: 15, holds: Set.of([15]), budget: () => 16)
+}
+
+test "the screen doesn't jump as a run of holds settles a row at a time" {
+  settle_holds(size: 1000, top: 500, holds: Set.of(numbers(800)[400..]), budget: () => 1)
+}
