@@ -189,12 +189,18 @@ test "however a list is refilled in the same order, and with whatever new rows, 
   expect reader.ids() == ids and reader.counts.moves == 0 and reader.tops == [top_id]
 }
 
-// Replaces each hold by a payment with a negative id, and checks the top after every frame.
-fn settle_holds(size: Size, top: Size, holds: Set<Int>, budget: fn() -> Size) {
+// Replaces each hold by a payment with a negative id, and checks the top after every frame. The
+// page `has_values` for the other rows too, or else only their ids.
+fn settle_holds(size: Size, top: Size, holds: Set<Int>, has_values: Bool, budget: fn() -> Size) {
   var reader = Reader.of(numbers(size), top)
   ids = numbers(size).map(id => if holds.has(id) { -1 - id } else { id })
   with History = history(numbers(size)) {
-    post_whole(ids)
+    entries = ids.map(id => Entry<Int, Cell> {
+      id,
+      value: if has_values or id < 0 { fresh(id) } else { none },
+    })
+
+    calm.post_page(History, Page { start: :first, end: :last, entries, frames: :spread })
     while History.pending() > 0 {
       _ = reader.draw(budget())
       expect reader.rows[reader.top].id == top or reader.rows[reader.top].id == ids[top]
@@ -205,9 +211,23 @@ fn settle_holds(size: Size, top: Size, holds: Set<Int>, budget: fn() -> Size) {
 }
 
 test "a payment is on top though its hold leaves in the next frame" {
-  settle_holds(size: 1000, top: 15, holds: Set.of([15]), budget: () => 16)
+  settle_holds(size: 1000, top: 15, holds: Set.of([15]), has_values: true, budget: () => 16)
 }
 
 test "the screen doesn't jump as a run of holds settles a row at a time" {
-  settle_holds(size: 1000, top: 500, holds: Set.of(numbers(800)[400..]), budget: () => 1)
+  settle_holds(
+    size: 1000,
+    top: 500,
+    holds: Set.of(numbers(800)[400..]),
+    has_values: true,
+    budget: () => 1,
+  )
+}
+
+test "a spread page that replaces any rows one for one keeps the top, at any budgets" (seed: u64) {
+  var rng = random.new(seed)
+  (size, share) = (rng.between(1, 40), [0.1, 0.6, 1.0][rng.below(3)])
+  holds = Set.of(numbers(size).filter(_ => rng.chance(share)))
+  (top, most) = (rng.below(size), rng.between(1, 20))
+  settle_holds(size, top, holds, has_values: rng.chance(0.5), budget: () => rng.between(1, most))
 }
