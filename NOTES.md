@@ -1,7 +1,7 @@
 # Notes
 
 ## Open questions about the spec
-None.
+- Should a payment take the turn of a hold that's already pending? The ticket keeps the reader's row or its replacement on top when a spread page replaces rows one for one, and lets only the place of an insert change. But a pending hold keeps its earlier turn, so it can leave a frame before its payment comes, and the reader then ends on the row below. Avoiding that would take a tie, or a change to the queue's order, so for now it's an exception, which README.md gives.
 
 ## Rules that must always hold
 1. Once every batch is applied, the screen shows exactly the list that the producers described.
@@ -42,7 +42,7 @@ None.
 - If the first in line finds no room, it's checked again whenever a pending row leaves. But a group of more than 256 changes is checked again only once as many rows have left as it has changes, or none is pending. So it may go on waiting for a while when there's room.
 - A `top` that's past the last row fails with `BadTop`, and nothing is collected.
 - A page moves only rows that it names. Where there's a choice, those earliest in the page are left unmoved. A named row just outside the stretch can be left unmoved too, if only named rows lie between it and the stretch.
-- A page's rows become pending from the top of the stretch down. Between two unmoved rows, or an unmoved row and an end, arrivals alternate with removals, beginning with an arrival. Each arrival is placed after the row that precedes it in the new list, or first. An unmoved row with no value doesn't become pending.
+- A page's rows become pending from the top of the stretch down. Between two unmoved rows, or an unmoved row and an end, arrivals alternate with removals, beginning with an arrival. A new row is placed after the row whose removal follows it, if there is one. Any other arrival is placed after the row that precedes it in the new list, or first. An unmoved row with no value doesn't become pending.
 - A page that's posted together is one group of its changes. A spread one leaves pending rows their turns and ties.
 - A page needs room only for the rows that it changes, as a group of them would, but `max_tied` never holds up a spread one. So a page that changes nothing never waits.
 - A waiting page is checked again as a group would be that had a change for each of its entries and each row that it removes. Since it may change far fewer rows than that, it also gets one check as soon as `max_pending` leaves room for all of the rows that it would have changed when it came to the front of the line.

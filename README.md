@@ -152,10 +152,11 @@ fn main() {
 - **That rule's limit.** A page can't always tell a deleted row from one that comes later, and a wrong guess costs edits, and perhaps the reader's place. The list still ends as the server's.
   - The rows that a page passes over are removed, and come back if a later page has them. That happens to a row that has moved down to a later page, and to all of those that a page's last row has overtaken, if it came from close below or together with its neighbor.
   - If 16 or more rows were deleted just before a page's last row, that row is moved.
-  - A hold whose payment is a page's last row is only removed by the next page, so a reader who has that hold on top ends on the row below.
+  - Holds whose payments end a page, or fill it, are only removed by a later page. A reader who has one of those on top ends on the row below them.
 - **An entry** with a value inserts its row, or updates it if it's in the list. Values aren't compared, so leave out one that you know is the same, and its row won't become pending unless it has to move.
 - **Moves.** Only named rows are moved, and as few as possible. Where there's a choice, those earliest in the page stay.
 - **`:together`** posts the changes as one group. **`:spread`** shows them over as many frames as the budget needs, and ties no rows. Either way they go from the top of the stretch down, with arrivals and removals in turn, so a payment replaces its hold promptly.
+- **Replacing rows.** A new row is first shown just below the row that it replaces. So when a spread page only replaces rows one for one, each in its own place, the reader's row or its replacement is on top after every frame, at any budget. The exception is a hold that was already pending: it keeps its earlier turn, so it can leave a frame before its payment comes, and the reader then ends on the row below. Posting the page together avoids that.
 - **Room.** A page needs it only for the rows that it changes, so one that changes nothing never waits. `max_tied` never holds up a spread page. One that waited is worked out against the list as it is when its turn comes.
 - **A page that fails** posts nothing. After `Closed`, the first `BadPage` that applies is reported: `:missing_start`, `:missing_end`, `:end_before_start`, and then `:duplicate_row(index)` or `:missing_row(index)` for the earliest bad entry.
 - **A re-sort** only reorders the list as it's posted when its turn comes. Rows that it doesn't name keep their positions, and named rows fill the others in the given order. An id that isn't in the list is skipped, and a repeated one fails with `:duplicate_row(index)`. Otherwise it acts as a page of that whole list, posted together, and costs as much however few rows it names.
@@ -258,7 +259,7 @@ Below, the *described list* is the list as posted so far. Rows are *tied* if the
 **Tested,** and not proved:
 - Against a plain line of producers (tests/waiting.tests), on random posts, small pages, re-sorts, taps and frames: each call waits just as long as it should, and ends the same way.
 - Against a plain version of the folding (core/model.tests), on random posts and taps, and a payment history: the same groups find room, rows leave oldest first, and every batch is as full and has the same edits in the same order. That version places rows in the same way, so it can't catch the needless moves in REVIEWS.md.
-- Against a plain version of pages that tries every choice (core/plain_pages.tests): the rows that are left unmoved are the earliest, and the changes come in the order given above, each arrival after the row that precedes it.
+- Against a plain version of pages that tries every choice (core/plain_pages.tests): the rows that are left unmoved are the earliest, and the changes come in the order given above, each arrival after the row that it replaces or that precedes it.
 - By simulated races and examples: producers wait, take turns, time out without posting, and are freed by `close`, and the screen adds up after each tap.
 - By simple examples: a row that's already shown as it should be gets no edit. REVIEWS.md has cases where it gets one.
 - By examples: slots, nodes and the ring's room are used again.

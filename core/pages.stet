@@ -43,7 +43,8 @@ internal fn take_changes<Id: Key + Copy + Owned, Value: Owned>(
   unmoved = longest_rise(positions)
   turns = reading.turns(unmoved)
 
-  job: ProofOnly<Job<Id, Value>> = proof_only(Job { rows, page, reading, positions, unmoved })
+  job: ProofOnly<Job<Id, Value>> =
+    proof_only(Job { rows, page, reading, positions, unmoved, turns })
   proof planning_starts(job)
   var changes = List<Change<Id, Value>>(), passed = 0
   for index in 0..page.entries.size {
@@ -51,7 +52,17 @@ internal fn take_changes<Id: Key + Copy + Owned, Value: Owned>(
       and has_lent(page, job.page, changes, index)
 
     remove_due(reading.stretch, turns, index, edit passed, edit changes, job)
-    place_entry(edit page, index, reading, unmoved[index], edit changes, job, proof_only(passed))
+    next = if turns.get(passed) == index + 1 { reading.stretch.get(passed) } else { none }
+    place_entry(
+      edit page,
+      index,
+      reading,
+      unmoved[index],
+      next,
+      edit changes,
+      job,
+      proof_only(passed),
+    )
   }
 
   remove_due(reading.stretch, turns, page.entries.size, edit passed, edit changes, job)
@@ -121,10 +132,20 @@ fn Reading.positions<Id: Key + Copy + Owned, Value: Owned>(
 // next arrival, unless an unmoved row comes first.
 fn Reading.turns(self, unmoved: [Bool]) -> List<Size> {
   claim result.size == @stretch.size and every turn in result { turn <= unmoved.size }
+  claim if are_rising(@stretch, unmoved) { are_turns(result, @stretch, unmoved) }
 
   var turns = List<Size>(), turn = 0
   turns.reserve(@stretch.size)
-  for found in @stretch {
+  for position, found in @stretch {
+    invariant turns.size == position and 0 <= turn <= unmoved.size
+    invariant if are_rising(@stretch, unmoved) {
+      are_turns(turns, @stretch, unmoved)
+        and (every earlier in turns { earlier <= turn })
+        and every later in position..@stretch.size {
+          unmoved_at(@stretch, unmoved, later) < 0 or turn <= unmoved_at(@stretch, unmoved, later)
+        }
+    }
+
     match found {
       :named(index) => if unmoved.get(index) == true { turn = index + 1 }
       :unnamed(_) => if unmoved.get(turn) == false { turn += 1 }
@@ -147,7 +168,7 @@ inline fn remove_due<Id: Key + Copy + Owned, Value: Owned>(
   job: ProofOnly<Job<Id, Value>>,
 ) {
   proved require job.has_planned(changes, done, done, passed)
-  proved require stretch == job.reading.stretch and turns.size == stretch.size
+  proved require stretch == job.reading.stretch and turns == job.turns
   claim job.has_planned(changes, done, done, passed) and extends(changes, old changes)
   claim passed == stretch.size or turns[passed] > done
 
@@ -160,12 +181,17 @@ inline fn remove_due<Id: Key + Copy + Owned, Value: Owned>(
   }
 }
 
-// Adds the changes that give an entry's row its place and its value.
+// Adds the changes that give an entry's row its place and its value. `next` is the row of the
+// stretch whose turn follows it.
+//
+// A new row goes just after the row that it replaces. If a frame falls between the two, the scroll
+// rule then hands the top of the screen down to it, where from above it would be out of view.
 inline fn place_entry<Id: Key + Copy + Owned, Value: Owned>(
   edit page: Page<Id, Value>,
   index: Size,
   reading: Reading<Id>,
   is_unmoved: Bool,
+  next: read Found<Id>?,
   edit changes: List<Change<Id, Value>>,
   job: ProofOnly<Job<Id, Value>>,
   passed: ProofOnly<Int>,
@@ -175,6 +201,7 @@ inline fn place_entry<Id: Key + Copy + Owned, Value: Owned>(
   proved require index < page.entries.size
     and identical(reading, job.reading)
     and is_unmoved == job.unmoved[index]
+    and identical(next, job.next_after(index, passed))
   claim job.has_planned(changes, index + 1, index + 1, passed)
     and has_lent(page, job.page, changes, index + 1)
 
@@ -182,9 +209,13 @@ inline fn place_entry<Id: Key + Copy + Owned, Value: Owned>(
   value = page.entries[index].value.take()
   id = page.entries[index].id
   if not reading.are_listed[index] {
-    changes.push(
-      :insert(id, value else panic("a new row has a value"), place_of(page, index, reading))
-    )
+    place: Place<Id> = if next is some(:unnamed(replaced)) {
+      :after(replaced)
+    } else {
+      place_of(page, index, reading)
+    }
+
+    changes.push(:insert(id, value else panic("a new row has a value"), place))
     return
   }
 
@@ -193,7 +224,7 @@ inline fn place_entry<Id: Key + Copy + Owned, Value: Owned>(
   if take value is some(fresh) { changes.push(:update(id, fresh)) }
 }
 
-// An arrival goes after the row that precedes it in the new list, or first.
+// Any other arrival goes after the row that precedes it in the new list, or first.
 inline fn place_of<Id: Key + Copy + Owned, Value: Owned>(
   page: Page<Id, Value>,
   index: Size,

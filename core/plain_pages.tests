@@ -69,7 +69,10 @@ pub fn changes_of(list: [Cell], page: CellPage) -> List<CellChange> {
   for gap, arrivals in new_gaps {
     removals = old_gaps[gap].filter(id => not after.has(id))
     for turn in 0..max(arrivals.size, removals.size) {
-      if arrivals.get(turn) is some(id) { changes.append(arriving(id, before, after, page)) }
+      if arrivals.get(turn) is some(id) {
+        changes.append(arriving(id, removals.get(turn), before, after, page))
+      }
+
       if removals.get(turn) is some(id) { changes.push(:remove(id)) }
     }
 
@@ -93,12 +96,19 @@ fn rows_left_in_place(before: [Int], after: [Int], named: [Int]) -> List<Int> {
   best else panic("moving every named row gives the new list")
 }
 
-fn arriving(id: Int, before: [Int], after: [Int], page: CellPage) -> List<CellChange> {
+fn arriving(
+  id: Int,
+  replaced: Int?,
+  before: [Int],
+  after: [Int],
+  page: CellPage,
+) -> List<CellChange> {
   at = after.find(id) else panic("it arrives")
   place: Place<Int> = if at == 0 { :first } else { :after(after[at - 1]) }
   if before.has(id) { return [CellChange.move(id, place)] + updating(id, page) }
 
-  [:insert(id, value_for(id, page) else panic("checked"), place)]
+  cell = value_for(id, page) else panic("checked")
+  [:insert(id, cell, if replaced is some(other) { :after(other) } else { place })]
 }
 
 fn updating(id: Int, page: CellPage) -> List<CellChange> {

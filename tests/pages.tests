@@ -62,7 +62,7 @@ test "a page brings rows into its stretch, and removes those that it leaves out"
     with Rows = letters() {
   var screen = Screen {}
   post_now(page("h d n*", :after('b'), :before('f')))
-  expect screen.draw().edits == [:move(7, 2, none), :remove(3), :insert(4, "n*"), :remove(5)]
+  expect screen.draw().edits == [:move(7, 2, none), :remove(3), :insert(5, "n*"), :remove(4)]
   expect screen.shown() == "a b h d n* f g"
 }
 

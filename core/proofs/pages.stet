@@ -93,6 +93,45 @@ spec fn Reading.are_positions<Id: Key + Copy + Owned, Value: Owned>(
   }
 }
 
+// The index of the entry that names a row of the stretch, or -1 unless that row is unmoved.
+spec fn unmoved_at<Id: Key + Copy + Owned>(
+  stretch: [Found<Id>],
+  unmoved: [Bool],
+  position: Int,
+) -> Int {
+  if stretch.get(position) is some(:named(index)) and unmoved.get(index) == true {
+    index
+  } else {
+    -1
+  }
+}
+
+spec fn are_rising<Id: Key + Copy + Owned>(stretch: [Found<Id>], unmoved: [Bool]) -> Bool {
+  every q in 0..stretch.size {
+    every p in 0..q {
+      unmoved_at(stretch, unmoved, q) < 0
+        or unmoved_at(stretch, unmoved, p) < unmoved_at(stretch, unmoved, q)
+    }
+  }
+}
+
+// Turns never fall, and each unmoved row's comes just after its own entry.
+spec fn are_turns<Id: Key + Copy + Owned>(
+  turns: [Size],
+  stretch: [Found<Id>],
+  unmoved: [Bool],
+) -> Bool {
+  (every q, turn in turns {
+    index = unmoved_at(stretch, unmoved, q)
+    turn <= unmoved.size and (index < 0 or turn == index + 1)
+  })
+    and every q in 0..turns.size {
+      every p in 0..q {
+        turns[p] + Int(unmoved_at(stretch, unmoved, q) >= 0) <= turns[q]
+      }
+    }
+}
+
 spec fn has_ids_of<Id: Key + Copy + Owned, Value: Owned>(
   page: Page<Id, Value>,
   whole: Page<Id, Value>,
@@ -134,6 +173,7 @@ spec data Job<Id: Key + Copy + Owned, Value: Owned> {
   reading: Reading<Id>,
   positions: List<Size?>,
   unmoved: List<Bool>,
+  turns: List<Size>,
 }
 
 spec fn Job.is_sound(self) -> Bool {
@@ -141,6 +181,8 @@ spec fn Job.is_sound(self) -> Bool {
     and @reading.is_of(@rows, @page)
     and @reading.are_positions(@positions, @rows, @page, @reading.stretch.size)
     and is_rise(@positions, @unmoved)
+    and @turns.size == @reading.stretch.size
+    and are_turns(@turns, @reading.stretch, @unmoved)
 }
 
 spec fn Job.rank(self, id: Id) -> Int { rank_after_page(@rows, @page, id) }
@@ -169,6 +211,7 @@ spec fn Job.has_planned(
     and has_distinct_ids(now)
     and @has_rows(now, valued, passed)
     and @has_order(now, placed)
+    and @has_leavers_in_order(now, placed)
 }
 
 spec fn Job.has_rows(self, now: [Row<Id, Value>], valued: Int, passed: Int) -> Bool {
@@ -195,12 +238,48 @@ spec fn Job.has_order(self, now: [Row<Id, Value>], placed: Int) -> Bool {
   }
 }
 
+// How many entries come before a row is removed, or -1 if it isn't.
+spec fn Job.turn_of(self, id: Id) -> Int {
+  if entry_index(@page, id) >= 0 { return -1 }
+
+  @turns.get(index_of(@rows, id) - @reading.first(@rows)) else -1
+}
+
+// Until its turn comes, a row that will be removed lies just after the entries that come before
+// that.
+spec fn Job.has_leavers_in_order(self, now: [Row<Id, Value>], placed: Int) -> Bool {
+  (every leaver: Id, other: Id {
+    if @turn_of(leaver) > placed and @is_placed(other, placed) {
+      (index_of(now, other) < index_of(now, leaver))
+        == (@rank(other) < index_for(@rows, @page.start) + @turn_of(leaver))
+    }
+  })
+    and every a: Id, b: Id {
+      if placed < @turn_of(a) < @turn_of(b) { index_of(now, a) < index_of(now, b) }
+    }
+    and every leaver: Id {
+      if @turn_of(leaver) > placed { index_of(now, leaver) >= 0 }
+    }
+}
+
+spec fn Job.next_after(self, index: Int, passed: Int) -> Found<Id>? {
+  if @turns.get(passed) is some(turn) and turn == index + 1 {
+    @reading.stretch.get(passed)
+  } else {
+    none
+  }
+}
+
 spec fn Job.is_placed(self, id: Id, placed: Int) -> Bool {
   index = entry_index(@page, id)
   @rank(id) >= 0 and (index < placed or @unmoved.get(index) == true)
 }
 
-spec fn Job.place_of(self, index: Int) -> Place<Id> {
+spec fn Job.place_of(self, index: Int, passed: Int) -> Place<Id> {
+  if @reading.are_listed.get(index) == false and @next_after(index, passed) is some(:unnamed(id)) {
+    return :after(id)
+  }
+
   if @page.entries.get(index - 1) is some(entry) { return :after(entry.id) }
   if @reading.above is some(id) { :after(id) } else { :first }
 }
@@ -235,6 +314,7 @@ proof fn planning_starts<Id: Key + Copy + Owned, Value: Owned>(job: Job<Id, Valu
 
   ranks_follow_reading(job)
   prove job.has_order(job.rows, 0)
+  prove job.has_leavers_in_order(job.rows, 0)
 }
 
 proof fn planning_ends<Id: Key + Copy + Owned, Value: Owned>(
@@ -260,6 +340,7 @@ proof fn row_was_passed<Id: Key + Copy + Owned, Value: Owned>(
   passed: Int,
 ) {
   require job.has_planned(changes, done, done, passed), passed < job.reading.stretch.size, done >= 0
+  require job.turns[passed] <= done
   claim match job.reading.stretch[passed] {
     :named(_) => job.has_planned(changes, done, done, passed + 1)
     :unnamed(id) =>
@@ -276,6 +357,7 @@ proof fn row_was_passed<Id: Key + Copy + Owned, Value: Owned>(
     lists.change_was_added(job.rows, changes, change)
     lists.row_was_removed(now, id)
     prove job.has_rows(after_change(now, change), done, passed + 1)
+    prove job.has_leavers_in_order(after_change(now, change), done)
   }
 }
 
@@ -286,7 +368,7 @@ proof fn entry_was_placed<Id: Key + Copy + Owned, Value: Owned>(
   passed: Int,
 ) {
   spec entry = job.page.entries[index]
-  spec place = job.place_of(index)
+  spec place = job.place_of(index, passed)
 
   require index < job.page.entries.size, job.has_planned(changes, index, index, passed)
 
@@ -310,7 +392,7 @@ proof fn entry_was_placed<Id: Key + Copy + Owned, Value: Owned>(
   prove job.has_rows(now, index, passed) and job.has_order(now, index)
   prove identical(row_with(now, entry.id), row_with(job.rows, entry.id))
   if job.unmoved[index] {
-    prove job.has_order(now, index + 1)
+    prove job.has_order(now, index + 1) and job.has_leavers_in_order(now, index + 1)
   } else if row_with(now, entry.id) is some(row) {
     change = Change<Id, Value>.move(entry.id, place)
     row_arrives(job, now, index, passed, row)
@@ -324,7 +406,7 @@ proof fn entry_was_placed<Id: Key + Copy + Owned, Value: Owned>(
   }
 }
 
-// The row that an arrival is put after is the last of those that are placed and rank before it.
+// No row that's placed lies between an arrival and the last of those that rank before it.
 proof fn row_arrives<Id: Key + Copy + Owned, Value: Owned>(
   job: Job<Id, Value>,
   now: [Row<Id, Value>],
@@ -332,19 +414,21 @@ proof fn row_arrives<Id: Key + Copy + Owned, Value: Owned>(
   passed: Int,
   row: Row<Id, Value>,
 ) {
-  spec place = job.place_of(index)
+  spec place = job.place_of(index, passed)
   spec others = lists.without_row(now, row.id)
   spec after = lists.with_row(others, index_for(others, place), some(row))
 
   require job.is_sound(),
     has_distinct_ids(now),
     job.has_rows(now, index, passed),
-    job.has_order(now, index)
+    job.has_order(now, index),
+    job.has_leavers_in_order(now, index)
   require entry_index(job.page, row.id) == index, not job.unmoved[index]
 
   claim place is :first
     or (place is :after(other) and other != row.id and index_of(now, other) >= 0)
   claim has_distinct_ids(after) and job.has_order(after, index + 1)
+  claim job.has_leavers_in_order(after, index + 1)
   claim every id: Id {
     identical(row_with(after, id), if id == row.id { some(row) } else { row_with(now, id) })
   }
@@ -355,14 +439,29 @@ proof fn row_arrives<Id: Key + Copy + Owned, Value: Owned>(
     if job.is_placed(id, index) { index_of(now, id) >= 0 }
   }
 
-  prove if place is :after(other) {
-    job.is_placed(other, index) and job.rank(other) < job.rank(row.id)
+  at = index_for(now, place)
+  if not job.reading.are_listed[index] and job.next_after(index, passed) is some(:unnamed(leaver)) {
+    prove job.turn_of(leaver) == index + 1
+  } else {
+    prove if place is :after(other) {
+      job.is_placed(other, index) and job.rank(other) < job.rank(row.id)
+    }
+
+    prove every id: Id {
+      if job.is_placed(id, index) and job.rank(id) < job.rank(row.id) {
+        place is :after(other) and job.rank(id) <= job.rank(other)
+      }
+    }
   }
 
   prove every id: Id {
-    if job.is_placed(id, index) and job.rank(id) < job.rank(row.id) {
-      place is :after(other) and job.rank(id) <= job.rank(other)
+    if job.is_placed(id, index) {
+      (index_of(now, id) < at) == (job.rank(id) < job.rank(row.id))
     }
+  }
+
+  prove every id: Id {
+    if job.turn_of(id) > index + 1 { index_of(now, id) >= at }
   }
 
   lists.row_was_removed(now, row.id)
