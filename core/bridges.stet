@@ -56,6 +56,9 @@ internal fn Bridges.build(edit self, spot: Spot, far_end: Slot) {
 
 // A row that's on the screen and in the list, and has been met going the way that a spot faces.
 internal fn Bridges.obstacle(self, way: Spot) -> Slot? {
+  proved require @is_valid()
+  claim if result is some(slot) { @has(slot) }
+
   slot = @obstacles[Int(way is :after(_))]
   if slot == head { none } else { slot }
 }

@@ -9,8 +9,12 @@ part of reconciler
 // returns whether the row is left waiting to move.
 fn Ledger.keep_seat(edit self, slot: Slot, ticket: Ticket) -> Bool {
   proved require @is_sound() and @is_listed_at(slot, ticket)
-  claim @is_sound() and @has_only_reseated(old self)
+  claim @is_sound() and @has_only_reseated(old self, slot)
+  claim result == (@seat_in(slot) != not_shown and @seat_in(slot) != slot)
+  claim if (old self).is_near_its_seat(slot) { @seat_in(slot) == slot }
 
+  proof is_wanted_in(self, slot)
+  proof places_follow_ranks(self, head)
   seat = shown_of(@backlog, ticket)
   if seat == not_shown or seat == slot { return false }
 
@@ -20,6 +24,7 @@ fn Ledger.keep_seat(edit self, slot: Slot, ticket: Ticket) -> Bool {
 
   away = toward.seen_from(slot)
   other = @across(away, proof_only(head))
+  prove @is_near_its_seat(slot)
   @take_seat(slot, ticket, seat)
 
   // The old places around the seat are now on both sides of the row, so each side needs a bridge.
@@ -32,10 +37,13 @@ fn Ledger.keep_seat(edit self, slot: Slot, ticket: Ticket) -> Bool {
 // between it and its seat, they give way, since a list can be refilled from either end.
 fn Ledger.regain_seat(edit self, slot: Slot, ticket: Ticket) {
   proved require @is_sound() and @is_listed_at(slot, ticket)
-  claim @is_sound() and @has_only_reseated(old self)
+  claim @is_sound() and @has_only_reseated(old self, slot)
+  claim if (old self).is_near_its_seat(slot) { @seat_in(slot) == slot }
 
   if not @keep_seat(slot, ticket) { return }
 
+  proof is_wanted_in(self, slot)
+  proof places_follow_ranks(self, head)
   seat = shown_of(@backlog, ticket)
   toward = @spot_toward(slot, seat)
   if @bridges.obstacle(toward) is some(known)
@@ -69,11 +77,12 @@ fn Ledger.strays_in(self, group: [Change<Id, Value>]) -> List<Slot> {
 // another chance, between the neighbors that it has left them.
 fn Ledger.keep_seats(edit self, strays: [Slot]) {
   proved require @is_valid()
-  claim @is_valid() and @has_only_reseated(old self)
+  claim @is_valid() and @has_only_seated(old self)
 
   for slot in strays {
-    invariant @is_valid() and @has_only_reseated(old self)
+    invariant @is_valid() and @has_only_seated(old self)
 
+    proof is_wanted_unless_removed(self, slot)
     if @backlog.find(slot) is some(ticket) and not @is_removed(ticket) {
       _ = @keep_seat(slot, ticket)
     }
@@ -83,7 +92,7 @@ fn Ledger.keep_seats(edit self, strays: [Slot]) {
 // The side of a slot that a seat is on.
 inline fn Ledger.spot_toward(edit self, slot: Slot, seat: Slot) -> Spot {
   proved require @is_sound() and @layout.has(slot) and @layout.has(seat)
-  claim @is_sound() and @has_only_read(old self) and @layout.looks_like(old @layout)
+  claim @is_sound() and @has_only_read(old self)
   claim result == if @layout.rank(seat) < @layout.rank(slot) { :before(slot) } else { :after(slot) }
 
   @layout.take_all_steps()
@@ -93,7 +102,7 @@ inline fn Ledger.spot_toward(edit self, slot: Slot, seat: Slot) -> Spot {
 // Whether one slot is met before another, going the way that a spot faces.
 inline fn Ledger.comes_first(edit self, a: Slot, b: Slot, way: Spot) -> Bool {
   proved require @is_sound() and @layout.has(a) and @layout.has(b)
-  claim @is_sound() and @has_only_read(old self) and @layout.looks_like(old @layout)
+  claim @is_sound() and @has_only_read(old self)
   claim result
     == if way is :after(_) {
       @layout.rank(a) < @layout.rank(b)
@@ -107,24 +116,46 @@ inline fn Ledger.comes_first(edit self, a: Slot, b: Slot, way: Spot) -> Bool {
 
 // Undoes `step_aside`.
 fn Ledger.take_seat(edit self, slot: Slot, ticket: Ticket, seat: Slot) {
+  proved require @is_sound() and @is_listed_at(slot, ticket) and @is_near_its_seat(slot)
+  proved require seat == @seat_in(slot) and seat != slot
+  claim @is_sound() and @has_only_reseated(old self, slot) and @seat_in(slot) == slot
+
+  proof is_wanted_in(self, slot)
+  spec id = @wanted[@bridges.place(slot) - 1].id
   @layout.plan(:remove(slot))
   @layout.plan(:rename(seat, slot))
   @slots.free_slot(seat)
   set_seat(edit @backlog, ticket, slot, @layout.bookmark(), proof_only(slot))
+
+  prove @has_sound_parts()
+  prove @has_no_stray_slots()
+  prove @is_in_place(id)
+  prove @has_sound_places()
+  prove @has_wanted_order()
+  prove @has_sound_bridges()
+  prove @has_sound_contents(head)
 }
 
 inline fn Ledger.bridge_gap(edit self, spot: Spot, far_end: Slot) {
   proved require @is_sound() and @bridges.is_across(spot, far_end) and spot.is_inside()
   claim @is_sound() and @has_only_read(old self)
 
+  proof places_follow_ranks(self, head)
   @layout.take_all_steps()
   if @layout.across(spot) != far_end { @bridges.build(spot, far_end) }
 }
 
 // The first row past a spot that's on the screen, or else the end of the list.
 fn Ledger.end_of_new_rows(edit self, spot: Spot) -> Slot {
+  proved require @is_sound() and @bridges.has(spot.neighbor()) and spot.is_inside()
+  claim @is_sound() and @has_only_read(old self) and @has_new_rows_to(spot, result)
+
   var row = @across(spot, proof_only(head))
   while @backlog.find(row) is some(ticket) and shown_of(@backlog, ticket) == not_shown {
+    invariant @is_sound() and @has_only_read(old self) and @has_new_rows_to(spot, row)
+    decreases @bridges.rows() + 1 - @steps_to(spot, row)
+
+    proof is_wanted_unless_removed(self, row)
     row = @across(spot.at(row), proof_only(head))
   }
 
@@ -134,8 +165,17 @@ fn Ledger.end_of_new_rows(edit self, spot: Spot) -> Slot {
 // Moves the slots of the new rows between a spot and `end` right up to that. Taking all of them as
 // far as they can go keeps the next row that's put back from moving them again.
 fn Ledger.gather_new_rows(edit self, spot: Spot, end: Slot) {
+  proved require @is_sound() and @has_new_rows_to(spot, end)
+  claim @is_sound() and @has_only_reseated(old self, head)
+
   var gathered = end, row = @across(spot.seen_from(end), proof_only(head))
   while row != spot.neighbor() {
+    invariant @is_sound()
+      and @has_only_reseated(old self, head)
+      and @has_new_rows_to(spot, gathered)
+    invariant @bridges.is_across(spot.seen_from(gathered), row)
+    decreases @steps_to(spot, row)
+
     next = @across(spot.seen_from(row), proof_only(head))
     @close_up(row, spot.seen_from(gathered))
     gathered = row
@@ -147,8 +187,24 @@ fn Ledger.gather_new_rows(edit self, spot: Spot, end: Slot) {
 
 // Moves a new row's slot across the old places between it and its neighbor.
 fn Ledger.close_up(edit self, slot: Slot, spot: Spot) {
+  proved require @is_sound() and @is_new_at(slot) and @bridges.is_across(spot, slot) and slot > tail
+  claim @is_sound() and @has_only_reseated(old self, head)
+
+  proof is_wanted_in(self, slot)
+  proof is_at_its_place(self, spot.neighbor(), head)
+  proof places_follow_ranks(self, head)
+  proof layouts.is_in_order(@layout)
+  spec id = @wanted[@bridges.place(slot) - 1].id
   ticket = @backlog.find(slot) else panic("a new row is pending")
   @layout.plan(:remove(slot))
   @layout.plan(:add(slot, spot))
   set_seat(edit @backlog, ticket, not_shown, @layout.bookmark(), proof_only(slot))
+
+  prove @has_sound_parts()
+  prove @has_no_stray_slots()
+  prove @is_in_place(id)
+  prove @has_sound_places()
+  prove @has_wanted_order()
+  prove @has_sound_bridges()
+  prove @has_sound_contents(head)
 }

@@ -7,7 +7,114 @@ spec fn Ledger.is_listed_at(self, slot: Slot, ticket: Ticket) -> Bool {
   slot > tail and @bridges.has(slot) and @backlog.tickets.get(slot) == ticket
 }
 
-// Whether nothing has changed but where pending rows have their slots and seats.
-spec fn Ledger.has_only_reseated(self, before: Ledger<Id, Value>) -> Bool {
-  @keeps_tickets(before) and @bridges.has_places_of(before.bridges)
+// The seat of the wanted row that has this slot.
+spec fn Ledger.seat_in(self, slot: Slot) -> Slot { @backlog.get(slot)?.shown else slot }
+
+spec fn Ledger.is_new_at(self, slot: Slot) -> Bool { @backlog.get(slot)?.shown == not_shown }
+
+// Whether a row is shown, and no other wanted row lies between its slot and its seat.
+spec fn Ledger.is_near_its_seat(self, slot: Slot) -> Bool {
+  @seat_in(slot) != not_shown and every other: Slot {
+    if @bridges.has(other) and other != slot {
+      (@layout.rank(other) < @layout.rank(@seat_in(slot)))
+        == (@layout.rank(other) < @layout.rank(slot))
+    }
+  }
+}
+
+// How many rows on from a spot this one is.
+spec fn Ledger.steps_to(self, spot: Spot, slot: Slot) -> Int {
+  distance = @bridges.place(slot) - @bridges.place(spot.neighbor())
+  if spot is :after(_) { distance } else { -distance }
+}
+
+// Whether `end` is past a spot, with only rows that have yet to appear between them.
+spec fn Ledger.has_new_rows_to(self, spot: Spot, end: Slot) -> Bool {
+  @bridges.has(spot.neighbor())
+    and @bridges.has(end)
+    and @steps_to(spot, end) > 0
+    and every slot: Slot {
+      if @bridges.has(slot) and 0 < @steps_to(spot, slot) < @steps_to(spot, end) {
+        @is_new_at(slot)
+      }
+    }
+}
+
+// Whether nothing has changed but where pending rows have their slots, and that some have been
+// given back their seats.
+spec fn Ledger.has_only_seated(self, before: Ledger<Id, Value>) -> Bool {
+  identical(self, Ledger {
+    ..before,
+    slots: @slots,
+    layout: @layout,
+    backlog: @backlog,
+    bridges: @bridges,
+  })
+    and @keeps_tickets(before)
+    and @bridges.has_places_of(before.bridges)
+    and every slot: Slot {
+      @seat_in(slot) == before.seat_in(slot) or @seat_in(slot) == slot
+    }
+}
+
+// The same, for just one row.
+spec fn Ledger.has_only_reseated(self, before: Ledger<Id, Value>, slot: Slot) -> Bool {
+  @has_only_seated(before) and every other: Slot {
+    (other == slot and slot != head)
+      or @backlog.get(other)?.shown == before.backlog.get(other)?.shown
+  }
+}
+
+// What's known of the row that has a place in the wanted list.
+proof fn is_wanted_in<Id: Key + Copy + Owned, Value: Owned>(ledger: Ledger<Id, Value>, slot: Slot) {
+  spec seat = ledger.seat_in(slot)
+
+  require ledger.is_sound(), ledger.bridges.has(slot), slot > tail
+
+  claim 0 < ledger.bridges.place(slot) <= ledger.wanted.size
+  claim every id: Id {
+    (ledger.slot_of(id) == slot) == (id == ledger.wanted[ledger.bridges.place(slot) - 1].id)
+  }
+
+  claim every id: Id {
+    if ledger.slot_of(id) == slot {
+      ledger.wants(id) and ledger.seat_of(id) == seat and ledger.is_in_place(id)
+    } else {
+      ledger.seat_of(id) != slot
+        and (seat == not_shown or (ledger.seat_of(id) != seat and ledger.slot_of(id) != seat))
+    }
+  }
+
+  claim ledger.layout.has(slot) and has_owner(ledger.slots.slots, slot)
+  claim seat == not_shown
+    or seat == slot
+    or (ledger.layout.has(seat) and seat > tail and not ledger.bridges.has(seat))
+  claim ledger.layout.is_in_order()
+  claim ledger.has_no_stray_slots()
+    and ledger.has_sound_places()
+    and ledger.has_wanted_order()
+    and ledger.has_sound_bridges()
+    and ledger.has_sound_contents(head)
+
+  is_at_its_place(ledger, slot, head)
+  is_at_its_place(ledger, seat, head)
+  id = ledger.wanted[ledger.bridges.place(slot) - 1].id
+  is_still_sound(ledger, ledger, slot)
+  is_apart(ledger, id)
+  layouts.is_in_order(ledger.layout)
+  prove ledger.is_in_place(id)
+}
+
+proof fn is_wanted_unless_removed<Id: Key + Copy + Owned, Value: Owned>(
+  ledger: Ledger<Id, Value>,
+  slot: Slot,
+) {
+  require ledger.is_sound()
+  claim if ledger.backlog.get(slot) is not none {
+    slot > tail and any id: Id {
+      ledger.slot_of(id) == slot and (not ledger.wants(id) or ledger.bridges.has(slot))
+    }
+  }
+
+  prove ledger.has_no_stray_slots() and ledger.has_sound_bridges()
 }

@@ -22,6 +22,7 @@ spec fn Ledger.has_sound_bridges(self) -> Bool {
 // Whether all that it has done is take steps from the log, and build bridges.
 spec fn Ledger.has_only_read(self, before: Ledger<Id, Value>) -> Bool {
   identical(self, Ledger { ..before, layout: @layout, bridges: @bridges })
+    and @layout.looks_like(before.layout)
     and @bridges.has_places_of(before.bridges)
 }
 
