@@ -20,7 +20,7 @@ fn Ledger.post_group(
 
   claim if succeeds and result is some(returned) { identical(returned, group) }
   claim if succeeds and result is none {
-    @has_posted_group(old self, group)
+    @has_posted_group(old self, group) and @has_kept_seats(old self, group, group.size)
   } else {
     @keeps_rows(old self)
   }
@@ -42,6 +42,7 @@ fn Ledger.post_group(
 
   @make_room(survey.additions)
   spec (roomy, posted) = (self, group)
+  proof kept_rows_agree(old self, self, group, group.size)
   proof tallies_agree(old self, self, group, group.size)
 
   // Joining the oldest bundle means that no row's turn is ever put off.
@@ -74,7 +75,7 @@ fn Ledger.post_singly(
 
   claim if succeeds and result is some(returned) { identical(returned, group) }
   claim if succeeds and result is none {
-    @has_posted_singly(old self, group, group.size)
+    @has_posted_singly(old self, group, group.size) and @has_kept_seats(old self, group, group.size)
   } else {
     @keeps_rows(old self)
   }
@@ -97,9 +98,11 @@ fn Ledger.post_singly(
   for index, change in take group {
     // The changes so far are made, and each row that they made pending has a turn of its own.
     invariant @is_valid() and @asked == demand and @has_posted_singly(old self, old group, index)
+    invariant @has_kept_seats(old self, old group, index)
 
     spec before = self
     _ = @post_one(change, _ => true)
+    proof next_seats_were_kept(old self, before, self, old group, index)
     proof single_was_posted(old self, before, self, old group, index)
   }
 
@@ -270,6 +273,7 @@ inline fn Ledger.fold_group(
 ) -> List<Id> {
   proved require @can_fold(group, targets, oldest)
   claim @is_sound() and @slots.is_swept() and @has_posted_group(old self, group)
+  claim @has_kept_seats(old self, group, group.size)
   claim every id: Id {
     if @is_idle(id) { result.has(id) }
   }
@@ -282,6 +286,7 @@ inline fn Ledger.fold_group(
   for index, change in take group {
     // The changes so far are made, and their rows are in one bundle unless they're gone.
     invariant @has_folded(old self, old group, index, bundle, gone)
+    invariant @has_kept_seats(old self, old group, index)
     invariant every id: Id {
       if gone.has(id) { canceled.has(id) }
     }
@@ -289,6 +294,7 @@ inline fn Ledger.fold_group(
     spec (before, own, earlier) = (self, change.id(), bundle)
     proof can_fold_next(old self, self, old group, targets, oldest, index, bundle, gone)
     if take @fold_tied(change, targets[index], edit bundle) is some(id) { canceled.push(id) }
+    proof next_seats_were_kept(old self, before, self, old group, index)
     proof next_was_folded(old self, before, self, old group, index, earlier, bundle else 0, gone)
     spec gone = if @turn_of(own) == 0 { gone.with_key(own) } else { gone.without(own) }
   }
@@ -307,9 +313,11 @@ inline fn Ledger.fold_tied(
   proved require @can_tie(change, target, bundle)
   claim bundle is some(joined) and @has_folded_one(old self, change, old bundle, joined)
   claim if @turn_of(change.id()) == 0 { result == change.id() } else { result is none }
+  claim @has_kept_seats(old self, [change], 1)
 
   proof lists.change_was_made(@wanted, change)
   ticket = @tie(change, target, edit bundle)
+  proof kept_rows_agree(old self, self, [change], 1)
   @fold(change, target, ticket)
 }
 
@@ -351,6 +359,7 @@ inline fn Ledger.tie(
 ) -> Ticket {
   proved require @can_tie(change, target, bundle)
   claim @is_changing(change.id(), result) and @has_value_ready(change.id())
+  claim @has_seats_of(old self)
   claim bundle is some(joined)
     and (old self).is_bundle_for(old bundle, joined)
     and @has_tied(old self, change.id(), joined, is_canceled: false)

@@ -149,6 +149,7 @@ inline fn Ledger.post_one(
   }
 
   prove @keeps_turns(old self)
+  proof kept_rows_agree(old self, self, [change], 1)
   @fold_alone(change, target, found)
   none
 }
@@ -173,6 +174,7 @@ inline fn Ledger.fold_alone(
   spec own = change.id()
   ticket = found else @open(change.id(), target.slot, seat_before(change, target))
   spec bundle = @turn_of(own)
+  proof kept_rows_agree(old self, self, [change], 1)
   canceled = @fold(change, target, ticket)
   prove @has_tied(old self, own, bundle, is_canceled: canceled is not none)
   if take canceled is some(id) { @forget(id) }
@@ -187,7 +189,10 @@ inline fn Ledger.sweep(edit self) {
 
 inline fn Ledger.make_room(edit self, more: Size) {
   proved require @is_sound()
-  claim @is_sound() and @backlog.room() >= more and @keeps_turns(old self)
+  claim @is_sound()
+    and @backlog.room() >= more
+    and @keeps_turns(old self)
+    and @has_seats_of(old self)
 
   @backlog.make_room(more)
 }
@@ -199,6 +204,7 @@ inline fn Ledger.open(edit self, _id: Id, slot: Slot, shown: Slot) -> BundleId {
   claim @is_sound_but(slot) and @backlog.tickets.get(slot) == result and @backlog.count(result) == 1
   claim @backlog.has_gained(old @backlog, slot, Pending { shown, content: :unchanged }, result)
   claim @has_value_ready(_id) and every id: Id { (old self).turn_of(id) < result }
+  claim @has_seats_of(old self)
 
   bundle = @backlog.open(slot, Pending { shown, content: :unchanged })
   bundle
@@ -355,6 +361,7 @@ inline fn Ledger.fold(
     and flaw_of(@wanted, change) is none
   proved require @has_value_ready(change.id())
   claim @is_sound() and identical(@wanted, after_change(old @wanted, change))
+  claim @has_kept_seats(old self, [change], 1)
   claim if is_canceled {
     result == change.id() and @has_withdrawn(old self, target.slot)
   } else {
@@ -368,10 +375,12 @@ inline fn Ledger.fold(
       spec before = self
       _ = set_content(edit @backlog, ticket, :changed(value), proof_only(target.slot))
       proof content_was_set(before, self, id)
+      proof is_near_if_kept(old self, self, old change)
       if shown_of(@backlog, ticket) != not_shown { @regain_seat(target.slot, ticket) }
     }
     :move(id, _) => {
       @relocate(id, target, ticket, proof_only(old change))
+      proof is_near_if_kept(old self, self, old change)
       _ = @keep_seat(target.slot, ticket)
     }
     :remove(id) => return @remove(id, target.slot, ticket)
@@ -392,6 +401,7 @@ fn Ledger.put(
   claim @is_sound_but(target.slot) and @keeps_tickets(old self) and @keeps_content(old self, row.id)
   claim identical(@wanted, with_row(old @wanted, place_in(old @wanted, change), some(row)))
   claim identical(row_with(@wanted, row.id), some(row)) and @seat_of(row.id) != target.slot
+  claim @has_other_seats_of(old self, row.id)
 
   if shown_of(@backlog, ticket) == target.slot {
     @step_aside(target.slot, ticket, proof_only(row.id))
@@ -424,6 +434,7 @@ inline fn Ledger.step_aside(edit self, slot: Slot, ticket: Ticket, id: ProofOnly
     and @keeps_tickets(old self)
     and @keeps_content(old self, id)
     and @seat_of(id) != slot
+    and @has_other_seats_of(old self, id)
 
   spare = @slots.take_slot()
   prove @layout.has(slot) and not @layout.has(spare) by {
@@ -449,6 +460,7 @@ inline fn Ledger.lift(edit self, _id: Id, slot: Slot, ticket: Ticket) {
   proved require @is_changing(_id, ticket) and @wants(_id) and @slot_of(_id) == slot
   claim @is_sound_but(slot) and identical(@wanted, without_row(old @wanted, _id))
   claim every id: Id { @wants(id) == ((old self).wants(id) and id != _id) }
+  claim @has_other_seats_of(old self, _id)
 
   proof is_at_its_place(self, slot, slot)
   if @bridges.ends_at(slot) { @bridge_both_sides(slot) }
@@ -482,6 +494,7 @@ inline fn Ledger.relocate(
   claim @is_sound()
     and @keeps_tickets(old self)
     and identical(@wanted, after_change(old @wanted, change))
+    and @has_other_seats_of(old self, id)
 
   spec row = row_with(@wanted, id) else never
   @lift(id, target.slot, ticket)
@@ -501,6 +514,7 @@ inline fn Ledger.revalue(
   proved require @is_changing(_id, ticket) and @wants(_id)
   claim @is_sound() and @keeps_tickets(old self) and identical(@wanted, after)
   claim every id: Id { @wants(id) == (old self).wants(id) }
+  claim @has_seats_of(old self)
 
   proof lists.row_was_updated(@wanted, Row { id: _id, value })
   @wanted = proof_only(after)
@@ -514,6 +528,7 @@ inline fn Ledger.revalue(
 inline fn Ledger.remove(edit self, take id: Id, slot: Slot, ticket: Ticket) -> Id? {
   proved require @is_changing(id, ticket) and @wants(id) and @slot_of(id) == slot
   claim @is_sound() and identical(@wanted, without_row(old @wanted, id))
+  claim @has_other_seats_of(old self, id)
   claim if index_of(@screen, id) < 0 {
     result == id and @has_withdrawn(old self, slot)
   } else {

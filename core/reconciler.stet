@@ -188,6 +188,7 @@ pub fn Reconciler.post_page(
   @worked_out = proof_only(group)
 
   strays = @ledger.strays_in(group)
+  proof kept_rows_agree(old @ledger, @ledger, group, group.size)
   proof tally_extremes(@ledger, group, group.size)
   refused = match page.frames {
     :together => @post_group(group, has_room)
@@ -197,6 +198,15 @@ pub fn Reconciler.post_page(
   }
 
   returned = take refused else {
+    prove @ledger.has_kept_seats(old @ledger, @paged(), @paged().size)
+    prove if page.frames is :together {
+      @has_posted(old self, @paged()) and @took_at_most(old self, @asked())
+    }
+
+    prove if page.frames is :spread {
+      @has_spread(old self, @paged()) and @took_singly(old self, @asked())
+    }
+
     @ledger.keep_seats(strays)
     return none
   }

@@ -14,6 +14,10 @@ pub spec fn Reconciler.turn_of(self, id: Id) -> Int { @ledger.turn_of(id) }
 
 pub spec fn Reconciler.is_pending(self, id: Id) -> Bool { @turn_of(id) > 0 }
 
+// Whether a described row is on the screen, and isn't waiting to move. It may be waiting for a
+// value.
+pub spec fn Reconciler.is_seated(self, id: Id) -> Bool { @ledger.is_seated(id) }
+
 // How many pending rows have to appear with this one, counting itself.
 pub spec fn Reconciler.tied_to(self, id: Id) -> Int { @ledger.tied_to(id) }
 
@@ -31,6 +35,9 @@ pub spec fn Reconciler.asked(self) -> Demand { @ledger.asked }
 pub spec fn Reconciler.shows_what_is_settled(self) -> Bool {
   (@pending() > 0 or identical(@screen(), @described()))
     and (every id: Id {
+      @is_pending(id) or @is_seated(id) == (index_of(@described(), id) >= 0)
+    })
+    and (every id: Id {
       @is_pending(id) or identical(row_with(@screen(), id), row_with(@described(), id))
     })
     and every a: Id, b: Id {
@@ -46,7 +53,9 @@ pub spec fn Reconciler.starts_with(self, ids: [Id]) -> Bool {
   identical(@screen(), rows)
     and identical(@described(), rows)
     and @pending() == 0
-    and every id: Id { @turn_of(id) == 0 }
+    and every id: Id {
+      @turn_of(id) == 0 and @is_seated(id) == (index_of(rows, id) >= 0)
+    }
 }
 
 // What a call that fails, or finds no room, leaves behind.
@@ -54,6 +63,7 @@ pub spec fn Reconciler.is_unchanged(self, before: Reconciler<Id, Value>) -> Bool
   identical(@described(), before.described())
     and identical(@screen(), before.screen())
     and @pending() == before.pending()
+    and @ledger.has_seats_of(before.ledger)
     and every id: Id {
       @turn_of(id) == before.turn_of(id) and @tied_to(id) == before.tied_to(id)
     }
@@ -69,6 +79,7 @@ pub spec fn Reconciler.has_posted(
   has_no_flaws(before.described(), group, group.size)
     and identical(@described(), after_changes(before.described(), group, group.size))
     and identical(@screen(), before.screen())
+    and @ledger.has_kept_seats(before.ledger, group, group.size)
     and (every a in group {
       every b in group { @are_tied(a.id(), b.id()) }
     })
@@ -116,6 +127,7 @@ pub spec fn Reconciler.has_spread(
   has_no_flaws(before.described(), group, group.size)
     and identical(@described(), after_changes(before.described(), group, group.size))
     and identical(@screen(), before.screen())
+    and @ledger.has_kept_seats(before.ledger, group, group.size)
     and (every id: Id {
       if group.any(change => change.id() == id) {
         @is_pending(id) or @is_canceled(id)
@@ -134,6 +146,52 @@ pub spec fn Reconciler.has_spread(
         }
       }
     }
+}
+
+// Rule 15. A row is seated after the first `count` changes if it was before and they leave it
+// there, or if they last put it between seated rows, or ends of the list, that it's already shown
+// between.
+spec fn Ledger.is_kept(self, group: [Change<Id, Value>], count: Int, id: Id) -> Bool {
+  if not 0 < count <= group.size { return @is_seated(id) }
+
+  change = group[count - 1]
+  if change.id() != id or change is :update(_, _) { return @is_kept(group, count - 1, id) }
+
+  rows = after_changes(@wanted, group, count)
+  (at, shown_at) = (index_of(rows, id), index_of(@screen, id))
+  at >= 0
+    and shown_at >= 0
+    and (if rows.get(at - 1) is some(above) {
+      @is_kept(group, count - 1, above.id) and index_of(@screen, above.id) < shown_at
+    })
+    and if rows.get(at + 1) is some(below) {
+      @is_kept(group, count - 1, below.id) and index_of(@screen, below.id) > shown_at
+    }
+}
+
+spec fn Ledger.has_kept_seats(
+  self,
+  before: Ledger<Id, Value>,
+  group: [Change<Id, Value>],
+  count: Int,
+) -> Bool {
+  every id: Id {
+    if before.is_kept(group, count, id) { @is_seated(id) }
+  }
+}
+
+// Rule 15 again. A batch moves no row that was seated, or that a tap's `group` of one has kept so.
+pub spec fn Reconciler.has_moved_none_seated(
+  self,
+  before: Reconciler<Id, Value>,
+  group: [Change<Id, Value>],
+  edits: [Edit<Value>],
+) -> Bool {
+  @ledger.has_kept_seats(before.ledger, group, group.size) and every index, subject in @edited() {
+    if before.ledger.is_kept(group, group.size, subject.id) {
+      edits.get(index) is some(:update(_, _))
+    }
+  }
 }
 
 // Whether two rows are waiting for the same frame, apart from one that no frame needs to show.
@@ -184,6 +242,7 @@ pub spec fn Reconciler.has_collected(
     and @shows_what_is_settled()
     and @has_applied(before, batch.edits)
     and @has_only_news(before, batch.edits, none)
+    and @has_moved_none_seated(before, [], batch.edits)
     and @has_kept_turns(before)
     and @has_kept_to(before, batch.edits, budget)
     and @has_kept_steady(before, batch.edits, top, top + batch.scroll_by)
@@ -205,6 +264,7 @@ pub spec fn Reconciler.has_shown(
     and @shows_what_is_settled()
     and @has_applied(before, batch.edits)
     and @has_only_news(before, batch.edits, some(change.id()))
+    and @has_moved_none_seated(before, [change], batch.edits)
     and @has_taken_only(before, batch.edits, change.id())
     and @has_kept_order(before)
     and @has_kept_steady(before, batch.edits, top, top + batch.scroll_by)

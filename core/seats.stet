@@ -78,6 +78,11 @@ fn Ledger.strays_in(self, group: [Change<Id, Value>]) -> List<Slot> {
 fn Ledger.keep_seats(edit self, strays: [Slot]) {
   proved require @is_valid()
   claim @is_valid() and @has_only_seated(old self)
+  claim every id: Id {
+    @turn_of(id) == (old self).turn_of(id)
+      and @tied_to(id) == (old self).tied_to(id)
+      and (@is_seated(id) or not (old self).is_seated(id))
+  }
 
   for slot in strays {
     invariant @is_valid() and @has_only_seated(old self)

@@ -81,6 +81,7 @@ spec fn Ledger.has_settled(self, before: Ledger<Id, Value>, id: Id) -> Bool {
     and bundle > 0
     and identical(@wanted, before.wanted)
     and @backlog.size == before.backlog.size - 1
+    and @has_other_seats_of(before, id)
     and (every other: Id {
       @turn_of(other) == if other == id { 0 } else { before.turn_of(other) }
     })
@@ -173,6 +174,7 @@ spec fn Ledger.has_added_edit(
     and fits(next, before.screen.size)
     and identical(@screen, after_edit(before.screen, next, row_from(next, id)))
     and is_up_to_date_for(@wanted, next, id)
+    and (next is :update(_, _) or not before.is_seated(id))
     and source_of(next) == index_of(before.screen, id)
     and every other: Id {
       other == id
@@ -203,6 +205,12 @@ spec fn Ledger.has_edited(self, start: Ledger<Id, Value>, edits: [Edit<Value>]) 
     and (every index, subject in @edited {
       id = subject.id
       start.turn_of(id) > 0 and @turn_of(id) == 0 and is_up_to_date_for(@wanted, edits[index], id)
+    })
+    and (every id: Id {
+      if start.is_seated(id) { @is_seated(id) }
+    })
+    and (every index, subject in @edited {
+      edits[index] is :update(_, _) or not start.is_seated(subject.id)
     })
     and (every j in 0..@edited.size {
       every i in 0..j { @edited[i].id != @edited[j].id }

@@ -475,6 +475,7 @@ spec fn Ledger.has_posted_group(
 spec fn Ledger.keeps_rows(self, before: Ledger<Id, Value>) -> Bool {
   identical(@wanted, before.wanted)
     and identical(@backlog, before.backlog)
+    and @has_seats_of(before)
     and every id: Id { @turn_of(id) == before.turn_of(id) }
 }
 

@@ -27,6 +27,12 @@ spec fn Ledger.seat_of(self, id: Id) -> Slot {
   }
 }
 
+spec fn Ledger.is_seated(self, id: Id) -> Bool { @wants(id) and @seat_of(id) == @slot_of(id) }
+
+spec fn Ledger.has_seats_of(self, before: Ledger<Id, Value>) -> Bool {
+  every id: Id { @is_seated(id) == before.is_seated(id) }
+}
+
 // Whether a row has a slot that it isn't using, which it only may partway through a post.
 spec fn Ledger.is_idle(self, id: Id) -> Bool {
   @slot_of(id) != head and not @wants(id) and @turn_of(id) == 0
@@ -144,6 +150,7 @@ spec fn Ledger.is_aimed(self, change: Change<Id, Value>, target: Target) -> Bool
 // Whether it's the same, apart from the slots of idle rows.
 spec fn Ledger.is_as_before(self, before: Ledger<Id, Value>) -> Bool {
   identical(self, Ledger { ..before, slots: @slots })
+    and @has_seats_of(before)
     and every id: Id { @turn_of(id) == before.turn_of(id) }
 }
 
@@ -368,6 +375,7 @@ spec fn Ledger.is_pending_or_gone(self, id: Id) -> Bool {
 spec fn Ledger.has_posted(self, before: Ledger<Id, Value>, change: Change<Id, Value>) -> Bool {
   identical(@wanted, after_change(before.wanted, change))
     and @is_pending_or_gone(change.id())
+    and @has_kept_seats(before, [change], 1)
     and @keeps_ties(before)
     and @backlog.size <= before.backlog.size + Int(before.turn_of(change.id()) == 0)
     and every id: Id { @tied_to(id) <= 1 or @tied_to(id) <= before.tied_to(id) }

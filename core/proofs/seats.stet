@@ -118,3 +118,77 @@ proof fn is_wanted_unless_removed<Id: Key + Copy + Owned, Value: Owned>(
 
   prove ledger.has_no_stray_slots() and ledger.has_sound_bridges()
 }
+
+spec fn Ledger.has_other_seats_of(self, before: Ledger<Id, Value>, id: Id) -> Bool {
+  every other: Id { other == id or @is_seated(other) == before.is_seated(other) }
+}
+
+// Seated rows are shown in the order of their slots, so none is in the way of a row that's kept.
+proof fn is_near_if_kept<Id: Key + Copy + Owned, Value: Owned>(
+  before: Ledger<Id, Value>,
+  after: Ledger<Id, Value>,
+  change: Change<Id, Value>,
+) {
+  spec id = change.id()
+
+  require after.is_sound(), after.wants(id), change is :insert(_, _, _) | :move(_, _)
+  require identical(after.wanted, after_change(before.wanted, change)),
+    identical(after.screen, before.screen)
+  require after.has_other_seats_of(before, id)
+
+  claim if before.is_kept([change], 1, id) { after.is_near_its_seat(after.slot_of(id)) }
+
+  if not before.is_kept([change], 1, id) { return }
+
+  (slot, seat, at) = (after.slot_of(id), after.seat_of(id), index_of(after.wanted, id))
+  (above, below) = (after.slot_at(at), after.slot_at(at + 2))
+  is_at_its_place(after, slot, head)
+  is_wanted_in(after, slot)
+  places_follow_ranks(after, head)
+  prove identical(after_changes(before.wanted, [change], 1), after.wanted)
+  prove if after.wanted.get(at - 1) is some(row) {
+    after.is_seated(row.id) and after.is_in_place(row.id)
+  }
+
+  prove if after.wanted.get(at + 1) is some(row) {
+    after.is_seated(row.id) and after.is_in_place(row.id)
+  }
+
+  prove after.bridges.place(above) == at and after.bridges.place(below) == at + 2
+  prove after.layout.rank(above) < after.layout.rank(seat) < after.layout.rank(below)
+}
+
+// Which rows a group keeps depends only on the two lists, and on which are seated.
+proof fn kept_rows_agree<Id: Key + Copy + Owned, Value: Owned>(
+  a: Ledger<Id, Value>,
+  b: Ledger<Id, Value>,
+  group: [Change<Id, Value>],
+  count: Size,
+) {
+  require identical(a.wanted, b.wanted), identical(a.screen, b.screen), b.has_seats_of(a)
+  claim every id: Id { a.is_kept(group, count, id) == b.is_kept(group, count, id) }
+
+  if count > 0 { kept_rows_agree(a, b, group, count - 1) }
+}
+
+proof fn next_seats_were_kept<Id: Key + Copy + Owned, Value: Owned>(
+  start: Ledger<Id, Value>,
+  before: Ledger<Id, Value>,
+  after: Ledger<Id, Value>,
+  group: [Change<Id, Value>],
+  index: Size,
+) {
+  require index < group.size, identical(before.screen, start.screen)
+  require identical(before.wanted, after_changes(start.wanted, group, index))
+  require before.has_kept_seats(start, group, index),
+    after.has_kept_seats(before, [group[index]], 1)
+  claim after.has_kept_seats(start, group, index + 1)
+
+  prove identical(
+    after_changes(before.wanted, [group[index]], 1),
+    after_changes(start.wanted, group, index + 1),
+  )
+  prove every id: Id {
+    if start.is_kept(group, index + 1, id) { before.is_kept([group[index]], 1, id) }
+  }
+}
