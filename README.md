@@ -178,12 +178,15 @@ These are medians from bench/main.stet, which has Int ids and tries each kind of
 
 | | 10,000 rows | 1,000,000 rows |
 |-|-|-|
-| Posting a change | 0.05 to 0.08 µs | 0.06 to 0.6 µs |
+| Posting an insert, an update or a removal | 0.05 to 0.08 µs | 0.06 to 0.4 µs |
+| Posting a move, which checks whether the row is in place | 0.16 µs | 1.3 µs |
 | Collecting a batch | 0.5 to 2.5 µs | 1 to 10 µs |
 | Collecting one group that replaces half of the rows, around the top | 0.4 ms | 130 ms |
 | Collecting every millisecond while three threads move rows flat out | 40 µs, and 1 ms at worst | 50 µs, and 1 ms at worst |
 
 Posts and collections share one lock, so a frame can be held up by a very large group, or by a post that enlarges the mailbox's tables. A group is checked once if it finds room, and usually three times if it has to wait, so give a very large one to `post_group`, and don't retry it with `try_post` on every frame. On the way to a million rows, a post that enlarged the tables usually took up to 2 ms, and once 7 ms. With `max_pending` so high that all of them were pending, it took 17 ms or more. The benchmark used 240 MB with its largest group. The mailbox keeps every row's id, but holds a value only while it's pending. Most of its tables don't shrink until it's dropped.
+
+A shown row that's inserted again beside a run of rows that have yet to appear may take a step for each of them. A refill pays that about once for each new row, but one that keeps switching between the two ends of a long run pays it every time.
 
 A tap takes about as long however many rows are pending, unless they're tied to its row. These times for `show_now` are from bench/taps.stet, which updates, moves and removes rows in a list of a million. They leave out any wait for the lock.
 
@@ -201,10 +204,10 @@ A page takes time in proportion to its entries and its stretch, apart from a log
 
 | The page | 100 rows, Int ids | 100 rows, Text ids | 100,000 rows, Int ids | 100,000 rows, Text ids |
 |-|-|-|-|-|
-| Changes nothing | 4 µs | 7 µs | 5 ms | 17 ms |
-| Updates every row | 8 µs | 13 µs | 14 ms | 55 ms |
-| Shuffles the rows | 10 µs | 16 µs | 32 ms | 125 ms |
-| Replaces every row | 19 µs | 35 µs | 43 ms | 105 ms |
+| Changes nothing | 4 µs | 7 µs | 10 ms | 19 ms |
+| Updates every row | 8 µs | 14 µs | 25 ms | 60 ms |
+| Shuffles the rows | 15 µs | 21 µs | 75 ms | 145 ms |
+| Replaces every row | 21 µs | 38 µs | 44 ms | 90 ms |
 
 So a page of 100 rows won't be noticed, and one of 100,000 can cost several frames. Posted together, it then takes up to 22 ms more to collect. A large page that has to wait is usually worked out three times, so give it to `post_page`, and don't retry it with `try_post_page` on every frame. After a large post, the first page to cross the places that its rows are leaving takes a step for each, and later pages skip them.
 
@@ -212,10 +215,10 @@ A large batch also has to be applied. These are whole frames from bench/frames.s
 
 | | Post | Collect | `apply_edits` | The whole frame, with the post |
 |-|-|-|-|-|
-| Reversing 100,000 rows | 24 ms | 9 ms | 22 ms | 55 ms |
-| Shuffling them | 26 ms | 11 ms | 23 ms | 60 ms |
-| Clearing them | 9 ms | 7 ms | 9 ms | 25 ms |
-| Reversing a million | 0.4 s | 0.1 s | 0.45 s | 1 s |
+| Reversing 100,000 rows | 28 ms | 10 ms | 22 ms | 60 ms |
+| Shuffling them | 48 ms | 12 ms | 25 ms | 85 ms |
+| Clearing them | 10 ms | 8 ms | 10 ms | 28 ms |
+| Reversing a million | 0.45 s | 0.1 s | 0.5 s | 1.05 s |
 
 A batch of up to 64 edits, or one that shifts few rows, is applied an edit at a time. An edit in the middle of 100,000 rows of text then takes about 12 µs, and a move twice that. In a larger batch, an edit's cost grows with the square root of the list's length.
 
@@ -231,10 +234,11 @@ Below, the *described list* is the list as posted so far. Rows are *tied* if the
 - **Fewest moves.** Each page makes as few moves in the described list as it can, given that it only moves rows that it names. A page that matches that list and has no values changes nothing, and never waits.
 - **Together and spread.** A page that's posted together is one group. A spread one ties no rows, and makes only the rows that it changes pending. Rows that were pending before a spread page keep their turns and their ties.
 - **Re-sorts.** One that's taken leaves the described list with just the rows and values that it had. Those that it doesn't name keep their positions, and the rest are in its order. Its changes are one group. It fails only if the mailbox is closed or an id is repeated, and one that fails or finds no room changes nothing.
-- **Taps.** `show_now` fails just if the mailbox is closed, the top is bad or the change makes no sense. It reports the first of those, and changes nothing. Otherwise it changes the described list as a post would, and its row is no longer pending. If the batch has any edit, the rows that are tied to that one come too. All other pending rows keep their turns and their ties, and no row becomes pending. The next four rules cover its batch as well as a collected one.
+- **Taps.** `show_now` fails just if the mailbox is closed, the top is bad or the change makes no sense. It reports the first of those, and changes nothing. Otherwise it changes the described list as a post would, and its row is no longer pending. If the batch has any edit, the rows that are tied to that one come too. All other pending rows keep their turns and their ties, and no row becomes pending. The next five rules cover its batch as well as a collected one.
 - **The final list.** After a batch, the rows that aren't pending are shown as described, and in the right order among themselves. When nothing is pending, the screen is exactly the described list.
 - **Positions.** Each is valid when its edit is applied, and `apply_to` makes the edit correctly. `apply_edits` gives the same list as applying its edits singly.
 - **Canceled rows.** An edit only inserts a row that's in the described list at that time, with its latest value. So a row that's inserted and removed before it's collected never appears. No row gets two edits in a batch.
+- **Rows that are back in place.** Call a row *seated* if it's in the described list, on the screen, and not waiting to move, as each one that isn't pending is. A change that moves a shown row, or inserts it again, leaves it seated if it's already shown between its new neighbors (or the list's ends), and they're seated. It then stays so until it's moved or removed again, and a batch gives it no edit but an update.
 - **Scrolling.** Each batch puts the top where the rule above says, on a row of the list (or at 0). If it doesn't move or remove the top row, that row is still on top.
 - **Groups.** A group's rows are tied, and a batch takes all of them or none. A row leaves its group early in just two ways: it's removed before it was ever shown, or a tap on it needs no edit. If it's then posted again, it needn't appear with that group.
 - **The budget.** A collected batch has no more edits than its budget, unless all of its rows are tied together. With a budget of 1 or more, it takes at least one row if any is pending.
@@ -245,27 +249,29 @@ Below, the *described list* is the list as posted so far. Rows are *tied* if the
   - A group that only changes pending rows is never refused just because there's a line. A spread page that only changes pending rows always finds room.
   - The first in line always finds room in an empty mailbox. If it's a spread page, it finds room whenever its rows fit within `max_pending`.
   - `close` asks for the line to be woken, and so does each call that lowers the number of pending rows.
-- **No crash or freeze in the folding.** Making a mailbox, working out a page, folding in a post, showing a tap and collecting a batch always finish, and can't panic, with two exceptions. The process ends on purpose if the mailbox runs out of 32-bit numbers. That should take over a billion rows, but the figure isn't proved. And one recursion, which goes a call deeper for each level of a shallow tree, isn't proved to fit the stack.
+- **No crash or freeze in the folding.** Making a mailbox, working out a page or a re-sort, folding in a post, showing a tap and collecting a batch always finish, and can't panic, with two exceptions. The process ends on purpose if the mailbox runs out of 32-bit numbers. That should take over a billion rows, but the figure isn't proved. And one recursion, which goes a call deeper for each level of a shallow tree, isn't proved to fit the stack.
 
 **Where the proofs stop.**
-- They don't say where a row is shown among rows that are still pending, or that a batch moves only rows that need to move. So it isn't proved that a tapped row stays in view, or that the reader keeps their place over several frames. Both can go wrong today, as REVIEWS.md shows.
+- They don't say where a row that isn't seated is shown among others that are pending. So it's only tested that a refill with new rows moves none, that a page's rows keep their places between the neighbors that the whole page leaves them, and that the reader keeps their place as a spread page replaces rows.
 - `calm.post`, `calm.post_group`, `calm.post_page` and `calm.post_sort` are only tested. They hand your changes to the proved methods, and wait and try again if there's no room. A large group or page isn't tried on every frame, so it can go on waiting when there's room.
 - The proofs take the lock and the semaphore to work as std says. The wake-up itself is only tested, and so is the rule that every waiting producer gets its turn in the end.
 - They suppose that you apply every edit, in order, to the list that the mailbox started with. `apply_to` and `apply_edits` check their positions at run time, and panic if your list is too short. That they panic at no other time is only tested.
 - They're checked for the types that this package's own programs use, whose ids are Ints and Texts.
 - They say nothing of time or memory.
-- `stet add` still reports 12 calls of `panic`, 99 guards and 16 loops, since it doesn't run the proofs. All are ruled out by those above, apart from the guards in `apply_to`, the panic for too many rows and two in the calls that wait. `stet prove deps` runs the proofs in your project, which takes some minutes.
+- `stet add` still reports 14 calls of `panic`, 110 guards and 20 loops, since it doesn't run the proofs. All are ruled out by those above, apart from those in `apply_to` and `apply_edits`, the panic for too many rows and two in the calls that wait. `stet prove deps` runs the proofs in your project, which takes some minutes.
 
 **Tested,** and not proved:
 - Against a plain line of producers (tests/waiting.tests), on random posts, small pages, re-sorts, taps and frames: each call waits just as long as it should, and ends the same way.
-- Against a plain version of the folding (core/model.tests), on random posts and taps, and a payment history: the same groups find room, rows leave oldest first, and every batch is as full and has the same edits in the same order. That version places rows in the same way, so it can't catch the needless moves in REVIEWS.md.
+- Against a plain version of the folding (core/model.tests), on random posts and taps, and a payment history: the same groups find room, rows leave oldest first, and every batch is as full and has the same edits in the same order. That version places rows in the same way, so it can't catch a needless move.
+- By a watcher that knows only the two lists (tests/places.tests), on random groups, pages, taps and frames: no row that's back in place is moved. Refills in any order move no row, and pages that replace rows one for one keep the top.
+- By this page's own `sync` and `sort_as` (tests/syncs.tests, tests/sorts.tests), on random lists: scattered differences cost only their own edits, and the list ends as it should.
 - Against a plain version of pages that tries every choice (core/plain_pages.tests): the rows that are left unmoved are the earliest, and the changes come in the order given above, each arrival after the row that it replaces or that precedes it.
 - By simulated races and examples: producers wait, take turns, time out without posting, and are freed by `close`, and the screen adds up after each tap.
-- By simple examples: a row that's already shown as it should be gets no edit. REVIEWS.md has cases where it gets one.
+- By examples: a tapped row that's back in place and has no new value gets no edit.
 - By examples: slots, nodes and the ring's room are used again.
 - On real threads, with 120,000 rows (test/real_threads.stet).
 - With one group of a million changes, whose collection has to be brief (test/large_group.stet).
 - With two pages of 100,000 rows (test/large_pages.stet), and by examples of when a large waiting page is worked out again.
-- By CPU time in an optimized build (test/costs.sh, which runs bench/costs.stet): a group or a page that waits costs only a few times as much, and so do groups that tie rows together in any order. A small page costs about the same in a long list, or beside 100,000 pending rows, and so does a tap. Applying a large batch costs about as much as posting and collecting it, and test/frames.sh holds the frames above to fixed limits.
+- By CPU time in an optimized build (test/costs.sh, which runs bench/costs.stet): a group or a page that waits costs only a few times as much, and so do groups that tie rows together in any order. A small page costs about the same in a long list, or beside 100,000 pending rows, and so does a tap, or putting a row back. Applying a large batch costs about as much as posting and collecting it, and test/frames.sh holds the frames above to fixed limits.
 
 The rules for lists, limits and scrolling are also tested against plain lists (core/plain.tests), which share nothing with the claims.
