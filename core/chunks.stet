@@ -15,7 +15,7 @@ type Chunks<Value: Owned> {
   chunks: List<List<Value>>,
   ends: List<Int>,
   width: Size,
-  whole: ProofOnly<List<Value>>,
+  whole: ProofOnly<Whole<Value>>,
 }
 
 pub inline fn apply_edits<Value: Owned>(take edits: List<Edit<Value>>, edit rows: List<Value>) {
@@ -65,7 +65,8 @@ simd fn apply_in_chunks<Value: Owned>(
 
   var chunks = Chunks<Value>.of(rows.take(), width)
   for done, next in take edits {
-    invariant chunks.is_valid() and has_applied(chunks.whole, old rows, (old edits)[..done])
+    invariant chunks.is_valid() and fit_in_turn(old rows, (old edits)[..done])
+    invariant identical(chunks.whole.rows, after_all(old rows, (old edits)[..done]))
 
     chunks.apply(next)
   }
@@ -76,11 +77,17 @@ simd fn apply_in_chunks<Value: Owned>(
 // The first chunk keeps the list's memory, which the rows return to in the end.
 fn Chunks.of(take rows: List<Value>, width: Size) -> Chunks<Value> {
   proved require width > 0
-  claim result.is_valid() and identical(result.whole, rows)
+  claim result.is_valid() and identical(result.whole.rows, rows)
 
-  var chunks = Chunks { ends: [rows.size], width, whole: proof_only(rows), chunks: [rows] }
+  var chunks = Chunks {
+    ends: [rows.size],
+    width,
+    whole: proof_only(Whole { rows }),
+    chunks: [rows],
+  }
+
   while chunks.chunks[0].size > width {
-    invariant chunks.is_valid() and identical(chunks.whole, old rows)
+    invariant chunks.is_valid() and identical(chunks.whole.rows, old rows)
 
     chunks.split(0, kept: chunks.chunks[0].size - width)
   }
@@ -90,12 +97,12 @@ fn Chunks.of(take rows: List<Value>, width: Size) -> Chunks<Value> {
 
 fn Chunks.into_list(take self) -> List<Value> {
   proved require @is_valid()
-  claim identical(result, @whole)
+  claim identical(result, @whole.rows)
 
   var rest = take @chunks
   var rows = rest[0].take()
   for index in 1..rest.size {
-    invariant identical(rows, (old self).whole[..(old self).start_of(index)])
+    invariant identical(rows, (old self).whole.rows[..(old self).start_of(index)])
     invariant rest.size == (old self).chunks.size
       and every later in index..rest.size { identical(rest[later], (old self).chunks[later]) }
 
@@ -107,8 +114,8 @@ fn Chunks.into_list(take self) -> List<Value> {
 
 inline fn Chunks.apply(edit self, take next: Edit<Value>) {
   proved require @is_valid()
-  claim @is_valid() and fits(next, old @whole.size)
-  claim identical(@whole, after_edit(old @whole, next, value_of(next)))
+  claim @is_valid() and fits(next, (old self).whole.rows.size)
+  claim identical(@whole.rows, after_edit((old self).whole.rows, next, value_of(next)))
 
   match take next {
     :insert(at, value) => @insert(at, value)
@@ -123,11 +130,11 @@ inline fn Chunks.apply(edit self, take next: Edit<Value>) {
 
 inline fn Chunks.insert(edit self, at: Size, take value: Value) {
   proved require @is_valid()
-  claim @is_valid() and at <= old @whole.size
-  claim identical(@whole, (old @whole)[..at] + [value] + (old @whole)[at..])
+  claim @is_valid() and at <= (old self).whole.rows.size
+  claim identical(@whole.rows, (old self).whole.rows[..at] + [value] + (old self).whole.rows[at..])
 
   (index, offset) = @find(at, least_end: at)
-  @whole = proof_only(@whole[..at] + [value] + @whole[at..])
+  @whole = proof_only(Whole { rows: @whole.rows[..at] + [value] + @whole.rows[at..] })
   @chunks[index].insert(offset, value)
   for edit end in @ends[index..] { end += 1 }
   if @chunks[index].size >= 2 * @width { @split(index, kept: @width) }
@@ -135,21 +142,22 @@ inline fn Chunks.insert(edit self, at: Size, take value: Value) {
 
 inline fn Chunks.put(edit self, at: Size, take value: Value) {
   proved require @is_valid()
-  claim @is_valid() and at < old @whole.size
-  claim identical(@whole, (old @whole).with_item_at(at, value))
+  claim @is_valid() and at < (old self).whole.rows.size
+  claim identical(@whole.rows, (old self).whole.rows.with_item_at(at, value))
 
   (index, offset) = @find(at, least_end: at + 1)
-  @whole = proof_only(@whole.with_item_at(at, value))
+  @whole = proof_only(Whole { rows: @whole.rows.with_item_at(at, value) })
   @chunks[index][offset] = value
 }
 
 inline fn Chunks.remove(edit self, at: Size) -> Value {
   proved require @is_valid()
-  claim @is_valid() and at < old @whole.size
-  claim identical(@whole, (old @whole).without(at)) and identical(result, (old @whole)[at])
+  claim @is_valid() and at < (old self).whole.rows.size
+  claim identical(@whole.rows, (old self).whole.rows.without(at))
+    and identical(result, (old self).whole.rows[at])
 
   (index, offset) = @find(at, least_end: at + 1)
-  @whole = proof_only(@whole.without(at))
+  @whole = proof_only(Whole { rows: @whole.rows.without(at) })
   for edit end in @ends[index..] { end -= 1 }
   @chunks[index].remove(offset)
 }
@@ -168,7 +176,9 @@ inline fn Chunks.find(self, at: Size, least_end: Int) -> (Size, Int) {
 
 fn Chunks.split(edit self, index: Size, kept: Size) {
   proved require @is_valid() and index < @chunks.size and kept <= @chunks[index].size
-  claim @is_valid() and identical(@whole, old @whole) and @chunks[index].size == kept
+  claim @is_valid()
+    and identical(@whole.rows, (old self).whole.rows)
+    and @chunks[index].size == kept
 
   rest = @chunks[index].split_off(kept)
   @ends.insert(index, @ends[index] - rest.size)
