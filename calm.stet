@@ -545,6 +545,9 @@ fn Mailbox.offer(
 
 fn Mailbox.offer_page(edit self, take page: Page<Id, Value>, has_turn: Bool) -> Refusal<Id, Value>?
     fails BadPage | Closed uses tasks {
+  claim if old @closed { fails Closed } else { succeeds or fails BadPage }
+  claim if @pending() < (old self).pending() { woke_any_line() }
+
   if @closed { fail Closed {} }
 
   may_add_rows = has_turn or @line.is_idle()

@@ -94,6 +94,8 @@ pub spec fn Reconciler.has_worked_out(
   before: Reconciler<Id, Value>,
   page: Page<Id, Value>,
 ) -> Bool {
+  opaque
+
   before.are_changes_of(Page { ..page, end: @ended }, @paged())
     and if page.has_more {
       lists.could_end_early(before.described(), page, @ended)
@@ -152,6 +154,8 @@ pub spec fn Reconciler.has_spread(
 // there, or if they last put it between seated rows, or ends of the list, that it's already shown
 // between.
 spec fn Ledger.is_kept(self, group: [Change<Id, Value>], count: Int, id: Id) -> Bool {
+  opaque
+
   if not 0 < count <= group.size { return @is_seated(id) }
 
   change = group[count - 1]
@@ -175,6 +179,8 @@ spec fn Ledger.has_kept_seats(
   group: [Change<Id, Value>],
   count: Int,
 ) -> Bool {
+  opaque
+
   every id: Id {
     if before.is_kept(group, count, id) { @is_seated(id) }
   }
