@@ -22,7 +22,7 @@
 12. Rows that are still pending after `show_now` keep their order.
 13. A re-sort never adds or removes a row.
 14. A batch that's applied by `apply_edits` gives the same list as its edits applied singly.
-15. A row that's posted back where it's shown isn't moved, by any frame or tap. That's a shown row that's moved or inserted again between rows (or ends of the list) that it's already shown between, and that aren't waiting to move or appear. It's also each row of a list that's emptied and refilled in the same order, even with new rows among them.
+15. A row that's posted back where it's shown isn't moved, by any frame or tap. That's a shown row that's moved or inserted again between rows (or ends of the list) that it's already shown between, and that aren't waiting to move or appear. It's also each row of a list that's emptied and refilled in the same order, even with new rows among them, if none of those is shown before the refill is done.
 
 ## Other rules that a user would notice
 - A group that's larger than a frame's budget isn't refused. It arrives whole, in a batch that holds nothing else.

@@ -14,7 +14,7 @@ import ./order { Slot, Spot, head, tail }
 internal const least_span = 32
 
 // A bridge has two entries in `far_ends`, one from each side. `obstacles` has, for each
-// direction, the last row that ended a long walk over new rows, or else the head. Only proofs have
+// direction, the last row that ended a walk over new rows, or else the head. Only proofs have
 // the `places` of the slots that are in the list.
 pub type Bridges {
   far_ends: Map<Spot, Slot>,
