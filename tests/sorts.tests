@@ -1,11 +1,14 @@
 // Re-sorts, as README.md shows them.
 
 import calm { BadPage, Limits, Mailbox }
+import cores
 import random
 import tasks
 import ../core/plain { Cell, Referee }
 import ../core/plain_pages { first_repeat, list_sorted }
-import ./reader { Counts, History, Reader, fresh, history, let_others_run, letters, sort_as }
+import ./reader {
+  Counts, History, Reader, fresh, history, let_others_run, letters, numbers, sort_as,
+}
 
 const x = Int('x')
 
@@ -86,4 +89,24 @@ test "a re-sort only reorders, whatever is pending and whichever rows it names" 
       }
     }
   }
+}
+
+test "no payment is lost while the reader re-sorts and producers race"
+    with History = history(numbers(4), max_pending: 3) {
+  simulate(only: [], () => cores.each(3, core => if core > 0 {
+    for n in 0..5 {
+      calm.post(History, :insert(10 * core + n, fresh(10 * core + n), :first))
+    }
+
+    sort_as([3, 0, 2, 1])
+  } else {
+    var reader = Reader.of(numbers(4))
+    for frame in 0..100 {
+      _ = tasks.sleep(16ms)
+      if frame < 10 { _ = History.try_post_sort(reader.ids().reversed()) }
+      _ = reader.draw(budget: 2)
+    }
+
+    expect reader.ids().sorted() == [0, 1, 2, 3, 10, 11, 12, 13, 14, 20, 21, 22, 23, 24]
+  }))
 }
