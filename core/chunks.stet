@@ -86,11 +86,7 @@ fn Chunks.of(take rows: List<Value>, width: Size) -> Chunks<Value> {
     chunks: [rows],
   }
 
-  while chunks.chunks[0].size > width {
-    invariant chunks.is_valid() and identical(chunks.whole.rows, old rows)
-
-    chunks.split(0, kept: chunks.chunks[0].size - width)
-  }
+  while chunks.chunks[0].size > width { chunks.split(0, kept: chunks.chunks[0].size - width) }
 
   chunks
 }
@@ -103,8 +99,6 @@ fn Chunks.into_list(take self) -> List<Value> {
   var rows = rest[0].take()
   for index in 1..rest.size {
     invariant identical(rows, (old self).whole.rows[..(old self).start_of(index)])
-    invariant rest.size == (old self).chunks.size
-      and every later in index..rest.size { identical(rest[later], (old self).chunks[later]) }
 
     rows.append(rest[index].take())
   }

@@ -116,7 +116,6 @@ inline fn Ledger.settle_next(
 
   (slot, pending) = @backlog.pop(edit cursor)
   prove has_owner(@slots.slots, slot) by { prove (old self).has_no_stray_slots() }
-  proof owner_is_found(@slots.slots, slot)
   id: ProofOnly<Id> = proof_only(@slots.slots.entry_list()[owner_index(@slots.slots, slot)].key)
   @settle(slot, pending, edit edits, id, proof_only(old self))
   id

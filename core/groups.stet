@@ -98,6 +98,8 @@ fn Ledger.post_singly(
   for index, change in take group {
     // The changes so far are made, and each row that they made pending has a turn of its own.
     invariant @is_valid() and @asked == demand and @has_posted_singly(old self, old group, index)
+
+    // Each row that they've put back where it's shown is seated.
     invariant @has_kept_seats(old self, old group, index)
 
     spec before = self
@@ -286,6 +288,8 @@ inline fn Ledger.fold_group(
   for index, change in take group {
     // The changes so far are made, and their rows are in one bundle unless they're gone.
     invariant @has_folded(old self, old group, index, bundle, gone)
+
+    // Each row that they've put back where it's shown is seated.
     invariant @has_kept_seats(old self, old group, index)
     invariant every id: Id {
       if gone.has(id) { canceled.has(id) }

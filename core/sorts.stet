@@ -24,11 +24,7 @@ internal fn page_for<Id: Key + Copy + Owned, Value: Owned>(
   spec order = listed
   var entries = List<Entry<Id, Value>>()
   entries.reserve(listed.size)
-  for position, id in take listed {
-    invariant are_bare(entries, order[..position])
-
-    entries.push(Entry { id })
-  }
+  for id in take listed { entries.push(Entry { id }) }
 
   page = Page { start: :first, end: :last, entries, frames: :together }
   proof page_resorts(page, rows, ids, old listed, order)
@@ -52,6 +48,7 @@ fn reorder<Id: Key + Copy + Owned>(edit listed: List<Id>, ids: [Id], indexes: Ma
   spec unsorted = named
   named.sort()
   for turn, position in positions {
+    // The earliest of the named ids have the first positions, and no unnamed row is touched.
     invariant has_filled(listed, old listed, ids, positions, named, turn)
 
     listed[position] = ids[named[turn]]

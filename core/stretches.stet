@@ -82,7 +82,6 @@ fn Ledger.is_close_below(edit self, upper: Slot, row: Slot) -> Bool {
 
   var slot = upper
   for passed in 0..close_rows {
-    invariant @is_sound() and @has_only_read(old self)
     invariant @bridges.place(slot) == @bridges.place(upper) + passed
     invariant not 0 < @bridges.place(row) - @bridges.place(upper) <= passed
 
@@ -235,7 +234,6 @@ fn Ledger.listed_ids(edit self) -> List<Id> {
   var ids = List<Id>(), slot = @across(:after(head), proof_only(head))
   while slot != tail {
     invariant @is_sound() and @has_only_read(old self) and @bridges.place(slot) == ids.size + 1
-    invariant ids.size <= @wanted.size and lists.are_ids_of(ids, @wanted[..ids.size])
     decreases @bridges.rows() - ids.size
 
     ids.push(@id_in(slot))

@@ -9,14 +9,6 @@ spec fn owner_index<Id: Key + Copy + Owned>(slots: SpecMap<Id, Slot>, slot: Slot
   slots.entry_list().find_where(entry => entry.value == slot) else -1
 }
 
-proof fn owner_is_found<Id: Key + Copy + Owned>(slots: SpecMap<Id, Slot>, slot: Slot) {
-  spec index = owner_index(slots, slot)
-
-  require has_owner(slots, slot)
-
-  claim 0 <= index < slots.entry_list().size and slots.get(slots.entry_list()[index].key) == slot
-}
-
 spec fn can_reseat(
   layout: Layout,
   slot: Slot,

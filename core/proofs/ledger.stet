@@ -518,7 +518,6 @@ proof fn row_was_canceled<Id: Key + Copy + Owned, Value: Owned>(
   claim after.is_sound()
 
   is_apart(before, id)
-  prove after.has_no_stray_slots()
   prove after.is_in_place(id)
   prove after.has_sound_places()
   prove after.has_sound_contents(head)

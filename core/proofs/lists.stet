@@ -103,12 +103,7 @@ pub proof fn change_was_made<Id: Key + Copy + Owned, Value: Owned>(
       == if id == change.id() { change is not :remove(_) } else { index_of(rows, id) >= 0 }
   }
 
-  others = without_row(rows, change.id())
   row_was_removed(rows, change.id())
-
-  if change is :move(id, place) and row_with(rows, id) is some(row) {
-    row_was_added(others, index_for(others, place), row)
-  }
 }
 
 pub proof fn row_was_updated<Id: Key + Copy + Owned, Value: Owned>(

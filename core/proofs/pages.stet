@@ -350,13 +350,11 @@ proof fn row_was_passed<Id: Key + Copy + Owned, Value: Owned>(
   now = after_changes(job.rows, changes, changes.size)
   at = job.reading.first(job.rows) + passed
   prove index_of(job.rows, job.rows[at].id) == at
-  prove job.has_rows(now, done, passed) and job.has_order(now, done)
   if job.reading.stretch[passed] is :unnamed(id) {
     change = Change<Id, Value>.remove(id)
     prove index_of(now, id) >= 0 and job.rank(id) < 0
     lists.change_was_added(job.rows, changes, change)
     lists.row_was_removed(now, id)
-    prove job.has_rows(after_change(now, change), done, passed + 1)
     prove job.has_leavers_in_order(after_change(now, change), done)
   }
 }
@@ -446,22 +444,12 @@ proof fn row_arrives<Id: Key + Copy + Owned, Value: Owned>(
     prove if place is :after(other) {
       job.is_placed(other, index) and job.rank(other) < job.rank(row.id)
     }
-
-    prove every id: Id {
-      if job.is_placed(id, index) and job.rank(id) < job.rank(row.id) {
-        place is :after(other) and job.rank(id) <= job.rank(other)
-      }
-    }
   }
 
   prove every id: Id {
     if job.is_placed(id, index) {
       (index_of(now, id) < at) == (job.rank(id) < job.rank(row.id))
     }
-  }
-
-  prove every id: Id {
-    if job.turn_of(id) > index + 1 { index_of(now, id) >= at }
   }
 
   lists.row_was_removed(now, row.id)
@@ -497,7 +485,6 @@ proof fn entry_was_updated<Id: Key + Copy + Owned, Value: Owned>(
     change = Change<Id, Value>.update(entry.id, value)
     lists.change_was_added(job.rows, changes, change)
     lists.row_was_updated(now, Row { id: entry.id, value })
-    prove job.has_rows(after_change(now, change), index + 1, passed)
   }
 }
 
@@ -516,6 +503,7 @@ proof fn moves_are_fewest<Id: Key + Copy + Owned, Value: Owned>(
   prove every kept: List<Bool> {
     if could_stay(job.rows, job.page, kept) { is_rise(job.positions, kept) }
   } by {
+    // This is why only the rows of the widened stretch are searched.
     stayers_rise(job, kept)
   }
 }

@@ -96,11 +96,8 @@ proof fn is_wanted_in<Id: Key + Copy + Owned, Value: Owned>(ledger: Ledger<Id, V
     and ledger.has_sound_bridges()
     and ledger.has_sound_contents(head)
 
-  is_at_its_place(ledger, slot, head)
   is_at_its_place(ledger, seat, head)
   id = ledger.wanted[ledger.bridges.place(slot) - 1].id
-  is_still_sound(ledger, ledger, slot)
-  is_apart(ledger, id)
   layouts.is_in_order(ledger.layout)
   prove ledger.is_in_place(id)
 }
@@ -155,6 +152,8 @@ proof fn is_near_if_kept<Id: Key + Copy + Owned, Value: Owned>(
   }
 
   prove after.bridges.place(above) == at and after.bridges.place(below) == at + 2
+
+  // The two neighbors are seated, so the order of the screen is that of their slots.
   prove after.layout.rank(above) < after.layout.rank(seat) < after.layout.rank(below)
 }
 
@@ -184,10 +183,6 @@ proof fn next_seats_were_kept<Id: Key + Copy + Owned, Value: Owned>(
     after.has_kept_seats(before, [group[index]], 1)
   claim after.has_kept_seats(start, group, index + 1)
 
-  prove identical(
-    after_changes(before.wanted, [group[index]], 1),
-    after_changes(start.wanted, group, index + 1),
-  )
   prove every id: Id {
     if start.is_kept(group, index + 1, id) { before.is_kept([group[index]], 1, id) }
   }

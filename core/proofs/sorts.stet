@@ -88,25 +88,6 @@ proof fn was_reordered<Id: Key + Copy + Owned>(
   claim is_reordered(after, before, ids)
 
   prove unsorted.all_distinct(index => index)
-
-  permutation_distinct(named, unsorted, index => index)
-  prove every j in 0..named.size {
-    every i in 0..j { named[i] < named[j] }
-  }
-
-  prove every position, id in after {
-    if ids.has(id) {
-      any turn in 0..positions.size { positions[turn] == position }
-    }
-  }
-
-  prove every index in named { unsorted.has(index) }
-  prove every index in unsorted { named.has(index) }
-  prove every index in named { before.has(ids[index]) }
-  prove every index in unsorted { after.has(ids[index]) }
-  prove after.all_distinct(id => id)
-  prove every id in after { before.has(id) }
-  prove every id in before { after.has(id) }
 }
 
 // Whether these entries have these ids, and no values.
@@ -133,11 +114,7 @@ proof fn page_resorts<Id: Key + Copy + Owned, Value: Owned>(
   claim is_sound_page(rows, page) and is_resorted(after, rows, ids)
 
   prove every index, id in order { entry_index(page, id) == index and index_of(rows, id) >= 0 }
-  prove is_sound_page(rows, page)
-  lists.page_leaves_ranked_rows(rows, page)
   prove lists.are_ids_of(order, after)
   prove every id: Id { (entry_index(page, id) >= 0) == (index_of(rows, id) >= 0) }
   prove every id: Id { index_of(after, id) == entry_index(page, id) }
-  prove every id: Id { identical(row_with(after, id), row_with(rows, id)) }
-  prove every id: Id { ids.has(id) or index_of(after, id) == index_of(rows, id) }
 }
