@@ -1,11 +1,8 @@
 # Notes
 
-## Open questions about the spec
-- Should a payment take the turn of a hold that's already pending? The ticket keeps the reader's row or its replacement on top when a spread page replaces rows one for one, and lets only the place of an insert change. But a pending hold keeps its earlier turn, so it can leave a frame before its payment comes, and the reader then ends on the row below. Avoiding that would take a tie, or a change to the queue's order, so for now it's an exception, which README.md gives.
-
 ## Rules that must always hold
 1. Once every batch is applied, the screen shows exactly the list that the producers described.
-2. Every position in a batch is valid at the moment its edit is applied.
+2. Every position in a batch is valid at the moment its edit is applied, and `apply_edits` gives the same list as the edits applied singly.
 3. A row that's inserted and removed before it's collected never appears.
 4. Changes that were posted as one group appear in the same frame.
 5. A frame gets no more than its budget, unless a single group, or groups that share rows, need more.
@@ -15,14 +12,11 @@
 
    So the adjustment depends only on the old top, the lists before and after, and which rows stayed. When rows are only replaced one for one, each in its own place, the screen doesn't move. A top row that stays is still on top.
 7. A producer waits while too many distinct rows are pending, and gets its turn as long as frames are collected.
-8. A page is posted whole or not at all. The list is then the unnamed rows above the stretch, the page's rows, and the unnamed rows below it. If it has more to come, its stretch ends early, as README.md says.
-9. A page moves as few rows as possible, so one that matches the list and has no values changes nothing.
-10. A spread page ties no rows together.
-11. Once the batch from `show_now` is applied, its change is on the screen, however full the mailbox is.
-12. Rows that are still pending after `show_now` keep their order.
-13. A re-sort never adds or removes a row.
-14. A batch that's applied by `apply_edits` gives the same list as its edits applied singly.
-15. A row that's posted back where it's shown isn't moved, by any frame or tap. That's a shown row that's moved or inserted again between rows (or ends of the list) that it's already shown between, and that aren't waiting to move or appear. It's also each row of a list that's emptied and refilled in the same order, even with new rows among them, if none of those is shown before the refill is done.
+8. A page is posted whole or not at all. The list is then the unnamed rows above its stretch, the page's rows, and the unnamed rows below it. As few rows as possible are moved, so a page that matches the list and has no values changes nothing.
+9. A spread page ties no rows together, and rows that were already pending keep their turns and their ties.
+10. Once the batch from `show_now` is applied, its change is on the screen, however full the mailbox is. Rows that are still pending keep their order.
+11. A re-sort never adds or removes a row.
+12. A row that's posted back where it's shown isn't moved, by any frame or tap. That's a shown row that's moved or inserted again between rows (or ends of the list) that it's already shown between, and that aren't waiting to move or appear. It's also each row of a list that's emptied and refilled in the same order, even with new rows among them, if none of those is shown before the refill is done.
 
 ## Other rules that a user would notice
 - A group that's larger than a frame's budget isn't refused. It arrives whole, in a batch that holds nothing else.

@@ -198,7 +198,7 @@ fn wait_in_line<Id: Key + Copy + Owned, Value: Owned, E>(
 // Applies a batch's edits to a plain list, and is quick however many there are. It panics if a
 // position isn't in the list.
 pub inline fn apply_edits<Value: Owned>(take edits: List<Edit<Value>>, edit rows: List<Value>) {
-  // Rule 14.
+  // Rule 2.
   claim fit_in_turn(old rows, edits) and identical(rows, after_all(old rows, edits))
 
   chunks.apply_edits(edits, edit rows)
@@ -590,7 +590,7 @@ spec fn Mailbox.has_posted_page(self, before: Mailbox<Id, Value>, frames: Frames
     and @largest_spread == max(before.largest_spread, @rows.paged().size)
 }
 
-// Rule 13. A re-sort only reorders, and its changes are one group.
+// Rule 11. A re-sort only reorders, and its changes are one group.
 spec fn Mailbox.has_sorted(self, before: Mailbox<Id, Value>, ids: [Id]) -> Bool {
   is_resorted(@rows.described(), before.rows.described(), ids)
     and @has_posted(before, @rows.paged())

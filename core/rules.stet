@@ -104,7 +104,7 @@ pub spec fn Reconciler.has_worked_out(
     }
 }
 
-// Rules 8 and 9. A page's changes make the list that it describes, each is one that it asks for,
+// Rule 8. A page's changes make the list that it describes, each is one that it asks for,
 // and as few as possible are moves.
 pub spec fn Reconciler.are_changes_of(
   self,
@@ -119,7 +119,7 @@ pub spec fn Reconciler.are_changes_of(
     and (group.is_empty() or not lists.only_repeats(rows, page))
 }
 
-// Rule 10. A spread page changes the described list as a group would, but ties no rows together.
+// Rule 9. A spread page changes the described list as a group would, but ties no rows together.
 // Rows that were pending keep their turns and ties, and its other rows come after them.
 pub spec fn Reconciler.has_spread(
   self,
@@ -150,7 +150,7 @@ pub spec fn Reconciler.has_spread(
     }
 }
 
-// Rule 15. A row is seated after the first `count` changes if it was before and they leave it
+// Rule 12. A row is seated after the first `count` changes if it was before and they leave it
 // there, or if they last put it between seated rows, or ends of the list, that it's already shown
 // between.
 spec fn Ledger.is_kept(self, group: [Change<Id, Value>], count: Int, id: Id) -> Bool {
@@ -186,7 +186,7 @@ spec fn Ledger.has_kept_seats(
   }
 }
 
-// Rule 15 again. A batch moves no row that was seated, or that a tap's `group` of one has kept so.
+// Rule 12 again. A batch moves no row that was seated, or that a tap's `group` of one has kept so.
 pub spec fn Reconciler.has_moved_none_seated(
   self,
   before: Reconciler<Id, Value>,
@@ -254,7 +254,7 @@ pub spec fn Reconciler.has_collected(
     and @has_kept_steady(before, batch.edits, top, top + batch.scroll_by)
 }
 
-// All that showing a change at once does. For rule 11, its row isn't pending, and so is shown just
+// All that showing a change at once does. For rule 10, its row isn't pending, and so is shown just
 // as it's described.
 pub spec fn Reconciler.has_shown(
   self,
@@ -291,7 +291,7 @@ pub spec fn Reconciler.has_taken_only(
   }
 }
 
-// Rule 12. No row has joined the queue, and those that are left have their order and their ties.
+// Rule 10. No row has joined the queue, and those that are left have their order and their ties.
 pub spec fn Reconciler.has_kept_order(self, before: Reconciler<Id, Value>) -> Bool {
   @pending() <= before.pending()
     and (every id: Id {
