@@ -13,13 +13,19 @@ pub fn history(ids: [Int], max_pending: Size = 1024, max_tied: Size = 16) -> Mai
 pub fn sort_as(ids: [Int]) { calm.post_sort(History, ids) }
 
 pub fn sync(pages: [List<Cell>]) {
-  var start: Place<Int> = :first
+  for page in pages_of_sync(pages) { calm.post_page(History, page) }
+}
+
+pub fn pages_of_sync(pages: [List<Cell>]) -> List<Page<Int, Cell>> {
+  var start: Place<Int> = :first, posts = List<Page<Int, Cell>>()
   for index, rows in pages {
     entries = rows.map(row => Entry { id: row.id, value: some(row) })
     has_more = index < pages.size - 1
-    calm.post_page(History, Page { start, end: :last, entries, frames: :spread, has_more })
+    posts.push(Page { start, end: :last, entries, frames: :spread, has_more })
     if rows.last() is some(last) { start = :after(last.id) }
   }
+
+  posts
 }
 
 // A row starts with version 0.
