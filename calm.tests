@@ -1,3 +1,5 @@
+import ./tests/helpers { let_others_run }
+
 locked port Names = Mailbox<Int, Text>
 
 fn names(max_pending: Size, max_tied: Size = 100) -> Mailbox<Int, Text> {
@@ -5,9 +7,6 @@ fn names(max_pending: Size, max_tied: Size = 100) -> Mailbox<Int, Text> {
 }
 
 fn appending(id: Int) -> Change<Int, Text> { :insert(id, "{id}", :last) }
-
-// Lets the other tasks run until they're all waiting.
-fn let_others_run() { _ = tasks.sleep(1s) }
 
 test "rows that are already on the screen need no frame, and can be changed" {
   limits = Limits { max_pending: 9, max_tied: 9 }

@@ -3,9 +3,8 @@
 import calm { BadPage, Batch, Closed, Entry, Frames, Page }
 import tasks
 import ../core/plain { Cell }
-import ./reader {
-  Counts, History, Reader, fresh, history, let_others_run, letters, numbers, pages_of_sync, sync,
-}
+import ./helpers { History, fresh, history, let_others_run, letters, numbers, pages_of_sync, sync }
+import ./reader { Counts, reader_of }
 
 // While an update of e is pending, a page has a new row E in its place.
 fn replace_pending_hold(frames: Frames) {
@@ -18,19 +17,20 @@ fn replace_pending_hold(frames: Frames) {
 
 test "a hold that's already pending leaves a frame before its payment comes"
     with History = history(letters("abcdefgh")) {
-  var reader = Reader.of(letters("abcdefgh"), top: 4)
+  var reader = reader_of(letters("abcdefgh"), top: 4)
   replace_pending_hold(:spread)
-  expect reader.draw(budget: 1) == Batch<Cell> { edits: [:remove(4)], scroll_by: 0, pending: 1 }
-  expect reader.draw(budget: 1)
+  expect reader.draw(History, budget: 1)
+    == Batch<Cell> { edits: [:remove(4)], scroll_by: 0, pending: 1 }
+  expect reader.draw(History, budget: 1)
     == Batch<Cell> { edits: [:insert(4, fresh('E'))], scroll_by: 1, pending: 0 }
   expect reader.rows[reader.top].id == 'f'
 }
 
 test "a pending hold's payment ends on top if their page is posted together"
     with History = history(letters("abcdefgh")) {
-  var reader = Reader.of(letters("abcdefgh"), top: 4)
+  var reader = reader_of(letters("abcdefgh"), top: 4)
   replace_pending_hold(:together)
-  expect reader.draw(budget: 1)
+  expect reader.draw(History, budget: 1)
     == Batch<Cell> { edits: [:remove(4), :insert(4, fresh('E'))], scroll_by: 0, pending: 0 }
   expect reader.rows[reader.top].id == 'E'
 }
@@ -38,25 +38,25 @@ test "a pending hold's payment ends on top if their page is posted together"
 test "a payment that ends a page is on top only if the next page comes before any frame"
     with History = history(numbers(1000)) {
   (has_frames_between, top_id, top) = each((true, 100, 100), (false, -99, 99))
-  var reader = Reader.of(numbers(1000), top: 99)
+  var reader = reader_of(numbers(1000), top: 99)
   server = numbers(1000).map(id => if id == 99 { -id } else { id })
   for page in pages_of_sync(server.chunks(100).map(ids => ids.map(fresh))) {
     calm.post_page(History, page)
-    if has_frames_between { reader.draw_all() }
+    if has_frames_between { reader.draw_all(History) }
   }
 
-  reader.draw_all()
+  reader.draw_all(History)
   expect reader.counts == Counts { inserts: 1, updates: 999, removals: 1 }
   expect reader.ids() == server and reader.top == top and reader.rows[top].id == top_id
 }
 
 test "rows that a page passes over are removed, and come back with a later one"
     with History = history(letters("abcdefgh")) {
-  var reader = Reader.of(letters("abcdefgh"), top: 4)
+  var reader = reader_of(letters("abcdefgh"), top: 4)
   pages = pages_of_sync(["ae", "bcd", ""].map(ids => letters(ids).map(fresh)))
   for index, shown in ["aefgh", "aebcdfgh", "aebcd"] {
     calm.post_page(History, pages[index])
-    reader.draw_all()
+    reader.draw_all(History)
     expect reader.ids() == letters(shown)
   }
 
@@ -66,15 +66,15 @@ test "rows that a page passes over are removed, and come back with a later one"
 // Syncs rows 0 to 3 in two pages, and hides a row while the second is waiting. It returns the
 // screen just after the tap and at the end, and any failure of the sync.
 fn hide_during_sync(id: Int) -> (List<Int>, List<Int>, BadPage?) {
-  var reader = Reader.of(numbers(4))
+  var reader = reader_of(numbers(4))
   with History = history(numbers(4), max_pending: 2) {
     (tapped, failure) = tasks.all(
       () => {
         let_others_run()
-        _ = reader.tap(:remove(id))
+        _ = reader.tap(History, :remove(id))
         shown = reader.ids()
         while History.pending() > 0 {
-          _ = reader.draw()
+          _ = reader.draw(History)
           let_others_run()
         }
 
@@ -108,12 +108,12 @@ test "a tap beside a row that's waiting to move can seem lost"
 
 test "a row that's canceled and inserted again leaves its group"
     with History = history(letters("abcdefgh")) {
-  var reader = Reader.of(letters("abcdefgh"), top: 4)
+  var reader = reader_of(letters("abcdefgh"), top: 4)
   calm.post_group(History, [:remove('b'), :insert('x', fresh('x'), :after('a'))])
   calm.post(History, :remove('x'))
   calm.post(History, :insert('x', fresh('x'), :after('a')))
-  expect reader.draw(budget: 1).edits == [:remove(1)]
-  expect reader.draw(budget: 1).edits == [:insert(1, fresh('x'))]
+  expect reader.draw(History, budget: 1).edits == [:remove(1)]
+  expect reader.draw(History, budget: 1).edits == [:insert(1, fresh('x'))]
   expect reader.tops == letters("e") and History.pending() == 0
 }
 

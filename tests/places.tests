@@ -4,7 +4,8 @@ import calm { Batch, Change, Entry, Frames, Page, Place }
 import random
 import ../core/plain { Cell, Referee }
 import ../core/plain_pages { changes_of, draw_page, list_after, rejection_of_page }
-import ./reader { Counts, History, Reader, fresh, history, letters, numbers }
+import ./helpers { History, fresh, history, letters, numbers }
+import ./reader { Counts, reader_of }
 
 const a = Int('a')
 const b = Int('b')
@@ -18,23 +19,23 @@ fn post_whole(ids: [Int], frames: Frames = :spread) {
 
 test "emptying and refilling a list moves no row" with History = history(numbers(1000)) {
   has_tap = each(true, false)
-  var reader = Reader.of(numbers(1000), top: 500)
+  var reader = reader_of(numbers(1000), top: 500)
   calm.post(History, :update(900, fresh(900)))
   post_whole([])
   post_whole([-1] + numbers(1000))
   if has_tap {
-    expect reader.tap(:update(505, fresh(505)))
+    expect reader.tap(History, :update(505, fresh(505)))
       == Batch<Cell> { edits: [:update(505, fresh(505))], scroll_by: 0, pending: 1000 }
     reader.counts = Counts {}
   }
 
-  reader.draw_all()
+  reader.draw_all(History)
   expect reader.counts == Counts { inserts: 1, updates: if has_tap { 999 } else { 1000 } }
   expect reader.ids() == [-1] + numbers(1000) and reader.tops == [500] and reader.top == 501
 }
 
 test "rows that are moved away and back get no edit" with History = history(letters("abcdefgh")) {
-  var reader = Reader.of(letters("abcdefgh"), top: 4)
+  var reader = reader_of(letters("abcdefgh"), top: 4)
   moves: List<Change<Int, Cell>> = [
     :move(c, :last),
     :move(b, :last),
@@ -42,7 +43,7 @@ test "rows that are moved away and back get no edit" with History = history(lett
     :move(c, :after(b)),
   ]
   for change in moves { calm.post(History, change) }
-  reader.draw_all(budget: 1)
+  reader.draw_all(History, budget: 1)
   expect reader.counts == Counts {}
 }
 
@@ -116,7 +117,7 @@ fn Watcher.record_batch(edit self, batch: Batch<Cell>) {
 test "no frame or tap moves a row that was posted back where it's shown" (seed: u64) {
   var rng = random.new(seed)
   id_count = rng.between(3, 9)
-  rows = Reader.of(numbers(id_count)).rows
+  rows = reader_of(numbers(id_count)).rows
   var watcher = Watcher { referee: Referee { list: rows, screen: rows } }
   with History = history(numbers(id_count), max_tied: 99) {
     for round in 1..=200 {
@@ -164,7 +165,7 @@ test "however a list is refilled in the same order, and with whatever new rows, 
 ) {
   var rng = random.new(seed)
   shown = numbers(rng.between(1, 80))
-  var reader = Reader.of(shown, top: rng.below(shown.size))
+  var reader = reader_of(shown, top: rng.below(shown.size))
   var ids = shown.filter(id => id == reader.top or rng.chance(0.9))
   for id in 1..rng.between(1, 80) { ids.insert(rng.between(0, ids.size), -id) }
 
@@ -181,8 +182,8 @@ test "however a list is refilled in the same order, and with whatever new rows, 
 
     while History.pending() > 0 {
       id = ids[rng.below(ids.size)]
-      _ = reader.tap(:update(id, fresh(id)))
-      _ = reader.draw(budget: rng.between(1, 4))
+      _ = reader.tap(History, :update(id, fresh(id)))
+      _ = reader.draw(History, budget: rng.between(1, 4))
     }
   }
 
@@ -192,7 +193,7 @@ test "however a list is refilled in the same order, and with whatever new rows, 
 // Replaces each hold by a payment with a negative id, and checks the top after every frame. The
 // page `has_values` for the other rows too, or else only their ids.
 fn settle_holds(size: Size, top: Size, holds: Set<Int>, has_values: Bool, budget: fn() -> Size) {
-  var reader = Reader.of(numbers(size), top)
+  var reader = reader_of(numbers(size), top)
   ids = numbers(size).map(id => if holds.has(id) { -1 - id } else { id })
   with History = history(numbers(size)) {
     entries = ids.map(id => Entry<Int, Cell> {
@@ -202,7 +203,7 @@ fn settle_holds(size: Size, top: Size, holds: Set<Int>, has_values: Bool, budget
 
     calm.post_page(History, Page { start: :first, end: :last, entries, frames: :spread })
     while History.pending() > 0 {
-      _ = reader.draw(budget())
+      _ = reader.draw(History, budget())
       expect reader.rows[reader.top].id == top or reader.rows[reader.top].id == ids[top]
     }
   }

@@ -1,71 +1,55 @@
-// README.md's ways to re-sort, to sync and to apply a batch, and a screen for trying them.
+// A screen that applies its batches as README.md says to, and keeps track of what they did.
 
-import calm { Batch, Change, Edit, Entry, Limits, Mailbox, Page, Place }
-import tasks
+import calm { Batch, Change, Mailbox }
 import ../core/plain { Cell }
-
-pub locked port History = Mailbox<Int, Cell>
-
-pub fn history(ids: [Int], max_pending: Size = 1024, max_tied: Size = 16) -> Mailbox<Int, Cell> {
-  Mailbox<Int, Cell>.showing(ids, Limits { max_pending, max_tied })
-}
-
-pub fn sort_as(ids: [Int]) { calm.post_sort(History, ids) }
-
-pub fn sync(pages: [List<Cell>]) {
-  for page in pages_of_sync(pages) { calm.post_page(History, page) }
-}
-
-pub fn pages_of_sync(pages: [List<Cell>]) -> List<Page<Int, Cell>> {
-  var start: Place<Int> = :first, posts = List<Page<Int, Cell>>()
-  for index, rows in pages {
-    entries = rows.map(row => Entry { id: row.id, value: some(row) })
-    has_more = index < pages.size - 1
-    posts.push(Page { start, end: :last, entries, frames: :spread, has_more })
-    if rows.last() is some(last) { start = :after(last.id) }
-  }
-
-  posts
-}
-
-// A row starts with version 0.
-pub fn fresh(id: Int) -> Cell { Cell { id, version: 1 } }
-
-pub fn letters(ids: Str) -> List<Int> { ids.chars.map(id => Int(id)) }
-
-pub fn numbers(count: Size) -> List<Int> { List.filled_by(count, id => id) }
-
-// Lets the other tasks run until they're all waiting.
-pub fn let_others_run() { _ = tasks.sleep(1s) }
 
 pub data Counts { inserts: Int = 0, updates: Int = 0, moves: Int = 0, removals: Int = 0 }
 
 // `counts` has the edits so far, and `tops` the ids of the rows that batches have left on top.
-pub data Reader { rows: List<Cell>, top: Size, counts: Counts = Counts {}, tops: List<Int> = [] }
-
-pub fn Reader.of(ids: [Int], top: Size = 0) -> Reader {
-  Reader { rows: ids.map(id => Cell { id, version: 0 }), top }
+pub type Reader<Id: Key + Copy + Owned, Value: Copy + Owned> {
+  pub readonly rows: List<Value>,
+  pub readonly top: Size,
+  pub counts: Counts = Counts {},
+  pub readonly tops: List<Id> = [],
+  id_of: fn(Value) -> Id,
 }
 
-pub fn Reader.ids(self) -> List<Int> { @rows.map(row => row.id) }
+pub fn reader_of(ids: [Int], top: Size = 0) -> Reader<Int, Cell> {
+  Reader { rows: ids.map(id => Cell { id, version: 0 }), top, id_of: id_of_cell }
+}
 
-pub fn Reader.draw(edit self, budget: Size = 16) -> Batch<Cell> {
-  batch = History.collect(budget, @top)
+fn id_of_cell(cell: Cell) -> Int { cell.id }
+
+// Each row starts with its letter as its value.
+pub fn reader_of_a_to_h(top: Size = 0) -> Reader<Char, Text> {
+  Reader { rows: "abcdefgh".chars.map(id => "{id}"), top, id_of: first_letter }
+}
+
+fn first_letter(word: Text) -> Char { Char(word[0]) }
+
+pub fn Reader.ids(self) -> List<Id> { @rows.map(row => @id_of(row)) }
+
+pub fn Reader.draw(edit self, mailbox: port Mailbox<Id, Value>, budget: Size = 16) -> Batch<Value> {
+  batch = mailbox.collect(budget, @top)
   @apply(batch)
   batch
 }
 
-pub fn Reader.draw_all(edit self, budget: Size = 16) {
-  while History.pending() > 0 { _ = @draw(budget) }
+pub fn Reader.draw_all(edit self, mailbox: port Mailbox<Id, Value>, budget: Size = 16) {
+  while mailbox.pending() > 0 { _ = @draw(mailbox, budget) }
 }
 
-pub fn Reader.tap(edit self, take change: Change<Int, Cell>) -> Batch<Cell> {
-  batch = History.show_now(change, @top)
+pub fn Reader.tap(
+  edit self,
+  mailbox: port Mailbox<Id, Value>,
+  take change: Change<Id, Value>,
+) -> Batch<Value> {
+  batch = mailbox.show_now(change, @top)
   @apply(batch)
   batch
 }
 
-fn Reader.apply(edit self, take batch: Batch<Cell>) {
+fn Reader.apply(edit self, take batch: Batch<Value>) {
   for next in batch.edits {
     match next {
       :insert(_, _) => @counts.inserts += 1
@@ -77,5 +61,5 @@ fn Reader.apply(edit self, take batch: Batch<Cell>) {
 
   @top += batch.scroll_by
   calm.apply_edits(take batch.edits, edit @rows)
-  if @rows.get(@top) is some(row) { @tops.push_unique(row.id) }
+  if @rows.get(@top) is some(row) { @tops.push_unique(@id_of(row)) }
 }

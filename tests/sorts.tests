@@ -6,26 +6,25 @@ import random
 import tasks
 import ../core/plain { Cell, Referee }
 import ../core/plain_pages { first_repeat, list_sorted }
-import ./reader {
-  Counts, History, Reader, fresh, history, let_others_run, letters, numbers, sort_as,
-}
+import ./helpers { History, fresh, history, let_others_run, letters, numbers, sort_as }
+import ./reader { Counts, reader_of }
 
 const x = Int('x')
 
 test "a re-sort keeps a payment that isn't shown yet" with History = history(letters("abc")) {
-  var reader = Reader.of(letters("abc"))
+  var reader = reader_of(letters("abc"))
   calm.post(History, :insert(Int('d'), fresh(Int('d')), :last))
   sort_as(letters("cba"))
-  reader.draw_all()
+  reader.draw_all(History)
   expect reader.ids() == letters("cbad")
 }
 
 test "a re-sort skips a row that's on its way out" with History = history(letters("abc")) {
-  var reader = Reader.of(letters("abc"))
+  var reader = reader_of(letters("abc"))
   calm.post(History, :insert(x, fresh(x), :first))
   calm.post(History, :remove(Int('b')))
   sort_as(letters("cba"))
-  reader.draw_all()
+  reader.draw_all(History)
   expect reader.ids() == letters("xca")
   expect reader.counts == Counts { inserts: 1, moves: 1, removals: 1 }
 }
@@ -37,14 +36,14 @@ test "a re-sort that repeats an id posts nothing" with History = history(letters
 
 test "a re-sort that waited is of the list as it then is"
     with History = history(letters("abc"), max_pending: 2) {
-  var reader = Reader.of(letters("abc")), moves = List<Int>()
+  var reader = reader_of(letters("abc")), moves = List<Int>()
   for id in letters("bc") { calm.post(History, :update(id, fresh(id))) }
   _ = tasks.all(
     () => {
       let_others_run()
       for _ in 0..3 {
         let_others_run()
-        moves.push(reader.draw().edits.count(next => next is :move(_, _, _)))
+        moves.push(reader.draw(History).edits.count(next => next is :move(_, _, _)))
       }
     },
     () => calm.post(History, :insert(x, fresh(x), :first)),
@@ -61,7 +60,7 @@ test "a re-sort that waited is of the list as it then is"
 test "a re-sort only reorders, whatever is pending and whichever rows it names" (seed: u64) {
   var rng = random.new(seed)
   id_count = [4, 30][rng.below(2)]
-  var reader = Reader.of(List.filled_by(rng.below(id_count), id => id))
+  var reader = reader_of(List.filled_by(rng.below(id_count), id => id))
   var referee = Referee { list: reader.rows }
   with History =
       Mailbox<Int, Cell>.showing(reader.ids(), Limits { max_pending: 30, max_tied: 30 }) {
@@ -84,7 +83,7 @@ test "a re-sort only reorders, whatever is pending and whichever rows it names" 
       }
 
       if rng.chance(0.3) {
-        reader.draw_all()
+        reader.draw_all(History)
         expect reader.rows == referee.list
       }
     }
@@ -100,11 +99,11 @@ test "no payment is lost while the reader re-sorts and producers race"
 
     sort_as([3, 0, 2, 1])
   } else {
-    var reader = Reader.of(numbers(4))
+    var reader = reader_of(numbers(4))
     for frame in 0..100 {
       _ = tasks.sleep(16ms)
       if frame < 10 { _ = History.try_post_sort(reader.ids().reversed()) }
-      _ = reader.draw(budget: 2)
+      _ = reader.draw(History, budget: 2)
     }
 
     expect reader.ids().sorted() == [0, 1, 2, 3, 10, 11, 12, 13, 14, 20, 21, 22, 23, 24]

@@ -2,18 +2,20 @@
 
 import random
 import tasks
-import ./reader { Counts, History, Reader, fresh, history, let_others_run, numbers, sync }
+import ../core/plain { Cell }
+import ./helpers { History, fresh, history, let_others_run, numbers, sync }
+import ./reader { Counts, Reader, reader_of }
 
 // Syncs a screen of `size` rows while frames are collected, and checks that it ends as the
 // server's.
-fn synced(server: [Int], top: Size, size: Size = 1000, page_size: Size = 100) -> Reader {
-  var reader = Reader.of(numbers(size), top)
+fn synced(server: [Int], top: Size, size: Size = 1000, page_size: Size = 100) -> Reader<Int, Cell> {
+  var reader = reader_of(numbers(size), top)
   pages = server.chunks(page_size).map(ids => ids.map(fresh))
   with History = history(reader.ids()) {
     _ = tasks.all(
       () => while not History.is_closed() or History.pending() > 0 {
         let_others_run()
-        _ = reader.draw()
+        _ = reader.draw(History)
       },
       () => {
         sync(pages)

@@ -2,14 +2,10 @@
 
 import calm { BadChange, BadTop, Batch, Change, Closed, Edit, Entry, Limits, Mailbox, Page }
 import tasks
+import ./helpers { Rows, let_others_run, showing_a_to_h }
+import ./reader { reader_of_a_to_h }
 
 const top = 4
-
-locked port Rows = Mailbox<Char, Text>
-
-fn letters(max_pending: Size = 16) -> Mailbox<Char, Text> {
-  Mailbox<Char, Text>.showing("abcdefgh".char_list(), Limits { max_pending, max_tied: 16 })
-}
 
 fn updating(id: Char) -> Change<Char, Text> { :update(id, "{id.upper_ascii()}") }
 
@@ -21,15 +17,13 @@ fn batch(take edits: List<Edit<Text>>, scroll_by: Int = 0, pending: Size = 0) ->
   Batch { edits, scroll_by, pending }
 }
 
-// Lets the other tasks run until they're all waiting.
-fn let_others_run() { _ = tasks.sleep(1s) }
-
-test "a change that's shown at once leaves nothing for the next frame" with Rows = letters() {
+test "a change that's shown at once leaves nothing for the next frame"
+    with Rows = showing_a_to_h() {
   expect Rows.show_now(:remove('b'), top) == batch([:remove(1)], scroll_by: -1)
   expect Rows.collect(16, top - 1) == batch([])
 }
 
-test "it needs no room, and takes no producer's turn" with Rows = letters(max_pending: 2) {
+test "it needs no room, and takes no producer's turn" with Rows = showing_a_to_h(max_pending: 2) {
   post_updates("ab")
   _ = tasks.all(
     () => post_updates("c"),
@@ -44,7 +38,7 @@ test "it needs no room, and takes no producer's turn" with Rows = letters(max_pe
   expect Rows.collect(16, top) == batch([:update(2, "C")])
 }
 
-test "a producer goes on when it makes room" with Rows = letters(max_pending: 2) {
+test "a producer goes on when it makes room" with Rows = showing_a_to_h(max_pending: 2) {
   change: Change<Char, Text> = each(updating('a'), :move('a', :first), :remove('x'))
   calm.post(Rows, :move('a', :last))
   calm.post(Rows, :insert('x', "x", :last))
@@ -60,7 +54,7 @@ test "a producer goes on when it makes room" with Rows = letters(max_pending: 2)
 }
 
 test "what was pending for its row is folded in, and the rest keep their order"
-    with Rows = letters() {
+    with Rows = showing_a_to_h() {
   post_updates("agc")
   expect Rows.show_now(:move('g', :first), top)
     == batch([:move(6, 0, "G")], scroll_by: 1, pending: 2)
@@ -68,25 +62,23 @@ test "what was pending for its row is folded in, and the rest keep their order"
   expect Rows.collect(1, top + 1) == batch([:update(3, "C")])
 }
 
-test "a row can be placed beside one that isn't shown yet" with Rows = letters() {
+test "a row can be placed beside one that isn't shown yet" with Rows = showing_a_to_h() {
   calm.post(Rows, :insert('x', "x", :after('b')))
-  tapped = Rows.show_now(:insert('n', "n", :after('x')), top)
-  expect tapped == batch([:insert(2, "n")], scroll_by: 1, pending: 1)
-  collected = Rows.collect(16, top + 1)
-  expect collected == batch([:insert(2, "x")], scroll_by: 1)
-
-  var screen = "abcdefgh".chars.map(id => "{id}")
-  for next in tapped.edits + collected.edits { next.apply_to(edit screen) }
-  expect screen.join(" ") == "a b x n c d e f g h"
+  var reader = reader_of_a_to_h(top)
+  expect reader.tap(Rows, :insert('n', "n", :after('x')))
+    == batch([:insert(2, "n")], scroll_by: 1, pending: 1)
+  expect reader.draw(Rows) == batch([:insert(2, "x")], scroll_by: 1)
+  expect reader.rows.join(" ") == "a b x n c d e f g h"
 }
 
-test "a row that's already shown as it should be gets no edit" with Rows = letters() {
+test "a row that's already shown as it should be gets no edit" with Rows = showing_a_to_h() {
   calm.post(Rows, :insert('x', "x", :after('b')))
   expect Rows.show_now(:remove('x'), top) == batch([])
   expect Rows.show_now(:move('b', :after('a')), top) == batch([])
 }
 
-test "a call that fails reports its first failure, and changes nothing" with Rows = letters() {
+test "a call that fails reports its first failure, and changes nothing"
+    with Rows = showing_a_to_h() {
   calm.post(Rows, :remove('c'))
   expect Rows.show_now(updating('c'), top) fails BadChange { index: 0, flaw: :missing_row }
   expect Rows.show_now(updating('c'), 8) fails BadTop { top: 8, rows: 8 }
@@ -105,7 +97,7 @@ test "it goes ahead of a full backlog in a long list" {
     == batch(List.filled_by(16, at => Edit<Text>.update(at, "new")), pending: 1008)
 }
 
-test "an edit to a tied row brings its groups, and nothing else" with Rows = letters() {
+test "an edit to a tied row brings its groups, and nothing else" with Rows = showing_a_to_h() {
   post_updates("a")
   calm.post_group(Rows, [:insert('x', "x", :after('b')), :remove('b'), updating('h')])
   post_updates("c")
@@ -115,7 +107,8 @@ test "an edit to a tied row brings its groups, and nothing else" with Rows = let
   expect Rows.collect(16, top - 1) == batch([:update(0, "A"), :update(2, "C")])
 }
 
-test "a tied row that needs no edit leaves its group waiting, and whole" with Rows = letters() {
+test "a tied row that needs no edit leaves its group waiting, and whole"
+    with Rows = showing_a_to_h() {
   (posted, undoing): (Change<Char, Text>, Change<Char, Text>) =
     each((:insert('x', "x", :first), :remove('x')), (:move('b', :last), :move('b', :after('a'))))
   post_updates("a")
@@ -125,7 +118,7 @@ test "a tied row that needs no edit leaves its group waiting, and whole" with Ro
   expect Rows.collect(1, top) == batch([:update(6, "G"), :update(7, "H")])
 }
 
-test "the rest of a page comes too only if it was posted together" with Rows = letters() {
+test "the rest of a page comes too only if it was posted together" with Rows = showing_a_to_h() {
   frames = each(calm.Frames.all)
   entries = "ab".chars.map(id => Entry<Char, Text> { id, value: "new" })
   calm.post_page(Rows, Page { start: :first, end: :after('b'), entries, frames })
