@@ -6,6 +6,7 @@ import calm { Change, Limits, Mailbox }
 import clock { FineClock }
 import cores
 import random
+import ./samples { text_id }
 
 const history_size = 100_000
 const producers = 3
@@ -138,7 +139,8 @@ fn sync<Id: Key + Copy + Owned>(
   }
 }
 
-// Counts times, in buckets that are about 3% apart, so that it takes little memory.
+// Counts times, in buckets that are about 3% apart, since a list of them all would swell the
+// peak memory that this benchmark is run to measure.
 type Times { counts: List<Int> = List.filled(64 * 32, 0), worst: Int = 0 }
 
 fn Times.add(edit self, nanos: Int) {
@@ -226,8 +228,6 @@ fn flood<Id: Key + Copy + Owned>(
     if Results.finish_producer() { history.close() }
   })
 }
-
-fn text_id(row: Int) -> Text { "pay_2027_{(u64(row) *% 0x9e37_79b9_7f4a_7c15).hex(16)}" }
 
 fn round_by_number() {
   with ByNumber = Mailbox<Int, Payment>.showing(List.filled_by(history_size, row => row), limits) {

@@ -6,6 +6,8 @@ import clock { FineClock }
 import cores
 import random
 import tasks
+import ./report { print_times }
+import ./samples { random_move }
 
 const budget = 32
 const limits = Limits { max_pending: 1024, max_tied: budget }
@@ -18,13 +20,6 @@ data BadUsage {}
 
 BadUsage is Shown {
   fn text(self) -> Text { "give the number of rows, which has to be at least 1000" }
-}
-
-fn print_times(name: Str, take nanos: List<Int>) {
-  nanos.sort()
-  (median, high, worst) =
-    (nanos[nanos.size / 2], nanos[nanos.size * 99 / 100], nanos[nanos.size - 1])
-  Console.print("{name.pad_end(30)} median {median} ns, 99% {high} ns, worst {worst} ns")
 }
 
 fn timed_collect(top: Size = 0) -> Int {
@@ -69,9 +64,9 @@ fn time_replacing(ids: [Int], run: Size, count: Size) {
   }
 }
 
-fn random_move(edit rng: random.Rng, size: Size) -> Change<Int, Int> {
-  id = rng.below(size)
-  :move(id, :after((id + rng.between(1, size - 1)) % size))
+fn move_any(edit rng: random.Rng, size: Size) -> Change<Int, Int> {
+  row = rng.below(size)
+  random_move(edit rng, row, size, id => id)
 }
 
 // Producers change `span` rows as fast as they can. If that's within the limit, they never wait for
@@ -90,7 +85,7 @@ fn time_flood(name: Str, span: Size) {
 
     var rng = random.new(u64(core)), posts = 0
     loop {
-      calm.post(Rows, random_move(edit rng, span)) catch calm.Closed {} { break }
+      calm.post(Rows, move_any(edit rng, span)) catch calm.Closed {} { break }
       posts += 1
     }
 
@@ -110,7 +105,7 @@ fn main() {
     ])
     time_posts("update", 200_000, n => [:update(rng.below(size), n)])
     time_posts("fold", 200_000, n => [:update(rng.below(100), n)])
-    time_posts("move", 200_000, _ => [random_move(edit rng, size)])
+    time_posts("move", 200_000, _ => [move_any(edit rng, size)])
     time_posts("group of 4", 50_000, n => List.filled_by(4, k => :update((n * 4 + k) % size, n)))
     time_posts("remove", size, id => [:remove(id)])
   }

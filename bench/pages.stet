@@ -4,6 +4,8 @@
 import calm { Entry, Frames, Limits, Mailbox, Page }
 import clock { FineClock }
 import random
+import ./report { print_times }
+import ./samples { text_id }
 
 const list_size = 1_000_000
 const budget = 32
@@ -33,11 +35,6 @@ fn next_page<Id: Key + Copy + Owned>(
   }
 }
 
-fn median(take nanos: List<Int>) -> Text {
-  nanos.sort()
-  "{(F64(nanos[nanos.size / 2]) / 1000.0).to_fixed(1)} µs"
-}
-
 fn time_pages<Id: Key + Copy + Owned>(name: Str, size: Size, count: Size, id_of: fn(Int) -> Id) {
   for kind in Kind.all {
     for frames in Frames.all {
@@ -56,9 +53,9 @@ fn time_pages<Id: Key + Copy + Owned>(name: Str, size: Size, count: Size, id_of:
         while mailbox.pending() > 0 { _ = mailbox.collect(budget, 0) }
       }
 
-      Console.print(
-        "{name} ids, {size} rows, {kind}, {frames}: post {median(posts)}, first batch {median(batches)}"
-      )
+      title = "{name} ids, {size} rows, {kind}, {frames}"
+      print_times("{title}: post", posts)
+      print_times("{title}: first batch", batches)
     }
   }
 }
@@ -66,6 +63,6 @@ fn time_pages<Id: Key + Copy + Owned>(name: Str, size: Size, count: Size, id_of:
 fn main() {
   for (size, count) in [(100, 1001), (100_000, 7)] {
     time_pages("Int", size, count, row => row)
-    time_pages("Text", size, count, row => "pay_2027_{(u64(row) *% 0x9e37_79b9_7f4a_7c15).hex(16)}")
+    time_pages("Text", size, count, text_id)
   }
 }

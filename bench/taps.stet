@@ -4,6 +4,8 @@
 import calm { Change, Limits, Mailbox }
 import clock { FineClock }
 import random
+import ./report { print_times }
+import ./samples { random_move, text_id }
 
 const list_size = 1_000_000
 const budget = 32
@@ -13,16 +15,6 @@ table Tapped  | taps: Size {
   not_pending | 200_000
   pending     | 200_000
   tied        | 21
-}
-
-fn micros(nanos: Int) -> Text { "{(F64(nanos) / 1000.0).to_fixed(1)} µs" }
-
-fn moving<Id: Key + Copy + Owned>(
-  row: Int,
-  edit rng: random.Rng,
-  id_of: fn(Int) -> Id,
-) -> Change<Id, Int> {
-  :move(id_of(row), :after(id_of((row + rng.between(1, list_size - 1)) % list_size)))
 }
 
 fn post<Id: Key + Copy + Owned>(edit mailbox: Mailbox<Id, Int>, take group: List<Change<Id, Int>>) {
@@ -39,11 +31,16 @@ fn time_taps<Id: Key + Copy + Owned>(
   limits = Limits { max_pending: backlog, max_tied: budget }
   var mailbox = Mailbox<Id, Int>.showing(List.filled_by(list_size, id_of), limits)
   var rng = random.new(1), nanos = List<Int>()
-  for row in 0..backlog { post(edit mailbox, [moving(row, edit rng, id_of)]) }
+  for row in 0..backlog {
+    post(edit mailbox, [random_move(edit rng, row, list_size, id_of)])
+  }
 
   for n in 0..tapped.taps {
     if tapped is :tied {
-      post(edit mailbox, List.filled_by(backlog, row => moving(row, edit rng, id_of)))
+      post(
+        edit mailbox,
+        List.filled_by(backlog, row => random_move(edit rng, row, list_size, id_of)),
+      )
     }
 
     row = if tapped is :not_pending {
@@ -55,7 +52,7 @@ fn time_taps<Id: Key + Copy + Owned>(
     change: Change<Id, Int> = match n % 3 {
       0 => :remove(id_of(row))
       1 => :update(id_of(row), n)
-      else => moving(row, edit rng, id_of)
+      else => random_move(edit rng, row, list_size, id_of)
     }
 
     start = FineClock.nanos()
@@ -63,27 +60,19 @@ fn time_taps<Id: Key + Copy + Owned>(
     nanos.push(FineClock.nanos() - start)
 
     if n % 3 == 0 { _ = mailbox.show_now(:insert(id_of(row), 0, :last), 0) }
-    if tapped is :pending { post(edit mailbox, [moving(row, edit rng, id_of)]) }
+    if tapped is :pending {
+      post(edit mailbox, [random_move(edit rng, row, list_size, id_of)])
+    }
   }
 
-  nanos.sort()
-  (median, high, worst) =
-    (nanos[nanos.size / 2], nanos[nanos.size * 99 / 100], nanos[nanos.size - 1])
-  Console.print(
-    "{name} ids, {backlog} rows, {tapped}: median {micros(median)}, 99% {micros(high)}, worst {micros(worst)}"
-  )
+  print_times("{name} ids, {backlog} rows, {tapped}", nanos)
 }
 
 fn main() {
   for backlog in [1024, 100_000] {
     for tapped in Tapped.all {
       time_taps("Int", backlog, tapped, row => row)
-      time_taps(
-        "Text",
-        backlog,
-        tapped,
-        row => "pay_2027_{(u64(row) *% 0x9e37_79b9_7f4a_7c15).hex(16)}",
-      )
+      time_taps("Text", backlog, tapped, text_id)
     }
   }
 }
