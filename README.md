@@ -272,6 +272,6 @@ Below, the *described list* is the list as posted so far. Rows are *tied* if the
 - On real threads, with 120,000 rows (test/real_threads.stet).
 - With one group of a million changes, whose collection has to be brief (test/large_group.stet).
 - With two pages of 100,000 rows (test/large_pages.stet), and by examples of when a large waiting page is worked out again.
-- By CPU time in an optimized build (test/costs.sh, which runs bench/costs.stet): a group or a page that waits costs only a few times as much, and so do groups that tie rows together in any order. A small page costs about the same in a long list, or beside 100,000 pending rows, and so does a tap, or putting a row back. Applying a large batch costs about as much as posting and collecting it, and test/frames.sh holds the frames above to fixed limits.
+- By CPU time in an optimized build (test/costs.sh, which runs bench/costs/): a group or a page that waits costs only a few times as much, and so do groups that tie rows together in any order. A small page costs about the same in a long list, or beside 100,000 pending rows, and so does a tap, or putting a row back. Applying a large batch costs about as much as posting and collecting it, and test/frames.sh holds the frames above to fixed limits.
 
 The rules for lists, limits and scrolling are also tested against plain lists (core/plain.tests), which share nothing with the claims.
