@@ -18,7 +18,7 @@ import semaphore { Semaphore }
 import tasks { CancelReason, Notify }
 import ./core/changes
 import ./core/chunks
-import ./core/limits { first_recheck_at, has_room, recheck_at }
+import ./core/limits { Demand, Room, first_recheck_at, has_room, recheck_at }
 import ./core/lists {
   after_all, fit_in_turn, is_first_flaw, is_first_flaw_of_page, is_first_repeat, is_resorted,
 }
@@ -223,10 +223,7 @@ pub fn Mailbox.try_post(edit self, take group: List<Change<Id, Value>>) -> Attem
   }
 
   claim if succeeds and group.size != 1 {
-    adds_no_row = every change in group { (old @rows).is_pending(change.id()) }
-    (result is :posted)
-      == ((adds_no_row or found_no_line())
-        and has_room(@limits, (old self).pending(), @rows.asked()))
+    (result is :posted) == (old self).takes_group(group, @rows.asked())
   }
 
   if group.size != 1 { return @offer(group, has_turn: false) }
@@ -249,10 +246,7 @@ pub fn Mailbox.try_post_page(edit self, take page: Page<Id, Value>) -> PageAttem
   claim if @pending() > (old self).pending() { found_no_line() }
   claim if @pending() < (old self).pending() { woke_any_line() }
   claim if succeeds {
-    adds_no_row = every change in @rows.paged() { (old @rows).is_pending(change.id()) }
-    (result is :posted)
-      == ((adds_no_row or found_no_line())
-        and has_room(@limits, (old self).pending(), @rows.asked()))
+    (result is :posted) == (old self).takes_group(@rows.paged(), @rows.asked())
   }
 
   // A spread page that changes only pending rows never waits, and nor does any that changes none.
@@ -286,10 +280,7 @@ pub fn Mailbox.try_post_sort(edit self, ids: [Id]) -> SortAttempt fails BadPage 
   claim if @pending() > (old self).pending() { found_no_line() }
   claim if @pending() < (old self).pending() { woke_any_line() }
   claim if succeeds {
-    adds_no_row = every change in @rows.paged() { (old @rows).is_pending(change.id()) }
-    (result is :posted)
-      == ((adds_no_row or found_no_line())
-        and has_room(@limits, (old self).pending(), @rows.asked()))
+    (result is :posted) == (old self).takes_group(@rows.paged(), @rows.asked())
   }
 
   if @closed { fail Closed {} }
@@ -371,6 +362,8 @@ pub fn Mailbox.close(edit self) uses tasks {
 
 pub fn Mailbox.is_closed(self) -> Bool { @closed }
 
+// Does what `try_post_one` would for an update, and is kept apart for speed, since it leaves the id
+// and any old value to be freed outside the lock. An update never makes room, so it wakes nobody.
 internal fn Mailbox.try_update(edit self, id: Id, take value: Value) -> Updated<Value>
     fails BadChange | Closed uses tasks {
   spec group = [Change<Id, Value>.update(id, old value)]
@@ -389,11 +382,8 @@ internal fn Mailbox.try_update(edit self, id: Id, take value: Value) -> Updated<
     (result is not :refused(_)) == (old self).takes_change_to(id)
   }
 
-  if @closed { fail Closed {} }
-
-  may_add_rows = @line.is_idle()
-  before = @rows.pending()
-  @rows.update(id, value, demand => may_add_rows and has_room(@limits, before, demand))
+  room = @room(has_turn: false)
+  @rows.update(id, value, demand => room.admits(demand))
 }
 
 // Posts a change if that needs no wait, or else hands it back.
@@ -412,12 +402,9 @@ internal fn Mailbox.try_post_one(edit self, take change: Change<Id, Value>) -> C
   claim if @pending() < (old self).pending() { woke_any_line() }
   claim if succeeds { (result is none) == (old self).takes_change_to(change.id()) }
 
-  if @closed { fail Closed {} }
-
-  may_add_rows = @line.is_idle()
-  before = @rows.pending()
-  refused = @rows.post_one(change, demand => may_add_rows and has_room(@limits, before, demand))
-  @wake_if_below(before)
+  room = @room(has_turn: false)
+  refused = @rows.post_one(change, demand => room.admits(demand))
+  @wake_if_below(room.pending)
   refused
 }
 
@@ -525,21 +512,13 @@ fn Mailbox.offer(
   take group: List<Change<Id, Value>>,
   has_turn: Bool,
 ) -> Attempt<Id, Value> fails BadChange | Closed uses tasks {
-  if @closed { fail Closed {} }
-
-  // While anyone waits, nobody else adds a row. So the backlog drains until the first in line fits,
-  // however large its group is.
-  may_add_rows = has_turn or @line.is_idle()
-  before = @rows.pending()
+  room = @room(has_turn)
   size = group.size
-  refused = @rows.post_group(
-    group,
-    demand => (may_add_rows or demand.new_rows == 0) and has_room(@limits, before, demand),
-  )
+  refused = @rows.post_group(group, demand => room.admits(demand))
   if take refused is some(returned) { return :full(returned) }
 
   @largest_group = proof_only(max(@largest_group, size))
-  @wake_if_below(before)
+  @wake_if_below(room.pending)
   :posted
 }
 
@@ -548,15 +527,9 @@ fn Mailbox.offer_page(edit self, take page: Page<Id, Value>, has_turn: Bool) -> 
   claim if old @closed { fails Closed } else { succeeds or fails BadPage }
   claim if @pending() < (old self).pending() { woke_any_line() }
 
-  if @closed { fail Closed {} }
-
-  may_add_rows = has_turn or @line.is_idle()
-  before = @rows.pending()
+  room = @room(has_turn)
   frames = page.frames
-  refused = @rows.post_page(
-    page,
-    demand => (may_add_rows or demand.new_rows == 0) and has_room(@limits, before, demand),
-  )
+  refused = @rows.post_page(page, demand => room.admits(demand))
   if refused is not none { return refused }
 
   match frames {
@@ -564,8 +537,19 @@ fn Mailbox.offer_page(edit self, take page: Page<Id, Value>, has_turn: Bool) -> 
     :spread => @largest_spread = proof_only(max(@largest_spread, @rows.paged().size))
   }
 
-  @wake_if_below(before)
+  @wake_if_below(room.pending)
   none
+}
+
+// What every post starts with. One that `has_turn` is the first in line.
+inline fn Mailbox.room(self, has_turn: Bool) -> Room fails Closed uses tasks {
+  if @closed { fail Closed {} }
+
+  Room {
+    limits: @limits,
+    pending: @pending(),
+    is_behind_line: not has_turn and not @line.is_idle(),
+  }
 }
 
 fn Mailbox.wake_if_below(self, pending_before: Size) uses tasks {
@@ -605,6 +589,12 @@ spec fn Mailbox.is_unchanged(self, before: Mailbox<Id, Value>) -> Bool {
 // A single change waits only if it adds a row, and there's a line or the mailbox is full.
 spec fn Mailbox.takes_change_to(self, id: Id) -> Bool {
   @rows.is_pending(id) or (found_no_line() and @pending() < max(@limits.max_pending, 1))
+}
+
+// Any other group, or a page's changes, can also be held up by the rows that it would tie together.
+spec fn Mailbox.takes_group(self, group: [Change<Id, Value>], demand: Demand) -> Bool {
+  adds_no_row = every change in group { @rows.is_pending(change.id()) }
+  (adds_no_row or found_no_line()) and has_room(@limits, @pending(), demand)
 }
 
 spec fn found_no_line() -> Bool { Semaphore.is_idle returned true }

@@ -15,6 +15,16 @@ pub data Demand {
   largest_bundle: Size = 0,
 }
 
+// The mailbox as a post finds it. It `is_behind_line` if others are waiting, and it isn't the
+// first.
+pub data Room { limits: Limits, pending: Size, is_behind_line: Bool }
+
+// While anyone waits, nobody else adds a row. So the backlog drains until the first in line fits,
+// however large its post is.
+pub inline fn Room.admits(self, demand: Demand) -> Bool {
+  (not @is_behind_line or demand.new_rows == 0) and has_room(@limits, @pending, demand)
+}
+
 pub fn has_room(limits: Limits, pending: Size, demand: Demand) -> Bool {
   // A limit is passed only by a group that has to pass it, or by a bundle that already had.
   claim if result and demand.new_rows > 0 and pending > 0 {
