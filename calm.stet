@@ -18,7 +18,7 @@ import semaphore { Semaphore }
 import tasks { CancelReason, Notify }
 import ./core/changes
 import ./core/chunks
-import ./core/limits { Demand, Room, first_recheck_at, has_room, recheck_at }
+import ./core/limits { Demand, Recheck, Room, has_room }
 import ./core/lists {
   after_all, fit_in_turn, is_first_flaw, is_first_flaw_of_page, is_first_repeat, is_resorted,
 }
@@ -129,10 +129,10 @@ fn wait_and_post<Id: Key + Copy + Owned, Value: Owned>(
   take group: List<Change<Id, Value>>,
 ) fails BadChange | Closed | CancelReason uses tasks {
   var held = group
-  wait_in_line(mailbox, pending => {
-    :full(again) = take mailbox.post_in_turn(replace(edit held, [])) else return none
+  wait_in_line(mailbox, () => {
+    (again, recheck) = try take mailbox.post_in_turn(held.take())
     held = again
-    recheck_at(pending, held.size)
+    recheck
   })
 }
 
@@ -146,13 +146,12 @@ pub fn post_page<Id: Key + Copy + Owned, Value: Owned>(
 ) fails BadPage | Closed | CancelReason uses tasks {
   :full(returned) = take mailbox.try_post_page(page) else return
 
-  var held = some(returned), is_first = true
-  wait_in_line(mailbox, _ => {
+  var held = some(returned)
+  wait_in_line(mailbox, () => {
     next = held.take() else panic("a page that was posted isn't offered again")
-    (again, due) = try take mailbox.post_page_in_turn(next, is_first)
+    (again, recheck) = try take mailbox.post_page_in_turn(next)
     held = again
-    is_first = false
-    due
+    recheck
   })
 }
 
@@ -163,28 +162,28 @@ pub fn post_page<Id: Key + Copy + Owned, Value: Owned>(
 // The interface thread should use `try_post_sort` instead.
 pub fn post_sort<Id: Key + Copy + Owned, Value: Owned>(mailbox: port Mailbox<Id, Value>, ids: [Id])
     fails BadPage | Closed | CancelReason uses tasks {
-  if mailbox.try_post_sort(ids) is :posted { return }
-
-  var is_first = true
-  wait_in_line(mailbox, _ => mailbox.post_sort_in_turn(ids, replace(edit is_first, false)))
+  if mailbox.try_post_sort(ids) is :full {
+    wait_in_line(mailbox, () => mailbox.post_sort_in_turn(ids))
+  }
 }
 
-// Calls `offer` once it's this producer's turn, with the number of pending rows, until that returns
-// none. Any other answer is how few rows have to be pending before it's called again.
+// Calls `offer` once it's this producer's turn, and again whenever its recheck is due, until it
+// returns none.
 fn wait_in_line<Id: Key + Copy + Owned, Value: Owned, E>(
   mailbox: port Mailbox<Id, Value>,
-  offer: nonblocking fn(Size) -> Size? fails E,
+  offer: nonblocking fn() -> Recheck? fails E,
 ) fails E | CancelReason uses tasks {
-  var due = Int.max_value()
+  var due: Size? = none
   semaphore.with_permit_from(
     request => mailbox.handle_line(request),
     () => {
       was_posted = mailbox.room_freed().wait_until(() => {
-        // This is read before the check, so that rows which leave just after it aren't missed.
-        pending = mailbox.pending()
-        if pending > due and not mailbox.is_closed() { return false }
+        if due is some(most) and mailbox.pending() > most and not mailbox.is_closed() {
+          return false
+        }
 
-        due = offer(pending) else return true
+        recheck = offer() else return true
+        due = if due is none { recheck.after_first } else { recheck.after_later }
         false
       })
 
@@ -226,7 +225,7 @@ pub fn Mailbox.try_post(edit self, take group: List<Change<Id, Value>>) -> Attem
     (result is :posted) == (old self).takes_group(group, @rows.asked())
   }
 
-  if group.size != 1 { return @offer(group, has_turn: false) }
+  if group.size != 1 { return @offer_group(group, has_turn: false) }
   if take @try_post_one(group.remove(0)) is some(returned) { :full([returned]) } else { :posted }
 }
 
@@ -408,37 +407,38 @@ internal fn Mailbox.try_post_one(edit self, take change: Change<Id, Value>) -> C
   refused
 }
 
+// The next three are for the first in line. If there's no room, each hands back what it took, and
+// says when to try again.
 internal fn Mailbox.post_in_turn(
   edit self,
   take group: List<Change<Id, Value>>,
-) -> Attempt<Id, Value> fails BadChange | Closed uses tasks {
+) -> (List<Change<Id, Value>>, Recheck)? fails BadChange | Closed uses tasks {
   claim if old @closed { fails Closed } else { succeeds or fails BadChange }
   claim if fails BadChange(bad) { is_first_flaw((old @rows).described(), group, bad) }
-  claim if succeeds and result is :posted {
+  claim if succeeds and result is none {
     @has_posted(old self, group)
   } else {
     @is_unchanged(old self)
   }
 
-  claim if succeeds and result is :full(returned) { identical(returned, group) }
+  claim if succeeds and result is some((returned, _)) { identical(returned, group) }
   claim if @pending() < (old self).pending() { woke_any_line() }
   claim if succeeds {
-    (result is :posted) == has_room(@limits, (old self).pending(), @rows.asked())
+    (result is none) == has_room(@limits, (old self).pending(), @rows.asked())
   }
 
   // The first in line never waits once the frames have emptied the mailbox.
-  claim if succeeds and (old self).pending() == 0 { result is :posted }
+  claim if succeeds and (old self).pending() == 0 { result is none }
 
-  @offer(group, has_turn: true)
+  :full(returned) = take @offer_group(group, has_turn: true) else return none
+  recheck = Recheck.of_group(@pending(), returned.size)
+  (returned, recheck)
 }
 
-// Hands back a page that finds no room, with how few rows have to be pending before it's tried
-// again.
 internal fn Mailbox.post_page_in_turn(
   edit self,
   take page: Page<Id, Value>,
-  is_first: Bool,
-) -> (Page<Id, Value>, Size)? fails BadPage | Closed uses tasks {
+) -> (Page<Id, Value>, Recheck)? fails BadPage | Closed uses tasks {
   claim if old @closed { fails Closed } else { succeeds or fails BadPage }
   claim if fails BadPage(bad) { is_first_flaw_of_page((old @rows).described(), page, bad) }
   claim if succeeds { @rows.has_worked_out(old @rows, page) }
@@ -464,18 +464,11 @@ internal fn Mailbox.post_page_in_turn(
   }
 
   Refusal { page: returned, rows, size } = try take @offer_page(page, has_turn: true)
-  due = if is_first {
-    first_recheck_at(@limits, @pending(), size, rows)
-  } else {
-    recheck_at(@pending(), size)
-  }
-
-  (returned, due)
+  (returned, Recheck.of_page(@limits, @pending(), size, rows))
 }
 
-// If it finds no room, it returns how few rows have to be pending before it's tried again.
-internal fn Mailbox.post_sort_in_turn(edit self, ids: [Id], is_first: Bool) -> Size?
-    fails BadPage | Closed uses tasks {
+internal fn Mailbox.post_sort_in_turn(edit self, ids: [Id]) -> Recheck? fails BadPage | Closed
+    uses tasks {
   claim if old @closed { fails Closed } else { succeeds or fails BadPage }
   claim if fails BadPage(bad) { is_first_repeat(ids, bad) }
   claim if succeeds and result is none {
@@ -494,8 +487,8 @@ internal fn Mailbox.post_sort_in_turn(edit self, ids: [Id], is_first: Bool) -> S
   if @closed { fail Closed {} }
 
   page = @rows.page_to_sort(ids)
-  (_, due) = try @post_page_in_turn(page, is_first)
-  due
+  (_, recheck) = try @post_page_in_turn(page)
+  recheck
 }
 
 internal fn Mailbox.handle_line(edit self, request: semaphore.Request) -> semaphore.Response
@@ -507,7 +500,7 @@ internal fn Mailbox.handle_line(edit self, request: semaphore.Request) -> semaph
 
 internal fn Mailbox.room_freed(self) -> Notify { @room_freed }
 
-fn Mailbox.offer(
+fn Mailbox.offer_group(
   edit self,
   take group: List<Change<Id, Value>>,
   has_turn: Bool,

@@ -51,13 +51,29 @@ pub fn has_room(limits: Limits, pending: Size, demand: Demand) -> Bool {
   is_within_pending and tied <= max(limits.max_tied, max(demand.rows, demand.largest_bundle))
 }
 
+// How few rows have to be pending before the first in line is checked again. That can depend
+// on whether it has just had its first check in line, or a later one.
+pub data Recheck { after_first: Size, after_later: Size }
+
+pub fn Recheck.of_group(pending: Size, changes: Size) -> Recheck {
+  due = recheck_at(pending, changes)
+  Recheck { after_first: due, after_later: due }
+}
+
+pub fn Recheck.of_page(limits: Limits, pending: Size, size: Size, rows: Size) -> Recheck {
+  Recheck {
+    after_first: first_recheck_at(limits, pending, size, rows),
+    after_later: recheck_at(pending, size),
+  }
+}
+
 // A group of up to this many changes takes about as long to check as a slow batch takes to collect.
 const small_group = 256
 
 // Returns how few rows have to be pending before a group that found no room is checked again. A
 // check holds up the frames for a time that grows with the group, so a large one lets as many rows
 // leave as it has changes.
-pub fn recheck_at(pending: Size, changes: Size) -> Size {
+fn recheck_at(pending: Size, changes: Size) -> Size {
   // A small group misses no chance, and a large one is checked at the latest when all have left.
   claim if pending > 0 and changes <= small_group { result == pending - 1 }
   claim if changes > small_group { result == 0 or pending - result == changes }
@@ -68,7 +84,7 @@ pub fn recheck_at(pending: Size, changes: Size) -> Size {
 // A large page may change only a few rows, and then it shouldn't wait for as long as a large group.
 // So its first check in line is followed by one as soon as `max_pending` has room for those rows.
 // That's done only once, since it can be refused again, as when it would tie too many together.
-pub fn first_recheck_at(limits: Limits, pending: Size, size: Size, rows: Size) -> Size {
+fn first_recheck_at(limits: Limits, pending: Size, size: Size, rows: Size) -> Size {
   claim result >= recheck_at(pending, size) and (result < pending or result == 0)
   claim every left: Size {
     if left < pending and left + rows <= limits.max_pending { left <= result }
