@@ -25,15 +25,7 @@ fn Ledger.post_group(
     @keeps_rows(old self)
   }
 
-  @sweep()
-  var targets = List<Target>()
-  targets.reserve(group.size)
-  survey = @survey(group, edit targets) catch bad {
-    @release_all(group, targets)
-    fail bad
-  }
-
-  proof tallies_agree(old self, self, group, group.size)
+  (survey, targets) = @check_group(group)
   @note(survey.demand)
   if not has_room(survey.demand) {
     @release_all(group, targets)
@@ -80,15 +72,7 @@ fn Ledger.post_singly(
     @keeps_rows(old self)
   }
 
-  @sweep()
-  var targets = List<Target>()
-  targets.reserve(group.size)
-  survey = @survey(group, edit targets) catch bad {
-    @release_all(group, targets)
-    fail bad
-  }
-
-  proof tallies_agree(old self, self, group, group.size)
+  (survey, targets) = @check_group(group)
   @release_all(group, targets)
   demand = Demand { rows: survey.demand.rows, new_rows: survey.demand.new_rows }
   @note(demand)
@@ -117,6 +101,24 @@ inline fn Ledger.note(edit self, demand: Demand) {
   claim @is_sound() and @asked == demand
 
   @asked = proof_only(demand)
+}
+
+// Surveys a group, and returns its targets too. The caller has to use or release the slots that
+// they were given, unless it fails.
+inline fn Ledger.check_group(edit self, group: [Change<Id, Value>]) -> (Survey, List<Target>)
+    fails BadChange {
+  proved require @is_valid()
+
+  @sweep()
+  var targets = List<Target>()
+  targets.reserve(group.size)
+  survey = @survey(group, edit targets) catch bad {
+    @release_all(group, targets)
+    fail bad
+  }
+
+  proof tallies_agree(old self, self, group, group.size)
+  (survey, targets)
 }
 
 // Checks a group against the wanted list, and works out what posting it would take. Even if it
