@@ -22,7 +22,8 @@ import ./core/limits { Demand, Recheck, Room, has_room }
 import ./core/lists {
   after_all, fit_in_turn, is_first_flaw, is_first_flaw_of_page, is_first_repeat, is_resorted,
 }
-import ./core/reconciler { Reconciler, Refusal, Updated }
+import ./core/pages { Refusal }
+import ./core/reconciler { Reconciler, Updated }
 
 pub type Change<Id: Owned, Value: Owned> = changes.Change<Id, Value>
 pub type Place<Id: Owned> = changes.Place<Id>

@@ -7,7 +7,7 @@ part proofs/ledger, proofs/groups, proofs/frames, proofs/stretches, proofs/seats
 
 import ./backlog as backlogs { Backlog, BundleId, Ticket }
 import ./bridges { Bridges, least_span }
-import ./changes { BadChange, BadPage, BadTop, Batch, Change, Edit, Flaw, Page, Place }
+import ./changes { BadChange, BadPage, BadTop, Batch, Change, Edit, Flaw, Frames, Page, Place }
 import ./directory { Directory }
 import ./layout as layouts { Bookmark, Layout }
 import ./limits { Demand, too_many_rows }
@@ -19,7 +19,7 @@ import ./lists {
 }
 import ./marks { Marks }
 import ./order { Slot, Spot, head, tail }
-import ./pages { Found, Reading, has_found, has_indexed, has_passed, is_widened }
+import ./pages { Found, Reading, Refusal, has_found, has_indexed, has_passed, is_widened }
 import ./scroll { position_after, takes_only_old_rows }
 import ./sorts
 
@@ -33,10 +33,6 @@ pub type Reconciler<Id: Key + Copy + Owned, Value: Owned> {
 
 // What became of an update's value. It may have replaced one that was still pending.
 pub type Updated<Value: Owned> = stored | replaced(Value) | refused(Value)
-
-// A page that found no room. It would have changed `rows` rows, and working that out took time in
-// proportion to its `size`, which counts its entries and the rows that it would have removed.
-pub data Refusal<Id: Owned, Value: Owned> { page: Page<Id, Value>, rows: Size, size: Size }
 
 pub fn Reconciler.new() -> Reconciler<Id, Value> {
   claim result.starts_with([])
@@ -174,48 +170,60 @@ pub fn Reconciler.post_page(
   claim terminates
 
   @ledger.sweep()
-  var given_end: Place<Id>? = none
-  if page.has_more {
-    early_end = @ledger.early_end(page)
-    given_end = replace(edit page.end, early_end)
-  }
-
-  @ended = proof_only(page.end)
   reading = @ledger.read(page)
   rows: ProofOnly<List<Row<Id, Value>>> = @ledger.wanted
-  whole: ProofOnly<Page<Id, Value>> = proof_only(page)
-  group = pages.take_changes(edit page, reading, rows)
+  as_read: ProofOnly<Page<Id, Value>> = proof_only(Page { ..page, end: reading.end })
+  group = pages.take_changes(edit page.entries, reading, rows, as_read)
+  @ended = reading.end
   @worked_out = proof_only(group)
 
-  strays = @ledger.strays_in(group)
   proof kept_rows_agree(old @ledger, @ledger, group, group.size)
+  returned = try take @post_changes_of_page(group, page.frames, has_room)
+  pages.refuse(page, returned, reading, rows, as_read)
+}
+
+// Folds in a page's changes, or hands them back if `has_room` says no.
+fn Reconciler.post_changes_of_page(
+  edit self,
+  take group: List<Change<Id, Value>>,
+  frames: Frames,
+  has_room: fn(Demand) -> Bool,
+) -> List<Change<Id, Value>>? {
+  proved require has_no_flaws(@described(), group, group.size)
+    and @ledger.inserts_only_new_rows(group)
+  proved require @ledger.slots.is_swept()
+  claim (old self).is_fair_demand(group, @asked()) and (result is none) == has_room(@asked())
+  claim if result is some(returned) {
+    identical(returned, group) and @is_unchanged(old self)
+  } else if frames is :together {
+    @has_posted(old self, group) and @took_at_most(old self, @asked())
+  } else {
+    @has_spread(old self, group) and @took_singly(old self, @asked())
+  }
+
+  claim if frames is :spread { @asked().joined_rows == 0 and @asked().largest_bundle == 0 }
+
+  strays = @ledger.strays_in(group)
   proof tally_extremes(@ledger, group, group.size)
-  refused = match page.frames {
+  refused = match frames {
     :together => @post_group(group, has_room)
     :spread => @ledger.post_singly(group, has_room)
   } catch _ {
     panic("a page's changes have no flaw")
   }
 
-  returned = take refused else {
-    prove @ledger.has_kept_seats(old @ledger, @paged(), @paged().size)
-    prove if page.frames is :together {
-      @has_posted(old self, @paged()) and @took_at_most(old self, @asked())
-    }
+  if refused is not none { return refused }
 
-    prove if page.frames is :spread {
-      @has_spread(old self, @paged()) and @took_singly(old self, @asked())
-    }
-
-    @ledger.keep_seats(strays)
-    return none
+  prove if frames is :together {
+    @has_posted(old self, old group) and @took_at_most(old self, @asked())
   }
 
-  changed = pages.rows_changed(returned)
-  size = page.entries.size + returned.count(change => change is :remove(_))
-  pages.give_back(edit page, returned, reading, rows, whole)
-  if take given_end is some(end) { page.end = end }
-  Refusal { page, rows: changed, size }
+  prove if frames is :spread {
+    @has_spread(old self, old group) and @took_singly(old self, @asked())
+  }
+
+  @ledger.keep_seats(strays)
+  none
 }
 
 // Returns the page that re-sorts the list as it's described now.

@@ -11,15 +11,31 @@ fn Ledger.read(edit self, page: Page<Id, Value>) -> Reading<Id> fails BadPage {
   proved require @is_valid() and @slots.is_swept()
   claim @is_valid() and @has_only_read(old self)
   claim if fails bad { is_first_flaw_of_page(@wanted, page, bad) }
-  claim if succeeds { result.is_of(@wanted, page) }
+  claim if succeeds { result.is_of(@wanted, Page { ..page, end: result.end }) }
+  claim if succeeds {
+    if page.has_more {
+      lists.could_end_early(@wanted, page, result.end)
+    } else {
+      result.end == page.end
+    }
+  }
 
-  (above, below) = @edges_of(page)
+  (above, edge) = @edges_of(page)
+  (below, end) = if page.has_more {
+    @early_end(page, above, edge)
+  } else {
+    (edge, proof_only(page.end))
+  }
+
+  as_read: ProofOnly<Page<Id, Value>> = proof_only(Page { ..page, end })
+  prove every id: Id { entry_index(as_read, id) == entry_index(page, id) }
+
   (indexes, are_listed) = @look_up_entries(page)
-  top = @widen(:before(above), indexes, proof_only(page))
-  bottom = @widen(:after(below), indexes, proof_only(page))
-  stretch = @rows_between(top, bottom, indexes, proof_only(page))
+  top = @widen(:before(above), indexes, as_read)
+  bottom = @widen(:after(below), indexes, as_read)
+  stretch = @rows_between(top, bottom, indexes, as_read)
   proof is_at_its_place(self, top, head)
-  Reading { indexes, are_listed, above: if top == head { none } else { @id_in(top) }, stretch }
+  Reading { indexes, are_listed, above: if top == head { none } else { @id_in(top) }, stretch, end }
 }
 
 // The rows, or the ends of the list, that lie just outside a page's stretch.
@@ -27,11 +43,7 @@ inline fn Ledger.edges_of(edit self, page: Page<Id, Value>) -> (Slot, Slot) fail
   proved require @is_valid() and @slots.is_swept()
   claim @is_valid() and @has_only_read(old self)
   claim if fails bad { lists.flaw_of_stretch(@wanted, page) == bad }
-  claim if succeeds {
-    lists.flaw_of_stretch(@wanted, page) is none
-      and @bridges.place(result.0) == index_for(@wanted, page.start)
-      and @bridges.place(result.1) == index_for(@wanted, page.end) + 1
-  }
+  claim if succeeds { @are_edges_of(page, result.0, result.1) }
 
   start = @spot_for(page.start) else fail BadPage.missing_start
   end = @spot_for(page.end) else fail BadPage.missing_end
@@ -42,15 +54,22 @@ inline fn Ledger.edges_of(edit self, page: Page<Id, Value>) -> (Slot, Slot) fail
   (above, below)
 }
 
-// Where a page ends if it has more to come. A row that's far below the one before it has more
-// likely been moved up than had all of the rows between them deleted.
-fn Ledger.early_end(edit self, page: Page<Id, Value>) -> Place<Id> fails BadPage {
-  proved require @is_valid() and @slots.is_swept()
+// Shortens the stretch from `above` to `below`, for a page that has more to come. It returns the
+// new `below`, and gives a proof the place where the page then ends.
+//
+// A row that's far below the one before it has more likely been moved up than had all of the rows
+// between them deleted.
+fn Ledger.early_end(
+  edit self,
+  page: Page<Id, Value>,
+  above: Slot,
+  below: Slot,
+) -> (Slot, ProofOnly<Place<Id>>) {
+  proved require @is_valid() and @slots.is_swept() and @are_edges_of(page, above, below)
   claim @is_valid() and @has_only_read(old self)
-  claim if fails bad { lists.flaw_of_stretch(@wanted, page) == bad }
-  claim if succeeds { lists.could_end_early(@wanted, page, result) }
+  claim lists.could_end_early(@wanted, page, result.1)
+    and @bridges.place(result.0) == index_for(@wanted, result.1) + 1
 
-  (above, below) = @edges_of(page)
   var later: Slot? = none
   for index in reverse 0..=page.entries.size {
     invariant @is_valid() and @has_only_read(old self)
@@ -66,13 +85,13 @@ fn Ledger.early_end(edit self, page: Page<Id, Value>) -> Place<Id> fails BadPage
         and @precedes(above, row)
         and @precedes(row, below)
         and @is_close_below(earlier, row) {
-      return :after(@id_in(row))
+      return (@across(:after(row), proof_only(head)), proof_only(Place<Id>.after(@id_in(row))))
     }
 
     if index > 0 { later = earlier }
   }
 
-  page.start
+  (@across(:after(above), proof_only(head)), proof_only(page.start))
 }
 
 fn Ledger.is_close_below(edit self, upper: Slot, row: Slot) -> Bool {

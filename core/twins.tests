@@ -4,9 +4,10 @@ import random
 import ./helpers { demand_of, offer }
 import ./limits { Limits, has_room }
 import ./model { Model }
+import ./pages { Refusal }
 import ./plain { Cell, CellChange, Referee }
 import ./plain_pages { CellPage, changes_of, draw_page, list_after, rejection_of_page }
-import ./reconciler { Reconciler, Refusal }
+import ./reconciler { Reconciler }
 
 // A reconciler and its plain version, which are given the same calls and have to answer alike.
 type Twins { rows: Reconciler<Int, Cell>, model: Model<Cell>, limits: Limits }

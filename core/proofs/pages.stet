@@ -133,27 +133,26 @@ spec fn are_turns<Id: Key + Copy + Owned>(
 }
 
 spec fn has_ids_of<Id: Key + Copy + Owned, Value: Owned>(
-  page: Page<Id, Value>,
+  entries: [Entry<Id, Value>],
   whole: Page<Id, Value>,
 ) -> Bool {
-  identical(page, Page { ..whole, entries: page.entries })
-    and page.entries.size == whole.entries.size
-    and every index, entry in page.entries { entry.id == whole.entries[index].id }
+  entries.size == whole.entries.size
+    and every index, entry in entries { entry.id == whole.entries[index].id }
 }
 
 // Whether the values of the first `count` entries are in the changes, and the rest are still there.
 pub spec fn has_lent<Id: Key + Copy + Owned, Value: Owned>(
-  page: Page<Id, Value>,
+  entries: [Entry<Id, Value>],
   whole: Page<Id, Value>,
   changes: [Change<Id, Value>],
   count: Int,
 ) -> Bool {
-  has_ids_of(page, whole) and every index, entry in whole.entries {
+  has_ids_of(entries, whole) and every index, entry in whole.entries {
     if index < count {
-      page.entries[index].value is none
+      entries[index].value is none
         and (entry.value is none or any k in 0..changes.size { carries(changes[k], entry.id) })
     } else {
-      identical(page.entries[index].value, entry.value)
+      identical(entries[index].value, entry.value)
     }
   }
 }

@@ -26,6 +26,12 @@ spec fn Ledger.has_only_read(self, before: Ledger<Id, Value>) -> Bool {
     and @bridges.has_places_of(before.bridges)
 }
 
+spec fn Ledger.are_edges_of(self, page: Page<Id, Value>, above: Slot, below: Slot) -> Bool {
+  lists.flaw_of_stretch(@wanted, page) is none
+    and @bridges.place(above) == index_for(@wanted, page.start)
+    and @bridges.place(below) == index_for(@wanted, page.end) + 1
+}
+
 spec fn Ledger.is_named_by(self, page: Page<Id, Value>, slot: Slot) -> Bool {
   0 < @bridges.place(slot) <= @wanted.size
     and entry_index(page, @wanted[@bridges.place(slot) - 1].id) >= 0
