@@ -13,14 +13,9 @@ import ./order { Slot, Spot, head, tail }
 // A shorter run is quick enough to walk each time.
 internal const least_span = 32
 
-// A bridge has two entries in `far_ends`, one from each side. `obstacles` has, for each
-// direction, the last row that ended a walk over new rows, or else the head. Only proofs have
-// the `places` of the slots that are in the list.
-pub type Bridges {
-  far_ends: Map<Spot, Slot>,
-  obstacles: [Slot; 2] = [head; 2],
-  places: ProofOnly<Places>,
-}
+// A bridge has two entries in `far_ends`, one from each side. Only proofs have the `places` of the
+// slots that are in the list.
+pub type Bridges { far_ends: Map<Spot, Slot>, places: ProofOnly<Places> }
 
 // For a list of this many rows, whose slots are numbered from 2.
 internal fn Bridges.new(count: Size) -> Bridges {
@@ -54,22 +49,6 @@ internal fn Bridges.build(edit self, spot: Spot, far_end: Slot) {
   @join(spot, far_end)
 }
 
-// A row that's on the screen and in the list, and has been met going the way that a spot faces.
-internal fn Bridges.obstacle(self, way: Spot) -> Slot? {
-  proved require @is_valid()
-  claim if result is some(slot) { @has(slot) }
-
-  slot = @obstacles[Int(way is :after(_))]
-  if slot == head { none } else { slot }
-}
-
-internal fn Bridges.note_obstacle(edit self, way: Spot, slot: Slot) {
-  proved require @is_valid() and @has(slot)
-  claim @is_valid() and @has_places_of(old self)
-
-  @obstacles[Int(way is :after(_))] = slot
-}
-
 // Follows a row into the list. If it's put at one end of a bridge, it becomes that end.
 internal inline fn Bridges.add(edit self, slot: Slot, spot: Spot) {
   spec place = (old self).place(spot.neighbor()) + Int(spot is :after(_))
@@ -93,10 +72,6 @@ internal inline fn Bridges.remove(edit self, slot: Slot) {
   }
 
   if not @far_ends.is_empty() { @bypass(slot) }
-  for edit obstacle in @obstacles {
-    if obstacle == slot { obstacle = head }
-  }
-
   @places = proof_only(@places.without(slot))
 }
 

@@ -35,6 +35,7 @@ type Ledger<Id: Key + Copy + Owned, Value: Owned> {
   layout: Layout,
   backlog: Backlog<Pending<Id, Value>>,
   bridges: Bridges,
+  obstacles: Obstacles = Obstacles {},
   wanted: ProofOnly<List<Row<Id, Value>>>,
   screen: ProofOnly<List<Row<Id, Value>>>,
   asked: ProofOnly<Demand> = proof_only(Demand {}),
@@ -470,6 +471,7 @@ inline fn Ledger.lift(edit self, _id: Id, slot: Slot, ticket: Ticket) {
   if shown_of(@backlog, ticket) != slot { @layout.plan(:remove(slot)) }
   @bridges.drop_if_stale(@pending())
   @bridges.remove(slot)
+  @obstacles.forget(slot)
 
   proof lists.row_was_removed(@wanted, _id)
   @wanted = proof_only(without_row(@wanted, _id))

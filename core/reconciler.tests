@@ -1,5 +1,5 @@
-// Examples of how changes fold into batches. The tests of this module's parts, in ledger.tests and
-// stretches.tests, also use these two helpers.
+// Examples of how changes fold into batches. The tests of this module's parts, such as
+// ledger.tests, also use these two helpers.
 
 import random
 import ./helpers { offer }

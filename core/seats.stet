@@ -5,6 +5,28 @@
 
 part of reconciler
 
+// The last rows that stopped a walk toward a seat, going up and going down, or else the head.
+// Without them, each row that's inserted again would walk the same run of new rows, only to be
+// stopped too.
+//
+// An old one can be trusted. It was both shown and wanted, which lasts until it's moved or removed,
+// and `lift` then forgets it. Whether it lies in a row's way is checked each time.
+type Obstacles { above: Slot = head, below: Slot = head }
+
+inline fn Obstacles.get(self, way: Spot) -> Slot? {
+  slot = if way is :after(_) { @below } else { @above }
+  if slot == head { none } else { slot }
+}
+
+inline fn Obstacles.note(edit self, way: Spot, slot: Slot) {
+  if way is :after(_) { @below = slot } else { @above = slot }
+}
+
+inline fn Obstacles.forget(edit self, slot: Slot) {
+  if @above == slot { @above = head }
+  if @below == slot { @below = head }
+}
+
 // Makes a row's seat its own slot again, if that lies between its neighbors in the wanted list. It
 // returns whether the row is left waiting to move.
 fn Ledger.keep_seat(edit self, slot: Slot, ticket: Ticket) -> Bool {
@@ -46,14 +68,14 @@ fn Ledger.regain_seat(edit self, slot: Slot, ticket: Ticket) {
   proof places_follow_ranks(self, head)
   seat = shown_of(@backlog, ticket)
   toward = @spot_toward(slot, seat)
-  if @bridges.obstacle(toward) is some(known)
+  if @obstacles.get(toward) is some(known)
       and @comes_first(slot, known, toward)
       and @comes_first(known, seat, toward) {
     return
   }
 
   end = @end_of_new_rows(toward)
-  if @comes_first(end, seat, toward) { return @bridges.note_obstacle(toward, end) }
+  if @comes_first(end, seat, toward) { return @obstacles.note(toward, end) }
 
   @gather_new_rows(toward, end)
   _ = @keep_seat(slot, ticket)

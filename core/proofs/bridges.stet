@@ -33,7 +33,7 @@ pub spec fn Bridges.is_valid(self) -> Bool {
 
   claim if result { @places.are_sound() }
 
-  @places.are_sound() and @has(@obstacles[0]) and @has(@obstacles[1]) and every spot: Spot {
+  @places.are_sound() and every spot: Spot {
     if @far_ends.get(spot) is some(far_end) {
       @is_across(spot, far_end) and @far_ends.get(spot.seen_from(far_end)) == spot.neighbor()
     }

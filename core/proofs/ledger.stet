@@ -66,6 +66,8 @@ spec fn Ledger.has_sound_parts(self) -> Bool {
   @slots.is_valid()
     and @layout.is_valid()
     and @bridges.is_valid()
+    and @bridges.has(@obstacles.above)
+    and @bridges.has(@obstacles.below)
     and @backlog.is_valid()
     and @backlog.get(head) is none
     and has_distinct_ids(@wanted)
@@ -584,6 +586,7 @@ proof fn row_was_put<Id: Key + Copy + Owned, Value: Owned>(
     before.can_put(change, target, row.id),
     before.seat_of(row.id) != slot
   require identical(after.slots, before.slots), identical(after.screen, before.screen)
+  require after.obstacles == before.obstacles
   require identical(
     after.wanted,
     with_row(before.wanted, place_in(before.wanted, change), some(row)),

@@ -49,6 +49,7 @@ spec fn Ledger.has_only_seated(self, before: Ledger<Id, Value>) -> Bool {
     layout: @layout,
     backlog: @backlog,
     bridges: @bridges,
+    obstacles: @obstacles,
   })
     and @keeps_tickets(before)
     and @bridges.has_places_of(before.bridges)
