@@ -27,32 +27,41 @@ inline fn Obstacles.forget(edit self, slot: Slot) {
   if @below == slot { @below = head }
 }
 
-// Makes a row's seat its own slot again, if that lies between its neighbors in the wanted list. It
-// returns whether the row is left waiting to move.
-fn Ledger.keep_seat(edit self, slot: Slot, ticket: Ticket) -> Bool {
+// Makes a row's seat its own slot again, if that lies between its neighbors in the wanted list. If
+// the row is left waiting to move, it returns the side of its slot that its seat is on.
+fn Ledger.keep_seat(edit self, slot: Slot, ticket: Ticket) -> Spot? {
   proved require @is_sound() and @is_listed_at(slot, ticket)
   claim @is_sound() and @has_only_reseated(old self, slot)
-  claim result == (@seat_in(slot) != not_shown and @seat_in(slot) != slot)
+  claim (result is not none) == (@seat_in(slot) != not_shown and @seat_in(slot) != slot)
+  claim if result is some(side) {
+    side
+      == if @layout.rank(@seat_in(slot)) < @layout.rank(slot) {
+        :before(slot)
+      } else {
+        :after(slot)
+      }
+  }
+
   claim if (old self).is_near_its_seat(slot) { @seat_in(slot) == slot }
 
   proof is_wanted_in(self, slot)
   proof places_follow_ranks(self, head)
   seat = shown_of(@backlog, ticket)
-  if seat == not_shown or seat == slot { return false }
+  if seat == not_shown or seat == slot { return none }
 
-  toward = @spot_toward(slot, seat)
-  neighbor = @across(toward, proof_only(head))
-  if @comes_first(neighbor, seat, toward) { return true }
+  toward: Spot = if @precedes(seat, slot) { :before(slot) } else { :after(slot) }
+  neighbor = @across(toward)
+  if @precedes(neighbor, seat, toward) { return toward }
 
   away = toward.seen_from(slot)
-  other = @across(away, proof_only(head))
+  other = @across(away)
   prove @is_near_its_seat(slot)
   @take_seat(slot, ticket, seat)
 
   // The old places around the seat are now on both sides of the row, so each side needs a bridge.
   @bridge_gap(toward, neighbor)
   @bridge_gap(away, other)
-  false
+  none
 }
 
 // The same, for a row that has been inserted again. If only rows that have yet to appear lie
@@ -62,20 +71,19 @@ fn Ledger.regain_seat(edit self, slot: Slot, ticket: Ticket) {
   claim @is_sound() and @has_only_reseated(old self, slot)
   claim if (old self).is_near_its_seat(slot) { @seat_in(slot) == slot }
 
-  if not @keep_seat(slot, ticket) { return }
+  toward = @keep_seat(slot, ticket) else return
 
   proof is_wanted_in(self, slot)
   proof places_follow_ranks(self, head)
   seat = shown_of(@backlog, ticket)
-  toward = @spot_toward(slot, seat)
   if @obstacles.get(toward) is some(known)
-      and @comes_first(slot, known, toward)
-      and @comes_first(known, seat, toward) {
+      and @precedes(slot, known, toward)
+      and @precedes(known, seat, toward) {
     return
   }
 
   end = @end_of_new_rows(toward)
-  if @comes_first(end, seat, toward) { return @obstacles.note(toward, end) }
+  if @precedes(end, seat, toward) { return @obstacles.note(toward, end) }
 
   @gather_new_rows(toward, end)
   _ = @keep_seat(slot, ticket)
@@ -116,31 +124,6 @@ fn Ledger.keep_seats(edit self, strays: [Slot]) {
   }
 }
 
-// The side of a slot that a seat is on.
-inline fn Ledger.spot_toward(edit self, slot: Slot, seat: Slot) -> Spot {
-  proved require @is_sound() and @layout.has(slot) and @layout.has(seat)
-  claim @is_sound() and @has_only_read(old self)
-  claim result == if @layout.rank(seat) < @layout.rank(slot) { :before(slot) } else { :after(slot) }
-
-  @layout.take_all_steps()
-  if @layout.precedes(seat, slot) { :before(slot) } else { :after(slot) }
-}
-
-// Whether one slot is met before another, going the way that a spot faces.
-inline fn Ledger.comes_first(edit self, a: Slot, b: Slot, way: Spot) -> Bool {
-  proved require @is_sound() and @layout.has(a) and @layout.has(b)
-  claim @is_sound() and @has_only_read(old self)
-  claim result
-    == if way is :after(_) {
-      @layout.rank(a) < @layout.rank(b)
-    } else {
-      @layout.rank(b) < @layout.rank(a)
-    }
-
-  @layout.take_all_steps()
-  if way is :after(_) { @layout.precedes(a, b) } else { @layout.precedes(b, a) }
-}
-
 // Undoes `step_aside`.
 fn Ledger.take_seat(edit self, slot: Slot, ticket: Ticket, seat: Slot) {
   proved require @is_sound() and @is_listed_at(slot, ticket) and @is_near_its_seat(slot)
@@ -177,13 +160,13 @@ fn Ledger.end_of_new_rows(edit self, spot: Spot) -> Slot {
   proved require @is_sound() and @bridges.has(spot.neighbor()) and spot.is_inside()
   claim @is_sound() and @has_only_read(old self) and @has_new_rows_to(spot, result)
 
-  var row = @across(spot, proof_only(head))
+  var row = @across(spot)
   while @backlog.find(row) is some(ticket) and shown_of(@backlog, ticket) == not_shown {
     invariant @is_sound() and @has_only_read(old self) and @has_new_rows_to(spot, row)
     decreases @bridges.rows() + 1 - @steps_to(spot, row)
 
     proof is_wanted_unless_removed(self, row)
-    row = @across(spot.at(row), proof_only(head))
+    row = @across(spot.at(row))
   }
 
   row
@@ -195,7 +178,7 @@ fn Ledger.gather_new_rows(edit self, spot: Spot, end: Slot) {
   proved require @is_sound() and @has_new_rows_to(spot, end)
   claim @is_sound() and @has_only_reseated(old self, head)
 
-  var gathered = end, row = @across(spot.seen_from(end), proof_only(head))
+  var gathered = end, row = @across(spot.seen_from(end))
   while row != spot.neighbor() {
     invariant @is_sound()
       and @has_only_reseated(old self, head)
@@ -203,7 +186,7 @@ fn Ledger.gather_new_rows(edit self, spot: Spot, end: Slot) {
     invariant @bridges.is_across(spot.seen_from(gathered), row)
     decreases @steps_to(spot, row)
 
-    next = @across(spot.seen_from(row), proof_only(head))
+    next = @across(spot.seen_from(row))
     @close_up(row, spot.seen_from(gathered))
     gathered = row
     row = next

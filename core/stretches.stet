@@ -47,8 +47,8 @@ inline fn Ledger.edges_of(edit self, page: Page<Id, Value>) -> (Slot, Slot) fail
 
   start = @spot_for(page.start) else fail BadPage.missing_start
   end = @spot_for(page.end) else fail BadPage.missing_end
-  above = if start is :after(slot) { slot } else { @across(start, proof_only(head)) }
-  below = if end is :before(slot) { slot } else { @across(end, proof_only(head)) }
+  above = if start is :after(slot) { slot } else { @across(start) }
+  below = if end is :before(slot) { slot } else { @across(end) }
   if not @precedes(above, below) { fail BadPage.end_before_start }
 
   (above, below)
@@ -85,13 +85,13 @@ fn Ledger.early_end(
         and @precedes(above, row)
         and @precedes(row, below)
         and @is_close_below(earlier, row) {
-      return (@across(:after(row), proof_only(head)), proof_only(Place<Id>.after(@id_in(row))))
+      return (@across(:after(row)), proof_only(Place<Id>.after(@id_in(row))))
     }
 
     if index > 0 { later = earlier }
   }
 
-  (@across(:after(above), proof_only(head)), proof_only(page.start))
+  (@across(:after(above)), proof_only(page.start))
 }
 
 fn Ledger.is_close_below(edit self, upper: Slot, row: Slot) -> Bool {
@@ -106,7 +106,7 @@ fn Ledger.is_close_below(edit self, upper: Slot, row: Slot) -> Bool {
 
     if slot == tail { return false }
 
-    slot = @across(:after(slot), proof_only(head))
+    slot = @across(:after(slot))
     if slot == row { return true }
   }
 
@@ -147,15 +147,23 @@ inline fn Ledger.id_in(self, slot: Slot) -> read Id {
   @slots.id_of(slot) else panic("a row in the list has an id")
 }
 
-fn Ledger.precedes(edit self, a: Slot, b: Slot) -> Bool {
-  proved require @is_sound() and @bridges.has(a) and @bridges.has(b)
-  claim @is_sound()
-    and @has_only_read(old self)
-    and result == (@bridges.place(a) < @bridges.place(b))
+// Whether one slot is met before another, going down the list, or else the `way` that a spot faces.
+inline fn Ledger.precedes(edit self, a: Slot, b: Slot, way: Spot = :after(head)) -> Bool {
+  spec upper = if way is :after(_) { a } else { b }
+  spec lower = if way is :after(_) { b } else { a }
+
+  proved require @is_sound()
+    and (@layout.has(a) or @bridges.has(a))
+    and (@layout.has(b) or @bridges.has(b))
+  claim @is_sound() and @has_only_read(old self)
+  claim result == (@layout.rank(upper) < @layout.rank(lower))
+  claim if @bridges.has(a) and @bridges.has(b) {
+    result == (@bridges.place(upper) < @bridges.place(lower))
+  }
 
   @layout.take_all_steps()
   proof places_follow_ranks(self, head)
-  @layout.precedes(a, b)
+  if way is :after(_) { @layout.precedes(a, b) } else { @layout.precedes(b, a) }
 }
 
 // Returns the index of each id's entry, and whether each entry's row is in the list.
@@ -208,7 +216,7 @@ fn Ledger.widen(
     invariant has_passed(@wanted, page, edge, @bridges.place(slot) - offset, step)
     decreases if step < 0 { @bridges.place(slot) } else { @wanted.size + 1 - @bridges.place(slot) }
 
-    slot = @across(outward.at(slot), proof_only(head))
+    slot = @across(outward.at(slot))
   }
 
   slot
@@ -230,7 +238,7 @@ fn Ledger.rows_between(
     and has_found(result, @wanted, page, first)
 
   proof is_at_its_place(self, top, head)
-  var stretch = List<Found<Id>>(), slot = @across(:after(top), proof_only(head))
+  var stretch = List<Found<Id>>(), slot = @across(:after(top))
   while slot != bottom {
     invariant @is_sound() and @has_only_read(old self) and has_found(stretch, @wanted, page, first)
     invariant @bridges.place(slot) == first + stretch.size + 1
@@ -239,7 +247,7 @@ fn Ledger.rows_between(
 
     id = @id_in(slot)
     stretch.push(if indexes.get(id) is some(index) { :named(index) } else { :unnamed(id) })
-    slot = @across(:after(slot), proof_only(head))
+    slot = @across(:after(slot))
   }
 
   stretch
@@ -250,33 +258,38 @@ fn Ledger.listed_ids(edit self) -> List<Id> {
   proved require @is_sound()
   claim @is_sound() and @has_only_read(old self) and lists.are_ids_of(result, @wanted)
 
-  var ids = List<Id>(), slot = @across(:after(head), proof_only(head))
+  var ids = List<Id>(), slot = @across(:after(head))
   while slot != tail {
     invariant @is_sound() and @has_only_read(old self) and @bridges.place(slot) == ids.size + 1
     decreases @bridges.rows() - ids.size
 
     ids.push(@id_in(slot))
-    slot = @across(:after(slot), proof_only(head))
+    slot = @across(:after(slot))
   }
 
   ids
 }
 
-// The row, or the end of the list, that's across a spot from the one that it names.
-fn Ledger.across(edit self, spot: Spot, but: ProofOnly<Slot>) -> Slot {
-  proved require @is_sound_but(but) and @bridges.has(spot.neighbor()) and spot.is_inside()
-  proved require but == head or but == spot.neighbor()
-  claim @is_sound_but(but) and @has_only_read(old self) and @bridges.is_across(spot, result)
+// The row, or the end of the list, that's across a spot from the one that it names. If that one
+// is being lifted out of the list, its own content needn't be sound.
+fn Ledger.across(edit self, spot: Spot) -> Slot {
+  spec own = spot.neighbor()
+
+  proved require (@is_sound() or @is_sound_but(own)) and @bridges.has(own) and spot.is_inside()
+  claim if (old self).is_sound() { @is_sound() }
+  claim if (old self).is_sound_but(own) { @is_sound_but(own) }
+  claim @has_only_read(old self) and @bridges.is_across(spot, result)
 
   if @bridges.across(spot) is some(slot) { return slot }
 
   @layout.take_all_steps()
-  (slot, passed) = @walk(spot, but)
+  (slot, passed) = @walk(spot, proof_only(if @is_sound() { head } else { own }))
   if passed >= least_span { @bridges.build(spot, slot) }
   slot
 }
 
-// Does what `across` does without a bridge, and also returns how many old places it passed.
+// Does what `across` does without a bridge, and also returns how many old places it passed. To a
+// proof, all is sound `but` the content of one slot, which is the head if there's no exception.
 inline fn Ledger.walk(self, spot: Spot, but: ProofOnly<Slot>) -> (Slot, Int) {
   spec goal = @slot_at(@bridges.place(spot.neighbor()) + spot.direction())
 
@@ -326,8 +339,8 @@ fn Ledger.bridge_both_sides(edit self, slot: Slot) {
   proved require @is_sound_but(slot) and @bridges.has(slot) and slot > tail
   claim @is_sound_but(slot) and @has_only_read(old self)
 
-  above = @across(:before(slot), proof_only(slot))
-  below = @across(:after(slot), proof_only(slot))
+  above = @across(:before(slot))
+  below = @across(:after(slot))
   @bridges.build(:before(slot), above)
   @bridges.build(:after(slot), below)
 }

@@ -6,10 +6,10 @@ import ./plain { Cell, CellChange, Referee }
 
 // The ids in the wanted list, as they're read from one end.
 fn Reconciler.read_from(edit self, end: Spot) -> List<Id> {
-  var ids = List<Id>(), slot = @ledger.across(end, proof_only(head))
+  var ids = List<Id>(), slot = @ledger.across(end)
   while slot > tail {
     ids.push(@ledger.slots.id_of(slot) else panic("a row in the list has an id"))
-    slot = @ledger.across(end.at(slot), proof_only(head))
+    slot = @ledger.across(end.at(slot))
   }
 
   ids
