@@ -136,10 +136,11 @@ inline fn Ledger.settle(
   claim @has_settled(before, id) and @has_added_edit(before, old edits, edits, id)
 
   proof can_settle(before, id)
-  Pending { shown, ready_at, content } = take pending
-  (from, to) = reseat(edit @layout, slot, shown, ready_at, is_wanted: content is not :removed(_))
+  Pending { seat, ready_at, content } = take pending
+  (from, to) =
+    settle_slot(edit @layout, slot, seat, ready_at, is_wanted: content is not :removed(_))
   match take content {
-    :changed(value) if shown == not_shown => edits.push(:insert(to, value))
+    :changed(value) if seat == no_seat => edits.push(:insert(to, value))
     :changed(value) =>
       edits.push(if from == to { :update(to, value) } else { :move(from, to, value) })
     :unchanged => if from != to { edits.push(:move(from, to, none)) }
@@ -149,7 +150,7 @@ inline fn Ledger.settle(
     }
   }
 
-  if shown != slot and shown != not_shown { @slots.free_slot(shown) }
+  if seat != slot and seat != no_seat { @slots.free_slot(seat) }
 
   @screen = proof_only(with_row(without_row(@screen, id), to, row_with(@wanted, id)))
   @edited =
@@ -158,28 +159,28 @@ inline fn Ledger.settle(
   proof lists.row_was_replaced(old @screen, id, to, row_with(@wanted, id))
 }
 
-// Takes a row from where it's `shown`, and shows it in its own slot if it's wanted. It returns the
+// Takes a row from its seat, and shows it in its own slot if it's wanted. It returns the
 // position that the row had and the one that it gets, with 0 for either that there isn't.
-inline fn reseat(
+inline fn settle_slot(
   edit layout: Layout,
   slot: Slot,
-  shown: Slot,
+  seat: Slot,
   ready_at: Bookmark,
   is_wanted: Bool,
 ) -> (Size, Size) {
-  proved require can_reseat(layout, slot, shown, ready_at, is_wanted)
-  claim has_reseated(layout, old layout, slot, shown, is_wanted, result.1)
-  claim shown == not_shown or result.0 == (old layout).shown_at(shown)
+  proved require can_settle_slot(layout, slot, seat, ready_at, is_wanted)
+  claim has_settled_slot(layout, old layout, slot, seat, is_wanted, result.1)
+  claim seat == no_seat or result.0 == (old layout).shown_at(seat)
 
   proof layouts.is_in_order(layout)
   layout.catch_up(ready_at)
-  if not is_wanted { return (layout.remove_shown(shown), 0) }
+  if not is_wanted { return (layout.remove_shown(seat), 0) }
 
-  if shown == slot {
+  if seat == slot {
     position = layout.position(slot)
     return (position, position)
   }
 
-  from = if shown == not_shown { 0 } else { layout.remove_shown(shown) }
+  from = if seat == no_seat { 0 } else { layout.remove_shown(seat) }
   (from, layout.show(slot))
 }

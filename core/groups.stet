@@ -378,7 +378,7 @@ inline fn Ledger.tie(
 
   ticket = @ticket_of(target) else {
     added = @backlog.add(joined, target.slot, Pending {
-      shown: seat_before(change, target),
+      seat: seat_before(change, target),
       content: :unchanged,
     })
 

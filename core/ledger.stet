@@ -14,16 +14,16 @@ part of reconciler
 // leaves the screen, so that inserting it again folds into a move.
 type Content<Id: Owned, Value: Owned> = unchanged | changed(Value) | removed(Id)
 
-// `shown` is the slot that the row has on the screen, which is its own unless it's waiting to move.
+// `seat` is the slot that the row has on the screen, which is its own unless it's waiting to move.
 // The layout has to reach `ready_at` before the row is settled, unless it was only updated.
 type Pending<Id: Owned, Value: Owned> {
-  shown: Slot,
+  seat: Slot,
   ready_at: Bookmark = 0,
   content: Content<Id, Value>,
 }
 
 // The head is never shown, so it can stand for no slot.
-const not_shown = head
+const no_seat = head
 
 const one_new_row = Demand { rows: 1, new_rows: 1 }
 
@@ -106,7 +106,7 @@ inline fn Ledger.update(
     if not has_room(one_new_row) { return :refused(value) }
 
     @make_room(1)
-    @open(id, slot, shown: slot)
+    @open(id, slot, seat: slot)
   }
 
   if take @revalue(id, value, ticket) is :changed(stale) { :replaced(stale) } else { :stored }
@@ -199,15 +199,15 @@ inline fn Ledger.make_room(edit self, more: Size) {
 }
 
 // Makes a row pending, in a bundle of its own.
-inline fn Ledger.open(edit self, _id: Id, slot: Slot, shown: Slot) -> BundleId {
+inline fn Ledger.open(edit self, _id: Id, slot: Slot, seat: Slot) -> BundleId {
   proved require @is_sound() and @backlog.room() > 0 and @turn_of(_id) == 0
-  proved require slot == @slot_of(_id) and slot != head and shown == @seat_of(_id)
+  proved require slot == @slot_of(_id) and slot != head and seat == @seat_of(_id)
   claim @is_sound_but(slot) and @backlog.tickets.get(slot) == result and @backlog.count(result) == 1
-  claim @backlog.has_gained(old @backlog, slot, Pending { shown, content: :unchanged }, result)
+  claim @backlog.has_gained(old @backlog, slot, Pending { seat, content: :unchanged }, result)
   claim @has_value_ready(_id) and every id: Id { (old self).turn_of(id) < result }
   claim @has_seats_of(old self)
 
-  bundle = @backlog.open(slot, Pending { shown, content: :unchanged })
+  bundle = @backlog.open(slot, Pending { seat, content: :unchanged })
   bundle
 }
 
@@ -345,7 +345,7 @@ fn Ledger.is_removed(self, ticket: Ticket?) -> Bool {
 
 // The slot on the screen of a row that this change is about to make pending.
 fn seat_before<Id: Owned, Value: Owned>(change: Change<Id, Value>, target: Target) -> Slot {
-  if change is :insert(_, _, _) { not_shown } else { target.slot }
+  if change is :insert(_, _, _) { no_seat } else { target.slot }
 }
 
 // Makes a change that has no flaw. If that cancels a row that was never shown, it returns the id.
@@ -377,12 +377,12 @@ inline fn Ledger.fold(
       _ = set_content(edit @backlog, ticket, :changed(value), proof_only(target.slot))
       proof content_was_set(before, self, id)
       proof is_near_if_kept(old self, self, old change)
-      if shown_of(@backlog, ticket) != not_shown { @regain_seat(target.slot, ticket) }
+      if seat_of(@backlog, ticket) != no_seat { @clear_way_back(target.slot, ticket) }
     }
     :move(id, _) => {
       @relocate(id, target, ticket, proof_only(old change))
       proof is_near_if_kept(old self, self, old change)
-      _ = @keep_seat(target.slot, ticket)
+      _ = @cancel_move_if_back(target.slot, ticket)
     }
     :remove(id) => return @remove(id, target.slot, ticket)
   }
@@ -404,7 +404,7 @@ fn Ledger.put(
   claim identical(row_with(@wanted, row.id), some(row)) and @seat_of(row.id) != target.slot
   claim @has_other_seats_of(old self, row.id)
 
-  if shown_of(@backlog, ticket) == target.slot {
+  if seat_of(@backlog, ticket) == target.slot {
     @step_aside(target.slot, ticket, proof_only(row.id))
   }
 
@@ -417,7 +417,7 @@ fn Ledger.put(
   set_seat(
     edit @backlog,
     ticket,
-    shown_of(@backlog, ticket),
+    seat_of(@backlog, ticket),
     @layout.bookmark(),
     proof_only(target.slot),
   )
@@ -468,7 +468,7 @@ inline fn Ledger.lift(edit self, _id: Id, slot: Slot, ticket: Ticket) {
 
   spec bridged = self
   prove @is_in_place(_id)
-  if shown_of(@backlog, ticket) != slot { @layout.plan(:remove(slot)) }
+  if seat_of(@backlog, ticket) != slot { @layout.plan(:remove(slot)) }
   @bridges.drop_if_stale(@pending())
   @bridges.remove(slot)
   @obstacles.forget(slot)
@@ -540,46 +540,46 @@ inline fn Ledger.remove(edit self, take id: Id, slot: Slot, ticket: Ticket) -> I
   @lift(id, slot, ticket)
   spec lifted = self
   prove @is_in_place(id)
-  shown = shown_of(@backlog, ticket)
-  if shown == not_shown {
+  seat = seat_of(@backlog, ticket)
+  if seat == no_seat {
     _ = @backlog.withdraw(ticket)
     proof row_was_canceled(lifted, self, id)
     return id
   }
 
   // Any step so far may have placed another row beside this one.
-  set_seat(edit @backlog, ticket, shown, @layout.bookmark(), proof_only(slot))
+  set_seat(edit @backlog, ticket, seat, @layout.bookmark(), proof_only(slot))
   _ = set_content(edit @backlog, ticket, :removed(id), proof_only(slot))
   proof content_was_set(lifted, self, old id)
   none
 }
 
-inline fn shown_of<Id: Key + Copy + Owned, Value: Owned>(
+inline fn seat_of<Id: Key + Copy + Owned, Value: Owned>(
   backlog: Backlog<Pending<Id, Value>>,
   ticket: Ticket,
 ) -> Slot {
   proved require backlog.is_valid() and backlog.has_ticket(ticket)
   claim every slot: Slot {
-    if backlog.tickets.get(slot) == ticket { backlog.get(slot)?.shown == result }
+    if backlog.tickets.get(slot) == ticket { backlog.get(slot)?.seat == result }
   }
 
-  backlog.item(ticket).shown
+  backlog.item(ticket).seat
 }
 
 inline fn set_seat<Id: Key + Copy + Owned, Value: Owned>(
   edit backlog: Backlog<Pending<Id, Value>>,
   ticket: Ticket,
-  shown: Slot,
+  seat: Slot,
   ready_at: Bookmark,
   slot: ProofOnly<Slot>,
 ) {
   proved require backlog.is_valid() and backlog.tickets.get(slot) == ticket
   claim is_edited(backlog, old backlog, slot)
   claim (old backlog).get(slot) is some(was)
-    and identical(backlog.get(slot), some(Pending { ..was, shown, ready_at }))
+    and identical(backlog.get(slot), some(Pending { ..was, seat, ready_at }))
 
   edit state = backlog.item(ticket)
-  state.shown = shown
+  state.seat = seat
   state.ready_at = ready_at
   proof backlogs.item_was_edited(old backlog, backlog, slot, ticket)
 }

@@ -222,7 +222,7 @@ fn Reconciler.post_changes_of_page(
     @has_spread(old self, old group) and @took_singly(old self, @asked())
   }
 
-  @ledger.keep_seats(strays)
+  @ledger.recheck_strays(strays)
   none
 }
 
@@ -297,6 +297,6 @@ inline fn Reconciler.batch_of(
 }
 
 inline fn Reconciler.check_top(self, top: Size) fails BadTop {
-  shown = @ledger.layout.shown()
-  if top > 0 and top >= shown { fail BadTop { top, rows: shown } }
+  seat = @ledger.layout.shown()
+  if top > 0 and top >= seat { fail BadTop { top, rows: seat } }
 }

@@ -1,7 +1,9 @@
 // How a row that's posted back where it's shown keeps its seat.
 //
 // A row that's placed gets a slot right beside its neighbor's, which may be far from its seat
-// though no wanted row lies between them. It would then be moved past rows that are waiting too.
+// though no wanted row lies between them. It would then be moved past rows that are waiting too. So
+// each move ends with `cancel_move_if_back`, each insert of a shown row with `clear_way_back`, and
+// each page with `recheck_strays`.
 
 part of reconciler
 
@@ -29,10 +31,10 @@ inline fn Obstacles.forget(edit self, slot: Slot) {
 
 // Makes a row's seat its own slot again, if that lies between its neighbors in the wanted list. If
 // the row is left waiting to move, it returns the side of its slot that its seat is on.
-fn Ledger.keep_seat(edit self, slot: Slot, ticket: Ticket) -> Spot? {
+fn Ledger.cancel_move_if_back(edit self, slot: Slot, ticket: Ticket) -> Spot? {
   proved require @is_sound() and @is_listed_at(slot, ticket)
-  claim @is_sound() and @has_only_reseated(old self, slot)
-  claim (result is not none) == (@seat_in(slot) != not_shown and @seat_in(slot) != slot)
+  claim @is_sound() and @has_only_seated_one(old self, slot)
+  claim (result is not none) == (@seat_in(slot) != no_seat and @seat_in(slot) != slot)
   claim if result is some(side) {
     side
       == if @layout.rank(@seat_in(slot)) < @layout.rank(slot) {
@@ -46,8 +48,8 @@ fn Ledger.keep_seat(edit self, slot: Slot, ticket: Ticket) -> Spot? {
 
   proof is_wanted_in(self, slot)
   proof places_follow_ranks(self, head)
-  seat = shown_of(@backlog, ticket)
-  if seat == not_shown or seat == slot { return none }
+  seat = seat_of(@backlog, ticket)
+  if seat == no_seat or seat == slot { return none }
 
   toward: Spot = if @precedes(seat, slot) { :before(slot) } else { :after(slot) }
   neighbor = @across(toward)
@@ -56,7 +58,7 @@ fn Ledger.keep_seat(edit self, slot: Slot, ticket: Ticket) -> Spot? {
   away = toward.seen_from(slot)
   other = @across(away)
   prove @is_near_its_seat(slot)
-  @take_seat(slot, ticket, seat)
+  @step_back(slot, ticket, seat)
 
   // The old places around the seat are now on both sides of the row, so each side needs a bridge.
   @bridge_gap(toward, neighbor)
@@ -66,16 +68,16 @@ fn Ledger.keep_seat(edit self, slot: Slot, ticket: Ticket) -> Spot? {
 
 // The same, for a row that has been inserted again. If only rows that have yet to appear lie
 // between it and its seat, they give way, since a list can be refilled from either end.
-fn Ledger.regain_seat(edit self, slot: Slot, ticket: Ticket) {
+fn Ledger.clear_way_back(edit self, slot: Slot, ticket: Ticket) {
   proved require @is_sound() and @is_listed_at(slot, ticket)
-  claim @is_sound() and @has_only_reseated(old self, slot)
+  claim @is_sound() and @has_only_seated_one(old self, slot)
   claim if (old self).is_near_its_seat(slot) { @seat_in(slot) == slot }
 
-  toward = @keep_seat(slot, ticket) else return
+  toward = @cancel_move_if_back(slot, ticket) else return
 
   proof is_wanted_in(self, slot)
   proof places_follow_ranks(self, head)
-  seat = shown_of(@backlog, ticket)
+  seat = seat_of(@backlog, ticket)
   if @obstacles.get(toward) is some(known)
       and @precedes(slot, known, toward)
       and @precedes(known, seat, toward) {
@@ -86,7 +88,7 @@ fn Ledger.regain_seat(edit self, slot: Slot, ticket: Ticket) {
   if @precedes(end, seat, toward) { return @obstacles.note(toward, end) }
 
   @gather_new_rows(toward, end)
-  _ = @keep_seat(slot, ticket)
+  _ = @cancel_move_if_back(slot, ticket)
 }
 
 // The slots of the rows that a page will place, and that are already waiting to move or to leave.
@@ -99,13 +101,13 @@ fn Ledger.strays_in(self, group: [Change<Id, Value>]) -> List<Slot> {
     :insert(id, _, _) | :move(id, _) = change else return none
     slot = try @slots.get(id)
     ticket = try @backlog.find(slot)
-    if change is :insert(_, _, _) or shown_of(@backlog, ticket) != slot { slot } else { none }
+    if change is :insert(_, _, _) or seat_of(@backlog, ticket) != slot { slot } else { none }
   })
 }
 
 // A page places its rows among others that it has yet to take out. So once it's posted, these get
 // another chance, between the neighbors that it has left them.
-fn Ledger.keep_seats(edit self, strays: [Slot]) {
+fn Ledger.recheck_strays(edit self, strays: [Slot]) {
   proved require @is_valid()
   claim @is_valid() and @has_only_seated(old self)
   claim every id: Id {
@@ -119,16 +121,16 @@ fn Ledger.keep_seats(edit self, strays: [Slot]) {
 
     proof is_wanted_unless_removed(self, slot)
     if @backlog.find(slot) is some(ticket) and not @is_removed(ticket) {
-      _ = @keep_seat(slot, ticket)
+      _ = @cancel_move_if_back(slot, ticket)
     }
   }
 }
 
 // Undoes `step_aside`.
-fn Ledger.take_seat(edit self, slot: Slot, ticket: Ticket, seat: Slot) {
+fn Ledger.step_back(edit self, slot: Slot, ticket: Ticket, seat: Slot) {
   proved require @is_sound() and @is_listed_at(slot, ticket) and @is_near_its_seat(slot)
   proved require seat == @seat_in(slot) and seat != slot
-  claim @is_sound() and @has_only_reseated(old self, slot) and @seat_in(slot) == slot
+  claim @is_sound() and @has_only_seated_one(old self, slot) and @seat_in(slot) == slot
 
   proof is_wanted_in(self, slot)
   spec id = @wanted[@bridges.place(slot) - 1].id
@@ -161,7 +163,7 @@ fn Ledger.end_of_new_rows(edit self, spot: Spot) -> Slot {
   claim @is_sound() and @has_only_read(old self) and @has_new_rows_to(spot, result)
 
   var row = @across(spot)
-  while @backlog.find(row) is some(ticket) and shown_of(@backlog, ticket) == not_shown {
+  while @backlog.find(row) is some(ticket) and seat_of(@backlog, ticket) == no_seat {
     invariant @is_sound() and @has_only_read(old self) and @has_new_rows_to(spot, row)
     decreases @bridges.rows() + 1 - @steps_to(spot, row)
 
@@ -176,12 +178,12 @@ fn Ledger.end_of_new_rows(edit self, spot: Spot) -> Slot {
 // far as they can go keeps the next row that's put back from moving them again.
 fn Ledger.gather_new_rows(edit self, spot: Spot, end: Slot) {
   proved require @is_sound() and @has_new_rows_to(spot, end)
-  claim @is_sound() and @has_only_reseated(old self, head)
+  claim @is_sound() and @has_only_seated_one(old self, head)
 
   var gathered = end, row = @across(spot.seen_from(end))
   while row != spot.neighbor() {
     invariant @is_sound()
-      and @has_only_reseated(old self, head)
+      and @has_only_seated_one(old self, head)
       and @has_new_rows_to(spot, gathered)
     invariant @bridges.is_across(spot.seen_from(gathered), row)
     decreases @steps_to(spot, row)
@@ -198,7 +200,7 @@ fn Ledger.gather_new_rows(edit self, spot: Spot, end: Slot) {
 // Moves a new row's slot across the old places between it and its neighbor.
 fn Ledger.close_up(edit self, slot: Slot, spot: Spot) {
   proved require @is_sound() and @is_new_at(slot) and @bridges.is_across(spot, slot) and slot > tail
-  claim @is_sound() and @has_only_reseated(old self, head)
+  claim @is_sound() and @has_only_seated_one(old self, head)
 
   proof is_wanted_in(self, slot)
   proof is_at_its_place(self, spot.neighbor(), head)
@@ -208,7 +210,7 @@ fn Ledger.close_up(edit self, slot: Slot, spot: Spot) {
   ticket = @backlog.find(slot) else panic("a new row is pending")
   @layout.plan(:remove(slot))
   @layout.plan(:add(slot, spot))
-  set_seat(edit @backlog, ticket, not_shown, @layout.bookmark(), proof_only(slot))
+  set_seat(edit @backlog, ticket, no_seat, @layout.bookmark(), proof_only(slot))
 
   prove @has_sound_parts()
   prove @has_no_stray_slots()

@@ -9,10 +9,10 @@ spec fn owner_index<Id: Key + Copy + Owned>(slots: SpecMap<Id, Slot>, slot: Slot
   slots.entry_list().find_where(entry => entry.value == slot) else -1
 }
 
-spec fn can_reseat(
+spec fn can_settle_slot(
   layout: Layout,
   slot: Slot,
-  shown: Slot,
+  seat: Slot,
   ready_at: Bookmark,
   is_wanted: Bool,
 ) -> Bool {
@@ -21,39 +21,39 @@ spec fn can_reseat(
     and (if is_wanted {
       layout.has(slot) and layout.is_placed(slot, ready_at)
     } else {
-      shown != not_shown
+      seat != no_seat
     })
-    and (shown == slot or layout.shown_at(slot) < 0)
-    and (shown == not_shown or layout.shown_at(shown) >= 0)
-    and (shown == not_shown or (shown == slot and is_wanted) or layout.is_unnamed(shown, ready_at))
+    and (seat == slot or layout.shown_at(slot) < 0)
+    and (seat == no_seat or layout.shown_at(seat) >= 0)
+    and (seat == no_seat or (seat == slot and is_wanted) or layout.is_unnamed(seat, ready_at))
 }
 
-spec fn has_reseated(
+spec fn has_settled_slot(
   after: Layout,
   before: Layout,
   slot: Slot,
-  shown: Slot,
+  seat: Slot,
   is_wanted: Bool,
   to: Int,
 ) -> Bool {
-  is_vacated = shown != not_shown and not (shown == slot and is_wanted)
-  from = if shown == not_shown { -1 } else { before.shown_at(shown) }
+  is_vacated = seat != no_seat and not (seat == slot and is_wanted)
+  from = if seat == no_seat { -1 } else { before.shown_at(seat) }
   after.is_valid()
     and after.keeps_bookmarks(before)
-    and after.shown() == before.shown() - Int(shown != not_shown) + Int(is_wanted)
+    and after.shown() == before.shown() - Int(seat != no_seat) + Int(is_wanted)
     and (if is_wanted { after.shown_at(slot) == to and after.is_placed(slot, 0) } else { true })
     and (every other: Slot {
       was = before.rank(other)
       after.rank(other)
-        == if is_vacated and other == shown {
+        == if is_vacated and other == seat {
           -1
         } else {
-          was - Int(is_vacated and was > before.rank(shown))
+          was - Int(is_vacated and was > before.rank(seat))
         }
     })
     and every other: Slot {
       other == slot
-        or other == shown
+        or other == seat
         or after.shown_at(other)
           == displaced(before.shown_at(other), from, if is_wanted { to } else { -1 })
     }
@@ -63,7 +63,13 @@ proof fn can_settle<Id: Key + Copy + Owned, Value: Owned>(ledger: Ledger<Id, Val
   require ledger.is_sound(), ledger.turn_of(id) > 0
   claim ledger.is_in_place(id) and ledger.has_sound_content(id)
   claim ledger.state_of(id) is some(state)
-    and can_reseat(ledger.layout, ledger.slot_of(id), state.shown, state.ready_at, ledger.wants(id))
+    and can_settle_slot(
+      ledger.layout,
+      ledger.slot_of(id),
+      state.seat,
+      state.ready_at,
+      ledger.wants(id),
+    )
 }
 
 // Whether just this row has stopped being pending.
@@ -95,9 +101,10 @@ proof fn row_was_settled<Id: Key + Copy + Owned, Value: Owned>(
     after.slots.is_valid(),
     after.backlog.is_valid(),
     identical(after.bridges, before.bridges),
+    after.obstacles == before.obstacles,
     identical(after.wanted, before.wanted)
   require before.state_of(id) is some(state) and after.backlog.has_lost(before.backlog, slot, state)
-  require has_reseated(after.layout, before.layout, slot, seat, before.wants(id), to)
+  require has_settled_slot(after.layout, before.layout, slot, seat, before.wants(id), to)
   require every other: Id {
     after.slots.slots.get(other)
       == if other == id and not before.wants(id) { none } else { before.slots.slots.get(other) }
@@ -121,11 +128,11 @@ proof fn row_was_settled<Id: Key + Copy + Owned, Value: Owned>(
   is_apart(before, id)
   prove before.is_in_place(id) and before.has_sound_content(id)
   prove if before.wants(id) { to < after.layout.shown() } by { layouts.is_in_order(after.layout) }
-  prove seat == not_shown or before.layout.has(seat) by { layouts.is_in_order(before.layout) }
+  prove seat == no_seat or before.layout.has(seat) by { layouts.is_in_order(before.layout) }
 
   lists.row_was_replaced(before.screen, id, to, row_with(before.wanted, id))
   prove every other: Id {
-    if other != id and seat != not_shown {
+    if other != id and seat != no_seat {
       before.seat_of(other) != seat and before.slot_of(other) != seat
     }
   }

@@ -19,11 +19,11 @@ spec fn Ledger.wants(self, id: Id) -> Bool { index_of(@wanted, id) >= 0 }
 // The slot that a row has on the screen.
 spec fn Ledger.seat_of(self, id: Id) -> Slot {
   if @state_of(id) is some(state) {
-    state.shown
+    state.seat
   } else if @wants(id) {
     @slot_of(id)
   } else {
-    not_shown
+    no_seat
   }
 }
 
@@ -99,13 +99,13 @@ spec fn Ledger.has_sound_places(self) -> Bool {
 // A row is shown in its seat and wanted in its own slot, and its bookmark covers the steps to both.
 spec fn Ledger.is_in_place(self, id: Id) -> Bool {
   (slot, seat, ready_at) = (@slot_of(id), @seat_of(id), @state_of(id)?.ready_at else 0)
-  index_of(@screen, id) == (if seat == not_shown { -1 } else { @layout.shown_at(seat) })
-    and (seat == not_shown or @layout.shown_at(seat) >= 0)
+  index_of(@screen, id) == (if seat == no_seat { -1 } else { @layout.shown_at(seat) })
+    and (seat == no_seat or @layout.shown_at(seat) >= 0)
     and (not @wants(id)
       or (slot != head and @layout.has(slot) and @layout.is_placed(slot, ready_at)))
     and (seat == slot or (@layout.shown_at(slot) < 0 and @layout.has(slot) == @wants(id)))
     and (seat == slot
-      or seat == not_shown
+      or seat == no_seat
       or (@slots.spares.has(seat) and @layout.is_unnamed(seat, ready_at)))
 }
 
@@ -131,8 +131,8 @@ spec fn Ledger.has_sound_content(self, id: Id) -> Bool {
     :unchanged => @wants(id) and identical(row, row_with(@screen, id))
     :removed(own) => own == id
       and not @wants(id)
-      and state.shown != not_shown
-      and @layout.is_unnamed(state.shown, state.ready_at)
+      and state.seat != no_seat
+      and @layout.is_unnamed(state.seat, state.ready_at)
   }
 }
 
@@ -187,7 +187,7 @@ proof fn row_became_pending<Id: Key + Copy + Owned, Value: Owned>(
   require before.is_sound(), after.backlog.is_valid(), slot != head, before.state_of(id) is none
   require identical(after, Ledger { ..before, backlog: after.backlog })
   require after.state_of(id) is some(state)
-    and state.shown == before.seat_of(id)
+    and state.seat == before.seat_of(id)
     and state.ready_at == 0
   require every other: Slot {
     other == slot or identical(after.backlog.get(other), before.backlog.get(other))
@@ -491,7 +491,7 @@ proof fn content_was_set<Id: Key + Copy + Owned, Value: Owned>(
     is_edited(after.backlog, before.backlog, slot)
   require before.state_of(id) is some(was)
     and after.state_of(id) is some(now)
-    and now.shown == was.shown
+    and now.seat == was.seat
     and (now.ready_at == was.ready_at or now.content is :removed(_))
 
   claim after.is_sound()
@@ -512,7 +512,7 @@ proof fn row_was_canceled<Id: Key + Copy + Owned, Value: Owned>(
   require before.is_sound_but(slot),
     slot != head,
     not before.wants(id),
-    before.seat_of(id) == not_shown
+    before.seat_of(id) == no_seat
   require identical(after, Ledger { ..before, backlog: after.backlog }),
     after.backlog.is_valid(),
     after.has_withdrawn(before, slot)
@@ -599,9 +599,9 @@ proof fn row_was_put<Id: Key + Copy + Owned, Value: Owned>(
   require is_edited(after.backlog, before.backlog, slot)
   require before.state_of(row.id) is some(was)
     and after.state_of(row.id) is some(now)
-    and now.shown == was.shown
+    and now.seat == was.seat
     and after.layout.is_placed(slot, now.ready_at)
-    and after.layout.is_unnamed(now.shown, now.ready_at)
+    and after.layout.is_unnamed(now.seat, now.ready_at)
 
   claim after.is_sound_but(slot) and identical(row_with(after.wanted, row.id), some(row))
 

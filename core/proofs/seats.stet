@@ -8,13 +8,13 @@ spec fn Ledger.is_listed_at(self, slot: Slot, ticket: Ticket) -> Bool {
 }
 
 // The seat of the wanted row that has this slot.
-spec fn Ledger.seat_in(self, slot: Slot) -> Slot { @backlog.get(slot)?.shown else slot }
+spec fn Ledger.seat_in(self, slot: Slot) -> Slot { @backlog.get(slot)?.seat else slot }
 
-spec fn Ledger.is_new_at(self, slot: Slot) -> Bool { @backlog.get(slot)?.shown == not_shown }
+spec fn Ledger.is_new_at(self, slot: Slot) -> Bool { @backlog.get(slot)?.seat == no_seat }
 
 // Whether a row is shown, and no other wanted row lies between its slot and its seat.
 spec fn Ledger.is_near_its_seat(self, slot: Slot) -> Bool {
-  @seat_in(slot) != not_shown and every other: Slot {
+  @seat_in(slot) != no_seat and every other: Slot {
     if @bridges.has(other) and other != slot {
       (@layout.rank(other) < @layout.rank(@seat_in(slot)))
         == (@layout.rank(other) < @layout.rank(slot))
@@ -59,10 +59,9 @@ spec fn Ledger.has_only_seated(self, before: Ledger<Id, Value>) -> Bool {
 }
 
 // The same, for just one row.
-spec fn Ledger.has_only_reseated(self, before: Ledger<Id, Value>, slot: Slot) -> Bool {
+spec fn Ledger.has_only_seated_one(self, before: Ledger<Id, Value>, slot: Slot) -> Bool {
   @has_only_seated(before) and every other: Slot {
-    (other == slot and slot != head)
-      or @backlog.get(other)?.shown == before.backlog.get(other)?.shown
+    (other == slot and slot != head) or @backlog.get(other)?.seat == before.backlog.get(other)?.seat
   }
 }
 
@@ -82,12 +81,12 @@ proof fn is_wanted_in<Id: Key + Copy + Owned, Value: Owned>(ledger: Ledger<Id, V
       ledger.wants(id) and ledger.seat_of(id) == seat and ledger.is_in_place(id)
     } else {
       ledger.seat_of(id) != slot
-        and (seat == not_shown or (ledger.seat_of(id) != seat and ledger.slot_of(id) != seat))
+        and (seat == no_seat or (ledger.seat_of(id) != seat and ledger.slot_of(id) != seat))
     }
   }
 
   claim ledger.layout.has(slot) and has_owner(ledger.slots.slots, slot)
-  claim seat == not_shown
+  claim seat == no_seat
     or seat == slot
     or (ledger.layout.has(seat) and seat > tail and not ledger.bridges.has(seat))
   claim ledger.layout.is_in_order()
