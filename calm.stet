@@ -11,6 +11,8 @@
 //     batch = History.collect(budget, top)                         // on the interface thread
 //     batch = History.show_now(:remove(id), top)                   // there too, for a tap
 //     calm.apply_edits(take batch.edits, edit rows)                // after either
+//
+// core/README.md defines the words that the comments and claims use.
 
 pub module
 
@@ -208,7 +210,7 @@ pub inline fn apply_edits<Value: Owned>(take edits: List<Edit<Value>>, edit rows
 pub fn Mailbox.try_post(edit self, take group: List<Change<Id, Value>>) -> Attempt<Id, Value>
     fails BadChange | Closed uses tasks {
   claim if old @closed { fails Closed } else { succeeds or fails BadChange }
-  claim if fails BadChange(bad) { is_first_flaw((old @rows).described(), group, bad) }
+  claim if fails BadChange(bad) { is_first_flaw((old @rows).wanted(), group, bad) }
   claim if succeeds and result is :posted {
     @has_posted(old self, group)
   } else {
@@ -234,7 +236,7 @@ pub fn Mailbox.try_post(edit self, take group: List<Change<Id, Value>>) -> Attem
 pub fn Mailbox.try_post_page(edit self, take page: Page<Id, Value>) -> PageAttempt<Id, Value>
     fails BadPage | Closed uses tasks {
   claim if old @closed { fails Closed } else { succeeds or fails BadPage }
-  claim if fails BadPage(bad) { is_first_flaw_of_page((old @rows).described(), page, bad) }
+  claim if fails BadPage(bad) { is_first_flaw_of_page((old @rows).wanted(), page, bad) }
   claim if succeeds { @rows.has_worked_out(old @rows, page) }
   claim if succeeds and result is :posted {
     @has_posted_page(old self, page.frames)
@@ -330,7 +332,7 @@ pub fn Mailbox.show_now(edit self, take change: Change<Id, Value>, top: Size) ->
     succeeds or fails BadChange
   }
 
-  claim if fails BadChange(bad) { is_first_flaw((old @rows).described(), [change], bad) }
+  claim if fails BadChange(bad) { is_first_flaw((old @rows).wanted(), [change], bad) }
   claim if succeeds {
     @rows.has_shown(old @rows, change, result, top)
   } else {
@@ -369,7 +371,7 @@ internal fn Mailbox.try_update(edit self, id: Id, take value: Value) -> Updated<
   spec group = [Change<Id, Value>.update(id, old value)]
 
   claim if old @closed { fails Closed } else { succeeds or fails BadChange }
-  claim if fails BadChange(bad) { is_first_flaw((old @rows).described(), group, bad) }
+  claim if fails BadChange(bad) { is_first_flaw((old @rows).wanted(), group, bad) }
   claim if succeeds and result is not :refused(_) {
     @has_posted(old self, group)
   } else {
@@ -390,7 +392,7 @@ internal fn Mailbox.try_update(edit self, id: Id, take value: Value) -> Updated<
 internal fn Mailbox.try_post_one(edit self, take change: Change<Id, Value>) -> Change<Id, Value>?
     fails BadChange | Closed uses tasks {
   claim if old @closed { fails Closed } else { succeeds or fails BadChange }
-  claim if fails BadChange(bad) { is_first_flaw((old @rows).described(), [change], bad) }
+  claim if fails BadChange(bad) { is_first_flaw((old @rows).wanted(), [change], bad) }
   claim if succeeds and result is none {
     @has_posted(old self, [change])
   } else {
@@ -415,7 +417,7 @@ internal fn Mailbox.post_in_turn(
   take group: List<Change<Id, Value>>,
 ) -> (List<Change<Id, Value>>, Recheck)? fails BadChange | Closed uses tasks {
   claim if old @closed { fails Closed } else { succeeds or fails BadChange }
-  claim if fails BadChange(bad) { is_first_flaw((old @rows).described(), group, bad) }
+  claim if fails BadChange(bad) { is_first_flaw((old @rows).wanted(), group, bad) }
   claim if succeeds and result is none {
     @has_posted(old self, group)
   } else {
@@ -441,7 +443,7 @@ internal fn Mailbox.post_page_in_turn(
   take page: Page<Id, Value>,
 ) -> (Page<Id, Value>, Recheck)? fails BadPage | Closed uses tasks {
   claim if old @closed { fails Closed } else { succeeds or fails BadPage }
-  claim if fails BadPage(bad) { is_first_flaw_of_page((old @rows).described(), page, bad) }
+  claim if fails BadPage(bad) { is_first_flaw_of_page((old @rows).wanted(), page, bad) }
   claim if succeeds { @rows.has_worked_out(old @rows, page) }
   claim if succeeds and result is none {
     @has_posted_page(old self, page.frames)
@@ -570,8 +572,7 @@ spec fn Mailbox.has_posted_page(self, before: Mailbox<Id, Value>, frames: Frames
 
 // Rule 11. A re-sort only reorders, and its changes are one group.
 spec fn Mailbox.has_sorted(self, before: Mailbox<Id, Value>, ids: [Id]) -> Bool {
-  is_resorted(@rows.described(), before.rows.described(), ids)
-    and @has_posted(before, @rows.paged())
+  is_resorted(@rows.wanted(), before.rows.wanted(), ids) and @has_posted(before, @rows.paged())
 }
 
 spec fn Mailbox.is_unchanged(self, before: Mailbox<Id, Value>) -> Bool {

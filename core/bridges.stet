@@ -2,9 +2,9 @@
 // Order.
 //
 // A row that's removed or moved keeps its old place until it's settled, so a large post can leave a
-// long run of such places. The first page that crosses one builds a bridge, and later pages take
-// that. Linking every row to its neighbors would be simpler, but made a move in a long list take
-// half as long again.
+// long run of such places. Whatever first crosses one to find a row's neighbor builds a bridge, and
+// later searches take that. A row that gets its seat back in the middle of a run has one on each
+// side. Most lists have no bridges, so posts seldom have any to keep up.
 
 part proofs/bridges
 

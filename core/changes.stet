@@ -2,7 +2,7 @@
 
 import ./lists { after_edit, fits, value_of }
 
-// Where a row goes in the list that the producers have described so far.
+// Where a row goes in the wanted list, which has every change that has been posted.
 pub type Place<Id: Owned> = first | last | before(Id) | after(Id)
 
 // A change that names rows by their identity. An id can be inserted again once it has been removed.
@@ -54,7 +54,7 @@ BadTop is Shown {
   fn text(self) -> Text { "row {@top} can't be on top of a list of {@rows}" }
 }
 
-// Why a change makes no sense for the list that the producers have described.
+// Why a change makes no sense for the wanted list.
 pub table Flaw     | message: Str {
   duplicate_row    | "its row is already in the list"
   missing_row      | "its row isn't in the list"

@@ -196,8 +196,8 @@ inline fn Ledger.aim(
   prove every id: Id { @is_named(group, index, named, id) }
   found = @ticket_of(target)
   earlier = named.get(target.slot)
-  is_listed = earlier else @is_listed(target, found)
-  problem = @check(change, edit target, is_listed, slot => named.get(slot), proof_only(list))
+  is_wanted = earlier else @is_wanted(target, found)
+  problem = @check(change, edit target, is_wanted, slot => named.get(slot), proof_only(list))
   targets.push(target)
   if problem is some(flaw) { fail BadChange { index, flaw } }
 

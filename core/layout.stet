@@ -1,5 +1,7 @@
-// An Order whose hidden slots are rearranged only when a collection needs them to be. Producers
-// write their steps to a short log, so the tree usually stays in the interface thread's cache.
+// An Order whose hidden slots aren't rearranged until something has to read them. The steps wait in
+// a short log. A batch takes those that its rows need, and a page, a move or a shown row that's
+// inserted again takes them all, to compare places. Other posts only add to the log until it's
+// full, so the tree usually stays in the interface thread's cache.
 
 part proofs/layout
 

@@ -135,7 +135,7 @@ inline fn Ledger.post_one(
   var target = @look_up(change) else fail BadChange { index: 0, flaw: :missing_row }
   prove every id: Id { @is_idle(id) == (target.is_new and id == change.id()) }
   found = @ticket_of(target)
-  if @check(change, edit target, @is_listed(target, found), _ => none, @wanted) is some(flaw) {
+  if @check(change, edit target, @is_wanted(target, found), _ => none, @wanted) is some(flaw) {
     @release(change, target)
     fail BadChange { index: 0, flaw }
   }
@@ -261,22 +261,22 @@ inline fn Ledger.forget(edit self, id: Id) {
   proof slot_was_taken_back(old self, self, id)
 }
 
-// Returns what's wrong with a change, or else fills in its spot. `group_lists` says whether a row
+// Returns what's wrong with a change, or else fills in its spot. `group_wants` says whether a row
 // is in the list, if an earlier change in the group has decided that. To a proof, that's `list`.
 inline fn Ledger.check(
   self,
   change: Change<Id, Value>,
   edit target: Target,
-  is_listed: Bool,
-  group_lists: fn(Slot) -> Bool?,
+  is_wanted: Bool,
+  group_wants: fn(Slot) -> Bool?,
   list: ProofOnly<List<Row<Id, Value>>>,
 ) -> Flaw? {
-  spec is_told_right = is_listed == (index_of(list, change.id()) >= 0)
+  spec is_told_right = is_wanted == (index_of(list, change.id()) >= 0)
     and old target.slot == @slot_of(change.id())
     and old target.slot != head
     and every id: Id {
       has_row = index_of(list, id) >= 0
-      if @slot_of(id) != head and group_lists(@slot_of(id)) is some(said) {
+      if @slot_of(id) != head and group_wants(@slot_of(id)) is some(said) {
         said == has_row
       } else {
         has_row == @wants(id) and (id == change.id() or not @is_idle(id))
@@ -289,8 +289,8 @@ inline fn Ledger.check(
   }
 
   if change is :insert(_, _, _) {
-    if is_listed { return :duplicate_row }
-  } else if not is_listed {
+    if is_wanted { return :duplicate_row }
+  } else if not is_wanted {
     return :missing_row
   }
 
@@ -302,7 +302,7 @@ inline fn Ledger.check(
       slot = @slots.get(id) else return :missing_neighbor
       if slot == target.slot { return :beside_itself }
 
-      has_neighbor = group_lists(slot) else (not @is_removed(@backlog.find(slot)))
+      has_neighbor = group_wants(slot) else (not @is_removed(@backlog.find(slot)))
       if not has_neighbor { return :missing_neighbor }
       target.spot = if place is :before(_) { :before(slot) } else { :after(slot) }
     }
@@ -318,7 +318,7 @@ inline fn Ledger.ticket_of(self, target: Target) -> Ticket? {
   if target.is_new { none } else { @backlog.find(target.slot) }
 }
 
-fn Ledger.is_listed(self, target: Target, ticket: Ticket?) -> Bool {
+fn Ledger.is_wanted(self, target: Target, ticket: Ticket?) -> Bool {
   proved require @is_sound() and ticket == @backlog.tickets.get(target.slot)
   claim every id: Id {
     if @slot_of(id) == target.slot and target.slot != head and @is_idle(id) == target.is_new {

@@ -48,9 +48,9 @@ pub spec fn flaw_of<Id: Key + Copy + Owned, Value: Owned>(
   rows: [Row<Id, Value>],
   change: Change<Id, Value>,
 ) -> Flaw? {
-  is_listed = index_of(rows, change.id()) >= 0
-  if change is :insert(_, _, _) and is_listed { return :duplicate_row }
-  if change is not :insert(_, _, _) and not is_listed { return :missing_row }
+  is_wanted = index_of(rows, change.id()) >= 0
+  if change is :insert(_, _, _) and is_wanted { return :duplicate_row }
+  if change is not :insert(_, _, _) and not is_wanted { return :missing_row }
 
   :insert(_, _, place) | :move(_, place) = change else return none
   :before(other) | :after(other) = place else return none
@@ -298,7 +298,7 @@ pub spec fn has_fewest_moves<Id: Key + Copy + Owned, Value: Owned>(
 ) -> Bool {
   every kept: List<Bool> {
     if could_stay(rows, page, kept) {
-      moves_in(group) <= listed_among(rows, page.entries) - kept.count(is_kept => is_kept)
+      moves_in(group) <= wanted_among(rows, page.entries) - kept.count(is_kept => is_kept)
     }
   }
 }
@@ -307,14 +307,14 @@ pub spec fn moves_in<Id: Key + Copy + Owned, Value: Owned>(group: [Change<Id, Va
   group.count(change => change is :move(_, _))
 }
 
-pub spec fn listed_among<Id: Key + Copy + Owned, Value: Owned>(
+pub spec fn wanted_among<Id: Key + Copy + Owned, Value: Owned>(
   rows: [Row<Id, Value>],
   entries: [Entry<Id, Value>],
 ) -> Int {
   entries.count(entry => index_of(rows, entry.id) >= 0)
 }
 
-// Whether a page has no values, and describes the list as it already is.
+// Whether a page has no values, and leaves the list as it already is.
 pub spec fn only_repeats<Id: Key + Copy + Owned, Value: Owned>(
   rows: [Row<Id, Value>],
   page: Page<Id, Value>,
@@ -436,15 +436,15 @@ pub spec fn after_edits<Id: Key + Copy + Owned, Value: Owned>(
   }
 }
 
-// Whether an edit for this row agrees with the list that's described: it removes the row just if
+// Whether an edit for this row agrees with the wanted list: it removes the row just if
 // that list doesn't have it, and any value that it brings is the one there.
 pub spec fn is_up_to_date_for<Id: Key + Copy + Owned, Value: Owned>(
-  described: [Row<Id, Value>],
+  wanted: [Row<Id, Value>],
   next: Edit<Value>,
   id: Id,
 ) -> Bool {
-  (next is :remove(_)) == (index_of(described, id) < 0)
-    and (value_of(next) is none or identical(row_from(next, id), row_with(described, id)))
+  (next is :remove(_)) == (index_of(wanted, id) < 0)
+    and (value_of(next) is none or identical(row_from(next, id), row_with(wanted, id)))
 }
 
 spec fn is_at<Id: Key + Copy + Owned, Value: Owned>(

@@ -5,7 +5,7 @@ part proofs/pages
 import ./changes { Change, Entry, Page, Place }
 import ./lists {
   Row, after_change, after_changes, after_page, could_stay, entry_index, flaw_of, has_distinct_ids,
-  has_fewest_moves, has_no_flaws, index_for, index_of, is_asked_for, is_sound_page, listed_among,
+  has_fewest_moves, has_no_flaws, index_for, index_of, is_asked_for, is_sound_page, wanted_among,
   moves_in, only_repeats, rank_after_page, row_after_page, row_with,
 }
 import ./rises { is_rise, longest_rise, members }
@@ -13,7 +13,7 @@ import ./rises { is_rise, longest_rise, members }
 // A row that a page lies over is one of its entries, or else is going to be removed.
 pub type Found<Id: Owned> = named(Size) | unnamed(Id)
 
-// All that a page's changes depend on. `indexes` finds an id's entry, and `are_listed` says which
+// All that a page's changes depend on. `indexes` finds an id's entry, and `are_wanted` says which
 // entries are in the list already.
 //
 // `stretch` is widened to take in any named rows that touch it, since those may not have to move.
@@ -21,7 +21,7 @@ pub type Found<Id: Owned> = named(Size) | unnamed(Id)
 // have the place that it was read to `end` at, which comes early if the page has more.
 pub data Reading<Id: Key + Copy + Owned> {
   indexes: Map<Id, Size>,
-  are_listed: List<Bool>,
+  are_wanted: List<Bool>,
   above: Id?,
   stretch: List<Found<Id>>,
   end: ProofOnly<Place<Id>>,
@@ -145,7 +145,7 @@ fn Reading.positions<Id: Key + Copy + Owned, Value: Owned>(
   proved require has_distinct_ids(rows) and @is_of(rows, page)
   claim @are_positions(result, rows, page, @stretch.size)
 
-  var positions = List<Size?>.filled(@are_listed.size, none)
+  var positions = List<Size?>.filled(@are_wanted.size, none)
   for position, found in @stretch {
     invariant @are_positions(positions, rows, page, position)
 
@@ -235,7 +235,7 @@ inline fn place_entry<Id: Key + Copy + Owned, Value: Owned>(
   proof entry_was_placed(job, changes, index, passed)
   value = entries[index].value.take()
   id = entries[index].id
-  if not reading.are_listed[index] {
+  if not reading.are_wanted[index] {
     place: Place<Id> = if next is some(:unnamed(replaced)) {
       :after(replaced)
     } else {

@@ -1,4 +1,4 @@
-// The list that producers describe and the list on the screen, kept in the slow and obvious way, so
+// The wanted list and the list on the screen, kept in the slow and obvious way, so
 // that tests can judge the real code.
 
 import random
@@ -20,7 +20,7 @@ pub data Referee {
 pub fn Referee.rejection_of(self, group: [CellChange]) -> BadChange? {
   var list = copy @list
   for index, change in group {
-    if describe(edit list, change) is some(flaw) { return BadChange { index, flaw } }
+    if make_change(edit list, change) is some(flaw) { return BadChange { index, flaw } }
   }
 
   none
@@ -29,7 +29,7 @@ pub fn Referee.rejection_of(self, group: [CellChange]) -> BadChange? {
 pub fn Referee.record_post(edit self, group: [CellChange]) {
   @unseen.push(Set())
   for change in group {
-    expect describe(edit @list, change) is none
+    expect make_change(edit @list, change) is none
     @unseen[@unseen.size - 1].add(change.id())
 
     // A row that's gone before it was shown is no longer anyone's to show.
@@ -119,7 +119,7 @@ pub fn Referee.draw_group(edit self, edit rng: random.Rng, ids: Int) -> List<Cel
   for _ in 0..if rng.chance(0.5) { 1 } else { rng.below(6) } {
     @versions += 1
     change = draw_change(edit rng, list, ids, @versions)
-    _ = describe(edit list, change)
+    _ = make_change(edit list, change)
     group.push(change)
   }
 
@@ -129,7 +129,7 @@ pub fn Referee.draw_group(edit self, edit rng: random.Rng, ids: Int) -> List<Cel
 fn position_of(list: [Cell], id: Int) -> Int? { list.find_where(cell => cell.id == id) }
 
 // Makes a change, or returns what's wrong with it and leaves the list alone.
-fn describe(edit list: List<Cell>, change: CellChange) -> Flaw? {
+fn make_change(edit list: List<Cell>, change: CellChange) -> Flaw? {
   match change {
     :insert(id, cell, place) => {
       if position_of(list, id) is not none { return :duplicate_row }

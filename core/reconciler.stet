@@ -1,6 +1,6 @@
-// Tracks two lists, the one that's shown and the one that's wanted, and gives out the edits that
-// turn the first into the second. It never waits, and knows nothing of threads. rules.stet spells
-// out what its claims mean, and ledger.stet how it works.
+// Tracks two lists, the screen and the wanted list, and gives out the edits that turn the first
+// into the second. It never waits, and knows nothing of threads. This folder's README.md defines
+// its words, and says what each file is for.
 
 part rules, ledger, groups, frames, stretches, seats
 part proofs/ledger, proofs/groups, proofs/frames, proofs/stretches, proofs/seats
@@ -76,7 +76,7 @@ pub inline fn Reconciler.update(
 ) -> Updated<Value> fails BadChange {
   spec group = [Change<Id, Value>.update(id, old value)]
 
-  claim if fails bad { is_first_flaw((old self).described(), group, bad) }
+  claim if fails bad { is_first_flaw((old self).wanted(), group, bad) }
   claim if succeeds {
     (result is not :refused(_)) == ((old self).is_pending(id) or has_room(one_new_row))
   }
@@ -101,7 +101,7 @@ pub inline fn Reconciler.post_one(
   take change: Change<Id, Value>,
   has_room: fn(Demand) -> Bool,
 ) -> Change<Id, Value>? fails BadChange {
-  claim if fails bad { is_first_flaw((old self).described(), [change], bad) }
+  claim if fails bad { is_first_flaw((old self).wanted(), [change], bad) }
   claim if succeeds {
     (result is none) == ((old self).is_pending(change.id()) or has_room(one_new_row))
   }
@@ -125,7 +125,7 @@ pub fn Reconciler.post_group(
   take group: List<Change<Id, Value>>,
   has_room: fn(Demand) -> Bool,
 ) -> List<Change<Id, Value>>? fails BadChange {
-  claim if fails bad { is_first_flaw((old self).described(), group, bad) }
+  claim if fails bad { is_first_flaw((old self).wanted(), group, bad) }
   claim if succeeds { (old self).is_fair_demand(group, @asked()) }
   claim if succeeds { (result is none) == has_room(@asked()) }
   claim if succeeds and result is some(returned) { identical(returned, group) }
@@ -149,7 +149,7 @@ pub fn Reconciler.post_page(
   take page: Page<Id, Value>,
   has_room: fn(Demand) -> Bool,
 ) -> Refusal<Id, Value>? fails BadPage {
-  claim if fails bad { is_first_flaw_of_page((old self).described(), page, bad) }
+  claim if fails bad { is_first_flaw_of_page((old self).wanted(), page, bad) }
   claim if succeeds { @has_worked_out(old self, page) }
   claim if succeeds { (old self).is_fair_demand(@paged(), @asked()) }
   claim if succeeds { (result is none) == has_room(@asked()) }
@@ -189,8 +189,7 @@ fn Reconciler.post_changes_of_page(
   frames: Frames,
   has_room: fn(Demand) -> Bool,
 ) -> List<Change<Id, Value>>? {
-  proved require has_no_flaws(@described(), group, group.size)
-    and @ledger.inserts_only_new_rows(group)
+  proved require has_no_flaws(@wanted(), group, group.size) and @ledger.inserts_only_new_rows(group)
   proved require @ledger.slots.is_swept()
   claim (old self).is_fair_demand(group, @asked()) and (result is none) == has_room(@asked())
   claim if result is some(returned) {
@@ -226,16 +225,16 @@ fn Reconciler.post_changes_of_page(
   none
 }
 
-// Returns the page that re-sorts the list as it's described now.
+// Returns the page that re-sorts the wanted list as it is now.
 pub fn Reconciler.page_to_sort(edit self, ids: [Id]) -> Page<Id, Value> fails BadPage {
   claim fails == not ids.all_distinct(id => id)
   claim if fails bad { lists.is_first_repeat(ids, bad) }
-  claim if succeeds { lists.is_page_for(result, @described(), ids) }
+  claim if succeeds { lists.is_page_for(result, @wanted(), ids) }
   claim @is_unchanged(old self)
   claim never panics except [too_many_rows, "deep recursion"]
   claim terminates
 
-  sorts.page_for(@ledger.listed_ids(), ids, @ledger.wanted)
+  sorts.page_for(@ledger.wanted_ids(), ids, @ledger.wanted)
 }
 
 // Returns the next frame's batch. `top` is the position of the row at the top of the screen, or 0
@@ -266,7 +265,7 @@ pub fn Reconciler.show_now(edit self, take change: Change<Id, Value>, top: Size)
     succeeds or fails BadChange
   }
 
-  claim if fails BadChange(bad) { is_first_flaw((old self).described(), [change], bad) }
+  claim if fails BadChange(bad) { is_first_flaw((old self).wanted(), [change], bad) }
   claim if succeeds { @has_shown(old self, change, result, top) } else { @is_unchanged(old self) }
   claim never panics except [too_many_rows, "deep recursion"]
   claim terminates

@@ -3,8 +3,8 @@
 
 part of reconciler
 
-// The list that the producers have described, and the one that the batches so far have made.
-pub spec fn Reconciler.described(self) -> [Row<Id, Value>] { @ledger.wanted }
+// The list that the posts have made, and the one that the batches have made.
+pub spec fn Reconciler.wanted(self) -> [Row<Id, Value>] { @ledger.wanted }
 
 pub spec fn Reconciler.screen(self) -> [Row<Id, Value>] { @ledger.screen }
 
@@ -14,7 +14,7 @@ pub spec fn Reconciler.turn_of(self, id: Id) -> Int { @ledger.turn_of(id) }
 
 pub spec fn Reconciler.is_pending(self, id: Id) -> Bool { @turn_of(id) > 0 }
 
-// Whether a described row is on the screen, and isn't waiting to move. It may be waiting for a
+// Whether a wanted row is on the screen, and isn't waiting to move. It may be waiting for a
 // value.
 pub spec fn Reconciler.is_seated(self, id: Id) -> Bool { @ledger.is_seated(id) }
 
@@ -30,37 +30,34 @@ pub spec fn Reconciler.paged(self) -> [Change<Id, Value>] { @worked_out }
 // The demand that `has_room` was given for the last group or page.
 pub spec fn Reconciler.asked(self) -> Demand { @ledger.asked }
 
-// Rule 1. The rows that aren't pending are shown just as they're described, and in that order. So
-// once nothing is pending, the screen is the described list.
+// Rule 1. The rows that aren't pending are shown just as they're wanted, and in that order. So
+// once nothing is pending, the screen is the wanted list.
 pub spec fn Reconciler.shows_what_is_settled(self) -> Bool {
-  (@pending() > 0 or identical(@screen(), @described()))
+  (@pending() > 0 or identical(@screen(), @wanted()))
     and (every id: Id {
-      @is_pending(id) or @is_seated(id) == (index_of(@described(), id) >= 0)
+      @is_pending(id) or @is_seated(id) == (index_of(@wanted(), id) >= 0)
     })
     and (every id: Id {
-      @is_pending(id) or identical(row_with(@screen(), id), row_with(@described(), id))
+      @is_pending(id) or identical(row_with(@screen(), id), row_with(@wanted(), id))
     })
     and every a: Id, b: Id {
       if not @is_pending(a) and not @is_pending(b) {
         (index_of(@screen(), a) < index_of(@screen(), b))
-          == (index_of(@described(), a) < index_of(@described(), b))
+          == (index_of(@wanted(), a) < index_of(@wanted(), b))
       }
     }
 }
 
 pub spec fn Reconciler.starts_with(self, ids: [Id]) -> Bool {
   rows = lists.rows_of<Id, Value>(ids)
-  identical(@screen(), rows)
-    and identical(@described(), rows)
-    and @pending() == 0
-    and every id: Id {
-      @turn_of(id) == 0 and @is_seated(id) == (index_of(rows, id) >= 0)
-    }
+  identical(@screen(), rows) and identical(@wanted(), rows) and @pending() == 0 and every id: Id {
+    @turn_of(id) == 0 and @is_seated(id) == (index_of(rows, id) >= 0)
+  }
 }
 
 // What a call that fails, or finds no room, leaves behind.
 pub spec fn Reconciler.is_unchanged(self, before: Reconciler<Id, Value>) -> Bool {
-  identical(@described(), before.described())
+  identical(@wanted(), before.wanted())
     and identical(@screen(), before.screen())
     and @pending() == before.pending()
     and @ledger.has_seats_of(before.ledger)
@@ -69,15 +66,15 @@ pub spec fn Reconciler.is_unchanged(self, before: Reconciler<Id, Value>) -> Bool
     }
 }
 
-// A post changes the described list as it would a plain one. For rule 4, it ties its own rows
+// A post changes the wanted list as it would a plain one. For rule 4, it ties its own rows
 // together, and unties no others.
 pub spec fn Reconciler.has_posted(
   self,
   before: Reconciler<Id, Value>,
   group: [Change<Id, Value>],
 ) -> Bool {
-  has_no_flaws(before.described(), group, group.size)
-    and identical(@described(), after_changes(before.described(), group, group.size))
+  has_no_flaws(before.wanted(), group, group.size)
+    and identical(@wanted(), after_changes(before.wanted(), group, group.size))
     and identical(@screen(), before.screen())
     and @ledger.has_kept_seats(before.ledger, group, group.size)
     and (every a in group {
@@ -98,20 +95,20 @@ pub spec fn Reconciler.has_worked_out(
 
   before.are_changes_of(Page { ..page, end: @ended }, @paged())
     and if page.has_more {
-      lists.could_end_early(before.described(), page, @ended)
+      lists.could_end_early(before.wanted(), page, @ended)
     } else {
       @ended == page.end
     }
 }
 
-// Rule 8. A page's changes make the list that it describes, each is one that it asks for,
+// Rule 8. A page's changes give its stretch just its rows, each is one that it asks for,
 // and as few as possible are moves.
 pub spec fn Reconciler.are_changes_of(
   self,
   page: Page<Id, Value>,
   group: [Change<Id, Value>],
 ) -> Bool {
-  rows = @described()
+  rows = @wanted()
   is_sound_page(rows, page)
     and identical(after_changes(rows, group, group.size), after_page(rows, page))
     and (every change in group { is_asked_for(rows, page, change) })
@@ -119,15 +116,15 @@ pub spec fn Reconciler.are_changes_of(
     and (group.is_empty() or not lists.only_repeats(rows, page))
 }
 
-// Rule 9. A spread page changes the described list as a group would, but ties no rows together.
+// Rule 9. A spread page changes the wanted list as a group would, but ties no rows together.
 // Rows that were pending keep their turns and ties, and its other rows come after them.
 pub spec fn Reconciler.has_spread(
   self,
   before: Reconciler<Id, Value>,
   group: [Change<Id, Value>],
 ) -> Bool {
-  has_no_flaws(before.described(), group, group.size)
-    and identical(@described(), after_changes(before.described(), group, group.size))
+  has_no_flaws(before.wanted(), group, group.size)
+    and identical(@wanted(), after_changes(before.wanted(), group, group.size))
     and identical(@screen(), before.screen())
     and @ledger.has_kept_seats(before.ledger, group, group.size)
     and (every id: Id {
@@ -208,7 +205,7 @@ pub spec fn Reconciler.are_tied(self, a: Id, b: Id) -> Bool {
 }
 
 pub spec fn Reconciler.is_canceled(self, id: Id) -> Bool {
-  index_of(@described(), id) < 0 and index_of(@screen(), id) < 0
+  index_of(@wanted(), id) < 0 and index_of(@screen(), id) < 0
 }
 
 // Whether a post added no more rows than it asked for, and tied no more together.
@@ -243,7 +240,7 @@ pub spec fn Reconciler.has_collected(
   budget: Size,
   top: Size,
 ) -> Bool {
-  identical(@described(), before.described())
+  identical(@wanted(), before.wanted())
     and batch.pending == @pending()
     and @shows_what_is_settled()
     and @has_applied(before, batch.edits)
@@ -255,7 +252,7 @@ pub spec fn Reconciler.has_collected(
 }
 
 // All that showing a change at once does. For rule 10, its row isn't pending, and so is shown just
-// as it's described.
+// as it's wanted.
 pub spec fn Reconciler.has_shown(
   self,
   before: Reconciler<Id, Value>,
@@ -263,8 +260,8 @@ pub spec fn Reconciler.has_shown(
   batch: Batch<Value>,
   top: Size,
 ) -> Bool {
-  flaw_of(before.described(), change) is none
-    and identical(@described(), after_change(before.described(), change))
+  flaw_of(before.wanted(), change) is none
+    and identical(@wanted(), after_change(before.wanted(), change))
     and batch.pending == @pending()
     and not @is_pending(change.id())
     and @shows_what_is_settled()
@@ -314,7 +311,7 @@ pub spec fn Reconciler.has_applied(
   identical(after_edits(before.screen(), edits, @edited()), some(@screen()))
 }
 
-// Rule 3. Each edit agrees with the list that's described now, so a row that has been removed is
+// Rule 3. Each edit agrees with the wanted list as it is now, so a row that has been removed is
 // never inserted. It's also for a row that it leaves settled, which was pending or has just been
 // `changed`, and no row has two.
 pub spec fn Reconciler.has_only_news(
@@ -326,7 +323,7 @@ pub spec fn Reconciler.has_only_news(
   subjects = @edited()
   subjects.size == edits.size
     and (every index, subject in subjects {
-      is_up_to_date_for(@described(), edits[index], subject.id)
+      is_up_to_date_for(@wanted(), edits[index], subject.id)
         and (@was_settled(before, subject.id) or changed == subject.id)
     })
     and every j in 0..subjects.size {

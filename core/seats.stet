@@ -32,7 +32,7 @@ inline fn Obstacles.forget(edit self, slot: Slot) {
 // Makes a row's seat its own slot again, if that lies between its neighbors in the wanted list. If
 // the row is left waiting to move, it returns the side of its slot that its seat is on.
 fn Ledger.cancel_move_if_back(edit self, slot: Slot, ticket: Ticket) -> Spot? {
-  proved require @is_sound() and @is_listed_at(slot, ticket)
+  proved require @is_sound() and @is_wanted_at(slot, ticket)
   claim @is_sound() and @has_only_seated_one(old self, slot)
   claim (result is not none) == (@seat_in(slot) != no_seat and @seat_in(slot) != slot)
   claim if result is some(side) {
@@ -69,7 +69,7 @@ fn Ledger.cancel_move_if_back(edit self, slot: Slot, ticket: Ticket) -> Spot? {
 // The same, for a row that has been inserted again. If only rows that have yet to appear lie
 // between it and its seat, they give way, since a list can be refilled from either end.
 fn Ledger.clear_way_back(edit self, slot: Slot, ticket: Ticket) {
-  proved require @is_sound() and @is_listed_at(slot, ticket)
+  proved require @is_sound() and @is_wanted_at(slot, ticket)
   claim @is_sound() and @has_only_seated_one(old self, slot)
   claim if (old self).is_near_its_seat(slot) { @seat_in(slot) == slot }
 
@@ -128,7 +128,7 @@ fn Ledger.recheck_strays(edit self, strays: [Slot]) {
 
 // Undoes `step_aside`.
 fn Ledger.step_back(edit self, slot: Slot, ticket: Ticket, seat: Slot) {
-  proved require @is_sound() and @is_listed_at(slot, ticket) and @is_near_its_seat(slot)
+  proved require @is_sound() and @is_wanted_at(slot, ticket) and @is_near_its_seat(slot)
   proved require seat == @seat_in(slot) and seat != slot
   claim @is_sound() and @has_only_seated_one(old self, slot) and @seat_in(slot) == slot
 

@@ -30,12 +30,12 @@ fn Ledger.read(edit self, page: Page<Id, Value>) -> Reading<Id> fails BadPage {
   as_read: ProofOnly<Page<Id, Value>> = proof_only(Page { ..page, end })
   prove every id: Id { entry_index(as_read, id) == entry_index(page, id) }
 
-  (indexes, are_listed) = @look_up_entries(page)
+  (indexes, are_wanted) = @look_up_entries(page)
   top = @widen(:before(above), indexes, as_read)
   bottom = @widen(:after(below), indexes, as_read)
   stretch = @rows_between(top, bottom, indexes, as_read)
   proof is_at_its_place(self, top, head)
-  Reading { indexes, are_listed, above: if top == head { none } else { @id_in(top) }, stretch, end }
+  Reading { indexes, are_wanted, above: if top == head { none } else { @id_in(top) }, stretch, end }
 }
 
 // The rows, or the ends of the list, that lie just outside a page's stretch.
@@ -78,7 +78,7 @@ fn Ledger.early_end(
     earlier = if index == 0 {
       above
     } else {
-      @listed_slot(page.entries[index - 1].id) else continue
+      @wanted_slot(page.entries[index - 1].id) else continue
     }
 
     if later is some(row)
@@ -126,12 +126,12 @@ fn Ledger.spot_for(self, place: Place<Id>) -> Spot? {
   match place {
     :first => :after(head)
     :last => :before(tail)
-    :before(id) => :before(try @listed_slot(id))
-    :after(id) => :after(try @listed_slot(id))
+    :before(id) => :before(try @wanted_slot(id))
+    :after(id) => :after(try @wanted_slot(id))
   }
 }
 
-inline fn Ledger.listed_slot(self, id: Id) -> Slot? {
+inline fn Ledger.wanted_slot(self, id: Id) -> Slot? {
   proved require @is_valid() and @slots.is_swept()
   claim result == if @wants(id) { some(@slot_of(id)) } else { none }
 
@@ -176,22 +176,22 @@ fn Ledger.look_up_entries(self, page: Page<Id, Value>) -> (Map<Id, Size>, List<B
       and has_indexed(result.0, result.1, @wanted, page, page.entries.size)
   }
 
-  var indexes = Map<Id, Size>(), are_listed = List<Bool>()
+  var indexes = Map<Id, Size>(), are_wanted = List<Bool>()
   indexes.reserve(page.entries.size)
-  are_listed.reserve(page.entries.size)
+  are_wanted.reserve(page.entries.size)
   for index, entry in page.entries {
     invariant has_sound_entries(@wanted, page, index)
-      and has_indexed(indexes, are_listed, @wanted, page, index)
+      and has_indexed(indexes, are_wanted, @wanted, page, index)
 
     prove 0 <= entry_index(page, entry.id) <= index
     if indexes.put(entry.id, index) is not none { fail BadPage.duplicate_row(index) }
 
-    is_listed = @listed_slot(entry.id) is not none
-    if not is_listed and entry.value is none { fail BadPage.missing_row(index) }
-    are_listed.push(is_listed)
+    is_wanted = @wanted_slot(entry.id) is not none
+    if not is_wanted and entry.value is none { fail BadPage.missing_row(index) }
+    are_wanted.push(is_wanted)
   }
 
-  (indexes, are_listed)
+  (indexes, are_wanted)
 }
 
 // Goes from a row toward the side that `outward` names, and returns the first row that isn't named,
@@ -254,7 +254,7 @@ fn Ledger.rows_between(
 }
 
 // The ids of the whole wanted list, in order.
-fn Ledger.listed_ids(edit self) -> List<Id> {
+fn Ledger.wanted_ids(edit self) -> List<Id> {
   proved require @is_sound()
   claim @is_sound() and @has_only_read(old self) and lists.are_ids_of(result, @wanted)
 

@@ -34,9 +34,9 @@ test "the wanted list can be read either way, however many old places lie in it"
     referee.record_post(group)
     if rng.chance(0.02) { _ = rows.collect(8, 0) }
 
-    listed = referee.list.map(cell => cell.id)
-    expect rows.read_from(:after(head)) == listed
-    expect rows.read_from(:before(tail)) == listed.reversed()
+    wanted = referee.list.map(cell => cell.id)
+    expect rows.read_from(:after(head)) == wanted
+    expect rows.read_from(:before(tail)) == wanted.reversed()
   }
 }
 

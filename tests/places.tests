@@ -85,14 +85,14 @@ fn Watcher.record_page(edit self, page: Page<Int, Cell>) {
 }
 
 fn Watcher.excuse_if_in_place(edit self, id: Int) {
-  (listed, shown) = (@referee.list.map(row => row.id), @referee.screen.map(row => row.id))
-  at = listed.find(id) else panic("it was just placed")
+  (wanted, shown) = (@referee.list.map(row => row.id), @referee.screen.map(row => row.id))
+  at = wanted.find(id) else panic("it was just placed")
   seat = shown.find(id) else return
-  if listed.get(at - 1) is some(above) and (@waiting.has(above) or shown[seat..].has(above)) {
+  if wanted.get(at - 1) is some(above) and (@waiting.has(above) or shown[seat..].has(above)) {
     return
   }
 
-  if listed.get(at + 1) is some(below) and (@waiting.has(below) or shown[..seat].has(below)) {
+  if wanted.get(at + 1) is some(below) and (@waiting.has(below) or shown[..seat].has(below)) {
     return
   }
 
@@ -143,19 +143,19 @@ test "no frame or tap moves a row that was posted back where it's shown" (seed: 
 // Inserts these rows into an empty list, from the top, from the bottom or at random, and names each
 // place in any of the ways that it can be named.
 fn draw_refill(edit rng: random.Rng, ids: [Int]) -> List<Change<Int, Cell>> {
-  var order = numbers(ids.size), listed = List<Int>()
+  var order = numbers(ids.size), wanted = List<Int>()
   if rng.chance(0.5) { order.reverse() }
   if rng.chance(0.3) { rng.shuffle(edit order) }
 
   order.map(index => {
-    at = listed.count(other => other < index)
+    at = wanted.count(other => other < index)
     place: Place<Int> = if rng.chance(0.5) {
-      if at == 0 { :first } else { :after(ids[listed[at - 1]]) }
+      if at == 0 { :first } else { :after(ids[wanted[at - 1]]) }
     } else {
-      if at == listed.size { :last } else { :before(ids[listed[at]]) }
+      if at == wanted.size { :last } else { :before(ids[wanted[at]]) }
     }
 
-    listed.insert(at, index)
+    wanted.insert(at, index)
     :insert(ids[index], fresh(ids[index]), place)
   })
 }

@@ -105,7 +105,7 @@ test "every frame adds up, and the last has all that was posted"
 // Posts one fresh page after another for the rows between an owner's total and the next, and ends
 // with payments 1 to 4. A page that's posted together brings its total up to date.
 fn produce_pages(owner: Int, frames: Frames) {
-  var rng = random.new(u64(owner)), listed = List<Int>()
+  var rng = random.new(u64(owner)), wanted = List<Int>()
   for round in reverse 0..6 {
     var amounts = List.filled_by(payments_each, n => n + 1)
     if round > 0 { rng.shuffle(edit amounts) }
@@ -114,7 +114,7 @@ fn produce_pages(owner: Int, frames: Frames) {
     total = Row { id: :total(owner), amount: amounts.sum() }
     entries = [Entry<RowId, Row> { id: total.id, value: total }] + amounts.map(amount => {
       id = RowId.payment(owner, amount)
-      Entry<RowId, Row> { id, value: if listed.has(amount) { none } else { Row { id, amount } } }
+      Entry<RowId, Row> { id, value: if wanted.has(amount) { none } else { Row { id, amount } } }
     })
 
     page = Page { start: :before(total.id), end: :before(:total(owner + 1)), entries, frames }
@@ -126,7 +126,7 @@ fn produce_pages(owner: Int, frames: Frames) {
       break
     }
 
-    listed = amounts
+    wanted = amounts
   }
 }
 

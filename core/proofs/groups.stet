@@ -135,11 +135,11 @@ spec fn Ledger.is_named(
   named: Marks,
   id: Id,
 ) -> Bool {
-  is_listed = index_of(after_changes(@wanted, group, count), id) >= 0
+  is_wanted = index_of(after_changes(@wanted, group, count), id) >= 0
   if first_mention(group, id) < count {
-    @slot_of(id) != head and named.get(@slot_of(id)) == is_listed
+    @slot_of(id) != head and named.get(@slot_of(id)) == is_wanted
   } else {
-    is_listed == @wants(id) and (@slot_of(id) == head or named.get(@slot_of(id)) is none)
+    is_wanted == @wants(id) and (@slot_of(id) == head or named.get(@slot_of(id)) is none)
   }
 }
 

@@ -10,7 +10,7 @@ pub spec fn Reading.is_of<Id: Key + Copy + Owned, Value: Owned>(
 ) -> Bool {
   first = @first(rows)
   is_sound_page(rows, page)
-    and has_indexed(@indexes, @are_listed, rows, page, page.entries.size)
+    and has_indexed(@indexes, @are_wanted, rows, page, page.entries.size)
     and (@above is none or first > 0)
     and is_widened(rows, page, index_for(rows, page.start), first, step: -1)
     and is_widened(rows, page, index_for(rows, page.end), first + @stretch.size, step: 1)
@@ -25,15 +25,15 @@ spec fn Reading.first<Id: Key + Copy + Owned, Value: Owned>(self, rows: [Row<Id,
 // Whether the first `count` entries have been looked up.
 pub spec fn has_indexed<Id: Key + Copy + Owned, Value: Owned>(
   indexes: Map<Id, Size>,
-  are_listed: [Bool],
+  are_wanted: [Bool],
   rows: [Row<Id, Value>],
   page: Page<Id, Value>,
   count: Int,
 ) -> Bool {
-  are_listed.size == count
+  are_wanted.size == count
     and count <= page.entries.size
-    and (every index, is_listed in are_listed {
-      is_listed == (index_of(rows, page.entries[index].id) >= 0)
+    and (every index, is_wanted in are_wanted {
+      is_wanted == (index_of(rows, page.entries[index].id) >= 0)
     })
     and every id: Id {
       (indexes.get(id) else -1)
@@ -206,7 +206,7 @@ spec fn Job.has_planned(
     and (every change in changes { is_asked_for(@rows, @page, change) })
     and 0 <= placed <= @page.entries.size
     and moves_in(changes)
-      == listed_among(@rows, @page.entries[..placed]) - members(@unmoved[..placed])
+      == wanted_among(@rows, @page.entries[..placed]) - members(@unmoved[..placed])
     and has_distinct_ids(now)
     and @has_rows(now, valued, passed)
     and @has_order(now, placed)
@@ -275,7 +275,7 @@ spec fn Job.is_placed(self, id: Id, placed: Int) -> Bool {
 }
 
 spec fn Job.place_of(self, index: Int, passed: Int) -> Place<Id> {
-  if @reading.are_listed.get(index) == false and @next_after(index, passed) is some(:unnamed(id)) {
+  if @reading.are_wanted.get(index) == false and @next_after(index, passed) is some(:unnamed(id)) {
     return :after(id)
   }
 
@@ -327,7 +327,7 @@ proof fn planning_ends<Id: Key + Copy + Owned, Value: Owned>(
   claim has_no_flaws(job.rows, changes, changes.size)
   claim identical(after_changes(job.rows, changes, changes.size), after_page(job.rows, job.page))
   claim every change in changes { is_asked_for(job.rows, job.page, change) }
-  claim moves_in(changes) == listed_among(job.rows, job.page.entries) - members(job.unmoved)
+  claim moves_in(changes) == wanted_among(job.rows, job.page.entries) - members(job.unmoved)
 
   lists.page_leaves_one_list(after_changes(job.rows, changes, changes.size), job.rows, job.page)
 }
@@ -369,7 +369,7 @@ proof fn entry_was_placed<Id: Key + Copy + Owned, Value: Owned>(
 
   require index < job.page.entries.size, job.has_planned(changes, index, index, passed)
 
-  claim if not job.reading.are_listed[index] {
+  claim if not job.reading.are_wanted[index] {
     entry.value is some(value)
       and job.has_planned(
         changes + [Change<Id, Value>.insert(entry.id, value, place)],
@@ -437,7 +437,7 @@ proof fn row_arrives<Id: Key + Copy + Owned, Value: Owned>(
   }
 
   at = index_for(now, place)
-  if not job.reading.are_listed[index] and job.next_after(index, passed) is some(:unnamed(leaver)) {
+  if not job.reading.are_wanted[index] and job.next_after(index, passed) is some(:unnamed(leaver)) {
     prove job.turn_of(leaver) == index + 1
   } else {
     prove if place is :after(other) {
@@ -466,7 +466,7 @@ proof fn entry_was_updated<Id: Key + Copy + Owned, Value: Owned>(
 
   require index < job.page.entries.size,
     job.has_planned(changes, index + 1, index, passed),
-    job.reading.are_listed[index]
+    job.reading.are_wanted[index]
 
   claim if entry.value is some(value) {
     job.has_planned(
@@ -492,7 +492,7 @@ proof fn moves_are_fewest<Id: Key + Copy + Owned, Value: Owned>(
   changes: [Change<Id, Value>],
 ) {
   require job.is_sound(),
-    moves_in(changes) == listed_among(job.rows, job.page.entries) - members(job.unmoved)
+    moves_in(changes) == wanted_among(job.rows, job.page.entries) - members(job.unmoved)
   require every other: List<Bool> {
     if is_rise(job.positions, other) { members(other) <= members(job.unmoved) }
   }

@@ -3,7 +3,7 @@
 part of reconciler
 
 // Whether a wanted row has this slot, and is pending with this ticket.
-spec fn Ledger.is_listed_at(self, slot: Slot, ticket: Ticket) -> Bool {
+spec fn Ledger.is_wanted_at(self, slot: Slot, ticket: Ticket) -> Bool {
   slot > tail and @bridges.has(slot) and @backlog.tickets.get(slot) == ticket
 }
 

@@ -13,20 +13,20 @@ spec fn are_indexes<Id: Key + Copy + Owned>(indexes: Map<Id, Size>, ids: [Id]) -
 spec fn are_named<Id: Key + Copy + Owned>(
   positions: [Size],
   named: [Size],
-  listed: [Id],
+  wanted: [Id],
   ids: [Id],
   count: Int,
 ) -> Bool {
   positions.size == named.size
-    and 0 <= count <= listed.size
+    and 0 <= count <= wanted.size
     and (every turn, position in positions {
-      position < count and named[turn] < ids.size and ids[named[turn]] == listed[position]
+      position < count and named[turn] < ids.size and ids[named[turn]] == wanted[position]
     })
     and (every j in 0..positions.size {
       every i in 0..j { positions[i] < positions[j] }
     })
     and every position in 0..count {
-      if ids.has(listed[position]) {
+      if ids.has(wanted[position]) {
         any turn in 0..positions.size { positions[turn] == position }
       }
     }
@@ -103,12 +103,12 @@ proof fn page_resorts<Id: Key + Copy + Owned, Value: Owned>(
   page: Page<Id, Value>,
   rows: [Row<Id, Value>],
   ids: [Id],
-  listed: [Id],
+  wanted: [Id],
   order: [Id],
 ) {
   spec after = after_page(rows, page)
 
-  require has_distinct_ids(rows), lists.are_ids_of(listed, rows), is_reordered(order, listed, ids)
+  require has_distinct_ids(rows), lists.are_ids_of(wanted, rows), is_reordered(order, wanted, ids)
   require page.start is :first, page.end is :last, are_bare(page.entries, order)
 
   claim is_sound_page(rows, page) and is_resorted(after, rows, ids)
