@@ -252,7 +252,7 @@ pub fn Reconciler.collect(edit self, budget: Size, top: Size) -> Batch<Value> fa
 
   @check_top(top)
   edits = @ledger.next_edits(budget)
-  @batch_of(edits, top, proof_only(old @ledger.screen))
+  @batch_of(edits, top, proof_only(old self))
 }
 
 // Folds in a change, and returns a batch that brings its row up to date. It needs no room, since it
@@ -276,20 +276,22 @@ pub fn Reconciler.show_now(edit self, take change: Change<Id, Value>, top: Size)
   _ = @ledger.post_one(change, _ => true)
   proof lists.change_was_made(old @ledger.wanted, old change)
   edits = @ledger.settle_early(id)
-  @batch_of(edits, top, proof_only(old @ledger.screen))
+  @batch_of(edits, top, proof_only(old self))
 }
 
-// The batch for the edits that have just been made. A proof needs the screen from `before` them.
+// The batch for the edits that have just been made. Only proofs have the state `before` the call.
 inline fn Reconciler.batch_of(
   self,
   take edits: List<Edit<Value>>,
   top: Size,
-  before: ProofOnly<List<Row<Id, Value>>>,
+  before: ProofOnly<Reconciler<Id, Value>>,
 ) -> Batch<Value> {
-  proved require takes_only_old_rows(edits) and edits.size == @ledger.edited.size
+  proved require @has_applied(before, edits) and takes_only_old_rows(edits)
+  claim identical(result.edits, edits) and result.pending == @pending() and @shows_what_is_settled()
+  claim @has_kept_steady(before, result.edits, top, top + result.scroll_by)
 
   proof is_up_to_date(@ledger)
-  proof if top < before.size { stays_on_screen(before, edits, @ledger.edited, top) }
+  proof if top < before.screen().size { stays_on_screen(before.screen(), edits, @edited(), top) }
 
   scroll_by = scroll.adjustment(edits, top, @ledger.layout.shown())
   Batch { edits, scroll_by, pending: @pending() }

@@ -85,7 +85,9 @@ fn Ledger.early_end(
         and @precedes(above, row)
         and @precedes(row, below)
         and @is_close_below(earlier, row) {
-      return (@across(:after(row)), proof_only(Place<Id>.after(@id_in(row))))
+      spec id = @wanted[@bridges.place(row) - 1].id
+      proof is_at_its_place(self, row, head)
+      return (@across(:after(row)), proof_only(Place<Id>.after(id)))
     }
 
     if index > 0 { later = earlier }
