@@ -18,7 +18,7 @@ pub type Found<Id: Owned> = named(Size) | unnamed(Id)
 //
 // `stretch` is widened to take in any named rows that touch it, since those may not have to move.
 // So the row `above` it, if there is one, precedes the page's rows in the new list. Only proofs
-// have the place that it was read to `end` at, which comes early if the page has more.
+// have the `end` of the stretch before it was widened, which comes early if the page has more.
 pub data Reading<Id: Key + Copy + Owned> {
   indexes: Map<Id, Size>,
   are_wanted: List<Bool>,

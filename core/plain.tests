@@ -94,7 +94,7 @@ pub fn Referee.record_tap(edit self, change: CellChange, batch: Batch<Cell>, top
   for edit ids in @unseen { ids.swap_remove(id) }
 }
 
-// The scroll rule, as README.md words it. `above` and `below` are the ids of the rows that stayed,
+// The scroll rule, as NOTES.md words it. `above` and `below` are the ids of the rows that stayed,
 // on either side of the old top.
 fn expected_top(before: [Cell], after: [Cell], top: Int, above: [Int], below: [Int]) -> Int {
   if below.first() is some(id) {
