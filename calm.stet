@@ -521,6 +521,7 @@ fn Mailbox.offer_group(
 fn Mailbox.offer_page(edit self, take page: Page<Id, Value>, has_turn: Bool) -> Refusal<Id, Value>?
     fails BadPage | Closed uses tasks {
   claim if old @closed { fails Closed } else { succeeds or fails BadPage }
+  claim if @pending() > (old self).pending() { has_turn or found_no_line() }
   claim if @pending() < (old self).pending() { woke_any_line() }
 
   room = @room(has_turn)
