@@ -354,7 +354,6 @@ proof fn row_was_passed<Id: Key + Copy + Owned, Value: Owned>(
     prove index_of(now, id) >= 0 and job.rank(id) < 0
     lists.change_was_added(job.rows, changes, change)
     lists.row_was_removed(now, id)
-    prove job.has_leavers_in_order(after_change(now, change), done)
   }
 }
 
@@ -515,6 +514,8 @@ proof fn stayers_rise<Id: Key + Copy + Owned, Value: Owned>(job: Job<Id, Value>,
   ranks_follow_reading(job)
   first = job.reading.first(job.rows)
   last = first + job.reading.stretch.size
+
+  // The unnamed rows on both sides of the stretch keep any row that stays inside it.
   prove if job.reading.above is some(id) { job.rank(id) == first - 1 }
   prove if job.rows.get(last) is some(row) {
     index_of(job.rows, row.id) == last and job.rank(row.id) == last + job.page.entries.size

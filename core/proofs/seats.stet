@@ -182,8 +182,4 @@ proof fn next_seats_were_kept<Id: Key + Copy + Owned, Value: Owned>(
   require before.has_kept_seats(start, group, index),
     after.has_kept_seats(before, [group[index]], 1)
   claim after.has_kept_seats(start, group, index + 1)
-
-  prove every id: Id {
-    if start.is_kept(group, index + 1, id) { before.is_kept([group[index]], 1, id) }
-  }
 }
